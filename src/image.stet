@@ -1,0 +1,68 @@
+// The caller's pictures, and what makes one of their pixels bad.
+
+// One picture. Each slice has `width * height` items, and pixel (x, y) is at `y * width + x`.
+pub data Image {
+  width: Int,
+  height: Int,
+  // The light in each pixel, in any linear unit, with or without the sky.
+  pixels: [F32],
+  // One standard deviation of each pixel, in the same unit, including its own photon noise.
+  noise: [F32],
+  // Anything but 0 marks a bad pixel.
+  mask: [u8],
+  // A pixel at or above this is saturated. It may be infinity.
+  saturation: F32,
+}
+
+// Archives write numbers of this size and up, such as FLT_MAX, to mean "no data".
+const placeholder: F32 = 1e30
+
+pub fn Image.has_shape(self, width: Int, height: Int) -> Bool {
+  @width == width
+    and @height == height
+    and width > 0
+    and height > 0
+    and width.checked_mul(height) == @pixels.size
+    and @noise.size == @pixels.size
+    and @mask.size == @pixels.size
+}
+
+pub fn Image.pixel_at(self, x: Int, y: Int) -> F64 { @pixels[y * @width + x] }
+
+pub fn Image.variance_at(self, x: Int, y: Int) -> F64 {
+  noise = F64(@noise[y * @width + x])
+  noise * noise
+}
+
+// A pixel is good unless it's masked or saturated, or its value or its noise is no measurement.
+pub fn Image.is_good(self, at: Int) -> Bool {
+  require 0 <= at < @pixels.size, at < @noise.size, at < @mask.size
+  claim if result { @mask[at] == 0 and @pixels[at] < @saturation }
+  claim if result {
+    @pixels[at].is_finite() and @noise[at].is_finite() and @noise[at] > 0.0
+  }
+
+  @mask[at] == 0
+    and @pixels[at] < @saturation
+    and @pixels[at].abs() < placeholder
+    and 0.0 < @noise[at] < placeholder
+}
+
+// Two aligned pictures of one field.
+pub data Pair { width: Int, height: Int, reference: Image, exposure: Image }
+  where reference.has_shape(width, height) and exposure.has_shape(width, height)
+
+// Returns none unless both pictures, and all of their slices, are of one size.
+pub fn pair_up(reference: Image, exposure: Image) -> Pair? {
+  (width, height) = (reference.width, reference.height)
+  if not (reference.has_shape(width, height) and exposure.has_shape(width, height)) { return none }
+  Pair { width, height, reference, exposure }
+}
+
+// Whether (x, y) is inside the field, and good in both pictures.
+pub fn Pair.is_good(self, x: Int, y: Int) -> Bool {
+  0 <= x < @width
+    and 0 <= y < @height
+    and @reference.is_good(y * @width + x)
+    and @exposure.is_good(y * @width + x)
+}
