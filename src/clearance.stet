@@ -1,0 +1,91 @@
+// Answers "is there a bad pixel near here?" in constant time, for a square of any size.
+
+import ./image { Pair }
+
+// Whether the square that reaches `radius` pixels each way from (x, y) is inside the field, and
+// good in both pictures.
+pub spec fn is_clear(pair: Pair, x: Int, y: Int, radius: Int) -> Bool {
+  is_good_square(pair, x + radius, y + radius, 2 * radius + 1)
+}
+
+spec fn is_good_square(pair: Pair, last_x: Int, last_y: Int, side: Int) -> Bool {
+  every y in last_y - side + 1..last_y + 1 {
+    every x in last_x - side + 1..last_x + 1 { is_good_pixel(pair, x, y) }
+  }
+}
+
+spec fn is_good_pixel(pair: Pair, x: Int, y: Int) -> Bool {
+  0 <= x < pair.width and 0 <= y < pair.height and pair.is_good(x, y)
+}
+
+// For each pixel, the side of the largest good square that ends there.
+pub type Clearance { sides: List<List<u32>> }
+
+pub spec fn Clearance.describes(self, pair: Pair) -> Bool {
+  @sides.size == pair.height and every y, row in @sides { is_row_of_sides(row, pair, y) }
+}
+
+pub fn Clearance.new(pair: Pair) -> Clearance {
+  claim result.describes(pair)
+
+  var sides = List<List<u32>>(), row = List.filled(pair.width, u32(0))
+  for y in 0..pair.height {
+    invariant sides.size == y and is_row_of_sides(row, pair, y - 1)
+    invariant every at, done in sides { is_row_of_sides(done, pair, at) }
+
+    row = next_row(pair, y, row)
+    sides.push(row)
+  }
+
+  Clearance { sides }
+}
+
+fn next_row(pair: Pair, y: Int, above: [u32]) -> List<u32> {
+  proved require is_row_of_sides(above, pair, y - 1)
+  claim is_row_of_sides(result, pair, y)
+
+  var row = List<u32>()
+  for x in 0..pair.width {
+    invariant row.size == x and every at, side in row { side == largest_side(pair, at, y) }
+
+    smallest = if x == 0 { u32(0) } else { min(row[x - 1], min(above[x], above[x - 1])) }
+    row.push(if pair.is_good(x, y) { smallest + 1 } else { 0 })
+  }
+
+  row
+}
+
+pub fn Clearance.is_clear(self, pair: Pair, x: Int, y: Int, radius: Size) -> Bool {
+  proved require @describes(pair)
+  claim result == is_clear(pair, x, y, radius)
+
+  (last_x, last_y) = (x + radius, y + radius)
+  proof largest_side_is_right(pair, last_x, last_y, 2 * radius + 1)
+  0 <= last_x < pair.width and 0 <= last_y < pair.height and @sides[last_y][last_x] > 2 * radius
+}
+
+spec fn is_row_of_sides(row: [u32], pair: Pair, y: Int) -> Bool {
+  row.size == pair.width and every x, side in row { side == largest_side(pair, x, y) }
+}
+
+spec fn largest_side(pair: Pair, x: Int, y: Int) -> Int {
+  decreases max(x + y + 2, 0)
+  claim result >= 0
+
+  if not is_good_pixel(pair, x, y) { return 0 }
+  above = min(largest_side(pair, x, y - 1), largest_side(pair, x - 1, y - 1))
+  1 + min(largest_side(pair, x - 1, y), above)
+}
+
+// A square is its last pixel and the three smaller squares that end beside that.
+proof fn largest_side_is_right(pair: Pair, x: Int, y: Int, side: Int) {
+  require side >= 0
+  decreases side
+  claim (largest_side(pair, x, y) >= side) == is_good_square(pair, x, y, side)
+
+  if side > 0 {
+    largest_side_is_right(pair, x - 1, y, side - 1)
+    largest_side_is_right(pair, x, y - 1, side - 1)
+    largest_side_is_right(pair, x - 1, y - 1, side - 1)
+  }
+}
