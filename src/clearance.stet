@@ -55,7 +55,7 @@ fn next_row(pair: Pair, y: Int, above: [u32]) -> List<u32> {
   row
 }
 
-pub fn Clearance.is_clear(self, pair: Pair, x: Int, y: Int, radius: Size) -> Bool {
+pub fn Clearance.is_clear_around(self, pair: Pair, x: Int, y: Int, radius: Size) -> Bool {
   proved require @describes(pair)
   claim result == is_clear(pair, x, y, radius)
 

@@ -23,7 +23,7 @@ test "a square is clear unless it holds a bad pixel or leaves the field" (
     for x in -1..12 {
       is_inside = radius <= x < 11 - radius and radius <= y < 8 - radius
       is_touched = bad.any(((u, v)) => (u - x).abs() <= radius and (v - y).abs() <= radius)
-      expect clearance.is_clear(pair, x, y, radius) == (is_inside and not is_touched)
+      expect clearance.is_clear_around(pair, x, y, radius) == (is_inside and not is_touched)
     }
   }
 }

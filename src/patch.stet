@@ -1,0 +1,66 @@
+// Small squares of pixels, and the statistics that are taken of them.
+
+import math
+import sorted
+
+// A square of numbers, indexed by offsets from its center that reach `radius` each way.
+pub data Patch { radius: Size, values: List<F64> }
+
+pub fn Patch.filled_by(radius: Size, value_at: fn(Int, Int) -> F64) -> Patch {
+  var values = List<F64>()
+  for dy in -radius..=radius {
+    for dx in -radius..=radius { values.push(value_at(dx, dy)) }
+  }
+
+  Patch { radius, values }
+}
+
+pub fn Patch.side(self) -> Int { 2 * @radius + 1 }
+
+pub fn Patch.row(self, dy: Int) -> [F64] { @values[(dy + @radius) * @side()..][..@side()] }
+
+pub fn Patch.at(self, dx: Int, dy: Int) -> F64 { @row(dy)[dx + @radius] }
+
+pub fn Patch.sum(self) -> F64 { math.sum(@values) }
+
+pub fn Patch.map(self, change: fn(F64) -> F64) -> Patch {
+  Patch { radius: @radius, values: @values.map(change) }
+}
+
+pub fn Patch.cropped(self, radius: Size) -> Patch {
+  Patch.filled_by(radius, (dx, dy) => @at(dx, dy))
+}
+
+// Takes off the local sky, which is the median of the outermost pixels.
+pub fn Patch.without_sky(self) -> Patch {
+  var rim = @row(-@radius) + @row(@radius)
+  for dy in 1 - @radius..@radius { rim.extend([@at(-@radius, dy), @at(@radius, dy)]) }
+  sky = median(rim)
+  @map(value => value - sky)
+}
+
+// Of an even number of values, this is the upper of the middle two.
+pub fn median(take values: List<F64>) -> F64 {
+  require not values.is_empty()
+
+  middle = values.size / 2
+  sorted.select_nth(edit values, middle, (a, b) => a < b)
+  values[middle]
+}
+
+// Whether offset (0, 0) is higher than all others within `radius`. A tie goes to the first in
+// reading order, so a flat top has one peak. There's none near a NaN.
+pub inline fn is_peak(radius: Size, value_at: fn(Int, Int) -> F64) -> Bool {
+  top = value_at(0, 0)
+
+  // Nearly every pixel loses to a close neighbor, so the search goes outward.
+  for dy in 0..=radius {
+    for dx in 0..=radius {
+      if dx == 0 and dy == 0 { continue }
+      if not (value_at(-dx, -dy) < top and value_at(dx, dy) <= top) { return false }
+      if dy > 0 and not (value_at(dx, -dy) < top and value_at(-dx, dy) <= top) { return false }
+    }
+  }
+
+  true
+}

@@ -1,0 +1,73 @@
+// Draws star fields for the tests.
+
+import math { pi }
+import random
+import ./image { Image }
+
+pub const width = 200
+pub const height = 170
+
+pub data Source { x: F64, y: F64, flux: F64 }
+
+// A star's Gaussian width is `seeing` at the first pixel, and grows by `seeing_drift` toward the
+// far corner.
+pub data Night {
+  seeing: F64,
+  seeing_drift: F64 = 0.0,
+  transparency: F64 = 1.0,
+  sky: F64 = 100.0,
+  sky_slope: F64 = 0.0,
+  shift: F64 = 0.0,
+}
+
+pub const sharp_night = Night { seeing: 1.1 }
+
+pub const soft_night = Night {
+  seeing: 1.6,
+  seeing_drift: 0.3,
+  transparency: 0.8,
+  sky: 400.0,
+  sky_slope: 0.3,
+}
+
+pub data Picture { pixels: List<F32>, noise: List<F32>, mask: List<u8>, saturation: F32 = 60_000.0 }
+
+pub fn Picture.image(self) -> Image {
+  Image { width, height, pixels: @pixels, noise: @noise, mask: @mask, saturation: @saturation }
+}
+
+pub fn index(x: Int, y: Int) -> Int { y * width + x }
+
+// Thirty stars, within half a pixel of (25, 25), (55, 25) and so on to (175, 145).
+pub fn star_grid(seed: Int) -> List<Source> {
+  var rng = random.new(seed)
+  List.filled_by(30, n => Source {
+    x: F64(25 + 30 * (n % 6)) + 0.6 * (rng.float() - 0.5),
+    y: F64(25 + 30 * (n / 6)) + 0.6 * (rng.float() - 0.5),
+    flux: 30_000.0 * 10.0.pow(rng.float()),
+  })
+}
+
+pub fn photograph(sources: [Source], night: Night, seed: Int) -> Picture {
+  var light = List.filled_by(width * height, at => night.sky + night.sky_slope * F64(at % width))
+  for source in sources { draw(edit light, source, night) }
+
+  var rng = random.new(seed)
+  Picture {
+    pixels: light.map(mean => F32(mean + mean.sqrt() * rng.normal())),
+    noise: light.map(mean => F32(mean.sqrt())),
+    mask: List.filled(light.size, u8(0)),
+  }
+}
+
+fn draw(edit light: [F64], source: Source, night: Night) {
+  sigma = night.seeing + night.seeing_drift * (source.x + source.y) / F64(width + height)
+  peak = source.flux * night.transparency / (2.0 * pi * sigma * sigma)
+  (column, row) = (source.x.to_int_clamped(0, width), source.y.to_int_clamped(0, height))
+  for y in max(row - 14, 0)..min(row + 15, height) {
+    for x in max(column - 14, 0)..min(column + 15, width) {
+      distance = (F64(x) - source.x - night.shift).hypot(F64(y) - source.y) / sigma
+      light[index(x, y)] += peak * (-0.5 * distance * distance).exp()
+    }
+  }
+}

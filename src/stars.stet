@@ -1,0 +1,120 @@
+// Picks the stars that the kernel is fitted to. The fit gets only their stamps, and never sees the
+// pictures, so no other pixel can affect it.
+
+import ./clearance { Clearance, is_clear }
+import ./image { Image, Pair }
+import ./patch { Patch, is_peak, median }
+
+// A star's brightest pixel in the reference.
+pub data Star { x: Int, y: Int }
+
+// The pixels around a star, less the local sky. The reference's patches are wider than the
+// exposure's by the kernel's radius, since blurring uses up that margin.
+pub data Stamp { star: Star, reference: Cutout, exposure: Cutout }
+pub data Cutout { light: Patch, variance: Patch }
+
+pub data Search { star_radius: Size, kernel_radius: Size, threshold: F64, max_stars: Size }
+
+// A neighbor spoils a star if it has this much of the star's height, and stands this many standard
+// deviations above the sky.
+const neighbor_fraction = 0.1
+const neighbor_threshold = 5.0
+
+// The four pixels beside a star's peak have on average at least this much of its height. A hot
+// pixel, which can be in the same place in both pictures, has less.
+const min_shoulder = 0.15
+
+// The field is cut into this many regions each way, which take turns to supply stars.
+const regions_per_side = 8
+
+// Returns the bright, isolated stars that have no bad pixel near them.
+pub fn pick_stars(pair: Pair, clearance: Clearance, search: Search) -> List<Star> {
+  proved require clearance.describes(pair)
+  claim every star in result {
+    is_clear(pair, star.x, star.y, search.star_radius + search.kernel_radius)
+  }
+
+  reach = search.star_radius + search.kernel_radius
+  var found = List<Candidate>()
+  for star in find_peaks(pair.reference, reach) {
+    if not clearance.is_clear_around(pair, star.x, star.y, reach) { continue }
+    stamp = cut_stamp(pair, star, search)
+    if stamp.reference.is_lone_star(search.threshold)
+        and stamp.exposure.is_lone_star(search.threshold) {
+      found.push(Candidate { star, height: stamp.reference.height() })
+    }
+  }
+
+  spread_out(found, pair.width, pair.height).first_items(search.max_stars).map(at => found[at].star)
+}
+
+data Candidate { star: Star, height: F64 }
+
+fn find_peaks(image: Image, reach: Size) -> List<Star> {
+  var peaks = List<Star>()
+  for y in reach..image.height - reach {
+    for x in reach..image.width - reach {
+      if is_peak(reach, (dx, dy) => image.pixel_at(x + dx, y + dy)) { peaks.push(Star { x, y }) }
+    }
+  }
+
+  peaks
+}
+
+// Orders the candidates' indexes: the brightest of each region, then the second of each, and so on.
+fn spread_out(candidates: [Candidate], width: Int, height: Int) -> List<Int> {
+  by_height = List.filled_by(candidates.size, at => at).sorted_by(at => -candidates[at].height)
+  var taken = Map<(Int, Int), Int>(), turns = List.filled(candidates.size, 0)
+  for at in by_height {
+    star = candidates[at].star
+    region = (star.x * regions_per_side / width, star.y * regions_per_side / height)
+    turns[at] = taken.get_or_insert(region, 0)
+    taken.increment(region)
+  }
+
+  by_height.sorted_by(at => turns[at])
+}
+
+pub fn cut_stamp(pair: Pair, star: Star, search: Search) -> Stamp {
+  proved require is_clear(pair, star.x, star.y, search.star_radius + search.kernel_radius)
+  claim result.star == star
+
+  reach = search.star_radius + search.kernel_radius
+  Stamp {
+    star,
+    reference: cut_out(pair.reference, star, reach, sky_radius: reach),
+    exposure: cut_out(pair.exposure, star, search.star_radius, sky_radius: reach),
+  }
+}
+
+fn cut_out(image: Image, star: Star, radius: Size, sky_radius: Size) -> Cutout {
+  pixels = Patch.filled_by(sky_radius, (dx, dy) => image.pixel_at(star.x + dx, star.y + dy))
+  variance = Patch.filled_by(radius, (dx, dy) => image.variance_at(star.x + dx, star.y + dy))
+  Cutout { light: pixels.without_sky().cropped(radius), variance }
+}
+
+pub fn Cutout.height(self) -> F64 { @light.at(0, 0) }
+
+fn Cutout.is_lone_star(self, threshold: F64) -> Bool {
+  shoulder = (@light.at(-1, 0) + @light.at(1, 0) + @light.at(0, -1) + @light.at(0, 1)) / 4.0
+  @stands_out(0, 0, threshold) and shoulder >= min_shoulder * @height() and not @has_neighbor()
+}
+
+fn Cutout.stands_out(self, dx: Int, dy: Int, threshold: F64) -> Bool {
+  @light.at(dx, dy) >= threshold * @variance.at(dx, dy).sqrt()
+}
+
+fn Cutout.has_neighbor(self) -> Bool {
+  inner = @light.radius - 1
+  for y in -inner..=inner {
+    for x in -inner..=inner {
+      // Noise or a slight misalignment can move the star's own peak by a pixel.
+      if max(x.abs(), y.abs()) <= 1 { continue }
+      is_bright =
+        @light.at(x, y) >= neighbor_fraction * @height() and @stands_out(x, y, neighbor_threshold)
+      if is_bright and is_peak(1, (dx, dy) => @light.at(x + dx, y + dy)) { return true }
+    }
+  }
+
+  false
+}

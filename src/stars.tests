@@ -1,0 +1,54 @@
+import ./image { pair_up }
+import ./scenes { Picture, Source, index, photograph, sharp_night, soft_night, star_grid }
+
+fn picked(reference: Picture, exposure: Picture, max_stars: Size = 100) -> List<Star> {
+  pair = pair_up(reference.image(), exposure.image()) else panic("scenes are of one size")
+  pick_stars(pair, Clearance(pair), Search {
+    star_radius: 6,
+    kernel_radius: 5,
+    threshold: 10.0,
+    max_stars,
+  })
+}
+
+fn picked_among(sources: [Source], max_stars: Size = 100) -> List<Star> {
+  picked(photograph(sources, sharp_night, 1), photograph(sources, soft_night, 2), max_stars)
+}
+
+const lone = Source { x: 50.0, y: 60.0, flux: 50_000.0 }
+
+test "every isolated star is picked, and nothing in an empty sky" {
+  expect picked_among(star_grid(0)).size == 30
+  expect picked_among([lone]) == [Star { x: 50, y: 60 }]
+  expect picked_among([]).is_empty()
+}
+
+test "a star that's faint, saturated, crowded or at the edge is left out" {
+  expect picked_among([Source { ..lone, flux: 1000.0 }]).is_empty()
+  expect picked_among([Source { ..lone, flux: 500_000.0 }]).is_empty()
+  expect picked_among([lone, Source { x: 57.0, y: 62.0, flux: 20_000.0 }]).is_empty()
+  expect picked_among([Source { ..lone, x: 10.0 }]).is_empty()
+}
+
+test "a bad pixel in either picture rules a star out as far as the fit would read" {
+  var pictures = [photograph([lone], sharp_night, 1), photograph([lone], soft_night, 2)]
+  distance = each(-12, -11, 0, 11, 12)
+  pictures[each(0, 1)].mask[index(50 + distance, 60 - distance)] = 4
+  expect picked(pictures[0], pictures[1]).is_empty() == (distance.abs() <= 11)
+}
+
+test "a hot pixel isn't a star, and nor is what only one picture shows" {
+  var hot = photograph([], sharp_night, 1)
+  hot.pixels[index(90, 90)] = 9000.0
+  expect picked(hot, hot).is_empty()
+  expect picked(photograph([lone], sharp_night, 1), hot).is_empty()
+}
+
+test "a bright cluster doesn't crowd out the rest of the field" {
+  candidates = [(10, 90.0), (20, 99.0), (700, 1.0)].map(((x, height)) => Candidate {
+    star: Star { x, y: 0 },
+    height,
+  })
+
+  expect spread_out(candidates, 800, 800) == [1, 2, 0]
+}
