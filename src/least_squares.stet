@@ -1,0 +1,72 @@
+// Linear least squares, by the normal equations.
+
+import math { dot }
+
+// `matrix * solution = target`. The matrix is symmetric, so row i holds only columns 0 to i.
+pub data Equations { matrix: List<List<F64>>, target: List<F64> }
+
+pub fn Equations.new(unknowns: Size) -> Equations {
+  Equations {
+    matrix: List.filled_by(unknowns, i => List.filled(i + 1, 0.0)),
+    target: List.filled(unknowns, 0.0),
+  }
+}
+
+// Adds the observation that `dot(terms, solution)` should be `value`.
+pub fn Equations.observe(edit self, terms: [F64], value: F64, weight: F64) {
+  for i, term in terms { add_scaled(edit @matrix[i], terms[..i + 1], weight * term) }
+  add_scaled(edit @target, terms, weight * value)
+}
+
+// Pulls toward zero any unknowns that the observations leave free. The strength is relative to the
+// mean of the diagonal.
+pub fn Equations.damp(edit self, strength: F64) {
+  var total = 0.0
+  for i, row in @matrix { total += row[i] }
+  ridge = strength * total / F64(@matrix.size)
+  for i in 0..@matrix.size { @matrix[i][i] += ridge }
+}
+
+// Returns none if the observations don't determine a solution.
+pub fn Equations.solve(self) -> List<F64>? { (try @factor()).solve(@target) }
+
+// A matrix's Cholesky factor.
+pub type Factor { lower: List<List<F64>> }
+
+// A pivot that has shrunk to this much of its diagonal entry is only rounding error.
+const min_pivot = 1e-13
+
+pub fn Equations.factor(self) -> Factor? {
+  var lower = List<List<F64>>()
+  for i, source in @matrix {
+    var row = List<F64>()
+    for j, earlier in lower { row.push((source[j] - dot(row, earlier[..j])) / earlier[j]) }
+    pivot = source[i] - dot(row, row)
+    if not (pivot > min_pivot * source[i]) { return none }
+    row.push(pivot.sqrt())
+    lower.push(row)
+  }
+
+  Factor { lower }
+}
+
+pub fn Factor.solve(self, target: [F64]) -> List<F64> {
+  var solution = List<F64>()
+  for i, row in @lower {
+    solution.push((target[i] - dot(row[..i], solution)) / row[i])
+  }
+
+  for i, row in reverse @lower {
+    value = solution[i] / row[i]
+    solution[i] = value
+    add_scaled(edit solution[..i], row[..i], -value)
+  }
+
+  solution
+}
+
+pub simd fn add_scaled(edit sums: [F64], values: [F64], scale: F64) {
+  require sums.size == values.size
+
+  for i in 0..sums.size { sums[i] += scale * values[i] }
+}
