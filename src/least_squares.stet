@@ -65,6 +65,9 @@ pub fn Factor.solve(self, target: [F64]) -> List<F64> {
   solution
 }
 
+// The variance of `dot(terms, solution)`, if each observation's weight was one over its variance.
+pub fn Factor.variance_of(self, terms: [F64]) -> F64 { dot(terms, @solve(terms)) }
+
 pub simd fn add_scaled(edit sums: [F64], values: [F64], scale: F64) {
   require sums.size == values.size
 

@@ -15,6 +15,11 @@ pub fn Patch.filled_by(radius: Size, value_at: fn(Int, Int) -> F64) -> Patch {
   Patch { radius, values }
 }
 
+// A bell whose peak is 1.
+pub fn Patch.gaussian(radius: Size, sigma: F64) -> Patch {
+  Patch.filled_by(radius, (dx, dy) => (-F64(dx * dx + dy * dy) / (2.0 * sigma * sigma)).exp())
+}
+
 pub fn Patch.side(self) -> Int { 2 * @radius + 1 }
 
 pub fn Patch.row(self, dy: Int) -> [F64] { @values[(dy + @radius) * @side()..][..@side()] }

@@ -2,7 +2,9 @@
 
 import math { pi }
 import random
-import ./image { Image }
+import ./clearance { Clearance }
+import ./image { Image, Pair, pair_up }
+import ./stars { Search, Stamp, cut_stamp, pick_stars }
 
 pub const width = 200
 pub const height = 170
@@ -18,6 +20,8 @@ pub data Night {
   sky: F64 = 100.0,
   sky_slope: F64 = 0.0,
   shift: F64 = 0.0,
+  // How many frames were averaged.
+  frames: F64 = 1.0,
 }
 
 pub const sharp_night = Night { seeing: 1.1 }
@@ -54,8 +58,8 @@ pub fn photograph(sources: [Source], night: Night, seed: Int) -> Picture {
 
   var rng = random.new(seed)
   Picture {
-    pixels: light.map(mean => F32(mean + mean.sqrt() * rng.normal())),
-    noise: light.map(mean => F32(mean.sqrt())),
+    pixels: light.map(mean => F32(mean + (mean / night.frames).sqrt() * rng.normal())),
+    noise: light.map(mean => F32((mean / night.frames).sqrt())),
     mask: List.filled(light.size, u8(0)),
   }
 }
@@ -70,4 +74,14 @@ fn draw(edit light: [F64], source: Source, night: Night) {
       light[index(x, y)] += peak * (-0.5 * distance * distance).exp()
     }
   }
+}
+
+pub fn pair_of(reference: Picture, exposure: Picture) -> Pair {
+  pair_up(reference.image(), exposure.image()) else panic("scenes are of one size")
+}
+
+pub fn stamps_of(reference: Picture, exposure: Picture) -> List<Stamp> {
+  pair = pair_of(reference, exposure)
+  search = Search { star_radius: 6, kernel_radius: 5, threshold: 10.0, max_stars: 100 }
+  pick_stars(pair, Clearance(pair), search).map(star => cut_stamp(pair, star, search))
 }

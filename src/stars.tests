@@ -1,18 +1,13 @@
-import ./image { pair_up }
-import ./scenes { Picture, Source, index, photograph, sharp_night, soft_night, star_grid }
-
-fn picked(reference: Picture, exposure: Picture, max_stars: Size = 100) -> List<Star> {
-  pair = pair_up(reference.image(), exposure.image()) else panic("scenes are of one size")
-  pick_stars(pair, Clearance(pair), Search {
-    star_radius: 6,
-    kernel_radius: 5,
-    threshold: 10.0,
-    max_stars,
-  })
+import ./scenes {
+  Picture, Source, index, photograph, sharp_night, soft_night, stamps_of, star_grid,
 }
 
-fn picked_among(sources: [Source], max_stars: Size = 100) -> List<Star> {
-  picked(photograph(sources, sharp_night, 1), photograph(sources, soft_night, 2), max_stars)
+fn picked(reference: Picture, exposure: Picture) -> List<Star> {
+  stamps_of(reference, exposure).map(stamp => stamp.star)
+}
+
+fn picked_among(sources: [Source]) -> List<Star> {
+  picked(photograph(sources, sharp_night, 1), photograph(sources, soft_night, 2))
 }
 
 const lone = Source { x: 50.0, y: 60.0, flux: 50_000.0 }

@@ -1,0 +1,81 @@
+// Fits the kernel to a set of stars, and measures how well it matches each one.
+
+import ./kernel { Kernel, Surface, blend, blur }
+import ./least_squares { Equations, add_scaled }
+import ./patch { Patch }
+import ./stars { Stamp }
+
+// What one star says about the mixture of basis shapes at its own position.
+pub data Evidence { stamp: Stamp, equations: Equations }
+
+// No pixel is taken to be known better than this much of its light, or the brightest star would
+// decide the kernel's sum alone.
+const precision_floor = 0.01
+
+// Smooth stars say nothing about a kernel's finest detail, which this keeps at zero.
+const damping = 1e-9
+
+pub fn weigh(take stamp: Stamp, shapes: [Patch]) -> Evidence {
+  responses = shapes.map(shape => blur(stamp.reference.light, shape))
+
+  // The fit would rather smooth away the reference's noise than match it, which leaves rings around
+  // bright stars. Faint stars bring most of that noise, so they count for less.
+  trust = stamp.reference.height() / stamp.reference.variance.at(0, 0).sqrt()
+  var equations = Equations(shapes.size)
+  for at, light in stamp.exposure.light.values {
+    weight = trust / (stamp.exposure.variance.values[at] + (precision_floor * light).powi(2))
+    equations.observe(responses.map(response => response.values[at]), light, weight)
+  }
+
+  Evidence { stamp, equations }
+}
+
+// How hard this star pulls on the fit, compared with others.
+pub fn Evidence.strength(self) -> F64 { @equations.matrix[0][0] }
+
+// Returns the kernel that best matches all of the stars, or none if they don't determine one.
+pub fn fit_kernel(evidence: [Evidence], shapes: [Patch], surface: Surface) -> Kernel? {
+  var equations = Equations(surface.term_count() * shapes.size)
+  for item in evidence {
+    add_star(edit equations, item.equations, surface.terms_at(item.stamp.star.x, item.stamp.star.y))
+  }
+
+  equations.damp(damping)
+  solution = try equations.solve()
+  radius = shapes[0].radius
+  coefficients = solution.chunks(shapes.size).map(amounts => blend(radius, shapes, amounts))
+  Kernel { radius, surface, coefficients }
+}
+
+// The field's unknowns are a block of the star's for each term. The kernel is taken to be constant
+// across one stamp, so each pair of terms gets a multiple of the star's own matrix.
+fn add_star(edit field: Equations, local: Equations, terms: [F64]) {
+  count = local.target.size
+  for i in 0..count {
+    local_row = List.filled_by(count, j => local.matrix[max(i, j)][min(i, j)])
+    for block, term in terms {
+      field.target[block * count + i] += term * local.target[i]
+      edit row = field.matrix[block * count + i]
+      for other in 0..=block {
+        columns = if other == block { i + 1 } else { count }
+        add_scaled(edit row[other * count..][..columns], local_row[..columns], term * terms[other])
+      }
+    }
+  }
+}
+
+// The mean squared residual over a stamp, in units of its variance, so a good match gives about 1.
+// The variance includes an error of `tolerance` times the star's light.
+pub fn misfit(stamp: Stamp, fitted: Kernel, tolerance: F64) -> F64 {
+  weights = fitted.at(stamp.star.x, stamp.star.y)
+  model = blur(stamp.reference.light, weights).values
+  model_variance = blur(stamp.reference.variance, weights.map(weight => weight * weight)).values
+  var total = 0.0
+  for at, light in stamp.exposure.light.values {
+    variance =
+      stamp.exposure.variance.values[at] + model_variance[at] + (tolerance * model[at]).powi(2)
+    total += (light - model[at]).powi(2) / variance
+  }
+
+  total / F64(model.size)
+}

@@ -1,0 +1,107 @@
+// Decides which stars to trust, and whether the kernel that they give can be trusted.
+
+import ./basis { kernel_basis }
+import ./fit { Evidence, fit_kernel, misfit, weigh }
+import ./kernel { Kernel, Surface }
+import ./least_squares { Equations }
+import ./patch { median }
+import ./refusal { Refusal }
+import ./stars { Stamp }
+
+pub data Demands { min_stars: Int, max_misfit: F64, tolerance: F64 } where min_stars > 0
+
+// A kernel, the stars that it was fitted to, and their median misfit.
+pub data Match { kernel: Kernel, stamps: List<Stamp>, misfit: F64 }
+
+// Fits a kernel, drops the stars that it doesn't match, and repeats until it matches all the rest.
+pub fn match_stars(stamps: [Stamp], radius: Size, surface: Surface, demands: Demands) -> Match
+    fails Refusal {
+  claim if stamps.size < demands.min_stars { fails Refusal.too_few_stars(_) }
+  claim if succeeds { result.stamps.size >= demands.min_stars }
+  claim if succeeds {
+    every kept in result.stamps { is_among(kept, stamps) }
+  }
+
+  if stamps.size < demands.min_stars { fail :too_few_stars(stamps.size) }
+  shapes = kernel_basis(radius)
+  typical = median(stamps.map(flux_ratio))
+  var evidence =
+    stamps.filter(stamp => is_steady(stamp, typical)).map(stamp => weigh(stamp, shapes))
+  loop {
+    invariant every item in evidence { is_among(item.stamp, stamps) }
+
+    if 2 * evidence.size < stamps.size { fail :poor_fit }
+    if evidence.size < demands.min_stars { fail :too_few_stars(evidence.size) }
+    fitted = fit_kernel(evidence, shapes, surface) else fail :poor_coverage
+    misfits = evidence.map(item => misfit(item.stamp, fitted, demands.tolerance))
+    if misfits.all(value => value <= demands.max_misfit) {
+      return Match {
+        kernel: fitted,
+        stamps: evidence.map(item => item.stamp),
+        misfit: median(misfits),
+      }
+    }
+
+    blames = share_blame(evidence, misfits, surface) else fail :poor_coverage
+    for at in reverse worst(blames) {
+      invariant every item in evidence { is_among(item.stamp, stamps) }
+
+      evidence.remove(at)
+    }
+  }
+}
+
+pub spec fn is_among(stamp: Stamp, stamps: [Stamp]) -> Bool {
+  any given in stamps { given.star == stamp.star }
+}
+
+fn flux_ratio(stamp: Stamp) -> F64 {
+  stamp.exposure.light.sum() / stamp.reference.light.cropped(stamp.exposure.light.radius).sum()
+}
+
+// A star that has changed by more than this factor could bend the fit so far that its neighbors
+// looked worse than it did.
+const max_flux_change = 1.5
+
+fn is_steady(stamp: Stamp, typical_ratio: F64) -> Bool {
+  1.0 / max_flux_change <= flux_ratio(stamp) / typical_ratio <= max_flux_change
+}
+
+// Estimates how much the whole fit would improve without each star. A bright star in a corner bends
+// the kernel its own way, so its own misfit shows only part of the harm that it does.
+fn share_blame(evidence: [Evidence], misfits: [F64], surface: Surface) -> List<F64>? {
+  places = evidence.map(item => surface.terms_at(item.stamp.star.x, item.stamp.star.y))
+  var equations = Equations(surface.term_count())
+  for at, item in evidence { equations.observe(places[at], 0.0, item.strength()) }
+  factor = try equations.factor()
+  typical = median(misfits)
+  List.filled_by(evidence.size, at => {
+    leverage = evidence[at].strength() * factor.variance_of(places[at])
+    (misfits[at] - typical) / (1.0 - leverage + min_visible_share)
+  })
+}
+
+// Keeps the blame finite for a star that decides its part of the field alone.
+const min_visible_share = 0.01
+
+// Returns the indexes of the highest blames, in order. An outlier spoils its neighbors' matches
+// too, so only those near the worst go in one round.
+fn worst(blames: [F64]) -> List<Int> {
+  var top = 0.0
+  for blame in blames { top = top.max_ignoring_nan(blame) }
+  List.filled_by(blames.size, at => at).filter(at => not (blames[at] < 0.8 * top))
+}
+
+// The kernel counts as a guess where its variance is this many times that of one star's own.
+const max_leverage = 25.0
+
+// Whether stars in these places pin down the surface's polynomials at each of the points.
+pub fn covers(stamps: [Stamp], surface: Surface, points: [(Int, Int)]) -> Bool {
+  var equations = Equations(surface.term_count())
+  for stamp in stamps {
+    equations.observe(surface.terms_at(stamp.star.x, stamp.star.y), 0.0, 1.0)
+  }
+
+  factor = equations.factor() else return false
+  points.all(((x, y)) => factor.variance_of(surface.terms_at(x, y)) <= max_leverage)
+}

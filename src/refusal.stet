@@ -1,0 +1,26 @@
+// Why a subtraction wasn't made.
+
+pub type Refusal =
+  // A width or height isn't positive, or the pictures, their slices or the outputs differ in size.
+  | wrong_size
+  // An option is outside the range that its comment gives.
+  | bad_option
+  // Fewer than `min_stars` good stars were found. This is how many there were.
+  | too_few_stars(Int)
+  // The good stars leave the kernel a guess in part of the field. A lower `degree` may do.
+  | poor_coverage
+  // No kernel matches most of the stars. The noise estimates or `kernel_radius` may be too small,
+  // or the exposure much sharper than the reference.
+  | poor_fit
+
+Refusal is Shown {
+  fn text(self) -> Text {
+    match self {
+      :wrong_size => "the pictures and the outputs aren't all of one size"
+      :bad_option => "an option is out of range"
+      :too_few_stars(count) => "too few good stars: found {count}"
+      :poor_coverage => "the good stars don't cover the field"
+      :poor_fit => "no kernel matches most of the stars"
+    }
+  }
+}
