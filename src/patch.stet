@@ -36,12 +36,11 @@ pub fn Patch.cropped(self, radius: Size) -> Patch {
   Patch.filled_by(radius, (dx, dy) => @at(dx, dy))
 }
 
-// Takes off the local sky, which is the median of the outermost pixels.
-pub fn Patch.without_sky(self) -> Patch {
+// The local sky is the median of the outermost pixels.
+pub fn Patch.sky(self) -> F64 {
   var rim = @row(-@radius) + @row(@radius)
   for dy in 1 - @radius..@radius { rim.extend([@at(-@radius, dy), @at(@radius, dy)]) }
-  sky = median(rim)
-  @map(value => value - sky)
+  median(rim)
 }
 
 // Of an even number of values, this is the upper of the middle two.

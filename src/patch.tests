@@ -3,7 +3,7 @@ expect median([5.0, 1.0, 900.0]) == 5.0
 test "a neighbor on the rim doesn't move the sky" {
   patch = Patch { radius: 1, values: [10.0, 10.0, 500.0, 10.0, 70.0, 10.0, 10.0, 10.0, 10.0] }
   expect patch.at(1, -1) == 500.0
-  expect patch.without_sky().cropped(0).values == [60.0]
+  expect patch.sky() == 10.0 and patch.cropped(0).values == [70.0]
 }
 
 test "two equal pixels make one peak" {

@@ -11,7 +11,7 @@ pub data Star { x: Int, y: Int }
 // The pixels around a star, less the local sky. The reference's patches are wider than the
 // exposure's by the kernel's radius, since blurring uses up that margin.
 pub data Stamp { star: Star, reference: Cutout, exposure: Cutout }
-pub data Cutout { light: Patch, variance: Patch }
+pub data Cutout { light: Patch, variance: Patch, sky: F64 }
 
 pub data Search { star_radius: Size, kernel_radius: Size, threshold: F64, max_stars: Size }
 
@@ -90,7 +90,8 @@ pub fn cut_stamp(pair: Pair, star: Star, search: Search) -> Stamp {
 fn cut_out(image: Image, star: Star, radius: Size, sky_radius: Size) -> Cutout {
   pixels = Patch.filled_by(sky_radius, (dx, dy) => image.pixel_at(star.x + dx, star.y + dy))
   variance = Patch.filled_by(radius, (dx, dy) => image.variance_at(star.x + dx, star.y + dy))
-  Cutout { light: pixels.without_sky().cropped(radius), variance }
+  sky = pixels.sky()
+  Cutout { light: pixels.cropped(radius).map(value => value - sky), variance, sky }
 }
 
 pub fn Cutout.height(self) -> F64 { @light.at(0, 0) }
