@@ -15,9 +15,11 @@ pub fn Patch.filled_by(radius: Size, value_at: fn(Int, Int) -> F64) -> Patch {
   Patch { radius, values }
 }
 
-// A bell whose peak is 1.
-pub fn Patch.gaussian(radius: Size, sigma: F64) -> Patch {
-  Patch.filled_by(radius, (dx, dy) => (-F64(dx * dx + dy * dy) / (2.0 * sigma * sigma)).exp())
+// A bell whose peak is 1, at offset (x, y).
+pub fn Patch.gaussian(radius: Size, sigma: F64, x: F64 = 0.0, y: F64 = 0.0) -> Patch {
+  Patch.filled_by(radius, (dx, dy) => {
+    (-((F64(dx) - x).powi(2) + (F64(dy) - y).powi(2)) / (2.0 * sigma * sigma)).exp()
+  })
 }
 
 pub fn Patch.side(self) -> Int { 2 * @radius + 1 }
