@@ -1,5 +1,179 @@
 // Subtracts a reference star field from a new exposure, and lists what has changed.
 
-import ./src/image
+import ./src/clearance { Clearance, is_clear }
+import ./src/difference { Difference, is_exact_mask }
+import ./src/image { Image, Pair, pair_up }
+import ./src/kernel { Surface }
+import ./src/matching { Demands, Match, covers, match_stars }
+import ./src/patch { median }
+import ./src/refusal { Refusal }
+import ./src/spots { Detector, Spot, find_spots, star_sigma }
+import ./src/stars { Search, Star, cut_stamp, pick_stars }
 
-pub type Image = image.Image
+// Start from `default_options`, and change what you need. Every number has to be finite.
+pub data Options {
+  // The kernel reaches this many pixels each way, and so does the mask around a bad pixel. About
+  // 1.5 times the exposure's FWHM suits. At least 1.
+  kernel_radius: i32 = 7,
+  // A star is matched out to this many pixels each way. The same size suits. At least 2.
+  star_radius: i32 = 7,
+  // The kernel varies across the field as a polynomial of this degree: 0, 1 or 2.
+  degree: i32 = 2,
+  // With fewer good stars than this, the job is refused. At least 1.
+  min_stars: i32 = 20,
+  // No more stars than this are tried. At least `min_stars`.
+  max_stars: i32 = 400,
+  // A good star's peak is this many standard deviations above the sky in both pictures. Above 0.
+  star_threshold: F64 = 10.0,
+  // A star isn't good if its residuals' mean chi-square is above this. Above 0.
+  max_misfit: F64 = 2.0,
+  // A spot is listed if its significance is at least this. Above 0.
+  spot_threshold: F64 = 5.0,
+  // The fraction of a steady star's light that calibration errors may leave behind, as one standard
+  // deviation. It's added to the noise of stars and spots. At least 0.
+  tolerance: F64 = 0.01,
+}
+
+pub data Report {
+  // What has changed, the most significant first.
+  spots: List<Spot>,
+  // The stars that the kernel was fitted to.
+  stars: List<Star>,
+  // The kernel's sum in the middle of the field: the exposure's light for one unit of the
+  // reference's.
+  flux_scale: F64,
+  // The full width at half maximum of those stars in the exposure, in pixels.
+  fwhm: F64,
+  // The median of those stars' mean chi-squares, which is about 1 for a good match.
+  misfit: F64,
+}
+
+export fn default_options() -> Options { Options {} }
+
+// Says in English why a job was refused.
+export fn explain(reason: Refusal) -> Text { "{reason}" }
+
+// Blurs the reference to match the exposure, and writes the exposure less that to `pixels`, with
+// each pixel's standard deviation in `noise`. `mask` gets 1 where the kernel touches a bad pixel of
+// either picture or leaves the field, and there the other two get 0. Elsewhere it gets 0. The
+// outputs are the size of the pictures, and mustn't overlap them or each other.
+export fn subtract(
+  reference: Image,
+  exposure: Image,
+  options: Options,
+  edit pixels: [F32],
+  edit noise: [F32],
+  edit mask: [u8],
+) -> Report fails Refusal {
+  // A refusal leaves the outputs untouched.
+  claim if fails {
+    identical(pixels, old pixels) and identical(noise, old noise) and mask == old mask
+  }
+
+  // There were enough stars, and none has a bad pixel anywhere that the fit reads.
+  claim if succeeds { result.stars.size >= options.min_stars }
+  claim if succeeds {
+    pair_up(reference, exposure) is some(field) and every star in result.stars {
+      is_clear(field, star.x, star.y, options.star_radius + options.kernel_radius)
+    }
+  }
+
+  // A pixel is masked exactly when its kernel touches a bad pixel, and no spot is centered on one.
+  claim if succeeds {
+    pair_up(reference, exposure) is some(field)
+      and is_exact_mask(mask, field, options.kernel_radius)
+  }
+
+  claim if succeeds {
+    pair_up(reference, exposure) is some(field)
+      and every spot in result.spots { is_clear(field, spot.x, spot.y, options.kernel_radius) }
+  }
+
+  claim if succeeds {
+    every spot in result.spots { spot.significance >= options.spot_threshold }
+  }
+
+  pair = pair_up(reference, exposure) else fail :wrong_size
+  area = reference.pixels.size
+  if pixels.size != area or noise.size != area or mask.size != area { fail :wrong_size }
+  if not options.are_valid() { fail :bad_option }
+
+  clearance = Clearance(pair)
+  Match { kernel, stamps, misfit } = match_pictures(pair, clearance, options)
+  change = Difference(pair, clearance, kernel, median(stamps.map(stamp => stamp.reference.sky)))
+  sigma = star_sigma(stamps)
+  detector = Detector {
+    kernel,
+    sigma,
+    threshold: options.spot_threshold,
+    tolerance: options.tolerance,
+  }
+
+  report = Report {
+    spots: find_spots(pair, change, detector),
+    stars: stamps.map(stamp => stamp.star),
+    flux_scale: kernel.at(pair.width / 2, pair.height / 2).sum(),
+    fwhm: fwhm_per_sigma * sigma,
+    misfit,
+  }
+
+  // These come last, so that even running out of memory leaves the outputs untouched.
+  pixels.copy_from(change.pixels)
+  noise.copy_from(change.noise)
+  mask.copy_from(change.mask)
+  report
+}
+
+const fwhm_per_sigma = 2.3548
+
+fn Options.are_valid(self) -> Bool {
+  @kernel_radius >= 1
+    and @star_radius >= 2
+    and 0 <= @degree <= 2
+    and 1 <= @min_stars <= @max_stars
+    and [@star_threshold, @max_misfit, @spot_threshold].all(
+      limit => limit.is_finite() and limit > 0.0
+    )
+    and @tolerance.is_finite()
+    and @tolerance >= 0.0
+}
+
+fn match_pictures(pair: Pair, clearance: Clearance, options: Options) -> Match fails Refusal {
+  proved require clearance.describes(pair)
+  claim if succeeds { result.stamps.size >= options.min_stars }
+  claim if succeeds { result.kernel.radius == options.kernel_radius }
+  claim if succeeds {
+    every stamp in result.stamps {
+      is_clear(pair, stamp.star.x, stamp.star.y, options.star_radius + options.kernel_radius)
+    }
+  }
+
+  Options { kernel_radius, star_radius, degree, min_stars, max_stars, max_misfit, tolerance, .. } =
+    options
+  search = Search { star_radius, kernel_radius, threshold: options.star_threshold, max_stars }
+  stamps = pick_stars(pair, clearance, search).map(star => cut_stamp(pair, star, search))
+  surface = Surface { width: pair.width, height: pair.height, degree }
+  matched =
+    match_stars(stamps, kernel_radius, surface, Demands { min_stars, max_misfit, tolerance })
+  if not covers(matched.stamps, surface, probe_points(pair, clearance, kernel_radius)) {
+    fail :poor_coverage
+  }
+
+  matched
+}
+
+const probes_per_side = 64
+
+// A grid of places where the kernel will be used. A part of the field that's masked needs no stars.
+fn probe_points(pair: Pair, clearance: Clearance, radius: Size) -> List<(Int, Int)> {
+  proved require clearance.describes(pair)
+
+  var points = List<(Int, Int)>()
+  for y in radius..pair.height by pair.height.ceil_div(probes_per_side) {
+    for x in radius..pair.width by pair.width.ceil_div(probes_per_side) {
+      if clearance.is_clear_around(pair, x, y, radius) { points.push((x, y)) }
+    }
+  }
+
+  points
+}

@@ -8,6 +8,17 @@ pub spec fn is_clear(pair: Pair, x: Int, y: Int, radius: Int) -> Bool {
   is_good_square(pair, x + radius, y + radius, 2 * radius + 1)
 }
 
+// The harm, in the caller's own numbers: no pixel of a clear square is masked or saturated.
+pub proof fn clear_means_sound(pair: Pair, x: Int, y: Int, radius: Int, u: Int, v: Int) {
+  require is_clear(pair, x, y, radius), (u - x).abs() <= radius, (v - y).abs() <= radius
+
+  spec at = v * pair.width + u
+  claim pair.reference.mask[at] == 0 and pair.reference.pixels[at] < pair.reference.saturation
+  claim pair.exposure.mask[at] == 0 and pair.exposure.pixels[at] < pair.exposure.saturation
+
+  prove is_good_pixel(pair, u, v)
+}
+
 spec fn is_good_square(pair: Pair, last_x: Int, last_y: Int, side: Int) -> Bool {
   every y in last_y - side + 1..last_y + 1 {
     every x in last_x - side + 1..last_x + 1 { is_good_pixel(pair, x, y) }

@@ -13,7 +13,7 @@ pub data Evidence { stamp: Stamp, equations: Equations }
 const precision_floor = 0.01
 
 // Smooth stars say nothing about a kernel's finest detail, which this keeps at zero.
-const damping = 1e-9
+const damping = 1e-11
 
 pub fn weigh(take stamp: Stamp, shapes: [Patch]) -> Evidence {
   responses = shapes.map(shape => blur(stamp.reference.light, shape))
@@ -34,7 +34,12 @@ pub fn weigh(take stamp: Stamp, shapes: [Patch]) -> Evidence {
 pub fn Evidence.strength(self) -> F64 { @equations.matrix[0][0] }
 
 // Returns the kernel that best matches all of the stars, or none if they don't determine one.
-pub fn fit_kernel(evidence: [Evidence], shapes: [Patch], surface: Surface) -> Kernel? {
+pub fn fit_kernel(
+  evidence: [Evidence],
+  shapes: [Patch],
+  radius: Size,
+  surface: Surface,
+) -> Kernel? {
   var equations = Equations(surface.term_count() * shapes.size)
   for item in evidence {
     add_star(edit equations, item.equations, surface.terms_at(item.stamp.star.x, item.stamp.star.y))
@@ -42,7 +47,6 @@ pub fn fit_kernel(evidence: [Evidence], shapes: [Patch], surface: Surface) -> Ke
 
   equations.damp(damping)
   solution = try equations.solve()
-  radius = shapes[0].radius
   coefficients = solution.chunks(shapes.size).map(amounts => blend(radius, shapes, amounts))
   Kernel { radius, surface, coefficients }
 }

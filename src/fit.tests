@@ -5,7 +5,8 @@ fn fit_night(night: Night, reference: Night = sharp_night) -> (Kernel, List<Stam
   stamps = stamps_of(photograph(star_grid(0), reference, 1), photograph(star_grid(0), night, 2))
   shapes = kernel_basis(5)
   evidence = stamps.map(stamp => weigh(stamp, shapes))
-  fitted = fit_kernel(evidence, shapes, Surface { width, height, degree: 2 }) else panic("no fit")
+  fitted =
+    fit_kernel(evidence, shapes, 5, Surface { width, height, degree: 2 }) else panic("no fit")
   (fitted, stamps)
 }
 
@@ -36,4 +37,4 @@ test "stars match to within their noise, on a softer, shifted, equal or sharper 
   for stamp in stamps { expect 0.6 < misfit(stamp, fitted, 0.01) < 1.4 }
 }
 
-expect fit_kernel([], kernel_basis(1), Surface { width, height, degree: 0 }) is none
+expect fit_kernel([], kernel_basis(1), 1, Surface { width, height, degree: 0 }) is none

@@ -54,6 +54,10 @@ pub data Pair { width: Int, height: Int, reference: Image, exposure: Image }
 
 // Returns none unless both pictures, and all of their slices, are of one size.
 pub fn pair_up(reference: Image, exposure: Image) -> Pair? {
+  claim if result is some(pair) {
+    identical(pair.reference, reference) and identical(pair.exposure, exposure)
+  }
+
   (width, height) = (reference.width, reference.height)
   if not (reference.has_shape(width, height) and exposure.has_shape(width, height)) { return none }
   Pair { width, height, reference, exposure }

@@ -31,10 +31,10 @@ pub fn match_stars(stamps: [Stamp], radius: Size, surface: Surface, demands: Dem
     invariant every item in evidence { is_among(item.stamp, stamps) }
 
     if 2 * evidence.size < stamps.size { fail :poor_fit }
-    if evidence.size < demands.min_stars { fail :too_few_stars(evidence.size) }
-    fitted = fit_kernel(evidence, shapes, surface) else fail :poor_coverage
+    fitted = fit_kernel(evidence, shapes, radius, surface) else fail :poor_coverage
     misfits = evidence.map(item => misfit(item.stamp, fitted, demands.tolerance))
     if misfits.all(value => value <= demands.max_misfit) {
+      if evidence.size < demands.min_stars { fail :too_few_stars(evidence.size) }
       return Match {
         kernel: fitted,
         stamps: evidence.map(item => item.stamp),

@@ -1,0 +1,179 @@
+import random
+import ./src/scenes {
+  Night, Picture, Source, height, index, photograph, sharp_night, soft_night, star_grid, width,
+}
+
+const small = Options { kernel_radius: 5, star_radius: 6 }
+
+data Outputs { pixels: List<F32>, noise: List<F32>, mask: List<u8> }
+
+fn unwritten() -> Outputs {
+  area = width * height
+  Outputs {
+    pixels: List.filled(area, F32(7)),
+    noise: List.filled(area, F32(8)),
+    mask: List.filled(area, u8(9)),
+  }
+}
+
+fn Outputs.receive(edit self, reference: Picture, exposure: Picture, options: Options) -> Report {
+  subtract(reference.image(), exposure.image(), options, edit @pixels, edit @noise, edit @mask)
+}
+
+fn run(reference: Picture, exposure: Picture, options: Options = small) -> (Report, Outputs) {
+  var outputs = unwritten()
+  report = outputs.receive(reference, exposure, options)
+  (report, outputs)
+}
+
+// Also checks that a refusal wrote nothing.
+fn refusal_of(sources: [Source], options: Options = small, night: Night = soft_night) -> Refusal? {
+  var outputs = unwritten()
+  _ = outputs.receive(
+    photograph(sources, sharp_night, 1),
+    photograph(sources, night, 2),
+    options,
+  ) catch reason {
+    expect outputs == unwritten()
+    return reason
+  }
+
+  none
+}
+
+test "steady stars vanish without rings, and only what changed is listed" {
+  var tonight = star_grid(0)
+  tonight[8].flux *= 0.5
+  tonight.push(Source { x: 130.0, y: 100.0, flux: 2500.0 })
+  (report, outputs) =
+    run(photograph(star_grid(0), sharp_night, 1), photograph(tonight, soft_night, 2))
+  expect report.spots.map(spot => (spot.x, spot.y, spot.flux > 0.0))
+    == [(85, 55, false), (130, 100, true)]
+  expect report.stars.size == 29 and (report.flux_scale - 0.8).abs() < 0.01
+  expect (report.fwhm - 4.1).abs() < 0.1 and (report.misfit - 1.0).abs() < 0.15
+
+  for star in report.stars {
+    for y in star.y - 8..=star.y + 8 {
+      for x in star.x - 8..=star.x + 8 {
+        expect outputs.pixels[index(x, y)].abs() < 5.0 * outputs.noise[index(x, y)]
+      }
+    }
+  }
+}
+
+test "too few stars are refused, and a saturated one doesn't count" {
+  var sources = star_grid(0)
+  expect refusal_of([]) == :too_few_stars(0)
+  expect refusal_of(sources[..19]) == :too_few_stars(19)
+  expect refusal_of(sources, Options { ..small, min_stars: 30 }) is none
+  sources[3].flux = 600_000.0
+  expect refusal_of(sources, Options { ..small, min_stars: 30 }) == :too_few_stars(29)
+}
+
+test "stars along one edge are refused, unless the kernel is constant" {
+  sources = star_grid(0)[..12]
+  expect refusal_of(sources, Options { ..small, min_stars: 10 }) == :poor_coverage
+  expect refusal_of(sources, Options { ..small, min_stars: 10, degree: 0 }, Night { seeing: 1.6 })
+    is none
+}
+
+test "a part of the field that's masked needs no stars" {
+  sources = star_grid(0)[..18]
+  var exposure = photograph(sources, soft_night, 2)
+  exposure.mask[index(0, 100)..].fill(1)
+  expect run(photograph(sources, sharp_night, 1), exposure, Options {
+    ..small,
+    min_stars: 18,
+  }) succeeds
+}
+
+test "a kernel that's too small for the night is refused" {
+  expect refusal_of(star_grid(0), Options { ..small, kernel_radius: 1 }) == :poor_fit
+}
+
+test "options out of range are refused" {
+  options = each(
+    Options { kernel_radius: 0 },
+    Options { star_radius: 1 },
+    Options { degree: -1 },
+    Options { degree: 3 },
+    Options { min_stars: 0 },
+    Options { max_stars: 19 },
+    Options { star_threshold: 0.0 },
+    Options { max_misfit: F64.nan() },
+    Options { spot_threshold: F64.infinity() },
+    Options { tolerance: -0.01 },
+  )
+  expect refusal_of([], options) == :bad_option
+}
+
+test "radii larger than the field find no stars" {
+  options = Options { kernel_radius: i32.max_value(), star_radius: i32.max_value() }
+  expect refusal_of(star_grid(0), options) == :too_few_stars(0)
+}
+
+test "an output of the wrong size is refused" {
+  var outputs = unwritten()
+  match each(0, 1, 2) {
+    0 => outputs.pixels.push(0.0)
+    1 => outputs.noise.clear()
+    else => outputs.mask.truncate(5)
+  }
+
+  picture = photograph(star_grid(0), sharp_night, 1)
+  expect outputs.receive(picture, picture, small) fails :wrong_size
+}
+
+test "no more than max_stars are used" {
+  (reference, exposure) =
+    (photograph(star_grid(0), sharp_night, 1), photograph(star_grid(0), soft_night, 2))
+  expect run(reference, exposure, Options { ..small, max_stars: 25 }).0.stars.size == 25
+}
+
+test "a picture less itself is blank" {
+  picture = photograph(star_grid(0), sharp_night, 1)
+  (report, outputs) = run(picture, picture)
+  expect report.spots.is_empty() and outputs.pixels.all(value => value.abs() < 0.1)
+}
+
+test "the pictures' units don't matter" {
+  tonight = star_grid(0) + [Source { x: 130.0, y: 100.0, flux: 2500.0 }]
+  (reference, exposure) =
+    (photograph(star_grid(0), sharp_night, 1), photograph(tonight, soft_night, 2))
+  (before, after) = each((1e-25, 1e-25), (1e-25, 1e20), (1e20, 1.0))
+  (report, _) = run(rescaled(reference, F32(before)), rescaled(exposure, F32(after)))
+  expect report.spots.map(spot => (spot.x, spot.y)) == [(130, 100)]
+}
+
+fn rescaled(picture: Picture, unit: F32) -> Picture {
+  Picture {
+    pixels: picture.pixels.map(value => value * unit),
+    noise: picture.noise.map(value => value * unit),
+    mask: picture.mask,
+    saturation: picture.saturation * unit,
+  }
+}
+
+test "what a bad pixel holds changes nothing, and the mask covers just its kernel" {
+  var rng = random.new(each(0..3))
+  var pictures = [photograph(star_grid(0), sharp_night, 1), photograph(star_grid(0), soft_night, 2)]
+  bad = List.filled_by(8, _ => (rng.below(width), rng.below(height))) + [(85, 85)]
+  for (x, y) in bad { pictures[rng.below(2)].mask[index(x, y)] = 2 }
+  (report, outputs) = run(pictures[0], pictures[1])
+
+  for at, flag in outputs.mask {
+    (x, y) = (at % width, at / width)
+    is_inside = 5 <= x < width - 5 and 5 <= y < height - 5
+    expect (flag == 1)
+      == (not is_inside or bad.any(((u, v)) => max((u - x).abs(), (v - y).abs()) <= 5))
+  }
+
+  for (x, y) in bad {
+    for edit picture in pictures {
+      picture.pixels[index(x, y)] = try rng.choice([F32.nan(), F32.infinity(), -1e20, 50_000.0])
+      picture.noise[index(x, y)] = try rng.choice([F32.nan(), 0.0, 1e-9])
+    }
+  }
+
+  expect run(pictures[0], pictures[1]) == (report, outputs)
+}
