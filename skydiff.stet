@@ -101,10 +101,13 @@ export fn subtract(
   clearance = Clearance(pair)
   Match { kernel, stamps, misfit } = match_pictures(pair, clearance, options)
   change = Difference(pair, clearance, kernel, median(stamps.map(stamp => stamp.reference.sky)))
-  sigma = star_sigma(stamps)
+  sigma = star_sigma(stamps.map(stamp => stamp.exposure.light))
   detector = Detector {
     kernel,
     sigma,
+    reference_sigma: star_sigma(
+      stamps.map(stamp => stamp.reference.light.cropped(options.star_radius))
+    ),
     threshold: options.spot_threshold,
     tolerance: options.tolerance,
   }

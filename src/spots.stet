@@ -1,11 +1,11 @@
 // Lists the significant spots in a difference image, with a filter shaped like a star.
 
-import math { dot, tau }
+import math { dot, sum, tau }
 import ./difference { Difference }
-import ./image { Pair }
+import ./image { Image, Pair }
 import ./kernel { Kernel, blur }
 import ./patch { Patch, is_peak, median }
-import ./stars { Stamp }
+import ./wings { halo_at }
 
 // Something that has changed.
 pub data Spot {
@@ -17,26 +17,32 @@ pub data Spot {
   y_offset: F64,
   // The light that was gained, or lost if it's negative, in the exposure's unit.
   flux: F64,
-  // The size of `flux`, in standard deviations.
+  // The size of `flux` over its error, which includes what bright stars may leave behind.
   significance: F64,
   // Part of it is masked, so its flux and position are less sure.
   is_near_mask: Bool,
 }
 
-// What a spot is measured against. `sigma` is the Gaussian width of a star in the exposure.
-pub data Detector { kernel: Kernel, sigma: F64, threshold: F64, tolerance: F64 }
+// What a spot is measured against. The sigmas are a star's Gaussian width in each picture.
+pub data Detector {
+  kernel: Kernel,
+  sigma: F64,
+  reference_sigma: F64,
+  threshold: F64,
+  tolerance: F64,
+}
 
-// The median Gaussian width of these stars in the exposure.
-pub fn star_sigma(stamps: [Stamp]) -> F64 {
-  median(stamps.map(stamp => {
+// The median Gaussian width of these stars.
+pub fn star_sigma(stars: [Patch]) -> F64 {
+  median(stars.map(star => {
     // For a Gaussian, this ratio of sums is 2 pi sigma^2. Unlike a second moment, it's barely
     // moved by noise in the wings.
-    squares = stamp.exposure.light.map(light => light * light)
+    squares = star.map(light => light * light)
     (squares.sum().powi(2) / dot(squares.values, squares.values) / tau).sqrt()
   }))
 }
 
-pub fn is_unmasked(mask: [u8], pair: Pair, x: Int, y: Int) -> Bool {
+fn is_unmasked(mask: [u8], pair: Pair, x: Int, y: Int) -> Bool {
   0 <= x < pair.width and 0 <= y < pair.height and mask[y * pair.width + x] == 0
 }
 
@@ -60,89 +66,101 @@ pub fn find_spots(pair: Pair, change: Difference, detector: Detector) -> List<Sp
       if top * top < screen * screen * pair.exposure.variance_at(x, y) { continue }
       if not is_peak(radius / 2, (dx, dy) => top.sign() * response.at(x + dx, y + dy)) { continue }
 
-      x_offset = vertex(response.at(x - 1, y), top, response.at(x + 1, y))
-      y_offset = vertex(response.at(x, y - 1), top, response.at(x, y + 1))
-      centered = Patch.gaussian(radius, detector.sigma, x_offset, y_offset)
-      (flux, error) = measure(pair, change, detector, centered, x, y)
-      significance = flux.abs() / error
-      if not (significance >= detector.threshold) { continue }
-
-      is_near_mask = window(pair, change, x, y, radius, (_, _) => 1.0).values.has(0.0)
-      spots.push(Spot { x, y, x_offset, y_offset, flux, significance, is_near_mask })
+      if measure_peak(pair, change, detector, response, radius, x, y) is some(spot) {
+        spots.push(spot)
+      }
     }
   }
 
   spots.sorted_by(spot => -spot.significance)
 }
 
-// Fits the bell to the unmasked pixels around (x, y), and returns its flux and that flux's error.
-fn measure(
+// Fits a star's shape to the peak at (x, y), and returns it if it's significant.
+fn measure_peak(
   pair: Pair,
   change: Difference,
   detector: Detector,
-  bell: Patch,
-  x: Int,
-  y: Int,
-) -> (F64, F64) {
-  radius = bell.radius
-  filter = window(pair, change, x, y, radius, (u, v) => bell.at(u - x, v - y))
-  changed = window(pair, change, x, y, radius, (u, v) => F64(change.pixels[v * pair.width + u]))
-  own_variance = window(pair, change, x, y, radius, (u, v) => {
-    filter.at(u - x, v - y).powi(2) * pair.exposure.variance_at(u, v)
-  })
-
-  variance = own_variance.sum()
-    + reference_variance(pair, detector.kernel.at(x, y), filter, x, y)
-    + (detector.tolerance * steady_light(pair, changed, filter, x, y)).powi(2)
-  to_flux = bell.sum() / dot(filter.values, filter.values)
-  (to_flux * dot(filter.values, changed.values), to_flux * variance.sqrt())
-}
-
-// The values at the pixels around (x, y), with 0 for those that are masked or outside the field.
-fn window(
-  pair: Pair,
-  change: Difference,
-  x: Int,
-  y: Int,
+  response: Response,
   radius: Size,
-  value_at: fn(Int, Int) -> F64,
-) -> Patch {
-  Patch.filled_by(radius, (dx, dy) => {
-    if is_unmasked(change.mask, pair, x + dx, y + dy) { value_at(x + dx, y + dy) } else { 0.0 }
-  })
+  x: Int,
+  y: Int,
+) -> Spot? {
+  claim if result is some(spot) {
+    spot.x == x and spot.y == y and spot.significance >= detector.threshold
+  }
+
+  x_offset = vertex(response.at(x - 1, y), response.at(x, y), response.at(x + 1, y))
+  y_offset = vertex(response.at(x, y - 1), response.at(x, y), response.at(x, y + 1))
+  bell = Patch.gaussian(radius, detector.sigma, x_offset, y_offset)
+  aperture = Aperture(pair, change, bell, x, y)
+  signal = aperture.signal(pair, change)
+  own_variance = aperture.variance(pair.exposure)
+
+  // Most peaks are only noise, and can be told from that before the slower errors are worked out.
+  if signal.abs() < detector.threshold * own_variance.sqrt() { return none }
+  variance = own_variance
+    + aperture.reference_variance(pair, detector.kernel)
+    + aperture.residue_variance(pair, change, detector)
+  significance = signal.abs() / variance.sqrt()
+  if not (significance >= detector.threshold) { return none }
+
+  weights = aperture.weights.values
+  flux = signal * bell.sum() / dot(weights, weights)
+  Spot { x, y, x_offset, y_offset, flux, significance, is_near_mask: weights.has(0.0) }
 }
 
-// Blurring shares each reference pixel's noise among its neighbors, so adding up the difference's
-// variances would give too little. This follows each pixel through the kernel and the filter.
-fn reference_variance(pair: Pair, weights: Patch, filter: Patch, x: Int, y: Int) -> F64 {
-  padded = Patch.filled_by(filter.radius + 2 * weights.radius, (dx, dy) => {
-    if max(dx.abs(), dy.abs()) <= filter.radius { filter.at(dx, dy) } else { 0.0 }
+// A weight for each pixel around (x, y), which is 0 if it's masked or outside the field.
+data Aperture { x: Int, y: Int, weights: Patch }
+
+fn Aperture.new(pair: Pair, change: Difference, bell: Patch, x: Int, y: Int) -> Aperture {
+  weights = Patch.filled_by(bell.radius, (dx, dy) => {
+    if is_unmasked(change.mask, pair, x + dx, y + dy) { bell.at(dx, dy) } else { 0.0 }
   })
 
-  gains = blur(padded, Patch { radius: weights.radius, values: weights.values.reversed() })
-
-  // No unmasked pixel's kernel reaches a pixel that's bad or outside the field, so those have no
-  // gain.
-  Patch
-    .filled_by(gains.radius, (dx, dy) => {
-      gain = gains.at(dx, dy)
-      if gain == 0.0 { 0.0 } else { gain * gain * pair.reference.variance_at(x + dx, y + dy) }
-    })
-    .sum()
+  Aperture { x, y, weights }
 }
 
-// The filter's response to the light that was here already, above the local sky.
-fn steady_light(pair: Pair, changed: Patch, filter: Patch, x: Int, y: Int) -> F64 {
-  var levels = List<F64>(), weights = List<F64>()
-  for dy in -filter.radius..=filter.radius {
-    for dx in -filter.radius..=filter.radius {
-      if filter.at(dx, dy) == 0.0 { continue }
-      levels.push(pair.exposure.pixel_at(x + dx, y + dy) - changed.at(dx, dy))
-      weights.push(filter.at(dx, dy))
+// Calls `term` with each pixel that has a weight, and that weight.
+fn Aperture.map(self, term: fn(Int, Int, F64) -> F64) -> List<F64> {
+  var terms = List<F64>()
+  for dy in -@weights.radius..=@weights.radius {
+    for dx in -@weights.radius..=@weights.radius {
+      weight = @weights.at(dx, dy)
+      if weight != 0.0 { terms.push(term(@x + dx, @y + dy, weight)) }
     }
   }
 
-  dot(weights, levels) - filter.sum() * median(levels)
+  terms
+}
+
+fn Aperture.signal(self, pair: Pair, change: Difference) -> F64 {
+  sum(@map((x, y, weight) => weight * F64(change.pixels[y * pair.width + x])))
+}
+
+fn Aperture.variance(self, picture: Image) -> F64 {
+  sum(@map((x, y, weight) => weight * weight * picture.variance_at(x, y)))
+}
+
+// Blurring shares each reference pixel's noise among its neighbors, so adding up the difference's
+// variances would give too little. This follows each pixel through the kernel and the aperture.
+fn Aperture.reference_variance(self, pair: Pair, fitted: Kernel) -> F64 {
+  padded = Patch.filled_by(@weights.radius + 2 * fitted.radius, (dx, dy) => {
+    if max(dx.abs(), dy.abs()) <= @weights.radius { @weights.at(dx, dy) } else { 0.0 }
+  })
+
+  mirrored = Patch { radius: fitted.radius, values: fitted.at(@x, @y).values.reversed() }
+
+  // No unmasked pixel's kernel reaches one that's bad or outside the field, so those get no weight.
+  Aperture { x: @x, y: @y, weights: blur(padded, mirrored) }.variance(pair.reference)
+}
+
+// The square of the signal that unchanged stars may leave, here and from nearby.
+fn Aperture.residue_variance(self, pair: Pair, change: Difference, detector: Detector) -> F64 {
+  levels = @map((x, y, _) => pair.exposure.pixel_at(x, y) - F64(change.pixels[y * pair.width + x]))
+  steady_light = dot(@map((_, _, weight) => weight), levels) - @weights.sum() * median(levels)
+  blur_variance = (detector.sigma.powi(2) - detector.reference_sigma.powi(2)).abs()
+  halo = @weights.sum() * halo_at(pair, @x, @y, detector.kernel.radius, blur_variance)
+  (detector.tolerance * steady_light).powi(2) + halo * halo
 }
 
 // Where a parabola through three values turns, relative to the middle one, which is the peak.

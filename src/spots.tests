@@ -13,7 +13,7 @@ fn true_detector() -> Detector {
   bell = Patch.gaussian(5, (sigma * sigma - 1.1 * 1.1).sqrt())
   coefficients: List<Patch> = [bell.map(value => value / bell.sum())]
   exact = Kernel { radius: 5, surface: Surface { width, height, degree: 0 }, coefficients }
-  Detector { kernel: exact, sigma, threshold: 5.0, tolerance: 0.01 }
+  Detector { kernel: exact, sigma, reference_sigma: 1.1, threshold: 5.0, tolerance: 0.01 }
 }
 
 fn spots_between(reference: Picture, exposure: Picture) -> List<Spot> {
@@ -24,7 +24,7 @@ fn spots_between(reference: Picture, exposure: Picture) -> List<Spot> {
 
 test "the stars' width is measured" {
   stamps = stamps_of(photograph(star_grid(0), sharp_night, 1), photograph(star_grid(0), night, 2))
-  expect (star_sigma(stamps) - sigma).abs() < 0.03
+  expect (star_sigma(stamps.map(stamp => stamp.exposure.light)) - sigma).abs() < 0.03
 }
 
 test "a new star and a vanished one are each listed once, with their places and fluxes" {
@@ -63,8 +63,10 @@ test "an empty sky's fluxes scatter by their errors, even from a noisy reference
   var ratios = List<F64>()
   for y in 5..height - 5 by 7 {
     for x in 5..width - 5 by 7 {
-      (flux, error) = measure(pair, change, detector, Patch.gaussian(5, sigma), x, y)
-      ratios.push(flux / error)
+      aperture = Aperture(pair, change, Patch.gaussian(5, sigma), x, y)
+      variance =
+        aperture.variance(pair.exposure) + aperture.reference_variance(pair, detector.kernel)
+      ratios.push(aperture.signal(pair, change) / variance.sqrt())
     }
   }
 
