@@ -1,0 +1,69 @@
+#include "telescope.h"
+
+#include <math.h>
+#include <stdlib.h>
+
+static double uniform(uint64_t *state) {
+  *state = *state * 6364136223846793005u + 1442695040888963407u;
+  return ((*state >> 12) + 0.5) / 0x1p52;
+}
+
+static double normal(uint64_t *state) {
+  double length = sqrt(-2 * log(uniform(state)));
+  return length * cos(2 * M_PI * uniform(state));
+}
+
+Frame new_frame(int width, int height) {
+  size_t area = (size_t)width * height;
+  Frame frame = {width, height, area, calloc(area, sizeof(float)), calloc(area, sizeof(float)),
+                 calloc(area, 1)};
+  if (!frame.pixels || !frame.noise || !frame.mask) abort();
+  return frame;
+}
+
+void free_frame(Frame *frame) {
+  free(frame->pixels);
+  free(frame->noise);
+  free(frame->mask);
+}
+
+skydiff_Image image_of(const Frame *frame) {
+  return (skydiff_Image){.width = frame->width,
+                         .height = frame->height,
+                         .pixels = {frame->pixels, frame->area},
+                         .noise = {frame->noise, frame->area},
+                         .mask = {frame->mask, frame->area},
+                         .saturation = SATURATION};
+}
+
+void scatter_stars(Source *stars, int count, int width, int height, uint64_t seed) {
+  for (int i = 0; i < count; i++) {
+    stars[i].x = width * uniform(&seed);
+    stars[i].y = height * uniform(&seed);
+    stars[i].flux = 1000 * pow(0.005 + uniform(&seed), -1.6);
+  }
+}
+
+static void draw(Frame *frame, Source star, Night night) {
+  const int reach = 40;
+  double fwhm = night.fwhm * (1 + night.drift * (star.x + star.y) / (frame->width + frame->height));
+  double core = fwhm * fwhm / (4 * (cbrt(2) - 1));
+  double peak = star.flux * night.transparency * 2 / (M_PI * core);
+  for (int y = fmax(star.y - reach, 0); y < fmin(star.y + reach, frame->height); y++) {
+    for (int x = fmax(star.x - reach, 0); x < fmin(star.x + reach, frame->width); x++) {
+      double fall = 1 + ((x - star.x) * (x - star.x) + (y - star.y) * (y - star.y)) / core;
+      frame->pixels[(size_t)y * frame->width + x] += peak / (fall * fall * fall);
+    }
+  }
+}
+
+Frame photograph(const Source *stars, int count, int width, int height, Night night, uint64_t seed) {
+  Frame frame = new_frame(width, height);
+  for (int i = 0; i < count; i++) draw(&frame, stars[i], night);
+  for (size_t at = 0; at < frame.area; at++) {
+    double light = frame.pixels[at] + night.sky + night.sky_slope * (at % width);
+    frame.noise[at] = sqrt(light / night.frames);
+    frame.pixels[at] = fmin(light + frame.noise[at] * normal(&seed), SATURATION);
+  }
+  return frame;
+}

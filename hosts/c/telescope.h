@@ -1,0 +1,29 @@
+// A simulated telescope, which stands in for the archive's files in the demo and the tests.
+#ifndef TELESCOPE_H
+#define TELESCOPE_H
+
+#include "skydiff.h"
+
+typedef struct { double x, y, flux; } Source;
+
+// `fwhm` is in pixels, and grows by the fraction `drift` across the field. `frames` is how many
+// exposures were averaged.
+typedef struct { double fwhm, drift, transparency, sky, sky_slope, frames; } Night;
+
+typedef struct { int width, height; size_t area; float *pixels, *noise; uint8_t *mask; } Frame;
+
+Frame new_frame(int width, int height);
+void free_frame(Frame *frame);
+
+// Describes a frame to the library, which reads it in place.
+skydiff_Image image_of(const Frame *frame);
+
+// Scatters stars at random: mostly faint ones, and a few that saturate.
+void scatter_stars(Source *stars, int count, int width, int height, uint64_t seed);
+
+// Stars have a Moffat profile, whose wings are much wider than a Gaussian's.
+Frame photograph(const Source *stars, int count, int width, int height, Night night, uint64_t seed);
+
+#define SATURATION 60000.0f
+
+#endif
