@@ -100,18 +100,18 @@ export fn subtract(
 
   clearance = Clearance(pair)
   Match { kernel, stamps, misfit } = match_pictures(pair, clearance, options)
-  change = Difference(pair, clearance, kernel, median(stamps.map(stamp => stamp.reference.sky)))
   sigma = star_sigma(stamps.map(stamp => stamp.exposure.light))
-  detector = Detector {
-    kernel,
-    sigma,
-    reference_sigma: star_sigma(
-      stamps.map(stamp => stamp.reference.light.cropped(options.star_radius))
-    ),
-    threshold: options.spot_threshold,
-    tolerance: options.tolerance,
+  reference_sigma = star_sigma(stamps.map(stamp => stamp.reference_core()))
+  blur_variance = sigma.powi(2) - reference_sigma.powi(2)
+  if blur_variance > (F64(options.kernel_radius) / min_kernel_sigmas).powi(2) {
+    fail :kernel_too_small
   }
 
+  change = Difference(pair, clearance, kernel, median(stamps.map(stamp => stamp.reference.sky)))
+  if not change.is_finite() { fail :overflow }
+
+  threshold = options.spot_threshold
+  detector = Detector { kernel, sigma, blur_variance, threshold, tolerance: options.tolerance }
   report = Report {
     spots: find_spots(pair, change, detector),
     stars: stamps.map(stamp => stamp.star),
@@ -128,6 +128,10 @@ export fn subtract(
 }
 
 const fwhm_per_sigma = 2.3548
+
+// A kernel has to reach this many times the blur's Gaussian width. A smaller one can still match
+// the stars' cores, but the light that it misses makes false spots all over the field.
+const min_kernel_sigmas = 3.0
 
 fn Options.are_valid(self) -> Bool {
   @kernel_radius >= 1

@@ -177,3 +177,59 @@ test "what a bad pixel holds changes nothing, and the mask covers just its kerne
 
   expect run(pictures[0], pictures[1]) == (report, outputs)
 }
+
+test "a kernel that matches the stars but cuts off the blur is refused" {
+  expect refusal_of(star_grid(0), small, Night { seeing: 1.9 }) is none
+  expect refusal_of(star_grid(0), small, Night { seeing: 2.1 }) == :kernel_too_small
+}
+
+test "a difference that's too large for a float is refused" {
+  var reference = rescaled(photograph(star_grid(0), sharp_night, 1), 1e-20)
+  reference.pixels[index(40, 40)] = -1e29
+  expect run(reference, photograph(star_grid(0), soft_night, 2)) fails :overflow
+}
+
+test "wild pixels that nobody masked give a refusal or sound numbers" {
+  set_time_limit(120s)
+  var rng = random.new(each(0..24))
+  var pictures = [photograph(star_grid(0), sharp_night, 1), photograph(star_grid(0), soft_night, 2)]
+  for _ in 0..rng.between(1, 40) {
+    edit picture = pictures[rng.below(2)]
+    picture.saturation = F32.infinity()
+    start = rng.below(width * height - 3)
+    end = start + rng.between(1, 3)
+    value = try rng.choice([F32(9e29), -9e29, 1e-44, 1e-20, 0.0, 1e9, -1e9])
+    if rng.chance(0.5) {
+      picture.pixels[start..end].fill(value)
+    } else {
+      picture.noise[start..end].fill(value)
+    }
+  }
+
+  options = Options {
+    ..small,
+    min_stars: 1,
+    degree: i32(rng.below(3)),
+    max_misfit: try rng.choice([2.0, 1e300]),
+  }
+
+  (report, _) = run(pictures[0], pictures[1], options) catch _ { return }
+  expect report.flux_scale.is_finite() and report.fwhm.is_finite()
+  for spot in report.spots {
+    expect spot.flux.is_finite() and spot.significance.is_finite()
+    expect spot.x_offset.abs() <= 0.5 and spot.y_offset.abs() <= 0.5
+  }
+}
+
+type Side = Int where 1 <= it <= 12
+
+test "a tiny picture of anything is refused" (columns: Side, rows: Side, values: [F32; 7]) {
+  var pixels = List.filled_by(columns * rows, at => values[at % 7])
+  var noise = List.filled(pixels.size, F32(1)), mask = List.filled(pixels.size, u8(0))
+  given = Picture { pixels, noise, mask }
+  tiny = Image { ..given.image(), width: columns, height: rows }
+  options = Options { kernel_radius: 1, star_radius: 2 }
+  expect subtract(tiny, tiny, options, edit pixels, edit noise, edit mask) fails :too_few_stars(_)
+}
+
+expect explain(:too_few_stars(3)) == "too few good stars: found 3"

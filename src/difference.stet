@@ -42,6 +42,10 @@ pub fn Difference.new(
   Difference { pixels, noise, mask }
 }
 
+pub fn Difference.is_finite(self) -> Bool {
+  @pixels.all(value => value.is_finite()) and @noise.all(value => value.is_finite())
+}
+
 fn spread_mask(pair: Pair, clearance: Clearance, radius: Size) -> List<u8> {
   proved require clearance.describes(pair)
   claim is_exact_mask(result, pair, radius)

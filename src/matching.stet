@@ -55,9 +55,7 @@ pub spec fn is_among(stamp: Stamp, stamps: [Stamp]) -> Bool {
   any given in stamps { given.star == stamp.star }
 }
 
-fn flux_ratio(stamp: Stamp) -> F64 {
-  stamp.exposure.light.sum() / stamp.reference.light.cropped(stamp.exposure.light.radius).sum()
-}
+fn flux_ratio(stamp: Stamp) -> F64 { stamp.exposure.light.sum() / stamp.reference_core().sum() }
 
 // A star that has changed by more than this factor could bend the fit so far that its neighbors
 // looked worse than it did.

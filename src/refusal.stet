@@ -12,6 +12,10 @@ pub type Refusal =
   // No kernel matches most of the stars. The noise estimates or `kernel_radius` may be too small,
   // or the exposure much sharper than the reference.
   | poor_fit
+  // The exposure is so much softer that a kernel of this `kernel_radius` would leave wide halos.
+  | kernel_too_small
+  // A pixel of the difference, or its noise, is too large for a float.
+  | overflow
 
 Refusal is Shown {
   fn text(self) -> Text {
@@ -21,6 +25,8 @@ Refusal is Shown {
       :too_few_stars(count) => "too few good stars: found {count}"
       :poor_coverage => "the good stars don't cover the field"
       :poor_fit => "no kernel matches most of the stars"
+      :kernel_too_small => "the blur is too wide for the kernel"
+      :overflow => "the difference is too large for a float"
     }
   }
 }

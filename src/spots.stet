@@ -23,14 +23,9 @@ pub data Spot {
   is_near_mask: Bool,
 }
 
-// What a spot is measured against. The sigmas are a star's Gaussian width in each picture.
-pub data Detector {
-  kernel: Kernel,
-  sigma: F64,
-  reference_sigma: F64,
-  threshold: F64,
-  tolerance: F64,
-}
+// What a spot is measured against. `sigma` is a star's Gaussian width in the exposure, and
+// `blur_variance` is how much its square has grown since the reference.
+pub data Detector { kernel: Kernel, sigma: F64, blur_variance: F64, threshold: F64, tolerance: F64 }
 
 // The median Gaussian width of these stars.
 pub fn star_sigma(stars: [Patch]) -> F64 {
@@ -158,8 +153,8 @@ fn Aperture.reference_variance(self, pair: Pair, fitted: Kernel) -> F64 {
 fn Aperture.residue_variance(self, pair: Pair, change: Difference, detector: Detector) -> F64 {
   levels = @map((x, y, _) => pair.exposure.pixel_at(x, y) - F64(change.pixels[y * pair.width + x]))
   steady_light = dot(@map((_, _, weight) => weight), levels) - @weights.sum() * median(levels)
-  blur_variance = (detector.sigma.powi(2) - detector.reference_sigma.powi(2)).abs()
-  halo = @weights.sum() * halo_at(pair, @x, @y, detector.kernel.radius, blur_variance)
+  halo =
+    @weights.sum() * halo_at(pair, @x, @y, detector.kernel.radius, detector.blur_variance.abs())
   (detector.tolerance * steady_light).powi(2) + halo * halo
 }
 

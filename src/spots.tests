@@ -10,10 +10,11 @@ const night = Night { seeing: sigma }
 
 // The kernel that turns `sharp_night` into `night`.
 fn true_detector() -> Detector {
-  bell = Patch.gaussian(5, (sigma * sigma - 1.1 * 1.1).sqrt())
+  blur_variance = sigma * sigma - 1.1 * 1.1
+  bell = Patch.gaussian(5, blur_variance.sqrt())
   coefficients: List<Patch> = [bell.map(value => value / bell.sum())]
   exact = Kernel { radius: 5, surface: Surface { width, height, degree: 0 }, coefficients }
-  Detector { kernel: exact, sigma, reference_sigma: 1.1, threshold: 5.0, tolerance: 0.01 }
+  Detector { kernel: exact, sigma, blur_variance, threshold: 5.0, tolerance: 0.01 }
 }
 
 fn spots_between(reference: Picture, exposure: Picture) -> List<Spot> {

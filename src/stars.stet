@@ -94,6 +94,9 @@ fn cut_out(image: Image, star: Star, radius: Size, sky_radius: Size) -> Cutout {
   Cutout { light: pixels.cropped(radius).map(value => value - sky), variance, sky }
 }
 
+// The reference's light over just the pixels that the exposure's covers.
+pub fn Stamp.reference_core(self) -> Patch { @reference.light.cropped(@exposure.light.radius) }
+
 pub fn Cutout.height(self) -> F64 { @light.at(0, 0) }
 
 fn Cutout.is_lone_star(self, threshold: F64) -> Bool {
