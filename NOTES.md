@@ -12,3 +12,17 @@
 4. Every output pixel whose kernel touches a bad pixel is masked, and no other is.
 5. No listed spot is centered on a masked or bad pixel.
 6. A star that hasn't changed leaves no ring and no spot, and a clear change is listed.
+
+## Other rules
+- A pixel is also bad if it's saturated, if its noise isn't positive, or if its value or noise is NaN or at least 1e30 in size. So a new star that saturates is masked, and at most its wings are listed.
+- A border as wide as the kernel's radius is masked.
+- Only the reference is blurred. A somewhat sharper exposure works too, and works best from a deep reference.
+- A star is isolated if no significant peak near it has a tenth of its height. Its peaks in the two pictures have to be within a pixel of each other.
+- The brightest stars are tried first, from each part of the field in turn. Those that have varied or don't match are dropped, and don't count toward `min_stars`. If over half are dropped, the job is refused.
+- The kernel's sum varies across the field along with its shape, which allows for thin cloud.
+- The job is refused if the kernel's radius is under three times the Gaussian width of the blur that's needed.
+- A change that's smooth over more than about 64 pixels is taken for sky, and removed.
+- Fading is listed as well as brightening, with a negative flux. By default a star has to change by about 5%, however bright it is.
+- A spot near a much brighter star has to stand out from the halo that the star may leave. The halo stays in the difference image, and isn't in its noise.
+- Fluxes and the FWHM assume Gaussian stars. With realistic wings, a flux comes out about a tenth low.
+- Noise alone reaches the default threshold about once in three million pixels. A very crowded field has some ten times as many false spots, just above the threshold.
