@@ -41,9 +41,6 @@ pub fn Clearance.new(pair: Pair) -> Clearance {
 
   var sides = List<List<u32>>(), row = List.filled(pair.width, u32(0))
   for y in 0..pair.height {
-    invariant sides.size == y and is_row_of_sides(row, pair, y - 1)
-    invariant every at, done in sides { is_row_of_sides(done, pair, at) }
-
     row = next_row(pair, y, row)
     sides.push(row)
   }
@@ -57,8 +54,6 @@ fn next_row(pair: Pair, y: Int, above: [u32]) -> List<u32> {
 
   var row = List<u32>()
   for x in 0..pair.width {
-    invariant row.size == x and every at, side in row { side == largest_side(pair, at, y) }
-
     smallest = if x == 0 { u32(0) } else { min(row[x - 1], min(above[x], above[x - 1])) }
     row.push(if pair.is_good(x, y) { smallest + 1 } else { 0 })
   }

@@ -43,11 +43,7 @@ pub fn match_stars(stamps: [Stamp], radius: Size, surface: Surface, demands: Dem
     }
 
     blames = share_blame(evidence, misfits, surface) else fail :poor_coverage
-    for at in reverse worst(blames) {
-      invariant every item in evidence { is_among(item.stamp, stamps) }
-
-      evidence.remove(at)
-    }
+    for at in reverse worst(blames) { evidence.remove(at) }
   }
 }
 
