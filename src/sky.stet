@@ -14,6 +14,8 @@ data Sample { column: Int, row: Int, x: Int, y: Int, level: F64, count: Size }
 
 // `mask` is 0 for the pixels to measure and change.
 pub fn remove_sky(edit pixels: [F32], mask: [u8], width: Int, height: Int) {
+  require pixels.size == width * height, mask.size == pixels.size
+
   (across, down) = (Axis(width), Axis(height))
   samples = sample_cells(pixels, mask, across, down)
   if samples.is_empty() { return }
