@@ -57,7 +57,8 @@ static void draw(Frame *frame, Source star, Night night) {
   }
 }
 
-Frame photograph(const Source *stars, int count, int width, int height, Night night, uint64_t seed) {
+Frame photograph(const Source *stars, int count, int width, int height, Night night,
+                 uint64_t seed) {
   Frame frame = new_frame(width, height);
   for (int i = 0; i < count; i++) draw(&frame, stars[i], night);
   for (size_t at = 0; at < frame.area; at++) {

@@ -117,7 +117,8 @@ static void test_a_whole_chip(void) {
   }
   assert(chance <= 8);
   for (int n = 0; n < NOVAE; n++) {
-    assert(listings[n] == !touches_bad(&field, round(field.novae[n].x), round(field.novae[n].y), 7));
+    Source nova = field.novae[n];
+    assert(listings[n] == !touches_bad(&field, round(nova.x), round(nova.y), 7));
   }
   free_job(&job);
   free_field(&field);
