@@ -46,7 +46,7 @@ For every call that returns:
 All of the tests use simulated skies. None uses real telescope data.
 
 - That the reported stars are the ones that were fitted, and that the fit reads no farther from them than that. A test overwrites the bad pixels, and expects the same output.
-- That good pictures are accepted, and which reason a refusal gives.
+- That an ordinary pixel never counts as bad, that good pictures are accepted, and which reason a refusal gives.
 - All of the numerical work: which stars are isolated and steady, the kernel, the sky, the noise, and the spots' positions, fluxes and significances.
 - Calls from C: a whole 2048 × 4096 chip, several threads at once, and untouched output when memory runs out.
 - That a call ends without a panic. Indexes and integer sums are checked at run time.
