@@ -1,9 +1,7 @@
 # Notes
 
 ## Open questions
-- **Does a bad pixel in the new exposure spread?** Only the reference is blurred, so "whose kernel touches a bad pixel" could mean only the reference's. Here a bad pixel in either image masks the whole kernel square around it. That meets both readings, and costs some sky.
-- **Are cosmic rays already masked?** They're assumed to be. One that isn't is a real difference between the pictures, and is listed.
-- **How few stars are too few?** The spec gives no number. It's an option, 20 by default.
+None.
 
 ## Rules that must always hold
 1. A saturated or masked star never helps fit the kernel.
@@ -11,10 +9,13 @@
 3. A refusal leaves my output buffers exactly as they were.
 4. Every output pixel whose kernel touches a bad pixel is masked, and no other is.
 5. No listed spot is centered on a masked or bad pixel.
-6. A star that hasn't changed leaves no ring and no spot, and a clear change is listed.
+6. When a job succeeds, a star that hasn't changed leaves no ring, and steady stars and empty sky give no more spots than noise would.
+7. A clear change in an unmasked star is listed, even if it's the brightest in the field, and that star isn't among the fitted ones.
 
 ## Other rules
 - A pixel is also bad if it's saturated, if its noise isn't positive, or if its value or noise is NaN or at least 1e30 in size. So a new star that saturates is masked, and at most its wings are listed.
+- A bad pixel in either picture masks the whole kernel square around it.
+- A cosmic ray that nobody masked is listed.
 - A border as wide as the kernel's radius is masked.
 - Only the reference is blurred. A somewhat sharper exposure works too, and works best from a deep reference.
 - A star is isolated if no significant peak near it has a tenth of its height. Its peaks in the two pictures have to be within a pixel of each other.
