@@ -3,7 +3,7 @@
 #include <math.h>
 #include <stdlib.h>
 
-static double uniform(uint64_t *state) {
+double uniform(uint64_t *state) {
   *state = *state * 6364136223846793005u + 1442695040888963407u;
   return ((*state >> 12) + 0.5) / 0x1p52;
 }
@@ -44,15 +44,27 @@ void scatter_stars(Source *stars, int count, int width, int height, uint64_t see
   }
 }
 
+// The mean of a profile whose peak is 1, over a grid of points in the pixel at offset (dx, dy).
+static double moffat(double dx, double dy, double core, int points) {
+  double total = 0;
+  for (int i = 0; i < points * points; i++) {
+    double u = dx + (i % points + 0.5) / points - 0.5, v = dy + (i / points + 0.5) / points - 0.5;
+    double fall = 1 + (u * u + v * v) / core;
+    total += 1 / (fall * fall * fall);
+  }
+  return total / (points * points);
+}
+
 static void draw(Frame *frame, Source star, Night night) {
-  const int reach = 40;
   double fwhm = night.fwhm * (1 + night.drift * (star.x + star.y) / (frame->width + frame->height));
   double core = fwhm * fwhm / (4 * (cbrt(2) - 1));
   double peak = star.flux * night.transparency * 2 / (M_PI * core);
+  int reach = fmax(40, sqrt(core * cbrt(peak / 0.1)));
   for (int y = fmax(star.y - reach, 0); y < fmin(star.y + reach, frame->height); y++) {
     for (int x = fmax(star.x - reach, 0); x < fmin(star.x + reach, frame->width); x++) {
-      double fall = 1 + ((x - star.x) * (x - star.x) + (y - star.y) * (y - star.y)) / core;
-      frame->pixels[(size_t)y * frame->width + x] += peak / (fall * fall * fall);
+      double dx = x - star.x, dy = y - star.y;
+      int points = night.is_averaged && dx * dx + dy * dy < 150 ? 5 : 1;
+      frame->pixels[(size_t)y * frame->width + x] += peak * moffat(dx, dy, core, points);
     }
   }
 }
@@ -63,7 +75,7 @@ Frame photograph(const Source *stars, int count, int width, int height, Night ni
   for (int i = 0; i < count; i++) draw(&frame, stars[i], night);
   for (size_t at = 0; at < frame.area; at++) {
     double light = frame.pixels[at] + night.sky + night.sky_slope * (at % width);
-    frame.noise[at] = sqrt(light / night.frames);
+    frame.noise[at] = sqrt((light + night.read_variance) / night.frames);
     frame.pixels[at] = fmin(light + frame.noise[at] * normal(&seed), SATURATION);
   }
   return frame;

@@ -7,10 +7,17 @@
 typedef struct { double x, y, flux; } Source;
 
 // `fwhm` is in pixels, and grows by the fraction `drift` across the field. `frames` is how many
-// exposures were averaged.
-typedef struct { double fwhm, drift, transparency, sky, sky_slope, frames; } Night;
+// exposures were averaged. If `is_averaged`, a star's profile is averaged over each pixel, and
+// otherwise it's taken at the pixel's middle.
+typedef struct {
+  double fwhm, drift, transparency, sky, sky_slope, frames, read_variance;
+  bool is_averaged;
+} Night;
 
 typedef struct { int width, height; size_t area; float *pixels, *noise; uint8_t *mask; } Frame;
+
+// A random number between 0 and 1.
+double uniform(uint64_t *state);
 
 Frame new_frame(int width, int height);
 void free_frame(Frame *frame);

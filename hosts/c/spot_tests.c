@@ -1,0 +1,195 @@
+// Tests that what has changed is listed, and nothing else, in fields of stars with realistic wings.
+#include <math.h>
+#include <stdio.h>
+#include <string.h>
+
+#include "skydiff.h"
+#include "telescope.h"
+
+enum { MAX_STARS = 2048, UNWRITTEN = 0x5a };
+
+// A square field, with each star as it is in the reference and in the exposure.
+typedef struct {
+  int side, count;
+  Night archived, last;
+  Source before[MAX_STARS], after[MAX_STARS];
+} Scene;
+
+typedef skydiff_ReportOrRefusal Result;
+
+// The state of the test that's running. `strays` counts spots where nothing changed, over its draws.
+static struct { const char *name; int draw, strays; bool has_failed; uint64_t random; } trial;
+
+#define CHECK(condition, ...)                                    \
+  do {                                                           \
+    if (condition) break;                                        \
+    trial.has_failed = true;                                     \
+    fprintf(stderr, "%s, draw %d: ", trial.name, trial.draw);    \
+    fprintf(stderr, __VA_ARGS__);                                \
+    fputc('\n', stderr);                                         \
+  } while (0)
+
+static double between(double low, double high) {
+  return low + (high - low) * uniform(&trial.random);
+}
+
+static uint64_t new_seed(void) { return between(0, 0x1p52); }
+
+static Night night(double fwhm, double frames) {
+  return (Night){.fwhm = fwhm, .transparency = 1, .sky = 500, .frames = frames,
+                 .read_variance = 25, .is_averaged = true};
+}
+
+static void add_star(Scene *scene, double x, double y, double before, double after) {
+  scene->before[scene->count] = (Source){x, y, before};
+  scene->after[scene->count++] = (Source){x, y, after};
+}
+
+// In field A, the star at (116, 116) outshines the other 48.
+enum { A_STARS = 49, A_BRIGHT = 8 };
+
+static Scene field_a(void) {
+  Scene scene = {.side = 512, .archived = night(2.8, 9), .last = night(3.8, 1)};
+  for (int n = 0; n < A_STARS; n++) {
+    double flux = n == A_BRIGHT ? 500000 : 20000;
+    add_star(&scene, 46 + 70 * (n % 7), 46 + 70 * (n / 7), flux, flux);
+  }
+  return scene;
+}
+
+static bool is_unwritten(const void *bytes, size_t size) {
+  for (size_t at = 0; at < size; at++) {
+    if (((const uint8_t *)bytes)[at] != UNWRITTEN) return false;
+  }
+  return true;
+}
+
+// Photographs the scene on both nights, with new noise, and subtracts.
+static Result subtract(const Scene *scene) {
+  int side = scene->side;
+  Frame old = photograph(scene->before, scene->count, side, side, scene->archived, new_seed());
+  Frame new = photograph(scene->after, scene->count, side, side, scene->last, new_seed());
+  Frame out = new_frame(side, side);
+  size_t size = out.area * sizeof(float);
+  memset(out.pixels, UNWRITTEN, size);
+  memset(out.noise, UNWRITTEN, size);
+  memset(out.mask, UNWRITTEN, out.area);
+
+  skydiff_Image before = image_of(&old), after = image_of(&new);
+  skydiff_Options options = skydiff_default_options();
+  Result result = skydiff_subtract(&before, &after, &options,
+                                   (skydiff_MutableF32Slice){out.pixels, out.area},
+                                   (skydiff_MutableF32Slice){out.noise, out.area},
+                                   (skydiff_MutableBytes){out.mask, out.area});
+  if (result.kind != skydiff_ReportOrRefusal_ok) {
+    CHECK(is_unwritten(out.pixels, size) && is_unwritten(out.noise, size) &&
+              is_unwritten(out.mask, out.area),
+          "a refusal wrote to the output");
+  }
+  free_frame(&old);
+  free_frame(&new);
+  free_frame(&out);
+  return result;
+}
+
+static double distance(skydiff_Spot spot, Source star) {
+  return hypot(spot.x + spot.x_offset - star.x, spot.y + spot.y_offset - star.y);
+}
+
+// Whether the spot is on star `n`, and has the sign of its change.
+static bool shows_change(const Scene *scene, int n, skydiff_Spot spot) {
+  double change = scene->after[n].flux - scene->before[n].flux;
+  return distance(spot, scene->after[n]) <= 1 && spot.flux * change > 0;
+}
+
+// Checks that the job succeeded, that each star that changed is listed once and wasn't fitted, and
+// that at most three other spots are listed, all under 6 sigma. Returns the flux of the changes.
+static double check_spots(const Scene *scene, Result result) {
+  CHECK(result.kind == skydiff_ReportOrRefusal_ok, "refused, for reason %d", result.failed.kind);
+  if (result.kind != skydiff_ReportOrRefusal_ok) return NAN;
+  skydiff_Report report = result.ok;
+
+  int listings[MAX_STARS] = {0}, strays = 0;
+  double flux = 0, top = 0;
+  for (size_t i = 0; i < report.spots.size; i++) {
+    skydiff_Spot spot = report.spots.data[i];
+    int n = 0;
+    while (n < scene->count && !shows_change(scene, n, spot)) n++;
+    if (n < scene->count) {
+      listings[n]++;
+      flux += spot.flux;
+    } else {
+      strays++;
+      top = fmax(top, spot.significance);
+    }
+  }
+  CHECK(strays <= 3 && top < 6, "%d false spots, at up to %.1f sigma", strays, top);
+  trial.strays += strays;
+
+  for (int n = 0; n < scene->count; n++) {
+    Source star = scene->after[n];
+    if (star.flux == scene->before[n].flux) continue;
+    CHECK(listings[n] == 1, "(%.0f, %.0f) is listed %d times", star.x, star.y, listings[n]);
+    for (size_t i = 0; i < report.stars.size; i++) {
+      skydiff_Star fitted = report.stars.data[i];
+      CHECK(hypot(fitted.x - star.x, fitted.y - star.y) > 7, "(%.0f, %.0f) was fitted", star.x,
+            star.y);
+    }
+  }
+  skydiff_drop_Report(&report);
+  return flux;
+}
+
+static double check_scene(const Scene *scene) { return check_spots(scene, subtract(scene)); }
+
+static Scene field_a_with_a_saturated_star(void) {
+  Scene scene = field_a();
+  scene.last.fwhm = 5;
+  add_star(&scene, 291, 291, 3e7, 3e7);
+  return scene;
+}
+
+static void test_a_saturated_star(void) {
+  Scene scene = field_a_with_a_saturated_star();
+  Result result = subtract(&scene);
+  static int near;  // Over all of the draws.
+  for (size_t i = 0; result.kind == skydiff_ReportOrRefusal_ok && i < result.ok.spots.size; i++) {
+    near += distance(result.ok.spots.data[i], scene.after[A_STARS]) <= 70;
+  }
+  CHECK(near <= 2, "%d spots near the star so far", near);
+  check_spots(&scene, result);
+}
+
+static void test_a_new_star_near_a_saturated_one(void) {
+  Scene scene = field_a_with_a_saturated_star();
+  add_star(&scene, 341, 291, 0, 5000);
+  check_scene(&scene);
+}
+
+static bool has_any_failed;
+
+// Each test has its own random numbers, whichever others run.
+static void run(const char *name, void (*test)(void), int draws) {
+  trial.name = name;
+  trial.strays = trial.random = 0;
+  for (const char *letter = name; *letter; letter++) trial.random = 31 * trial.random + *letter;
+
+  int failures = 0;
+  for (trial.draw = 0; trial.draw < draws; trial.draw++) {
+    trial.has_failed = false;
+    test();
+    failures += trial.has_failed;
+  }
+  printf("%s: %d of %d draws failed, with %d false spots\n", name, failures, draws, trial.strays);
+
+  // Noise gives a spot in about one small field of six.
+  has_any_failed |= failures > 0 || trial.strays > 6 + draws / 3;
+}
+
+#define RUN(test, draws) run(#test, test, draws)
+
+int main(void) {
+  RUN(test_a_saturated_star, 10);
+  RUN(test_a_new_star_near_a_saturated_one, 3);
+  return has_any_failed;
+}
