@@ -33,6 +33,8 @@ static double between(double low, double high) {
   return low + (high - low) * uniform(&trial.random);
 }
 
+static double log_between(double low, double high) { return exp(between(log(low), log(high))); }
+
 static uint64_t new_seed(void) { return between(0, 0x1p52); }
 
 static Night night(double fwhm, double frames) {
@@ -54,6 +56,13 @@ static Scene field_a(void) {
     double flux = n == A_BRIGHT ? 500000 : 20000;
     add_star(&scene, 46 + 70 * (n % 7), 46 + 70 * (n / 7), flux, flux);
   }
+  return scene;
+}
+
+static Scene scattered_field(int count) {
+  Scene scene = {.side = 512, .count = count, .archived = night(2.8, 9), .last = night(3.8, 1)};
+  scatter_stars(scene.before, count, scene.side, scene.side, new_seed());
+  memcpy(scene.after, scene.before, sizeof scene.after);
   return scene;
 }
 
@@ -166,6 +175,38 @@ static void test_a_new_star_near_a_saturated_one(void) {
   check_scene(&scene);
 }
 
+// Whether (x, y) is well inside the field, and away from every star.
+static bool is_open_sky(const Scene *scene, double x, double y) {
+  for (int n = 0; n < scene->count; n++) {
+    if (hypot(x - scene->after[n].x, y - scene->after[n].y) < 30) return false;
+  }
+  return fmin(x, y) > 15 && fmax(x, y) < scene->side - 15;
+}
+
+// The brilliant star may lie just outside the field.
+static void test_the_sky_around_any_brilliant_star(void) {
+  Scene scene = field_a();
+  scene.last.fwhm = between(3, 5);
+  scene.last.sky_slope = between(-0.2, 0.2);
+  double flux = log_between(1e7, 5e8), x, y, nova_x, nova_y;
+  do {
+    double angle = between(0, 2 * M_PI), away = between(50, 70);
+    x = between(-15, scene.side + 15);
+    y = between(-15, scene.side + 15);
+    nova_x = x + away * cos(angle);
+    nova_y = y + away * sin(angle);
+  } while (!is_open_sky(&scene, nova_x, nova_y));
+  add_star(&scene, x, y, flux, flux);
+  add_star(&scene, nova_x, nova_y, 0, 5000);
+  check_scene(&scene);
+}
+
+static void test_the_sky_in_any_crowd(void) {
+  Scene scene = scattered_field(between(1000, 2000));
+  scene.last.fwhm = between(4.2, 4.9);
+  check_scene(&scene);
+}
+
 static bool has_any_failed;
 
 // Each test has its own random numbers, whichever others run.
@@ -191,5 +232,7 @@ static void run(const char *name, void (*test)(void), int draws) {
 int main(void) {
   RUN(test_a_saturated_star, 10);
   RUN(test_a_new_star_near_a_saturated_one, 3);
+  RUN(test_the_sky_around_any_brilliant_star, 30);
+  RUN(test_the_sky_in_any_crowd, 6);
   return has_any_failed;
 }
