@@ -22,8 +22,8 @@ None.
 - The brightest stars are tried first, from each part of the field in turn. Those that have varied or don't match are dropped, and don't count toward `min_stars`. If over half are dropped, the job is refused.
 - The kernel's sum varies across the field along with its shape, which allows for thin cloud.
 - The job is refused if the kernel's radius is under three times the Gaussian width of the blur that's needed.
-- A change that's smooth over more than about 64 pixels is taken for sky, and removed.
+- A change that's smooth over more than about 64 pixels is taken for sky, and removed. The sky isn't measured in bright stars' halos, where it follows the sky around them.
 - Fading is listed as well as brightening, with a negative flux. By default a star has to change by about 5%, however bright it is.
 - A spot near a much brighter star has to stand out from the halo that the star may leave. The halo stays in the difference image, and isn't in its noise.
 - Fluxes and the FWHM assume Gaussian stars. With realistic wings, a flux comes out about a tenth low.
-- Noise alone reaches the default threshold about once in three million pixels. A very crowded field has some ten times as many false spots, just above the threshold.
+- Noise alone reaches the default threshold about once in three million pixels.

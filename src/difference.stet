@@ -4,6 +4,7 @@ import ./clearance { Clearance, is_clear }
 import ./image { Pair }
 import ./kernel { Kernel }
 import ./sky { remove_sky }
+import ./wings { cover_halos }
 
 // Where the mask is 1, the pixel and its noise are 0.
 pub data Difference { pixels: List<F32>, noise: List<F32>, mask: List<u8> }
@@ -38,7 +39,7 @@ pub fn Difference.new(
     }
   }
 
-  remove_sky(edit pixels, mask, pair.width, pair.height)
+  remove_sky(edit pixels, mask, cover_halos(pair, mask, fitted.radius), pair.width, pair.height)
   Difference { pixels, noise, mask }
 }
 

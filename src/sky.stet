@@ -1,5 +1,6 @@
 // Takes the smooth difference between two nights' skies out of a difference image. The stars and
-// galaxies have canceled by then, so a median over a large cell measures just the sky.
+// galaxies have canceled by then, so a median over a large cell measures just the sky, provided
+// that it leaves out the halos of bright stars.
 
 import math { dot }
 import ./kernel { Surface }
@@ -12,12 +13,14 @@ const cell_size = 64
 // A cell's median, and the middle of the pixels that it was taken from.
 data Sample { column: Int, row: Int, x: Int, y: Int, level: F64, count: Size }
 
-// `mask` is 0 for the pixels to measure and change.
-pub fn remove_sky(edit pixels: [F32], mask: [u8], width: Int, height: Int) {
-  require pixels.size == width * height, mask.size == pixels.size
+// `mask` is 0 for the pixels to change. `covered` is 0 for those of them to measure, if there are
+// any.
+pub fn remove_sky(edit pixels: [F32], mask: [u8], covered: [u8], width: Int, height: Int) {
+  require pixels.size == width * height, mask.size == pixels.size, covered.size == pixels.size
 
+  skipped = if covered.has(0) { covered } else { mask }
   (across, down) = (Axis(width), Axis(height))
-  samples = sample_cells(pixels, mask, across, down)
+  samples = sample_cells(pixels, skipped, across, down)
   if samples.is_empty() { return }
 
   // On a slope, a cell that's partly masked has a biased median, so a plane comes out first.
@@ -27,11 +30,29 @@ pub fn remove_sky(edit pixels: [F32], mask: [u8], width: Int, height: Int) {
     dot(slope, plane.terms_at(across.middle(column), down.middle(row)))
   })
 
-  remains = sample_cells(pixels, mask, across, down)
+  remains = sample_cells(pixels, skipped, across, down)
   subtract_levels(edit pixels, mask, across, down, (column, row) => {
-    nearest = remains.min_by(sample => (sample.column - column).abs() + (sample.row - row).abs())
-    (nearest else panic("the same cells were sampled before")).level
+    steps = remains.map(sample => sample.steps_to(column, row))
+    nearest = steps.min() else panic("the same cells were sampled before")
+    near = remains.filter(sample => sample.steps_to(column, row) <= nearest + 1)
+    level_at(near, across.middle(column), down.middle(row))
   })
+}
+
+fn Sample.steps_to(self, column: Int, row: Int) -> Int {
+  max((@column - column).abs(), (@row - row).abs())
+}
+
+// Fits a plane in which the closest samples count by far the most. So a whole cell keeps its own
+// level, and one that's partly or wholly hidden follows the slope around it.
+fn level_at(samples: [Sample], x: Int, y: Int) -> F64 {
+  var equations = Equations(3)
+  for sample in samples {
+    (u, v) = (F64(sample.x - x) / F64(cell_size), F64(sample.y - y) / F64(cell_size))
+    equations.observe([1.0, u, v], sample.level, F64(sample.count) / (0.1 + u * u + v * v).powi(3))
+  }
+
+  solve_plane(equations, vote: 1e-4 * equations.matrix[0][0])[0]
 }
 
 // Subtracts a surface that runs straight between the levels at the cells' middles.
@@ -87,9 +108,13 @@ fn fit_plane(samples: [Sample], plane: Surface) -> List<F64> {
     equations.observe(plane.terms_at(sample.x, sample.y), sample.level, F64(sample.count))
   }
 
-  // A single line of cells doesn't show one of the slopes, which these weak votes then make level.
-  equations.observe([0.0, 1.0, 0.0], 0.0, 1.0)
-  equations.observe([0.0, 0.0, 1.0], 0.0, 1.0)
+  solve_plane(equations, vote: 1.0)
+}
+
+// A single line of cells doesn't show one of the slopes, which a weak vote then makes level.
+fn solve_plane(take equations: Equations, vote: F64) -> List<F64> {
+  equations.observe([0.0, 1.0, 0.0], 0.0, vote)
+  equations.observe([0.0, 0.0, 1.0], 0.0, vote)
   equations.solve() else panic("one sample and both slopes determine a plane")
 }
 

@@ -1,6 +1,7 @@
 // Real stars have wide, faint wings, and a small kernel can't move light as far as the air does.
 // That leaves a halo around a very bright star, just past the kernel's reach and so just outside
-// its mask. This estimates how bright such a halo may be, so that it isn't listed as a change.
+// its mask. This estimates how bright such a halo may be, so that it's neither listed as a change
+// nor taken for sky.
 
 import math { pi }
 import ./image { Pair }
@@ -34,4 +35,65 @@ fn halo_profile(dx: Int, dy: Int, kernel_radius: Size) -> F64 {
   area = F64(kernel_radius * kernel_radius)
   fourth = (F64(dx * dx + dy * dy) / area).powi(2)
   fourth / (1.0 + fourth).powi(2) * 4.0 / (pi * pi * area)
+}
+
+// A disk that a halo may fill. Only a wild pixel would give one that's wider than the limit.
+data Halo { x: Int, y: Int, radius: F64 }
+
+const max_halo_radius = 128.0
+
+// A halo ends where it has faded to this much of a pixel's noise.
+const faintest_halo = 0.1
+
+// Starlight is added up in blocks of this many pixels each way.
+const block_size = 16
+
+// Returns `mask`, with a 1 also wherever there may be a halo.
+pub fn cover_halos(pair: Pair, mask: [u8], kernel_radius: Size) -> List<u8> {
+  var halos = List<Halo>()
+  for top in 0..pair.height by block_size {
+    for left in 0..pair.width by block_size {
+      if halo_of_block(pair, left, top, kernel_radius) is some(halo) { halos.push(halo) }
+    }
+  }
+
+  // In a crowd the halos would leave no sky, so just their brighter parts are covered.
+  crowding = halos.sum(halo => pi * halo.radius.powi(2)) / F64(mask.count(flag => flag == 0))
+  shrinkage = if crowding > 1.0 { crowding.sqrt() } else { 1.0 }
+  var covered = copy mask
+  for halo in halos {
+    radius = (halo.radius / shrinkage).to_int() else panic("a halo's radius is limited")
+    for y in max(halo.y - radius, 0)..min(halo.y + radius + 1, pair.height) {
+      half = (radius * radius - (y - halo.y).pow(2)).isqrt()
+      covered[y * pair.width..][max(halo.x - half, 0)..min(halo.x + half + 1, pair.width)].fill(1)
+    }
+  }
+
+  covered
+}
+
+// The halo of the starlight in one block, if it reaches past the kernel. A saturated star's light
+// is mostly hidden, but its wings' is enough, since the radius only grows as the fourth root.
+fn halo_of_block(pair: Pair, left: Int, top: Int, kernel_radius: Size) -> Halo? {
+  var levels = List<F64>(), brightest = (-F64.infinity(), 0, 0), sky_variance = F64.infinity()
+  levels.reserve(block_size * block_size)
+  for y in top..top + block_size {
+    for x in left..left + block_size {
+      if not pair.is_good(x, y) { continue }
+      level = pair.exposure.pixel_at(x, y)
+      levels.push(level)
+      if level > brightest.0 { brightest = (level, x, y) }
+      sky_variance = min(sky_variance, pair.exposure.variance_at(x, y))
+    }
+  }
+
+  if levels.is_empty() { return none }
+  light = levels.sum() - F64(levels.size) * median(levels)
+
+  // Far out, `halo_at` is this over the distance's fourth power, for the widest blur that's
+  // accepted.
+  tail = light * (2.0 / 9.0) * 4.0 * F64(kernel_radius).powi(2) / (pi * pi)
+  radius = (tail / (faintest_halo * sky_variance.sqrt())).pow(0.25)
+  if not (radius > F64(kernel_radius)) { return none }
+  Halo { x: brightest.1, y: brightest.2, radius: min(radius, max_halo_radius) }
 }

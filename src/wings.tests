@@ -1,5 +1,5 @@
 import ./patch { Patch }
-import ./scenes { Source, pair_of, photograph, sharp_night }
+import ./scenes { Source, height, index, pair_of, photograph, sharp_night, star_grid, width }
 
 expect (Patch.filled_by(60, (dx, dy) => halo_profile(dx, dy, 5)).sum() - 1.0).abs() < 0.01
 
@@ -10,4 +10,18 @@ test "a halo rings a bright star, and spares its middle and the empty sky" {
   expect halo_at(pair, 50, 60, 7, 2.0) < 2.0
   expect halo_at(pair, 150, 60, 7, 2.0) < 0.1
   expect halo_at(pair, 57, 60, 7, 0.0) == 0.0
+}
+
+fn halos_among(sources: [Source]) -> List<u8> {
+  picture = photograph(sources, sharp_night, 1)
+  cover_halos(pair_of(picture, picture), List.filled(width * height, u8(0)), 7)
+}
+
+test "the sky near a bright star is covered, whether or not it saturates" {
+  covered = halos_among([Source { x: 56.0, y: 56.0, flux: each(400_000.0, 4e6) }])
+  expect covered[index(80, 56)] == 1 and covered[index(120, 56)] == 0
+}
+
+test "a crowd's halos leave some sky" {
+  expect halos_among(star_grid(0)).count(flag => flag == 0) > width * height / 8
 }
