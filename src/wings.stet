@@ -10,14 +10,15 @@ import ./patch { median }
 // The size of the halos at (x, y), as light in each pixel. `blur_variance` is how much the squares
 // of the two pictures' star widths differ.
 pub fn halo_at(pair: Pair, x: Int, y: Int, kernel_radius: Size, blur_variance: F64) -> F64 {
+  require pair.is_good(x, y)
+
   reach = 3 * kernel_radius
   var levels = List<F64>(), total = 0.0, total_share = 0.0
   for dy in -reach..=reach {
     for dx in -reach..=reach {
-      if not pair.is_good(x + dx, y + dy) { continue }
-      level = pair.exposure.pixel_at(x + dx, y + dy)
+      level = last_level_toward(pair, x, y, dx, dy)
       share = halo_profile(dx, dy, kernel_radius)
-      levels.push(level)
+      if pair.is_good(x + dx, y + dy) { levels.push(level) }
       total += share * level
       total_share += share
     }
@@ -28,6 +29,14 @@ pub fn halo_at(pair: Pair, x: Int, y: Int, kernel_radius: Size, blur_variance: F
 
   // Smooth light, such as the sky or a large galaxy, gains as much as it spills.
   spilled * (total - total_share * median(levels)).abs()
+}
+
+// The exposure at an offset from the good pixel (x, y). Light that's hidden still makes a halo, so
+// a bad pixel counts as the last good one on the way to it.
+fn last_level_toward(pair: Pair, x: Int, y: Int, dx: Int, dy: Int) -> F64 {
+  var u = dx, v = dy
+  while not pair.is_good(x + u, y + v) { (u, v) = (u - u.sign(), v - v.sign()) }
+  pair.exposure.pixel_at(x + u, y + v)
 }
 
 // A ring that's brightest at the kernel's radius, falls as the fourth power outside, and sums to 1.

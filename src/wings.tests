@@ -12,6 +12,13 @@ test "a halo rings a bright star, and spares its middle and the empty sky" {
   expect halo_at(pair, 57, 60, 7, 0.0) == 0.0
 }
 
+test "a star whose core is masked still has a halo" {
+  var picture = photograph([Source { x: 50.0, y: 60.0, flux: 400_000.0 }], sharp_night, 1)
+  whole = halo_at(pair_of(picture, picture), 58, 60, 7, 2.0)
+  picture.mask[index(50, 60)] = 1
+  expect halo_at(pair_of(picture, picture), 58, 60, 7, 2.0) > 0.93 * whole
+}
+
 fn halos_among(sources: [Source]) -> List<u8> {
   picture = photograph(sources, sharp_night, 1)
   cover_halos(pair_of(picture, picture), List.filled(width * height, u8(0)), 7)
