@@ -207,6 +207,24 @@ static void test_the_sky_in_any_crowd(void) {
   check_scene(&scene);
 }
 
+static void test_no_change(void) {
+  Scene scene = field_a();
+  check_scene(&scene);
+}
+
+static void check_a_bright_change(double change, double low, double high) {
+  Scene scene = field_a();
+  scene.after[A_BRIGHT].flux += change;
+  double flux = check_scene(&scene);
+  CHECK(low < flux && flux < high, "a change of %.0f is listed as %.0f", change, flux);
+}
+
+static void test_the_brightest_star_changes(void) {
+  check_a_bright_change(125000, 85000, 140000);
+  check_a_bright_change(-100000, -115000, -60000);
+  check_a_bright_change(50000, 0, INFINITY);
+}
+
 static bool has_any_failed;
 
 // Each test has its own random numbers, whichever others run.
@@ -234,5 +252,7 @@ int main(void) {
   RUN(test_a_new_star_near_a_saturated_one, 3);
   RUN(test_the_sky_around_any_brilliant_star, 30);
   RUN(test_the_sky_in_any_crowd, 6);
+  RUN(test_no_change, 3);
+  RUN(test_the_brightest_star_changes, 3);
   return has_any_failed;
 }
