@@ -225,6 +225,68 @@ static void test_the_brightest_star_changes(void) {
   check_a_bright_change(50000, 0, INFINITY);
 }
 
+static void draw_weather(Night *night) {
+  night->transparency = between(0.7, 1);
+  night->drift = between(0, 1) < 0.5 ? 0 : between(0, 0.15);
+  night->cloud = between(0, 1) < 0.5 ? 0 : between(0, 0.25);
+}
+
+// Changes a star by a tenth or more. One that might saturate can only fade.
+static void vary(Scene *scene, int n) {
+  double change = log_between(0.1, 0.45);
+  double peak = 0.7 * scene->after[n].flux * (1 + change) / pow(scene->last.fwhm, 2);
+  scene->after[n].flux *= peak < SATURATION && between(0, 1) < 0.5 ? 1 + change : 1 - change;
+}
+
+// Field A's grid, with one to three bright stars anywhere in it, most of which change.
+static Scene grid_with_variables(Night archived, Night last) {
+  Scene scene = field_a();
+  scene.archived = archived;
+  scene.last = last;
+  double faint = between(15000, 40000), brightest = 85000 * pow(fmin(archived.fwhm, last.fwhm), 2);
+  for (int n = 0; n < A_STARS; n++) scene.before[n].flux = scene.after[n].flux = faint;
+  for (int count = between(1, 4); count > 0; count--) {
+    int n = between(0, A_STARS);
+    scene.before[n].flux = scene.after[n].flux = between(0.3, 1) * brightest;
+    if (between(0, 1) < 0.75) vary(&scene, n);
+  }
+  return scene;
+}
+
+static void test_bright_stars_change_anywhere(void) {
+  Night last = night(between(3.4, 4.3), 1);
+  draw_weather(&last);
+  Scene scene = grid_with_variables(night(2.8, 9), last);
+  check_scene(&scene);
+}
+
+// The brightest of the fitted stars that are fainter than `limit`.
+static int brightest_fitted(const Scene *scene, skydiff_Report report, double limit) {
+  int best = -1;
+  for (int n = 0; n < scene->count; n++) {
+    Source star = scene->before[n];
+    if (star.flux >= limit || (best >= 0 && star.flux < scene->before[best].flux)) continue;
+    for (size_t i = 0; i < report.stars.size; i++) {
+      if (hypot(report.stars.data[i].x - star.x, report.stars.data[i].y - star.y) < 1) best = n;
+    }
+  }
+  return best;
+}
+
+static void test_a_fitted_star_changes_in_any_field(void) {
+  Scene scene = scattered_field(300);
+  draw_weather(&scene.last);
+  Result steady = subtract(&scene);
+  int n = -1;
+  for (int rank = 0; steady.kind == skydiff_ReportOrRefusal_ok && rank <= trial.draw % 3; rank++) {
+    n = brightest_fitted(&scene, steady.ok, rank == 0 ? INFINITY : scene.before[n].flux);
+  }
+  check_spots(&scene, steady);
+  if (n < 0) return;
+  vary(&scene, n);
+  check_scene(&scene);
+}
+
 static bool has_any_failed;
 
 // Each test has its own random numbers, whichever others run.
@@ -254,5 +316,7 @@ int main(void) {
   RUN(test_the_sky_in_any_crowd, 6);
   RUN(test_no_change, 3);
   RUN(test_the_brightest_star_changes, 3);
+  RUN(test_bright_stars_change_anywhere, 40);
+  RUN(test_a_fitted_star_changes_in_any_field, 18);
   return has_any_failed;
 }

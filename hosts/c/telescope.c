@@ -56,9 +56,11 @@ static double moffat(double dx, double dy, double core, int points) {
 }
 
 static void draw(Frame *frame, Source star, Night night) {
-  double fwhm = night.fwhm * (1 + night.drift * (star.x + star.y) / (frame->width + frame->height));
+  double along = (star.x + star.y) / (frame->width + frame->height);
+  double fwhm = night.fwhm * (1 + night.drift * along);
   double core = fwhm * fwhm / (4 * (cbrt(2) - 1));
-  double peak = star.flux * night.transparency * 2 / (M_PI * core);
+  double flux = star.flux * night.transparency * (1 - night.cloud * along * along);
+  double peak = flux * 2 / (M_PI * core);
   int reach = fmax(40, sqrt(core * cbrt(peak / 0.1)));
   for (int y = fmax(star.y - reach, 0); y < fmin(star.y + reach, frame->height); y++) {
     for (int x = fmax(star.x - reach, 0); x < fmin(star.x + reach, frame->width); x++) {

@@ -6,11 +6,11 @@
 
 typedef struct { double x, y, flux; } Source;
 
-// `fwhm` is in pixels, and grows by the fraction `drift` across the field. `frames` is how many
-// exposures were averaged. If `is_averaged`, a star's profile is averaged over each pixel, and
-// otherwise it's taken at the pixel's middle.
+// `fwhm` is in pixels, and grows by the fraction `drift` across the field. `cloud` is the fraction
+// of light that's lost at the far corner. `frames` is how many exposures were averaged. If
+// `is_averaged`, a star's profile is averaged over each pixel, and not taken at its middle.
 typedef struct {
-  double fwhm, drift, transparency, sky, sky_slope, frames, read_variance;
+  double fwhm, drift, transparency, cloud, sky, sky_slope, frames, read_variance;
   bool is_averaged;
 } Night;
 
