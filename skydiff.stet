@@ -7,8 +7,8 @@ import ./src/kernel { Surface }
 import ./src/matching { Demands, Match, covers, match_stars }
 import ./src/patch { median }
 import ./src/refusal { Refusal }
-import ./src/spots { Detector, Spot, find_spots, star_sigma }
-import ./src/stars { Search, Star, cut_stamp, pick_stars }
+import ./src/spots { Detector, Spot, find_spots }
+import ./src/stars { Search, Star, cut_stamp, exposure_sigma, pick_stars, reference_sigma }
 
 // Start from `default_options`, and change what you need. Every number has to be finite.
 pub data Options {
@@ -100,9 +100,8 @@ export fn subtract(
 
   clearance = Clearance(pair)
   Match { kernel, stamps, misfit } = match_pictures(pair, clearance, options)
-  sigma = star_sigma(stamps.map(stamp => stamp.exposure.light))
-  reference_sigma = star_sigma(stamps.map(stamp => stamp.reference_core()))
-  blur_variance = sigma.powi(2) - reference_sigma.powi(2)
+  sigma = exposure_sigma(stamps)
+  blur_variance = sigma.powi(2) - reference_sigma(stamps).powi(2)
   if blur_variance > (F64(options.kernel_radius) / min_kernel_sigmas).powi(2) {
     fail :kernel_too_small
   }

@@ -1,7 +1,8 @@
 // Fits the kernel to a set of stars, and measures how well it matches each one.
 
+import ./gain { Consensus, Gauge, Reading }
 import ./kernel { Kernel, Surface, blend, blur }
-import ./least_squares { Equations, add_scaled }
+import ./least_squares { Equations, Factor, add_scaled }
 import ./patch { Patch }
 import ./stars { Stamp }
 
@@ -33,22 +34,60 @@ pub fn weigh(take stamp: Stamp, shapes: [Patch]) -> Evidence {
 // How hard this star pulls on the fit, compared with others.
 pub fn Evidence.strength(self) -> F64 { @equations.matrix[0][0] }
 
-// Returns the kernel that best matches all of the stars, or none if they don't determine one.
-pub fn fit_kernel(
-  evidence: [Evidence],
-  shapes: [Patch],
-  radius: Size,
-  surface: Surface,
-) -> Kernel? {
+// A kernel, and the factored equations that gave it.
+pub data Fit { kernel: Kernel, shapes: List<Patch>, factor: Factor }
+
+// Finds the kernel that best matches all of the stars, or none if they don't determine one.
+pub fn fit_kernel(evidence: [Evidence], shapes: [Patch], radius: Size, surface: Surface) -> Fit? {
   var equations = Equations(surface.term_count() * shapes.size)
   for item in evidence {
     add_star(edit equations, item.equations, surface.terms_at(item.stamp.star.x, item.stamp.star.y))
   }
 
   equations.damp(damping)
-  solution = try equations.solve()
-  coefficients = solution.chunks(shapes.size).map(amounts => blend(radius, shapes, amounts))
-  Kernel { radius, surface, coefficients }
+  factor = try equations.factor()
+  coefficients = mix(factor.solve(equations.target), shapes, radius)
+  Fit { kernel: Kernel { radius, surface, coefficients }, shapes, factor }
+}
+
+fn mix(solution: [F64], shapes: [Patch], radius: Size) -> List<Patch> {
+  solution.chunks(shapes.size).map(amounts => blend(radius, shapes, amounts))
+}
+
+// Fits the same stars again, with each one's light scaled to the consensus. The bright stars still
+// decide the kernel's shape, but not its gain.
+pub fn Fit.level(
+  edit self,
+  evidence: [Evidence],
+  readings: [Reading],
+  gauge: Gauge,
+  consensus: Consensus,
+) {
+  wanted = readings.map(reading => consensus.gain_at(reading.star.x, reading.star.y))
+  var scales = List.filled_by(readings.size, at => wanted[at] / readings[at].gain)
+  @refit(evidence, scales)
+
+  // Smoothing away the reference's noise has lost some of that gain, so the stars ask for more.
+  for at, reading in readings {
+    scales[at] *= wanted[at] / gauge.gain_of(@kernel.at(reading.star.x, reading.star.y))
+  }
+
+  @refit(evidence, scales)
+}
+
+fn Fit.refit(edit self, evidence: [Evidence], scales: [F64]) {
+  var target = List.filled(@kernel.surface.term_count() * @shapes.size, 0.0)
+  for at, item in evidence {
+    terms = @kernel.surface.terms_at(item.stamp.star.x, item.stamp.star.y)
+    add_scaled(edit target, spread(item.equations.target, terms), scales[at])
+  }
+
+  @kernel.coefficients = mix(@factor.solve(target), @shapes, @kernel.radius)
+}
+
+// Turns a number for each shape, at one place, into one for each of the field's unknowns.
+fn spread(amounts: [F64], terms: [F64]) -> List<F64> {
+  terms.flat_map(term => amounts.map(amount => term * amount))
 }
 
 // The field's unknowns are a block of the star's for each term. The kernel is taken to be constant

@@ -7,7 +7,7 @@ fn fit_night(night: Night, reference: Night = sharp_night) -> (Kernel, List<Stam
   evidence = stamps.map(stamp => weigh(stamp, shapes))
   fitted =
     fit_kernel(evidence, shapes, 5, Surface { width, height, degree: 2 }) else panic("no fit")
-  (fitted, stamps)
+  (fitted.kernel, stamps)
 }
 
 test "the kernel recovers the clouds and the seeing in each part of the field" {

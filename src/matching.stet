@@ -2,6 +2,7 @@
 
 import ./basis { kernel_basis }
 import ./fit { Evidence, fit_kernel, misfit, weigh }
+import ./gain { Gauge, find_consensus }
 import ./kernel { Kernel, Surface }
 import ./least_squares { Equations }
 import ./patch { median }
@@ -13,7 +14,8 @@ pub data Demands { min_stars: Int, max_misfit: F64, tolerance: F64 } where min_s
 // A kernel, the stars that it was fitted to, and their median misfit.
 pub data Match { kernel: Kernel, stamps: List<Stamp>, misfit: F64 }
 
-// Fits a kernel, drops the stars that it doesn't match, and repeats until it matches all the rest.
+// Fits a kernel, drops the stars that have changed or that it doesn't match, and repeats until it
+// matches all the rest.
 pub fn match_stars(stamps: [Stamp], radius: Size, surface: Surface, demands: Demands) -> Match
     fails Refusal {
   claim if stamps.size < demands.min_stars { fails Refusal.too_few_stars(_) }
@@ -24,26 +26,36 @@ pub fn match_stars(stamps: [Stamp], radius: Size, surface: Surface, demands: Dem
 
   if stamps.size < demands.min_stars { fail :too_few_stars(stamps.size) }
   shapes = kernel_basis(radius)
-  typical = median(stamps.map(flux_ratio))
+  gauge = Gauge(stamps)
+  typical = median(stamps.map(stamp => stamp.flux_ratio()))
   var evidence =
     stamps.filter(stamp => is_steady(stamp, typical)).map(stamp => weigh(stamp, shapes))
   loop {
     invariant every item in evidence { is_among(item.stamp, stamps) }
 
     if 2 * evidence.size < stamps.size { fail :poor_fit }
-    fitted = fit_kernel(evidence, shapes, radius, surface) else fail :poor_coverage
-    misfits = evidence.map(item => misfit(item.stamp, fitted, demands.tolerance))
-    if misfits.all(value => value <= demands.max_misfit) {
+    var fitted = fit_kernel(evidence, shapes, radius, surface) else fail :poor_coverage
+
+    // A bright star bends the kernel to match itself, so only the others can tell if it has
+    // changed.
+    readings = evidence.map(item => gauge.measure(item.stamp, fitted.kernel, demands.tolerance))
+    consensus = find_consensus(readings, surface) else fail :poor_fit
+    var dropped = consensus.outliers
+    if dropped.is_empty() {
+      dropped = find_unmatched(evidence, fitted.kernel, demands) else fail :poor_coverage
+    }
+
+    if dropped.is_empty() {
       if evidence.size < demands.min_stars { fail :too_few_stars(evidence.size) }
+      fitted.level(evidence, readings, gauge, consensus)
       return Match {
-        kernel: fitted,
+        kernel: fitted.kernel,
         stamps: evidence.map(item => item.stamp),
-        misfit: median(misfits),
+        misfit: median(evidence.map(item => misfit(item.stamp, fitted.kernel, demands.tolerance))),
       }
     }
 
-    blames = share_blame(evidence, misfits, surface) else fail :poor_coverage
-    for at in reverse worst(blames) { evidence.remove(at) }
+    for at in reverse dropped { evidence.remove(at) }
   }
 }
 
@@ -51,14 +63,19 @@ pub spec fn is_among(stamp: Stamp, stamps: [Stamp]) -> Bool {
   any given in stamps { given.star == stamp.star }
 }
 
-fn flux_ratio(stamp: Stamp) -> F64 { stamp.exposure.light.sum() / stamp.reference_core().sum() }
-
-// A star that has changed by more than this factor could bend the fit so far that its neighbors
-// looked worse than it did.
+// A star that has changed by more than this factor could bend the fit so far that it spoiled the
+// kernel's shape, by which the stars' gains are measured.
 const max_flux_change = 1.5
 
 fn is_steady(stamp: Stamp, typical_ratio: F64) -> Bool {
-  1.0 / max_flux_change <= flux_ratio(stamp) / typical_ratio <= max_flux_change
+  1.0 / max_flux_change <= stamp.flux_ratio() / typical_ratio <= max_flux_change
+}
+
+// Returns the indexes of the stars that are most to blame, unless the kernel matches all of them.
+fn find_unmatched(evidence: [Evidence], fitted: Kernel, demands: Demands) -> List<Int>? {
+  misfits = evidence.map(item => misfit(item.stamp, fitted, demands.tolerance))
+  if misfits.all(value => value <= demands.max_misfit) { return List<Int>() }
+  worst(try share_blame(evidence, misfits, fitted.surface))
 }
 
 // Estimates how much the whole fit would improve without each star. A bright star in a corner bends

@@ -30,6 +30,8 @@ pub fn Patch.at(self, dx: Int, dy: Int) -> F64 { @row(dy)[dx + @radius] }
 
 pub fn Patch.sum(self) -> F64 { math.sum(@values) }
 
+pub fn Patch.dot(self, other: Patch) -> F64 { math.dot(@values, other.values) }
+
 pub fn Patch.map(self, change: fn(F64) -> F64) -> Patch {
   Patch { radius: @radius, values: @values.map(change) }
 }

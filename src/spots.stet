@@ -1,6 +1,6 @@
 // Lists the significant spots in a difference image, with a filter shaped like a star.
 
-import math { dot, sum, tau }
+import math { dot, sum }
 import ./difference { Difference }
 import ./image { Image, Pair }
 import ./kernel { Kernel, blur }
@@ -26,16 +26,6 @@ pub data Spot {
 // What a spot is measured against. `sigma` is a star's Gaussian width in the exposure, and
 // `blur_variance` is how much its square has grown since the reference.
 pub data Detector { kernel: Kernel, sigma: F64, blur_variance: F64, threshold: F64, tolerance: F64 }
-
-// The median Gaussian width of these stars.
-pub fn star_sigma(stars: [Patch]) -> F64 {
-  median(stars.map(star => {
-    // For a Gaussian, this ratio of sums is 2 pi sigma^2. Unlike a second moment, it's barely
-    // moved by noise in the wings.
-    squares = star.map(light => light * light)
-    (squares.sum().powi(2) / dot(squares.values, squares.values) / tau).sqrt()
-  }))
-}
 
 fn is_unmasked(mask: [u8], pair: Pair, x: Int, y: Int) -> Bool {
   0 <= x < pair.width and 0 <= y < pair.height and mask[y * pair.width + x] == 0

@@ -4,6 +4,7 @@ import ./scenes {
   Night, Picture, Source, height, index, pair_of, photograph, sharp_night, stamps_of, star_grid,
   width,
 }
+import ./stars { exposure_sigma }
 
 const sigma = 1.6
 const night = Night { seeing: sigma }
@@ -25,7 +26,7 @@ fn spots_between(reference: Picture, exposure: Picture) -> List<Spot> {
 
 test "the stars' width is measured" {
   stamps = stamps_of(photograph(star_grid(0), sharp_night, 1), photograph(star_grid(0), night, 2))
-  expect (star_sigma(stamps.map(stamp => stamp.exposure.light)) - sigma).abs() < 0.03
+  expect (exposure_sigma(stamps) - sigma).abs() < 0.03
 }
 
 test "a new star and a vanished one are each listed once, with their places and fluxes" {

@@ -1,6 +1,7 @@
 // Picks the stars that the kernel is fitted to. The fit gets only their stamps, and never sees the
 // pictures, so no other pixel can affect it.
 
+import math { dot, pi, tau }
 import ./clearance { Clearance, is_clear }
 import ./image { Image, Pair }
 import ./patch { Patch, is_peak, median }
@@ -96,6 +97,45 @@ fn cut_out(image: Image, star: Star, radius: Size, sky_radius: Size) -> Cutout {
 
 // The reference's light over just the pixels that the exposure's covers.
 pub fn Stamp.reference_core(self) -> Patch { @reference.light.cropped(@exposure.light.radius) }
+
+pub fn Stamp.flux_ratio(self) -> F64 { @exposure.light.sum() / @reference_core().sum() }
+
+// The variance that each pixel adds to a smooth sum over the difference. Blurring only shares the
+// reference's noise among neighbors, so such a sum gets all of it.
+pub fn Stamp.variance(self) -> Patch {
+  scale = @flux_ratio().powi(2)
+  Patch.filled_by(@exposure.light.radius, (dx, dy) => {
+    @exposure.variance.at(dx, dy) + scale * @reference.variance.at(dx, dy)
+  })
+}
+
+// The variance of the error that all of its pixels share, since its skies are medians of its rim.
+pub fn Stamp.sky_variance(self) -> F64 {
+  pi / 2.0 * @variance().sky() / F64(8 * @reference.light.radius)
+}
+
+// The variance of the difference's sum, with these weights.
+pub fn Stamp.variance_through(self, window: Patch) -> F64 {
+  window.map(weight => weight * weight).dot(@variance()) + window.sum().powi(2) * @sky_variance()
+}
+
+pub fn exposure_sigma(stamps: [Stamp]) -> F64 {
+  star_sigma(stamps.map(stamp => stamp.exposure.light))
+}
+
+pub fn reference_sigma(stamps: [Stamp]) -> F64 {
+  star_sigma(stamps.map(stamp => stamp.reference_core()))
+}
+
+// The median Gaussian width of these stars.
+fn star_sigma(stars: [Patch]) -> F64 {
+  median(stars.map(star => {
+    // For a Gaussian, this ratio of sums is 2 pi sigma^2. Unlike a second moment, it's barely
+    // moved by noise in the wings.
+    squares = star.map(light => light * light)
+    (squares.sum().powi(2) / dot(squares.values, squares.values) / tau).sqrt()
+  }))
+}
 
 pub fn Cutout.height(self) -> F64 { @light.at(0, 0) }
 
