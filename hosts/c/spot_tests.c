@@ -59,6 +59,16 @@ static Scene field_a(void) {
   return scene;
 }
 
+static Scene field_b(double archived_fwhm, double last_fwhm) {
+  Scene scene = {.side = 1024, .archived = night(archived_fwhm, 1), .last = night(last_fwhm, 1)};
+  for (int n = 0; n < 400; n++) {
+    int i = n % 20, j = n / 20;
+    double flux = i % 4 == 1 && j % 4 == 1 ? 300000 : 10000;
+    add_star(&scene, 37 + 50 * i, 37 + 50 * j, flux, flux);
+  }
+  return scene;
+}
+
 static Scene scattered_field(int count) {
   Scene scene = {.side = 512, .count = count, .archived = night(2.8, 9), .last = night(3.8, 1)};
   scatter_stars(scene.before, count, scene.side, scene.side, new_seed());
@@ -287,6 +297,23 @@ static void test_a_fitted_star_changes_in_any_field(void) {
   check_scene(&scene);
 }
 
+static bool is_too_sharp(Result result) {
+  return result.kind == skydiff_ReportOrRefusal_failed &&
+         result.failed.kind > skydiff_Refusal_overflow;
+}
+
+static void test_a_much_sharper_night(void) {
+  Scene scene = trial.draw % 2 ? field_b(3.5, 2.5) : field_b(3, 2);
+  Result result = subtract(&scene);
+  if (!is_too_sharp(result)) check_spots(&scene, result);
+}
+
+static void test_a_slightly_sharper_night(void) {
+  Scene scene = field_b(3, 2.7);
+  add_star(&scene, 512, 512, 0, 5000);
+  check_scene(&scene);
+}
+
 static bool has_any_failed;
 
 // Each test has its own random numbers, whichever others run.
@@ -318,5 +345,7 @@ int main(void) {
   RUN(test_the_brightest_star_changes, 3);
   RUN(test_bright_stars_change_anywhere, 40);
   RUN(test_a_fitted_star_changes_in_any_field, 18);
+  RUN(test_a_much_sharper_night, 4);
+  RUN(test_a_slightly_sharper_night, 3);
   return has_any_failed;
 }
