@@ -314,6 +314,31 @@ static void test_a_slightly_sharper_night(void) {
   check_scene(&scene);
 }
 
+// A night may be refused only if it's more than slightly sharper.
+static void check_unless_too_sharp(const Scene *scene) {
+  Result result = subtract(scene);
+  if (is_too_sharp(result) && scene->last.fwhm < 0.85 * scene->archived.fwhm) return;
+  check_spots(scene, result);
+}
+
+static double any_depth(void) { return between(0, 1) < 0.6 ? 1 : between(1, 9); }
+
+static void test_steady_stars_on_any_sharp_night(void) {
+  Scene scene = trial.draw % 8 ? scattered_field(300) : field_b(0, 0);
+  scene.archived = night(between(2.2, 4), any_depth());
+  scene.last = night(scene.archived.fwhm * between(0.6, 1.1), any_depth());
+  draw_weather(&scene.last);
+  check_unless_too_sharp(&scene);
+}
+
+static void test_bright_stars_change_on_any_sharp_night(void) {
+  Night archived = night(between(2.5, 4), any_depth());
+  Night last = night(archived.fwhm * between(0.7, 1.1), any_depth());
+  draw_weather(&last);
+  Scene scene = grid_with_variables(archived, last);
+  check_unless_too_sharp(&scene);
+}
+
 static bool has_any_failed;
 
 // Each test has its own random numbers, whichever others run.
@@ -347,5 +372,7 @@ int main(void) {
   RUN(test_a_fitted_star_changes_in_any_field, 18);
   RUN(test_a_much_sharper_night, 4);
   RUN(test_a_slightly_sharper_night, 3);
+  RUN(test_steady_stars_on_any_sharp_night, 32);
+  RUN(test_bright_stars_change_on_any_sharp_night, 24);
   return has_any_failed;
 }
