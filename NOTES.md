@@ -17,7 +17,7 @@ None.
 - A bad pixel in either picture masks the whole kernel square around it.
 - A cosmic ray that nobody masked is listed.
 - A border as wide as the kernel's radius is masked.
-- Only the reference is blurred. A somewhat sharper exposure works too, and works best from a deep reference.
+- A sharper exposure is matched best from a deep reference.
 - A star is isolated if no significant peak near it has a tenth of its height. Its peaks in the two pictures have to be within a pixel of each other.
 - The brightest stars are tried first, from each part of the field in turn. Those that have varied or don't match are dropped, and don't count toward `min_stars`. If over half are dropped, the job is refused.
 - The kernel's brightness follows what most stars agree on, and no star counts for more than `tolerance` allows. It varies across the field, as under thin cloud, only as far as the stars show that it does.

@@ -30,6 +30,8 @@ Start from [hosts/c/demo.c](hosts/c/demo.c). The generated `skydiff.h` explains 
 3. Call `skydiff_subtract` with three buffers of your own, for the difference, its noise and its mask. They mustn't overlap each other or the inputs.
 4. You get a report with the spots, which `skydiff_drop_Report` frees, or a refusal, which `skydiff_explain` puts in words.
 
+Only the reference is blurred, so use the sharpest one that you have. If the exposure's stars are under 0.8 times as wide as the reference's, by the median over the isolated stars, the job is refused as `too_sharp`.
+
 A call keeps no state, so several threads may call at once. A pair of 4096 × 4096 pictures takes about 6 seconds on one core, and about 13 bytes of working memory for each pixel. Overlapping buffers or a lack of memory abort the process, unless the call is inside `skydiff_TRY`.
 
 ## What's proved

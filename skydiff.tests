@@ -183,6 +183,14 @@ test "a kernel that matches the stars but cuts off the blur is refused" {
   expect refusal_of(star_grid(0), small, Night { seeing: 2.1 }) == :kernel_too_small
 }
 
+test "an exposure is refused if its stars are under 0.8 times as wide, however faint they are" {
+  flux = each(1800.0, 50_000.0)
+  sources = star_grid(0).map(source => Source { ..source, flux })
+  expect refusal_of(sources, small, Night { seeing: 0.84 * 1.1 }) is none
+  night = Night { seeing: each(0.6, 0.77) * 1.1, frames: each(1.0, 16.0) }
+  expect refusal_of(sources, small, night) == :too_sharp
+}
+
 test "a difference that's too large for a float is refused" {
   var reference = rescaled(photograph(star_grid(0), sharp_night, 1), 1e-20)
   reference.pixels[index(40, 40)] = -1e29
@@ -233,3 +241,4 @@ test "a tiny picture of anything is refused" (columns: Side, rows: Side, values:
 }
 
 expect explain(:too_few_stars(3)) == "too few good stars: found 3"
+expect explain(:too_sharp) == "the exposure is too sharp for this reference"

@@ -25,6 +25,7 @@ pub fn match_stars(stamps: [Stamp], radius: Size, surface: Surface, demands: Dem
   }
 
   if stamps.size < demands.min_stars { fail :too_few_stars(stamps.size) }
+  if median(stamps.map(stamp => stamp.width_ratio())) < min_width_ratio { fail :too_sharp }
   shapes = kernel_basis(radius)
   gauge = Gauge(stamps)
   typical = median(stamps.map(stamp => stamp.flux_ratio()))
@@ -58,6 +59,9 @@ pub fn match_stars(stamps: [Stamp], radius: Size, surface: Surface, demands: Dem
     for at in reverse dropped { evidence.remove(at) }
   }
 }
+
+// Sharpening the reference further would magnify its noise so much that changes were lost in it.
+const min_width_ratio = 0.8
 
 pub spec fn is_among(stamp: Stamp, stamps: [Stamp]) -> Bool {
   any given in stamps { given.star == stamp.star }

@@ -1,5 +1,6 @@
 // Why a subtraction wasn't made.
 
+// C callers see these as numbers, so a new reason goes last.
 pub type Refusal =
   // A width or height isn't positive, or the pictures, their slices or the outputs differ in size.
   | wrong_size
@@ -10,12 +11,14 @@ pub type Refusal =
   // The good stars leave the kernel a guess in part of the field. A lower `degree` may do.
   | poor_coverage
   // No kernel matches most of the stars. The noise estimates or `kernel_radius` may be too small,
-  // or the exposure much sharper than the reference.
+  // or the reference too noisy for so sharp an exposure.
   | poor_fit
   // The exposure is so much softer that a kernel of this `kernel_radius` would leave wide halos.
   | kernel_too_small
   // A pixel of the difference, or its noise, is too large for a float.
   | overflow
+  // The exposure's stars are under 0.8 times as wide as the reference's. Use a sharper reference.
+  | too_sharp
 
 Refusal is Shown {
   fn text(self) -> Text {
@@ -27,6 +30,7 @@ Refusal is Shown {
       :poor_fit => "no kernel matches most of the stars"
       :kernel_too_small => "the blur is too wide for the kernel"
       :overflow => "the difference is too large for a float"
+      :too_sharp => "the exposure is too sharp for this reference"
     }
   }
 }

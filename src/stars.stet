@@ -1,7 +1,7 @@
 // Picks the stars that the kernel is fitted to. The fit gets only their stamps, and never sees the
 // pictures, so no other pixel can affect it.
 
-import math { dot, pi, tau }
+import math { pi, tau }
 import ./clearance { Clearance, is_clear }
 import ./image { Image, Pair }
 import ./patch { Patch, is_peak, median }
@@ -127,15 +127,25 @@ pub fn reference_sigma(stamps: [Stamp]) -> F64 {
   star_sigma(stamps.map(stamp => stamp.reference_core()))
 }
 
+// How many times as wide this star is in the exposure. Noise makes a faint star look wider, and one
+// picture may have far more of it, so its share of the squares is taken out.
+pub fn Stamp.width_ratio(self) -> F64 {
+  radius = @exposure.light.radius
+  @exposure.noiseless_sigma(radius) / @reference.noiseless_sigma(radius)
+}
+
+fn Cutout.noiseless_sigma(self, radius: Size) -> F64 {
+  sigma_of(Patch.filled_by(radius, (dx, dy) => @light.at(dx, dy).powi(2) - @variance.at(dx, dy)))
+}
+
 // The median Gaussian width of these stars.
 fn star_sigma(stars: [Patch]) -> F64 {
-  median(stars.map(star => {
-    // For a Gaussian, this ratio of sums is 2 pi sigma^2. Unlike a second moment, it's barely
-    // moved by noise in the wings.
-    squares = star.map(light => light * light)
-    (squares.sum().powi(2) / dot(squares.values, squares.values) / tau).sqrt()
-  }))
+  median(stars.map(star => sigma_of(star.map(light => light * light))))
 }
+
+// For the squares of a Gaussian, this ratio of sums is 2 pi sigma^2. Unlike a second moment, it's
+// barely moved by noise in the wings.
+fn sigma_of(squares: Patch) -> F64 { (squares.sum().powi(2) / squares.dot(squares) / tau).sqrt() }
 
 pub fn Cutout.height(self) -> F64 { @light.at(0, 0) }
 

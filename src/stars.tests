@@ -1,5 +1,5 @@
 import ./scenes {
-  Picture, Source, index, photograph, sharp_night, soft_night, stamps_of, star_grid,
+  Night, Picture, Source, index, photograph, sharp_night, soft_night, stamps_of, star_grid,
 }
 
 fn picked(reference: Picture, exposure: Picture) -> List<Star> {
@@ -46,4 +46,14 @@ test "a bright cluster doesn't crowd out the rest of the field" {
   })
 
   expect spread_out(candidates, 800, 800) == [1, 2, 0]
+}
+
+test "a faint star's widths compare truly, even if one picture is far noisier" {
+  sources = star_grid(0).map(source => Source { ..source, flux: 1800.0 })
+  (archived, last) = each((1.0, 16.0), (16.0, 1.0))
+  stamps = stamps_of(
+    photograph(sources, Night { seeing: 1.1, frames: archived }, 1),
+    photograph(sources, Night { seeing: 0.84 * 1.1, frames: last }, 2),
+  )
+  expect (median(stamps.map(stamp => stamp.width_ratio())) - 0.84).abs() < 0.03
 }

@@ -299,7 +299,7 @@ static void test_a_fitted_star_changes_in_any_field(void) {
 
 static bool is_too_sharp(Result result) {
   return result.kind == skydiff_ReportOrRefusal_failed &&
-         result.failed.kind > skydiff_Refusal_overflow;
+         result.failed.kind == skydiff_Refusal_too_sharp;
 }
 
 static void test_a_much_sharper_night(void) {
