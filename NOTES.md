@@ -25,6 +25,6 @@ None.
 - The job is refused if the kernel's radius is under three times the Gaussian width of the blur that's needed.
 - A change that's smooth over more than about 64 pixels is taken for sky, and removed. The sky isn't measured in bright stars' halos, where it follows the sky around them.
 - Fading is listed as well as brightening, with a negative flux. By default a star has to change by about 5%, however bright it is.
-- A spot near a much brighter star has to stand out from the halo that the star may leave. The halo stays in the difference image, and isn't in its noise.
+- A spot near a much brighter star has to stand out from the halo that the star may leave, and from the rings that the kernel's own errors may leave. Those stay in the difference image, and aren't in its noise. The rings are worst around a star that far outshines the fitted ones, and from a noisy reference.
 - Fluxes and the FWHM assume Gaussian stars. With realistic wings, a flux comes out about a tenth low.
 - Noise alone reaches the default threshold about once in three million pixels.

@@ -99,7 +99,7 @@ export fn subtract(
   if not options.are_valid() { fail :bad_option }
 
   clearance = Clearance(pair)
-  Match { kernel, stamps, misfit } = match_pictures(pair, clearance, options)
+  Match { kernel, doubt, stamps, misfit } = match_pictures(pair, clearance, options)
   sigma = exposure_sigma(stamps)
   blur_variance = sigma.powi(2) - reference_sigma(stamps).powi(2)
   if blur_variance > (F64(options.kernel_radius) / min_kernel_sigmas).powi(2) {
@@ -110,7 +110,15 @@ export fn subtract(
   if not change.is_finite() { fail :overflow }
 
   threshold = options.spot_threshold
-  detector = Detector { kernel, sigma, blur_variance, threshold, tolerance: options.tolerance }
+  detector = Detector {
+    kernel,
+    doubt,
+    sigma,
+    blur_variance,
+    threshold,
+    tolerance: options.tolerance,
+  }
+
   report = Report {
     spots: find_spots(pair, change, detector),
     stars: stamps.map(stamp => stamp.star),

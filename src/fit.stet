@@ -7,7 +7,14 @@ import ./patch { Patch }
 import ./stars { Stamp }
 
 // What one star says about the mixture of basis shapes at its own position.
-pub data Evidence { stamp: Stamp, equations: Equations }
+pub data Evidence {
+  stamp: Stamp,
+  equations: Equations,
+  // This one's matrix is the covariance that noise gives to the other's target.
+  scatter: Equations,
+  // What the reference's noise adds to the equations' diagonal, which pulls each shape toward zero.
+  dilution: F64,
+}
 
 // No pixel is taken to be known better than this much of its light, or the brightest star would
 // decide the kernel's sum alone.
@@ -22,13 +29,21 @@ pub fn weigh(take stamp: Stamp, shapes: [Patch]) -> Evidence {
   // The fit would rather smooth away the reference's noise than match it, which leaves rings around
   // bright stars. Faint stars bring most of that noise, so they count for less.
   trust = stamp.reference.height() / stamp.reference.variance.at(0, 0).sqrt()
-  var equations = Equations(shapes.size)
+  variance = stamp.variance()
+  reference_variance = stamp.reference.variance.cropped(variance.radius)
+  var equations = Equations(shapes.size), scatter = Equations(shapes.size)
+  var sky_terms = List.filled(shapes.size, 0.0), dilution = 0.0
   for at, light in stamp.exposure.light.values {
     weight = trust / (stamp.exposure.variance.values[at] + (precision_floor * light).powi(2))
-    equations.observe(responses.map(response => response.values[at]), light, weight)
+    terms = responses.map(response => response.values[at])
+    equations.observe(terms, light, weight)
+    scatter.observe(terms, 0.0, weight * weight * variance.values[at])
+    add_scaled(edit sky_terms, terms, weight)
+    dilution += weight * reference_variance.values[at]
   }
 
-  Evidence { stamp, equations }
+  scatter.observe(sky_terms, 0.0, stamp.sky_variance())
+  Evidence { stamp, equations, scatter, dilution }
 }
 
 // How hard this star pulls on the fit, compared with others.
@@ -86,13 +101,13 @@ fn Fit.refit(edit self, evidence: [Evidence], scales: [F64]) {
 }
 
 // Turns a number for each shape, at one place, into one for each of the field's unknowns.
-fn spread(amounts: [F64], terms: [F64]) -> List<F64> {
+pub fn spread(amounts: [F64], terms: [F64]) -> List<F64> {
   terms.flat_map(term => amounts.map(amount => term * amount))
 }
 
 // The field's unknowns are a block of the star's for each term. The kernel is taken to be constant
 // across one stamp, so each pair of terms gets a multiple of the star's own matrix.
-fn add_star(edit field: Equations, local: Equations, terms: [F64]) {
+pub fn add_star(edit field: Equations, local: Equations, terms: [F64]) {
   count = local.target.size
   for i in 0..count {
     local_row = List.filled_by(count, j => local.matrix[max(i, j)][min(i, j)])

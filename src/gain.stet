@@ -3,7 +3,7 @@
 
 import math { dot }
 import ./kernel { Kernel, Surface, blur }
-import ./least_squares { Equations }
+import ./least_squares { Equations, Factor }
 import ./patch { Patch, median }
 import ./stars { Stamp, Star, exposure_sigma, reference_sigma }
 
@@ -39,6 +39,7 @@ pub fn Gauge.measure(self, stamp: Stamp, rough: Kernel, tolerance: F64) -> Readi
 pub type Consensus {
   surface: Surface,
   coefficients: List<F64>,
+  factor: Factor,
   // The indexes of the readings that disagree, in order.
   pub readonly outliers: List<Int>,
   cost: F64,
@@ -91,7 +92,7 @@ fn agree(readings: [Reading], surface: Surface, budget: F64) -> Consensus? {
     if savings[worst] <= outlier_cost {
       cost += chi_square
       if not (cost < budget) { break }
-      return Consensus { surface, coefficients, outliers: outliers.sorted(), cost }
+      return Consensus { surface, coefficients, factor, outliers: outliers.sorted(), cost }
     }
 
     outliers.push(kept.remove(worst))
@@ -103,4 +104,9 @@ fn agree(readings: [Reading], surface: Surface, budget: F64) -> Consensus? {
 
 pub fn Consensus.gain_at(self, x: Int, y: Int) -> F64 {
   dot(@coefficients, @surface.terms_at(x, y))
+}
+
+// The square of the gain's error, as a fraction.
+pub fn Consensus.relative_variance_at(self, x: Int, y: Int) -> F64 {
+  @factor.variance_of(@surface.terms_at(x, y))
 }

@@ -27,6 +27,16 @@ pub fn Equations.damp(edit self, strength: F64) {
   for i in 0..@matrix.size { @matrix[i][i] += ridge }
 }
 
+// The matrix, multiplied by `terms` on both sides.
+pub fn Equations.quadratic(self, terms: [F64]) -> F64 {
+  var total = 0.0
+  for i, row in @matrix {
+    total += terms[i] * (2.0 * dot(row[..i], terms[..i]) + row[i] * terms[i])
+  }
+
+  total
+}
+
 // Returns none if the observations don't determine a solution.
 pub fn Equations.solve(self) -> List<F64>? { (try @factor()).solve(@target) }
 

@@ -25,3 +25,9 @@ test "an undetermined system has no solution until it's damped" {
   equations.damp(1e-8)
   expect (try equations.solve()).all(value => (value - 1.0).abs() < 1e-6)
 }
+
+test "the quadratic form is the observations' weighted squares" {
+  var equations = Equations(2)
+  equations.observe([1.0, 2.0], 0.0, 3.0)
+  expect equations.quadratic([4.0, 5.0]) == 3.0 * 14.0 * 14.0
+}

@@ -1,6 +1,7 @@
 // Decides which stars to trust, and whether the kernel that they give can be trusted.
 
 import ./basis { kernel_basis }
+import ./doubt { Doubt }
 import ./fit { Evidence, fit_kernel, misfit, weigh }
 import ./gain { Gauge, find_consensus }
 import ./kernel { Kernel, Surface }
@@ -11,8 +12,8 @@ import ./stars { Stamp }
 
 pub data Demands { min_stars: Int, max_misfit: F64, tolerance: F64 } where min_stars > 0
 
-// A kernel, the stars that it was fitted to, and their median misfit.
-pub data Match { kernel: Kernel, stamps: List<Stamp>, misfit: F64 }
+// A kernel, its errors, the stars that it was fitted to, and their median misfit.
+pub data Match { kernel: Kernel, doubt: Doubt, stamps: List<Stamp>, misfit: F64 }
 
 // Fits a kernel, drops the stars that have changed or that it doesn't match, and repeats until it
 // matches all the rest.
@@ -51,6 +52,7 @@ pub fn match_stars(stamps: [Stamp], radius: Size, surface: Surface, demands: Dem
       fitted.level(evidence, readings, gauge, consensus)
       return Match {
         kernel: fitted.kernel,
+        doubt: Doubt(evidence, fitted, gauge, consensus),
         stamps: evidence.map(item => item.stamp),
         misfit: median(evidence.map(item => misfit(item.stamp, fitted.kernel, demands.tolerance))),
       }

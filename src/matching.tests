@@ -1,13 +1,13 @@
 import ./scenes {
-  Picture, Source, height, index, photograph, sharp_night, soft_night, stamps_of, star_grid, width,
+  Picture, Source, height, index, match_of, photograph, sharp_night, soft_night, stamps_of,
+  star_grid, width,
 }
 import ./stars { Star }
 
 const surface = Surface { width, height, degree: 2 }
 
 fn match_exposure(exposure: Picture, min_stars: Int = 20) -> Match {
-  stamps = stamps_of(photograph(star_grid(0), sharp_night, 1), exposure)
-  match_stars(stamps, 5, surface, Demands { min_stars, max_misfit: 2.0, tolerance: 0.01 })
+  match_of(photograph(star_grid(0), sharp_night, 1), exposure, min_stars)
 }
 
 test "a star that has varied is dropped, and its neighbors aren't" {

@@ -4,6 +4,8 @@ import math { pi }
 import random
 import ./clearance { Clearance }
 import ./image { Image, Pair, pair_up }
+import ./kernel { Surface }
+import ./matching { Demands, Match, match_stars }
 import ./stars { Search, Stamp, cut_stamp, pick_stars }
 
 pub const width = 200
@@ -84,4 +86,9 @@ pub fn stamps_of(reference: Picture, exposure: Picture) -> List<Stamp> {
   pair = pair_of(reference, exposure)
   search = Search { star_radius: 6, kernel_radius: 5, threshold: 10.0, max_stars: 100 }
   pick_stars(pair, Clearance(pair), search).map(star => cut_stamp(pair, star, search))
+}
+
+pub fn match_of(reference: Picture, exposure: Picture, min_stars: Int = 20) -> Match {
+  demands = Demands { min_stars, max_misfit: 2.0, tolerance: 0.01 }
+  match_stars(stamps_of(reference, exposure), 5, Surface { width, height, degree: 2 }, demands)
 }

@@ -2,6 +2,7 @@
 
 import math { dot, sum }
 import ./difference { Difference }
+import ./doubt { Doubt }
 import ./image { Image, Pair }
 import ./kernel { Kernel, blur }
 import ./patch { Patch, is_peak, median }
@@ -25,7 +26,14 @@ pub data Spot {
 
 // What a spot is measured against. `sigma` is a star's Gaussian width in the exposure, and
 // `blur_variance` is how much its square has grown since the reference.
-pub data Detector { kernel: Kernel, sigma: F64, blur_variance: F64, threshold: F64, tolerance: F64 }
+pub data Detector {
+  kernel: Kernel,
+  doubt: Doubt,
+  sigma: F64,
+  blur_variance: F64,
+  threshold: F64,
+  tolerance: F64,
+}
 
 fn is_unmasked(mask: [u8], pair: Pair, x: Int, y: Int) -> Bool {
   0 <= x < pair.width and 0 <= y < pair.height and mask[y * pair.width + x] == 0
@@ -85,6 +93,7 @@ fn measure_peak(
   if signal.abs() < detector.threshold * own_variance.sqrt() { return none }
   variance = own_variance
     + aperture.reference_variance(pair, detector.kernel)
+    + aperture.kernel_variance(pair, detector)
     + aperture.residue_variance(pair, change, detector)
   significance = signal.abs() / variance.sqrt()
   if not (significance >= detector.threshold) { return none }
@@ -137,6 +146,22 @@ fn Aperture.reference_variance(self, pair: Pair, fitted: Kernel) -> F64 {
 
   // No unmasked pixel's kernel reaches one that's bad or outside the field, so those get no weight.
   Aperture { x: @x, y: @y, weights: blur(padded, mirrored) }.variance(pair.reference)
+}
+
+// The variance that the kernel's own errors add, which grows with the starlight in its reach.
+fn Aperture.kernel_variance(self, pair: Pair, detector: Detector) -> F64 {
+  sky = median(@map((x, y, _) => pair.reference.pixel_at(x, y)))
+
+  // As above, the pixels that are bad or outside the field get no weight.
+  starlight = Patch.filled_by(@weights.radius + detector.kernel.radius, (dx, dy) => {
+    if pair.is_good(@x + dx, @y + dy) {
+      pair.reference.pixel_at(@x + dx, @y + dy) - sky
+    } else {
+      0.0
+    }
+  })
+
+  detector.doubt.variance_of(blur(starlight, @weights), @x, @y)
 }
 
 // The square of the signal that unchanged stars may leave, here and from nearby.
