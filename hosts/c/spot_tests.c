@@ -1,7 +1,10 @@
 // Tests that what has changed is listed, and nothing else, in fields of stars with realistic wings.
 #include <math.h>
 #include <stdio.h>
+#include <stdlib.h>
 #include <string.h>
+#include <sys/wait.h>
+#include <unistd.h>
 
 #include "skydiff.h"
 #include "telescope.h"
@@ -339,12 +342,13 @@ static void test_bright_stars_change_on_any_sharp_night(void) {
   check_unless_too_sharp(&scene);
 }
 
-static bool has_any_failed;
-
-// Each test has its own random numbers, whichever others run.
+// Starts a test in a process of its own, with random numbers that depend only on its name.
 static void run(const char *name, void (*test)(void), int draws) {
+  pid_t child = fork();
+  if (child < 0) abort();
+  if (child > 0) return;
+
   trial.name = name;
-  trial.strays = trial.random = 0;
   for (const char *letter = name; *letter; letter++) trial.random = 31 * trial.random + *letter;
 
   int failures = 0;
@@ -356,7 +360,7 @@ static void run(const char *name, void (*test)(void), int draws) {
   printf("%s: %d of %d draws failed, with %d false spots\n", name, failures, draws, trial.strays);
 
   // Noise gives a spot in about one small field of six.
-  has_any_failed |= failures > 0 || trial.strays > 6 + draws / 3;
+  exit(failures > 0 || trial.strays > 6 + draws / 3);
 }
 
 #define RUN(test, draws) run(#test, test, draws)
@@ -374,5 +378,8 @@ int main(void) {
   RUN(test_a_slightly_sharper_night, 3);
   RUN(test_steady_stars_on_any_sharp_night, 32);
   RUN(test_bright_stars_change_on_any_sharp_night, 24);
+
+  bool has_any_failed = false;
+  for (int status; wait(&status) > 0;) has_any_failed |= status != 0;
   return has_any_failed;
 }
