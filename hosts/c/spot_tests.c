@@ -342,6 +342,12 @@ static void test_bright_stars_change_on_any_sharp_night(void) {
   check_unless_too_sharp(&scene);
 }
 
+static void test_a_new_star_beside_the_brightest(void) {
+  Scene scene = field_a();
+  add_star(&scene, 121, 116, 0, 25000);
+  check_scene(&scene);
+}
+
 // Starts a test in a process of its own, with random numbers that depend only on its name.
 static void run(const char *name, void (*test)(void), int draws) {
   pid_t child = fork();
@@ -378,6 +384,7 @@ int main(void) {
   RUN(test_a_slightly_sharper_night, 3);
   RUN(test_steady_stars_on_any_sharp_night, 32);
   RUN(test_bright_stars_change_on_any_sharp_night, 24);
+  RUN(test_a_new_star_beside_the_brightest, 5);
 
   bool has_any_failed = false;
   for (int status; wait(&status) > 0;) has_any_failed |= status != 0;
