@@ -348,6 +348,20 @@ static void test_a_new_star_beside_the_brightest(void) {
   check_scene(&scene);
 }
 
+static void test_a_new_star_beside_any_bright_one(void) {
+  Scene scene = field_a();
+  scene.last.fwhm = between(2.8, 3.8);
+  int n = between(0, A_STARS);
+  scene.before[A_BRIGHT].flux = scene.after[A_BRIGHT].flux = 20000;
+  scene.before[n].flux = scene.after[n].flux = between(200000, 650000);
+
+  Source star = scene.after[n];
+  double angle = between(0, 2 * M_PI), away = between(3, 6);
+  add_star(&scene, star.x + away * cos(angle), star.y + away * sin(angle), 0,
+           between(0.06, 0.1) * star.flux);
+  check_scene(&scene);
+}
+
 // Starts a test in a process of its own, with random numbers that depend only on its name.
 static void run(const char *name, void (*test)(void), int draws) {
   pid_t child = fork();
@@ -385,6 +399,7 @@ int main(void) {
   RUN(test_steady_stars_on_any_sharp_night, 32);
   RUN(test_bright_stars_change_on_any_sharp_night, 24);
   RUN(test_a_new_star_beside_the_brightest, 5);
+  RUN(test_a_new_star_beside_any_bright_one, 20);
 
   bool has_any_failed = false;
   for (int status; wait(&status) > 0;) has_any_failed |= status != 0;
