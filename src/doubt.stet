@@ -3,8 +3,10 @@
 
 import ./fit { Evidence, Fit, add_star, spread }
 import ./gain { Consensus, Gauge }
+import ./kernel { blur }
 import ./least_squares { Equations, add_scaled }
 import ./patch { Patch }
+import ./stars { Stamp }
 
 // The matrix of `scatter` is the covariance of the errors in the fit's target.
 pub type Doubt { fit: Fit, scatter: Equations, gauge: Gauge, consensus: Consensus }
@@ -43,4 +45,29 @@ pub fn Doubt.variance_of(self, light: Patch, x: Int, y: Int) -> F64 {
   add_scaled(edit rest.values, @gauge.response.values, -total / @gauge.gain_of(weights))
   terms = spread(shapes.map(shape => shape.dot(rest)), kernel.surface.terms_at(x, y))
   total * total * @consensus.relative_variance_at(x, y) + @scatter.quadratic(factor.solve(terms))
+}
+
+// Where a stamp is searched, each way, as fractions of its radius.
+const offsets = [-0.8, -0.4, 0.0, 0.4, 0.8]
+
+// The significance of the strongest spot that the kernel leaves around a star that it wasn't fitted
+// to.
+pub fn Doubt.surprise_at(self, stamp: Stamp, tolerance: F64) -> F64 {
+  Stamp { star, reference, exposure } = stamp
+  radius = exposure.light.radius
+  weights = @fit.kernel.at(star.x, star.y)
+  var top = 0.0
+  for y in offsets {
+    for x in offsets {
+      window = Patch.gaussian(radius, @gauge.sigma, x * F64(radius), y * F64(radius))
+      light = blur(reference.light, window)
+      model = weights.dot(light)
+      variance = stamp.variance_through(window)
+        + @variance_of(light, star.x, star.y)
+        + (tolerance * model).powi(2)
+      top = top.max_ignoring_nan((window.dot(exposure.light) - model).abs() / variance.sqrt())
+    }
+  }
+
+  top
 }

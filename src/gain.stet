@@ -7,16 +7,18 @@ import ./least_squares { Equations, Factor }
 import ./patch { Patch, median }
 import ./stars { Stamp, Star, exposure_sigma, reference_sigma }
 
-// A star's light is measured through `window`. A kernel's gain is the light that it makes of a
-// typical star, which is its weights times `response`. That's known far better than its sum.
-pub data Gauge { window: Patch, response: Patch }
+// A star's light is measured through `window`, a Gaussian of width `sigma`. A kernel's gain is the
+// light that it makes of a typical star, which is its weights times `response`. That's known far
+// better than its sum.
+pub data Gauge { sigma: F64, window: Patch, response: Patch }
 
 pub fn Gauge.new(stamps: [Stamp]) -> Gauge {
   require not stamps.is_empty()
 
-  window = Patch.gaussian(stamps[0].exposure.light.radius, exposure_sigma(stamps))
+  sigma = exposure_sigma(stamps)
+  window = Patch.gaussian(stamps[0].exposure.light.radius, sigma)
   typical = Patch.gaussian(stamps[0].reference.light.radius, reference_sigma(stamps))
-  Gauge { window, response: blur(typical, window) }
+  Gauge { sigma, window, response: blur(typical, window) }
 }
 
 pub fn Gauge.gain_of(self, weights: Patch) -> F64 { @response.dot(weights) }

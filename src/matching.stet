@@ -2,8 +2,8 @@
 
 import ./basis { kernel_basis }
 import ./doubt { Doubt }
-import ./fit { Evidence, fit_kernel, misfit, weigh }
-import ./gain { Gauge, find_consensus }
+import ./fit { Evidence, Fit, fit_kernel, misfit, weigh }
+import ./gain { Consensus, Gauge, Reading, find_consensus }
 import ./kernel { Kernel, Surface }
 import ./least_squares { Equations }
 import ./patch { median }
@@ -48,6 +48,11 @@ pub fn match_stars(stamps: [Stamp], radius: Size, surface: Surface, demands: Dem
     }
 
     if dropped.is_empty() {
+      dropped = find_misshapen(evidence, readings, fitted, gauge, consensus, demands.tolerance)
+        else fail :poor_coverage
+    }
+
+    if dropped.is_empty() {
       if evidence.size < demands.min_stars { fail :too_few_stars(evidence.size) }
       fitted.level(evidence, readings, gauge, consensus)
       return Match {
@@ -87,15 +92,21 @@ fn find_unmatched(evidence: [Evidence], fitted: Kernel, demands: Demands) -> Lis
 // Estimates how much the whole fit would improve without each star. A bright star in a corner bends
 // the kernel its own way, so its own misfit shows only part of the harm that it does.
 fn share_blame(evidence: [Evidence], misfits: [F64], surface: Surface) -> List<F64>? {
+  shares = try leverages(evidence, surface)
+  typical = median(misfits)
+  List.filled_by(
+    evidence.size,
+    at => (misfits[at] - typical) / (1.0 - shares[at] + min_visible_share),
+  )
+}
+
+// How much of the kernel each star decides at its own position, from 0 to 1.
+fn leverages(evidence: [Evidence], surface: Surface) -> List<F64>? {
   places = evidence.map(item => surface.terms_at(item.stamp.star.x, item.stamp.star.y))
   var equations = Equations(surface.term_count())
   for at, item in evidence { equations.observe(places[at], 0.0, item.strength()) }
   factor = try equations.factor()
-  typical = median(misfits)
-  List.filled_by(evidence.size, at => {
-    leverage = evidence[at].strength() * factor.variance_of(places[at])
-    (misfits[at] - typical) / (1.0 - leverage + min_visible_share)
-  })
+  List.filled_by(evidence.size, at => evidence[at].strength() * factor.variance_of(places[at]))
 }
 
 // Keeps the blame finite for a star that decides its part of the field alone.
@@ -107,6 +118,43 @@ fn worst(blames: [F64]) -> List<Int> {
   var top = 0.0
   for blame in blames { top = top.max_ignoring_nan(blame) }
   List.filled_by(blames.size, at => at).filter(at => not (blames[at] < 0.8 * top))
+}
+
+// A star with more leverage than this hides most of its own misfit.
+const dominant_share = 0.5
+
+// This is under a spot's usual threshold, since a stamp is searched at only a few places.
+const max_surprise = 4.0
+
+// Judges each dominant star by a kernel that's fitted without it, which shows if it has moved or
+// has something new beside it. Returns the index of the worst that fails, if any does.
+fn find_misshapen(
+  evidence: [Evidence],
+  readings: [Reading],
+  fitted: Fit,
+  gauge: Gauge,
+  consensus: Consensus,
+  tolerance: F64,
+) -> List<Int>? {
+  Kernel { radius, surface, .. } = fitted.kernel
+  var found = List<Int>(), top = max_surprise
+  for at, share in try leverages(evidence, surface) {
+    if share <= dominant_share { continue }
+    stamp = evidence[at].stamp
+    others = evidence[..at] + evidence[at + 1..]
+
+    // The others can't judge a star where their kernel is a guess.
+    if not covers(others.map(item => item.stamp), surface, [(stamp.star.x, stamp.star.y)]) {
+      continue
+    }
+
+    var theirs = fit_kernel(others, fitted.shapes, radius, surface) else continue
+    theirs.level(others, readings[..at] + readings[at + 1..], gauge, consensus)
+    surprise = Doubt(others, theirs, gauge, consensus).surprise_at(stamp, tolerance)
+    if surprise > top { (found, top) = ([at], surprise) }
+  }
+
+  found
 }
 
 // The kernel counts as a guess where its variance is this many times that of one star's own.

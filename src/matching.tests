@@ -19,6 +19,18 @@ test "a star that has varied is dropped, and its neighbors aren't" {
   expect kept.size == 29
 }
 
+test "a star that far outshines the rest is dropped if it has moved, and only then" {
+  var sources = star_grid(0).map(source => Source { ..source, flux: 8000.0 })
+  sources[7].flux = 400_000.0
+  reference = photograph(sources, sharp_night, 1)
+  shift = each(0.0, 0.2)
+  sources[7].x += shift
+  exposure = photograph(sources, soft_night, 2)
+  kept = match_of(reference, exposure).stamps.map(stamp => stamp.star)
+  expect kept.has(Star { x: 55, y: 55 }) == (shift == 0.0)
+  expect kept.size == stamps_of(reference, exposure).size - Int(shift != 0.0)
+}
+
 test "a star that a cosmic ray hit doesn't count as good" {
   var exposure = photograph(star_grid(0), soft_night, 2)
   expect match_exposure(exposure, 30).stamps.size == 30
