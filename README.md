@@ -2,7 +2,7 @@
 
 A library for C programs that subtracts a reference star field from a new exposure, and lists what has changed.
 
-It picks bright, isolated stars, and fits a small kernel that blurs the reference to match the exposure and varies across the field. Then it subtracts the blurred reference and the difference between the two skies, and searches what's left with a filter shaped like a star. It opens no files, and its positions are pixels, counted from 0.
+It picks bright, isolated stars, drops those that the others show to have changed, and fits a small kernel that blurs the reference to match the exposure and varies across the field. Then it subtracts the blurred reference and the difference between the two skies, and searches what's left with a filter shaped like a star. It opens no files, and its positions are pixels, counted from 0.
 
 ## Building it
 
@@ -16,9 +16,9 @@ dist/demo dist/demo.pgm
 The demo simulates two nights, between which one star fades and another appears. It saves both beside their difference, and prints:
 
 ```text
-34 stars, flux scale 0.833, FWHM 4.5, misfit 0.98
-(140.0, 379.9) flux -10913, 34.6 sigma
-(300.2, 200.4) flux +3219, 17.7 sigma
+34 stars, flux scale 0.826, FWHM 4.5, misfit 0.98
+(140.0, 379.9) flux -10799, 32.5 sigma
+(300.2, 200.4) flux +3232, 17.7 sigma
 ```
 
 ## Calling it
@@ -50,5 +50,6 @@ All of the tests use simulated skies. None uses real telescope data.
 - That the reported stars are the ones that were fitted, and that the fit reads no farther from them than that. A test overwrites the bad pixels, and expects the same output.
 - That an ordinary pixel never counts as bad, that good pictures are accepted, and which reason a refusal gives.
 - All of the numerical work: which stars are isolated and steady, the kernel, the sky, the noise, and the spots' positions, fluxes and significances.
+- That what has changed is listed and isn't fitted, and that steady stars and empty sky give no more spots than noise. About 200 fields are drawn, with bright variables, sharp nights, thin cloud, crowds and saturated stars.
 - Calls from C: a whole 2048 × 4096 chip, several threads at once, and untouched output when memory runs out.
 - That a call ends without a panic. Indexes and integer sums are checked at run time.
