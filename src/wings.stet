@@ -59,6 +59,8 @@ const block_size = 16
 
 // Returns `mask`, with a 1 also wherever there may be a halo.
 pub fn cover_halos(pair: Pair, mask: [u8], kernel_radius: Size) -> List<u8> {
+  require mask.size == pair.width * pair.height
+
   var halos = List<Halo>()
   for top in 0..pair.height by block_size {
     for left in 0..pair.width by block_size {
