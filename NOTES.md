@@ -9,7 +9,7 @@
 3. A refusal leaves my output buffers exactly as they were.
 4. Every output pixel whose kernel touches a bad pixel is masked, and no other is.
 5. No listed spot is centered on a masked or bad pixel.
-6. When a job succeeds, a star that hasn't changed leaves no ring, and steady stars and empty sky give no more spots than noise would.
+6. When a job succeeds, a star that hasn't changed leaves no ring beyond the kernel's own errors (see below), and steady stars and empty sky give no more spots than noise would.
 7. A clear change in an unmasked star is listed, even if it's the brightest in the field, and that star isn't among the fitted ones.
 
 ## Other rules
