@@ -30,12 +30,12 @@ int main(int argc, char **argv) {
                 .frames = 1};
   Source stars[STARS + 1];
   scatter_stars(stars, STARS, SIDE, SIDE, 1);
-  stars[0] = (Source){140.0, 380.0, 30000};
+  stars[0] = (Source){.x = 140.0, .y = 380.0, .flux = 30000};
   Frame reference = photograph(stars, STARS, SIDE, SIDE, archived, 2);
 
   // Since then one star has faded, another has appeared, and part of a column has gone bad.
   stars[0].flux = 15000;
-  stars[STARS] = (Source){300.3, 200.6, 4000};
+  stars[STARS] = (Source){.x = 300.3, .y = 200.6, .flux = 4000};
   Frame exposure = photograph(stars, STARS + 1, SIDE, SIDE, last, 3);
   for (int y = 0; y < 150; y++) exposure.mask[y * SIDE + 420] = 1;
 

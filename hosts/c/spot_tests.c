@@ -46,8 +46,13 @@ static Night night(double fwhm, double frames) {
 }
 
 static void add_star(Scene *scene, double x, double y, double before, double after) {
-  scene->before[scene->count] = (Source){x, y, before};
-  scene->after[scene->count++] = (Source){x, y, after};
+  scene->before[scene->count] = (Source){.x = x, .y = y, .flux = before};
+  scene->after[scene->count++] = (Source){.x = x, .y = y, .flux = after};
+}
+
+static void add_galaxy(Scene *scene, double x, double y, double flux, Shape shape) {
+  scene->before[scene->count] = scene->after[scene->count] = (Source){x, y, flux, shape};
+  scene->count++;
 }
 
 // In field A, the star at (116, 116) outshines the other 48.
@@ -59,6 +64,13 @@ static Scene field_a(void) {
     double flux = n == A_BRIGHT ? 500000 : 20000;
     add_star(&scene, 46 + 70 * (n % 7), 46 + 70 * (n / 7), flux, flux);
   }
+  return scene;
+}
+
+static Scene field_g(double last_fwhm) {
+  Scene scene = field_a();
+  scene.last.fwhm = last_fwhm;
+  add_galaxy(&scene, 291, 291, 1e6, (Shape){.fwhm = 15});
   return scene;
 }
 
@@ -362,6 +374,34 @@ static void test_a_new_star_beside_any_bright_one(void) {
   check_scene(&scene);
 }
 
+static void test_a_steady_galaxy(void) {
+  double widths[] = {15, 4, 25}, fluxes[] = {1e6, 3e5, 3e6};
+  Scene scene = field_a();
+  scene.last.fwhm = trial.draw % 2 ? 5 : 3.8;
+  add_galaxy(&scene, 291, 291, fluxes[trial.draw % 3], (Shape){.fwhm = widths[trial.draw % 3]});
+  check_scene(&scene);
+}
+
+static double check_with_star(Scene scene, double x, double y, double before, double after) {
+  add_star(&scene, x, y, before, after);
+  return check_scene(&scene);
+}
+
+static void test_a_supernova(void) {
+  double gained = check_with_star(field_g(5), 303, 291, 0, 15000);
+  CHECK(10000 < gained && gained < 18000, "a new star of 15000 is listed as %.0f", gained);
+  double lost = -check_with_star(field_g(5), 303, 291, 15000, 0);
+  CHECK(10000 < lost && lost < 18000, "a vanished star of 15000 is listed as %.0f", lost);
+  check_with_star(field_g(5), 291, 291, 0, 30000);
+  check_with_star(field_g(3.8), 303, 291, 0, 8000);
+}
+
+static void test_a_new_star_in_the_brightest_ones_wings(void) {
+  Scene scene = field_a();
+  scene.last.fwhm = 5;
+  check_with_star(scene, 128, 116, 0, 15000);
+}
+
 // Starts a test in a process of its own, with random numbers that depend only on its name.
 static void run(const char *name, void (*test)(void), int draws) {
   pid_t child = fork();
@@ -400,6 +440,9 @@ int main(void) {
   RUN(test_bright_stars_change_on_any_sharp_night, 24);
   RUN(test_a_new_star_beside_the_brightest, 5);
   RUN(test_a_new_star_beside_any_bright_one, 20);
+  RUN(test_a_steady_galaxy, 18);
+  RUN(test_a_supernova, 4);
+  RUN(test_a_new_star_in_the_brightest_ones_wings, 4);
 
   bool has_any_failed = false;
   for (int status; wait(&status) > 0;) has_any_failed |= status != 0;

@@ -55,12 +55,50 @@ static double moffat(double dx, double dy, double core, int points) {
   return total / (points * points);
 }
 
+static double galaxy_profile(Shape shape, double dx, double dy) {
+  double along = dx * cos(shape.angle) + dy * sin(shape.angle);
+  double across = (dy * cos(shape.angle) - dx * sin(shape.angle)) / (1 - shape.flattening);
+  double radius = hypot(along, across) / (shape.fwhm / 2);
+  return exp2(shape.is_disk ? -radius : -radius * radius);
+}
+
+// Draws a faint star on each of the galaxy's pixels. `peak` is that of a star with all its light.
+static void draw_galaxy(Frame *frame, Source galaxy, double peak, double core) {
+  enum { REACH = 40, SIDE = 2 * REACH + 1 };
+  float star[SIDE][SIDE];
+  for (int at = 0; at < SIDE * SIDE; at++) {
+    star[at / SIDE][at % SIDE] = peak * moffat(at % SIDE - REACH, at / SIDE - REACH, core, 5);
+  }
+
+  int extent = ceil(galaxy.shape.fwhm * (galaxy.shape.is_disk ? 8 : 2)), side = 2 * extent + 1;
+  int left = round(galaxy.x) - extent, top = round(galaxy.y) - extent;
+  double total = 0;
+  for (int at = 0; at < side * side; at++) {
+    total += galaxy_profile(galaxy.shape, left + at % side - galaxy.x, top + at / side - galaxy.y);
+  }
+  for (int at = 0; at < side * side; at++) {
+    int u = left + at % side, v = top + at / side;
+    float share = galaxy_profile(galaxy.shape, u - galaxy.x, v - galaxy.y) / total;
+    int first = fmax(u - REACH, 0), last = fmin(u + REACH, frame->width - 1);
+    for (int y = fmax(v - REACH, 0); y <= v + REACH && y < frame->height; y++) {
+      for (int x = first; x <= last; x++) {
+        frame->pixels[(size_t)y * frame->width + x] += share * star[y - v + REACH][x - u + REACH];
+      }
+    }
+  }
+}
+
 static void draw(Frame *frame, Source star, Night night) {
   double along = (star.x + star.y) / (frame->width + frame->height);
   double fwhm = night.fwhm * (1 + night.drift * along);
   double core = fwhm * fwhm / (4 * (cbrt(2) - 1));
   double flux = star.flux * night.transparency * (1 - night.cloud * along * along);
   double peak = flux * 2 / (M_PI * core);
+  if (star.shape.fwhm > 0) {
+    draw_galaxy(frame, star, peak, core);
+    return;
+  }
+
   int reach = fmax(40, sqrt(core * cbrt(peak / 0.1)));
   for (int y = fmax(star.y - reach, 0); y < fmin(star.y + reach, frame->height); y++) {
     for (int x = fmax(star.x - reach, 0); x < fmin(star.x + reach, frame->width); x++) {
