@@ -402,6 +402,90 @@ static void test_a_new_star_in_the_brightest_ones_wings(void) {
   check_with_star(scene, 128, 116, 0, 15000);
 }
 
+// Field A's grid on any night that's no sharper than its reference.
+static Scene any_grid(void) {
+  Scene scene = field_a();
+  scene.archived.frames = any_depth();
+  scene.last.fwhm = between(2.8, 5);
+  return scene;
+}
+
+// Adds a galaxy between the grid's stars, with a peak of up to 30,000.
+static Source add_any_galaxy(Scene *scene, double min_fwhm) {
+  bool is_disk = between(0, 1) < 0.3;
+  Shape shape = {.fwhm = log_between(min_fwhm, is_disk ? 20 : 40), .is_disk = is_disk};
+  shape.flattening = between(0, fmin(0.6, 1 - min_fwhm / shape.fwhm));
+  shape.angle = between(0, M_PI);
+  double area = (is_disk ? 3.27 : 1.13) * shape.fwhm * shape.fwhm * (1 - shape.flattening);
+  double x = between(285, 297), y = between(285, 297);
+  add_galaxy(scene, x, y, area * log_between(300, 30000), shape);
+  return scene->after[scene->count - 1];
+}
+
+// The share of a star's light in a pixel at this distance from it.
+static double star_share(double fwhm, double away) {
+  double core = fwhm * fwhm / (4 * (cbrt(2) - 1));
+  return 2 / (M_PI * core) / pow(1 + away * away / core, 3);
+}
+
+// Adds a star that appears or vanishes, `away` from the host or from its mask if it has one. It's
+// 16 sigma by the pictures' noise, which leaves 12 at most once a smooth glow has been fitted.
+static void add_faint_change(Scene *scene, Source host, double away) {
+  int side = scene->side;
+  Frame old = photograph(scene->before, scene->count, side, side, scene->archived, new_seed());
+  Frame new = photograph(scene->after, scene->count, side, side, scene->last, new_seed());
+  double angle = between(0, 2 * M_PI), masked = 0;
+  for (int at = 0; at < side * side; at++) {
+    if (fmax(old.pixels[at], new.pixels[at]) < SATURATION) continue;
+    double along = (at % side - host.x) * cos(angle) + (at / side - host.y) * sin(angle);
+    masked = fmax(masked, along + 7 * (fabs(cos(angle)) + fabs(sin(angle))));
+  }
+
+  double x = host.x + (masked + away) * cos(angle), y = host.y + (masked + away) * sin(angle);
+  double precision = 0;
+  for (int at = 0; at < side * side; at++) {
+    double share = star_share(scene->last.fwhm, hypot(at % side - x, at / side - y));
+    precision += share * share / (pow(old.noise[at], 2) + pow(new.noise[at], 2));
+  }
+  double flux = 16 / sqrt(precision);
+  bool is_new = between(0, 1) < 0.5;
+  add_star(scene, x, y, is_new ? 0 : flux, is_new ? flux : 0);
+  free_frame(&old);
+  free_frame(&new);
+}
+
+// Half of the nights are about as sharp as the reference, so that little glow is expected.
+static void test_any_steady_galaxy(void) {
+  Scene scene = any_grid();
+  if (trial.draw % 2) scene.last.fwhm = between(2.6, 3.1);
+  add_any_galaxy(&scene, trial.draw % 3 ? 10 : 2);
+  check_scene(&scene);
+}
+
+static void test_a_faint_change_on_any_galaxy(void) {
+  Scene scene = any_grid();
+  Source host = add_any_galaxy(&scene, 2 * scene.last.fwhm);
+  add_faint_change(&scene, host, between(0, 1.2) * fmin(host.shape.fwhm, 25));
+  check_scene(&scene);
+}
+
+static void test_a_faint_change_in_any_bright_stars_wings(void) {
+  Scene scene = any_grid();
+  int n = between(0, A_STARS);
+  scene.before[A_BRIGHT].flux = scene.after[A_BRIGHT].flux = 20000;
+  scene.before[n].flux = scene.after[n].flux = between(100000, 700000);
+  add_faint_change(&scene, scene.after[n], between(10, 20));
+  check_scene(&scene);
+}
+
+static void test_a_faint_change_in_any_saturated_stars_wings(void) {
+  Scene scene = any_grid();
+  double flux = log_between(1e6, 3e7), x = between(285, 297), y = between(285, 297);
+  add_star(&scene, x, y, flux, flux);
+  add_faint_change(&scene, scene.after[A_STARS], between(3, 15));
+  check_scene(&scene);
+}
+
 // Starts a test in a process of its own, with random numbers that depend only on its name.
 static void run(const char *name, void (*test)(void), int draws) {
   pid_t child = fork();
@@ -443,6 +527,10 @@ int main(void) {
   RUN(test_a_steady_galaxy, 18);
   RUN(test_a_supernova, 4);
   RUN(test_a_new_star_in_the_brightest_ones_wings, 4);
+  RUN(test_any_steady_galaxy, 40);
+  RUN(test_a_faint_change_on_any_galaxy, 40);
+  RUN(test_a_faint_change_in_any_bright_stars_wings, 30);
+  RUN(test_a_faint_change_in_any_saturated_stars_wings, 30);
 
   bool has_any_failed = false;
   for (int status; wait(&status) > 0;) has_any_failed |= status != 0;
