@@ -1,5 +1,6 @@
 // Subtracts a reference star field from a new exposure, and lists what has changed.
 
+import ./src/aperture { Detector }
 import ./src/clearance { Clearance, is_clear }
 import ./src/difference { Difference, is_exact_mask }
 import ./src/image { Image, Pair, pair_up }
@@ -7,7 +8,7 @@ import ./src/kernel { Surface }
 import ./src/matching { Demands, Match, covers, match_stars }
 import ./src/patch { median }
 import ./src/refusal { Refusal }
-import ./src/spots { Detector, Spot, find_spots }
+import ./src/spots { Spot, find_spots }
 import ./src/stars { Search, Star, cut_stamp, exposure_sigma, pick_stars, reference_sigma }
 
 // Start from `default_options`, and change what you need. Every number has to be finite.

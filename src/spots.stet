@@ -1,12 +1,10 @@
 // Lists the significant spots in a difference image, with a filter shaped like a star.
 
-import math { dot, sum }
+import math { dot }
+import ./aperture { Aperture, Detector, is_unmasked }
 import ./difference { Difference }
-import ./doubt { Doubt }
-import ./image { Image, Pair }
-import ./kernel { Kernel, blur }
-import ./patch { Patch, is_peak, median }
-import ./wings { halo_at }
+import ./image { Pair }
+import ./patch { Patch, is_peak }
 
 // Something that has changed.
 pub data Spot {
@@ -22,21 +20,6 @@ pub data Spot {
   significance: F64,
   // Part of it is masked, so its flux and position are less sure.
   is_near_mask: Bool,
-}
-
-// What a spot is measured against. `sigma` is a star's Gaussian width in the exposure, and
-// `blur_variance` is how much its square has grown since the reference.
-pub data Detector {
-  kernel: Kernel,
-  doubt: Doubt,
-  sigma: F64,
-  blur_variance: F64,
-  threshold: F64,
-  tolerance: F64,
-}
-
-fn is_unmasked(mask: [u8], pair: Pair, x: Int, y: Int) -> Bool {
-  0 <= x < pair.width and 0 <= y < pair.height and mask[y * pair.width + x] == 0
 }
 
 // Returns the spots, the most significant first.
@@ -101,76 +84,6 @@ fn measure_peak(
   weights = aperture.weights.values
   flux = signal * bell.sum() / dot(weights, weights)
   Spot { x, y, x_offset, y_offset, flux, significance, is_near_mask: weights.has(0.0) }
-}
-
-// A weight for each pixel around (x, y), which is 0 if it's masked or outside the field.
-data Aperture { x: Int, y: Int, weights: Patch }
-
-fn Aperture.new(pair: Pair, change: Difference, bell: Patch, x: Int, y: Int) -> Aperture {
-  weights = Patch.filled_by(bell.radius, (dx, dy) => {
-    if is_unmasked(change.mask, pair, x + dx, y + dy) { bell.at(dx, dy) } else { 0.0 }
-  })
-
-  Aperture { x, y, weights }
-}
-
-// Calls `term` with each pixel that has a weight, and that weight.
-fn Aperture.map(self, term: fn(Int, Int, F64) -> F64) -> List<F64> {
-  var terms = List<F64>()
-  for dy in -@weights.radius..=@weights.radius {
-    for dx in -@weights.radius..=@weights.radius {
-      weight = @weights.at(dx, dy)
-      if weight != 0.0 { terms.push(term(@x + dx, @y + dy, weight)) }
-    }
-  }
-
-  terms
-}
-
-fn Aperture.signal(self, pair: Pair, change: Difference) -> F64 {
-  sum(@map((x, y, weight) => weight * F64(change.pixels[y * pair.width + x])))
-}
-
-fn Aperture.variance(self, picture: Image) -> F64 {
-  sum(@map((x, y, weight) => weight * weight * picture.variance_at(x, y)))
-}
-
-// Blurring shares each reference pixel's noise among its neighbors, so adding up the difference's
-// variances would give too little. This follows each pixel through the kernel and the aperture.
-fn Aperture.reference_variance(self, pair: Pair, fitted: Kernel) -> F64 {
-  padded = Patch.filled_by(@weights.radius + 2 * fitted.radius, (dx, dy) => {
-    if max(dx.abs(), dy.abs()) <= @weights.radius { @weights.at(dx, dy) } else { 0.0 }
-  })
-
-  mirrored = Patch { radius: fitted.radius, values: fitted.at(@x, @y).values.reversed() }
-
-  // No unmasked pixel's kernel reaches one that's bad or outside the field, so those get no weight.
-  Aperture { x: @x, y: @y, weights: blur(padded, mirrored) }.variance(pair.reference)
-}
-
-// The variance that the kernel's own errors add, which grows with the starlight in its reach.
-fn Aperture.kernel_variance(self, pair: Pair, detector: Detector) -> F64 {
-  sky = median(@map((x, y, _) => pair.reference.pixel_at(x, y)))
-
-  // As above, the pixels that are bad or outside the field get no weight.
-  starlight = Patch.filled_by(@weights.radius + detector.kernel.radius, (dx, dy) => {
-    if pair.is_good(@x + dx, @y + dy) {
-      pair.reference.pixel_at(@x + dx, @y + dy) - sky
-    } else {
-      0.0
-    }
-  })
-
-  detector.doubt.variance_of(blur(starlight, @weights), @x, @y)
-}
-
-// The square of the signal that unchanged stars may leave, here and from nearby.
-fn Aperture.residue_variance(self, pair: Pair, change: Difference, detector: Detector) -> F64 {
-  levels = @map((x, y, _) => pair.exposure.pixel_at(x, y) - F64(change.pixels[y * pair.width + x]))
-  steady_light = dot(@map((_, _, weight) => weight), levels) - @weights.sum() * median(levels)
-  halo =
-    @weights.sum() * halo_at(pair, @x, @y, detector.kernel.radius, detector.blur_variance.abs())
-  (detector.tolerance * steady_light).powi(2) + halo * halo
 }
 
 // Where a parabola through three values turns, relative to the middle one, which is the peak.

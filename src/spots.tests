@@ -1,5 +1,5 @@
 import ./clearance { Clearance }
-import ./kernel { Surface }
+import ./kernel { Kernel, Surface }
 import ./scenes {
   Night, Picture, Source, height, index, match_of, pair_of, photograph, sharp_night, stamps_of,
   star_grid, width,
