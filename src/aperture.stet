@@ -6,7 +6,7 @@ import ./doubt { Doubt }
 import ./image { Image, Pair }
 import ./kernel { Kernel, blur }
 import ./patch { Patch, median }
-import ./wings { halo_at }
+import ./wings { halo_at, halo_reach, sky_around }
 
 // What a spot is measured against. `sigma` is a star's Gaussian width in the exposure, and
 // `blur_variance` is how much its square has grown since the reference.
@@ -91,4 +91,15 @@ pub fn Aperture.residue_variance(self, pair: Pair, change: Difference, detector:
   halo =
     @weights.sum() * halo_at(pair, @x, @y, detector.kernel.radius, detector.blur_variance.abs())
   (detector.tolerance * steady_light).powi(2) + halo * halo
+}
+
+// The kernel matches the cores of stars, so its sum may be off by about this much, mostly for the
+// wings that lie beyond it.
+const sum_error = 0.05
+
+// The square of the signal that this leaves on light that's wider than the aperture, like a galaxy.
+pub fn Aperture.glow_variance(self, pair: Pair, fitted: Kernel) -> F64 {
+  sky = sky_around(pair, @x, @y, 2 * halo_reach(fitted.radius))
+  level = median(@map((x, y, _) => pair.reference.pixel_at(x, y))) - sky
+  (sum_error * fitted.at(@x, @y).sum() * level * @weights.sum()).powi(2)
 }

@@ -78,6 +78,7 @@ fn measure_peak(
     + aperture.reference_variance(pair, detector.kernel)
     + aperture.kernel_variance(pair, detector)
     + aperture.residue_variance(pair, change, detector)
+    + aperture.glow_variance(pair, detector.kernel)
   significance = signal.abs() / variance.sqrt()
   if not (significance >= detector.threshold) { return none }
 

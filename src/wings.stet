@@ -7,12 +7,15 @@ import math { pi }
 import ./image { Pair }
 import ./patch { median }
 
+// Starlight is followed this far.
+pub fn halo_reach(kernel_radius: Size) -> Int { 3 * kernel_radius }
+
 // The size of the halos at (x, y), as light in each pixel. `blur_variance` is how much the squares
 // of the two pictures' star widths differ.
 pub fn halo_at(pair: Pair, x: Int, y: Int, kernel_radius: Size, blur_variance: F64) -> F64 {
   require pair.is_good(x, y)
 
-  reach = 3 * kernel_radius
+  reach = halo_reach(kernel_radius)
   var levels = List<F64>(), total = 0.0, total_share = 0.0
   for dy in -reach..=reach {
     for dx in -reach..=reach {
@@ -27,7 +30,7 @@ pub fn halo_at(pair: Pair, x: Int, y: Int, kernel_radius: Size, blur_variance: F
   // By Chebyshev's inequality, a blur puts at most this much of its light past the kernel's radius.
   spilled = 2.0 * blur_variance / F64(kernel_radius * kernel_radius)
 
-  // Smooth light, such as the sky or a large galaxy, gains as much as it spills.
+  // Smooth light, such as the sky or a large galaxy, leaves no ring.
   spilled * (total - total_share * median(levels)).abs()
 }
 
@@ -44,6 +47,21 @@ fn halo_profile(dx: Int, dy: Int, kernel_radius: Size) -> F64 {
   area = F64(kernel_radius * kernel_radius)
   fourth = (F64(dx * dx + dy * dy) / area).powi(2)
   fourth / (1.0 + fourth).powi(2) * 4.0 / (pi * pi * area)
+}
+
+// The reference's rough sky, from the rim of the widest square around (x, y), up to `radius`, that
+// has any good pixels.
+pub fn sky_around(pair: Pair, x: Int, y: Int, radius: Size) -> F64 {
+  require pair.is_good(x, y)
+
+  var rim = List<F64>()
+  for along in -radius..=radius {
+    for (dx, dy) in [(along, -radius), (along, radius), (-radius, along), (radius, along)] {
+      if pair.is_good(x + dx, y + dy) { rim.push(pair.reference.pixel_at(x + dx, y + dy)) }
+    }
+  }
+
+  if rim.is_empty() { sky_around(pair, x, y, radius - 1) } else { median(rim) }
 }
 
 // A disk that a halo may fill. Only a wild pixel would give one that's wider than the limit.
