@@ -19,6 +19,12 @@ pub data Detector {
   tolerance: F64,
 }
 
+// The filter that stars are searched for with.
+pub fn Detector.bell(self) -> Patch {
+  radius = (3.0 * @sigma).ceil().to_int() else panic("a star is no wider than its stamp")
+  Patch.gaussian(radius, @sigma)
+}
+
 pub fn is_unmasked(mask: [u8], pair: Pair, x: Int, y: Int) -> Bool {
   0 <= x < pair.width and 0 <= y < pair.height and mask[y * pair.width + x] == 0
 }
@@ -58,10 +64,7 @@ pub fn Aperture.variance(self, picture: Image) -> F64 {
 // Blurring shares each reference pixel's noise among its neighbors, so adding up the difference's
 // variances would give too little. This follows each pixel through the kernel and the aperture.
 pub fn Aperture.reference_variance(self, pair: Pair, fitted: Kernel) -> F64 {
-  padded = Patch.filled_by(@weights.radius + 2 * fitted.radius, (dx, dy) => {
-    if max(dx.abs(), dy.abs()) <= @weights.radius { @weights.at(dx, dy) } else { 0.0 }
-  })
-
+  padded = @weights.padded(@weights.radius + 2 * fitted.radius)
   mirrored = Patch { radius: fitted.radius, values: fitted.at(@x, @y).values.reversed() }
 
   // No unmasked pixel's kernel reaches one that's bad or outside the field, so those get no weight.

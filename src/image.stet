@@ -70,3 +70,8 @@ pub fn Pair.is_good(self, x: Int, y: Int) -> Bool {
     and @reference.is_good(y * @width + x)
     and @exposure.is_good(y * @width + x)
 }
+
+// The variance that a pixel adds to a smooth sum over the difference, if the kernel sums to `gain`.
+pub fn Pair.variance_at(self, x: Int, y: Int, gain: F64) -> F64 {
+  @exposure.variance_at(x, y) + gain * gain * @reference.variance_at(x, y)
+}

@@ -52,6 +52,20 @@ pub fn blur(source: Patch, weights: Patch) -> Patch {
   Patch.filled_by(radius, (dx, dy) => sums[(dy + radius) * stride + dx + radius])
 }
 
+// The same, and much faster, for weights that are one profile across times the same one down.
+pub fn blur_both_ways(source: Patch, profile: [F64]) -> Patch {
+  radius = source.radius - profile.size / 2
+  stride = source.side()
+  var columns = List.filled((2 * radius + 1) * stride, 0.0)
+  for at, weight in profile {
+    add_scaled(edit columns, source.values[at * stride..][..columns.size], weight)
+  }
+
+  var sums = List.filled(2 * radius * (stride + 1) + 1, 0.0)
+  for at, weight in profile { add_scaled(edit sums, columns[at..][..sums.size], weight) }
+  Patch.filled_by(radius, (dx, dy) => sums[(dy + radius) * stride + dx + radius])
+}
+
 pub data BlurredRow { light: List<F64>, variance: List<F64> }
 
 // This many columns are blurred at a time, so that their sums stay in the fastest cache.

@@ -34,3 +34,10 @@ test "a blurred row matches a plain sum over each pixel's own kernel" (seed: u32
     expect (row.light[x] - light).abs() < 1e-10 and (row.variance[x] - variance).abs() < 1e-10
   }
 }
+
+test "blurring both ways is the same as blurring by the profile's square" {
+  source = Patch.filled_by(6, (dx, dy) => F64(dx * dx * dx + 5 * dy + dx * dy))
+  profile = [1.0, 2.0, 7.0]
+  square = Patch.filled_by(1, (dx, dy) => profile[dx + 1] * profile[dy + 1])
+  expect blur_both_ways(source, profile) == blur(source, square)
+}

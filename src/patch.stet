@@ -22,6 +22,14 @@ pub fn Patch.gaussian(radius: Size, sigma: F64, x: F64 = 0.0, y: F64 = 0.0) -> P
   })
 }
 
+// The same with a real star's wings: a Moffat profile with beta 4, which measures as wide.
+pub fn Patch.moffat(radius: Size, sigma: F64, x: F64 = 0.0, y: F64 = 0.0) -> Patch {
+  core = 98.0 / 15.0 * sigma * sigma
+  Patch.filled_by(radius, (dx, dy) => {
+    (core / (core + (F64(dx) - x).powi(2) + (F64(dy) - y).powi(2))).powi(4)
+  })
+}
+
 pub fn Patch.side(self) -> Int { 2 * @radius + 1 }
 
 pub fn Patch.row(self, dy: Int) -> [F64] { @values[(dy + @radius) * @side()..][..@side()] }
@@ -36,8 +44,24 @@ pub fn Patch.map(self, change: fn(F64) -> F64) -> Patch {
   Patch { radius: @radius, values: @values.map(change) }
 }
 
+pub fn Patch.scaled(self, factor: F64) -> Patch { @map(value => factor * value) }
+
+pub fn Patch.times(self, other: Patch) -> Patch {
+  Patch {
+    radius: @radius,
+    values: List.filled_by(@values.size, at => @values[at] * other.values[at]),
+  }
+}
+
 pub fn Patch.cropped(self, radius: Size) -> Patch {
   Patch.filled_by(radius, (dx, dy) => @at(dx, dy))
+}
+
+// Surrounds the patch with zeros.
+pub fn Patch.padded(self, radius: Size) -> Patch {
+  Patch.filled_by(radius, (dx, dy) => {
+    if max(dx.abs(), dy.abs()) <= @radius { @at(dx, dy) } else { 0.0 }
+  })
 }
 
 // The local sky is the median of the outermost pixels.
@@ -71,4 +95,10 @@ pub inline fn is_peak(radius: Size, value_at: fn(Int, Int) -> F64) -> Bool {
   }
 
   true
+}
+
+// Where a parabola through three values turns, relative to the middle one, which is the peak.
+pub fn vertex(before: F64, peak: F64, after: F64) -> F64 {
+  (rise, fall) = (peak - before, peak - after)
+  0.5 * (rise - fall) / (rise + fall)
 }

@@ -2,10 +2,12 @@
 
 import math { pi }
 import random
+import ./aperture { Detector }
 import ./clearance { Clearance }
 import ./image { Image, Pair, pair_up }
-import ./kernel { Surface }
+import ./kernel { Kernel, Surface }
 import ./matching { Demands, Match, match_stars }
+import ./patch { Patch }
 import ./stars { Search, Stamp, cut_stamp, pick_stars }
 
 pub const width = 200
@@ -91,4 +93,20 @@ pub fn stamps_of(reference: Picture, exposure: Picture) -> List<Stamp> {
 pub fn match_of(reference: Picture, exposure: Picture, min_stars: Int = 20) -> Match {
   demands = Demands { min_stars, max_misfit: 2.0, tolerance: 0.01 }
   match_stars(stamps_of(reference, exposure), 5, Surface { width, height, degree: 2 }, demands)
+}
+
+pub const plain_night = Night { seeing: 1.6 }
+
+// The kernel that turns `sharp_night` into `plain_night`, with the small errors of a good fit.
+pub fn true_detector() -> Detector {
+  sigma = plain_night.seeing
+  blur_variance = sigma * sigma - 1.1 * 1.1
+  bell = Patch.gaussian(5, blur_variance.sqrt())
+  coefficients: List<Patch> = [bell.map(value => value / bell.sum())]
+  exact = Kernel { radius: 5, surface: Surface { width, height, degree: 0 }, coefficients }
+  doubt = match_of(
+    photograph(star_grid(0), sharp_night, 1),
+    photograph(star_grid(0), plain_night, 2),
+  ).doubt
+  Detector { kernel: exact, doubt, sigma, blur_variance, threshold: 5.0, tolerance: 0.01 }
 }

@@ -4,7 +4,7 @@ import math { dot }
 import ./aperture { Aperture, Detector, is_unmasked }
 import ./difference { Difference }
 import ./image { Pair }
-import ./patch { Patch, is_peak }
+import ./patch { Patch, is_peak, vertex }
 
 // Something that has changed.
 pub data Spot {
@@ -27,8 +27,8 @@ pub fn find_spots(pair: Pair, change: Difference, detector: Detector) -> List<Sp
   claim every spot in result { is_unmasked(change.mask, pair, spot.x, spot.y) }
   claim every spot in result { spot.significance >= detector.threshold }
 
-  radius = (3.0 * detector.sigma).ceil().to_int() else panic("a star is no wider than its stamp")
-  bell = Patch.gaussian(radius, detector.sigma)
+  bell = detector.bell()
+  radius = bell.radius
   response = Response(change.pixels, pair.width, pair.height, bell.row(0))
 
   // Measuring is slow, so it's kept for peaks that come near the threshold by the exposure's noise
@@ -85,12 +85,6 @@ fn measure_peak(
   weights = aperture.weights.values
   flux = signal * bell.sum() / dot(weights, weights)
   Spot { x, y, x_offset, y_offset, flux, significance, is_near_mask: weights.has(0.0) }
-}
-
-// Where a parabola through three values turns, relative to the middle one, which is the peak.
-fn vertex(before: F64, peak: F64, after: F64) -> F64 {
-  (rise, fall) = (peak - before, peak - after)
-  0.5 * (rise - fall) / (rise + fall)
 }
 
 // An image after a filter that's the same across and down. It's 0 outside the field.

@@ -1,24 +1,12 @@
 import ./clearance { Clearance }
-import ./kernel { Kernel, Surface }
 import ./scenes {
-  Night, Picture, Source, height, index, match_of, pair_of, photograph, sharp_night, stamps_of,
-  star_grid, width,
+  Night, Picture, Source, height, index, pair_of, photograph, plain_night, sharp_night, stamps_of,
+  star_grid, true_detector, width,
 }
 import ./stars { exposure_sigma }
 
-const sigma = 1.6
-const night = Night { seeing: sigma }
-
-// The kernel that turns `sharp_night` into `night`, with the small errors of a good fit.
-fn true_detector() -> Detector {
-  blur_variance = sigma * sigma - 1.1 * 1.1
-  bell = Patch.gaussian(5, blur_variance.sqrt())
-  coefficients: List<Patch> = [bell.map(value => value / bell.sum())]
-  exact = Kernel { radius: 5, surface: Surface { width, height, degree: 0 }, coefficients }
-  doubt =
-    match_of(photograph(star_grid(0), sharp_night, 1), photograph(star_grid(0), night, 2)).doubt
-  Detector { kernel: exact, doubt, sigma, blur_variance, threshold: 5.0, tolerance: 0.01 }
-}
+const night = plain_night
+const sigma = night.seeing
 
 fn spots_between(reference: Picture, exposure: Picture) -> List<Spot> {
   pair = pair_of(reference, exposure)

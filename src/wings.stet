@@ -1,11 +1,13 @@
 // Real stars have wide, faint wings, and a small kernel can't move light as far as the air does.
 // That leaves a halo around a very bright star, just past the kernel's reach and so just outside
-// its mask. This estimates how bright such a halo may be, so that it's neither listed as a change
-// nor taken for sky.
+// its mask. This estimates such a halo's brightness and shape, so that it's neither listed as a
+// change nor taken for sky.
 
 import math { pi }
 import ./image { Pair }
-import ./patch { median }
+import ./kernel { blur_both_ways }
+import ./least_squares { add_scaled }
+import ./patch { Patch, median }
 
 // Starlight is followed this far.
 pub fn halo_reach(kernel_radius: Size) -> Int { 3 * kernel_radius }
@@ -62,6 +64,47 @@ pub fn sky_around(pair: Pair, x: Int, y: Int, radius: Size) -> F64 {
   }
 
   if rim.is_empty() { sky_around(pair, x, y, radius - 1) } else { median(rim) }
+}
+
+// The reference around (x, y), less its sky. A bad pixel counts as the last good one in its row.
+pub fn starlight_around(pair: Pair, x: Int, y: Int, radius: Size) -> Patch {
+  sky = sky_around(pair, x, y, radius)
+  var last = 0.0
+  Patch.filled_by(radius, (dx, dy) => {
+    if dx == -radius { last = 0.0 }
+    if pair.is_good(x + dx, y + dy) { last = pair.reference.pixel_at(x + dx, y + dy) - sky }
+    last
+  })
+}
+
+// The air's wings are taken to be a mixture of Gaussians this wide, as fractions of the kernel's
+// radius.
+const wing_widths = [0.5, 0.9]
+
+// How much of the light that's seen each of them may misplace, inside the kernel's square and
+// outside it. The second is so large because a saturated star hides most of its light.
+const inner_spill = 0.05
+const outer_spill = 0.7
+
+// The shapes that the halos of `light` are a mixture of, each about as bright as it may be. They're
+// narrower than `light` by the halos' reach.
+pub fn halo_shapes(light: Patch, kernel_radius: Size, gain: F64) -> List<Patch> {
+  reach = halo_reach(kernel_radius)
+  near = light.cropped(light.radius - reach + kernel_radius)
+  var shapes = List<Patch>()
+  for fraction in wing_widths {
+    width = fraction * F64(kernel_radius)
+    whole = List.filled_by(2 * reach + 1, at => (-0.5 * (F64(at - reach) / width).powi(2)).exp())
+    middle = whole[reach - kernel_radius..reach + kernel_radius + 1]
+    inner = blur_both_ways(near, middle)
+    var outer = blur_both_ways(light, whole)
+    add_scaled(edit outer.values, inner.values, -1.0)
+    inner_total = middle.sum().powi(2)
+    shapes.push(inner.scaled(gain * inner_spill / inner_total))
+    shapes.push(outer.scaled(gain * outer_spill / (whole.sum().powi(2) - inner_total)))
+  }
+
+  shapes
 }
 
 // A disk that a halo may fill. Only a wild pixel would give one that's wider than the limit.

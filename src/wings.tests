@@ -1,4 +1,3 @@
-import ./patch { Patch }
 import ./scenes { Source, height, index, pair_of, photograph, sharp_night, star_grid, width }
 
 expect (Patch.filled_by(60, (dx, dy) => halo_profile(dx, dy, 5)).sum() - 1.0).abs() < 0.01
