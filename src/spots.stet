@@ -1,9 +1,11 @@
 // Lists the significant spots in a difference image, with a filter shaped like a star.
 
-import math { dot }
+import math { dot, tau }
 import ./aperture { Aperture, Detector, is_unmasked }
 import ./difference { Difference }
+import ./glow { Glow, Lead, Sighting, smooth_shapes }
 import ./image { Pair }
+import ./least_squares { add_scaled }
 import ./patch { Patch, is_peak, vertex }
 
 // Something that has changed.
@@ -21,6 +23,8 @@ pub data Spot {
   // Part of it is masked, so its flux and position are less sure.
   is_near_mask: Bool,
 }
+
+pub fn Spot.steps_to(self, x: Int, y: Int) -> Int { max((@x - x).abs(), (@y - y).abs()) }
 
 // Returns the spots, the most significant first.
 pub fn find_spots(pair: Pair, change: Difference, detector: Detector) -> List<Spot> {
@@ -48,7 +52,7 @@ pub fn find_spots(pair: Pair, change: Difference, detector: Detector) -> List<Sp
     }
   }
 
-  spots.sorted_by(spot => -spot.significance)
+  search_glows(pair, change, detector, response, spots).sorted_by(spot => -spot.significance)
 }
 
 // Fits a star's shape to the peak at (x, y), and returns it if it's significant.
@@ -87,6 +91,127 @@ fn measure_peak(
   Spot { x, y, x_offset, y_offset, flux, significance, is_near_mask: weights.has(0.0) }
 }
 
+// `spots` have outshone any glow that might lie under them. This fits the glows, and adds the spots
+// that stand clear of them.
+fn search_glows(
+  pair: Pair,
+  change: Difference,
+  detector: Detector,
+  take response: Response,
+  take spots: List<Spot>,
+) -> List<Spot> {
+  proved require every spot in spots { is_listable(spot, change.mask, pair, detector.threshold) }
+  claim every spot in result { is_listable(spot, change.mask, pair, detector.threshold) }
+
+  bell = detector.bell()
+  smooth = smooth_shapes(2 * bell.radius)
+
+  // A spot whose error is mostly allowances may be measured far better against its glow.
+  for at in 0..spots.size {
+    Spot { x, y, significance, .. } = spots[at]
+    noise = (bell.dot(bell) * pair.exposure.variance_at(x, y)).sqrt()
+    if response.at(x, y).abs() < 2.0 * significance * noise { continue }
+    others = spots[..at] + spots[at + 1..]
+    again = measure_on_glow(pair, change, detector, smooth, others, x, y) else continue
+    if again.significance > 1.5 * significance { spots[at] = again }
+  }
+
+  for spot in spots { response.erase(spot.x, spot.y, bell.radius) }
+  var leads = List<Lead>()
+  for (x, y) in glowing_places(pair, change, detector, response) {
+    listed = light_of(spots, detector.sigma, smooth[0].radius, x, y)
+    glow = Glow(pair, change, detector, smooth, listed, x, y) else continue
+
+    // The margin allows for a star that's far from the middle of the fit.
+    leads += glow.leads(detector, 0.8 * detector.threshold)
+  }
+
+  // A star bends the fit, which makes weaker leads around it, so the strongest go first.
+  for Lead { x, y, .. } in leads.sorted_by(lead => -lead.contrast) {
+    is_known = spots.any(spot => spot.steps_to(x, y) <= bell.radius / 2 + 1)
+    if is_known or not is_unmasked(change.mask, pair, x, y) { continue }
+    spots.push(measure_on_glow(pair, change, detector, smooth, spots, x, y) else continue)
+  }
+
+  spots
+}
+
+spec fn is_listable(spot: Spot, mask: [u8], pair: Pair, threshold: F64) -> Bool {
+  is_unmasked(mask, pair, spot.x, spot.y) and spot.significance >= threshold
+}
+
+// Cuts the field into tiles that fit inside the bell. Of each one where the response is more than
+// noise, returns the unmasked pixel that's nearest its middle.
+fn glowing_places(
+  pair: Pair,
+  change: Difference,
+  detector: Detector,
+  response: Response,
+) -> List<(Int, Int)> {
+  bell = detector.bell()
+  gain = detector.kernel.at(pair.width / 2, pair.height / 2).sum()
+  limit = detector.threshold.powi(2) * bell.dot(bell)
+  side = bell.side() - 2
+  var corners = Set<(Int, Int)>()
+  for y in 0..pair.height {
+    for x in 0..pair.width {
+      is_bright = response.at(x, y).powi(2) >= limit * pair.variance_at(x, y, gain)
+      if is_bright and is_unmasked(change.mask, pair, x, y) {
+        corners.add((x - x % side, y - y % side))
+      }
+    }
+  }
+
+  corners.filter_map(((left, top)) => {
+    List
+      .filled_by(side * side, at => (left + at % side, top + at / side))
+      .filter(((x, y)) => is_unmasked(change.mask, pair, x, y))
+      .min_by(((x, y)) => (x - left - side / 2).pow(2) + (y - top - side / 2).pow(2))
+  })
+}
+
+// Roughly the size of the spots' light around (x, y).
+fn light_of(spots: [Spot], sigma: F64, radius: Size, x: Int, y: Int) -> Patch {
+  var light = Patch.filled_by(radius, (_, _) => 0.0)
+  for spot in spots.filter(spot => spot.steps_to(x, y) <= 2 * radius) {
+    star = Patch.moffat(radius, sigma, F64(spot.x - x), F64(spot.y - y))
+    add_scaled(edit light.values, star.values, spot.flux.abs() / (tau * sigma * sigma))
+  }
+
+  light
+}
+
+// Fits a star and the glow around an unmasked pixel, and returns the star if it's significant.
+fn measure_on_glow(
+  pair: Pair,
+  change: Difference,
+  detector: Detector,
+  smooth: [Patch],
+  others: [Spot],
+  near_x: Int,
+  near_y: Int,
+) -> Spot? {
+  claim if result is some(spot) { is_listable(spot, change.mask, pair, detector.threshold) }
+
+  listed = light_of(others, detector.sigma, smooth[0].radius, near_x, near_y)
+  glow = try Glow(pair, change, detector, smooth, listed, near_x, near_y)
+  Sighting { x, y, x_offset, y_offset, flux, aperture, glow_variance, lumpiness } =
+    try glow.sighting(detector)
+  variance = aperture.variance(pair.exposure)
+    + aperture.reference_variance(pair, detector.kernel)
+    + aperture.kernel_variance(pair, detector)
+    + glow_variance
+
+  // Where the light isn't smooth, as beside a trail, the star has to stand out from its lumps too.
+  significance = aperture.signal(pair, change).abs() / (variance * max(lumpiness, 1.0)).sqrt()
+  if not (significance >= detector.threshold and is_unmasked(change.mask, pair, x, y)) {
+    return none
+  }
+
+  is_near_mask = Aperture(pair, change, detector.bell(), x, y).weights.values.has(0.0)
+  Spot { x, y, x_offset, y_offset, flux, significance, is_near_mask }
+}
+
 // An image after a filter that's the same across and down. It's 0 outside the field.
 type Response { width: Int, height: Int, values: List<F32> }
 
@@ -113,6 +238,12 @@ fn Response.new(pixels: [F32], width: Int, height: Int, profile: [F64]) -> Respo
 
 fn Response.at(self, x: Int, y: Int) -> F64 {
   if 0 <= x < @width and 0 <= y < @height { @values[y * @width + x] } else { 0.0 }
+}
+
+fn Response.erase(edit self, x: Int, y: Int, radius: Size) {
+  for row in max(y - radius, 0)..min(y + radius + 1, @height) {
+    @values[row * @width..][max(x - radius, 0)..min(x + radius + 1, @width)].fill(0.0)
+  }
 }
 
 simd fn add_row(edit sums: [F32], values: [F32], weight: F32) {

@@ -486,6 +486,50 @@ static void test_a_faint_change_in_any_saturated_stars_wings(void) {
   check_scene(&scene);
 }
 
+// These outshine the most glow that the galaxy might leave, some of them only just.
+static void test_a_bright_supernova_is_highly_significant(void) {
+  Scene scene = field_g(3.8);
+  add_star(&scene, 303, 291, 0, 12000 + 3000 * trial.draw);
+  Result result = subtract(&scene);
+  bool is_listed = result.kind == skydiff_ReportOrRefusal_ok && result.ok.spots.size > 0;
+  CHECK(is_listed && result.ok.spots.data[0].significance > 15, "it's under 15 sigma");
+  check_spots(&scene, result);
+}
+
+static void test_two_supernovae_on_one_galaxy(void) {
+  Scene scene = field_g(5);
+  add_star(&scene, 299, 291, 0, trial.draw % 2 ? 12000 : 100000);
+  check_with_star(scene, 289, 283, 0, 12000);
+}
+
+// Each of these stands well clear of the noise.
+static void test_a_core_still_has_to_pass_the_tolerance(void) {
+  Scene steady = field_a();
+  steady.last.fwhm = trial.draw % 2 ? 5 : 3.8;
+  add_galaxy(&steady, 291, 291, 1e6, (Shape){.fwhm = 4});
+  Scene scene = steady;
+  if (trial.draw % 3 == 0) scene.after[A_BRIGHT].flux *= 1.03;
+  if (trial.draw % 3 == 1) scene.after[A_BRIGHT].x += 0.1;
+  if (trial.draw % 3 == 2) add_star(&scene, 291, 291, 0, 15000);
+  check_spots(&steady, subtract(&scene));
+}
+
+// New light that's neither a star nor smooth bends the glow's fit, which leaves dips beside it.
+static void test_nothing_fades_beside_a_comet_or_a_saturated_nova(void) {
+  Scene scene = field_a();
+  scene.last.fwhm = between(3.8, 5);
+  add_star(&scene, 291, 291, 0, trial.draw % 2 ? 3e5 : 1e7);
+  if (trial.draw % 2) scene.after[A_STARS].shape.fwhm = 10;
+  Result result = subtract(&scene);
+  CHECK(result.kind == skydiff_ReportOrRefusal_ok, "refused, for reason %d", result.failed.kind);
+  if (result.kind != skydiff_ReportOrRefusal_ok) return;
+  for (size_t i = 0; i < result.ok.spots.size; i++) {
+    skydiff_Spot spot = result.ok.spots.data[i];
+    CHECK(spot.flux > 0 || spot.significance < 6, "a dip of %.1f sigma", spot.significance);
+  }
+  skydiff_drop_Report(&result.ok);
+}
+
 // Starts a test in a process of its own, with random numbers that depend only on its name.
 static void run(const char *name, void (*test)(void), int draws) {
   pid_t child = fork();
@@ -531,6 +575,10 @@ int main(void) {
   RUN(test_a_faint_change_on_any_galaxy, 40);
   RUN(test_a_faint_change_in_any_bright_stars_wings, 30);
   RUN(test_a_faint_change_in_any_saturated_stars_wings, 30);
+  RUN(test_a_bright_supernova_is_highly_significant, 4);
+  RUN(test_two_supernovae_on_one_galaxy, 4);
+  RUN(test_a_core_still_has_to_pass_the_tolerance, 12);
+  RUN(test_nothing_fades_beside_a_comet_or_a_saturated_nova, 8);
 
   bool has_any_failed = false;
   for (int status; wait(&status) > 0;) has_any_failed |= status != 0;
