@@ -9,7 +9,9 @@ import ./src/matching { Demands, Match, covers, match_stars }
 import ./src/patch { median }
 import ./src/refusal { Refusal }
 import ./src/spots { Spot, find_spots }
-import ./src/stars { Search, Star, cut_stamp, exposure_sigma, pick_stars, reference_sigma }
+import ./src/stars {
+  Search, Star, cut_stamp, exposure_sigma, pick_stars, reference_sigma, without_galaxies,
+}
 
 // Start from `default_options`, and change what you need. Every number has to be finite.
 pub data Options {
@@ -168,8 +170,12 @@ fn match_pictures(pair: Pair, clearance: Clearance, options: Options) -> Match f
   search = Search { star_radius, kernel_radius, threshold: options.star_threshold, max_stars }
   stamps = pick_stars(pair, clearance, search).map(star => cut_stamp(pair, star, search))
   surface = Surface { width: pair.width, height: pair.height, degree }
-  matched =
-    match_stars(stamps, kernel_radius, surface, Demands { min_stars, max_misfit, tolerance })
+  matched = match_stars(without_galaxies(stamps), kernel_radius, surface, Demands {
+    min_stars,
+    max_misfit,
+    tolerance,
+  })
+
   if not covers(matched.stamps, surface, probe_points(pair, clearance, kernel_radius)) {
     fail :poor_coverage
   }

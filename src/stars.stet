@@ -134,6 +134,16 @@ pub fn Stamp.width_ratio(self) -> F64 {
   @exposure.noiseless_sigma(radius) / @reference.noiseless_sigma(radius)
 }
 
+// A source is a galaxy if it's this many times as wide as the median one, in the reference.
+const galaxy_width_ratio = 1.5
+
+// A galaxy says so little about the kernel's detail that the fit could match a supernova on it.
+pub fn without_galaxies(stamps: [Stamp]) -> List<Stamp> {
+  if stamps.is_empty() { return [] }
+  limit = galaxy_width_ratio * reference_sigma(stamps)
+  stamps.filter(stamp => stamp.reference.noiseless_sigma(stamp.exposure.light.radius) < limit)
+}
+
 fn Cutout.noiseless_sigma(self, radius: Size) -> F64 {
   sigma_of(Patch.filled_by(radius, (dx, dy) => @light.at(dx, dy).powi(2) - @variance.at(dx, dy)))
 }

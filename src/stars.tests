@@ -57,3 +57,12 @@ test "a faint star's widths compare truly, even if one picture is far noisier" {
   )
   expect (median(stamps.map(stamp => stamp.width_ratio())) - 0.84).abs() < 0.03
 }
+
+test "a source that's far wider than most is a galaxy" {
+  stars =
+    stamps_of(photograph(star_grid(0), sharp_night, 1), photograph(star_grid(0), soft_night, 2))
+  (ratio, count) = each((1.3, 31), (1.7, 30))
+  wide = photograph([lone], Night { seeing: ratio * sharp_night.seeing }, 1)
+  stamps = stars + stamps_of(wide, wide)
+  expect stamps.size == 31 and without_galaxies(stamps).size == count
+}
