@@ -530,6 +530,60 @@ static void test_nothing_fades_beside_a_comet_or_a_saturated_nova(void) {
   skydiff_drop_Report(&result.ok);
 }
 
+// Dims the stars under a round cloud. Returns how many of them lose a tenth or more, among those
+// that are bright enough to show it.
+static int add_cloud(Scene *scene, double x, double y, double size, double depth) {
+  int dimmed = 0;
+  for (int n = 0; n < scene->count; n++) {
+    Source *star = &scene->after[n];
+    double loss = depth * exp(-pow(hypot(star->x - x, star->y - y) / size, 2) / 2);
+    dimmed += loss >= 0.1 && star->flux >= 5000;
+    star->flux *= 1 - loss;
+  }
+  return dimmed;
+}
+
+static void check_unless_cloudy(const Scene *cloudy) {
+  Result result = subtract(cloudy);
+  if (result.kind == skydiff_ReportOrRefusal_failed &&
+      result.failed.kind > skydiff_Refusal_too_sharp) {
+    return;
+  }
+  Scene steady = *cloudy;
+  memcpy(steady.after, steady.before, sizeof steady.after);
+  check_spots(&steady, result);
+}
+
+static void test_a_patch_of_cloud(void) {
+  Scene scene = field_b(2.8, 3.8);
+  add_cloud(&scene, 400, 600, trial.draw % 2 ? 200 : 100, 0.3);
+  check_unless_cloudy(&scene);
+}
+
+// Checks the scene under cloud that thickens evenly from left to right.
+static void check_under_even_cloud(const Scene *scene, double depth) {
+  Scene cloudy = *scene;
+  for (int n = 0; n < cloudy.count; n++) {
+    Source *star = &cloudy.after[n];
+    if (cloudy.before[n].flux > 0) star->flux *= 1 - depth * star->x / cloudy.side;
+  }
+  check_spots(scene, subtract(&cloudy));
+}
+
+static void test_even_cloud(void) {
+  Scene scene = field_b(2.8, 3.8);
+  add_star(&scene, 512, 512, 0, 5000);
+  check_under_even_cloud(&scene, 0.3);
+}
+
+static void test_every_bright_star_changes(void) {
+  Scene scene = field_b(2.8, 3.8);
+  for (int n = 0; n < scene.count; n++) {
+    if (scene.after[n].flux == 300000) scene.after[n].flux *= 1.2;
+  }
+  check_scene(&scene);
+}
+
 // Starts a test in a process of its own, with random numbers that depend only on its name.
 static void run(const char *name, void (*test)(void), int draws) {
   pid_t child = fork();
@@ -579,6 +633,9 @@ int main(void) {
   RUN(test_two_supernovae_on_one_galaxy, 4);
   RUN(test_a_core_still_has_to_pass_the_tolerance, 12);
   RUN(test_nothing_fades_beside_a_comet_or_a_saturated_nova, 8);
+  RUN(test_a_patch_of_cloud, 6);
+  RUN(test_even_cloud, 3);
+  RUN(test_every_bright_star_changes, 3);
 
   bool has_any_failed = false;
   for (int status; wait(&status) > 0;) has_any_failed |= status != 0;
