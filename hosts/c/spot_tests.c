@@ -584,6 +584,52 @@ static void test_every_bright_star_changes(void) {
   check_scene(&scene);
 }
 
+static void test_any_patch_of_cloud(void) {
+  Scene clear = trial.draw % 4 == 0   ? field_b(2.8, 0)
+                : trial.draw % 4 == 1 ? field_a()
+                                      : scattered_field(300);
+  clear.last.fwhm = between(3, 4.5);
+  for (;;) {
+    Scene scene = clear;
+    double x = between(0, scene.side), y = between(0, scene.side), size = log_between(30, 250);
+    if (add_cloud(&scene, x, y, size, between(0.1, 0.6)) < 10) continue;
+    check_unless_cloudy(&scene);
+    return;
+  }
+}
+
+// The stars under this one are too faint to be picked for the fit.
+static void test_a_thick_cloud_with_a_sharp_edge(void) {
+  Scene scene = field_b(2.8, 3.8);
+  double x = between(100, 900), y = between(100, 900), clearness = between(0, 0.5);
+  for (int n = 0; n < scene.count; n++) {
+    if (hypot(scene.after[n].x - x, scene.after[n].y - y) < 100) scene.after[n].flux *= clearness;
+  }
+  check_unless_cloudy(&scene);
+}
+
+// Up to a quarter of the stars change, and in half of the draws they all fade.
+static void test_any_scattered_variables(void) {
+  Scene scene = trial.draw % 3 ? field_a() : field_b(2.8, 3.8);
+  double share = between(0.05, 0.25);
+  for (int n = 0; n < scene.count; n++) {
+    if (between(0, 1) > share) continue;
+    double change = between(0.35, 0.5);
+    scene.after[n].flux *= trial.draw % 2 && between(0, 1) < 0.5 ? 1 + change : 1 - change;
+  }
+  check_under_even_cloud(&scene, between(0, 0.3));
+}
+
+static void test_a_variable_under_cloud_that_is_within_the_tolerance(void) {
+  Scene scene = field_b(2.8, 3.8);
+  for (int n = 0; n < scene.count; n++) scene.before[n].flux = scene.after[n].flux = 300000;
+  int n = between(0, scene.count);
+  scene.after[n].flux *= 0.8;
+  Scene cloudy = scene;
+  add_cloud(&cloudy, scene.after[n].x, scene.after[n].y, between(80, 200), 0.025);
+  check_spots(&scene, subtract(&cloudy));
+}
+
 // Starts a test in a process of its own, with random numbers that depend only on its name.
 static void run(const char *name, void (*test)(void), int draws) {
   pid_t child = fork();
@@ -636,6 +682,10 @@ int main(void) {
   RUN(test_a_patch_of_cloud, 6);
   RUN(test_even_cloud, 3);
   RUN(test_every_bright_star_changes, 3);
+  RUN(test_any_patch_of_cloud, 48);
+  RUN(test_a_thick_cloud_with_a_sharp_edge, 4);
+  RUN(test_any_scattered_variables, 24);
+  RUN(test_a_variable_under_cloud_that_is_within_the_tolerance, 3);
 
   bool has_any_failed = false;
   for (int status; wait(&status) > 0;) has_any_failed |= status != 0;
