@@ -2,6 +2,7 @@
 
 import ./src/aperture { Detector }
 import ./src/clearance { Clearance, is_clear }
+import ./src/cloud { is_patchy }
 import ./src/difference { Difference, is_exact_mask }
 import ./src/image { Image, Pair, pair_up }
 import ./src/kernel { Surface }
@@ -122,8 +123,11 @@ export fn subtract(
     tolerance: options.tolerance,
   }
 
+  spots = find_spots(pair, change, detector)
+  if is_patchy(pair, change, detector, spots) { fail :patchy_cloud }
+
   report = Report {
-    spots: find_spots(pair, change, detector),
+    spots,
     stars: stamps.map(stamp => stamp.star),
     flux_scale: kernel.at(pair.width / 2, pair.height / 2).sum(),
     fwhm: fwhm_per_sigma * sigma,

@@ -242,3 +242,4 @@ test "a tiny picture of anything is refused" (columns: Side, rows: Side, values:
 
 expect explain(:too_few_stars(3)) == "too few good stars: found 3"
 expect explain(:too_sharp) == "the exposure is too sharp for this reference"
+expect explain(:patchy_cloud) == "neighboring stars have changed together, as under patchy cloud"

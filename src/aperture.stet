@@ -87,13 +87,22 @@ pub fn Aperture.kernel_variance(self, pair: Pair, detector: Detector) -> F64 {
   detector.doubt.variance_of(blur(starlight, @weights), @x, @y)
 }
 
+// The weighted sum of some levels, less their median.
+pub fn Aperture.above_sky(self, level_at: fn(Int, Int) -> F64) -> F64 {
+  levels = @map((x, y, _) => level_at(x, y))
+  dot(@map((_, _, weight) => weight), levels) - @weights.sum() * median(levels)
+}
+
+// The starlight that the blurred reference puts here.
+pub fn Aperture.steady_light(self, pair: Pair, change: Difference) -> F64 {
+  @above_sky((x, y) => pair.exposure.pixel_at(x, y) - F64(change.pixels[y * pair.width + x]))
+}
+
 // The square of the signal that unchanged stars may leave, here and from nearby.
 pub fn Aperture.residue_variance(self, pair: Pair, change: Difference, detector: Detector) -> F64 {
-  levels = @map((x, y, _) => pair.exposure.pixel_at(x, y) - F64(change.pixels[y * pair.width + x]))
-  steady_light = dot(@map((_, _, weight) => weight), levels) - @weights.sum() * median(levels)
   halo =
     @weights.sum() * halo_at(pair, @x, @y, detector.kernel.radius, detector.blur_variance.abs())
-  (detector.tolerance * steady_light).powi(2) + halo * halo
+  (detector.tolerance * @steady_light(pair, change)).powi(2) + halo * halo
 }
 
 // The kernel matches the cores of stars, so its sum may be off by about this much, mostly for the

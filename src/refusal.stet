@@ -19,6 +19,9 @@ pub type Refusal =
   | overflow
   // The exposure's stars are under 0.8 times as wide as the reference's. Use a sharper reference.
   | too_sharp
+  // A star would be listed, but neighboring stars have faded or brightened together, by more than
+  // chance and `tolerance` allow.
+  | patchy_cloud
 
 Refusal is Shown {
   fn text(self) -> Text {
@@ -31,6 +34,7 @@ Refusal is Shown {
       :kernel_too_small => "the blur is too wide for the kernel"
       :overflow => "the difference is too large for a float"
       :too_sharp => "the exposure is too sharp for this reference"
+      :patchy_cloud => "neighboring stars have changed together, as under patchy cloud"
     }
   }
 }

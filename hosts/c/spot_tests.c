@@ -543,12 +543,14 @@ static int add_cloud(Scene *scene, double x, double y, double size, double depth
   return dimmed;
 }
 
+static bool is_cloudy(Result result) {
+  return result.kind == skydiff_ReportOrRefusal_failed &&
+         result.failed.kind == skydiff_Refusal_patchy_cloud;
+}
+
 static void check_unless_cloudy(const Scene *cloudy) {
   Result result = subtract(cloudy);
-  if (result.kind == skydiff_ReportOrRefusal_failed &&
-      result.failed.kind > skydiff_Refusal_too_sharp) {
-    return;
-  }
+  if (is_cloudy(result)) return;
   Scene steady = *cloudy;
   memcpy(steady.after, steady.before, sizeof steady.after);
   check_spots(&steady, result);
@@ -585,9 +587,7 @@ static void test_every_bright_star_changes(void) {
 }
 
 static void test_any_patch_of_cloud(void) {
-  Scene clear = trial.draw % 4 == 0   ? field_b(2.8, 0)
-                : trial.draw % 4 == 1 ? field_a()
-                                      : scattered_field(300);
+  Scene clear = trial.draw % 3 ? scattered_field(300) : field_b(2.8, 0);
   clear.last.fwhm = between(3, 4.5);
   for (;;) {
     Scene scene = clear;
@@ -596,6 +596,21 @@ static void test_any_patch_of_cloud(void) {
     check_unless_cloudy(&scene);
     return;
   }
+}
+
+// Among so few stars, cloud can look just like a handful of variables. README.md gives the limit.
+static void test_any_cloud_over_a_sparse_field(void) {
+  Scene scene = field_a();
+  scene.last.fwhm = between(3, 4.5);
+  double x = between(0, scene.side), y = between(0, scene.side), size = log_between(30, 250);
+  add_cloud(&scene, x, y, size, between(0.1, 0.6));
+  Result result = subtract(&scene);
+  if (is_cloudy(result)) return;
+  CHECK(result.kind == skydiff_ReportOrRefusal_ok, "refused, for reason %d", result.failed.kind);
+  if (result.kind != skydiff_ReportOrRefusal_ok) return;
+  skydiff_Report report = result.ok;
+  CHECK(report.spots.size <= 4 || report.spots.data[4].significance < 6, "five stars are listed");
+  skydiff_drop_Report(&report);
 }
 
 // The stars under this one are too faint to be picked for the fit.
@@ -682,7 +697,8 @@ int main(void) {
   RUN(test_a_patch_of_cloud, 6);
   RUN(test_even_cloud, 3);
   RUN(test_every_bright_star_changes, 3);
-  RUN(test_any_patch_of_cloud, 48);
+  RUN(test_any_patch_of_cloud, 36);
+  RUN(test_any_cloud_over_a_sparse_field, 40);
   RUN(test_a_thick_cloud_with_a_sharp_edge, 4);
   RUN(test_any_scattered_variables, 24);
   RUN(test_a_variable_under_cloud_that_is_within_the_tolerance, 3);

@@ -1,0 +1,167 @@
+// Tells patchy cloud from real change. Variable stars are scattered among steady ones, but under a
+// cloud a star's neighbors fade with it.
+
+import math { dot }
+import sorted
+import ./aperture { Aperture, Detector, is_unmasked }
+import ./difference { Difference }
+import ./image { Pair }
+import ./patch { is_peak, median }
+import ./spots { Spot }
+
+// A star of the reference, with the fraction of its light that it has gained, and that one's error.
+data Witness { x: Int, y: Int, change: F64, error: F64, is_listed: Bool }
+
+fn Witness.deviation(self) -> F64 { @change / @error }
+
+// Whether a spot lies on a star, and neighboring stars have changed together by more than chance
+// would arrange. A small cloud shows around that star, and a wide one over the whole field.
+pub fn is_patchy(pair: Pair, change: Difference, detector: Detector, spots: [Spot]) -> Bool {
+  if spots.is_empty() { return false }
+  witnesses = find_witnesses(pair, change, detector, spots)
+  witnesses.any(witness => witness.is_listed)
+    and (has_patch(witnesses, detector.tolerance) or is_mottled(witnesses, detector.tolerance))
+}
+
+// A witness's peak pixel, and all of its light, are these many standard deviations above the sky.
+const min_peak = 4.0
+const min_light = 10.0
+
+// The fitted stars wouldn't do. They're too sparse in a large field, and leave out any that a thick
+// cloud hides.
+fn find_witnesses(
+  pair: Pair,
+  change: Difference,
+  detector: Detector,
+  spots: [Spot],
+) -> List<Witness> {
+  (reference, reach, bell) = (pair.reference, detector.kernel.radius, detector.bell())
+  var witnesses = List<Witness>()
+  for y in reach..pair.height - reach {
+    for x in reach..pair.width - reach {
+      rise = reference.pixel_at(x, y) - reference.pixel_at(x - reach, y)
+      if rise * rise < min_peak * min_peak * reference.variance_at(x, y) { continue }
+      if not is_unmasked(change.mask, pair, x, y) { continue }
+      if not is_peak(reach, (dx, dy) => reference.pixel_at(x + dx, y + dy)) { continue }
+
+      aperture = Aperture(pair, change, bell, x, y)
+      light = aperture.steady_light(pair, change)
+      variance = aperture.variance(pair.exposure)
+        + detector.kernel.at(x, y).sum().powi(2) * aperture.variance(reference)
+      if not (light >= min_light * variance.sqrt()) { continue }
+
+      witnesses.push(Witness {
+        x,
+        y,
+        change: aperture.above_sky((u, v) => F64(change.pixels[v * pair.width + u])) / light,
+        error: (variance.sqrt() / light).hypot(detector.tolerance),
+        is_listed: spots.any(spot => spot.steps_to(x, y) <= bell.radius / 2),
+      })
+    }
+  }
+
+  witnesses
+}
+
+// Clouds come in all sizes, so a star is compared with each of these numbers of its neighbors.
+const group_sizes = [3, 6, 12, 24]
+
+// About how often scattered variables may be taken for a patch.
+const false_alarm_rate = 0.003
+
+// Calibration errors are patchy too, so a patch has to be this many times the tolerance.
+const min_patch_depth = 3.0
+
+// Whether the nearest neighbors of any listed star have changed with it.
+fn has_patch(witnesses: [Witness], tolerance: F64) -> Bool {
+  field = witnesses.map(witness => witness.deviation()).sorted_by(deviation => deviation)
+  suspects = witnesses.filter(witness => witness.is_listed)
+
+  // Ranks mean little unless most of the stars are outside the group.
+  sizes = group_sizes.filter(size => 5 * size < witnesses.size)
+  largest = sizes.last() else return false
+  max_chance = false_alarm_rate / F64(suspects.size * sizes.size)
+  suspects.any(suspect => {
+    near = nearest(witnesses, suspect, largest + 1)
+    sizes.any(size => {
+      depth = median(near[1..=size].map(witness => suspect.change.sign() * witness.change))
+      depth > min_patch_depth * tolerance
+        and chance_of(near[..=size].map(witness => witness.deviation()), field) < max_chance
+    })
+  })
+}
+
+// The `count` witnesses that are nearest to one of them, starting with itself.
+fn nearest(witnesses: [Witness], center: Witness, count: Size) -> List<Witness> {
+  var order = List.filled_by(witnesses.size, at => {
+    ((witnesses[at].x - center.x).pow(2) + (witnesses[at].y - center.y).pow(2), at)
+  })
+
+  sorted.select_nth(edit order, count - 1, (a, b) => a < b)
+  order[..count].sorted().map(((_, at)) => witnesses[at])
+}
+
+// The chance that stars picked at random would follow the first of the group as far as the rest of
+// it do. Each counts by its rank among the field's other stars, so that it makes no difference how
+// many of those vary. `field` is in order.
+fn chance_of(group: [F64], field: [F64]) -> F64 {
+  shares = group[1..].map(deviation => {
+    rivals = if group[0] < 0.0 {
+      field.partition_point(other => other <= deviation) - group.count(other => other <= deviation)
+    } else {
+      field.size
+        - field.partition_point(other => other < deviation)
+        - group.count(other => other >= deviation)
+    }
+
+    (F64(rivals) + 0.5) / F64(field.size - group.size + 1)
+  })
+
+  combined_chance(shares)
+}
+
+// The chance that this many random numbers from 0 to 1 have so small a product (Fisher's method).
+fn combined_chance(shares: [F64]) -> F64 {
+  surprise = -shares.sum(share => share.ln())
+  var chance = 0.0, term = (-surprise).exp()
+  for n in 1..=shares.size {
+    chance += term
+    term *= surprise / F64(n)
+  }
+
+  chance
+}
+
+// The whole field is judged by this many of its best stars, each paired with its nearest few.
+const max_jurors = 400
+const neighbor_count = 4
+
+// No star counts for more standard deviations than this, or two variables could decide.
+const max_deviation = 5.0
+
+// What neighbors share has to be this significant, and this many times the tolerance.
+const min_agreement = 3.0
+const min_mottling = 1.5
+
+// Whether neighboring stars' changes are correlated over the whole field (Moran's test).
+fn is_mottled(witnesses: [Witness], tolerance: F64) -> Bool {
+  jurors = copy witnesses.sorted_by(witness => witness.error).first_items(max_jurors)
+  if jurors.size <= neighbor_count { return false }
+  mean = jurors.sum(juror => juror.vote()) / F64(jurors.size)
+  votes = jurors.map(juror => juror.vote() - mean)
+
+  var pairs = Set<((Int, Int), (Int, Int))>(), agreement = 0.0, weight = 0.0
+  for a in jurors {
+    for b in nearest(jurors, a, neighbor_count + 1)[1..] {
+      if pairs.has(((b.x, b.y), (a.x, a.y))) { continue }
+      pairs.add(((a.x, a.y), (b.x, b.y)))
+      agreement += (a.vote() - mean) * (b.vote() - mean)
+      weight += 1.0 / (a.error * b.error)
+    }
+  }
+
+  by_chance = dot(votes, votes) / F64(votes.size) * F64(pairs.size).sqrt()
+  agreement > min_agreement * by_chance and agreement / weight > (min_mottling * tolerance).powi(2)
+}
+
+fn Witness.vote(self) -> F64 { @deviation().clamp(-max_deviation, max_deviation) }
