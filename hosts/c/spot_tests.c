@@ -98,12 +98,11 @@ static bool is_unwritten(const void *bytes, size_t size) {
   return true;
 }
 
-// Photographs the scene on both nights, with new noise, and subtracts.
-static Result subtract(const Scene *scene) {
+// Photographs the scene on both nights, with new noise, and subtracts into `out`.
+static Result subtract_into(Frame out, const Scene *scene) {
   int side = scene->side;
   Frame old = photograph(scene->before, scene->count, side, side, scene->archived, new_seed());
   Frame new = photograph(scene->after, scene->count, side, side, scene->last, new_seed());
-  Frame out = new_frame(side, side);
   size_t size = out.area * sizeof(float);
   memset(out.pixels, UNWRITTEN, size);
   memset(out.noise, UNWRITTEN, size);
@@ -122,6 +121,12 @@ static Result subtract(const Scene *scene) {
   }
   free_frame(&old);
   free_frame(&new);
+  return result;
+}
+
+static Result subtract(const Scene *scene) {
+  Frame out = new_frame(scene->side, scene->side);
+  Result result = subtract_into(out, scene);
   free_frame(&out);
   return result;
 }
@@ -645,6 +650,55 @@ static void test_a_variable_under_cloud_that_is_within_the_tolerance(void) {
   check_spots(&scene, subtract(&cloudy));
 }
 
+static bool is_clear_of_brighter(const Scene *scene, Source star) {
+  for (int n = 0; n < scene->count; n++) {
+    Source other = scene->after[n];
+    if (other.flux > star.flux && hypot(other.x - star.x, other.y - star.y) < 35) return false;
+  }
+  return true;
+}
+
+// Checks that no steady star which the rule covers leaves a pixel, within 10 of it, beyond five
+// times its noise plus `fraction` of the star's peak. Noise alone would break that in a long run of
+// faint stars, so the fraction may be given a floor, in units of the noise.
+static void check_rings(const Scene *scene, double fraction, double floor) {
+  Frame out = new_frame(scene->side, scene->side);
+  Result result = subtract_into(out, scene);
+  bool is_ok = result.kind == skydiff_ReportOrRefusal_ok;
+  double brightest = is_ok ? scene->after[brightest_fitted(scene, result.ok, INFINITY)].flux : 0;
+  for (int n = 0; n < scene->count; n++) {
+    Source star = scene->after[n];
+    if (star.flux > brightest || !is_clear_of_brighter(scene, star)) continue;
+    double peak = star_peak(star, scene->side, scene->side, scene->last), worst = 0;
+    for (int y = fmax(star.y - 10, 0); y <= star.y + 10 && y < scene->side; y++) {
+      for (int x = fmax(star.x - 10, 0); x <= star.x + 10 && x < scene->side; x++) {
+        double noise = out.noise[y * scene->side + x];
+        double excess = fabs(out.pixels[y * scene->side + x]) - 5 * noise;
+        if (hypot(x - star.x, y - star.y) <= 10 && excess > floor * noise) {
+          worst = fmax(worst, excess / peak);
+        }
+      }
+    }
+    CHECK(worst <= fraction, "(%.0f, %.0f) leaves a ring of %.1f%%", star.x, star.y, 100 * worst);
+  }
+  check_spots(scene, result);
+  free_frame(&out);
+}
+
+static void test_rings_on_a_soft_night(void) {
+  Scene scene = trial.draw % 2 ? field_a() : field_b(2.8, 0);
+  scene.last.fwhm = trial.draw / 2 % 2 ? 5 : 3.8;
+  check_rings(&scene, 0.01, 0);
+}
+
+// The star is too near the edge to be fitted.
+static void test_the_ring_of_a_bright_star_far_from_the_fitted_one(void) {
+  Scene scene = field_a();
+  scene.archived.frames = 1;
+  add_star(&scene, 431, 500, 480000, 480000);
+  check_rings(&scene, 0.01, 1);
+}
+
 // Starts a test in a process of its own, with random numbers that depend only on its name.
 static void run(const char *name, void (*test)(void), int draws) {
   pid_t child = fork();
@@ -702,6 +756,8 @@ int main(void) {
   RUN(test_a_thick_cloud_with_a_sharp_edge, 4);
   RUN(test_any_scattered_variables, 24);
   RUN(test_a_variable_under_cloud_that_is_within_the_tolerance, 3);
+  RUN(test_rings_on_a_soft_night, 12);
+  RUN(test_the_ring_of_a_bright_star_far_from_the_fitted_one, 5);
 
   bool has_any_failed = false;
   for (int status; wait(&status) > 0;) has_any_failed |= status != 0;

@@ -88,12 +88,25 @@ static void draw_galaxy(Frame *frame, Source galaxy, double peak, double core) {
   }
 }
 
-static void draw(Frame *frame, Source star, Night night) {
-  double along = (star.x + star.y) / (frame->width + frame->height);
+typedef struct { double peak, core; } Profile;
+
+static Profile profile_of(Source star, int width, int height, Night night) {
+  double along = (star.x + star.y) / (width + height);
   double fwhm = night.fwhm * (1 + night.drift * along);
   double core = fwhm * fwhm / (4 * (cbrt(2) - 1));
   double flux = star.flux * night.transparency * (1 - night.cloud * along * along);
-  double peak = flux * 2 / (M_PI * core);
+  return (Profile){.peak = flux * 2 / (M_PI * core), .core = core};
+}
+
+double star_peak(Source star, int width, int height, Night night) {
+  Profile profile = profile_of(star, width, height, night);
+  double dx = round(star.x) - star.x, dy = round(star.y) - star.y;
+  return profile.peak * moffat(dx, dy, profile.core, night.is_averaged ? 5 : 1);
+}
+
+static void draw(Frame *frame, Source star, Night night) {
+  Profile profile = profile_of(star, frame->width, frame->height, night);
+  double peak = profile.peak, core = profile.core;
   if (star.shape.fwhm > 0) {
     draw_galaxy(frame, star, peak, core);
     return;

@@ -36,6 +36,9 @@ void scatter_stars(Source *stars, int count, int width, int height, uint64_t see
 // Stars have a Moffat profile, whose wings are much wider than a Gaussian's.
 Frame photograph(const Source *stars, int count, int width, int height, Night night, uint64_t seed);
 
+// The light in a star's brightest pixel, above the sky.
+double star_peak(Source star, int width, int height, Night night);
+
 #define SATURATION 60000.0f
 
 #endif
