@@ -699,6 +699,43 @@ static void test_the_ring_of_a_bright_star_far_from_the_fitted_one(void) {
   check_rings(&scene, 0.01, 1);
 }
 
+// Scattered stars, or a grid with one bright star to fit and another that's too near the edge.
+static Scene any_steady_field(Night archived, Night last) {
+  Scene scene = trial.draw % 3 ? field_a() : scattered_field(300);
+  scene.archived = archived;
+  scene.last = last;
+  draw_weather(&scene.last);
+  if (trial.draw % 3) {
+    double flux = between(0.4, 1) * 85000 * pow(fmin(archived.fwhm, last.fwhm), 2);
+    int n = between(0, A_STARS);
+    scene.before[A_BRIGHT].flux = scene.after[A_BRIGHT].flux = 20000;
+    scene.before[n].flux = scene.after[n].flux = flux;
+    add_star(&scene, 81 + 70 * (int)between(0, 6), 500, 0.95 * flux, 0.95 * flux);
+  }
+  return scene;
+}
+
+static void test_rings_on_any_soft_night(void) {
+  double fwhm = between(2, 3.2);
+  Night archived = night(fwhm, any_depth()), last = night(between(1.25 * fwhm, 4.6), 1);
+  Scene scene = any_steady_field(archived, last);
+  check_rings(&scene, 0.01, 1);
+}
+
+// The fit would gain most here by smoothing away the reference's noise.
+static void test_rings_from_a_noisy_reference_on_a_barely_soft_night(void) {
+  double fwhm = between(2.2, 3);
+  Scene scene = any_steady_field(night(fwhm, 1), night(1.25 * fwhm, between(4, 9)));
+  check_rings(&scene, 0.01, 1);
+}
+
+static void test_rings_on_any_other_night(void) {
+  double fwhm = between(2.2, 3.5), ratio = between(0.85, 1.25);
+  Scene scene = any_steady_field(night(fwhm, any_depth()), night(ratio * fwhm, 1));
+  if (trial.draw < 2) scene = field_b(3, 2.45);
+  check_rings(&scene, scene.last.fwhm < scene.archived.fwhm ? 0.15 : 0.05, 1);
+}
+
 // Starts a test in a process of its own, with random numbers that depend only on its name.
 static void run(const char *name, void (*test)(void), int draws) {
   pid_t child = fork();
@@ -758,6 +795,9 @@ int main(void) {
   RUN(test_a_variable_under_cloud_that_is_within_the_tolerance, 3);
   RUN(test_rings_on_a_soft_night, 12);
   RUN(test_the_ring_of_a_bright_star_far_from_the_fitted_one, 5);
+  RUN(test_rings_on_any_soft_night, 36);
+  RUN(test_rings_from_a_noisy_reference_on_a_barely_soft_night, 9);
+  RUN(test_rings_on_any_other_night, 24);
 
   bool has_any_failed = false;
   for (int status; wait(&status) > 0;) has_any_failed |= status != 0;
