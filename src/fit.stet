@@ -65,7 +65,10 @@ pub fn fit_kernel(evidence: [Evidence], shapes: [Patch], radius: Size, surface: 
   Fit { kernel: Kernel { radius, surface, coefficients }, shapes, factor }
 }
 
-fn mix(solution: [F64], shapes: [Patch], radius: Size) -> List<Patch> {
+// How much of each of the shapes there is in `patch`.
+pub fn Fit.amounts_in(self, patch: Patch) -> List<F64> { @shapes.map(shape => shape.dot(patch)) }
+
+pub fn mix(solution: [F64], shapes: [Patch], radius: Size) -> List<Patch> {
   solution.chunks(shapes.size).map(amounts => blend(radius, shapes, amounts))
 }
 

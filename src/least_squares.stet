@@ -27,6 +27,17 @@ pub fn Equations.damp(edit self, strength: F64) {
   for i in 0..@matrix.size { @matrix[i][i] += ridge }
 }
 
+// The matrix, multiplied by `terms`.
+pub fn Equations.times(self, terms: [F64]) -> List<F64> {
+  var product = List<F64>()
+  for i, row in @matrix {
+    add_scaled(edit product, row[..i], terms[i])
+    product.push(dot(row, terms[..=i]))
+  }
+
+  product
+}
+
 // The matrix, multiplied by `terms` on both sides.
 pub fn Equations.quadratic(self, terms: [F64]) -> F64 {
   var total = 0.0

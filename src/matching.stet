@@ -2,6 +2,7 @@
 
 import ./basis { kernel_basis }
 import ./doubt { Doubt }
+import ./drift { settle }
 import ./fit { Evidence, Fit, fit_kernel, misfit, weigh }
 import ./gain { Consensus, Gauge, Reading, find_consensus }
 import ./kernel { Kernel, Surface }
@@ -55,9 +56,10 @@ pub fn match_stars(stamps: [Stamp], radius: Size, surface: Surface, demands: Dem
     if dropped.is_empty() {
       if evidence.size < demands.min_stars { fail :too_few_stars(evidence.size) }
       fitted.level(evidence, readings, gauge, consensus)
+      doubt = Doubt(evidence, fitted, gauge, consensus)
       return Match {
-        kernel: fitted.kernel,
-        doubt: Doubt(evidence, fitted, gauge, consensus),
+        kernel: settle(fitted, evidence, gauge, doubt) else fail :poor_coverage,
+        doubt,
         stamps: evidence.map(item => item.stamp),
         misfit: median(evidence.map(item => misfit(item.stamp, fitted.kernel, demands.tolerance))),
       }
