@@ -14,11 +14,17 @@ import ./patch { Patch }
 // unknowns that moves it at the least cost to the fit.
 data Lever { terms: List<F64>, pull: List<F64>, move: F64 }
 
-// Returns the fitted kernel without the drifts that may be only noise. Its gain stays as it is.
-pub fn settle(fit: Fit, evidence: [Evidence], gauge: Gauge, doubt: Doubt) -> Kernel? {
+// Returns the fitted kernel with its lost detail, and without the drifts that may be only noise.
+// Its gain stays as it is.
+pub fn settle(fit: Fit, evidence: [Evidence], gauge: Gauge, doubt: Doubt, misfit: F64) -> Kernel? {
   var solution = fit.kernel.coefficients.flat_map(part => fit.amounts_in(part))
-  unchanged = List.filled(solution.size, 0.0)
-  var levers = levers_of(fit, fit.amounts_in(gauge.response), unchanged)
+
+  // A low misfit means that the noise is overstated, or that the two pictures share it.
+  detail = fit.lost_detail(evidence, min(misfit, 1.0))
+  add_scaled(edit solution, detail, 1.0)
+
+  // These take back the gain that came with the detail.
+  var levers = levers_of(fit, fit.amounts_in(gauge.response), detail)
   for feature in features(fit, evidence, gauge.sigma) {
     terms = levers_of(fit, feature, solution)
     levers.extend(terms[(try count_shown(terms, fit.kernel.surface, doubt))..])

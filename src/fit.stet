@@ -103,6 +103,19 @@ fn Fit.refit(edit self, evidence: [Evidence], scales: [F64]) {
   @kernel.coefficients = mix(@factor.solve(target), @shapes, @kernel.radius)
 }
 
+// What dilution has taken from the field's unknowns, to first order, if this share of the noise is
+// real. Undoing all of it would fill the kernel with noise.
+pub fn Fit.lost_detail(self, evidence: [Evidence], noise_share: F64) -> List<F64> {
+  var pull = List.filled(@kernel.surface.term_count() * @shapes.size, 0.0)
+  for item in evidence {
+    star = item.stamp.star
+    amounts = @amounts_in(@kernel.at(star.x, star.y))
+    add_scaled(edit pull, spread(amounts, @kernel.surface.terms_at(star.x, star.y)), item.dilution)
+  }
+
+  @factor.solve(pull).map(amount => noise_share * amount)
+}
+
 // Turns a number for each shape, at one place, into one for each of the field's unknowns.
 pub fn spread(amounts: [F64], terms: [F64]) -> List<F64> {
   terms.flat_map(term => amounts.map(amount => term * amount))

@@ -57,11 +57,13 @@ pub fn match_stars(stamps: [Stamp], radius: Size, surface: Surface, demands: Dem
       if evidence.size < demands.min_stars { fail :too_few_stars(evidence.size) }
       fitted.level(evidence, readings, gauge, consensus)
       doubt = Doubt(evidence, fitted, gauge, consensus)
+      typical_misfit =
+        median(evidence.map(item => misfit(item.stamp, fitted.kernel, demands.tolerance)))
       return Match {
-        kernel: settle(fitted, evidence, gauge, doubt) else fail :poor_coverage,
+        kernel: settle(fitted, evidence, gauge, doubt, typical_misfit) else fail :poor_coverage,
         doubt,
         stamps: evidence.map(item => item.stamp),
-        misfit: median(evidence.map(item => misfit(item.stamp, fitted.kernel, demands.tolerance))),
+        misfit: typical_misfit,
       }
     }
 
