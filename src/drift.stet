@@ -17,6 +17,8 @@ data Lever { terms: List<F64>, pull: List<F64>, move: F64 }
 // Returns the fitted kernel with its lost detail, and without the drifts that may be only noise.
 // Its gain stays as it is.
 pub fn settle(fit: Fit, evidence: [Evidence], gauge: Gauge, doubt: Doubt, misfit: F64) -> Kernel? {
+  claim if result is some(kernel) { kernel.radius == fit.kernel.radius }
+
   var solution = fit.kernel.coefficients.flat_map(part => fit.amounts_in(part))
 
   // A low misfit means that the noise is overstated, or that the two pictures share it.

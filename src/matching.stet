@@ -9,7 +9,7 @@ import ./kernel { Kernel, Surface }
 import ./least_squares { Equations }
 import ./patch { median }
 import ./refusal { Refusal }
-import ./stars { Stamp }
+import ./stars { Stamp, is_among }
 
 pub data Demands { min_stars: Int, max_misfit: F64, tolerance: F64 } where min_stars > 0
 
@@ -22,6 +22,7 @@ pub fn match_stars(stamps: [Stamp], radius: Size, surface: Surface, demands: Dem
     fails Refusal {
   claim if stamps.size < demands.min_stars { fails Refusal.too_few_stars(_) }
   claim if succeeds { result.stamps.size >= demands.min_stars }
+  claim if succeeds { result.kernel.radius == radius }
   claim if succeeds {
     every kept in result.stamps { is_among(kept, stamps) }
   }
@@ -73,10 +74,6 @@ pub fn match_stars(stamps: [Stamp], radius: Size, surface: Surface, demands: Dem
 
 // Sharpening the reference further would magnify its noise so much that changes were lost in it.
 const min_width_ratio = 0.8
-
-pub spec fn is_among(stamp: Stamp, stamps: [Stamp]) -> Bool {
-  any given in stamps { given.star == stamp.star }
-}
 
 // A star that has changed by more than this factor could bend the fit so far that it spoiled the
 // kernel's shape, by which the stars' gains are measured.

@@ -134,11 +134,17 @@ pub fn Stamp.width_ratio(self) -> F64 {
   @exposure.noiseless_sigma(radius) / @reference.noiseless_sigma(radius)
 }
 
+pub spec fn is_among(stamp: Stamp, stamps: [Stamp]) -> Bool {
+  any given in stamps { given.star == stamp.star }
+}
+
 // A source is a galaxy if it's this many times as wide as the median one, in the reference.
 const galaxy_width_ratio = 1.5
 
 // A galaxy says so little about the kernel's detail that the fit could match a supernova on it.
 pub fn without_galaxies(stamps: [Stamp]) -> List<Stamp> {
+  claim every kept in result { is_among(kept, stamps) }
+
   if stamps.is_empty() { return [] }
   limit = galaxy_width_ratio * reference_sigma(stamps)
   stamps.filter(stamp => stamp.reference.noiseless_sigma(stamp.exposure.light.radius) < limit)
