@@ -41,6 +41,7 @@ void scatter_stars(Source *stars, int count, int width, int height, uint64_t see
     stars[i].x = width * uniform(&seed);
     stars[i].y = height * uniform(&seed);
     stars[i].flux = 1000 * pow(0.005 + uniform(&seed), -1.6);
+    stars[i].shape = (Shape){0};
   }
 }
 
