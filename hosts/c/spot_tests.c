@@ -519,6 +519,23 @@ static void test_a_core_still_has_to_pass_the_tolerance(void) {
   check_spots(&steady, subtract(&scene));
 }
 
+// The first star's change is either too small to list, or mostly under the mask at the edge.
+static void test_a_steady_star_beside_an_unlisted_variable(void) {
+  Scene scene = field_a();
+  scene.last.fwhm = between(3.8, 5);
+  bool is_masked = trial.draw % 2;
+  double x = between(100, 400), y = is_masked ? between(3, 6) : 291, flux = between(2e5, 6e5);
+  add_star(&scene, x, y, 6e5, is_masked ? 4e5 : 5.82e5);
+  add_star(&scene, x + between(-5, 5), y + between(8, 12), flux, flux);
+  Result result = subtract(&scene);
+  CHECK(result.kind == skydiff_ReportOrRefusal_ok, "refused, for reason %d", result.failed.kind);
+  if (result.kind != skydiff_ReportOrRefusal_ok) return;
+  for (size_t i = 0; i < result.ok.spots.size; i++) {
+    CHECK(distance(result.ok.spots.data[i], scene.after[A_STARS + 1]) > 3, "it's listed");
+  }
+  skydiff_drop_Report(&result.ok);
+}
+
 // New light that's neither a star nor smooth bends the glow's fit, which leaves dips beside it.
 static void test_nothing_fades_beside_a_comet_or_a_saturated_nova(void) {
   Scene scene = field_a();
@@ -791,6 +808,7 @@ int main(void) {
   RUN(test_a_bright_supernova_is_highly_significant, 4);
   RUN(test_two_supernovae_on_one_galaxy, 4);
   RUN(test_a_core_still_has_to_pass_the_tolerance, 12);
+  RUN(test_a_steady_star_beside_an_unlisted_variable, 24);
   RUN(test_nothing_fades_beside_a_comet_or_a_saturated_nova, 8);
   RUN(test_a_patch_of_cloud, 6);
   RUN(test_even_cloud, 3);
