@@ -20,6 +20,8 @@ pub type Glow {
   pixels: Patch,
   precision: Patch,
   listed: Patch,
+  // The blurred reference, less its sky.
+  steady: Patch,
   shapes: List<Patch>,
   factor: Factor,
 }
@@ -82,7 +84,7 @@ pub fn Glow.new(
     equations.matrix[i][i] += 1.0
   }
 
-  Glow { x, y, pixels, precision, listed, shapes, factor: try equations.factor() }
+  Glow { x, y, pixels, precision, listed, steady, shapes, factor: try equations.factor() }
 }
 
 // What steady light leaves if its brightness is off by `error`, or its place or its width is off by
@@ -164,7 +166,7 @@ pub data Sighting {
   y_offset: F64,
   flux: F64,
   aperture: Aperture,
-  // What the glow and the listed spots add to the aperture's variance.
+  // What the glow, the listed spots and a core's tolerance add to the aperture's variance.
   glow_variance: F64,
   // The mean square of the contrasts that the star leaves, which is under 1 for noise alone.
   lumpiness: F64,
@@ -184,6 +186,12 @@ pub fn Glow.sighting(self, detector: Detector) -> Sighting? {
   weights = @weigh(star)
   height = weights.dot(@pixels) / weights.dot(star)
 
+  // The fit gives all of the steady light one calibration, which may have followed another star's
+  // change. So unless a core has vanished, its change has to show without the fit too.
+  steady = @around(@steady, u, v)
+  core = if steady.at(0, 0) > 2.0 * steady.sky().abs() { steady.at(0, 0) } else { 0.0 }
+  if -0.5 * core < height < 2.0 * core and @plain_height(star, u, v) / height < 0.5 { return none }
+
   var rest = copy @pixels
   add_scaled(edit rest.values, star.values, -height)
   lumps = @rough_contrasts(rest, detector.bell()).values.filter(contrast => not contrast.is_nan())
@@ -194,7 +202,21 @@ pub fn Glow.sighting(self, detector: Detector) -> Sighting? {
     y_offset,
     flux: height * star.sum(),
     aperture: Aperture { x: @x, y: @y, weights },
-    glow_variance: @shapes.sum(shape => shape.dot(weights).powi(2)) + @listed.dot(weights).powi(2),
+    glow_variance: @shapes.sum(shape => shape.dot(weights).powi(2))
+      + @listed.dot(weights).powi(2)
+      + (detector.tolerance * core * weights.dot(star)).powi(2),
     lumpiness: dot(lumps, lumps) / F64(lumps.size),
   }
+}
+
+// The part of a patch that's within about a star's FWHM of an offset.
+fn Glow.around(self, patch: Patch, u: Int, v: Int) -> Patch {
+  Patch.filled_by(@pixels.radius / 3, (dx, dy) => patch.at(u + dx, v + dy))
+}
+
+// The height of the star at an offset, if the glow were level there.
+fn Glow.plain_height(self, star: Patch, u: Int, v: Int) -> F64 {
+  light = @around(@pixels, u, v)
+  weights = @around(star.times(@precision), u, v)
+  (weights.dot(light) - weights.sum() * light.sky()) / weights.dot(@around(star, u, v))
 }
