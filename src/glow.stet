@@ -175,11 +175,12 @@ pub data Sighting {
 // A lead may be this many pixels from its star.
 const max_lead_error = 2
 
-// Fits the star that stands clearest near the middle, if any reaches the threshold. It has wings,
+// Fits the star that stands clearest near the middle, if any reaches `limit`. It has wings,
 // since the glow would take a real star's from a Gaussian, and some of its core with them.
-pub fn Glow.sighting(self, detector: Detector) -> Sighting? {
+pub fn Glow.sighting(self, detector: Detector, limit: F64) -> Sighting? {
+  if @contrast_at(0, 0, detector.sigma) < 0.75 * limit { return none }
   contrasts = Patch.filled_by(max_lead_error + 1, (dx, dy) => @contrast_at(dx, dy, detector.sigma))
-  (u, v) = try peaks_in(contrasts, detector.threshold).max_by(((dx, dy)) => contrasts.at(dx, dy))
+  (u, v) = try peaks_in(contrasts, limit).max_by(((dx, dy)) => contrasts.at(dx, dy))
   x_offset = vertex(contrasts.at(u - 1, v), contrasts.at(u, v), contrasts.at(u + 1, v))
   y_offset = vertex(contrasts.at(u, v - 1), contrasts.at(u, v), contrasts.at(u, v + 1))
   star = Patch.moffat(@pixels.radius, detector.sigma, F64(u) + x_offset, F64(v) + y_offset)

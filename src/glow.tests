@@ -18,7 +18,7 @@ fn glow_under(novae: [Source], detector: Detector) -> Glow {
 test "a smooth mound has nothing that stands clear of it" {
   detector = true_detector()
   glow = glow_under([], detector)
-  expect glow.leads(detector, 4.0).is_empty() and glow.sighting(detector) is none
+  expect glow.leads(detector, 4.0).is_empty() and glow.sighting(detector, 5.0) is none
 }
 
 test "a star that's fainter than the mound under it is found and measured" {
@@ -27,7 +27,7 @@ test "a star that's fainter than the mound under it is found and measured" {
   best = try glow.leads(detector, 4.0).max_by(lead => lead.contrast)
   expect (best.x, best.y) == (101, 79)
 
-  star = try glow.sighting(detector)
+  star = try glow.sighting(detector, 5.0)
   expect (star.x, star.y) == (101, 79) and star.lumpiness < 1.0
   expect (star.x_offset - 0.2).abs() < 0.15 and (star.y_offset + 0.2).abs() < 0.15
 

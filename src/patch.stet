@@ -8,6 +8,7 @@ pub data Patch { radius: Size, values: List<F64> }
 
 pub fn Patch.filled_by(radius: Size, value_at: fn(Int, Int) -> F64) -> Patch {
   var values = List<F64>()
+  values.reserve((2 * radius + 1).pow(2))
   for dy in -radius..=radius {
     for dx in -radius..=radius { values.push(value_at(dx, dy)) }
   }

@@ -112,8 +112,8 @@ fn search_glows(
     noise = (bell.dot(bell) * pair.exposure.variance_at(x, y)).sqrt()
     if response.at(x, y).abs() < 2.0 * significance * noise { continue }
     others = spots[..at] + spots[at + 1..]
-    again = measure_on_glow(pair, change, detector, smooth, others, x, y) else continue
-    if again.significance > 1.5 * significance { spots[at] = again }
+    spots[at] = measure_on_glow(pair, change, detector, smooth, others, x, y, 1.5 * significance)
+      else continue
   }
 
   for spot in spots { response.erase(spot.x, spot.y, bell.radius) }
@@ -130,7 +130,9 @@ fn search_glows(
   for Lead { x, y, .. } in leads.sorted_by(lead => -lead.contrast) {
     is_known = spots.any(spot => spot.steps_to(x, y) <= bell.radius / 2 + 1)
     if is_known or not is_unmasked(change.mask, pair, x, y) { continue }
-    spots.push(measure_on_glow(pair, change, detector, smooth, spots, x, y) else continue)
+    spots.push(
+      measure_on_glow(pair, change, detector, smooth, spots, x, y, detector.threshold) else continue
+    )
   }
 
   spots
@@ -181,7 +183,8 @@ fn light_of(spots: [Spot], sigma: F64, radius: Size, x: Int, y: Int) -> Patch {
   light
 }
 
-// Fits a star and the glow around an unmasked pixel, and returns the star if it's significant.
+// Fits a star and the glow around an unmasked pixel, and returns the star if its significance
+// reaches `limit` as well as the threshold.
 fn measure_on_glow(
   pair: Pair,
   change: Difference,
@@ -190,13 +193,14 @@ fn measure_on_glow(
   others: [Spot],
   near_x: Int,
   near_y: Int,
+  limit: F64,
 ) -> Spot? {
   claim if result is some(spot) { is_listable(spot, change.mask, pair, detector.threshold) }
 
   listed = light_of(others, detector.sigma, smooth[0].radius, near_x, near_y)
   glow = try Glow(pair, change, detector, smooth, listed, near_x, near_y)
   Sighting { x, y, x_offset, y_offset, flux, aperture, glow_variance, lumpiness } =
-    try glow.sighting(detector)
+    try glow.sighting(detector, limit)
   variance = aperture.variance(pair.exposure)
     + aperture.reference_variance(pair, detector.kernel)
     + aperture.kernel_variance(pair, detector)
@@ -204,6 +208,7 @@ fn measure_on_glow(
 
   // Where the light isn't smooth, as beside a trail, the star has to stand out from its lumps too.
   significance = aperture.signal(pair, change).abs() / (variance * max(lumpiness, 1.0)).sqrt()
+  if significance < limit { return none }
   if not (significance >= detector.threshold and is_unmasked(change.mask, pair, x, y)) {
     return none
   }
