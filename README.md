@@ -2,7 +2,7 @@
 
 A library for C programs that subtracts a reference star field from a new exposure, and lists what has changed.
 
-It picks bright, isolated stars, drops those that the others show to have changed, and fits a small kernel that blurs the reference to match the exposure and varies across the field. Then it subtracts the blurred reference and the difference between the two skies, and searches what's left with a filter shaped like a star. It opens no files, and its positions are pixels, counted from 0.
+It picks bright, isolated stars, drops those that the others show to have changed, and fits a small kernel that blurs the reference to match the exposure and varies across the field. Then it subtracts the blurred reference and the difference between the two skies, and searches what's left with a filter shaped like a star. Where a galaxy or a bright star leaves a glow, it fits that too, and looks for stars that stand clear of it. It opens no files, and its positions are pixels, counted from 0.
 
 ## Building it
 
@@ -16,9 +16,9 @@ dist/demo dist/demo.pgm
 The demo simulates two nights, between which one star fades and another appears. It saves both beside their difference, and prints:
 
 ```text
-34 stars, flux scale 0.826, FWHM 4.5, misfit 0.98
-(140.0, 379.9) flux -10799, 32.5 sigma
-(300.2, 200.4) flux +3232, 17.7 sigma
+34 stars, flux scale 0.828, FWHM 4.5, misfit 0.98
+(140.0, 379.9) flux -10846, 32.2 sigma
+(300.2, 200.4) flux +3236, 17.8 sigma
 ```
 
 ## Calling it
@@ -32,7 +32,33 @@ Start from [hosts/c/demo.c](hosts/c/demo.c). The generated `skydiff.h` explains 
 
 Only the reference is blurred, so use the sharpest one that you have. If the exposure's stars are under 0.8 times as wide as the reference's, by the median over the isolated stars, the job is refused as `too_sharp`.
 
-A call keeps no state, so several threads may call at once. A pair of 4096 × 4096 pictures takes about 6 seconds on one core, and about 13 bytes of working memory for each pixel. Overlapping buffers or a lack of memory abort the process, unless the call is inside `skydiff_TRY`.
+A call keeps no state, so several threads may call at once. A pair of 4096 × 4096 pictures takes about 10 seconds on one core, or 30 if it's very crowded, and about 13 bytes of working memory for each pixel. Overlapping buffers or a lack of memory abort the process, unless the call is inside `skydiff_TRY`.
+
+## Its limits
+
+These are for the default options, and stars up to 5 pixels wide.
+
+**Near bright light.** A star that appears or vanishes is listed if it stands 12 sigma clear of the smooth light around it, and is:
+
+- anywhere on a galaxy that's at least twice as wide as a star,
+- 10 pixels or more from the middle of a bright, unsaturated star, or
+- 3 pixels or more outside a saturated star's mask. Allow 10 if that star is over about 40 times too bright.
+
+Nearer than that it takes more. Within about 6 pixels of a bright star, it needs up to a tenth of that star's light. On the core of a star, or of a galaxy that's about as sharp, a change has to be about five times `tolerance`.
+
+**Cloud.** A job is refused as `patchy_cloud` if a star of the reference would be listed, and neighboring stars have faded or brightened together by more than chance would arrange. They have to share a change of three times `tolerance` around that star, or half of that over the whole field. Cloud that the kernel follows doesn't count, such as any that thickens evenly.
+
+The limit is that a cloud which shows clearly in four stars or fewer can't be told from variables, and those stars may be listed. In a field of hundreds of stars, a cloud that takes a tenth from ten well-measured ones leaves the job clean or refused. Scattered variables lie so close by chance as to be refused in under one field of a hundred.
+
+**Rings.** Within 10 pixels of a steady star, no pixel of the difference is beyond five times its noise plus this much of the star's peak:
+
+| The exposure's stars, beside the reference's | Share of the peak |
+|-|-|
+| At least a quarter wider | 1% |
+| As wide, up to a quarter wider | 5% |
+| Sharper | 15% |
+
+This is for a star that's no brighter than the brightest fitted one, and is clear of brighter stars' halos. The top of NOTES.md has a rare exception to the 1%.
 
 ## What's proved
 
@@ -50,6 +76,7 @@ All of the tests use simulated skies. None uses real telescope data.
 - That the reported stars are the ones that were fitted, and that the fit reads no farther from them than that. A test overwrites the bad pixels, and expects the same output.
 - That an ordinary pixel never counts as bad, that good pictures are accepted, and which reason a refusal gives.
 - All of the numerical work: which stars are isolated and steady, the kernel, the sky, the noise, and the spots' positions, fluxes and significances.
-- That what has changed is listed and isn't fitted, and that steady stars and empty sky give no more spots than noise. About 200 fields are drawn, with bright variables, sharp nights, thin cloud, crowds and saturated stars.
+- That what has changed is listed and isn't fitted, and that steady stars, steady galaxies and empty sky give no more spots than noise. About 700 fields are drawn, with bright variables, sharp nights, cloud, crowds, galaxies and saturated stars.
+- The limits above, for bright light, cloud and rings.
 - Calls from C: a whole 2048 × 4096 chip, several threads at once, and untouched output when memory runs out.
 - That a call ends without a panic. Indexes and integer sums are checked at run time.
