@@ -44,7 +44,7 @@ These are for the default options, and stars up to 5 pixels wide.
 - 10 pixels or more from the middle of a bright, unsaturated star, or
 - 3 pixels or more outside a saturated star's mask. Allow 10 if that star is over about 40 times too bright.
 
-Nearer than that it takes more. Within about 6 pixels of a bright star, it needs up to a tenth of that star's light. On the core of a star, or of a galaxy that's about as sharp, a change has to be about five times `tolerance`.
+Nearer than that it takes more. Within about 6 pixels of a bright star, it can take a tenth of that star's light, or more on a soft night. On the core of a star, or of a galaxy that's about as sharp, a change has to be about five times `tolerance`.
 
 **Cloud.** A job is refused as `patchy_cloud` if a star of the reference would be listed, and neighboring stars have faded or brightened together by more than chance would arrange. They have to share a change of three times `tolerance` around that star, or half of that over the whole field. Cloud that the kernel follows doesn't count, such as any that thickens evenly.
 
@@ -76,7 +76,7 @@ All of the tests use simulated skies. None uses real telescope data.
 - That the reported stars are the ones that were fitted, and that the fit reads no farther from them than that. A test overwrites the bad pixels, and expects the same output.
 - That an ordinary pixel never counts as bad, that good pictures are accepted, and which reason a refusal gives.
 - All of the numerical work: which stars are isolated and steady, the kernel, the sky, the noise, and the spots' positions, fluxes and significances.
-- That what has changed is listed and isn't fitted, and that steady stars, steady galaxies and empty sky give no more spots than noise. About 700 fields are drawn, with bright variables, sharp nights, cloud, crowds, galaxies and saturated stars.
+- That what has changed is listed and isn't fitted, and that steady stars, steady galaxies and empty sky give no more spots than noise. About 700 fields are drawn, with bright variables, sharp nights, cloud, crowds, galaxies and saturated stars. `stet test --scripts` runs over half of them, and `sh slow/spots.sh` runs them all.
 - The limits above, for bright light, cloud and rings.
 - Calls from C: a whole 2048 × 4096 chip, several threads at once, and untouched output when memory runs out.
 - That a call ends without a panic. Indexes and integer sums are checked at run time.

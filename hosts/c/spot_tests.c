@@ -783,7 +783,11 @@ static void run(const char *name, void (*test)(void), int draws) {
 
 #define RUN(test, draws) run(#test, test, draws)
 
-int main(void) {
+// Runs a fifth of the draws, unless the program was given --all.
+#define RUN_SOME(test, draws) run(#test, test, wants_all ? draws : draws / 5)
+
+int main(int argc, char **argv) {
+  bool wants_all = argc > 1 && !strcmp(argv[1], "--all");
   RUN(test_a_saturated_star, 10);
   RUN(test_a_new_star_near_a_saturated_one, 3);
   RUN(test_the_sky_around_any_brilliant_star, 30);
@@ -801,28 +805,28 @@ int main(void) {
   RUN(test_a_steady_galaxy, 18);
   RUN(test_a_supernova, 4);
   RUN(test_a_new_star_in_the_brightest_ones_wings, 4);
-  RUN(test_any_steady_galaxy, 40);
-  RUN(test_a_faint_change_on_any_galaxy, 40);
-  RUN(test_a_faint_change_in_any_bright_stars_wings, 30);
-  RUN(test_a_faint_change_in_any_saturated_stars_wings, 30);
+  RUN_SOME(test_any_steady_galaxy, 40);
+  RUN_SOME(test_a_faint_change_on_any_galaxy, 40);
+  RUN_SOME(test_a_faint_change_in_any_bright_stars_wings, 30);
+  RUN_SOME(test_a_faint_change_in_any_saturated_stars_wings, 30);
   RUN(test_a_bright_supernova_is_highly_significant, 4);
   RUN(test_two_supernovae_on_one_galaxy, 4);
   RUN(test_a_core_still_has_to_pass_the_tolerance, 12);
-  RUN(test_a_steady_star_beside_an_unlisted_variable, 24);
+  RUN_SOME(test_a_steady_star_beside_an_unlisted_variable, 24);
   RUN(test_nothing_fades_beside_a_comet_or_a_saturated_nova, 8);
   RUN(test_a_patch_of_cloud, 6);
   RUN(test_even_cloud, 3);
   RUN(test_every_bright_star_changes, 3);
-  RUN(test_any_patch_of_cloud, 36);
-  RUN(test_any_cloud_over_a_sparse_field, 40);
+  RUN_SOME(test_any_patch_of_cloud, 36);
+  RUN_SOME(test_any_cloud_over_a_sparse_field, 40);
   RUN(test_a_thick_cloud_with_a_sharp_edge, 4);
-  RUN(test_any_scattered_variables, 24);
+  RUN_SOME(test_any_scattered_variables, 24);
   RUN(test_a_variable_under_cloud_that_is_within_the_tolerance, 3);
   RUN(test_rings_on_a_soft_night, 12);
   RUN(test_the_ring_of_a_bright_star_far_from_the_fitted_one, 5);
-  RUN(test_rings_on_any_soft_night, 36);
-  RUN(test_rings_from_a_noisy_reference_on_a_barely_soft_night, 30);
-  RUN(test_rings_on_any_other_night, 24);
+  RUN_SOME(test_rings_on_any_soft_night, 36);
+  RUN_SOME(test_rings_from_a_noisy_reference_on_a_barely_soft_night, 30);
+  RUN_SOME(test_rings_on_any_other_night, 24);
 
   bool has_any_failed = false;
   for (int status; wait(&status) > 0;) has_any_failed |= status != 0;
