@@ -1,6 +1,6 @@
 // Answers "is there a bad pixel near here?" in constant time, for a square of any size.
 
-import ./image { Pair }
+import ./image { Image, Pair, is_good_pixel }
 
 // Whether the square that reaches `radius` pixels each way from (x, y) is inside the field, and
 // good in both pictures.
@@ -19,14 +19,31 @@ pub proof fn clear_means_sound(pair: Pair, x: Int, y: Int, radius: Int, u: Int, 
   prove is_good_pixel(pair, u, v)
 }
 
+// The opposite harm: nothing is lost from a square of ordinary pixels.
+pub proof fn ordinary_means_clear(pair: Pair, x: Int, y: Int, radius: Size) {
+  require radius <= x < pair.width - radius, radius <= y < pair.height - radius
+  require every v in y - radius..y + radius + 1 {
+    every u in x - radius..x + radius + 1 {
+      is_ordinary(pair.reference, v * pair.width + u)
+        and is_ordinary(pair.exposure, v * pair.width + u)
+    }
+  }
+
+  claim is_clear(pair, x, y, radius)
+}
+
+spec fn is_ordinary(image: Image, at: Int) -> Bool {
+  0 <= at < min(image.mask.size, min(image.pixels.size, image.noise.size))
+    and image.mask[at] == 0
+    and -1e30 < image.pixels[at] < 1e30
+    and image.pixels[at] < image.saturation
+    and 0.0 < image.noise[at] < 1e30
+}
+
 spec fn is_good_square(pair: Pair, last_x: Int, last_y: Int, side: Int) -> Bool {
   every y in last_y - side + 1..last_y + 1 {
     every x in last_x - side + 1..last_x + 1 { is_good_pixel(pair, x, y) }
   }
-}
-
-spec fn is_good_pixel(pair: Pair, x: Int, y: Int) -> Bool {
-  0 <= x < pair.width and 0 <= y < pair.height and pair.is_good(x, y)
 }
 
 // For each pixel, the side of the largest good square that ends there.

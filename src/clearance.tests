@@ -1,4 +1,4 @@
-import ./image { Image, pair_up }
+import ./image { pair_up }
 
 type Column = Int where 0 <= it < 11
 type Row = Int where 0 <= it < 8

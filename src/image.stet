@@ -34,9 +34,24 @@ pub fn Image.variance_at(self, x: Int, y: Int) -> F64 {
   noise * noise
 }
 
+// Every reason for a pixel to be bad, as NOTES.md gives them. The claims about the mask rest on
+// this alone, so it shares nothing with the code.
+pub spec fn is_bad(flag: u8, value: F32, noise: F32, saturation: F32) -> Bool {
+  flag != 0
+    or value >= saturation
+    or noise <= 0.0
+    or value.is_nan()
+    or noise.is_nan()
+    or saturation.is_nan()
+    or value >= 1e30
+    or value <= -1e30
+    or noise >= 1e30
+}
+
 // A pixel is good unless it's masked or saturated, or its value or its noise is no measurement.
 pub fn Image.is_good(self, at: Int) -> Bool {
   require 0 <= at < @pixels.size, at < @noise.size, at < @mask.size
+  claim result == not is_bad(@mask[at], @pixels[at], @noise[at], @saturation)
   claim if result { @mask[at] == 0 and @pixels[at] < @saturation }
   claim if result {
     @pixels[at].is_finite() and @noise[at].is_finite() and @noise[at] > 0.0
@@ -63,8 +78,24 @@ pub fn pair_up(reference: Image, exposure: Image) -> Pair? {
   Pair { width, height, reference, exposure }
 }
 
+pub spec fn is_good_pixel(pair: Pair, x: Int, y: Int) -> Bool {
+  Pair { width, height, reference, exposure } = pair
+  at = y * width + x
+  0 <= x < width
+    and 0 <= y < height
+    and not is_bad(
+      reference.mask[at],
+      reference.pixels[at],
+      reference.noise[at],
+      reference.saturation,
+    )
+    and not is_bad(exposure.mask[at], exposure.pixels[at], exposure.noise[at], exposure.saturation)
+}
+
 // Whether (x, y) is inside the field, and good in both pictures.
 pub fn Pair.is_good(self, x: Int, y: Int) -> Bool {
+  claim result == is_good_pixel(self, x, y)
+
   0 <= x < @width
     and 0 <= y < @height
     and @reference.is_good(y * @width + x)

@@ -1,15 +1,10 @@
-fn is_good_pixel(value: F32, noise: F32, mask: u8) -> Bool {
-  Image {
-    width: 1,
-    height: 1,
-    pixels: [value],
-    noise: [noise],
-    mask: [mask],
-    saturation: 100.0,
-  }.is_good(0)
+fn is_good_alone(value: F32, noise: F32, mask: u8, saturation: F32 = 100.0) -> Bool {
+  Image { width: 1, height: 1, pixels: [value], noise: [noise], mask: [mask], saturation }.is_good(
+    0
+  )
 }
 
-test is_good_pixel {
+test is_good_alone {
   99.9, 1.0, 0             => true
   -50.0, 1.0, 0            => true
   100.0, 1.0, 0            => false
@@ -20,6 +15,18 @@ test is_good_pixel {
   5.0, F32.nan(), 0        => false
   -F32.max_value(), 1.0, 0 => false
   5.0, F32.infinity(), 0   => false
+}
+
+test "the limits on a pixel are exact" {
+  expect is_good_alone(
+    each(F32(0), -0.0, 1e-44, 9.9e29, -9.9e29),
+    each(F32(1e-44), 9.9e29),
+    0,
+    F32.infinity(),
+  )
+  expect not is_good_alone(each(F32(1e30), -1e30), 1.0, 0, F32.infinity())
+  expect not is_good_alone(5.0, each(F32(1e30), -0.0), 0)
+  expect not is_good_alone(5.0, 1.0, 0, F32.nan())
 }
 
 test "pictures only pair up if all their sizes agree" {
