@@ -6,12 +6,12 @@ import ./src/cloud { is_patchy }
 import ./src/difference { Difference, is_exact_mask }
 import ./src/image { Image, Pair, pair_up }
 import ./src/kernel { Surface }
-import ./src/matching { Demands, Match, covers, match_stars }
-import ./src/patch { median }
+import ./src/matching { Demands, Match, covers, fit_to, match_stars }
 import ./src/refusal { Refusal }
 import ./src/spots { Spot, find_spots }
 import ./src/stars {
-  Search, Star, cut_stamp, exposure_sigma, pick_stars, reference_sigma, without_galaxies,
+  Search, Star, cut_stamp, cut_stamps, exposure_sigma, is_among, pick_stars, reference_sigma,
+  reference_sky, without_galaxies,
 }
 
 // Start from `default_options`, and change what you need. Every number has to be finite.
@@ -82,6 +82,14 @@ export fn subtract(
     }
   }
 
+  // The difference is the one that those stars give, with no help from any other.
+  claim if succeeds {
+    pair_up(reference, exposure) is some(field)
+      and if difference_from(field, result.stars, options) returns alone {
+        identical(pixels, alone.pixels) and identical(noise, alone.noise)
+      }
+  }
+
   // A pixel is masked exactly when its kernel touches a bad pixel, and no spot is centered on one.
   claim if succeeds {
     pair_up(reference, exposure) is some(field)
@@ -110,7 +118,7 @@ export fn subtract(
     fail :kernel_too_small
   }
 
-  change = Difference(pair, clearance, kernel, median(stamps.map(stamp => stamp.reference.sky)))
+  change = Difference(pair, clearance, kernel, reference_sky(stamps))
   if not change.is_finite() { fail :overflow }
 
   threshold = options.spot_threshold
@@ -134,11 +142,39 @@ export fn subtract(
     misfit,
   }
 
+  prove if cut_stamps(pair, report.stars, options.search()) returns again {
+    identical(again, stamps)
+  }
+
+  prove if cut_stamps(pair, report.stars, options.search()) returns again {
+    if fit_to(
+      again,
+      options.kernel_radius,
+      options.surface(pair),
+      options.tolerance,
+    ) returns alone {
+      identical(alone.kernel, kernel)
+    }
+  }
+
+  prove if difference_from(pair, report.stars, options) returns alone { identical(alone, change) }
+
   // These come last, so that even running out of memory leaves the outputs untouched.
   pixels.copy_from(change.pixels)
   noise.copy_from(change.noise)
   mask.copy_from(change.mask)
   report
+}
+
+// Fits a kernel to the stamps of exactly these stars, and subtracts. Only claims and tests call
+// this.
+fn difference_from(pair: Pair, stars: [Star], options: Options) -> Difference fails Refusal {
+  proved require options.are_valid()
+  proved require every star in stars { is_clear(pair, star.x, star.y, options.search().reach()) }
+
+  stamps = cut_stamps(pair, stars, options.search())
+  kernel = fit_to(stamps, options.kernel_radius, options.surface(pair), options.tolerance).kernel
+  Difference(pair, Clearance(pair), kernel, reference_sky(stamps))
 }
 
 const fwhm_per_sigma = 2.3548
@@ -159,6 +195,19 @@ fn Options.are_valid(self) -> Bool {
     and @tolerance >= 0.0
 }
 
+fn Options.search(self) -> Search {
+  Search {
+    star_radius: @star_radius,
+    kernel_radius: @kernel_radius,
+    threshold: @star_threshold,
+    max_stars: @max_stars,
+  }
+}
+
+fn Options.surface(self, pair: Pair) -> Surface {
+  Surface { width: pair.width, height: pair.height, degree: @degree }
+}
+
 fn match_pictures(pair: Pair, clearance: Clearance, options: Options) -> Match fails Refusal {
   proved require clearance.describes(pair)
   claim if succeeds { result.stamps.size >= options.min_stars }
@@ -169,17 +218,38 @@ fn match_pictures(pair: Pair, clearance: Clearance, options: Options) -> Match f
     }
   }
 
-  Options { kernel_radius, star_radius, degree, min_stars, max_stars, max_misfit, tolerance, .. } =
-    options
-  search = Search { star_radius, kernel_radius, threshold: options.star_threshold, max_stars }
-  stamps = pick_stars(pair, clearance, search).map(star => cut_stamp(pair, star, search))
-  surface = Surface { width: pair.width, height: pair.height, degree }
+  claim if succeeds {
+    every stamp in result.stamps {
+      if cut_stamp(pair, stamp.star, options.search()) returns again { identical(stamp, again) }
+    }
+  }
+
+  claim if succeeds {
+    if fit_to(
+      result.stamps,
+      options.kernel_radius,
+      options.surface(pair),
+      options.tolerance,
+    ) returns alone {
+      identical(result, alone)
+    }
+  }
+
+  Options { kernel_radius, min_stars, max_misfit, tolerance, .. } = options
+  (search, surface) = (options.search(), options.surface(pair))
+  stamps = cut_stamps(pair, pick_stars(pair, clearance, search), search)
+  prove every stamp in stamps { is_clear(pair, stamp.star.x, stamp.star.y, search.reach()) }
+  prove every stamp in stamps {
+    if cut_stamp(pair, stamp.star, search) returns again { identical(stamp, again) }
+  }
+
   matched = match_stars(without_galaxies(stamps), kernel_radius, surface, Demands {
     min_stars,
     max_misfit,
     tolerance,
   })
 
+  prove every stamp in matched.stamps { is_among(stamp, stamps) }
   if not covers(matched.stamps, surface, probe_points(pair, clearance, kernel_radius)) {
     fail :poor_coverage
   }

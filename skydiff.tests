@@ -1,6 +1,7 @@
 import random
 import ./src/scenes {
-  Night, Picture, Source, height, index, photograph, sharp_night, soft_night, star_grid, width,
+  Night, Picture, Source, height, index, pair_of, photograph, sharp_night, soft_night, star_grid,
+  width,
 }
 
 const small = Options { kernel_radius: 5, star_radius: 6 }
@@ -59,6 +60,19 @@ test "steady stars vanish without rings, and only what changed is listed" {
       }
     }
   }
+}
+
+// The claim about this says nothing unless the second fit succeeds.
+test "the reported stars alone give the same difference" {
+  var tonight = star_grid(0)
+  tonight[8].flux *= 0.8
+  (reference, exposure) =
+    (photograph(star_grid(0), sharp_night, 1), photograph(tonight, soft_night, 2))
+  (report, outputs) = run(reference, exposure)
+  pair = pair_of(reference, exposure)
+  expect report.stars.size == 29
+  expect difference_from(pair, report.stars, small).pixels == outputs.pixels
+  expect difference_from(pair, report.stars[1..], small).pixels != outputs.pixels
 }
 
 test "too few stars are refused, and a saturated one doesn't count" {

@@ -24,6 +24,8 @@ const precision_floor = 0.01
 const damping = 1e-11
 
 pub fn weigh(take stamp: Stamp, shapes: [Patch]) -> Evidence {
+  claim identical(result.stamp, old stamp)
+
   responses = shapes.map(shape => blur(stamp.reference.light, shape))
 
   // The fit would rather smooth away the reference's noise than match it, which leaves rings around

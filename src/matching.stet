@@ -7,7 +7,7 @@ import ./fit { Evidence, Fit, fit_kernel, misfit, weigh }
 import ./gain { Consensus, Gauge, Reading, find_consensus }
 import ./kernel { Kernel, Surface }
 import ./least_squares { Equations }
-import ./patch { median }
+import ./patch { Patch, median }
 import ./refusal { Refusal }
 import ./stars { Stamp, is_among }
 
@@ -27,48 +27,92 @@ pub fn match_stars(stamps: [Stamp], radius: Size, surface: Surface, demands: Dem
     every kept in result.stamps { is_among(kept, stamps) }
   }
 
+  // The stars that were dropped leave no trace.
+  claim if succeeds {
+    if fit_to(result.stamps, radius, surface, demands.tolerance) returns alone {
+      identical(result, alone)
+    }
+  }
+
   if stamps.size < demands.min_stars { fail :too_few_stars(stamps.size) }
   if median(stamps.map(stamp => stamp.width_ratio())) < min_width_ratio { fail :too_sharp }
   shapes = kernel_basis(radius)
-  gauge = Gauge(stamps)
   typical = median(stamps.map(stamp => stamp.flux_ratio()))
-  var evidence =
-    stamps.filter(stamp => is_steady(stamp, typical)).map(stamp => weigh(stamp, shapes))
+  var evidence = weigh_all(stamps.filter(stamp => is_steady(stamp, typical)), shapes)
   loop {
     invariant every item in evidence { is_among(item.stamp, stamps) }
+    invariant every item in evidence { identical(item, weigh(item.stamp, shapes)) }
 
     if 2 * evidence.size < stamps.size { fail :poor_fit }
-    var fitted = fit_kernel(evidence, shapes, radius, surface) else fail :poor_coverage
-
-    // A bright star bends the kernel to match itself, so only the others can tell if it has
-    // changed.
-    readings = evidence.map(item => gauge.measure(item.stamp, fitted.kernel, demands.tolerance))
-    consensus = find_consensus(readings, surface) else fail :poor_fit
-    var dropped = consensus.outliers
-    if dropped.is_empty() {
-      dropped = find_unmatched(evidence, fitted.kernel, demands) else fail :poor_coverage
-    }
-
-    if dropped.is_empty() {
-      dropped = find_misshapen(evidence, readings, fitted, gauge, consensus, demands.tolerance)
-        else fail :poor_coverage
-    }
-
+    trial = Trial(evidence, shapes, radius, surface, demands.tolerance)
+    dropped = find_dropped(evidence, trial, demands) else fail :poor_coverage
     if dropped.is_empty() {
       if evidence.size < demands.min_stars { fail :too_few_stars(evidence.size) }
-      fitted.level(evidence, readings, gauge, consensus)
-      doubt = Doubt(evidence, fitted, gauge, consensus)
-      typical_misfit =
-        median(evidence.map(item => misfit(item.stamp, fitted.kernel, demands.tolerance)))
-      return Match {
-        kernel: settle(fitted, evidence, gauge, doubt, typical_misfit) else fail :poor_coverage,
-        doubt,
-        stamps: evidence.map(item => item.stamp),
-        misfit: typical_misfit,
-      }
+      return conclude(evidence, trial, demands.tolerance)
     }
 
     for at in reverse dropped { evidence.remove(at) }
+  }
+}
+
+// The match that comes from exactly these stars. Only claims and tests call this.
+pub fn fit_to(stamps: [Stamp], radius: Size, surface: Surface, tolerance: F64) -> Match
+    fails Refusal {
+  shapes = kernel_basis(radius)
+  evidence = weigh_all(stamps, shapes)
+  conclude(evidence, Trial(evidence, shapes, radius, surface, tolerance), tolerance)
+}
+
+fn weigh_all(stamps: [Stamp], shapes: [Patch]) -> List<Evidence> {
+  claim result.size == stamps.size
+  claim every at, item in result { identical(item, weigh(stamps[at], shapes)) }
+
+  stamps.map(stamp => weigh(stamp, shapes))
+}
+
+// A first fit to some stars, and what each of them says of its gain.
+data Trial { fitted: Fit, gauge: Gauge, readings: List<Reading>, consensus: Consensus }
+
+fn Trial.new(
+  evidence: [Evidence],
+  shapes: [Patch],
+  radius: Size,
+  surface: Surface,
+  tolerance: F64,
+) -> Trial fails Refusal {
+  claim if succeeds { result.fitted.kernel.radius == radius }
+
+  fitted = fit_kernel(evidence, shapes, radius, surface) else fail :poor_coverage
+  gauge = Gauge(evidence.map(item => item.stamp))
+
+  // A bright star bends the kernel to match itself, so only the others can tell if it has changed.
+  readings = evidence.map(item => gauge.measure(item.stamp, fitted.kernel, tolerance))
+  consensus = find_consensus(readings, surface) else fail :poor_fit
+  Trial { fitted, gauge, readings, consensus }
+}
+
+// Returns the indexes of the stars to drop in this round, in order.
+fn find_dropped(evidence: [Evidence], trial: Trial, demands: Demands) -> List<Int>? {
+  if not trial.consensus.outliers.is_empty() { return trial.consensus.outliers }
+  unmatched = try find_unmatched(evidence, trial.fitted.kernel, demands)
+  if not unmatched.is_empty() { return unmatched }
+  find_misshapen(evidence, trial, demands.tolerance)
+}
+
+fn conclude(evidence: [Evidence], trial: Trial, tolerance: F64) -> Match fails Refusal {
+  claim if succeeds { identical(result.stamps, evidence.map(item => item.stamp)) }
+  claim if succeeds { result.kernel.radius == trial.fitted.kernel.radius }
+
+  Trial { gauge, readings, consensus, .. } = trial
+  var fitted = copy trial.fitted
+  fitted.level(evidence, readings, gauge, consensus)
+  doubt = Doubt(evidence, fitted, gauge, consensus)
+  typical_misfit = median(evidence.map(item => misfit(item.stamp, fitted.kernel, tolerance)))
+  Match {
+    kernel: settle(fitted, evidence, gauge, doubt, typical_misfit) else fail :poor_coverage,
+    doubt,
+    stamps: evidence.map(item => item.stamp),
+    misfit: typical_misfit,
   }
 }
 
@@ -129,14 +173,8 @@ const max_surprise = 4.0
 
 // Judges each dominant star by a kernel that's fitted without it, which shows if it has moved or
 // has something new beside it. Returns the index of the worst that fails, if any does.
-fn find_misshapen(
-  evidence: [Evidence],
-  readings: [Reading],
-  fitted: Fit,
-  gauge: Gauge,
-  consensus: Consensus,
-  tolerance: F64,
-) -> List<Int>? {
+fn find_misshapen(evidence: [Evidence], trial: Trial, tolerance: F64) -> List<Int>? {
+  Trial { fitted, gauge, readings, consensus } = trial
   Kernel { radius, surface, .. } = fitted.kernel
   var found = List<Int>(), top = max_surprise
   for at, share in try leverages(evidence, surface) {

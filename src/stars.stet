@@ -16,6 +16,9 @@ pub data Cutout { light: Patch, variance: Patch, sky: F64 }
 
 pub data Search { star_radius: Size, kernel_radius: Size, threshold: F64, max_stars: Size }
 
+// How far from a star its stamp reads.
+pub fn Search.reach(self) -> Int { @star_radius + @kernel_radius }
+
 // A neighbor spoils a star if it has this much of the star's height, and stands this many standard
 // deviations above the sky.
 const neighbor_fraction = 0.1
@@ -31,11 +34,9 @@ const regions_per_side = 8
 // Returns the bright, isolated stars that have no bad pixel near them.
 pub fn pick_stars(pair: Pair, clearance: Clearance, search: Search) -> List<Star> {
   proved require clearance.describes(pair)
-  claim every star in result {
-    is_clear(pair, star.x, star.y, search.star_radius + search.kernel_radius)
-  }
+  claim every star in result { is_clear(pair, star.x, star.y, search.reach()) }
 
-  reach = search.star_radius + search.kernel_radius
+  reach = search.reach()
   var found = List<Candidate>()
   for star in find_peaks(pair.reference, reach) {
     if not clearance.is_clear_around(pair, star.x, star.y, reach) { continue }
@@ -76,11 +77,20 @@ fn spread_out(candidates: [Candidate], width: Int, height: Int) -> List<Int> {
   by_height.sorted_by(at => turns[at])
 }
 
+pub fn cut_stamps(pair: Pair, stars: [Star], search: Search) -> List<Stamp> {
+  proved require every star in stars { is_clear(pair, star.x, star.y, search.reach()) }
+  claim result.map(stamp => stamp.star) == stars
+  claim result.size == stars.size
+  claim every at, stamp in result { identical(stamp, cut_stamp(pair, stars[at], search)) }
+
+  stars.map(star => cut_stamp(pair, star, search))
+}
+
 pub fn cut_stamp(pair: Pair, star: Star, search: Search) -> Stamp {
-  proved require is_clear(pair, star.x, star.y, search.star_radius + search.kernel_radius)
+  proved require is_clear(pair, star.x, star.y, search.reach())
   claim result.star == star
 
-  reach = search.star_radius + search.kernel_radius
+  reach = search.reach()
   Stamp {
     star,
     reference: cut_out(pair.reference, star, reach, sky_radius: reach),
@@ -127,6 +137,8 @@ pub fn reference_sigma(stamps: [Stamp]) -> F64 {
   star_sigma(stamps.map(stamp => stamp.reference_core()))
 }
 
+pub fn reference_sky(stamps: [Stamp]) -> F64 { median(stamps.map(stamp => stamp.reference.sky)) }
+
 // How many times as wide this star is in the exposure. Noise makes a faint star look wider, and one
 // picture may have far more of it, so its share of the squares is taken out.
 pub fn Stamp.width_ratio(self) -> F64 {
@@ -135,7 +147,7 @@ pub fn Stamp.width_ratio(self) -> F64 {
 }
 
 pub spec fn is_among(stamp: Stamp, stamps: [Stamp]) -> Bool {
-  any given in stamps { given.star == stamp.star }
+  any given in stamps { identical(given, stamp) }
 }
 
 // A source is a galaxy if it's this many times as wide as the median one, in the reference.
