@@ -10,8 +10,8 @@ import ./src/matching { Demands, Match, covers, fit_to, match_stars }
 import ./src/refusal { Refusal }
 import ./src/spots { Spot, find_spots }
 import ./src/stars {
-  Search, Star, cut_stamp, cut_stamps, exposure_sigma, is_among, pick_stars, reference_sigma,
-  reference_sky, without_galaxies,
+  Search, Star, are_apart, are_stamps_apart, cut_stamp, cut_stamps, exposure_sigma, is_among,
+  pick_stars, reference_sigma, reference_sky, without_galaxies,
 }
 
 // Start from `default_options`, and change what you need. Every number has to be finite.
@@ -80,6 +80,11 @@ export fn subtract(
     pair_up(reference, exposure) is some(field) and every star in result.stars {
       is_clear(field, star.x, star.y, options.star_radius + options.kernel_radius)
     }
+  }
+
+  // No star is counted twice, even by another of its pixels.
+  claim if succeeds {
+    are_apart(result.stars, options.star_radius + options.kernel_radius)
   }
 
   // The difference is the one that those stars give, with no help from any other.
@@ -211,6 +216,7 @@ fn Options.surface(self, pair: Pair) -> Surface {
 fn match_pictures(pair: Pair, clearance: Clearance, options: Options) -> Match fails Refusal {
   proved require clearance.describes(pair)
   claim if succeeds { result.stamps.size >= options.min_stars }
+  claim if succeeds { are_stamps_apart(result.stamps, options.search().reach()) }
   claim if succeeds { result.kernel.radius == options.kernel_radius }
   claim if succeeds {
     every stamp in result.stamps {

@@ -27,6 +27,10 @@ pub fn match_stars(stamps: [Stamp], radius: Size, surface: Surface, demands: Dem
     every kept in result.stamps { is_among(kept, stamps) }
   }
 
+  claim if succeeds and stamps.all_distinct(stamp => stamp.star) {
+    result.stamps.all_distinct(stamp => stamp.star)
+  }
+
   // The stars that were dropped leave no trace.
   claim if succeeds {
     if fit_to(result.stamps, radius, surface, demands.tolerance) returns alone {
@@ -42,6 +46,9 @@ pub fn match_stars(stamps: [Stamp], radius: Size, surface: Surface, demands: Dem
   loop {
     invariant every item in evidence { is_among(item.stamp, stamps) }
     invariant every item in evidence { identical(item, weigh(item.stamp, shapes)) }
+    invariant if stamps.all_distinct(stamp => stamp.star) {
+      evidence.all_distinct(item => item.stamp.star)
+    }
 
     if 2 * evidence.size < stamps.size { fail :poor_fit }
     trial = Trial(evidence, shapes, radius, surface, demands.tolerance)

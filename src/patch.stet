@@ -84,11 +84,25 @@ pub fn median(take values: List<F64>) -> F64 {
 // Whether offset (0, 0) is higher than all others within `radius`. A tie goes to the first in
 // reading order, so a flat top has one peak. There's none near a NaN.
 pub inline fn is_peak(radius: Size, value_at: fn(Int, Int) -> F64) -> Bool {
+  claim if result {
+    every dy in -radius..radius + 1 {
+      every dx in -radius..radius + 1 { yields(value_at(dx, dy), value_at(0, 0), dx, dy) }
+    }
+  }
+
   top = value_at(0, 0)
 
   // Nearly every pixel loses to a close neighbor, so the search goes outward.
-  for dy in 0..=radius {
-    for dx in 0..=radius {
+  for dy in 0..radius + 1 {
+    invariant every v in 1 - dy..dy {
+      every u in -radius..radius + 1 { yields(value_at(u, v), top, u, v) }
+    }
+
+    for dx in 0..radius + 1 {
+      invariant every u in 1 - dx..dx {
+        yields(value_at(u, dy), top, u, dy) and yields(value_at(u, -dy), top, u, -dy)
+      }
+
       if dx == 0 and dy == 0 { continue }
       if not (value_at(-dx, -dy) < top and value_at(dx, dy) <= top) { return false }
       if dy > 0 and not (value_at(dx, -dy) < top and value_at(-dx, dy) <= top) { return false }
@@ -96,6 +110,10 @@ pub inline fn is_peak(radius: Size, value_at: fn(Int, Int) -> F64) -> Bool {
   }
 
   true
+}
+
+pub spec fn yields(value: F64, top: F64, dx: Int, dy: Int) -> Bool {
+  if dy < 0 or dy == 0 and dx < 0 { value < top } else { not (value > top) }
 }
 
 // Where a parabola through three values turns, relative to the middle one, which is the peak.

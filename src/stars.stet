@@ -4,10 +4,21 @@
 import math { pi, tau }
 import ./clearance { Clearance, is_clear }
 import ./image { Image, Pair }
-import ./patch { Patch, is_peak, median }
+import ./patch { Patch, is_peak, median, yields }
 
 // A star's brightest pixel in the reference.
 pub data Star { x: Int, y: Int }
+
+// Whether each two of the stars are more than `distance` apart, across or down.
+pub spec fn are_apart(stars: [Star], distance: Int) -> Bool {
+  every i in 0..stars.size {
+    every j in 0..i { is_far(stars[i], stars[j], distance) }
+  }
+}
+
+pub spec fn is_far(a: Star, b: Star, distance: Int) -> Bool {
+  (a.x - b.x).abs() > distance or (a.y - b.y).abs() > distance
+}
 
 // The pixels around a star, less the local sky. The reference's patches are wider than the
 // exposure's by the kernel's radius, since blurring uses up that margin.
@@ -35,10 +46,20 @@ const regions_per_side = 8
 pub fn pick_stars(pair: Pair, clearance: Clearance, search: Search) -> List<Star> {
   proved require clearance.describes(pair)
   claim every star in result { is_clear(pair, star.x, star.y, search.reach()) }
+  claim are_apart(result, search.reach())
 
   reach = search.reach()
   var found = List<Candidate>()
-  for star in find_peaks(pair.reference, reach) {
+  peaks = find_peaks(pair.reference, reach)
+  for at, star in peaks {
+    invariant every i in 0..found.size {
+      every j in 0..i { is_far(found[i].star, found[j].star, reach) }
+    }
+
+    invariant every item in found {
+      every later in at..peaks.size { is_far(peaks[later], item.star, reach) }
+    }
+
     if not clearance.is_clear_around(pair, star.x, star.y, reach) { continue }
     stamp = cut_stamp(pair, star, search)
     if stamp.reference.is_lone_star(search.threshold)
@@ -53,18 +74,76 @@ pub fn pick_stars(pair: Pair, clearance: Clearance, search: Search) -> List<Star
 data Candidate { star: Star, height: F64 }
 
 fn find_peaks(image: Image, reach: Size) -> List<Star> {
+  proved require image.has_shape(image.width, image.height)
+  claim are_apart(result, reach)
+
   var peaks = List<Star>()
   for y in reach..image.height - reach {
+    invariant are_apart(peaks, reach)
+    invariant every peak in peaks { peak.y < y and is_summit(image, peak, reach) }
+
     for x in reach..image.width - reach {
-      if is_peak(reach, (dx, dy) => image.pixel_at(x + dx, y + dy)) { peaks.push(Star { x, y }) }
+      invariant are_apart(peaks, reach)
+      invariant every peak in peaks {
+        (peak.y < y or peak.y == y and peak.x < x) and is_summit(image, peak, reach)
+      }
+
+      star = Star { x, y }
+      if not is_highest(image, star, reach) { continue }
+      prove every peak in peaks { is_far(star, peak, reach) } by {
+        summits_are_far(image, star, peak, reach)
+      }
+
+      peaks.push(star)
     }
   }
 
   peaks
 }
 
+inline fn is_highest(image: Image, star: Star, reach: Size) -> Bool {
+  proved require image.has_shape(image.width, image.height)
+  proved require reach <= star.x < image.width - reach, reach <= star.y < image.height - reach
+  claim if result { is_summit(image, star, reach) }
+
+  prove every dy in -reach..reach + 1 {
+    every dx in -reach..reach + 1 {
+      0 <= (star.y + dy) * image.width + star.x + dx < image.pixels.size
+    }
+  }
+
+  is_peak(reach, (dx, dy) => image.pixel_at(star.x + dx, star.y + dy))
+}
+
+spec fn is_summit(image: Image, star: Star, reach: Int) -> Bool {
+  every dy in -reach..reach + 1 {
+    every dx in -reach..reach + 1 {
+      yields(level(image, star.x + dx, star.y + dy), level(image, star.x, star.y), dx, dy)
+    }
+  }
+}
+
+spec fn level(image: Image, x: Int, y: Int) -> F64 {
+  at = y * image.width + x
+  if 0 <= at < image.pixels.size { F64(image.pixels[at]) } else { 0.0 }
+}
+
+// If two were within reach, each would have to yield to the other.
+proof fn summits_are_far(image: Image, a: Star, b: Star, reach: Int) {
+  require is_summit(image, a, reach), is_summit(image, b, reach), a != b
+  claim is_far(a, b, reach)
+
+  (dx, dy) = (b.x - a.x, b.y - a.y)
+  if not is_far(a, b, reach) {
+    prove yields(level(image, a.x + dx, a.y + dy), level(image, a.x, a.y), dx, dy)
+    prove yields(level(image, b.x + -dx, b.y + -dy), level(image, b.x, b.y), -dx, -dy)
+  }
+}
+
 // Orders the candidates' indexes: the brightest of each region, then the second of each, and so on.
 fn spread_out(candidates: [Candidate], width: Int, height: Int) -> List<Int> {
+  claim result.all_distinct(at => at)
+
   by_height = List.filled_by(candidates.size, at => at).sorted_by(at => -candidates[at].height)
   var taken = Map<(Int, Int), Int>(), turns = List.filled(candidates.size, 0)
   for at in by_height {
@@ -146,6 +225,12 @@ pub fn Stamp.width_ratio(self) -> F64 {
   @exposure.noiseless_sigma(radius) / @reference.noiseless_sigma(radius)
 }
 
+pub spec fn are_stamps_apart(stamps: [Stamp], distance: Int) -> Bool {
+  every i in 0..stamps.size {
+    every j in 0..i { is_far(stamps[i].star, stamps[j].star, distance) }
+  }
+}
+
 pub spec fn is_among(stamp: Stamp, stamps: [Stamp]) -> Bool {
   any given in stamps { identical(given, stamp) }
 }
@@ -156,6 +241,7 @@ const galaxy_width_ratio = 1.5
 // A galaxy says so little about the kernel's detail that the fit could match a supernova on it.
 pub fn without_galaxies(stamps: [Stamp]) -> List<Stamp> {
   claim every kept in result { is_among(kept, stamps) }
+  claim if stamps.all_distinct(stamp => stamp.star) { result.all_distinct(stamp => stamp.star) }
 
   if stamps.is_empty() { return [] }
   limit = galaxy_width_ratio * reference_sigma(stamps)
