@@ -3,7 +3,7 @@
 
 import math { pi, tau }
 import ./clearance { Clearance, is_clear }
-import ./image { Image, Pair }
+import ./image { Image, Pair, is_good_pixel }
 import ./patch { Patch, is_peak, median, yields }
 
 // A star's brightest pixel in the reference.
@@ -168,6 +168,10 @@ pub fn cut_stamps(pair: Pair, stars: [Star], search: Search) -> List<Stamp> {
 pub fn cut_stamp(pair: Pair, star: Star, search: Search) -> Stamp {
   proved require is_clear(pair, star.x, star.y, search.reach())
   claim result.star == star
+
+  // Every pixel that goes into a stamp is a good one.
+  claim before Image.pixel_at(_, x, y) { is_good_pixel(pair, x, y) }
+  claim before Image.variance_at(_, x, y) { is_good_pixel(pair, x, y) }
 
   reach = search.reach()
   Stamp {
