@@ -3,15 +3,15 @@
 import ./src/aperture { Detector }
 import ./src/clearance { Clearance, is_clear }
 import ./src/cloud { is_patchy }
-import ./src/difference { Difference, is_exact_mask }
+import ./src/difference { Difference, is_blank_under, is_exact_mask }
 import ./src/image { Image, Pair, pair_up }
 import ./src/kernel { Surface }
 import ./src/matching { Demands, Match, covers, fit_to, match_stars }
 import ./src/refusal { Refusal }
 import ./src/spots { Spot, find_spots }
 import ./src/stars {
-  Search, Star, are_apart, are_stamps_apart, cut_stamp, cut_stamps, exposure_sigma, is_among,
-  pick_stars, reference_sigma, reference_sky, without_galaxies,
+  Search, Star, are_apart, are_stamps_apart, cut_stamp, cut_stamps, cutting_again_changes_nothing,
+  exposure_sigma, is_among, pick_stars, reference_sigma, reference_sky, stars_of, without_galaxies,
 }
 
 // Start from `default_options`, and change what you need. Every number has to be finite.
@@ -110,6 +110,13 @@ export fn subtract(
     every spot in result.spots { spot.significance >= options.spot_threshold }
   }
 
+  // What a bad pixel holds never leaks out as a NaN, or from under the mask.
+  claim if succeeds {
+    pixels.all(value => value.is_finite()) and noise.all(value => value.is_finite())
+  }
+
+  claim if succeeds { is_blank_under(pixels, mask) and is_blank_under(noise, mask) }
+
   pair = pair_up(reference, exposure) else fail :wrong_size
   area = reference.pixels.size
   if pixels.size != area or noise.size != area or mask.size != area { fail :wrong_size }
@@ -141,28 +148,11 @@ export fn subtract(
 
   report = Report {
     spots,
-    stars: stamps.map(stamp => stamp.star),
+    stars: stars_of(stamps),
     flux_scale: kernel.at(pair.width / 2, pair.height / 2).sum(),
     fwhm: fwhm_per_sigma * sigma,
     misfit,
   }
-
-  prove if cut_stamps(pair, report.stars, options.search()) returns again {
-    identical(again, stamps)
-  }
-
-  prove if cut_stamps(pair, report.stars, options.search()) returns again {
-    if fit_to(
-      again,
-      options.kernel_radius,
-      options.surface(pair),
-      options.tolerance,
-    ) returns alone {
-      identical(alone.kernel, kernel)
-    }
-  }
-
-  prove if difference_from(pair, report.stars, options) returns alone { identical(alone, change) }
 
   // These come last, so that even running out of memory leaves the outputs untouched.
   pixels.copy_from(change.pixels)
@@ -177,9 +167,16 @@ fn difference_from(pair: Pair, stars: [Star], options: Options) -> Difference fa
   proved require options.are_valid()
   proved require every star in stars { is_clear(pair, star.x, star.y, options.search().reach()) }
 
-  stamps = cut_stamps(pair, stars, options.search())
-  kernel = fit_to(stamps, options.kernel_radius, options.surface(pair), options.tolerance).kernel
+  Match { kernel, stamps, .. } = match_at(pair, stars, options)
   Difference(pair, Clearance(pair), kernel, reference_sky(stamps))
+}
+
+fn match_at(pair: Pair, stars: [Star], options: Options) -> Match fails Refusal {
+  proved require options.are_valid()
+  proved require every star in stars { is_clear(pair, star.x, star.y, options.search().reach()) }
+
+  stamps = cut_stamps(pair, stars, options.search())
+  fit_to(stamps, options.kernel_radius, options.surface(pair), options.tolerance)
 }
 
 const fwhm_per_sigma = 2.3548
@@ -214,7 +211,7 @@ fn Options.surface(self, pair: Pair) -> Surface {
 }
 
 fn match_pictures(pair: Pair, clearance: Clearance, options: Options) -> Match fails Refusal {
-  proved require clearance.describes(pair)
+  proved require clearance.describes(pair), options.are_valid()
   claim if succeeds { result.stamps.size >= options.min_stars }
   claim if succeeds { are_stamps_apart(result.stamps, options.search().reach()) }
   claim if succeeds { result.kernel.radius == options.kernel_radius }
@@ -225,20 +222,7 @@ fn match_pictures(pair: Pair, clearance: Clearance, options: Options) -> Match f
   }
 
   claim if succeeds {
-    every stamp in result.stamps {
-      if cut_stamp(pair, stamp.star, options.search()) returns again { identical(stamp, again) }
-    }
-  }
-
-  claim if succeeds {
-    if fit_to(
-      result.stamps,
-      options.kernel_radius,
-      options.surface(pair),
-      options.tolerance,
-    ) returns alone {
-      identical(result, alone)
-    }
+    if match_at(pair, stars_of(result.stamps), options) returns alone { identical(result, alone) }
   }
 
   Options { kernel_radius, min_stars, max_misfit, tolerance, .. } = options
@@ -246,7 +230,8 @@ fn match_pictures(pair: Pair, clearance: Clearance, options: Options) -> Match f
   stamps = cut_stamps(pair, pick_stars(pair, clearance, search), search)
   prove every stamp in stamps { is_clear(pair, stamp.star.x, stamp.star.y, search.reach()) }
   prove every stamp in stamps {
-    if cut_stamp(pair, stamp.star, search) returns again { identical(stamp, again) }
+    cut_stamp(pair, stamp.star, search) returns _
+      and identical(stamp, cut_stamp(pair, stamp.star, search))
   }
 
   matched = match_stars(without_galaxies(stamps), kernel_radius, surface, Demands {
@@ -256,6 +241,7 @@ fn match_pictures(pair: Pair, clearance: Clearance, options: Options) -> Match f
   })
 
   prove every stamp in matched.stamps { is_among(stamp, stamps) }
+  proof cutting_again_changes_nothing(pair, matched.stamps, search)
   if not covers(matched.stamps, surface, probe_points(pair, clearance, kernel_radius)) {
     fail :poor_coverage
   }

@@ -16,6 +16,10 @@ pub spec fn is_exact_mask(mask: [u8], pair: Pair, radius: Int) -> Bool {
   }
 }
 
+pub spec fn is_blank_under(values: [F32], mask: [u8]) -> Bool {
+  values.size == mask.size and every at, flag in mask { flag == 0 or values[at] == 0.0 }
+}
+
 // `reference_sky` need only be rough. It's left out of the blur so that a bright sky doesn't
 // magnify small errors in the kernel's sum.
 pub fn Difference.new(
@@ -26,12 +30,17 @@ pub fn Difference.new(
 ) -> Difference {
   proved require clearance.describes(pair)
   claim is_exact_mask(result.mask, pair, fitted.radius)
+  claim is_blank_under(result.pixels, result.mask) and is_blank_under(result.noise, result.mask)
 
   mask = spread_mask(pair, clearance, fitted.radius)
   var pixels = List.filled(mask.size, F32(0)), noise = List.filled(mask.size, F32(0))
   for y in fitted.radius..pair.height - fitted.radius {
+    invariant is_blank_under(pixels, mask) and is_blank_under(noise, mask)
+
     blurred = fitted.blur_row(pair.reference, reference_sky, y)
     for x in 0..pair.width {
+      invariant is_blank_under(pixels, mask) and is_blank_under(noise, mask)
+
       at = y * pair.width + x
       if mask[at] != 0 { continue }
       pixels[at] = F32(pair.exposure.pixel_at(x, y) - blurred.light[x])

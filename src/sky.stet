@@ -17,6 +17,7 @@ data Sample { column: Int, row: Int, x: Int, y: Int, level: F64, count: Size }
 // any.
 pub fn remove_sky(edit pixels: [F32], mask: [u8], covered: [u8], width: Int, height: Int) {
   require pixels.size == width * height, mask.size == pixels.size, covered.size == pixels.size
+  claim every at, flag in mask { flag == 0 or identical(pixels[at], (old pixels)[at]) }
 
   skipped = if covered.has(0) { covered } else { mask }
   (across, down) = (Axis(width), Axis(height))

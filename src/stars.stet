@@ -158,11 +158,26 @@ fn spread_out(candidates: [Candidate], width: Int, height: Int) -> List<Int> {
 
 pub fn cut_stamps(pair: Pair, stars: [Star], search: Search) -> List<Stamp> {
   proved require every star in stars { is_clear(pair, star.x, star.y, search.reach()) }
-  claim result.map(stamp => stamp.star) == stars
-  claim result.size == stars.size
-  claim every at, stamp in result { identical(stamp, cut_stamp(pair, stars[at], search)) }
+  claim stars_of(result) == stars
+  claim every stamp in result {
+    cut_stamp(pair, stamp.star, search) returns _
+      and identical(stamp, cut_stamp(pair, stamp.star, search))
+  }
 
   stars.map(star => cut_stamp(pair, star, search))
+}
+
+pub fn stars_of(stamps: [Stamp]) -> List<Star> { stamps.map(stamp => stamp.star) }
+
+pub proof fn cutting_again_changes_nothing(pair: Pair, stamps: [Stamp], search: Search) {
+  require stamps.size <= 1 << 48
+  require every stamp in stamps { is_clear(pair, stamp.star.x, stamp.star.y, search.reach()) }
+  require every stamp in stamps {
+    cut_stamp(pair, stamp.star, search) returns _
+      and identical(stamp, cut_stamp(pair, stamp.star, search))
+  }
+
+  claim if cut_stamps(pair, stars_of(stamps), search) returns again { identical(again, stamps) }
 }
 
 pub fn cut_stamp(pair: Pair, star: Star, search: Search) -> Stamp {
