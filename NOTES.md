@@ -28,6 +28,7 @@
 - The kernel's brightness follows what most stars agree on, and no star counts for more than `tolerance` allows. It varies across the field, as under thin cloud, only as far as the stars show that it does. So does each feature of its shape.
 - A star has varied if its light is about 3.5 standard deviations from what the others predict. So a star can be dropped for a change that's too small to list.
 - A star that decides most of the kernel around it is also compared with a kernel from the others, and is dropped if it has moved or has something new beside it.
+- A `star_radius` under `kernel_radius` is taken as `kernel_radius`, both for the fit and for how far a star has to be from bad pixels, the edge and other stars.
 - The job is refused if the kernel's radius is under three times the Gaussian width of the blur that's needed.
 - A change that's smooth over more than about 64 pixels is taken for sky, and removed. The sky isn't measured in bright stars' halos, where it follows the sky around them.
 - Fading is listed as well as brightening, with a negative flux. By default a star has to change by about 5%, however bright it is, and so does a galaxy that's about as sharp as one.

@@ -19,7 +19,8 @@ pub data Options {
   // The kernel reaches this many pixels each way, and so does the mask around a bad pixel. About
   // 1.5 times the exposure's FWHM suits. At least 1.
   kernel_radius: i32 = 7,
-  // A star is matched out to this many pixels each way. The same size suits. At least 2.
+  // A star is matched out to this many pixels each way, or to `kernel_radius` if that's more. The
+  // same size suits. At least 2.
   star_radius: i32 = 7,
   // The kernel varies across the field as a polynomial of this degree: 0, 1 or 2.
   degree: i32 = 2,
@@ -199,7 +200,7 @@ fn Options.are_valid(self) -> Bool {
 
 fn Options.search(self) -> Search {
   Search {
-    star_radius: @star_radius,
+    star_radius: max(@star_radius, @kernel_radius),
     kernel_radius: @kernel_radius,
     threshold: @star_threshold,
     max_stars: @max_stars,
@@ -217,7 +218,7 @@ fn match_pictures(pair: Pair, clearance: Clearance, options: Options) -> Match f
   claim if succeeds { result.kernel.radius == options.kernel_radius }
   claim if succeeds {
     every stamp in result.stamps {
-      is_clear(pair, stamp.star.x, stamp.star.y, options.star_radius + options.kernel_radius)
+      is_clear(pair, stamp.star.x, stamp.star.y, options.search().reach())
     }
   }
 

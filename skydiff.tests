@@ -105,6 +105,15 @@ test "a kernel that's too small for the night is refused" {
   expect refusal_of(star_grid(0), Options { ..small, kernel_radius: 1 }) == :poor_fit
 }
 
+test "a star is matched at least as far as the kernel reaches" {
+  tonight = star_grid(0) + [Source { x: 130.0, y: 100.0, flux: 2500.0 }]
+  (reference, exposure) =
+    (photograph(star_grid(0), sharp_night, 1), photograph(tonight, soft_night, 2))
+  narrow = run(reference, exposure, Options { ..small, star_radius: each(2, 4) })
+  expect narrow == run(reference, exposure, Options { ..small, star_radius: 5 })
+  expect narrow != run(reference, exposure, Options { ..small, star_radius: 6 })
+}
+
 test "options out of range are refused" {
   options = each(
     Options { kernel_radius: 0 },

@@ -25,7 +25,10 @@ pub spec fn is_far(a: Star, b: Star, distance: Int) -> Bool {
 pub data Stamp { star: Star, reference: Cutout, exposure: Cutout }
 pub data Cutout { light: Patch, variance: Patch, sky: F64 }
 
+// A stamp that was narrower than the kernel would leave the kernel's outer weights a guess, with no
+// misfit to show it.
 pub data Search { star_radius: Size, kernel_radius: Size, threshold: F64, max_stars: Size }
+  where star_radius >= kernel_radius
 
 // How far from a star its stamp reads.
 pub fn Search.reach(self) -> Int { @star_radius + @kernel_radius }

@@ -11,9 +11,10 @@
 
 enum { MAX_STARS = 2048, UNWRITTEN = 0x5a };
 
-// A square field, with each star as it is in the reference and in the exposure.
+// A square field, with each star as it is in the reference and in the exposure. A radius of 0
+// stands for the default.
 typedef struct {
-  int side, count;
+  int side, count, kernel_radius, star_radius;
   Night archived, last;
   Source before[MAX_STARS], after[MAX_STARS];
 } Scene;
@@ -110,6 +111,8 @@ static Result subtract_into(Frame out, const Scene *scene) {
 
   skydiff_Image before = image_of(&old), after = image_of(&new);
   skydiff_Options options = skydiff_default_options();
+  if (scene->kernel_radius) options.kernel_radius = scene->kernel_radius;
+  if (scene->star_radius) options.star_radius = scene->star_radius;
   Result result = skydiff_subtract(&before, &after, &options,
                                    (skydiff_MutableF32Slice){out.pixels, out.area},
                                    (skydiff_MutableF32Slice){out.noise, out.area},
@@ -760,8 +763,58 @@ static void test_rings_on_any_other_night(void) {
   check_rings(&scene, scene.last.fwhm < scene.archived.fwhm ? 0.15 : 0.05, 1);
 }
 
+// The root mean square of the unmasked pixels, in units of their noise.
+static double scatter_of(Frame out) {
+  double squares = 0, count = 0;
+  for (size_t at = 0; at < out.area; at++) {
+    if (out.mask[at]) continue;
+    squares += pow(out.pixels[at] / out.noise[at], 2);
+    count++;
+  }
+  return sqrt(squares / count);
+}
+
+static void test_a_star_radius_under_the_kernels(void) {
+  Scene scene = {.side = 1024, .count = 900, .star_radius = 2 + trial.draw,
+                 .archived = night(2.8, any_depth()), .last = night(3.8, 1)};
+  scatter_stars(scene.before, scene.count, scene.side, scene.side, new_seed());
+  memcpy(scene.after, scene.before, sizeof scene.after);
+  check_rings(&scene, 0.01, 1);
+
+  while (scene.count < 939) {
+    double x = between(0, scene.side), y = between(0, scene.side);
+    if (is_open_sky(&scene, x, y)) add_star(&scene, x, y, 0, 4000);
+  }
+  Frame out = new_frame(scene.side, scene.side);
+  Result result = subtract_into(out, &scene);
+  if (result.kind == skydiff_ReportOrRefusal_ok) {
+    CHECK(fabs(result.ok.flux_scale - 1) < 0.04, "the flux scale is %.2f", result.ok.flux_scale);
+    CHECK(fabs(scatter_of(out) - 1) < 0.06, "the scatter is %.2f", scatter_of(out));
+  }
+  check_spots(&scene, result);
+  free_frame(&out);
+}
+
+static void test_a_faint_change_near_bright_light_with_any_star_radius(void) {
+  Scene scene = any_grid();
+  scene.star_radius = between(2, 11);
+  if (trial.draw % 2) {
+    Source host = add_any_galaxy(&scene, 2 * scene.last.fwhm);
+    add_faint_change(&scene, host, between(0, 1.2) * fmin(host.shape.fwhm, 25));
+  } else {
+    double flux = log_between(1e6, 3e7);
+    add_star(&scene, between(285, 297), between(285, 297), flux, flux);
+    add_faint_change(&scene, scene.after[A_STARS], between(3, 15));
+  }
+  check_scene(&scene);
+}
+
+// If this isn't empty, only the tests that have it in their names are run.
+static const char *wanted_name = "";
+
 // Starts a test in a process of its own, with random numbers that depend only on its name.
 static void run(const char *name, void (*test)(void), int draws) {
+  if (!strstr(name, wanted_name)) return;
   pid_t child = fork();
   if (child < 0) abort();
   if (child > 0) return;
@@ -783,11 +836,12 @@ static void run(const char *name, void (*test)(void), int draws) {
 
 #define RUN(test, draws) run(#test, test, draws)
 
-// Runs a fifth of the draws, unless the program was given --all.
+// Runs a fifth of the draws, unless the program was given --all. Part of a name may follow that.
 #define RUN_SOME(test, draws) run(#test, test, wants_all ? draws : draws / 5)
 
 int main(int argc, char **argv) {
   bool wants_all = argc > 1 && !strcmp(argv[1], "--all");
+  if (argc > 2) wanted_name = argv[2];
   RUN(test_a_saturated_star, 10);
   RUN(test_a_new_star_near_a_saturated_one, 3);
   RUN(test_the_sky_around_any_brilliant_star, 30);
@@ -827,6 +881,8 @@ int main(int argc, char **argv) {
   RUN_SOME(test_rings_on_any_soft_night, 36);
   RUN_SOME(test_rings_from_a_noisy_reference_on_a_barely_soft_night, 30);
   RUN_SOME(test_rings_on_any_other_night, 24);
+  RUN(test_a_star_radius_under_the_kernels, 4);
+  RUN_SOME(test_a_faint_change_near_bright_light_with_any_star_radius, 30);
 
   bool has_any_failed = false;
   for (int status; wait(&status) > 0;) has_any_failed |= status != 0;
