@@ -22,14 +22,14 @@
 - A cosmic ray that nobody masked is listed.
 - A border as wide as the kernel's radius is masked.
 - A sharper exposure is matched best from a deep reference. From one that's far noisier than the exposure, it may be refused as a poor fit.
-- A star is isolated if no significant peak near it has a tenth of its height. Its peaks in the two pictures have to be within a pixel of each other.
+- A star is isolated if no peak near it has a tenth of its height and stands out from its own wings. Its peaks in the two pictures have to be within a pixel of each other.
 - A source that's 1.5 times as wide as the median one, in the reference, is a galaxy. It isn't fitted, and doesn't count toward `min_stars`.
 - The brightest stars are tried first, from each part of the field in turn. Those that have varied or don't match are dropped, and don't count toward `min_stars`. If over half are dropped, the job is refused.
 - The kernel's brightness follows what most stars agree on, and no star counts for more than `tolerance` allows. It varies across the field, as under thin cloud, only as far as the stars show that it does. So does each feature of its shape.
 - A star has varied if its light is about 3.5 standard deviations from what the others predict. So a star can be dropped for a change that's too small to list.
 - A star that decides most of the kernel around it is also compared with a kernel from the others, and is dropped if it has moved or has something new beside it.
 - A `star_radius` under `kernel_radius` is taken as `kernel_radius`, both for the fit and for how far a star has to be from bad pixels, the edge and other stars.
-- The job is refused if the kernel's radius is under three times the Gaussian width of the blur that's needed.
+- The job is refused if the kernel's radius is under three times the Gaussian width of the blur that's needed, or under twice that of the exposure's stars.
 - A change that's smooth over more than about 64 pixels is taken for sky, and removed. The sky isn't measured in bright stars' halos, where it follows the sky around them.
 - Fading is listed as well as brightening, with a negative flux. By default a star has to change by about 5%, however bright it is, and so does a galaxy that's about as sharp as one.
 - A spot on a galaxy or near a much brighter star has to stand out from the smooth glow that those leave, and from the rings that the kernel's own errors may leave. Where the glow is lumpy, as beside a trail, it has to stand out from the lumps too. Glows and rings stay in the difference image, and aren't in its noise. The rings are worst around a star that far outshines the fitted ones, and from a noisy reference.

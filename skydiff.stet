@@ -127,9 +127,7 @@ export fn subtract(
   Match { kernel, doubt, stamps, misfit } = match_pictures(pair, clearance, options)
   sigma = exposure_sigma(stamps)
   blur_variance = sigma.powi(2) - reference_sigma(stamps).powi(2)
-  if blur_variance > (F64(options.kernel_radius) / min_kernel_sigmas).powi(2) {
-    fail :kernel_too_small
-  }
+  if not is_wide_enough(options.kernel_radius, sigma, blur_variance) { fail :kernel_too_small }
 
   change = Difference(pair, clearance, kernel, reference_sky(stamps))
   if not change.is_finite() { fail :overflow }
@@ -184,7 +182,16 @@ const fwhm_per_sigma = 2.3548
 
 // A kernel has to reach this many times the blur's Gaussian width. A smaller one can still match
 // the stars' cores, but the light that it misses makes false spots all over the field.
-const min_kernel_sigmas = 3.0
+const min_blur_sigmas = 3.0
+
+// It also has to reach this many times a star's, however little blur is needed. Otherwise a star's
+// own change is taken for its halo, and a stamp may be too small to show how wide the star is.
+const min_star_sigmas = 2.0
+
+fn is_wide_enough(kernel_radius: Int, sigma: F64, blur_variance: F64) -> Bool {
+  radius = F64(kernel_radius)
+  blur_variance <= (radius / min_blur_sigmas).powi(2) and sigma <= radius / min_star_sigmas
+}
 
 fn Options.are_valid(self) -> Bool {
   @kernel_radius >= 1

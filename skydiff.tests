@@ -206,6 +206,12 @@ test "a kernel that matches the stars but cuts off the blur is refused" {
   expect refusal_of(star_grid(0), small, Night { seeing: 2.1 }) == :kernel_too_small
 }
 
+test "a kernel that's narrower than the stars is refused, even if they need no blur" {
+  options = Options { ..small, kernel_radius: 2, star_radius: each(2, 6) }
+  expect refusal_of(star_grid(0), options, sharp_night) == :kernel_too_small
+  expect refusal_of(star_grid(0), Options { ..options, kernel_radius: 3 }, sharp_night) is none
+}
+
 test "an exposure is refused if its stars are under 0.8 times as wide, however faint they are" {
   flux = each(1800.0, 50_000.0)
   sources = star_grid(0).map(source => Source { ..source, flux })

@@ -13,7 +13,8 @@ pub type Refusal =
   // No kernel matches most of the stars. The noise estimates or `kernel_radius` may be too small,
   // or the reference too noisy for so sharp an exposure.
   | poor_fit
-  // The exposure is so much softer that a kernel of this `kernel_radius` would leave wide halos.
+  // The exposure is so much softer that a kernel of this `kernel_radius` would leave wide halos, or
+  // its stars are over about 1.2 times that radius wide (FWHM).
   | kernel_too_small
   // A pixel of the difference, or its noise, is too large for a float.
   | overflow

@@ -34,7 +34,7 @@ pub data Search { star_radius: Size, kernel_radius: Size, threshold: F64, max_st
 pub fn Search.reach(self) -> Int { @star_radius + @kernel_radius }
 
 // A neighbor spoils a star if it has this much of the star's height, and stands this many standard
-// deviations above the sky.
+// deviations above the star's own light.
 const neighbor_fraction = 0.1
 const neighbor_threshold = 5.0
 
@@ -287,11 +287,15 @@ pub fn Cutout.height(self) -> F64 { @light.at(0, 0) }
 
 fn Cutout.is_lone_star(self, threshold: F64) -> Bool {
   shoulder = (@light.at(-1, 0) + @light.at(1, 0) + @light.at(0, -1) + @light.at(0, 1)) / 4.0
-  @stands_out(0, 0, threshold) and shoulder >= min_shoulder * @height() and not @has_neighbor()
+  @height() >= threshold * @variance.at(0, 0).sqrt()
+    and shoulder >= min_shoulder * @height()
+    and not @has_neighbor()
 }
 
-fn Cutout.stands_out(self, dx: Int, dy: Int, threshold: F64) -> Bool {
-  @light.at(dx, dy) >= threshold * @variance.at(dx, dy).sqrt()
+// Noise makes peaks on a wide star's own wings, which the other three sides show the level of.
+fn Cutout.stands_out_of_wings(self, dx: Int, dy: Int) -> Bool {
+  wings = min(@light.at(-dx, -dy), min(@light.at(-dy, dx), @light.at(dy, -dx)))
+  @light.at(dx, dy) - max(wings, 0.0) >= neighbor_threshold * @variance.at(dx, dy).sqrt()
 }
 
 fn Cutout.has_neighbor(self) -> Bool {
@@ -300,8 +304,7 @@ fn Cutout.has_neighbor(self) -> Bool {
     for x in -inner..=inner {
       // Noise or a slight misalignment can move the star's own peak by a pixel.
       if max(x.abs(), y.abs()) <= 1 { continue }
-      is_bright =
-        @light.at(x, y) >= neighbor_fraction * @height() and @stands_out(x, y, neighbor_threshold)
+      is_bright = @light.at(x, y) >= neighbor_fraction * @height() and @stands_out_of_wings(x, y)
       if is_bright and is_peak(1, (dx, dy) => @light.at(x + dx, y + dy)) { return true }
     }
   }

@@ -25,6 +25,18 @@ test "a star that's faint, saturated, crowded or at the edge is left out" {
   expect picked_among([Source { ..lone, x: 10.0 }]).is_empty()
 }
 
+test "a bump of noise on a wide star isn't a neighbor, but a pair of stars beside it are" {
+  wide = Patch.gaussian(10, 4.0).scaled(1000.0)
+  (bump, is_lone) = each((110.0, true), (200.0, false))
+  light = Patch.filled_by(
+    10,
+    (dx, dy) => wide.at(dx, dy) + if dx.abs() == 8 and dy == 0 { bump } else { 0.0 },
+  )
+  cutout = Cutout { light, variance: light.map(_ => 900.0), sky: 0.0 }
+  expect is_peak(1, (dx, dy) => light.at(8 + dx, dy))
+  expect cutout.is_lone_star(10.0) == is_lone
+}
+
 test "a bad pixel in either picture rules a star out as far as the fit would read" {
   var pictures = [photograph([lone], sharp_night, 1), photograph([lone], soft_night, 2)]
   distance = each(-12, -11, 0, 11, 12)

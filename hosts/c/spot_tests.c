@@ -809,6 +809,37 @@ static void test_a_faint_change_near_bright_light_with_any_star_radius(void) {
   check_scene(&scene);
 }
 
+static bool is_too_wide(Result result) {
+  return result.kind == skydiff_ReportOrRefusal_failed &&
+         (result.failed.kind == skydiff_Refusal_kernel_too_small ||
+          result.failed.kind == skydiff_Refusal_poor_fit);
+}
+
+// A job may be refused only if its kernel is smaller than the header advises.
+static void test_any_radii_on_any_night(void) {
+  Scene scene = field_a();
+  scene.kernel_radius = between(1, 10);
+  scene.star_radius = between(2, scene.kernel_radius + 4);
+  double fwhm = fmin(fmax(scene.kernel_radius * log_between(0.4, 2), 2), 8);
+  scene.archived = night(fmax(fwhm / between(1, 1.4), 2), any_depth());
+  scene.last.fwhm = fwhm;
+  for (int n = 0; n < A_STARS; n++) {
+    double flux = n == A_BRIGHT ? 60000 * pow(scene.archived.fwhm, 2) : 2000 * fwhm * fwhm;
+    scene.before[n].flux = scene.after[n].flux = flux;
+  }
+
+  Scene changed = scene;
+  changed.after[A_BRIGHT].flux *= 0.8;
+  add_star(&changed, 291, 291, 0, 2500 * fwhm);
+  Result result = subtract(&changed);
+  if (is_too_wide(result) && scene.kernel_radius < 1.5 * fwhm) return;
+  check_spots(&changed, result);
+
+  // Noise could have the next job refused if this one only just passed.
+  if (scene.kernel_radius < 1.3 * fwhm) return;
+  check_rings(&scene, fwhm < 1.25 * scene.archived.fwhm ? 0.05 : 0.01, 1);
+}
+
 // If this isn't empty, only the tests that have it in their names are run.
 static const char *wanted_name = "";
 
@@ -883,6 +914,7 @@ int main(int argc, char **argv) {
   RUN_SOME(test_rings_on_any_other_night, 24);
   RUN(test_a_star_radius_under_the_kernels, 4);
   RUN_SOME(test_a_faint_change_near_bright_light_with_any_star_radius, 30);
+  RUN_SOME(test_any_radii_on_any_night, 150);
 
   bool has_any_failed = false;
   for (int status; wait(&status) > 0;) has_any_failed |= status != 0;
