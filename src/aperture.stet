@@ -6,6 +6,7 @@ import ./doubt { Doubt }
 import ./image { Image, Pair }
 import ./kernel { Kernel, blur }
 import ./patch { Patch, median }
+import ./stretch { Stretch }
 import ./wings { halo_at, halo_reach, sky_around }
 
 // What a spot is measured against. `sigma` is a star's Gaussian width in the exposure, and
@@ -23,6 +24,10 @@ pub data Detector {
 pub fn Detector.bell(self) -> Patch {
   radius = (3.0 * @sigma).ceil().to_int() else panic("a star is no wider than its stamp")
   Patch.gaussian(radius, @sigma)
+}
+
+pub fn Detector.stretch_at(self, x: Int, y: Int) -> Stretch {
+  Stretch(@kernel.at(x, y), @sigma, @blur_variance)
 }
 
 pub fn is_unmasked(mask: [u8], pair: Pair, x: Int, y: Int) -> Bool {
@@ -84,7 +89,23 @@ pub fn Aperture.kernel_variance(self, pair: Pair, detector: Detector) -> F64 {
     }
   })
 
-  detector.doubt.variance_of(blur(starlight, @weights), @x, @y)
+  light = blur(starlight, @weights)
+  detector.doubt.variance_of(light, @x, @y) + detector.ripple_variance(light, @x, @y)
+}
+
+// The kernel's shapes are round, and follow a stretch only roughly. That leaves a ripple in its
+// outer weights, of about this much of the stretch over the cube of its radius.
+const ripple_size = 0.07
+
+// The variance that the ripple adds to `light` times the kernel's weights at (x, y).
+fn Detector.ripple_variance(self, light: Patch, x: Int, y: Int) -> F64 {
+  radius = F64(@kernel.radius)
+  outer = Patch.filled_by(light.radius, (dx, dy) => {
+    light.at(dx, dy) * min(F64(dx * dx + dy * dy) / (0.5 * radius).powi(2), 1.0)
+  })
+
+  ripple = ripple_size * @stretch_at(x, y).size() / radius.powi(3) * @kernel.at(x, y).sum()
+  ripple * ripple * outer.dot(outer)
 }
 
 // The weighted sum of some levels, less their median.
@@ -100,9 +121,18 @@ pub fn Aperture.steady_light(self, pair: Pair, change: Difference) -> F64 {
 
 // The square of the signal that unchanged stars may leave, here and from nearby.
 pub fn Aperture.residue_variance(self, pair: Pair, change: Difference, detector: Detector) -> F64 {
-  halo =
-    @weights.sum() * halo_at(pair, @x, @y, detector.kernel.radius, detector.blur_variance.abs())
+  blur_variance = detector.blur_variance.abs() + detector.stretch_at(@x, @y).size()
+  halo = @weights.sum() * halo_at(pair, @x, @y, detector.kernel.radius, blur_variance)
   (detector.tolerance * @steady_light(pair, change)).powi(2) + halo * halo
+}
+
+// A stretched halo is steepest at the edge of its mask, where what a fit misses of it can pass for
+// a star that's partly hidden. This is how high that may be, if the aperture is the detector's
+// bell.
+pub fn Aperture.edge_error(self, pair: Pair, detector: Detector) -> F64 {
+  if not @weights.values.has(0.0) { return 0.0 }
+  hidden = 1.0 - @weights.sum() / detector.bell().sum()
+  hidden * halo_at(pair, @x, @y, detector.kernel.radius, detector.stretch_at(@x, @y).size())
 }
 
 // The kernel matches the cores of stars, so its sum may be off by about this much, mostly for the

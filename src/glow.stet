@@ -73,8 +73,9 @@ pub fn Glow.new(
   brightness = 2.0 * (pixels.dot(pixels) / F64(pixels.values.size)).sqrt()
   light = starlight_around(pair, x, y, radius + halo_reach(kernel.radius))
   steady = blur(light.cropped(radius + kernel.radius + 1), weights)
+  stretch = detector.stretch_at(x, y).scaled(1.0 / (sigma * sigma))
   shapes = smooth.map(shape => shape.scaled(brightness))
-    + halo_shapes(light, kernel.radius, gain)
+    + halo_shapes(light, kernel.radius, gain, stretch)
     + calibration_shapes(steady.scaled(tolerance), sigma)
 
   var equations = Equations(shapes.size)
@@ -166,6 +167,8 @@ pub data Sighting {
   y_offset: F64,
   flux: F64,
   aperture: Aperture,
+  // The aperture's signal from such a star, if its peak were 1.
+  response: F64,
   // What the glow, the listed spots and a core's tolerance add to the aperture's variance.
   glow_variance: F64,
   // The mean square of the contrasts that the star leaves, which is under 1 for noise alone.
@@ -203,6 +206,7 @@ pub fn Glow.sighting(self, detector: Detector, limit: F64) -> Sighting? {
     y_offset,
     flux: height * star.sum(),
     aperture: Aperture { x: @x, y: @y, weights },
+    response: weights.dot(star),
     glow_variance: @shapes.sum(shape => shape.dot(weights).powi(2))
       + @listed.dot(weights).powi(2)
       + (detector.tolerance * core * weights.dot(star)).powi(2),

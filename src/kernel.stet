@@ -54,15 +54,22 @@ pub fn blur(source: Patch, weights: Patch) -> Patch {
 
 // The same, and much faster, for weights that are one profile across times the same one down.
 pub fn blur_both_ways(source: Patch, profile: [F64]) -> Patch {
-  radius = source.radius - profile.size / 2
+  blur_across_and_down(source, profile, profile)
+}
+
+// The same, with a profile for each way.
+pub fn blur_across_and_down(source: Patch, across: [F64], down: [F64]) -> Patch {
+  require across.size == down.size
+
+  radius = source.radius - down.size / 2
   stride = source.side()
   var columns = List.filled((2 * radius + 1) * stride, 0.0)
-  for at, weight in profile {
+  for at, weight in down {
     add_scaled(edit columns, source.values[at * stride..][..columns.size], weight)
   }
 
   var sums = List.filled(2 * radius * (stride + 1) + 1, 0.0)
-  for at, weight in profile { add_scaled(edit sums, columns[at..][..sums.size], weight) }
+  for at, weight in across { add_scaled(edit sums, columns[at..][..sums.size], weight) }
   Patch.filled_by(radius, (dx, dy) => sums[(dy + radius) * stride + dx + radius])
 }
 

@@ -40,4 +40,8 @@ test "blurring both ways is the same as blurring by the profile's square" {
   profile = [1.0, 2.0, 7.0]
   square = Patch.filled_by(1, (dx, dy) => profile[dx + 1] * profile[dy + 1])
   expect blur_both_ways(source, profile) == blur(source, square)
+
+  down = [3.0, -1.0, 4.0]
+  product = Patch.filled_by(1, (dx, dy) => profile[dx + 1] * down[dy + 1])
+  expect blur_across_and_down(source, profile, down) == blur(source, product)
 }

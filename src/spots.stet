@@ -199,22 +199,20 @@ fn measure_on_glow(
 
   listed = light_of(others, detector.sigma, smooth[0].radius, near_x, near_y)
   glow = try Glow(pair, change, detector, smooth, listed, near_x, near_y)
-  Sighting { x, y, x_offset, y_offset, flux, aperture, glow_variance, lumpiness } =
+  Sighting { x, y, x_offset, y_offset, flux, aperture, response, glow_variance, lumpiness } =
     try glow.sighting(detector, limit)
+  if not is_unmasked(change.mask, pair, x, y) { return none }
   variance = aperture.variance(pair.exposure)
     + aperture.reference_variance(pair, detector.kernel)
     + aperture.kernel_variance(pair, detector)
     + glow_variance
 
   // Where the light isn't smooth, as beside a trail, the star has to stand out from its lumps too.
-  significance = aperture.signal(pair, change).abs() / (variance * max(lumpiness, 1.0)).sqrt()
-  if significance < limit { return none }
-  if not (significance >= detector.threshold and is_unmasked(change.mask, pair, x, y)) {
-    return none
-  }
-
-  is_near_mask = Aperture(pair, change, detector.bell(), x, y).weights.values.has(0.0)
-  Spot { x, y, x_offset, y_offset, flux, significance, is_near_mask }
+  plain = Aperture(pair, change, detector.bell(), x, y)
+  error = (variance * max(lumpiness, 1.0)).sqrt().hypot(response * plain.edge_error(pair, detector))
+  significance = aperture.signal(pair, change).abs() / error
+  if significance < limit or not (significance >= detector.threshold) { return none }
+  Spot { x, y, x_offset, y_offset, flux, significance, is_near_mask: plain.weights.values.has(0.0) }
 }
 
 // An image after a filter that's the same across and down. It's 0 outside the field.

@@ -5,9 +5,10 @@
 
 import math { pi }
 import ./image { Pair }
-import ./kernel { blur_both_ways }
+import ./kernel { blur_across_and_down, blur_both_ways }
 import ./least_squares { add_scaled }
 import ./patch { Patch, median }
+import ./stretch { Stretch }
 
 // Starlight is followed this far.
 pub fn halo_reach(kernel_radius: Size) -> Int { 3 * kernel_radius }
@@ -86,26 +87,52 @@ const wing_widths = [0.5, 0.9]
 const inner_spill = 0.05
 const outer_spill = 0.7
 
+// The wings are far more stretched than the core, since they fall as a high power of the distance.
+const wing_stretch = 8.0
+
+// A fitted kernel is about this stretched by noise alone.
+const min_stretch = 0.02
+
 // The shapes that the halos of `light` are a mixture of, each about as bright as it may be. They're
-// narrower than `light` by the halos' reach.
-pub fn halo_shapes(light: Patch, kernel_radius: Size, gain: F64) -> List<Patch> {
+// narrower than `light` by the halos' reach. `stretch` is the blur's, as a fraction of a star's
+// variance.
+pub fn halo_shapes(light: Patch, kernel_radius: Size, gain: F64, stretch: Stretch) -> List<Patch> {
   reach = halo_reach(kernel_radius)
   near = light.cropped(light.radius - reach + kernel_radius)
   var shapes = List<Patch>()
   for fraction in wing_widths {
     width = fraction * F64(kernel_radius)
-    whole = List.filled_by(2 * reach + 1, at => (-0.5 * (F64(at - reach) / width).powi(2)).exp())
+    whole = List.filled_by(2 * reach + 1, at => F64(at - reach) / width)
     middle = whole[reach - kernel_radius..reach + kernel_radius + 1]
-    inner = blur_both_ways(near, middle)
-    var outer = blur_both_ways(light, whole)
-    add_scaled(edit outer.values, inner.values, -1.0)
-    inner_total = middle.sum().powi(2)
-    shapes.push(inner.scaled(gain * inner_spill / inner_total))
-    shapes.push(outer.scaled(gain * outer_spill / (whole.sum().powi(2) - inner_total)))
+    inner_total = middle.map(bell).sum().powi(2)
+    outer_total = whole.map(bell).sum().powi(2) - inner_total
+    outers = wings_of(light, whole, stretch)
+    for at, inner in wings_of(near, middle, stretch) {
+      var outer = copy outers[at]
+      add_scaled(edit outer.values, inner.values, -1.0)
+      shapes.push(inner.scaled(gain * inner_spill / inner_total))
+      shapes.push(outer.scaled(gain * outer_spill / outer_total))
+    }
   }
 
   shapes
 }
+
+// `light` blurred by a round Gaussian, and then what a stretch may add to that. `offsets` are those
+// of the Gaussian's pixels, in units of its width.
+fn wings_of(light: Patch, offsets: [F64], stretch: Stretch) -> List<Patch> {
+  even = offsets.map(bell)
+  round = blur_both_ways(light, even)
+  if not (stretch.size() > min_stretch) { return [round] }
+
+  square = offsets.map(u => 0.5 * u * u * bell(u))
+  var lobes = blur_both_ways(light, offsets.map(u => u * bell(u))).scaled(stretch.cross)
+  add_scaled(edit lobes.values, blur_across_and_down(light, square, even).values, stretch.plus)
+  add_scaled(edit lobes.values, blur_across_and_down(light, even, square).values, -stretch.plus)
+  [round, lobes.scaled(wing_stretch)]
+}
+
+fn bell(offset: F64) -> F64 { (-0.5 * offset * offset).exp() }
 
 // A disk that a halo may fill. Only a wild pixel would give one that's wider than the limit.
 data Halo { x: Int, y: Int, radius: F64 }

@@ -11,6 +11,9 @@
 
 enum { MAX_STARS = 2048, UNWRITTEN = 0x5a };
 
+// README.md's limits hold for stars that are up to this much longer than they're wide.
+#define MAX_STRETCH 0.3
+
 // A square field, with each star as it is in the reference and in the exposure. A radius of 0
 // stands for the default.
 typedef struct {
@@ -22,7 +25,14 @@ typedef struct {
 typedef skydiff_ReportOrRefusal Result;
 
 // The state of the test that's running. `strays` counts spots where nothing changed, over its draws.
-static struct { const char *name; int draw, strays; bool has_failed; uint64_t random; } trial;
+// Each night's stars are drawn out by up to the fraction `max_stretch`.
+static struct {
+  const char *name;
+  int draw, strays;
+  bool has_failed;
+  double max_stretch;
+  uint64_t random;
+} trial;
 
 #define CHECK(condition, ...)                                    \
   do {                                                           \
@@ -42,8 +52,13 @@ static double log_between(double low, double high) { return exp(between(log(low)
 static uint64_t new_seed(void) { return between(0, 0x1p52); }
 
 static Night night(double fwhm, double frames) {
-  return (Night){.fwhm = fwhm, .transparency = 1, .sky = 500, .frames = frames,
+  Night night = {.fwhm = fwhm, .transparency = 1, .sky = 500, .frames = frames,
                  .read_variance = 25, .is_averaged = true};
+  if (trial.max_stretch > 0) {
+    night.stretch = between(0, trial.max_stretch);
+    night.angle = between(0, M_PI);
+  }
+  return night;
 }
 
 static void add_star(Scene *scene, double x, double y, double before, double after) {
@@ -191,15 +206,20 @@ static Scene field_a_with_a_saturated_star(void) {
   return scene;
 }
 
-static void test_a_saturated_star(void) {
-  Scene scene = field_a_with_a_saturated_star();
-  Result result = subtract(&scene);
+// Checks field A with one more star, which is saturated.
+static void check_saturated_star(const Scene *scene) {
+  Result result = subtract(scene);
   static int near;  // Over all of the draws.
   for (size_t i = 0; result.kind == skydiff_ReportOrRefusal_ok && i < result.ok.spots.size; i++) {
-    near += distance(result.ok.spots.data[i], scene.after[A_STARS]) <= 70;
+    near += distance(result.ok.spots.data[i], scene->after[A_STARS]) <= 70;
   }
   CHECK(near <= 2, "%d spots near the star so far", near);
-  check_spots(&scene, result);
+  check_spots(scene, result);
+}
+
+static void test_a_saturated_star(void) {
+  Scene scene = field_a_with_a_saturated_star();
+  check_saturated_star(&scene);
 }
 
 static void test_a_new_star_near_a_saturated_one(void) {
@@ -286,11 +306,31 @@ static Scene grid_with_variables(Night archived, Night last) {
   return scene;
 }
 
+static bool is_cloudy(Result result) {
+  return result.kind == skydiff_ReportOrRefusal_failed &&
+         result.failed.kind == skydiff_Refusal_patchy_cloud;
+}
+
+// Whether two stars that are side by side in field A's grid have changed in the same way.
+static bool have_neighbors_changed_together(const Scene *scene) {
+  for (int n = 0; n < A_STARS; n++) {
+    for (int other = 0; other < n; other++) {
+      Source a = scene->after[n], b = scene->after[other];
+      double product = (a.flux - scene->before[n].flux) * (b.flux - scene->before[other].flux);
+      if (product > 0 && hypot(a.x - b.x, a.y - b.y) <= 70) return true;
+    }
+  }
+  return false;
+}
+
 static void test_bright_stars_change_anywhere(void) {
   Night last = night(between(3.4, 4.3), 1);
   draw_weather(&last);
   Scene scene = grid_with_variables(night(2.8, 9), last);
-  check_scene(&scene);
+  Result result = subtract(&scene);
+  static int refusals;  // Over all of the draws. README.md allows about one field in a hundred.
+  if (is_cloudy(result) && have_neighbors_changed_together(&scene) && ++refusals <= 1) return;
+  check_spots(&scene, result);
 }
 
 // The brightest of the fitted stars that are fainter than `limit`.
@@ -568,11 +608,6 @@ static int add_cloud(Scene *scene, double x, double y, double size, double depth
   return dimmed;
 }
 
-static bool is_cloudy(Result result) {
-  return result.kind == skydiff_ReportOrRefusal_failed &&
-         result.failed.kind == skydiff_Refusal_patchy_cloud;
-}
-
 static void check_unless_cloudy(const Scene *cloudy) {
   Result result = subtract(cloudy);
   if (is_cloudy(result)) return;
@@ -840,17 +875,35 @@ static void test_any_radii_on_any_night(void) {
   check_rings(&scene, fwhm < 1.25 * scene.archived.fwhm ? 0.05 : 0.01, 1);
 }
 
+static void test_a_saturated_star_on_a_stretched_night(void) {
+  Scene scene = field_a();
+  scene.last.fwhm = trial.draw % 2 ? 4.6 : 4.6 * sqrt(1.2);
+  scene.last.stretch = 0.2;
+  scene.last.angle = trial.draw / 2 % 2 ? M_PI / 4 : -M_PI / 4;
+  add_star(&scene, between(290, 292), between(290, 292), 3e7, 3e7);
+  check_saturated_star(&scene);
+}
+
+static void test_any_bright_star_on_any_stretched_night(void) {
+  Scene scene = any_grid();
+  scene.last.stretch = between(0.15, MAX_STRETCH);
+  double flux = log_between(5e5, 3e8);
+  add_star(&scene, between(290, 292), between(290, 292), flux, flux);
+  check_scene(&scene);
+}
+
 // If this isn't empty, only the tests that have it in their names are run.
 static const char *wanted_name = "";
 
 // Starts a test in a process of its own, with random numbers that depend only on its name.
-static void run(const char *name, void (*test)(void), int draws) {
+static void run(const char *name, void (*test)(void), int draws, double max_stretch) {
   if (!strstr(name, wanted_name)) return;
   pid_t child = fork();
   if (child < 0) abort();
   if (child > 0) return;
 
   trial.name = name;
+  trial.max_stretch = max_stretch;
   for (const char *letter = name; *letter; letter++) trial.random = 31 * trial.random + *letter;
 
   int failures = 0;
@@ -865,10 +918,14 @@ static void run(const char *name, void (*test)(void), int draws) {
   exit(failures > 0 || trial.strays > 6 + draws / 3);
 }
 
-#define RUN(test, draws) run(#test, test, draws)
+#define RUN(test, draws) run(#test, test, draws, 0)
 
 // Runs a fifth of the draws, unless the program was given --all. Part of a name may follow that.
-#define RUN_SOME(test, draws) run(#test, test, wants_all ? draws : draws / 5)
+#define RUN_SOME(test, draws) run(#test, test, wants_all ? draws : draws / 5, 0)
+
+// The same, with the stars of each night stretched in a direction of their own.
+#define RUN_STRETCHED(test, draws) \
+  run(#test ", stretched", test, wants_all ? draws : draws / 5, MAX_STRETCH)
 
 int main(int argc, char **argv) {
   bool wants_all = argc > 1 && !strcmp(argv[1], "--all");
@@ -915,6 +972,19 @@ int main(int argc, char **argv) {
   RUN(test_a_star_radius_under_the_kernels, 4);
   RUN_SOME(test_a_faint_change_near_bright_light_with_any_star_radius, 30);
   RUN_SOME(test_any_radii_on_any_night, 150);
+  RUN(test_a_saturated_star_on_a_stretched_night, 40);
+  RUN_STRETCHED(test_any_bright_star_on_any_stretched_night, 60);
+  RUN_STRETCHED(test_the_sky_around_any_brilliant_star, 20);
+  RUN_STRETCHED(test_the_sky_in_any_crowd, 5);
+  RUN_STRETCHED(test_bright_stars_change_anywhere, 20);
+  RUN_STRETCHED(test_a_fitted_star_changes_in_any_field, 10);
+  RUN_STRETCHED(test_steady_stars_on_any_sharp_night, 15);
+  RUN_STRETCHED(test_a_new_star_beside_any_bright_one, 15);
+  RUN_STRETCHED(test_a_supernova, 5);
+  RUN_STRETCHED(test_any_steady_galaxy, 20);
+  RUN_STRETCHED(test_a_faint_change_on_any_galaxy, 20);
+  RUN_STRETCHED(test_a_faint_change_in_any_bright_stars_wings, 20);
+  RUN_STRETCHED(test_a_faint_change_in_any_saturated_stars_wings, 20);
 
   bool has_any_failed = false;
   for (int status; wait(&status) > 0;) has_any_failed |= status != 0;

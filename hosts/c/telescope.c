@@ -45,15 +45,18 @@ void scatter_stars(Source *stars, int count, int width, int height, uint64_t see
   }
 }
 
-// The mean of a profile whose peak is 1, over a grid of points in the pixel at offset (dx, dy).
-static double moffat(double dx, double dy, double core, int points) {
+// A star's light falls with `xx`, `xy` and `yy` times those products of its offsets, over `core`.
+typedef struct { double peak, core, xx, xy, yy; } Profile;
+
+// The mean of a profile over a grid of points in the pixel at offset (dx, dy).
+static double moffat(Profile profile, double dx, double dy, int points) {
   double total = 0;
   for (int i = 0; i < points * points; i++) {
     double u = dx + (i % points + 0.5) / points - 0.5, v = dy + (i / points + 0.5) / points - 0.5;
-    double fall = 1 + (u * u + v * v) / core;
+    double fall = 1 + (profile.xx * u * u + profile.xy * u * v + profile.yy * v * v) / profile.core;
     total += 1 / (fall * fall * fall);
   }
-  return total / (points * points);
+  return profile.peak * (total / (points * points));
 }
 
 static double galaxy_profile(Shape shape, double dx, double dy) {
@@ -63,12 +66,12 @@ static double galaxy_profile(Shape shape, double dx, double dy) {
   return exp2(shape.is_disk ? -radius : -radius * radius);
 }
 
-// Draws a faint star on each of the galaxy's pixels. `peak` is that of a star with all its light.
-static void draw_galaxy(Frame *frame, Source galaxy, double peak, double core) {
+// Draws a faint star on each of the galaxy's pixels. `profile` is a star with all its light.
+static void draw_galaxy(Frame *frame, Source galaxy, Profile profile) {
   enum { REACH = 40, SIDE = 2 * REACH + 1 };
   float star[SIDE][SIDE];
   for (int at = 0; at < SIDE * SIDE; at++) {
-    star[at / SIDE][at % SIDE] = peak * moffat(at % SIDE - REACH, at / SIDE - REACH, core, 5);
+    star[at / SIDE][at % SIDE] = moffat(profile, at % SIDE - REACH, at / SIDE - REACH, 5);
   }
 
   int extent = ceil(galaxy.shape.fwhm * (galaxy.shape.is_disk ? 8 : 2)), side = 2 * extent + 1;
@@ -89,36 +92,38 @@ static void draw_galaxy(Frame *frame, Source galaxy, double peak, double core) {
   }
 }
 
-typedef struct { double peak, core; } Profile;
-
 static Profile profile_of(Source star, int width, int height, Night night) {
   double along = (star.x + star.y) / (width + height);
   double fwhm = night.fwhm * (1 + night.drift * along);
   double core = fwhm * fwhm / (4 * (cbrt(2) - 1));
   double flux = star.flux * night.transparency * (1 - night.cloud * along * along);
-  return (Profile){.peak = flux * 2 / (M_PI * core), .core = core};
+  double ratio = 1 + night.stretch, c = cos(night.angle), s = sin(night.angle);
+  return (Profile){.peak = flux * 2 / (M_PI * core),
+                   .core = core,
+                   .xx = c * c / ratio + s * s * ratio,
+                   .xy = 2 * c * s * (1 / ratio - ratio),
+                   .yy = s * s / ratio + c * c * ratio};
 }
 
 double star_peak(Source star, int width, int height, Night night) {
   Profile profile = profile_of(star, width, height, night);
   double dx = round(star.x) - star.x, dy = round(star.y) - star.y;
-  return profile.peak * moffat(dx, dy, profile.core, night.is_averaged ? 5 : 1);
+  return moffat(profile, dx, dy, night.is_averaged ? 5 : 1);
 }
 
 static void draw(Frame *frame, Source star, Night night) {
   Profile profile = profile_of(star, frame->width, frame->height, night);
-  double peak = profile.peak, core = profile.core;
   if (star.shape.fwhm > 0) {
-    draw_galaxy(frame, star, peak, core);
+    draw_galaxy(frame, star, profile);
     return;
   }
 
-  int reach = fmax(40, sqrt(core * cbrt(peak / 0.1)));
+  int reach = fmax(40, sqrt((1 + night.stretch) * profile.core * cbrt(profile.peak / 0.1)));
   for (int y = fmax(star.y - reach, 0); y < fmin(star.y + reach, frame->height); y++) {
     for (int x = fmax(star.x - reach, 0); x < fmin(star.x + reach, frame->width); x++) {
       double dx = x - star.x, dy = y - star.y;
       int points = night.is_averaged && dx * dx + dy * dy < 150 ? 5 : 1;
-      frame->pixels[(size_t)y * frame->width + x] += peak * moffat(dx, dy, core, points);
+      frame->pixels[(size_t)y * frame->width + x] += moffat(profile, dx, dy, points);
     }
   }
 }

@@ -13,9 +13,10 @@ typedef struct { double x, y, flux; Shape shape; } Source;
 
 // `fwhm` is in pixels, and grows by the fraction `drift` across the field. `cloud` is the fraction
 // of light that's lost at the far corner. `frames` is how many exposures were averaged. If
-// `is_averaged`, a star's profile is averaged over each pixel, and not taken at its middle.
+// `is_averaged`, a star's profile is averaged over each pixel, and not taken at its middle. Stars
+// are longer than they're wide by the fraction `stretch`, along `angle`, and keep their area.
 typedef struct {
-  double fwhm, drift, transparency, cloud, sky, sky_slope, frames, read_variance;
+  double fwhm, drift, transparency, cloud, sky, sky_slope, frames, read_variance, stretch, angle;
   bool is_averaged;
 } Night;
 
