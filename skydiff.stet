@@ -10,8 +10,9 @@ import ./src/matching { Demands, Match, covers, fit_to, match_stars }
 import ./src/refusal { Refusal }
 import ./src/spots { Spot, find_spots }
 import ./src/stars {
-  Search, Star, are_apart, are_stamps_apart, cut_stamp, cut_stamps, cutting_again_changes_nothing,
-  exposure_sigma, is_among, pick_stars, reference_sigma, reference_sky, stars_of, without_galaxies,
+  Search, Star, are_apart, are_round_enough, are_stamps_apart, cut_stamp, cut_stamps,
+  cutting_again_changes_nothing, exposure_sigma, is_among, pick_stars, reference_sigma,
+  reference_sky, stars_of, without_galaxies,
 }
 
 // Start from `default_options`, and change what you need. Every number has to be finite.
@@ -128,6 +129,7 @@ export fn subtract(
   sigma = exposure_sigma(stamps)
   blur_variance = sigma.powi(2) - reference_sigma(stamps).powi(2)
   if not is_wide_enough(options.kernel_radius, sigma, blur_variance) { fail :kernel_too_small }
+  if not are_round_enough(stamps) { fail :too_stretched }
 
   change = Difference(pair, clearance, kernel, reference_sky(stamps))
   if not change.is_finite() { fail :overflow }

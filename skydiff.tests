@@ -212,6 +212,20 @@ test "a kernel that's narrower than the stars is refused, even if they need no b
   expect refusal_of(star_grid(0), Options { ..options, kernel_radius: 3 }, sharp_night) is none
 }
 
+test "stars that are far from round are refused, in either picture and however faint they are" {
+  flux = each(2500.0, 50_000.0)
+  sources = star_grid(0).map(source => Source { ..source, flux })
+  var nights = [Night { seeing: 1.2 }, Night { seeing: 1.5 }]
+  (elongation, is_accepted) = each((1.3, true), (1.7, false))
+  nights[each(0, 1)].elongation = elongation
+  (reference, exposure) = (photograph(sources, nights[0], 1), photograph(sources, nights[1], 2))
+  if is_accepted {
+    expect run(reference, exposure).0.spots.is_empty()
+  } else {
+    expect run(reference, exposure) fails :too_stretched
+  }
+}
+
 test "an exposure is refused if its stars are under 0.8 times as wide, however faint they are" {
   flux = each(1800.0, 50_000.0)
   sources = star_grid(0).map(source => Source { ..source, flux })
@@ -272,3 +286,4 @@ test "a tiny picture of anything is refused" (columns: Side, rows: Side, values:
 expect explain(:too_few_stars(3)) == "too few good stars: found 3"
 expect explain(:too_sharp) == "the exposure is too sharp for this reference"
 expect explain(:patchy_cloud) == "neighboring stars have changed together, as under patchy cloud"
+expect explain(:too_stretched) == "the stars are too far from round"

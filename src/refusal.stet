@@ -23,6 +23,8 @@ pub type Refusal =
   // A star would be listed, but neighboring stars have faded or brightened together, by more than
   // chance and `tolerance` allow.
   | patchy_cloud
+  // The stars of one picture or both are over about 1.5 times as long as they're wide.
+  | too_stretched
 
 Refusal is Shown {
   fn text(self) -> Text {
@@ -36,6 +38,7 @@ Refusal is Shown {
       :overflow => "the difference is too large for a float"
       :too_sharp => "the exposure is too sharp for this reference"
       :patchy_cloud => "neighboring stars have changed together, as under patchy cloud"
+      :too_stretched => "the stars are too far from round"
     }
   }
 }

@@ -24,6 +24,8 @@ pub data Night {
   sky: F64 = 100.0,
   sky_slope: F64 = 0.0,
   shift: F64 = 0.0,
+  // How many times as long as they're wide its stars are, along a diagonal.
+  elongation: F64 = 1.0,
   // How many frames were averaged.
   frames: F64 = 1.0,
 }
@@ -74,8 +76,9 @@ fn draw(edit light: [F64], source: Source, night: Night) {
   (column, row) = (source.x.to_int_clamped(0, width), source.y.to_int_clamped(0, height))
   for y in max(row - 14, 0)..min(row + 15, height) {
     for x in max(column - 14, 0)..min(column + 15, width) {
-      distance = (F64(x) - source.x - night.shift).hypot(F64(y) - source.y) / sigma
-      light[index(x, y)] += peak * (-0.5 * distance * distance).exp()
+      (dx, dy) = ((F64(x) - source.x - night.shift) / sigma, (F64(y) - source.y) / sigma)
+      square = (dx + dy).powi(2) / night.elongation + (dx - dy).powi(2) * night.elongation
+      light[index(x, y)] += peak * (-0.25 * square).exp()
     }
   }
 }

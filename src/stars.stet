@@ -5,6 +5,7 @@ import math { pi, tau }
 import ./clearance { Clearance, is_clear }
 import ./image { Image, Pair, is_good_pixel }
 import ./patch { Patch, is_peak, median, yields }
+import ./stretch { Stretch }
 
 // A star's brightest pixel in the reference.
 pub data Star { x: Int, y: Int }
@@ -245,6 +246,24 @@ pub fn reference_sky(stamps: [Stamp]) -> F64 { median(stamps.map(stamp => stamp.
 pub fn Stamp.width_ratio(self) -> F64 {
   radius = @exposure.light.radius
   @exposure.noiseless_sigma(radius) / @reference.noiseless_sigma(radius)
+}
+
+// Stars that are 1.5 times as long as they're wide have a stretch of about this much of their
+// variance. Longer ones leave more beside bright stars than the spots' errors allow for.
+const max_stretch = 0.35
+
+// Noise makes a faint star look stretched, so only this many of the brightest are judged.
+const shape_witnesses = 15
+
+pub fn are_round_enough(stamps: [Stamp]) -> Bool {
+  bright = copy stamps.sorted_by(stamp => -stamp.exposure.height()).first_items(shape_witnesses)
+  typical_stretch(bright.map(stamp => stamp.exposure.light)) <= max_stretch
+    and typical_stretch(bright.map(stamp => stamp.reference_core())) <= max_stretch
+}
+
+fn typical_stretch(stars: [Patch]) -> F64 {
+  sigma = star_sigma(stars)
+  median(stars.map(star => Stretch(star, sigma, sigma * sigma).size())) / (sigma * sigma)
 }
 
 pub spec fn are_stamps_apart(stamps: [Stamp], distance: Int) -> Bool {

@@ -7,8 +7,8 @@ import ./patch { Patch }
 // it's the mean variance plus `plus * cos(2a) + cross * sin(2a)`.
 pub data Stretch { plus: F64, cross: F64 }
 
-// Measures a kernel's weights through a star of width `sigma`, since their own moments are mostly
-// noise. `blur_variance` is their mean variance.
+// Measures a kernel's weights, or a star's light, through a Gaussian of width `sigma`, since their
+// own moments are mostly noise. `blur_variance` is their mean variance.
 pub fn Stretch.new(weights: Patch, sigma: F64, blur_variance: F64) -> Stretch {
   seen = weights.times(Patch.gaussian(weights.radius, sigma))
   (x, y) = (mean_of(seen, (u, _) => u), mean_of(seen, (_, v) => v))

@@ -892,6 +892,44 @@ static void test_any_bright_star_on_any_stretched_night(void) {
   check_scene(&scene);
 }
 
+// In half of the draws, the reference's stars have the same shape.
+static void test_any_bright_star_on_a_badly_stretched_night(void) {
+  Scene scene = any_grid();
+  scene.last.stretch = between(MAX_STRETCH, 1.5);
+  if (trial.draw % 2) {
+    scene.archived.stretch = scene.last.stretch;
+    scene.archived.angle = scene.last.angle;
+  }
+  double flux = log_between(5e5, 3e8);
+  add_star(&scene, between(290, 292), between(290, 292), flux, flux);
+  Result result = subtract(&scene);
+  bool is_refused = result.kind == skydiff_ReportOrRefusal_failed &&
+                    result.failed.kind == skydiff_Refusal_too_stretched;
+  if (!is_refused || scene.last.stretch < 0.4) check_spots(&scene, result);
+}
+
+static double width_toward(Night night, double angle) {
+  double ratio = 1 + night.stretch, along = pow(cos(angle - night.angle), 2);
+  return night.fwhm * sqrt(along * ratio + (1 - along) / ratio);
+}
+
+// How many times as wide the exposure's stars are, in the direction where that's least.
+static double least_width_ratio(Night archived, Night last) {
+  double least = INFINITY;
+  for (double angle = 0; angle < M_PI; angle += 0.01) {
+    least = fmin(least, width_toward(last, angle) / width_toward(archived, angle));
+  }
+  return least;
+}
+
+static void test_rings_on_any_night(void) {
+  double fwhm = between(2.2, 3.2);
+  Night archived = night(fwhm, any_depth()), last = night(between(0.9 * fwhm, 4.6), 1);
+  Scene scene = any_steady_field(archived, last);
+  double ratio = least_width_ratio(archived, last);
+  check_rings(&scene, ratio >= 1.25 ? 0.01 : ratio >= 1 ? 0.05 : 0.15, 1);
+}
+
 // If this isn't empty, only the tests that have it in their names are run.
 static const char *wanted_name = "";
 
@@ -974,6 +1012,8 @@ int main(int argc, char **argv) {
   RUN_SOME(test_any_radii_on_any_night, 150);
   RUN(test_a_saturated_star_on_a_stretched_night, 40);
   RUN_STRETCHED(test_any_bright_star_on_any_stretched_night, 60);
+  RUN_STRETCHED(test_any_bright_star_on_a_badly_stretched_night, 60);
+  RUN_STRETCHED(test_rings_on_any_night, 40);
   RUN_STRETCHED(test_the_sky_around_any_brilliant_star, 20);
   RUN_STRETCHED(test_the_sky_in_any_crowd, 5);
   RUN_STRETCHED(test_bright_stars_change_anywhere, 20);
