@@ -1,6 +1,6 @@
 // Adds up the difference through a set of weights, and works out how wrong that sum may be.
 
-import math { dot, sum }
+import math { dot, pi, sum }
 import ./difference { Difference }
 import ./doubt { Doubt }
 import ./image { Image, Pair }
@@ -112,6 +112,20 @@ fn Detector.ripple_variance(self, light: Patch, x: Int, y: Int) -> F64 {
 pub fn Aperture.above_sky(self, level_at: fn(Int, Int) -> F64) -> F64 {
   levels = @map((x, y, _) => level_at(x, y))
   dot(@map((_, _, weight) => weight), levels) - @weights.sum() * median(levels)
+}
+
+// A level has to be this many standard deviations from 0 to be believed.
+const min_level = 3.0
+
+// The difference's median in a square twice as wide as the aperture, or 0 if that may be only
+// noise. The aperture's own pixel has to be unmasked.
+pub fn Aperture.level_around(self, pair: Pair, change: Difference) -> F64 {
+  square = Aperture(pair, change, Patch.filled_by(2 * @weights.radius, (_, _) => 1.0), @x, @y)
+  levels = square.map((x, y, _) => F64(change.pixels[y * pair.width + x]))
+  noise = median(square.map((x, y, _) => F64(change.noise[y * pair.width + x])))
+  error = noise * (pi / 2.0 / F64(levels.size)).sqrt()
+  level = median(levels)
+  if level.abs() > min_level * error { level } else { 0.0 }
 }
 
 // The starlight that the blurred reference puts here.

@@ -86,6 +86,10 @@ fn measure_peak(
   significance = signal.abs() / variance.sqrt()
   if not (significance >= detector.threshold) { return none }
 
+  // A brilliant star's wings reach past its halo, and would lift noise over the threshold.
+  rise = signal - aperture.weights.sum() * aperture.level_around(pair, change)
+  if rise.abs() < detector.threshold * variance.sqrt() { return none }
+
   weights = aperture.weights.values
   flux = signal * bell.sum() / dot(weights, weights)
   Spot { x, y, x_offset, y_offset, flux, significance, is_near_mask: weights.has(0.0) }

@@ -254,6 +254,21 @@ static void test_the_sky_around_any_brilliant_star(void) {
   check_scene(&scene);
 }
 
+// Noise gives a spot in these wings in about one draw of 300.
+static void test_the_far_wings_of_any_brilliant_star(void) {
+  Scene scene = field_a();
+  scene.last.fwhm = between(4, 5);
+  double flux = log_between(2e8, 5e8);
+  add_star(&scene, between(285, 297), between(285, 297), flux, flux);
+  Result result = subtract(&scene);
+  static int near;  // Over all of the draws.
+  for (size_t i = 0; result.kind == skydiff_ReportOrRefusal_ok && i < result.ok.spots.size; i++) {
+    near += distance(result.ok.spots.data[i], scene.after[A_STARS]) <= 55;
+  }
+  CHECK(near <= 2, "%d spots in the star's wings so far", near);
+  check_spots(&scene, result);
+}
+
 static void test_the_sky_in_any_crowd(void) {
   Scene scene = scattered_field(between(1000, 2000));
   scene.last.fwhm = between(4.2, 4.9);
@@ -971,6 +986,7 @@ int main(int argc, char **argv) {
   RUN(test_a_saturated_star, 10);
   RUN(test_a_new_star_near_a_saturated_one, 3);
   RUN(test_the_sky_around_any_brilliant_star, 30);
+  RUN_SOME(test_the_far_wings_of_any_brilliant_star, 80);
   RUN(test_the_sky_in_any_crowd, 6);
   RUN(test_no_change, 3);
   RUN(test_the_brightest_star_changes, 3);
