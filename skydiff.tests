@@ -153,6 +153,26 @@ test "no more than max_stars are used" {
   expect run(reference, exposure, Options { ..small, max_stars: 25 }).0.stars.size == 25
 }
 
+test "each threshold takes effect" {
+  var sources = star_grid(0)
+  sources[8].flux = 300_000.0
+  reference = photograph(sources, sharp_night, 1)
+  sources[8].flux *= 1.1
+  exposure = photograph(sources + [Source { x: 130.0, y: 100.0, flux: 2500.0 }], soft_night, 2)
+  (options, listed) = each(
+    (small, "130 85"),
+    (Options { ..small, spot_threshold: 12.0 }, "130"),
+    (Options { ..small, tolerance: 0.04 }, "130"),
+    (Options { ..small, tolerance: 0.002 }, "85 130"),
+  )
+  expect run(reference, exposure, options).0.spots.map(spot => "{spot.x}").join(" ") == listed
+}
+
+test "stars that miss either limit aren't good" {
+  expect refusal_of(star_grid(0), Options { ..small, star_threshold: 1000.0 }) == :too_few_stars(0)
+  expect refusal_of(star_grid(0), Options { ..small, max_misfit: 0.5 }) == :poor_fit
+}
+
 test "a picture less itself is blank" {
   picture = photograph(star_grid(0), sharp_night, 1)
   (report, outputs) = run(picture, picture)
