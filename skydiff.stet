@@ -76,18 +76,17 @@ export fn subtract(
     identical(pixels, old pixels) and identical(noise, old noise) and mask == old mask
   }
 
+  spec reach = max(options.star_radius, options.kernel_radius) + options.kernel_radius
+
   // There were enough stars, and none has a bad pixel anywhere that the fit reads.
   claim if succeeds { result.stars.size >= options.min_stars }
   claim if succeeds {
-    pair_up(reference, exposure) is some(field) and every star in result.stars {
-      is_clear(field, star.x, star.y, options.star_radius + options.kernel_radius)
-    }
+    pair_up(reference, exposure) is some(field)
+      and every star in result.stars { is_clear(field, star.x, star.y, reach) }
   }
 
   // No star is counted twice, even by another of its pixels.
-  claim if succeeds {
-    are_apart(result.stars, options.star_radius + options.kernel_radius)
-  }
+  claim if succeeds { are_apart(result.stars, reach) }
 
   // The difference is the one that those stars give, with no help from any other.
   claim if succeeds {
