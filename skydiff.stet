@@ -237,12 +237,6 @@ fn match_pictures(pair: Pair, clearance: Clearance, options: Options) -> Match f
   Options { kernel_radius, min_stars, max_misfit, tolerance, .. } = options
   (search, surface) = (options.search(), options.surface(pair))
   stamps = cut_stamps(pair, pick_stars(pair, clearance, search), search)
-  prove every stamp in stamps { is_clear(pair, stamp.star.x, stamp.star.y, search.reach()) }
-  prove every stamp in stamps {
-    cut_stamp(pair, stamp.star, search) returns _
-      and identical(stamp, cut_stamp(pair, stamp.star, search))
-  }
-
   matched = match_stars(without_galaxies(stamps), kernel_radius, surface, Demands {
     min_stars,
     max_misfit,

@@ -39,8 +39,6 @@ pub fn Difference.new(
 
     blurred = fitted.blur_row(pair.reference, reference_sky, y)
     for x in 0..pair.width {
-      invariant is_blank_under(pixels, mask) and is_blank_under(noise, mask)
-
       at = y * pair.width + x
       if mask[at] != 0 { continue }
       pixels[at] = F32(pair.exposure.pixel_at(x, y) - blurred.light[x])

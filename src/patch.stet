@@ -112,6 +112,7 @@ pub inline fn is_peak(radius: Size, value_at: fn(Int, Int) -> F64) -> Bool {
   true
 }
 
+// Whether the value at this offset lets `top`, at (0, 0), be a peak.
 pub spec fn yields(value: F64, top: F64, dx: Int, dy: Int) -> Bool {
   if dy < 0 or dy == 0 and dx < 0 { value < top } else { not (value > top) }
 }

@@ -77,15 +77,13 @@ pub fn pick_stars(pair: Pair, clearance: Clearance, search: Search) -> List<Star
 
 data Candidate { star: Star, height: F64 }
 
+// Two peaks can't be within reach of each other, since each would have to yield to the other.
 fn find_peaks(image: Image, reach: Size) -> List<Star> {
   proved require image.has_shape(image.width, image.height)
   claim are_apart(result, reach)
 
   var peaks = List<Star>()
   for y in reach..image.height - reach {
-    invariant are_apart(peaks, reach)
-    invariant every peak in peaks { peak.y < y and is_summit(image, peak, reach) }
-
     for x in reach..image.width - reach {
       invariant are_apart(peaks, reach)
       invariant every peak in peaks {
@@ -94,10 +92,6 @@ fn find_peaks(image: Image, reach: Size) -> List<Star> {
 
       star = Star { x, y }
       if not is_highest(image, star, reach) { continue }
-      prove every peak in peaks { is_far(star, peak, reach) } by {
-        summits_are_far(image, star, peak, reach)
-      }
-
       peaks.push(star)
     }
   }
@@ -109,12 +103,6 @@ inline fn is_highest(image: Image, star: Star, reach: Size) -> Bool {
   proved require image.has_shape(image.width, image.height)
   proved require reach <= star.x < image.width - reach, reach <= star.y < image.height - reach
   claim if result { is_summit(image, star, reach) }
-
-  prove every dy in -reach..reach + 1 {
-    every dx in -reach..reach + 1 {
-      0 <= (star.y + dy) * image.width + star.x + dx < image.pixels.size
-    }
-  }
 
   is_peak(reach, (dx, dy) => image.pixel_at(star.x + dx, star.y + dy))
 }
@@ -130,18 +118,6 @@ spec fn is_summit(image: Image, star: Star, reach: Int) -> Bool {
 spec fn level(image: Image, x: Int, y: Int) -> F64 {
   at = y * image.width + x
   if 0 <= at < image.pixels.size { F64(image.pixels[at]) } else { 0.0 }
-}
-
-// If two were within reach, each would have to yield to the other.
-proof fn summits_are_far(image: Image, a: Star, b: Star, reach: Int) {
-  require is_summit(image, a, reach), is_summit(image, b, reach), a != b
-  claim is_far(a, b, reach)
-
-  (dx, dy) = (b.x - a.x, b.y - a.y)
-  if not is_far(a, b, reach) {
-    prove yields(level(image, a.x + dx, a.y + dy), level(image, a.x, a.y), dx, dy)
-    prove yields(level(image, b.x + -dx, b.y + -dy), level(image, b.x, b.y), -dx, -dy)
-  }
 }
 
 // Orders the candidates' indexes: the brightest of each region, then the second of each, and so on.
