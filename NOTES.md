@@ -3,6 +3,8 @@
 ## Open questions
 - **Should a job that breaks rule 8 be refused?** Today it isn't. A bright star that wasn't fitted, and lies beyond the fitted ones with only faint stars near it, breaks the 1% in about one field of 75, by up to about 1% more. It can reach about 4% in a corner if the seeing also drifts by a fifth. Faint stars can't give the kernel any better there, and such a ring can't be told from a small real change. Noise alone also passes five sigma in about one pixel of two million.
 - **Should a cloud that would list only a handful of stars be refused?** It looks just like a few variables, so today it may pass. README.md gives the limit.
+- **Should stars that are 1.3 to 1.5 times as long as they're wide be refused too?** Today they aren't, since nearly all such jobs are right. But a star of 100 million or more then gives a spot of 5 to about 6 sigma in about one field of 30, and a faint change at README.md's nearest distances is missed about once in 15.
+- **Is "12 sigma clear" in rule 9 meant after the glow is fitted?** The tests take it so, and draw changes of 16 sigma by the pictures' noise. From 3 to 6 pixels outside a saturated star's mask, up to about one of those in 40 is missed, even with round stars. It isn't known whether they stood 12 sigma clear.
 
 ## Rules that must always hold
 1. A saturated or masked star never helps fit the kernel.
@@ -12,12 +14,12 @@
 5. No listed spot is centered on a masked or bad pixel.
 6. When a job succeeds, steady stars, steady galaxies and empty sky give no more spots than noise would, within README.md's limit for cloud.
 7. A clear change in an unmasked star is listed, even if it's the brightest in the field, and that star isn't among the fitted ones.
-8. When the exposure is at least a quarter wider than the reference, a steady star leaves no pixel, within 10 pixels of it, beyond five times that pixel's noise plus 1% of the star's peak. That's 5% on other nights that are no sharper than the reference, and 15% on sharper ones. This is for a star that's no brighter than the brightest fitted one, and is clear of brighter stars' halos.
+8. When the exposure is at least a quarter wider than the reference, a steady star leaves no pixel, within 10 pixels of it, beyond five times that pixel's noise plus 1% of the star's peak. That's 5% on other nights that are no sharper than the reference, and 15% on sharper ones. This is for a star that's no brighter than the brightest fitted one, and is clear of brighter stars' halos. Stretched stars are compared in the direction where the exposure's are least wide beside the reference's.
 9. A star that appears or vanishes on a galaxy, or in a brighter star's unmasked wings, is listed if it stands 12 sigma clear of the smooth light around it. README.md says how near a bright star that holds.
 10. Cloud that thickens evenly across the field is accepted, and so are many variables scattered over it.
 
 ## Other rules
-- A pixel is also bad if it's saturated, if its noise isn't positive, or if its value or noise is NaN or at least 1e30 in size. So a new star that saturates is masked, and at most its wings are listed.
+- A pixel is also bad if it's saturated, if its noise isn't positive, or if its value or noise is NaN or at least 1e30 in size. So a new star that saturates is masked, and at most its wings are listed. If the saturation level is NaN, every pixel is bad.
 - A bad pixel in either picture masks the whole kernel square around it.
 - A cosmic ray that nobody masked is listed.
 - A border as wide as the kernel's radius is masked.
@@ -28,11 +30,11 @@
 - The kernel's brightness follows what most stars agree on, and no star counts for more than `tolerance` allows. It varies across the field, as under thin cloud, only as far as the stars show that it does. So does each feature of its shape.
 - A star has varied if its light is about 3.5 standard deviations from what the others predict. So a star can be dropped for a change that's too small to list.
 - A star that decides most of the kernel around it is also compared with a kernel from the others, and is dropped if it has moved or has something new beside it.
-- A `star_radius` under `kernel_radius` is taken as `kernel_radius`, both for the fit and for how far a star has to be from bad pixels, the edge and other stars.
 - The job is refused if the kernel's radius is under three times the Gaussian width of the blur that's needed, or under twice that of the exposure's stars.
 - A change that's smooth over more than about 64 pixels is taken for sky, and removed. The sky isn't measured in bright stars' halos, where it follows the sky around them.
 - Fading is listed as well as brightening, with a negative flux. By default a star has to change by about 5%, however bright it is, and so does a galaxy that's about as sharp as one.
 - A spot on a galaxy or near a much brighter star has to stand out from the smooth glow that those leave, and from the rings that the kernel's own errors may leave. Where the glow is lumpy, as beside a trail, it has to stand out from the lumps too. Glows and rings stay in the difference image, and aren't in its noise. The rings are worst around a star that far outshines the fitted ones, and from a noisy reference.
+- A spot has to stand out from the level of the difference around it, if that's beyond its noise. When stars are stretched, it takes more near a bright star, and most at the edge of a saturated one's mask.
 - A small change in a star that outshines all of the fitted ones a hundred times may be placed up to about two pixels off.
 - Fluxes and the FWHM assume Gaussian stars. With realistic wings, a flux comes out about a tenth low. A spot that's measured against a glow is taken to have such wings, so there a Gaussian star comes out about a fifth high.
 - Patchy seeing, or a cluster of stars that really change together, can also be refused as `patchy_cloud`.

@@ -17,8 +17,8 @@ The demo simulates two nights, between which one star fades and another appears.
 
 ```text
 34 stars, flux scale 0.828, FWHM 4.5, misfit 0.98
-(140.0, 379.9) flux -10846, 32.2 sigma
-(300.2, 200.4) flux +3236, 17.8 sigma
+(140.0, 379.9) flux -10846, 32.1 sigma
+(300.2, 200.4) flux +3236, 17.7 sigma
 ```
 
 ## Calling it
@@ -26,17 +26,17 @@ The demo simulates two nights, between which one star fades and another appears.
 Start from [hosts/c/demo.c](hosts/c/demo.c). The generated `skydiff.h` explains every field, option and refusal.
 
 1. Describe each aligned picture in a `skydiff_Image`: its size, pixels, noise (one standard deviation for each pixel), mask (anything but 0 is bad) and saturation level.
-2. Get `skydiff_default_options()`. They suit stars up to about 5 pixels wide (FWHM). For wider ones, raise `kernel_radius` and `star_radius`.
+2. Get `skydiff_default_options()`. They suit stars up to about 5 pixels wide (FWHM). For wider ones, raise `kernel_radius` and `star_radius`. A `star_radius` under `kernel_radius` is taken as `kernel_radius`.
 3. Call `skydiff_subtract` with three buffers of your own, for the difference, its noise and its mask. They mustn't overlap each other or the inputs.
 4. You get a report with the spots, which `skydiff_drop_Report` frees, or a refusal, which `skydiff_explain` puts in words.
 
-Only the reference is blurred, so use the sharpest one that you have. If the exposure's stars are under 0.8 times as wide as the reference's, by the median over the isolated stars, the job is refused as `too_sharp`.
+Only the reference is blurred, so use the sharpest one that you have. If the exposure's stars are under 0.8 times as wide as the reference's, by the median over the isolated stars, the job is refused as `too_sharp`. If either picture's brightest fitted stars are over about 1.5 times as long as they're wide, it's refused as `too_stretched`.
 
-A call keeps no state, so several threads may call at once. A pair of 4096 × 4096 pictures takes about 10 seconds on one core, or 30 if it's very crowded, and about 13 bytes of working memory for each pixel. Overlapping buffers or a lack of memory abort the process, unless the call is inside `skydiff_TRY`.
+A call keeps no state, so several threads may call at once. A pair of 4096 × 4096 pictures takes about 10 seconds on one core, or 30 if it's very crowded, and about 13 bytes of working memory for each pixel. Stretched stars add up to a quarter to that time. Overlapping buffers or a lack of memory abort the process, unless the call is inside `skydiff_TRY`.
 
 ## Its limits
 
-These are for the default options, and stars up to 5 pixels wide.
+These are for the default options, and stars that are up to 5 pixels wide and up to 1.3 times as long as they're wide. The top of NOTES.md says what happens from there to 1.5.
 
 **Near bright light.** A star that appears or vanishes is listed if it stands 12 sigma clear of the smooth light around it, and is:
 
@@ -58,25 +58,34 @@ The limit is that a cloud which shows clearly in four stars or fewer can't be to
 | As wide, up to a quarter wider | 5% |
 | Sharper | 15% |
 
-This is for a star that's no brighter than the brightest fitted one, and is clear of brighter stars' halos. The top of NOTES.md has a rare exception to the 1%.
+Stretched stars are compared in the direction where the exposure's are least wide beside the reference's. This is for a star that's no brighter than the brightest fitted one, and is clear of brighter stars' halos. The top of NOTES.md has a rare exception to the 1%.
 
 ## What's proved
 
 For every call that returns:
 
 - A refusal leaves all three output buffers as they were.
-- A job that succeeds reports at least `min_stars` fitted stars. None of them has a masked or saturated pixel, in either picture, within `star_radius + kernel_radius` of it.
-- An output pixel is masked exactly when its kernel touches a bad pixel of either picture, or leaves the field.
-- No listed spot is centered on such a pixel, and each one's significance is at least `spot_threshold`.
+- A job that succeeds reports at least `min_stars` stars. None of them has a bad pixel, in either picture, within a stamp's reach, which is `kernel_radius` plus the larger of the two radii. No two are within that reach of each other, so none is counted twice.
+- The difference and its noise are exactly what a fit to just the reported stars gives, so a star that was dropped has no say in the kernel. That fit sees only their stamps, and every pixel that's read for a stamp is good.
+- An output pixel is masked exactly when its kernel touches a bad pixel of either picture, or leaves the field. A pixel is bad exactly when it's masked, saturated or no measurement, as NOTES.md lists, so an ordinary one never counts as bad.
+- The difference and its noise are finite, which is checked on every call, and are 0 under the mask.
+- No listed spot is centered on a masked pixel, and each one's significance is at least `spot_threshold`.
+
+These proofs stop short in three places:
+
+- Apart from the first, they're about jobs that succeed. Code that refused every job would meet them.
+- The fit to just the reported stars shares the library's own arithmetic. So the proof says which stars were used, and not that the kernel is right. It also supposes that this fit gives an answer.
+- The claim about a stamp's pixels covers the two functions that read them today, `Image.pixel_at` and `Image.variance_at`.
 
 ## What's only tested
 
 All of the tests use simulated skies. None uses real telescope data.
 
-- That the reported stars are the ones that were fitted, and that the fit reads no farther from them than that. A test overwrites the bad pixels, and expects the same output.
-- That an ordinary pixel never counts as bad, that good pictures are accepted, and which reason a refusal gives.
+- That good pictures are accepted, and which reason a refusal gives.
+- That what a bad pixel holds changes nothing in the rest of the work. A test overwrites the bad pixels, and expects the same output.
+- That a fit to just the reported stars gives an answer.
 - All of the numerical work: which stars are isolated and steady, the kernel, the sky, the noise, and the spots' positions, fluxes and significances.
-- That what has changed is listed and isn't fitted, and that steady stars, steady galaxies and empty sky give no more spots than noise. About 700 fields are drawn, with bright variables, sharp nights, cloud, crowds, galaxies and saturated stars. `stet test --scripts` runs over half of them, and `sh slow/spots.sh` runs them all.
-- The limits above, for bright light, cloud and rings.
+- That what has changed is listed and isn't fitted, and that steady stars, steady galaxies and empty sky give no more spots than noise. About 1,300 fields are drawn, with bright variables, sharp nights, cloud, crowds, galaxies, saturated stars, stretched stars and radii from 1 to 13. `stet test --scripts` runs about 500 of them, and `sh slow/spots.sh` runs them all.
+- The limits above, for bright light, cloud and rings. Those for cloud are tested with round stars only.
 - Calls from C: a whole 2048 × 4096 chip, several threads at once, and untouched output when memory runs out.
 - That a call ends without a panic. Indexes and integer sums are checked at run time.
