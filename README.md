@@ -85,7 +85,7 @@ All of the tests use simulated skies. None uses real telescope data.
 - That what a bad pixel holds changes nothing in the rest of the work. A test overwrites the bad pixels, and expects the same output.
 - That a fit to just the reported stars gives an answer.
 - All of the numerical work: which stars are isolated and steady, the kernel, the sky, the noise, and the spots' positions, fluxes and significances.
-- That what has changed is listed and isn't fitted, and that steady stars, steady galaxies and empty sky give no more spots than noise. About 1,300 fields are drawn, with bright variables, sharp nights, cloud, crowds, galaxies, saturated stars, stretched stars and radii from 1 to 13. `stet test --scripts` runs about 500 of them, and `sh slow/spots.sh` runs them all.
+- That what has changed is listed and isn't fitted, and that steady stars, steady galaxies and empty sky give no more spots than noise. About 1,300 fields are drawn, with bright variables, sharp nights, cloud, crowds, galaxies, saturated stars, stretched stars and radii from 1 to 12. `stet test --scripts` runs about 500 of them, and `sh slow/spots.sh` runs them all.
 - The limits above, for bright light, cloud and rings. Those for cloud are tested with round stars only.
 - Calls from C: a whole 2048 × 4096 chip, several threads at once, and untouched output when memory runs out.
 - That a call ends without a panic. Indexes and integer sums are checked at run time.
