@@ -1023,10 +1023,10 @@ int main(int argc, char **argv) {
   RUN_SOME(test_rings_on_any_soft_night, 36);
   RUN_SOME(test_rings_from_a_noisy_reference_on_a_barely_soft_night, 30);
   RUN_SOME(test_rings_on_any_other_night, 24);
-  RUN(test_a_star_radius_under_the_kernels, 4);
+  RUN_SOME(test_a_star_radius_under_the_kernels, 5);
   RUN_SOME(test_a_faint_change_near_bright_light_with_any_star_radius, 30);
   RUN_SOME(test_any_radii_on_any_night, 150);
-  RUN(test_a_saturated_star_on_a_stretched_night, 40);
+  RUN_SOME(test_a_saturated_star_on_a_stretched_night, 60);
   RUN_STRETCHED(test_any_bright_star_on_any_stretched_night, 60);
   RUN_STRETCHED(test_any_bright_star_on_a_badly_stretched_night, 60);
   RUN_STRETCHED(test_rings_on_any_night, 40);
