@@ -254,6 +254,14 @@ test "an exposure is refused if its stars are under 0.8 times as wide, however f
   expect refusal_of(sources, small, night) == :too_sharp
 }
 
+test "faint stars' width is reported truly, and doesn't get the job refused" {
+  sources = star_grid(0).map(source => Source { ..source, flux: 1800.0 })
+  reference = photograph(sources, Night { seeing: 1.0, frames: 9.0 }, 1)
+  exposure = photograph(sources, Night { seeing: 1.2 }, 2)
+  (report, _) = run(reference, exposure, Options { star_radius: each(7, 15) })
+  expect (report.fwhm - 2.83).abs() < 0.15
+}
+
 test "a difference that's too large for a float is refused" {
   var reference = rescaled(photograph(star_grid(0), sharp_night, 1), 1e-20)
   reference.pixels[index(40, 40)] = -1e29
