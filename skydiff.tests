@@ -1,3 +1,4 @@
+import math { tau }
 import random
 import ./src/scenes {
   Night, Picture, Source, height, index, pair_of, photograph, sharp_night, soft_night, star_grid,
@@ -260,6 +261,27 @@ test "faint stars' width is reported truly, and doesn't get the job refused" {
   exposure = photograph(sources, Night { seeing: 1.2 }, 2)
   (report, _) = run(reference, exposure, Options { star_radius: each(7, 15) })
   expect (report.fwhm - 2.83).abs() < 0.15
+}
+
+test "the width and a new star's flux are right, for any brightness and star_radius" {
+  set_time_limit(120s)
+  var rng = random.new(each(0..8))
+  seeing = 1.1 + 0.9 * rng.float()
+  flux = tau * seeing * seeing * 220.0 * 10.0.pow(1.5 * rng.float().powi(3))
+  sources = star_grid(0)[1..].map(source => Source { ..source, flux })
+  archived = Night { seeing: seeing * (0.7 + 0.3 * rng.float()), frames: 1.0 + 8.0 * rng.float() }
+  nova = Source { x: 25.0, y: 25.0, flux: 50_000.0 }
+  reference = photograph(sources, archived, 1)
+  var exposure = photograph(sources + [nova], Night { seeing }, 2)
+
+  // An archive may overstate its noise, which mustn't make the stars look narrower.
+  overstatement = F32(1.0 + 0.2 * rng.float())
+  exposure.noise = exposure.noise.map(noise => overstatement * noise)
+  options = Options { star_radius: i32(rng.between(2, 15)), star_threshold: 7.0 }
+  (report, _) = run(reference, exposure, options)
+  expect report.stars.size >= 28
+  expect (report.fwhm / (2.3548 * seeing) - 1.0).abs() < 0.05
+  expect (report.spots[0].flux / nova.flux - 1.0).abs() < 0.05
 }
 
 test "a difference that's too large for a float is refused" {
