@@ -186,7 +186,10 @@ fn cut_out(image: Image, star: Star, radius: Size, sky_radius: Size) -> Cutout {
 // The reference's light over just the pixels that the exposure's covers.
 pub fn Stamp.reference_core(self) -> Patch { @reference.light.cropped(@exposure.light.radius) }
 
-pub fn Stamp.flux_ratio(self) -> F64 { @exposure.light.sum() / @reference_core().sum() }
+pub fn Stamp.flux_ratio(self) -> F64 {
+  radius = @exposure.extent(@exposure.light.radius)
+  @exposure.light.cropped(radius).sum() / @reference.light.cropped(radius).sum()
+}
 
 // The variance that each pixel adds to a smooth sum over the difference. Blurring only shares the
 // reference's noise among neighbors, so such a sum gets all of it.
@@ -207,22 +210,23 @@ pub fn Stamp.variance_through(self, window: Patch) -> F64 {
   window.map(weight => weight * weight).dot(@variance()) + window.sum().powi(2) * @sky_variance()
 }
 
+// This star's Gaussian width in each picture.
+fn Stamp.exposure_sigma(self) -> F64 { @exposure.sigma(@exposure.light.radius) }
+
+fn Stamp.reference_sigma(self) -> F64 { @reference.sigma(@exposure.light.radius) }
+
 pub fn exposure_sigma(stamps: [Stamp]) -> F64 {
-  star_sigma(stamps.map(stamp => stamp.exposure.light))
+  median(stamps.map(stamp => stamp.exposure_sigma()))
 }
 
 pub fn reference_sigma(stamps: [Stamp]) -> F64 {
-  star_sigma(stamps.map(stamp => stamp.reference_core()))
+  median(stamps.map(stamp => stamp.reference_sigma()))
 }
 
 pub fn reference_sky(stamps: [Stamp]) -> F64 { median(stamps.map(stamp => stamp.reference.sky)) }
 
-// How many times as wide this star is in the exposure. Noise makes a faint star look wider, and one
-// picture may have far more of it, so its share of the squares is taken out.
-pub fn Stamp.width_ratio(self) -> F64 {
-  radius = @exposure.light.radius
-  @exposure.noiseless_sigma(radius) / @reference.noiseless_sigma(radius)
-}
+// How many times as wide this star is in the exposure.
+pub fn Stamp.width_ratio(self) -> F64 { @exposure_sigma() / @reference_sigma() }
 
 // Stars that are 1.5 times as long as they're wide have a stretch of about this much of their
 // variance. Longer ones leave more beside bright stars than the spots' errors allow for.
@@ -233,12 +237,12 @@ const shape_witnesses = 15
 
 pub fn are_round_enough(stamps: [Stamp]) -> Bool {
   bright = copy stamps.sorted_by(stamp => -stamp.exposure.height()).first_items(shape_witnesses)
-  typical_stretch(bright.map(stamp => stamp.exposure.light)) <= max_stretch
-    and typical_stretch(bright.map(stamp => stamp.reference_core())) <= max_stretch
+  typical_stretch(bright.map(stamp => stamp.exposure.light), exposure_sigma(bright)) <= max_stretch
+    and typical_stretch(bright.map(stamp => stamp.reference_core()), reference_sigma(bright))
+      <= max_stretch
 }
 
-fn typical_stretch(stars: [Patch]) -> F64 {
-  sigma = star_sigma(stars)
+fn typical_stretch(stars: [Patch], sigma: F64) -> F64 {
   median(stars.map(star => Stretch(star, sigma, sigma * sigma).size())) / (sigma * sigma)
 }
 
@@ -262,21 +266,29 @@ pub fn without_galaxies(stamps: [Stamp]) -> List<Stamp> {
 
   if stamps.is_empty() { return [] }
   limit = galaxy_width_ratio * reference_sigma(stamps)
-  stamps.filter(stamp => stamp.reference.noiseless_sigma(stamp.exposure.light.radius) < limit)
+  stamps.filter(stamp => stamp.reference_sigma() < limit)
 }
 
-fn Cutout.noiseless_sigma(self, radius: Size) -> F64 {
-  sigma_of(Patch.filled_by(radius, (dx, dy) => @light.at(dx, dy).powi(2) - @variance.at(dx, dy)))
+fn Cutout.sigma(self, max_radius: Size) -> F64 { @sigma_within(@extent(max_radius)) }
+
+// A star is measured out to this many times its Gaussian width. The rest of a wide stamp would add
+// enough noise to swamp a faint one.
+const extent_sigmas = 3.0
+
+fn Cutout.extent(self, max_radius: Size) -> Size {
+  for radius in 2..max_radius {
+    if F64(radius) >= extent_sigmas * @sigma_within(radius) { return radius }
+  }
+
+  max_radius
 }
 
-// The median Gaussian width of these stars.
-fn star_sigma(stars: [Patch]) -> F64 {
-  median(stars.map(star => sigma_of(star.map(light => light * light))))
+// For the squares of a Gaussian, this ratio of sums is 2 pi sigma^2, and for one pixel it's 1.
+// Noise would make a faint star look wider, so its share of the squares is taken out.
+fn Cutout.sigma_within(self, radius: Size) -> F64 {
+  squares = Patch.filled_by(radius, (dx, dy) => @light.at(dx, dy).powi(2) - @variance.at(dx, dy))
+  (max(squares.sum().powi(2) / squares.dot(squares), 1.0) / tau).sqrt()
 }
-
-// For the squares of a Gaussian, this ratio of sums is 2 pi sigma^2. Unlike a second moment, it's
-// barely moved by noise in the wings.
-fn sigma_of(squares: Patch) -> F64 { (squares.sum().powi(2) / squares.dot(squares) / tau).sqrt() }
 
 pub fn Cutout.height(self) -> F64 { @light.at(0, 0) }
 
