@@ -673,6 +673,14 @@ static void test_any_patch_of_cloud(void) {
   }
 }
 
+// The star in the corner is too near the edge to be fitted.
+static void test_a_wide_cloud_and_a_star_in_the_corner(void) {
+  Scene scene = field_a();
+  add_star(&scene, 500, 500, 300000, 300000);
+  add_cloud(&scene, 400, 380, 180, 0.25);
+  check_unless_cloudy(&scene);
+}
+
 // Among so few stars, cloud can look just like a handful of variables. README.md gives the limit.
 static void test_any_cloud_over_a_sparse_field(void) {
   Scene scene = field_a();
@@ -1014,6 +1022,7 @@ int main(int argc, char **argv) {
   RUN(test_even_cloud, 3);
   RUN(test_every_bright_star_changes, 3);
   RUN_SOME(test_any_patch_of_cloud, 36);
+  RUN(test_a_wide_cloud_and_a_star_in_the_corner, 3);
   RUN_SOME(test_any_cloud_over_a_sparse_field, 40);
   RUN(test_a_thick_cloud_with_a_sharp_edge, 4);
   RUN_SOME(test_any_scattered_variables, 24);
