@@ -681,6 +681,18 @@ static void test_a_wide_cloud_and_a_star_in_the_corner(void) {
   check_unless_cloudy(&scene);
 }
 
+// The kernel follows most of such a cloud, and does worst beyond the fitted stars.
+static void test_any_wide_cloud_and_stars_at_the_edge(void) {
+  Scene scene = field_a();
+  scene.last.fwhm = between(3, 4.5);
+  for (int corner = 0; corner < 4; corner++) {
+    double flux = log_between(3e4, 3e5);
+    add_star(&scene, corner % 2 ? 500 : 11, corner / 2 ? 500 : 11, flux, flux);
+  }
+  add_cloud(&scene, between(50, 460), between(50, 460), between(140, 250), between(0.2, 0.4));
+  check_unless_cloudy(&scene);
+}
+
 // Among so few stars, cloud can look just like a handful of variables. README.md gives the limit.
 static void test_any_cloud_over_a_sparse_field(void) {
   Scene scene = field_a();
@@ -1023,6 +1035,7 @@ int main(int argc, char **argv) {
   RUN(test_every_bright_star_changes, 3);
   RUN_SOME(test_any_patch_of_cloud, 36);
   RUN(test_a_wide_cloud_and_a_star_in_the_corner, 3);
+  RUN_SOME(test_any_wide_cloud_and_stars_at_the_edge, 40);
   RUN_SOME(test_any_cloud_over_a_sparse_field, 40);
   RUN(test_a_thick_cloud_with_a_sharp_edge, 4);
   RUN_SOME(test_any_scattered_variables, 24);
