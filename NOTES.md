@@ -37,5 +37,5 @@
 - A spot has to stand out from the level of the difference around it, if that's beyond its noise. When stars are stretched, it takes more near a bright star, and most at the edge of a saturated one's mask.
 - A small change in a star that outshines all of the fitted ones a hundred times may be placed up to about two pixels off.
 - Fluxes and the FWHM assume Gaussian stars. With realistic wings, a flux comes out about a tenth low. A spot that's measured against a glow is taken to have such wings, so there a Gaussian star comes out about a fifth high.
-- Patchy seeing, or a cluster of stars that really change together, can also be refused as `patchy_cloud`.
+- Patchy seeing, or a cluster of stars that really change together, can also be refused as `patchy_cloud`. So can a small, real change near the edge, under cloud that thickens unevenly.
 - Noise alone reaches the default threshold about once in three million pixels.

@@ -6,6 +6,8 @@ import sorted
 import ./aperture { Aperture, Detector, is_unmasked }
 import ./difference { Difference }
 import ./image { Pair }
+import ./kernel { Surface }
+import ./least_squares { Equations }
 import ./patch { is_peak, median }
 import ./spots { Spot }
 
@@ -15,12 +17,15 @@ data Witness { x: Int, y: Int, change: F64, error: F64, is_listed: Bool }
 fn Witness.deviation(self) -> F64 { @change / @error }
 
 // Whether a spot lies on a star, and neighboring stars have changed together by more than chance
-// would arrange. A small cloud shows around that star, and a wide one over the whole field.
+// would arrange. A small cloud shows around that star, and a wide one over the whole field. A very
+// wide one shows in the kernel's gain.
 pub fn is_patchy(pair: Pair, change: Difference, detector: Detector, spots: [Spot]) -> Bool {
   if spots.is_empty() { return false }
   witnesses = find_witnesses(pair, change, detector, spots)
   witnesses.any(witness => witness.is_listed)
-    and (has_patch(witnesses, detector.tolerance) or is_mottled(witnesses, detector.tolerance))
+    and (has_patch(witnesses, detector.tolerance)
+      or is_mottled(witnesses, detector.tolerance)
+      or is_followed_badly(witnesses, detector.kernel.surface, detector.doubt.consensus.bend()))
 }
 
 // A witness's peak pixel, and all of its light, are these many standard deviations above the sky.
@@ -165,3 +170,47 @@ fn is_mottled(witnesses: [Witness], tolerance: F64) -> Bool {
 }
 
 fn Witness.vote(self) -> F64 { @deviation().clamp(-max_deviation, max_deviation) }
+
+// A cloud that bends the gain is no polynomial, so it has higher terms too. They go up to this
+// degree, and each may be about this much of the bend.
+const cloud_degree = 4
+const higher_share = 0.4
+
+// A change has to be this many times what those terms may have left.
+const min_excess = 4.0
+
+// Whether a listed star's change may be just the part of a cloud that the kernel can't follow. The
+// steady stars show how much that may be, which is most where they're few, as in a corner.
+fn is_followed_badly(witnesses: [Witness], surface: Surface, bend: F64) -> Bool {
+  if bend == 0.0 { return false }
+  var equations = Equations((cloud_degree + 1) * (cloud_degree + 2) / 2)
+  for witness in witnesses.filter(witness => not witness.is_listed) {
+    equations.observe(witness.cloud_terms(surface), witness.change, witness.error.powi(-2))
+  }
+
+  for at in 0..equations.target.size {
+    equations.matrix[at][at] += if at < surface.term_count() {
+      1.0
+    } else {
+      (higher_share * bend).powi(-2)
+    }
+  }
+
+  factor = equations.factor() else return false
+  amounts = factor.solve(equations.target)
+  witnesses.filter(witness => witness.is_listed).any(suspect => {
+    terms = suspect.cloud_terms(surface)
+    suspect.change.abs() < min_excess * dot(amounts, terms).hypot(factor.variance_of(terms).sqrt())
+  })
+}
+
+// The powers of its place, lowest degree first.
+fn Witness.cloud_terms(self, surface: Surface) -> List<F64> {
+  (u, v) = surface.place_of(@x, @y)
+  var terms = List<F64>()
+  for degree in 0..=cloud_degree {
+    for j in 0..=degree { terms.push(u.powi(degree - j) * v.powi(j)) }
+  }
+
+  terms
+}

@@ -9,7 +9,12 @@ import ./patch { Patch }
 import ./stars { Stamp }
 
 // The matrix of `scatter` is the covariance of the errors in the fit's target.
-pub type Doubt { fit: Fit, pub readonly scatter: Equations, gauge: Gauge, consensus: Consensus }
+pub type Doubt {
+  fit: Fit,
+  pub readonly scatter: Equations,
+  gauge: Gauge,
+  pub readonly consensus: Consensus,
+}
 
 // `fit` has been fitted to the evidence, and leveled to the consensus.
 pub fn Doubt.new(evidence: [Evidence], fit: Fit, gauge: Gauge, consensus: Consensus) -> Doubt {

@@ -108,6 +108,13 @@ pub fn Consensus.gain_at(self, x: Int, y: Int) -> F64 {
   dot(@coefficients, @surface.terms_at(x, y))
 }
 
+// How far the gain curves away from a plane across the field, as a fraction.
+pub fn Consensus.bend(self) -> F64 {
+  if @surface.degree < 2 { return 0.0 }
+  squares = @coefficients.last_items(3)
+  dot(squares, squares).sqrt() / @coefficients[0].abs()
+}
+
 // The square of the gain's error, as a fraction.
 pub fn Consensus.relative_variance_at(self, x: Int, y: Int) -> F64 {
   @factor.variance_of(@surface.terms_at(x, y))

@@ -14,8 +14,12 @@ const powers: [(Int, Int); 6] = [(0, 0), (1, 0), (0, 1), (2, 0), (1, 1), (0, 2)]
 
 pub fn Surface.term_count(self) -> Size { (@degree + 1) * (@degree + 2) / 2 }
 
+pub fn Surface.place_of(self, x: Int, y: Int) -> (F64, F64) {
+  (centered(x, @width), centered(y, @height))
+}
+
 pub fn Surface.terms_at(self, x: Int, y: Int) -> List<F64> {
-  (u, v) = (centered(x, @width), centered(y, @height))
+  (u, v) = @place_of(x, y)
   powers[..@term_count()].map(((i, j)) => u.powi(i) * v.powi(j))
 }
 

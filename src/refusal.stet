@@ -21,7 +21,7 @@ pub type Refusal =
   // The exposure's stars are under 0.8 times as wide as the reference's. Use a sharper reference.
   | too_sharp
   // A star would be listed, but neighboring stars have faded or brightened together, by more than
-  // chance and `tolerance` allow.
+  // chance and `tolerance` allow, or a cloud that's too uneven to follow could explain its change.
   | patchy_cloud
   // The stars of one picture or both are over about 1.5 times as long as they're wide.
   | too_stretched
