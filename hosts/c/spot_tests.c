@@ -445,6 +445,29 @@ static void test_a_steady_galaxy(void) {
   check_scene(&scene);
 }
 
+// Field A, with all but `stars` of its sources made galaxies from `low` to `high` pixels wide.
+static Scene field_of_galaxies(int stars, double low, double high) {
+  Scene scene = field_a();
+  for (int i = stars; i < A_STARS; i++) {
+    int n = 19 * i % A_STARS;  // This scatters the stars over the grid.
+    scene.before[n].flux = log_between(6e4, 3e5);
+    scene.before[n].shape = (Shape){.fwhm = between(low, high), .flattening = between(0, 0.2),
+                                    .angle = between(0, M_PI)};
+    scene.after[n] = scene.before[n];
+  }
+  return scene;
+}
+
+static bool has_too_few_stars(Result result, int most) {
+  return result.kind == skydiff_ReportOrRefusal_failed &&
+         result.failed.kind == skydiff_Refusal_too_few_stars && result.failed.too_few_stars <= most;
+}
+
+static void test_a_few_stars_among_many_galaxies(void) {
+  Scene scene = field_of_galaxies(10, 6, 6);
+  CHECK(has_too_few_stars(subtract(&scene), 10), "the galaxies counted as stars");
+}
+
 static double check_with_star(Scene scene, double x, double y, double before, double after) {
   add_star(&scene, x, y, before, after);
   return check_scene(&scene);
@@ -1019,6 +1042,7 @@ int main(int argc, char **argv) {
   RUN(test_a_new_star_beside_the_brightest, 5);
   RUN(test_a_new_star_beside_any_bright_one, 20);
   RUN(test_a_steady_galaxy, 18);
+  RUN(test_a_few_stars_among_many_galaxies, 1);
   RUN(test_a_supernova, 4);
   RUN(test_a_new_star_in_the_brightest_ones_wings, 4);
   RUN_SOME(test_any_steady_galaxy, 40);
