@@ -468,6 +468,25 @@ static void test_a_few_stars_among_many_galaxies(void) {
   CHECK(has_too_few_stars(subtract(&scene), 10), "the galaxies counted as stars");
 }
 
+// Just the stars are fitted, counted and measured, however many galaxies there are.
+static void test_any_share_of_galaxies(void) {
+  int stars = trial.draw % 2 ? between(4, 20) : between(22, 30);
+  Scene scene = field_of_galaxies(stars, 5, between(5, 9));
+  scene.last.fwhm = between(3, 4.6);
+  add_star(&scene, 291, 291, 0, 10000);
+  Result result = subtract(&scene);
+  if (stars < 20) {
+    CHECK(has_too_few_stars(result, stars), "%d stars weren't too few", stars);
+    return;
+  }
+
+  if (result.kind == skydiff_ReportOrRefusal_ok) {
+    CHECK(result.ok.stars.size <= (size_t)stars, "a galaxy was fitted");
+    CHECK(result.ok.fwhm < 1.15 * scene.last.fwhm, "the FWHM is %.1f", result.ok.fwhm);
+  }
+  check_spots(&scene, result);
+}
+
 static double check_with_star(Scene scene, double x, double y, double before, double after) {
   add_star(&scene, x, y, before, after);
   return check_scene(&scene);
@@ -1043,6 +1062,7 @@ int main(int argc, char **argv) {
   RUN(test_a_new_star_beside_any_bright_one, 20);
   RUN(test_a_steady_galaxy, 18);
   RUN(test_a_few_stars_among_many_galaxies, 1);
+  RUN_SOME(test_any_share_of_galaxies, 20);
   RUN(test_a_supernova, 4);
   RUN(test_a_new_star_in_the_brightest_ones_wings, 4);
   RUN_SOME(test_any_steady_galaxy, 40);
