@@ -25,7 +25,7 @@
 - A border as wide as the kernel's radius is masked.
 - A sharper exposure is matched best from a deep reference. From one that's far noisier than the exposure, it may be refused as a poor fit.
 - A star is isolated if no peak near it has a tenth of its height and stands out from its own wings. Its peaks in the two pictures have to be within a pixel of each other.
-- A source that's 1.5 times as wide as the median one, in the reference, is a galaxy. It isn't fitted, and doesn't count toward `min_stars`.
+- A source that's 1.5 times as wide as a star, in the reference, is a galaxy. It isn't fitted, and doesn't count toward `min_stars`, though it does toward `max_stars`. The stars are the narrowest group of sources, so if under about a twentieth are stars, the narrowest galaxies are taken for stars too.
 - The brightest stars are tried first, from each part of the field in turn. Those that have varied or don't match are dropped, and don't count toward `min_stars`. If over half are dropped, the job is refused.
 - The kernel's brightness follows what most stars agree on, and no star counts for more than `tolerance` allows. It varies across the field, as under thin cloud, only as far as the stars show that it does. So does each feature of its shape.
 - A star has varied if its light is about 3.5 standard deviations from what the others predict. So a star can be dropped for a change that's too small to list.

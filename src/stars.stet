@@ -256,7 +256,7 @@ pub spec fn is_among(stamp: Stamp, stamps: [Stamp]) -> Bool {
   any given in stamps { identical(given, stamp) }
 }
 
-// A source is a galaxy if it's this many times as wide as the median one, in the reference.
+// A source is a galaxy if it's this many times as wide as a star, in the reference.
 const galaxy_width_ratio = 1.5
 
 // A galaxy says so little about the kernel's detail that the fit could match a supernova on it.
@@ -265,8 +265,22 @@ pub fn without_galaxies(stamps: [Stamp]) -> List<Stamp> {
   claim if stamps.all_distinct(stamp => stamp.star) { result.all_distinct(stamp => stamp.star) }
 
   if stamps.is_empty() { return [] }
-  limit = galaxy_width_ratio * reference_sigma(stamps)
+  limit = galaxy_width_ratio * star_width(stamps.map(stamp => stamp.reference_sigma()))
   stamps.filter(stamp => stamp.reference_sigma() < limit)
+}
+
+// A source with a Gaussian width under this may be a clump of hot pixels or a cosmic ray.
+const min_star_sigma = 0.85
+
+// Noise and the optics make stars up to about this many times as wide as the narrowest of them.
+const star_spread = 1.25
+
+// Galaxies may far outnumber stars, so the stars are the narrowest group of sources. A twentieth
+// are passed over as flukes, and so are any that are too sharp, unless most are.
+fn star_width(widths: [F64]) -> F64 {
+  floor = min(median(widths), min_star_sigma)
+  order = widths.filter(width => width >= floor).sorted_by(width => width)
+  median(order.filter(width => width <= star_spread * order[order.size / 20]))
 }
 
 fn Cutout.sigma(self, max_radius: Size) -> F64 { @sigma_within(@extent(max_radius)) }
@@ -287,7 +301,7 @@ fn Cutout.extent(self, max_radius: Size) -> Size {
 // Noise would make a faint star look wider, so its share of the squares is taken out.
 fn Cutout.sigma_within(self, radius: Size) -> F64 {
   squares = Patch.filled_by(radius, (dx, dy) => @light.at(dx, dy).powi(2) - @variance.at(dx, dy))
-  (max(squares.sum().powi(2) / squares.dot(squares), 1.0) / tau).sqrt()
+  ((squares.sum().powi(2) / squares.dot(squares)).max_ignoring_nan(1.0) / tau).sqrt()
 }
 
 pub fn Cutout.height(self) -> F64 { @light.at(0, 0) }

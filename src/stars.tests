@@ -78,3 +78,15 @@ test "a source that's far wider than most is a galaxy" {
   stamps = stars + stamps_of(wide, wide)
   expect stamps.size == 31 and without_galaxies(stamps).size == count
 }
+
+test "the stars are the narrowest group of sources, but for any that are too sharp" {
+  stars: List<F64> = [1.35, 1.3, 1.25]
+  expect star_width(List.filled(each(0, 2, 40), 2.5) + stars) == 1.3
+  expect star_width(List.filled(each(1, 3), 0.56) + stars) == 1.3
+  expect star_width([0.6, 0.7, 0.8]) == 0.8
+}
+
+test "light that's no more than its noise is as wide as one pixel" {
+  light = Patch.filled_by(5, (_, _) => 3.0)
+  expect Cutout { light, variance: light.times(light), sky: 0.0 }.sigma(5) == (1.0 / tau).sqrt()
+}
