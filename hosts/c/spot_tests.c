@@ -1007,6 +1007,12 @@ static void test_rings_on_any_night(void) {
   check_rings(&scene, ratio >= 1.25 ? 0.01 : ratio >= 1 ? 0.05 : 0.15, 1);
 }
 
+static void test_an_exposure_that_was_shifted_by_half_a_pixel(void) {
+  Scene scene = field_a();
+  scene.last.shift = 0.5;
+  check_with_star(scene, 291, 291, 0, 3000);
+}
+
 // If this isn't empty, only the tests that have it in their names are run.
 static const char *wanted_name = "";
 
@@ -1092,6 +1098,7 @@ int main(int argc, char **argv) {
   RUN_SOME(test_a_star_radius_under_the_kernels, 5);
   RUN_SOME(test_a_faint_change_near_bright_light_with_any_star_radius, 30);
   RUN_SOME(test_any_radii_on_any_night, 150);
+  RUN(test_an_exposure_that_was_shifted_by_half_a_pixel, 2);
   RUN_SOME(test_a_saturated_star_on_a_stretched_night, 60);
   RUN_STRETCHED(test_any_bright_star_on_any_stretched_night, 60);
   RUN_STRETCHED(test_any_bright_star_on_a_badly_stretched_night, 60);

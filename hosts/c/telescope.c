@@ -128,14 +128,46 @@ static void draw(Frame *frame, Source star, Night night) {
   }
 }
 
+// Where a place in the field falls on the camera.
+static Source on_camera(Source place, int width, int height, Night night) {
+  double dx = place.x - width / 2, dy = place.y - height / 2;
+  place.x += night.shift + night.turn * dy;
+  place.y += night.shift - night.turn * dx;
+  return place;
+}
+
+// Each new pixel mixes four of the camera's, and is given its true noise.
+static Frame aligned(const Frame *raw, Night night) {
+  int width = raw->width, height = raw->height;
+  Frame frame = new_frame(width, height);
+  for (size_t at = 0; at < frame.area; at++) {
+    Source place = on_camera((Source){.x = at % width, .y = at / width}, width, height, night);
+    int left = floor(place.x), top = floor(place.y);
+    frame.mask[at] = left < 0 || top < 0 || left >= width - 1 || top >= height - 1;
+    for (int i = 0; i < 4 && !frame.mask[at]; i++) {
+      int x = left + i % 2, y = top + i / 2;
+      double weight = (1 - fabs(x - place.x)) * (1 - fabs(y - place.y));
+      frame.pixels[at] += weight * raw->pixels[y * width + x];
+      frame.noise[at] = hypot(frame.noise[at], weight * raw->noise[y * width + x]);
+      frame.mask[at] = raw->pixels[y * width + x] >= SATURATION;
+    }
+  }
+  return frame;
+}
+
 Frame photograph(const Source *stars, int count, int width, int height, Night night,
                  uint64_t seed) {
   Frame frame = new_frame(width, height);
-  for (int i = 0; i < count; i++) draw(&frame, stars[i], night);
+  for (int i = 0; i < count; i++) draw(&frame, on_camera(stars[i], width, height, night), night);
   for (size_t at = 0; at < frame.area; at++) {
     double light = frame.pixels[at] + night.sky + night.sky_slope * (at % width);
     frame.noise[at] = sqrt((light + night.read_variance) / night.frames);
     frame.pixels[at] = fmin(light + frame.noise[at] * normal(&seed), SATURATION);
+    frame.noise[at] *= 1 - night.understatement;
   }
-  return frame;
+  if (night.shift == 0 && night.turn == 0) return frame;
+
+  Frame result = aligned(&frame, night);
+  free_frame(&frame);
+  return result;
 }

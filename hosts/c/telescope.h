@@ -14,9 +14,12 @@ typedef struct { double x, y, flux; Shape shape; } Source;
 // `fwhm` is in pixels, and grows by the fraction `drift` across the field. `cloud` is the fraction
 // of light that's lost at the far corner. `frames` is how many exposures were averaged. If
 // `is_averaged`, a star's profile is averaged over each pixel, and not taken at its middle. Stars
-// are longer than they're wide by the fraction `stretch`, along `angle`, and keep their area.
+// are longer than they're wide by the fraction `stretch`, along `angle`, and keep their area. The
+// camera is off by `shift` pixels each way and turned by `turn` radians, which bilinear resampling
+// undoes. The noise that's stated is too low by the fraction `understatement`.
 typedef struct {
   double fwhm, drift, transparency, cloud, sky, sky_slope, frames, read_variance, stretch, angle;
+  double shift, turn, understatement;
   bool is_averaged;
 } Night;
 
