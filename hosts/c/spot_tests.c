@@ -1013,6 +1013,28 @@ static void test_an_exposure_that_was_shifted_by_half_a_pixel(void) {
   check_with_star(scene, 291, 291, 0, 3000);
 }
 
+// One picture or both were aligned, or their noise is understated. A turn makes the noise that's
+// shared come and go in stripes.
+static void test_any_noise_that_is_shared_or_understated(void) {
+  Scene scene = trial.draw % 3 ? field_a() : scattered_field(300);
+  scene.archived.frames = any_depth();
+  scene.last.fwhm = between(3, 4.6);
+  Night *nights[] = {&scene.last, &scene.archived};
+  for (int n = 0; n < 2; n++) {
+    if (trial.draw % 4 == 3) nights[n]->understatement = between(0.1, 0.25);
+    if (trial.draw % 4 != n && trial.draw % 4 != 2) continue;
+    nights[n]->shift = between(0, 1);
+    nights[n]->turn = log_between(2e-4, 2e-2);
+  }
+
+  double x, y;
+  do {
+    x = between(30, 480);
+    y = between(30, 480);
+  } while (!is_open_sky(&scene, x, y));
+  check_with_star(scene, x, y, 0, 4000);
+}
+
 // If this isn't empty, only the tests that have it in their names are run.
 static const char *wanted_name = "";
 
@@ -1099,6 +1121,7 @@ int main(int argc, char **argv) {
   RUN_SOME(test_a_faint_change_near_bright_light_with_any_star_radius, 30);
   RUN_SOME(test_any_radii_on_any_night, 150);
   RUN(test_an_exposure_that_was_shifted_by_half_a_pixel, 2);
+  RUN_SOME(test_any_noise_that_is_shared_or_understated, 40);
   RUN_SOME(test_a_saturated_star_on_a_stretched_night, 60);
   RUN_STRETCHED(test_any_bright_star_on_any_stretched_night, 60);
   RUN_STRETCHED(test_any_bright_star_on_a_badly_stretched_night, 60);
