@@ -38,4 +38,5 @@
 - A small change in a star that outshines all of the fitted ones a hundred times may be placed up to about two pixels off.
 - Fluxes and the FWHM assume Gaussian stars. With realistic wings, a flux comes out about a tenth low. A spot that's measured against a glow is taken to have such wings, so there a Gaussian star comes out about a fifth high.
 - Patchy seeing, or a cluster of stars that really change together, can also be refused as `patchy_cloud`. So can a small, real change near the edge, under cloud that thickens unevenly.
+- A spot's error is raised to match the scatter of the difference itself, among places with a like stated noise. That allows for pictures that were resampled to align them, and for noise that's a little understated. It's never lowered, and the output's noise doesn't include it. In a field under about 100 pixels each way, the stated noise is taken at its word.
 - Noise alone reaches the default threshold about once in three million pixels.

@@ -4,6 +4,7 @@ import ./src/aperture { Detector }
 import ./src/clearance { Clearance, is_clear }
 import ./src/cloud { is_patchy }
 import ./src/difference { Difference, is_blank_under, is_exact_mask }
+import ./src/excess { Excess }
 import ./src/image { Image, Pair, pair_up }
 import ./src/kernel { Surface }
 import ./src/matching { Demands, Match, covers, fit_to, match_stars }
@@ -137,6 +138,7 @@ export fn subtract(
   detector = Detector {
     kernel,
     doubt,
+    excess: Excess(pair, change, kernel, sigma),
     sigma,
     blur_variance,
     threshold,

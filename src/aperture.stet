@@ -3,6 +3,7 @@
 import math { dot, pi, sum }
 import ./difference { Difference }
 import ./doubt { Doubt }
+import ./excess { Excess }
 import ./image { Image, Pair }
 import ./kernel { Kernel, blur }
 import ./patch { Patch, median }
@@ -14,6 +15,7 @@ import ./wings { halo_at, halo_reach, sky_around }
 pub data Detector {
   kernel: Kernel,
   doubt: Doubt,
+  excess: Excess,
   sigma: F64,
   blur_variance: F64,
   threshold: F64,
@@ -76,8 +78,14 @@ pub fn Aperture.reference_variance(self, pair: Pair, fitted: Kernel) -> F64 {
   Aperture { x: @x, y: @y, weights: blur(padded, mirrored) }.variance(pair.reference)
 }
 
+// The variance that the pictures' noise gives, both directly and through the kernel's errors.
+pub fn Aperture.noise_variance(self, pair: Pair, detector: Detector) -> F64 {
+  direct = @variance(pair.exposure) + @reference_variance(pair, detector.kernel)
+  detector.excess.at(pair, @x, @y) * direct + @kernel_variance(pair, detector)
+}
+
 // The variance that the kernel's own errors add, which grows with the starlight in its reach.
-pub fn Aperture.kernel_variance(self, pair: Pair, detector: Detector) -> F64 {
+fn Aperture.kernel_variance(self, pair: Pair, detector: Detector) -> F64 {
   sky = median(@map((x, y, _) => pair.reference.pixel_at(x, y)))
 
   // As above, the pixels that are bad or outside the field get no weight.

@@ -51,8 +51,9 @@ fn find_witnesses(
 
       aperture = Aperture(pair, change, bell, x, y)
       light = aperture.steady_light(pair, change)
-      variance = aperture.variance(pair.exposure)
+      stated = aperture.variance(pair.exposure)
         + detector.kernel.at(x, y).sum().powi(2) * aperture.variance(reference)
+      variance = detector.excess.at(pair, x, y) * stated
       if not (light >= min_light * variance.sqrt()) { continue }
 
       witnesses.push(Witness {

@@ -4,6 +4,8 @@ import math { pi }
 import random
 import ./aperture { Detector }
 import ./clearance { Clearance }
+import ./difference { Difference }
+import ./excess { Excess }
 import ./image { Image, Pair, pair_up }
 import ./kernel { Kernel, Surface }
 import ./matching { Demands, Match, match_stars }
@@ -107,9 +109,10 @@ pub fn true_detector() -> Detector {
   bell = Patch.gaussian(5, blur_variance.sqrt())
   coefficients: List<Patch> = [bell.map(value => value / bell.sum())]
   exact = Kernel { radius: 5, surface: Surface { width, height, degree: 0 }, coefficients }
-  doubt = match_of(
-    photograph(star_grid(0), sharp_night, 1),
-    photograph(star_grid(0), plain_night, 2),
-  ).doubt
-  Detector { kernel: exact, doubt, sigma, blur_variance, threshold: 5.0, tolerance: 0.01 }
+  (reference, exposure) =
+    (photograph(star_grid(0), sharp_night, 1), photograph(star_grid(0), plain_night, 2))
+  doubt = match_of(reference, exposure).doubt
+  pair = pair_of(reference, exposure)
+  excess = Excess(pair, Difference(pair, Clearance(pair), exact, 0.0), exact, sigma)
+  Detector { kernel: exact, doubt, excess, sigma, blur_variance, threshold: 5.0, tolerance: 0.01 }
 }

@@ -18,7 +18,8 @@ pub data Spot {
   y_offset: F64,
   // The light that was gained, or lost if it's negative, in the exposure's unit.
   flux: F64,
-  // The size of `flux` over its error, which includes what bright stars may leave behind.
+  // The size of `flux` over its error, which includes what bright stars may leave behind, and the
+  // noise that aligning has shared among pixels.
   significance: F64,
   // Part of it is masked, so its flux and position are less sure.
   is_near_mask: Bool,
@@ -74,13 +75,11 @@ fn measure_peak(
   bell = Patch.gaussian(radius, detector.sigma, x_offset, y_offset)
   aperture = Aperture(pair, change, bell, x, y)
   signal = aperture.signal(pair, change)
-  own_variance = aperture.variance(pair.exposure)
+  own_variance = detector.excess.at(pair, x, y) * aperture.variance(pair.exposure)
 
   // Most peaks are only noise, and can be told from that before the slower errors are worked out.
   if signal.abs() < detector.threshold * own_variance.sqrt() { return none }
-  variance = own_variance
-    + aperture.reference_variance(pair, detector.kernel)
-    + aperture.kernel_variance(pair, detector)
+  variance = aperture.noise_variance(pair, detector)
     + aperture.residue_variance(pair, change, detector)
     + aperture.glow_variance(pair, detector.kernel)
   significance = signal.abs() / variance.sqrt()
@@ -161,8 +160,9 @@ fn glowing_places(
   var corners = Set<(Int, Int)>()
   for y in 0..pair.height {
     for x in 0..pair.width {
-      is_bright = response.at(x, y).powi(2) >= limit * pair.variance_at(x, y, gain)
-      if is_bright and is_unmasked(change.mask, pair, x, y) {
+      contrast = response.at(x, y).powi(2) / pair.variance_at(x, y, gain)
+      if not (contrast >= limit and is_unmasked(change.mask, pair, x, y)) { continue }
+      if contrast >= limit * detector.excess.at(pair, x, y) {
         corners.add((x - x % side, y - y % side))
       }
     }
@@ -206,10 +206,7 @@ fn measure_on_glow(
   Sighting { x, y, x_offset, y_offset, flux, aperture, response, glow_variance, lumpiness } =
     try glow.sighting(detector, limit)
   if not is_unmasked(change.mask, pair, x, y) { return none }
-  variance = aperture.variance(pair.exposure)
-    + aperture.reference_variance(pair, detector.kernel)
-    + aperture.kernel_variance(pair, detector)
-    + glow_variance
+  variance = aperture.noise_variance(pair, detector) + glow_variance
 
   // Where the light isn't smooth, as beside a trail, the star has to stand out from its lumps too.
   plain = Aperture(pair, change, detector.bell(), x, y)
