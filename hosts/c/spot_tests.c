@@ -275,6 +275,14 @@ static void test_the_sky_in_any_crowd(void) {
   check_scene(&scene);
 }
 
+static void test_a_sky_that_rises_and_falls(void) {
+  Scene scene = field_a();
+  scene.last.wave = 100;
+  scene.last.wavelength = 200;
+  scene.last.wave_angle = 0.6;
+  check_scene(&scene);
+}
+
 static void test_no_change(void) {
   Scene scene = field_a();
   check_scene(&scene);
@@ -1078,6 +1086,7 @@ int main(int argc, char **argv) {
   RUN(test_the_sky_around_any_brilliant_star, 30);
   RUN_SOME(test_the_far_wings_of_any_brilliant_star, 80);
   RUN(test_the_sky_in_any_crowd, 6);
+  RUN(test_a_sky_that_rises_and_falls, 1);
   RUN(test_no_change, 3);
   RUN(test_the_brightest_star_changes, 3);
   RUN(test_bright_stars_change_anywhere, 40);

@@ -161,6 +161,10 @@ Frame photograph(const Source *stars, int count, int width, int height, Night ni
   for (int i = 0; i < count; i++) draw(&frame, on_camera(stars[i], width, height, night), night);
   for (size_t at = 0; at < frame.area; at++) {
     double light = frame.pixels[at] + night.sky + night.sky_slope * (at % width);
+    if (night.wave != 0) {
+      double along = at % width * cos(night.wave_angle) + at / width * sin(night.wave_angle);
+      light += night.wave * sin(2 * M_PI * along / night.wavelength);
+    }
     frame.noise[at] = sqrt((light + night.read_variance) / night.frames);
     frame.pixels[at] = fmin(light + frame.noise[at] * normal(&seed), SATURATION);
     frame.noise[at] *= 1 - night.understatement;

@@ -16,10 +16,11 @@ typedef struct { double x, y, flux; Shape shape; } Source;
 // `is_averaged`, a star's profile is averaged over each pixel, and not taken at its middle. Stars
 // are longer than they're wide by the fraction `stretch`, along `angle`, and keep their area. The
 // camera is off by `shift` pixels each way and turned by `turn` radians, which bilinear resampling
-// undoes. The noise that's stated is too low by the fraction `understatement`.
+// undoes. The noise that's stated is too low by the fraction `understatement`. The sky rises and
+// falls by `wave`, every `wavelength` pixels along `wave_angle`.
 typedef struct {
   double fwhm, drift, transparency, cloud, sky, sky_slope, frames, read_variance, stretch, angle;
-  double shift, turn, understatement;
+  double shift, turn, understatement, wave, wavelength, wave_angle;
   bool is_averaged;
 } Night;
 
