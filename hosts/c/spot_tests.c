@@ -283,6 +283,20 @@ static void test_a_sky_that_rises_and_falls(void) {
   check_scene(&scene);
 }
 
+// Scattered light is smooth, but what's left of it is steepest at the edges of the field and of a
+// mask. The sky may climb by up to a seventh of its noise with each pixel.
+static void test_any_smooth_sky(void) {
+  Scene scene = field_a();
+  scene.last.fwhm = between(3, 5);
+  scene.last.wavelength = between(130, 400);
+  scene.last.wave = between(0.2, 0.5) * scene.last.wavelength;
+  scene.last.wave_angle = between(0, 2 * M_PI);
+  add_star(&scene, 151, 361, 3e6, 3e6);
+  add_star(&scene, 291, 291, 0, 8000);
+  double flux = check_scene(&scene);
+  CHECK(5500 < flux && flux < 9500, "a new star of 8000 is listed as %.0f", flux);
+}
+
 static void test_no_change(void) {
   Scene scene = field_a();
   check_scene(&scene);
@@ -1087,6 +1101,7 @@ int main(int argc, char **argv) {
   RUN_SOME(test_the_far_wings_of_any_brilliant_star, 80);
   RUN(test_the_sky_in_any_crowd, 6);
   RUN(test_a_sky_that_rises_and_falls, 1);
+  RUN_SOME(test_any_smooth_sky, 15);
   RUN(test_no_change, 3);
   RUN(test_the_brightest_star_changes, 3);
   RUN(test_bright_stars_change_anywhere, 40);
