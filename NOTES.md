@@ -31,12 +31,12 @@
 - A star has varied if its light is about 3.5 standard deviations from what the others predict. So a star can be dropped for a change that's too small to list.
 - A star that decides most of the kernel around it is also compared with a kernel from the others, and is dropped if it has moved or has something new beside it.
 - The job is refused if the kernel's radius is under three times the Gaussian width of the blur that's needed, or under twice that of the exposure's stars.
-- A change that's smooth over more than about 64 pixels is taken for sky, and removed. The sky isn't measured in bright stars' halos, where it follows the sky around them.
+- A change that's smooth over much more than 64 pixels is taken for sky, and removed. A sky that curves faster is partly left in the difference. The sky isn't measured in bright stars' halos, where it follows the sky around them.
 - Fading is listed as well as brightening, with a negative flux. By default a star has to change by about 5%, however bright it is, and so does a galaxy that's about as sharp as one.
 - A spot on a galaxy or near a much brighter star has to stand out from the smooth glow that those leave, and from the rings that the kernel's own errors may leave. Where the glow is lumpy, as beside a trail, it has to stand out from the lumps too. Glows and rings stay in the difference image, and aren't in its noise. The rings are worst around a star that far outshines the fitted ones, and from a noisy reference.
-- A spot has to stand out from the level of the difference around it, if that's beyond its noise. When stars are stretched, it takes more near a bright star, and most at the edge of a saturated one's mask.
+- A spot's flux and significance are measured above the level and slope of the difference around it, if those are beyond its noise. So something new that's many times wider than a star, like a comet, is listed only if it's bright, and with a small part of its flux. When stars are stretched, it takes more near a bright star, and most at the edge of a saturated one's mask.
 - A small change in a star that outshines all of the fitted ones a hundred times may be placed up to about two pixels off.
-- Fluxes and the FWHM assume Gaussian stars. With realistic wings, a flux comes out about a tenth low. A spot that's measured against a glow is taken to have such wings, so there a Gaussian star comes out about a fifth high.
+- Fluxes and the FWHM assume Gaussian stars. With realistic wings, a flux comes out about a sixth low. A spot that's measured against a glow is taken to have such wings, so there a Gaussian star comes out about a fifth high.
 - Patchy seeing, or a cluster of stars that really change together, can also be refused as `patchy_cloud`. So can a small, real change near the edge, under cloud that thickens unevenly.
 - A spot's error is raised to match the scatter of the difference itself, among places with a like stated noise. That allows for pictures that were resampled to align them, and for noise that's a little understated. It's never lowered, and the output's noise doesn't include it. In a field under about 100 pixels each way, the stated noise is taken at its word.
 - Noise alone reaches the default threshold about once in three million pixels.

@@ -125,15 +125,36 @@ pub fn Aperture.above_sky(self, level_at: fn(Int, Int) -> F64) -> F64 {
 // A level has to be this many standard deviations from 0 to be believed.
 const min_level = 3.0
 
-// The difference's median in a square twice as wide as the aperture, or 0 if that may be only
-// noise. The aperture's own pixel has to be unmasked.
-pub fn Aperture.level_around(self, pair: Pair, change: Difference) -> F64 {
-  square = Aperture(pair, change, Patch.filled_by(2 * @weights.radius, (_, _) => 1.0), @x, @y)
-  levels = square.map((x, y, _) => F64(change.pixels[y * pair.width + x]))
+// What the difference's own level adds to the signal, or 0 if that may be only noise. It's measured
+// in a square twice as wide as the aperture. A mask or the field's edge may leave that all on one
+// side, so its slope is followed. The aperture's own pixel has to be unmasked.
+pub fn Aperture.background(self, pair: Pair, change: Difference) -> F64 {
+  radius = @weights.radius
+  square = Aperture(pair, change, Patch.filled_by(2 * radius, (_, _) => 1.0), @x, @y)
+  (across, down) = (square.slope(pair, change, radius, 0), square.slope(pair, change, 0, radius))
+  levels = square.map((x, y, _) => {
+    F64(change.pixels[y * pair.width + x]) - across * F64(x - @x) - down * F64(y - @y)
+  })
+
   noise = median(square.map((x, y, _) => F64(change.noise[y * pair.width + x])))
-  error = noise * (pi / 2.0 / F64(levels.size)).sqrt()
-  level = median(levels)
-  if level.abs() > min_level * error { level } else { 0.0 }
+  error = @weights.sum() * noise * (pi / 2.0 / F64(levels.size)).sqrt()
+  tilt = sum(@map((x, y, weight) => weight * (across * F64(x - @x) + down * F64(y - @y))))
+  total = @weights.sum() * median(levels) + tilt
+  if total.abs() > min_level * error { total } else { 0.0 }
+}
+
+// The difference's median rise for each pixel, between those with a weight that are this far apart.
+fn Aperture.slope(self, pair: Pair, change: Difference, dx: Size, dy: Size) -> F64 {
+  var rises = List<F64>()
+  for v in -@weights.radius..=@weights.radius - dy {
+    for u in -@weights.radius..=@weights.radius - dx {
+      if @weights.at(u, v) == 0.0 or @weights.at(u + dx, v + dy) == 0.0 { continue }
+      at = (@y + v) * pair.width + @x + u
+      rises.push(F64(change.pixels[at + dy * pair.width + dx]) - F64(change.pixels[at]))
+    }
+  }
+
+  if rises.is_empty() { 0.0 } else { median(rises) / F64(dx + dy) }
 }
 
 // The starlight that the blurred reference puts here.

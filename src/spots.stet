@@ -82,15 +82,15 @@ fn measure_peak(
   variance = aperture.noise_variance(pair, detector)
     + aperture.residue_variance(pair, change, detector)
     + aperture.glow_variance(pair, detector.kernel)
-  significance = signal.abs() / variance.sqrt()
+  if signal.abs() < detector.threshold * variance.sqrt() { return none }
+
+  // What's left of the sky, or a brilliant star's far wings, would lift noise over the threshold.
+  rise = signal - aperture.background(pair, change)
+  significance = signal.sign() * rise / variance.sqrt()
   if not (significance >= detector.threshold) { return none }
 
-  // A brilliant star's wings reach past its halo, and would lift noise over the threshold.
-  rise = signal - aperture.weights.sum() * aperture.level_around(pair, change)
-  if rise.abs() < detector.threshold * variance.sqrt() { return none }
-
   weights = aperture.weights.values
-  flux = signal * bell.sum() / dot(weights, weights)
+  flux = rise * bell.sum() / dot(weights, weights)
   Spot { x, y, x_offset, y_offset, flux, significance, is_near_mask: weights.has(0.0) }
 }
 
