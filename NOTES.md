@@ -1,10 +1,12 @@
 # Notes
 
 ## Open questions
-- **Should a job that breaks rule 8 be refused?** Today it isn't. A bright star that wasn't fitted, and lies beyond the fitted ones with only faint stars near it, breaks the 1% in about one field of 75, by up to about 1% more. It can reach about 4% in a corner if the seeing also drifts by a fifth. Faint stars can't give the kernel any better there, and such a ring can't be told from a small real change. Noise alone also passes five sigma in about one pixel of two million.
+- **Should a job that breaks rule 8 be refused?** Today it isn't. A bright star that wasn't fitted, and lies beyond the fitted ones with only faint stars near it, breaks the 1% in about one field of 75, by up to about 1% more. It's one of 35 from a noisy reference on a barely soft night. It can reach about 4% in a corner if the seeing also drifts by a fifth. Faint stars can't give the kernel any better there, and such a ring can't be told from a small real change. Noise alone also passes five sigma in about one pixel of two million.
 - **Should a cloud that would list only a handful of stars be refused?** It looks just like a few variables, so today it may pass. README.md gives the limit.
 - **Should stars that are 1.3 to 1.5 times as long as they're wide be refused too?** Today they aren't, since nearly all such jobs are right. But a star of 100 million or more then gives a spot of 5 to about 6 sigma in about one field of 30, and a faint change at README.md's nearest distances is missed about once in 15.
-- **Is "12 sigma clear" in rule 9 meant after the glow is fitted?** The tests take it so, and draw changes of 16 sigma by the pictures' noise. From 3 to 6 pixels outside a saturated star's mask, up to about one of those in 40 is missed, even with round stars. It isn't known whether they stood 12 sigma clear.
+- **Is "12 sigma clear" in rule 9 meant after the glow is fitted?** The tests take it so, and draw changes of 16 sigma by the pictures' noise. From 3 to 6 pixels outside a saturated star's mask, about one of those in 50 is missed, even with round stars, and one in 20 if that star is barely saturated. At 24 sigma it's one in 500. It isn't known whether they stood 12 sigma clear.
+- **Should a new star that saturates be listed?** The spec says that no spot is centered on a masked pixel, so today it isn't, and the brightest nova shows only in the output's mask.
+- **Should a step in the sky, or coarsely rounded pixels, be allowed for?** Today the caller has to avoid them, as README.md says. An unmasked step of twice a pixel's noise gives dozens of spots of 5 to 7 sigma.
 
 ## Rules that must always hold
 1. A saturated or masked star never helps fit the kernel.
@@ -12,7 +14,7 @@
 3. A refusal leaves my output buffers exactly as they were.
 4. Every output pixel whose kernel touches a bad pixel is masked, and no other is.
 5. No listed spot is centered on a masked or bad pixel.
-6. When a job succeeds, steady stars, steady galaxies and empty sky give no more spots than noise would, within README.md's limit for cloud.
+6. When a job succeeds, steady stars, steady galaxies and empty sky give no more spots than noise would, within README.md's limits for cloud and the camera.
 7. A clear change in an unmasked star is listed, even if it's the brightest in the field, and that star isn't among the fitted ones.
 8. When the exposure is at least a quarter wider than the reference, a steady star leaves no pixel, within 10 pixels of it, beyond five times that pixel's noise plus 1% of the star's peak. That's 5% on other nights that are no sharper than the reference, and 15% on sharper ones. This is for a star that's no brighter than the brightest fitted one, and is clear of brighter stars' halos. Stretched stars are compared in the direction where the exposure's are least wide beside the reference's.
 9. A star that appears or vanishes on a galaxy, or in a brighter star's unmasked wings, is listed if it stands 12 sigma clear of the smooth light around it. README.md says how near a bright star that holds.

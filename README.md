@@ -16,9 +16,9 @@ dist/demo dist/demo.pgm
 The demo simulates two nights, between which one star fades and another appears. It saves both beside their difference, and prints:
 
 ```text
-34 stars, flux scale 0.828, FWHM 4.5, misfit 0.98
-(140.0, 379.9) flux -10846, 32.1 sigma
-(300.2, 200.4) flux +3236, 17.7 sigma
+34 stars, flux scale 0.828, FWHM 4.4, misfit 0.98
+(140.0, 379.9) flux -10283, 31.2 sigma
+(300.2, 200.4) flux +2952, 15.7 sigma
 ```
 
 ## Calling it
@@ -42,7 +42,7 @@ These are for the default options, and stars that are up to 5 pixels wide and up
 
 - anywhere on a galaxy that's at least twice as wide as a star,
 - 10 pixels or more from the middle of a bright, unsaturated star, or
-- 3 pixels or more outside a saturated star's mask. Allow 10 if that star is over about 40 times too bright.
+- 3 pixels or more outside a saturated star's mask. Allow 10 if that star is over about 40 times too bright. Within 6 pixels of the mask, up to one such change in 20 is still missed, mostly from a noisy reference.
 
 Nearer than that it takes more. Within about 6 pixels of a bright star, it can take a tenth of that star's light, or more on a soft night. On the core of a star, or of a galaxy that's about as sharp, a change has to be about five times `tolerance`.
 
@@ -59,6 +59,8 @@ The limit is that a cloud which shows clearly in four stars or fewer can't be to
 | Sharper | 15% |
 
 Stretched stars are compared in the direction where the exposure's are least wide beside the reference's. This is for a star that's no brighter than the brightest fitted one, and is clear of brighter stars' halos. The top of NOTES.md has a rare exception to the 1%.
+
+**The camera.** Mask any seam where the sky steps by more than a pixel's noise, as between two amplifiers, or it may be listed as a row of faint spots. Pixels that were rounded to whole counts need a noise of at least one count.
 
 ## What's proved
 
@@ -85,7 +87,7 @@ All of the tests use simulated skies. None uses real telescope data.
 - That what a bad pixel holds changes nothing in the rest of the work. A test overwrites the bad pixels, and expects the same output.
 - That a fit to just the reported stars gives an answer.
 - All of the numerical work: which stars are isolated and steady, the kernel, the sky, the noise, and the spots' positions, fluxes and significances.
-- That what has changed is listed and isn't fitted, and that steady stars, steady galaxies and empty sky give no more spots than noise. About 1,300 fields are drawn, with bright variables, sharp nights, cloud, crowds, galaxies, saturated stars, stretched stars and radii from 1 to 12. `stet test --scripts` runs about 500 of them, and `sh slow/spots.sh` runs them all.
-- The limits above, for bright light, cloud and rings. Those for cloud are tested with round stars only.
+- That what has changed is listed and isn't fitted, and that steady stars, steady galaxies and empty sky give no more spots than noise. About 1,400 fields are drawn, with bright variables, sharp nights, cloud, crowds, any share of galaxies, saturated stars, stretched stars, curved skies, resampled pictures and radii from 1 to 12. `stet test --scripts` runs about 500 of them, and `sh slow/spots.sh` runs them all.
+- The limits above, for bright light, cloud and rings. Those for cloud are tested with round stars only. Those for the camera were measured by hand, and have no test.
 - Calls from C: a whole 2048 × 4096 chip, several threads at once, and untouched output when memory runs out.
 - That a call ends without a panic. Indexes and integer sums are checked at run time.
