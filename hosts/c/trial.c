@@ -1,0 +1,200 @@
+#include "trial.h"
+
+#include <math.h>
+#include <stdlib.h>
+#include <string.h>
+#include <sys/wait.h>
+#include <unistd.h>
+
+enum { UNWRITTEN = 0x5a };
+
+Trial trial;
+
+double between(double low, double high) {
+  return low + (high - low) * uniform(&trial.random);
+}
+
+double log_between(double low, double high) { return exp(between(log(low), log(high))); }
+
+uint64_t new_seed(void) { return between(0, 0x1p52); }
+
+Night night(double fwhm, double frames) {
+  Night night = {.fwhm = fwhm, .transparency = 1, .sky = 500, .frames = frames,
+                 .read_variance = 25, .is_averaged = true};
+  if (trial.max_stretch > 0) {
+    night.stretch = between(0, trial.max_stretch);
+    night.angle = between(0, M_PI);
+  }
+  return night;
+}
+
+void add_star(Scene *scene, double x, double y, double before, double after) {
+  scene->before[scene->count] = (Source){.x = x, .y = y, .flux = before};
+  scene->after[scene->count++] = (Source){.x = x, .y = y, .flux = after};
+}
+
+void add_galaxy(Scene *scene, double x, double y, double flux, Shape shape) {
+  scene->before[scene->count] = scene->after[scene->count] = (Source){x, y, flux, shape};
+  scene->count++;
+}
+
+Scene field_a(void) {
+  Scene scene = {.side = 512, .archived = night(2.8, 9), .last = night(3.8, 1)};
+  for (int n = 0; n < A_STARS; n++) {
+    double flux = n == A_BRIGHT ? 500000 : 20000;
+    add_star(&scene, 46 + 70 * (n % 7), 46 + 70 * (n / 7), flux, flux);
+  }
+  return scene;
+}
+
+Scene field_b(double archived_fwhm, double last_fwhm) {
+  Scene scene = {.side = 1024, .archived = night(archived_fwhm, 1), .last = night(last_fwhm, 1)};
+  for (int n = 0; n < 400; n++) {
+    int i = n % 20, j = n / 20;
+    double flux = i % 4 == 1 && j % 4 == 1 ? 300000 : 10000;
+    add_star(&scene, 37 + 50 * i, 37 + 50 * j, flux, flux);
+  }
+  return scene;
+}
+
+Scene scattered_field(int count) {
+  Scene scene = {.side = 512, .count = count, .archived = night(2.8, 9), .last = night(3.8, 1)};
+  scatter_stars(scene.before, count, scene.side, scene.side, new_seed());
+  memcpy(scene.after, scene.before, sizeof scene.after);
+  return scene;
+}
+
+static bool is_unwritten(const void *bytes, size_t size) {
+  for (size_t at = 0; at < size; at++) {
+    if (((const uint8_t *)bytes)[at] != UNWRITTEN) return false;
+  }
+  return true;
+}
+
+Result subtract_into(Frame out, const Scene *scene) {
+  int side = scene->side;
+  Frame old = photograph(scene->before, scene->count, side, side, scene->archived, new_seed());
+  Frame new = photograph(scene->after, scene->count, side, side, scene->last, new_seed());
+  size_t size = out.area * sizeof(float);
+  memset(out.pixels, UNWRITTEN, size);
+  memset(out.noise, UNWRITTEN, size);
+  memset(out.mask, UNWRITTEN, out.area);
+
+  skydiff_Image before = image_of(&old), after = image_of(&new);
+  skydiff_Options options = skydiff_default_options();
+  if (scene->kernel_radius) options.kernel_radius = scene->kernel_radius;
+  if (scene->star_radius) options.star_radius = scene->star_radius;
+  Result result = skydiff_subtract(&before, &after, &options,
+                                   (skydiff_MutableF32Slice){out.pixels, out.area},
+                                   (skydiff_MutableF32Slice){out.noise, out.area},
+                                   (skydiff_MutableBytes){out.mask, out.area});
+  if (result.kind != skydiff_ReportOrRefusal_ok) {
+    CHECK(is_unwritten(out.pixels, size) && is_unwritten(out.noise, size) &&
+              is_unwritten(out.mask, out.area),
+          "a refusal wrote to the output");
+  }
+  free_frame(&old);
+  free_frame(&new);
+  return result;
+}
+
+Result subtract(const Scene *scene) {
+  Frame out = new_frame(scene->side, scene->side);
+  Result result = subtract_into(out, scene);
+  free_frame(&out);
+  return result;
+}
+
+double distance(skydiff_Spot spot, Source star) {
+  return hypot(spot.x + spot.x_offset - star.x, spot.y + spot.y_offset - star.y);
+}
+
+// Whether the spot is on star `n`, and has the sign of its change.
+static bool shows_change(const Scene *scene, int n, skydiff_Spot spot) {
+  double change = scene->after[n].flux - scene->before[n].flux;
+  return distance(spot, scene->after[n]) <= 1 && spot.flux * change > 0;
+}
+
+double check_spots(const Scene *scene, Result result) {
+  CHECK(result.kind == skydiff_ReportOrRefusal_ok, "refused, for reason %d", result.failed.kind);
+  if (result.kind != skydiff_ReportOrRefusal_ok) return NAN;
+  skydiff_Report report = result.ok;
+
+  int listings[MAX_STARS] = {0}, strays = 0;
+  double flux = 0, top = 0;
+  for (size_t i = 0; i < report.spots.size; i++) {
+    skydiff_Spot spot = report.spots.data[i];
+    int n = 0;
+    while (n < scene->count && !shows_change(scene, n, spot)) n++;
+    if (n < scene->count) {
+      listings[n]++;
+      flux += spot.flux;
+    } else {
+      strays++;
+      top = fmax(top, spot.significance);
+    }
+  }
+  CHECK(strays <= 3 && top < 6, "%d false spots, at up to %.1f sigma", strays, top);
+  trial.strays += strays;
+
+  for (int n = 0; n < scene->count; n++) {
+    Source star = scene->after[n];
+    if (star.flux == scene->before[n].flux) continue;
+    CHECK(listings[n] == 1, "(%.0f, %.0f) is listed %d times", star.x, star.y, listings[n]);
+    for (size_t i = 0; i < report.stars.size; i++) {
+      skydiff_Star fitted = report.stars.data[i];
+      CHECK(hypot(fitted.x - star.x, fitted.y - star.y) > 7, "(%.0f, %.0f) was fitted", star.x,
+            star.y);
+    }
+  }
+  skydiff_drop_Report(&report);
+  return flux;
+}
+
+double check_scene(const Scene *scene) { return check_spots(scene, subtract(scene)); }
+
+bool is_open_sky(const Scene *scene, double x, double y) {
+  for (int n = 0; n < scene->count; n++) {
+    if (hypot(x - scene->after[n].x, y - scene->after[n].y) < 30) return false;
+  }
+  return fmin(x, y) > 15 && fmax(x, y) < scene->side - 15;
+}
+
+double any_depth(void) { return between(0, 1) < 0.6 ? 1 : between(1, 9); }
+
+// If this isn't empty, only the tests that have it in their names are run.
+static const char *wanted_name = "";
+bool wants_all;
+
+void read_arguments(int argc, char **argv) {
+  wants_all = argc > 1 && !strcmp(argv[1], "--all");
+  if (argc > 2) wanted_name = argv[2];
+}
+
+void run(const char *name, void (*test)(void), int draws, double max_stretch) {
+  if (!strstr(name, wanted_name)) return;
+  pid_t child = fork();
+  if (child < 0) abort();
+  if (child > 0) return;
+
+  trial.name = name;
+  trial.max_stretch = max_stretch;
+  for (const char *letter = name; *letter; letter++) trial.random = 31 * trial.random + *letter;
+
+  int failures = 0;
+  for (trial.draw = 0; trial.draw < draws; trial.draw++) {
+    trial.has_failed = false;
+    test();
+    failures += trial.has_failed;
+  }
+  printf("%s: %d of %d draws failed, with %d false spots\n", name, failures, draws, trial.strays);
+
+  // Noise gives a spot in about one small field of six.
+  exit(failures > 0 || trial.strays > 6 + draws / 3);
+}
+
+bool has_any_failed(void) {
+  bool has_failed = false;
+  for (int status; wait(&status) > 0;) has_failed |= status != 0;
+  return has_failed;
+}

@@ -1,0 +1,92 @@
+// What the tests of simulated fields share: scenes, checks of their spots, and a runner.
+#ifndef TRIAL_H
+#define TRIAL_H
+
+#include <stdio.h>
+
+#include "skydiff.h"
+#include "telescope.h"
+
+enum { MAX_STARS = 2048 };
+
+// README.md's limits hold for stars that are up to this much longer than they're wide.
+#define MAX_STRETCH 0.3
+
+// A square field, with each star as it is in the reference and in the exposure. A radius of 0
+// stands for the default.
+typedef struct {
+  int side, count, kernel_radius, star_radius;
+  Night archived, last;
+  Source before[MAX_STARS], after[MAX_STARS];
+} Scene;
+
+typedef skydiff_ReportOrRefusal Result;
+
+// The state of the test that's running. `strays` counts spots where nothing changed, over its draws.
+// Each night's stars are drawn out by up to the fraction `max_stretch`.
+typedef struct {
+  const char *name;
+  int draw, strays;
+  bool has_failed;
+  double max_stretch;
+  uint64_t random;
+} Trial;
+
+extern Trial trial;
+extern bool wants_all;
+
+#define CHECK(condition, ...)                                    \
+  do {                                                           \
+    if (condition) break;                                        \
+    trial.has_failed = true;                                     \
+    fprintf(stderr, "%s, draw %d: ", trial.name, trial.draw);    \
+    fprintf(stderr, __VA_ARGS__);                                \
+    fputc('\n', stderr);                                         \
+  } while (0)
+
+// In field A, the star at (116, 116) outshines the other 48.
+enum { A_STARS = 49, A_BRIGHT = 8 };
+
+double between(double low, double high);
+double log_between(double low, double high);
+uint64_t new_seed(void);
+Night night(double fwhm, double frames);
+void add_star(Scene *scene, double x, double y, double before, double after);
+void add_galaxy(Scene *scene, double x, double y, double flux, Shape shape);
+Scene field_a(void);
+Scene field_b(double archived_fwhm, double last_fwhm);
+Scene scattered_field(int count);
+
+// Photographs the scene on both nights, with new noise, and subtracts into `out`.
+Result subtract_into(Frame out, const Scene *scene);
+
+Result subtract(const Scene *scene);
+double distance(skydiff_Spot spot, Source star);
+
+// Checks that the job succeeded, that each star that changed is listed once and wasn't fitted, and
+// that at most three other spots are listed, all under 6 sigma. Returns the flux of the changes.
+double check_spots(const Scene *scene, Result result);
+
+double check_scene(const Scene *scene);
+
+// Whether (x, y) is well inside the field, and away from every star.
+bool is_open_sky(const Scene *scene, double x, double y);
+
+double any_depth(void);
+void read_arguments(int argc, char **argv);
+
+// Starts a test in a process of its own, with random numbers that depend only on its name.
+void run(const char *name, void (*test)(void), int draws, double max_stretch);
+
+bool has_any_failed(void);
+
+#define RUN(test, draws) run(#test, test, draws, 0)
+
+// Runs a fifth of the draws, unless the program was given --all. Part of a name may follow that.
+#define RUN_SOME(test, draws) run(#test, test, wants_all ? draws : draws / 5, 0)
+
+// The same, with the stars of each night stretched in a direction of their own.
+#define RUN_STRETCHED(test, draws) \
+  run(#test ", stretched", test, wants_all ? draws : draws / 5, MAX_STRETCH)
+
+#endif
