@@ -1,6 +1,8 @@
 # Notes
 
 ## Open questions
+- **Is rule 11 to hold in each job, or over many?** The tests hold the median of nine stars to 15% in each of 175 crowded fields. In other draws, a little before the last fixes, one such field in a hundred was 15 to 18% off. Those were packed with bright stars or changes, and had a turned picture, overstated noise or a curved sky as well.
+- **Should a picture that was turned to align it be allowed for beside bright stars?** Its stars are sharper in some stripes than in others, which the kernel can't follow. With a turn of about a degree, a bright star can give a spot of 5 to 7 sigma, against rule 6. That was 2 of 240 fields with shared or understated noise.
 - **Should a job that breaks rule 8 be refused?** Today it isn't. A bright star that wasn't fitted, and lies beyond the fitted ones with only faint stars near it, breaks the 1% in about one field of 75, by up to about 1% more. It's one of 35 from a noisy reference on a barely soft night. It can reach about 4% in a corner if the seeing also drifts by a fifth. Faint stars can't give the kernel any better there, and such a ring can't be told from a small real change. Noise alone also passes five sigma in about one pixel of two million.
 - **Should a cloud that would list only a handful of stars be refused?** It looks just like a few variables, so today it may pass. README.md gives the limit.
 - **Should stars that are 1.3 to 1.5 times as long as they're wide be refused too?** Today they aren't, since nearly all such jobs are right. But a star of 100 million or more then gives a spot of 5 to about 6 sigma in about one field of 30, and a faint change at README.md's nearest distances is missed about once in 15.
@@ -19,6 +21,7 @@
 8. When the exposure is at least a quarter wider than the reference, a steady star leaves no pixel, within 10 pixels of it, beyond five times that pixel's noise plus 1% of the star's peak. That's 5% on other nights that are no sharper than the reference, and 15% on sharper ones. This is for a star that's no brighter than the brightest fitted one, and is clear of brighter stars' halos. Stretched stars are compared in the direction where the exposure's are least wide beside the reference's.
 9. A star that appears or vanishes on a galaxy, or in a brighter star's unmasked wings, is listed if it stands 12 sigma clear of the smooth light around it. README.md says how near a bright star that holds.
 10. Cloud that thickens evenly across the field is accepted, and so are many variables scattered over it.
+11. A new star on empty sky, clear of halos, glows and the mask, gets the significance that the noise there really allows, whatever lies elsewhere in the field. Over many such stars, the median is within 15% of the signal over its true scatter.
 
 ## Other rules
 - A pixel is also bad if it's saturated, if its noise isn't positive, or if its value or noise is NaN or at least 1e30 in size. So a new star that saturates is masked, and at most its wings are listed. If the saturation level is NaN, every pixel is bad.
@@ -36,9 +39,9 @@
 - A change that's smooth over much more than 64 pixels is taken for sky, and removed. A sky that curves faster is partly left in the difference. The sky isn't measured in bright stars' halos, where it follows the sky around them.
 - Fading is listed as well as brightening, with a negative flux. By default a star has to change by about 5%, however bright it is, and so does a galaxy that's about as sharp as one.
 - A spot on a galaxy or near a much brighter star has to stand out from the smooth glow that those leave, and from the rings that the kernel's own errors may leave. Where the glow is lumpy, as beside a trail, it has to stand out from the lumps too. Glows and rings stay in the difference image, and aren't in its noise. The rings are worst around a star that far outshines the fitted ones, and from a noisy reference.
-- A spot's flux and significance are measured above the level and slope of the difference around it, if those are beyond its noise. So something new that's many times wider than a star, like a comet, is listed only if it's bright, and with a small part of its flux. When stars are stretched, it takes more near a bright star, and most at the edge of a saturated one's mask.
+- A spot's flux and significance are measured above the level, slope and curve of the difference around it, if the level is beyond its noise. Its error is then 4% larger. So something new that's many times wider than a star, like a comet, is listed only if it's bright, and with a small part of its flux. When stars are stretched, it takes more near a bright star, and most at the edge of a saturated one's mask.
 - A small change in a star that outshines all of the fitted ones a hundred times may be placed up to about two pixels off.
 - Fluxes and the FWHM assume Gaussian stars. With realistic wings, a flux comes out about a sixth low. A spot that's measured against a glow is taken to have such wings, so there a Gaussian star comes out about a fifth high.
 - Patchy seeing, or a cluster of stars that really change together, can also be refused as `patchy_cloud`. So can a small, real change near the edge, under cloud that thickens unevenly.
-- A spot's error is raised to match the scatter of the difference itself, among places with a like stated noise. That allows for pictures that were resampled to align them, and for noise that's a little understated. It's never lowered, and the output's noise doesn't include it. In a field under about 100 pixels each way, the stated noise is taken at its word.
+- A spot's error is set to match the scatter of the difference's own empty sky, among places with a like stated noise. That allows for pictures that were resampled to align them, and for noise that's a little understated. It's lowered only if the noise is clearly overstated in every part of the field, and by half at most. The output's noise includes none of this. In a field under about 100 pixels each way, the stated noise is taken at its word.
 - Noise alone reaches the default threshold about once in three million pixels.

@@ -38,6 +38,8 @@ A call keeps no state, so several threads may call at once. A pair of 4096 × 40
 
 These are for the default options, and stars that are up to 5 pixels wide and up to 1.3 times as long as they're wide. The top of NOTES.md says what happens from there to 1.5.
 
+**On empty sky.** Clear of halos, glows and the mask, a new star's significance is its signal over that signal's true scatter, which includes its own shot noise. The median over many is right to 15%, however many bright stars, galaxies or other changes lie elsewhere. That allows for pictures that were resampled, and for noise that's stated up to a quarter too low or 1.8 times too high.
+
 **Near bright light.** A star that appears or vanishes is listed if it stands 12 sigma clear of the smooth light around it, and is:
 
 - anywhere on a galaxy that's at least twice as wide as a star,
@@ -88,6 +90,7 @@ All of the tests use simulated skies. None uses real telescope data.
 - That a fit to just the reported stars gives an answer.
 - All of the numerical work: which stars are isolated and steady, the kernel, the sky, the noise, and the spots' positions, fluxes and significances.
 - That what has changed is listed and isn't fitted, and that steady stars, steady galaxies and empty sky give no more spots than noise. About 1,400 fields are drawn, with bright variables, sharp nights, cloud, crowds, any share of galaxies, saturated stars, stretched stars, curved skies, resampled pictures and radii from 1 to 12. `stet test --scripts` runs about 500 of them, and `sh slow/spots.sh` runs them all.
+- The significances on empty sky, against the scatter in a nearly empty field on the same nights. `sh slow/ratings.sh` draws about 300 fields, and `stet test --scripts` runs about 80 of them.
 - The limits above, for bright light, cloud and rings. Those for cloud are tested with round stars only. Those for the camera were measured by hand, and have no test.
 - Calls from C: a whole 2048 × 4096 chip, several threads at once, and untouched output when memory runs out.
 - That a call ends without a panic. Indexes and integer sums are checked at run time.

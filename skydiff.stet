@@ -138,7 +138,7 @@ export fn subtract(
   detector = Detector {
     kernel,
     doubt,
-    excess: Excess(pair, change, kernel, sigma),
+    excess: Excess(pair, change, kernel, sigma, stamps),
     sigma,
     blur_variance,
     threshold,

@@ -1,6 +1,6 @@
 // Adds up the difference through a set of weights, and works out how wrong that sum may be.
 
-import math { dot, pi, sum }
+import math { dot, sum }
 import ./difference { Difference }
 import ./doubt { Doubt }
 import ./excess { Excess }
@@ -48,7 +48,7 @@ pub fn Aperture.new(pair: Pair, change: Difference, bell: Patch, x: Int, y: Int)
 }
 
 // Calls `term` with each pixel that has a weight, and that weight.
-fn Aperture.map(self, term: fn(Int, Int, F64) -> F64) -> List<F64> {
+pub fn Aperture.map(self, term: fn(Int, Int, F64) -> F64) -> List<F64> {
   var terms = List<F64>()
   for dy in -@weights.radius..=@weights.radius {
     for dx in -@weights.radius..=@weights.radius {
@@ -80,8 +80,10 @@ pub fn Aperture.reference_variance(self, pair: Pair, fitted: Kernel) -> F64 {
 
 // The variance that the pictures' noise gives, both directly and through the kernel's errors.
 pub fn Aperture.noise_variance(self, pair: Pair, detector: Detector) -> F64 {
-  direct = @variance(pair.exposure) + @reference_variance(pair, detector.kernel)
-  detector.excess.at(pair, @x, @y) * direct + @kernel_variance(pair, detector)
+  excess = detector.excess.at(pair, @x, @y)
+  excess.exposure * @variance(pair.exposure)
+    + excess.reference * @reference_variance(pair, detector.kernel)
+    + @kernel_variance(pair, detector)
 }
 
 // The variance that the kernel's own errors add, which grows with the starlight in its reach.
@@ -122,51 +124,16 @@ pub fn Aperture.above_sky(self, level_at: fn(Int, Int) -> F64) -> F64 {
   dot(@map((_, _, weight) => weight), levels) - @weights.sum() * median(levels)
 }
 
-// A level has to be this many standard deviations from 0 to be believed.
-const min_level = 3.0
-
-// What the difference's own level adds to the signal, or 0 if that may be only noise. It's measured
-// in a square twice as wide as the aperture. A mask or the field's edge may leave that all on one
-// side, so its slope is followed. The aperture's own pixel has to be unmasked.
-pub fn Aperture.background(self, pair: Pair, change: Difference) -> F64 {
-  radius = @weights.radius
-  square = Aperture(pair, change, Patch.filled_by(2 * radius, (_, _) => 1.0), @x, @y)
-  (across, down) = (square.slope(pair, change, radius, 0), square.slope(pair, change, 0, radius))
-  levels = square.map((x, y, _) => {
-    F64(change.pixels[y * pair.width + x]) - across * F64(x - @x) - down * F64(y - @y)
-  })
-
-  noise = median(square.map((x, y, _) => F64(change.noise[y * pair.width + x])))
-  error = @weights.sum() * noise * (pi / 2.0 / F64(levels.size)).sqrt()
-  tilt = sum(@map((x, y, weight) => weight * (across * F64(x - @x) + down * F64(y - @y))))
-  total = @weights.sum() * median(levels) + tilt
-  if total.abs() > min_level * error { total } else { 0.0 }
-}
-
-// The difference's median rise for each pixel, between those with a weight that are this far apart.
-fn Aperture.slope(self, pair: Pair, change: Difference, dx: Size, dy: Size) -> F64 {
-  var rises = List<F64>()
-  for v in -@weights.radius..=@weights.radius - dy {
-    for u in -@weights.radius..=@weights.radius - dx {
-      if @weights.at(u, v) == 0.0 or @weights.at(u + dx, v + dy) == 0.0 { continue }
-      at = (@y + v) * pair.width + @x + u
-      rises.push(F64(change.pixels[at + dy * pair.width + dx]) - F64(change.pixels[at]))
-    }
-  }
-
-  if rises.is_empty() { 0.0 } else { median(rises) / F64(dx + dy) }
-}
-
 // The starlight that the blurred reference puts here.
 pub fn Aperture.steady_light(self, pair: Pair, change: Difference) -> F64 {
   @above_sky((x, y) => pair.exposure.pixel_at(x, y) - F64(change.pixels[y * pair.width + x]))
 }
 
-// The square of the signal that unchanged stars may leave, here and from nearby.
-pub fn Aperture.residue_variance(self, pair: Pair, change: Difference, detector: Detector) -> F64 {
+// The signal that the halos of the exposure's light may leave here, if `gained_at` each pixel is
+// left out of that light.
+pub fn Aperture.halo(self, pair: Pair, detector: Detector, gained_at: fn(Int, Int) -> F64) -> F64 {
   blur_variance = detector.blur_variance.abs() + detector.stretch_at(@x, @y).size()
-  halo = @weights.sum() * halo_at(pair, @x, @y, detector.kernel.radius, blur_variance)
-  (detector.tolerance * @steady_light(pair, change)).powi(2) + halo * halo
+  @weights.sum() * halo_at(pair, @x, @y, detector.kernel.radius, blur_variance, gained_at)
 }
 
 // A stretched halo is steepest at the edge of its mask, where what a fit misses of it can pass for
@@ -175,7 +142,8 @@ pub fn Aperture.residue_variance(self, pair: Pair, change: Difference, detector:
 pub fn Aperture.edge_error(self, pair: Pair, detector: Detector) -> F64 {
   if not @weights.values.has(0.0) { return 0.0 }
   hidden = 1.0 - @weights.sum() / detector.bell().sum()
-  hidden * halo_at(pair, @x, @y, detector.kernel.radius, detector.stretch_at(@x, @y).size())
+  stretch = detector.stretch_at(@x, @y).size()
+  hidden * halo_at(pair, @x, @y, detector.kernel.radius, stretch, (_, _) => 0.0)
 }
 
 // The kernel matches the cores of stars, so its sum may be off by about this much, mostly for the
@@ -184,7 +152,14 @@ const sum_error = 0.05
 
 // The square of the signal that this leaves on light that's wider than the aperture, like a galaxy.
 pub fn Aperture.glow_variance(self, pair: Pair, fitted: Kernel) -> F64 {
-  sky = sky_around(pair, @x, @y, 2 * halo_reach(fitted.radius))
-  level = median(@map((x, y, _) => pair.reference.pixel_at(x, y))) - sky
+  reach = halo_reach(fitted.radius)
+  here = median(@map((x, y, _) => pair.reference.pixel_at(x, y)))
+  var level = here - sky_around(pair, @x, @y, 2 * reach)
+
+  // A clearing in a crowd is darker than the stars around it, but is no hole in a glow.
+  if level < 0.0 {
+    level = (here - sky_around(pair, @x, @y, reach)).clamp(level, 0.0)
+  }
+
   (sum_error * fitted.at(@x, @y).sum() * level * @weights.sum()).powi(2)
 }

@@ -51,9 +51,9 @@ fn find_witnesses(
 
       aperture = Aperture(pair, change, bell, x, y)
       light = aperture.steady_light(pair, change)
-      stated = aperture.variance(pair.exposure)
-        + detector.kernel.at(x, y).sum().powi(2) * aperture.variance(reference)
-      variance = detector.excess.at(pair, x, y) * stated
+      excess = detector.excess.at(pair, x, y)
+      variance = excess.exposure * aperture.variance(pair.exposure)
+        + excess.reference * detector.kernel.at(x, y).sum().powi(2) * aperture.variance(reference)
       if not (light >= min_light * variance.sqrt()) { continue }
 
       witnesses.push(Witness {

@@ -66,7 +66,7 @@ pub fn Glow.new(
   excess = detector.excess.at(pair, x, y)
   precision = Patch.filled_by(radius, (dx, dy) => {
     if not is_unmasked(change.mask, pair, x + dx, y + dy) { return 0.0 }
-    1.0 / (excess * pair.variance_at(x + dx, y + dy, gain) + (sigma * listed.at(dx, dy)).powi(2))
+    1.0 / (excess.variance_at(pair, x + dx, y + dy, gain) + (sigma * listed.at(dx, dy)).powi(2))
   })
 
   // The polynomials grow with the difference itself, so a faint glow gets little of the higher

@@ -2,6 +2,7 @@
 
 import math { dot, tau }
 import ./aperture { Aperture, Detector, is_unmasked }
+import ./background { background }
 import ./difference { Difference }
 import ./glow { Glow, Lead, Sighting, smooth_shapes }
 import ./image { Pair }
@@ -56,6 +57,9 @@ pub fn find_spots(pair: Pair, change: Difference, detector: Detector) -> List<Sp
   search_glows(pair, change, detector, response, spots).sorted_by(spot => -spot.significance)
 }
 
+// A sky that's left in the difference has kinks, which add this much to the error of a spot on it.
+const kink_allowance = 1.04
+
 // Fits a star's shape to the peak at (x, y), and returns it if it's significant.
 fn measure_peak(
   pair: Pair,
@@ -75,18 +79,25 @@ fn measure_peak(
   bell = Patch.gaussian(radius, detector.sigma, x_offset, y_offset)
   aperture = Aperture(pair, change, bell, x, y)
   signal = aperture.signal(pair, change)
-  own_variance = detector.excess.at(pair, x, y) * aperture.variance(pair.exposure)
+  own_variance = detector.excess.at(pair, x, y).exposure * aperture.variance(pair.exposure)
 
   // Most peaks are only noise, and can be told from that before the slower errors are worked out.
   if signal.abs() < detector.threshold * own_variance.sqrt() { return none }
   variance = aperture.noise_variance(pair, detector)
-    + aperture.residue_variance(pair, change, detector)
+    + (detector.tolerance * aperture.steady_light(pair, change)).powi(2)
     + aperture.glow_variance(pair, detector.kernel)
-  if signal.abs() < detector.threshold * variance.sqrt() { return none }
+  halo = aperture.halo(pair, detector, (_, _) => 0.0)
+  if signal.abs() < detector.threshold * variance.sqrt().hypot(halo) { return none }
 
   // What's left of the sky, or a brilliant star's far wings, would lift noise over the threshold.
-  rise = signal - aperture.background(pair, change)
-  significance = signal.sign() * rise / variance.sqrt()
+  level = background(aperture, pair, change)
+  rise = signal - level
+  error = variance.sqrt() * if level == 0.0 { 1.0 } else { kink_allowance }
+  if signal.sign() * rise < detector.threshold * error.hypot(halo) { return none }
+
+  // So it's no halo. Its own light leaves none either, and mustn't count against it.
+  steady_halo = aperture.halo(pair, detector, (u, v) => F64(change.pixels[v * pair.width + u]))
+  significance = signal.sign() * rise / error.hypot(min(halo, steady_halo))
   if not (significance >= detector.threshold) { return none }
 
   weights = aperture.weights.values
@@ -160,9 +171,10 @@ fn glowing_places(
   var corners = Set<(Int, Int)>()
   for y in 0..pair.height {
     for x in 0..pair.width {
-      contrast = response.at(x, y).powi(2) / pair.variance_at(x, y, gain)
-      if not (contrast >= limit and is_unmasked(change.mask, pair, x, y)) { continue }
-      if contrast >= limit * detector.excess.at(pair, x, y) {
+      square = response.at(x, y).powi(2)
+      if not (square >= limit * pair.variance_at(x, y, gain)) { continue }
+      if not is_unmasked(change.mask, pair, x, y) { continue }
+      if square >= limit * detector.excess.at(pair, x, y).variance_at(pair, x, y, gain) {
         corners.add((x - x % side, y - y % side))
       }
     }

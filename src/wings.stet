@@ -14,15 +14,23 @@ import ./stretch { Stretch }
 pub fn halo_reach(kernel_radius: Size) -> Int { 3 * kernel_radius }
 
 // The size of the halos at (x, y), as light in each pixel. `blur_variance` is how much the squares
-// of the two pictures' star widths differ.
-pub fn halo_at(pair: Pair, x: Int, y: Int, kernel_radius: Size, blur_variance: F64) -> F64 {
+// of the two pictures' star widths differ. `gained_at` is the light to leave out of a good pixel.
+pub fn halo_at(
+  pair: Pair,
+  x: Int,
+  y: Int,
+  kernel_radius: Size,
+  blur_variance: F64,
+  gained_at: fn(Int, Int) -> F64,
+) -> F64 {
   require pair.is_good(x, y)
 
   reach = halo_reach(kernel_radius)
   var levels = List<F64>(), total = 0.0, total_share = 0.0
   for dy in -reach..=reach {
     for dx in -reach..=reach {
-      level = last_level_toward(pair, x, y, dx, dy)
+      (u, v) = last_good_toward(pair, x, y, dx, dy)
+      level = pair.exposure.pixel_at(u, v) - gained_at(u, v)
       share = halo_profile(dx, dy, kernel_radius)
       if pair.is_good(x + dx, y + dy) { levels.push(level) }
       total += share * level
@@ -37,12 +45,12 @@ pub fn halo_at(pair: Pair, x: Int, y: Int, kernel_radius: Size, blur_variance: F
   spilled * (total - total_share * median(levels)).abs()
 }
 
-// The exposure at an offset from the good pixel (x, y). Light that's hidden still makes a halo, so
+// The pixel at an offset from the good pixel (x, y). Light that's hidden still makes a halo, so
 // a bad pixel counts as the last good one on the way to it.
-fn last_level_toward(pair: Pair, x: Int, y: Int, dx: Int, dy: Int) -> F64 {
+fn last_good_toward(pair: Pair, x: Int, y: Int, dx: Int, dy: Int) -> (Int, Int) {
   var u = dx, v = dy
   while not pair.is_good(x + u, y + v) { (u, v) = (u - u.sign(), v - v.sign()) }
-  pair.exposure.pixel_at(x + u, y + v)
+  (x + u, y + v)
 }
 
 // A ring that's brightest at the kernel's radius, falls as the fourth power outside, and sums to 1.
