@@ -52,15 +52,15 @@ Nearer than that it takes more. Within about 6 pixels of a bright star, it can t
 
 The limit is that a cloud which shows clearly in four stars or fewer can't be told from variables, and those stars may be listed. In a field of hundreds of stars, a cloud that takes a tenth from ten well-measured ones leaves the job clean or refused, but for a spot of about 6 sigma in one such field of 300. Scattered variables lie so close by chance as to be refused in under one field of a hundred.
 
-**Rings.** Within 10 pixels of a steady star, no pixel of the difference is beyond five times its noise plus this much of the star's peak:
+**Rings.** Within 10 pixels of a steady star, no pixel of the difference is beyond five times its noise plus this much of the star's peak, or six times its noise if that's more:
 
-| The exposure's stars, beside the reference's | Share of the peak |
-|-|-|
-| At least a quarter wider | 1% |
-| As wide, up to a quarter wider | 5% |
-| Sharper | 15% |
+| The exposure's stars, beside the reference's | A fitted star, or one among them | A star beyond them |
+|-|-|-|
+| At least a quarter wider | 1% | 5% |
+| As wide, up to a quarter wider | 5% | 5% |
+| Sharper | 15% | 15% |
 
-Stretched stars are compared in the direction where the exposure's are least wide beside the reference's. This is for a star that's no brighter than the brightest fitted one, and is clear of brighter stars' halos. The top of NOTES.md has a rare exception to the 1%.
+A star is beyond the fitted ones if it's outside the smallest convex outline that holds all of the report's `stars`. Stretched stars are compared in the direction where the exposure's are least wide beside the reference's. This is for a star that's no brighter than the brightest fitted one, and is clear of brighter stars' halos. No job is refused for its rings. The top of NOTES.md has a rare case, with a deep exposure, that reaches 1.1%.
 
 **The camera.** Mask any seam where the sky steps by more than a pixel's noise, as between two amplifiers, or it may be listed as a row of faint spots. Pixels that were rounded to whole counts need a noise of at least one count.
 

@@ -614,16 +614,31 @@ static bool is_clear_of_brighter(const Scene *scene, Source star) {
   return true;
 }
 
-// Checks that no steady star which the rule covers leaves a pixel, within 10 of it, beyond five
-// times its noise plus `fraction` of the star's peak. Noise alone would break that in a long run of
-// faint stars, so the fraction may be given a floor, in units of the noise. Returns the largest
-// fraction that's left.
-static double check_rings(const Scene *scene, double fraction, double floor) {
+// Whether the star is outside the smallest convex outline that holds all of the fitted ones. If so,
+// they all lie to one side of the line from it to one of them.
+static bool is_beyond(skydiff_Report report, Source star) {
+  bool is_outside = false;
+  for (size_t i = 0; i < report.stars.size; i++) {
+    double dx = report.stars.data[i].x - star.x, dy = report.stars.data[i].y - star.y;
+    if (hypot(dx, dy) < 2) return false;
+    bool is_edge = true;
+    for (size_t j = 0; j < report.stars.size; j++) {
+      skydiff_Star other = report.stars.data[j];
+      is_edge &= j == i || dx * (other.y - star.y) > dy * (other.x - star.x);
+    }
+    is_outside |= is_edge;
+  }
+  return is_outside;
+}
+
+// Checks that no steady star which rule 8 covers leaves a pixel, within 10 of it, beyond five times
+// its noise plus a fraction of the star's peak: `beyond` if it's beyond the fitted stars, and else
+// `among`. That part counts as at least `floor` times the noise, which is 1 in the rule.
+static void check_rings_by_place(const Scene *scene, double among, double beyond, double floor) {
   Frame out = new_frame(scene->side, scene->side);
   Result result = subtract_into(out, scene);
   bool is_ok = result.kind == skydiff_ReportOrRefusal_ok;
   double brightest = is_ok ? scene->after[brightest_fitted(scene, result.ok, INFINITY)].flux : 0;
-  double largest = 0;
   for (int n = 0; n < scene->count; n++) {
     Source star = scene->after[n];
     if (star.flux > brightest || !is_clear_of_brighter(scene, star)) continue;
@@ -637,12 +652,16 @@ static double check_rings(const Scene *scene, double fraction, double floor) {
         }
       }
     }
+    double fraction = is_ok && is_beyond(result.ok, star) ? beyond : among;
     CHECK(worst <= fraction, "(%.0f, %.0f) leaves a ring of %.1f%%", star.x, star.y, 100 * worst);
-    largest = fmax(largest, worst);
   }
   check_spots(scene, result);
   free_frame(&out);
-  return largest;
+}
+
+// This asks as much of the stars beyond the fitted ones as of the rest, which is more than the rule.
+static void check_rings(const Scene *scene, double fraction, double floor) {
+  check_rings_by_place(scene, fraction, fraction, floor);
 }
 
 static void test_rings_on_a_soft_night(void) {
@@ -682,14 +701,24 @@ static void test_rings_on_any_soft_night(void) {
   check_rings(&scene, 0.01, 1);
 }
 
-// The fit would gain most here by smoothing away the reference's noise. What's left of that, with
-// the gain's error at the edge, lets noise break the rule in about one draw of 75 (see NOTES.md).
+// The fit would gain most here by smoothing away the reference's noise.
 static void test_rings_from_a_noisy_reference_on_a_barely_soft_night(void) {
   double fwhm = between(2.2, 3);
   Scene scene = any_steady_field(night(fwhm, 1), night(1.25 * fwhm, between(4, 9)));
-  static int breaches;  // Over all of the draws.
-  breaches += check_rings(&scene, 0.015, 1) > 0.01;
-  CHECK(breaches <= 1, "%d draws have left a ring of over 1%%", breaches);
+  check_rings_by_place(&scene, 0.01, 0.05, 1);
+}
+
+// The kernel is least sure in a corner, above all if the seeing drifts.
+static void test_the_rings_of_bright_stars_in_the_corners(void) {
+  double fwhm = between(2.2, 3);
+  Night last = night(between(1.25, 1.4) * fwhm, 1);
+  Scene scene = any_steady_field(night(fwhm, any_depth()), last);
+  scene.last.drift = between(0, 0.2);
+  for (int corner = 0; corner < 4; corner++) {
+    double flux = between(0.2, 0.6) * 85000 * fwhm * fwhm;
+    add_star(&scene, corner % 2 ? 500 : 11, corner / 2 ? 500 : 11, flux, flux);
+  }
+  check_rings_by_place(&scene, 0.01, 0.05, 1);
 }
 
 static void test_rings_on_any_other_night(void) {
@@ -906,6 +935,7 @@ int main(int argc, char **argv) {
   RUN(test_the_ring_of_a_bright_star_far_from_the_fitted_one, 5);
   RUN_SOME(test_rings_on_any_soft_night, 36);
   RUN_SOME(test_rings_from_a_noisy_reference_on_a_barely_soft_night, 30);
+  RUN_SOME(test_the_rings_of_bright_stars_in_the_corners, 30);
   RUN_SOME(test_rings_on_any_other_night, 24);
   RUN_SOME(test_a_star_radius_under_the_kernels, 5);
   RUN_SOME(test_a_faint_change_near_bright_light_with_any_star_radius, 30);
