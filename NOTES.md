@@ -7,7 +7,6 @@
 - **Is rule 8's floor of one sigma right?** Noise alone passes five sigma in about one pixel of two million, so around faint stars no difference could keep to five sigma plus 1%. The tests have always allowed six there, and the rule now says so.
 - **Should a cloud that would list only a handful of stars be refused?** It looks just like a few variables, so today it may pass. README.md gives the limit.
 - **Should stars that are 1.3 to 1.5 times as long as they're wide be refused too?** Today they aren't, since nearly all such jobs are right. But a star of 100 million or more then gives a spot of 5 to about 6 sigma in about one field of 30, and a faint change at README.md's nearest distances is missed about once in 15.
-- **Is "12 sigma clear" in rule 9 meant after the glow is fitted?** The tests take it so, and draw changes of 16 sigma by the pictures' noise. From 3 to 6 pixels outside a saturated star's mask, about one of those in 50 is missed, even with round stars, and one in 20 if that star is barely saturated. At 24 sigma it's one in 500. It isn't known whether they stood 12 sigma clear.
 - **Should a new star that saturates be listed?** The spec says that no spot is centered on a masked pixel, so today it isn't, and the brightest nova shows only in the output's mask.
 - **Should a step in the sky, or coarsely rounded pixels, be allowed for?** Today the caller has to avoid them, as README.md says. An unmasked step of twice a pixel's noise gives dozens of spots of 5 to 7 sigma.
 
@@ -20,7 +19,7 @@
 6. When a job succeeds, steady stars, steady galaxies and empty sky give no more spots than noise would, within README.md's limits for cloud and the camera.
 7. A clear change in an unmasked star is listed, even if it's the brightest in the field, and that star isn't among the fitted ones.
 8. When the exposure is at least a quarter wider than the reference, a steady star leaves no pixel, within 10 pixels of it, beyond five times that pixel's noise plus 1% of the star's peak. That's for the fitted stars and those among them. It's 5% for a star beyond them, which means outside the smallest convex outline that holds all of the fitted stars. It's 5% for any star on other nights that are no sharper than the reference, and 15% on sharper ones. For a faint star, that share counts as at least the pixel's noise. This is for a star that's no brighter than the brightest fitted one, and is clear of brighter stars' halos. Stretched stars are compared in the direction where the exposure's are least wide beside the reference's. No job is refused for its rings.
-9. A star that appears or vanishes on a galaxy, or in a brighter star's unmasked wings, is listed if it stands 12 sigma clear of the smooth light around it. README.md says how near a bright star that holds.
+9. A star that appears or vanishes on a galaxy, or in a brighter star's unmasked wings, is listed if it stands 12 sigma clear once the smooth light around it has been fitted and taken off. Beside a saturated star, that holds from 10 pixels outside the mask. README.md says how near other bright light it holds.
 10. Cloud that thickens evenly across the field is accepted, and so are many variables scattered over it.
 11. A new star on empty sky, clear of halos, glows and the mask, gets the significance that the noise there really allows, whatever lies elsewhere in the field. Over many such stars, the median is within 15% of the signal over its true scatter.
 

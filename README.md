@@ -40,13 +40,13 @@ These are for the default options, and stars that are up to 5 pixels wide and up
 
 **On empty sky.** Clear of halos, glows and the mask, a new star's significance is its signal over that signal's true scatter, which includes its own shot noise. The median over many is right to 15%, however many bright stars, galaxies or other changes lie elsewhere. That allows for pictures that were resampled, and for noise that's stated up to a quarter too low or 1.8 times too high.
 
-**Near bright light.** A star that appears or vanishes is listed if it stands 12 sigma clear of the smooth light around it, and is:
+**Near bright light.** A star that appears or vanishes is listed if it stands 12 sigma clear once the smooth light around it has been fitted and taken off, which takes about 16 sigma by the pictures' noise, and is:
 
 - anywhere on a galaxy that's at least twice as wide as a star,
 - 10 pixels or more from the middle of a bright, unsaturated star, or
-- 3 pixels or more outside a saturated star's mask. Allow 10 if that star is over about 40 times too bright. Within 6 pixels of the mask, up to one such change in 20 is still missed, mostly from a noisy reference.
+- 10 pixels or more from the nearest pixel of a saturated star's mask, for a star up to about 400 times too bright.
 
-Nearer than that it takes more. Within about 6 pixels of a bright star, it can take a tenth of that star's light, or more on a soft night. On the core of a star, or of a galaxy that's about as sharp, a change has to be about five times `tolerance`.
+Nearer than that it may take more, though nearly all such changes are still listed from 3 pixels outside a mask. Within about 6 pixels of a bright star, it can take a tenth of that star's light, or more on a soft night. On the core of a star, or of a galaxy that's about as sharp, a change has to be about five times `tolerance`.
 
 **Cloud.** A job is refused as `patchy_cloud` if a star of the reference would be listed, and neighboring stars have faded or brightened together by more than chance would arrange. They have to share a change of three times `tolerance` around that star, or half of that over the whole field. Cloud that the kernel follows doesn't count, such as any that thickens evenly. But it follows a wide, uneven cloud only roughly, above all in the corners, so the job is also refused if that could explain a listed star's change.
 

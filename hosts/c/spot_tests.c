@@ -357,6 +357,19 @@ static double star_share(double fwhm, double away) {
   return 2 / (M_PI * core) / pow(1 + away * away / core, 3);
 }
 
+// Adds a star that appears or vanishes, and is this many sigma by the noise of the two pictures.
+static void add_change_at(Scene *scene, Frame old, Frame new, double x, double y, double sigmas) {
+  int side = scene->side;
+  double precision = 0;
+  for (int at = 0; at < side * side; at++) {
+    double share = star_share(scene->last.fwhm, hypot(at % side - x, at / side - y));
+    precision += share * share / (pow(old.noise[at], 2) + pow(new.noise[at], 2));
+  }
+  double flux = sigmas / sqrt(precision);
+  bool is_new = between(0, 1) < 0.5;
+  add_star(scene, x, y, is_new ? 0 : flux, is_new ? flux : 0);
+}
+
 // Adds a star that appears or vanishes, `away` from the host or from its mask if it has one. It's
 // 16 sigma by the pictures' noise, which leaves 12 at most once a smooth glow has been fitted.
 static void add_faint_change(Scene *scene, Source host, double away) {
@@ -371,14 +384,7 @@ static void add_faint_change(Scene *scene, Source host, double away) {
   }
 
   double x = host.x + (masked + away) * cos(angle), y = host.y + (masked + away) * sin(angle);
-  double precision = 0;
-  for (int at = 0; at < side * side; at++) {
-    double share = star_share(scene->last.fwhm, hypot(at % side - x, at / side - y));
-    precision += share * share / (pow(old.noise[at], 2) + pow(new.noise[at], 2));
-  }
-  double flux = 16 / sqrt(precision);
-  bool is_new = between(0, 1) < 0.5;
-  add_star(scene, x, y, is_new ? 0 : flux, is_new ? flux : 0);
+  add_change_at(scene, old, new, x, y, 16);
   free_frame(&old);
   free_frame(&new);
 }
@@ -413,6 +419,60 @@ static void test_a_faint_change_in_any_saturated_stars_wings(void) {
   add_star(&scene, x, y, flux, flux);
   add_faint_change(&scene, scene.after[A_STARS], between(3, 15));
   check_scene(&scene);
+}
+
+// Field A's grid with a saturated star, and a change that's `away` from the nearest masked pixel.
+// It's 16 sigma by the pictures' noise, like a faint change.
+static Scene change_beside_a_mask(double flux, double away) {
+  Scene scene = any_grid();
+  double x = between(285, 297), y = between(285, 297), angle = between(0, 2 * M_PI);
+  add_star(&scene, x, y, flux, flux);
+  int side = scene.side;
+  Frame old = photograph(scene.before, scene.count, side, side, scene.archived, new_seed());
+  Frame new = photograph(scene.after, scene.count, side, side, scene.last, new_seed());
+  for (double nearest = 0; nearest < away;) {
+    x += 0.1 * cos(angle);
+    y += 0.1 * sin(angle);
+    nearest = INFINITY;
+    for (int v = 260; v < 322; v++) {
+      for (int u = 260; u < 322; u++) {
+        if (fmax(old.pixels[v * side + u], new.pixels[v * side + u]) < SATURATION) continue;
+        nearest = fmin(nearest, hypot(fmax(fabs(u - x) - 7, 0), fmax(fabs(v - y) - 7, 0)));
+      }
+    }
+  }
+  add_change_at(&scene, old, new, x, y, 16);
+  free_frame(&old);
+  free_frame(&new);
+  return scene;
+}
+
+// Whether the scene's last star, which has changed, is listed within 2.5 pixels of its place.
+static bool is_last_listed(const Scene *scene) {
+  Result result = subtract(scene);
+  CHECK(result.kind == skydiff_ReportOrRefusal_ok, "refused, for reason %d", result.failed.kind);
+  if (result.kind != skydiff_ReportOrRefusal_ok) return false;
+  Source before = scene->before[scene->count - 1], after = scene->after[scene->count - 1];
+  bool is_listed = false;
+  for (size_t i = 0; i < result.ok.spots.size; i++) {
+    skydiff_Spot spot = result.ok.spots.data[i];
+    is_listed |= distance(spot, after) <= 2.5 && spot.flux * (after.flux - before.flux) > 0;
+  }
+  skydiff_drop_Report(&result.ok);
+  return is_listed;
+}
+
+static void test_a_faint_change_ten_pixels_from_any_mask(void) {
+  Scene scene = change_beside_a_mask(log_between(1.2e6, 3e8), trial.draw % 2 ? 10 : between(10, 20));
+  CHECK(is_last_listed(&scene), "it isn't listed");
+}
+
+// Nothing is promised this near, but the rate mustn't fall.
+static void test_a_faint_change_nearer_to_any_mask(void) {
+  Scene scene = change_beside_a_mask(log_between(1.2e6, 3e7), between(3, 10));
+  static int misses;  // Over all of the draws.
+  misses += !is_last_listed(&scene);
+  CHECK(misses <= 1 + trial.draw / 30, "%d have been missed", misses);
 }
 
 // These outshine the most glow that the galaxy might leave, some of them only just.
@@ -916,6 +976,8 @@ int main(int argc, char **argv) {
   RUN_SOME(test_a_faint_change_on_any_galaxy, 40);
   RUN_SOME(test_a_faint_change_in_any_bright_stars_wings, 30);
   RUN_SOME(test_a_faint_change_in_any_saturated_stars_wings, 30);
+  RUN_SOME(test_a_faint_change_ten_pixels_from_any_mask, 30);
+  RUN_SOME(test_a_faint_change_nearer_to_any_mask, 30);
   RUN(test_a_bright_supernova_is_highly_significant, 4);
   RUN(test_two_supernovae_on_one_galaxy, 4);
   RUN(test_a_core_still_has_to_pass_the_tolerance, 12);
@@ -957,5 +1019,6 @@ int main(int argc, char **argv) {
   RUN_STRETCHED(test_a_faint_change_on_any_galaxy, 20);
   RUN_STRETCHED(test_a_faint_change_in_any_bright_stars_wings, 20);
   RUN_STRETCHED(test_a_faint_change_in_any_saturated_stars_wings, 20);
+  RUN_STRETCHED(test_a_faint_change_ten_pixels_from_any_mask, 20);
   return has_any_failed();
 }
