@@ -5,10 +5,6 @@
 - **Should a picture that was turned to align it be allowed for beside bright stars?** Its stars are sharper in some stripes than in others, which the kernel can't follow. With a turn of about a degree, a bright star can give a spot of 5 to 7 sigma, against rule 6. That was 2 of 240 fields with shared or understated noise.
 - **Rule 8's 1% can't always be kept with the difference as it is. Which should give way?** If the exposure is four or more frames deep, the reference is noisy and the night is barely a quarter softer, the brightest fitted star can just pass it: 2 of about 350 such fields left 1.01% and 1.1%. Mending that would change the kernel, and so the difference. The suite's own 30 draws of that kind keep to 1%.
 - **Is rule 8's floor of one sigma right?** Noise alone passes five sigma in about one pixel of two million, so around faint stars no difference could keep to five sigma plus 1%. The tests have always allowed six there, and the rule now says so.
-- **Should a cloud that would list only a handful of stars be refused?** It looks just like a few variables, so today it may pass. README.md gives the limit.
-- **Should stars that are 1.3 to 1.5 times as long as they're wide be refused too?** Today they aren't, since nearly all such jobs are right. But a star of 100 million or more then gives a spot of 5 to about 6 sigma in about one field of 30, and a faint change at README.md's nearest distances is missed about once in 15.
-- **Should a new star that saturates be listed?** The spec says that no spot is centered on a masked pixel, so today it isn't, and the brightest nova shows only in the output's mask.
-- **Should a step in the sky, or coarsely rounded pixels, be allowed for?** Today the caller has to avoid them, as README.md says. An unmasked step of twice a pixel's noise gives dozens of spots of 5 to 7 sigma.
 
 ## Rules that must always hold
 1. A saturated or masked star never helps fit the kernel.
@@ -24,7 +20,7 @@
 11. A new star on empty sky, clear of halos, glows and the mask, gets the significance that the noise there really allows, whatever lies elsewhere in the field. Over many such stars, the median is within 15% of the signal over its true scatter.
 
 ## Other rules
-- A pixel is also bad if it's saturated, if its noise isn't positive, or if its value or noise is NaN or at least 1e30 in size. So a new star that saturates is masked, and at most its wings are listed. If the saturation level is NaN, every pixel is bad.
+- A pixel is also bad if it's saturated, if its noise isn't positive, or if its value or noise is NaN or at least 1e30 in size. If the saturation level is NaN, every pixel is bad.
 - A bad pixel in either picture masks the whole kernel square around it.
 - A cosmic ray that nobody masked is listed.
 - A border as wide as the kernel's radius is masked.

@@ -36,7 +36,7 @@ A call keeps no state, so several threads may call at once. A pair of 4096 × 40
 
 ## Its limits
 
-These are for the default options, and stars that are up to 5 pixels wide and up to 1.3 times as long as they're wide. The top of NOTES.md says what happens from there to 1.5.
+These are for the default options, and stars that are up to 5 pixels wide and up to 1.3 times as long as they're wide. From there to 1.5, a job isn't refused, and nearly all are right. But a star of 100 million or more then gives a spot of 5 to about 6 sigma in about one field of 30, and a faint change very near bright light is missed about once in 15.
 
 **On empty sky.** Clear of halos, glows and the mask, a new star's significance is its signal over that signal's true scatter, which includes its own shot noise. The median over many is right to 15%, however many bright stars, galaxies or other changes lie elsewhere. That allows for pictures that were resampled, and for noise that's stated up to a quarter too low or 1.8 times too high.
 
@@ -47,6 +47,8 @@ These are for the default options, and stars that are up to 5 pixels wide and up
 - 10 pixels or more from the nearest pixel of a saturated star's mask, for a star up to about 400 times too bright.
 
 Nearer than that it may take more, though nearly all such changes are still listed from 3 pixels outside a mask. Within about 6 pixels of a bright star, it can take a tenth of that star's light, or more on a soft night. On the core of a star, or of a galaxy that's about as sharp, a change has to be about five times `tolerance`.
+
+**A new star that saturates** is masked, and no spot is centered on it. At most its wings are listed, so look in the output's mask for the brightest novae.
 
 **Cloud.** A job is refused as `patchy_cloud` if a star of the reference would be listed, and neighboring stars have faded or brightened together by more than chance would arrange. They have to share a change of three times `tolerance` around that star, or half of that over the whole field. Cloud that the kernel follows doesn't count, such as any that thickens evenly. But it follows a wide, uneven cloud only roughly, above all in the corners, so the job is also refused if that could explain a listed star's change.
 
@@ -62,7 +64,7 @@ The limit is that a cloud which shows clearly in four stars or fewer can't be to
 
 A star is beyond the fitted ones if it's outside the smallest convex outline that holds all of the report's `stars`. Stretched stars are compared in the direction where the exposure's are least wide beside the reference's. This is for a star that's no brighter than the brightest fitted one, and is clear of brighter stars' halos. No job is refused for its rings. The top of NOTES.md has a rare case, with a deep exposure, that reaches 1.1%.
 
-**The camera.** Mask any seam where the sky steps by more than a pixel's noise, as between two amplifiers, or it may be listed as a row of faint spots. Pixels that were rounded to whole counts need a noise of at least one count.
+**The camera.** Mask any seam where the sky steps by more than a pixel's noise, as between two amplifiers, or it may be listed as a row of faint spots. Masking one column is enough for a step of up to four times that noise. Pixels that were rounded to whole counts need a noise of at least one count.
 
 ## What's proved
 
@@ -89,8 +91,8 @@ All of the tests use simulated skies. None uses real telescope data.
 - That what a bad pixel holds changes nothing in the rest of the work. A test overwrites the bad pixels, and expects the same output.
 - That a fit to just the reported stars gives an answer.
 - All of the numerical work: which stars are isolated and steady, the kernel, the sky, the noise, and the spots' positions, fluxes and significances.
-- That what has changed is listed and isn't fitted, and that steady stars, steady galaxies and empty sky give no more spots than noise. About 1,400 fields are drawn, with bright variables, sharp nights, cloud, crowds, any share of galaxies, saturated stars, stretched stars, curved skies, resampled pictures and radii from 1 to 12. `stet test --scripts` runs about 500 of them, and `sh slow/spots.sh` runs them all.
+- That what has changed is listed and isn't fitted, and that steady stars, steady galaxies and empty sky give no more spots than noise. About 1,500 fields are drawn, with bright variables, sharp nights, cloud, crowds, any share of galaxies, saturated stars, stretched stars, curved skies, resampled pictures and radii from 1 to 12. `stet test --scripts` runs about 500 of them, and `sh slow/spots.sh` runs them all.
 - The significances on empty sky, against the scatter in a nearly empty field on the same nights. `sh slow/ratings.sh` draws about 300 fields, and `stet test --scripts` runs about 80 of them.
-- The limits above, for bright light, cloud and rings. Those for cloud are tested with round stars only. Those for the camera were measured by hand, and have no test.
+- The limits above, for bright light, cloud and rings. Those for cloud are tested with round stars only. A masked seam is tested, and so is a new star that saturates. The limits for rounded pixels, and the rates for stars that are stretched past 1.3, were measured by hand.
 - Calls from C: a whole 2048 × 4096 chip, several threads at once, and untouched output when memory runs out.
 - That a call ends without a panic. Indexes and integer sums are checked at run time.

@@ -118,6 +118,41 @@ static void test_a_resampled_exposure(void) { check_both_fields(resample); }
 
 static void test_understated_noise(void) { check_both_fields(understate); }
 
+static void add_seam(Night *night) {
+  night->seam = 312;
+  night->step = 50;
+}
+
+static void test_a_masked_seam(void) { check_both_fields(add_seam); }
+
+// The seam is in either picture, and the step is up to four times a pixel's noise, either way.
+static void test_any_masked_seam(void) {
+  Scene scene = field_a();
+  scene.last.fwhm = between(3, 5);
+  Night *night = trial.draw % 3 ? &scene.last : &scene.archived;
+  night->seam = between(40, 470);
+  night->step = (trial.draw % 2 ? 1 : -1) * between(23, 92);
+  add_star(&scene, night->seam < 256 ? 361 : 151, 291, 0, 4000);
+  CHECK(count_listed(&scene) == 1, "it isn't listed");
+}
+
+static void test_a_new_star_that_saturates(void) {
+  Scene scene = deep_field_b(3.8);
+  add_star(&scene, 512, 512, 0, 3e6);
+  Frame out = new_frame(scene.side, scene.side);
+  Result result = subtract_into(out, &scene);
+  CHECK(result.kind == skydiff_ReportOrRefusal_ok, "refused, for reason %d", result.failed.kind);
+  if (result.kind == skydiff_ReportOrRefusal_ok) {
+    CHECK(out.mask[512 * scene.side + 512] == 1, "it isn't masked");
+    for (size_t i = 0; i < result.ok.spots.size; i++) {
+      skydiff_Spot spot = result.ok.spots.data[i];
+      CHECK(out.mask[spot.y * scene.side + spot.x] == 0, "a spot is on the mask");
+    }
+    skydiff_drop_Report(&result.ok);
+  }
+  free_frame(&out);
+}
+
 // The weighted sum of a difference through a star's bell at (x, y), and the variance that the light
 // in it adds to that sum if it's from one frame.
 typedef struct { double signal, shot_variance; } Sum;
@@ -272,6 +307,9 @@ int main(int argc, char **argv) {
   RUN_SOME(test_the_ratings_of_new_stars_among_bright_ones, 5);
   RUN_SOME(test_a_resampled_exposure, 5);
   RUN_SOME(test_understated_noise, 5);
+  RUN_SOME(test_a_masked_seam, 5);
+  RUN_SOME(test_any_masked_seam, 40);
+  RUN_SOME(test_a_new_star_that_saturates, 5);
   RUN_SOME(test_faint_new_stars_in_any_field, 70);
   RUN_STRETCHED(test_faint_new_stars_in_any_field, 35);
   RUN_SOME(test_bright_new_stars_in_any_field, 70);

@@ -168,6 +168,9 @@ Frame photograph(const Source *stars, int count, int width, int height, Night ni
     frame.noise[at] = sqrt((light + night.read_variance) / night.frames);
     frame.pixels[at] = fmin(light + frame.noise[at] * normal(&seed), SATURATION);
     frame.noise[at] *= 1 - night.understatement;
+    if (night.seam == 0) continue;
+    if ((int)(at % width) > night.seam) frame.pixels[at] += night.step;
+    frame.mask[at] = (int)(at % width) == night.seam;
   }
   if (night.shift == 0 && night.turn == 0) return frame;
 

@@ -17,10 +17,12 @@ typedef struct { double x, y, flux; Shape shape; } Source;
 // are longer than they're wide by the fraction `stretch`, along `angle`, and keep their area. The
 // camera is off by `shift` pixels each way and turned by `turn` radians, which bilinear resampling
 // undoes. The noise that's stated is too low by the fraction `understatement`. The sky rises and
-// falls by `wave`, every `wavelength` pixels along `wave_angle`.
+// falls by `wave`, every `wavelength` pixels along `wave_angle`. Past the column `seam`, which is
+// masked, `step` is added to every pixel.
 typedef struct {
   double fwhm, drift, transparency, cloud, sky, sky_slope, frames, read_variance, stretch, angle;
-  double shift, turn, understatement, wave, wavelength, wave_angle;
+  double shift, turn, understatement, wave, wavelength, wave_angle, step;
+  int seam;
   bool is_averaged;
 } Night;
 
