@@ -1,7 +1,7 @@
 # Notes
 
 ## Open questions
-- **Is rule 11 to hold in each job, or over many?** The tests hold the median of nine stars to 15% in each of 175 crowded fields. In other draws, a little before the last fixes, one such field in a hundred was 15 to 18% off. Those were packed with bright stars or changes, and had a turned picture, overstated noise or a curved sky as well.
+- **Is rule 11 to hold in each job, or over many?** The tests hold the median of nine stars to 15% in each of 175 crowded fields. Up to about one such field in a hundred may still be 15 to 20% off, if it's packed with bright stars or changes, and has a turned picture, overstated noise or a curved sky as well.
 - **Should a picture that was turned to align it be allowed for beside bright stars?** Its stars are sharper in some stripes than in others, which the kernel can't follow. With a turn of about a degree, a bright star can give a spot of 5 to 7 sigma, against rule 6. That was 2 of 240 fields with shared or understated noise.
 - **Rule 8's 1% can't always be kept with the difference as it is. Which should give way?** If the exposure is four or more frames deep, the reference is noisy and the night is barely a quarter softer, the brightest fitted star can just pass it: 2 of about 350 such fields left 1.01% and 1.1%. Mending that would change the kernel, and so the difference. The suite's own 30 draws of that kind keep to 1%.
 - **Is rule 8's floor of one sigma right?** Noise alone passes five sigma in about one pixel of two million, so around faint stars no difference could keep to five sigma plus 1%. The tests have always allowed six there, and the rule now says so.

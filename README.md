@@ -17,8 +17,8 @@ The demo simulates two nights, between which one star fades and another appears.
 
 ```text
 34 stars, flux scale 0.828, FWHM 4.4, misfit 0.98
-(140.0, 379.9) flux -10283, 31.2 sigma
-(300.2, 200.4) flux +2952, 15.7 sigma
+(140.0, 379.9) flux -10525, 32.6 sigma
+(300.2, 200.4) flux +2898, 15.4 sigma
 ```
 
 ## Calling it
