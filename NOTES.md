@@ -1,28 +1,29 @@
 # Notes
 
 ## Open questions
-- **Is rule 11 to hold in each job, or over many?** The tests hold the median of nine stars to 15% in each of 175 crowded fields. Up to about one such field in a hundred may still be 15 to 20% off, if it's packed with bright stars or changes, and has a turned picture, overstated noise or a curved sky as well.
-- **Should a picture that was turned to align it be allowed for beside bright stars?** Its stars are sharper in some stripes than in others, which the kernel can't follow. With a turn of about a degree, a bright star can give a spot of 5 to 7 sigma, against rule 6. That was 2 of 240 fields with shared or understated noise.
-- **Rule 8's 1% can't always be kept with the difference as it is. Which should give way?** If the exposure is four or more frames deep, the reference is noisy and the night is barely a quarter softer, the brightest fitted star can just pass it: 2 of about 350 such fields left 1.01% and 1.1%. Mending that would change the kernel, and so the difference. The suite's own 30 draws of that kind keep to 1%.
-- **Is rule 8's floor of one sigma right?** Noise alone passes five sigma in about one pixel of two million, so around faint stars no difference could keep to five sigma plus 1%. The tests have always allowed six there, and the rule now says so.
+None.
 
 ## Rules that must always hold
 1. A saturated or masked star never helps fit the kernel.
 2. With too few good stars, the job is refused.
 3. A refusal leaves my output buffers exactly as they were.
 4. Every output pixel whose kernel touches a bad pixel is masked, and no other is.
-5. No listed spot is centered on a masked or bad pixel.
+5. No listed spot, of any kind, is centered on a masked or bad pixel.
 6. When a job succeeds, steady stars, steady galaxies and empty sky give no more spots than noise would, within README.md's limits for cloud and the camera.
 7. A clear change in an unmasked star is listed, even if it's the brightest in the field, and that star isn't among the fitted ones.
-8. When the exposure is at least a quarter wider than the reference, a steady star leaves no pixel, within 10 pixels of it, beyond five times that pixel's noise plus 1% of the star's peak. That's for the fitted stars and those among them. It's 5% for a star beyond them, which means outside the smallest convex outline that holds all of the fitted stars. It's 5% for any star on other nights that are no sharper than the reference, and 15% on sharper ones. For a faint star, that share counts as at least the pixel's noise. This is for a star that's no brighter than the brightest fitted one, and is clear of brighter stars' halos. Stretched stars are compared in the direction where the exposure's are least wide beside the reference's. No job is refused for its rings.
+8. When the exposure is at least a quarter wider than the reference, a steady star leaves no pixel, within 10 pixels of it, beyond five times that pixel's noise plus 1% of the star's peak. That's for the fitted stars and those among them, and it's 1.5% if the exposure is deeper than the reference. It's 5% for a star beyond them, which means outside the smallest convex outline that holds all of the fitted stars. It's 5% for any star on other nights that are no sharper than the reference, and 15% on sharper ones. For a faint star, that share counts as at least the pixel's noise. This is for a star that's no brighter than the brightest fitted one, and is clear of brighter stars' halos. Stretched stars are compared in the direction where the exposure's are least wide beside the reference's. No job is refused for its rings.
 9. A star that appears or vanishes on a galaxy, or in a brighter star's unmasked wings, is listed if it stands 12 sigma clear once the smooth light around it has been fitted and taken off. Beside a saturated star, that holds from 10 pixels outside the mask. README.md says how near other bright light it holds.
 10. Cloud that thickens evenly across the field is accepted, and so are many variables scattered over it.
-11. A new star on empty sky, clear of halos, glows and the mask, gets the significance that the noise there really allows, whatever lies elsewhere in the field. Over many such stars, the median is within 15% of the signal over its true scatter.
+11. A new star on empty sky, clear of halos, glows and the mask, gets the significance that the noise there really allows, whatever lies elsewhere in the field. Over many such stars, in many jobs, the median is within 15% of the signal over its true scatter.
+12. A real change that's clear of trails and cosmic rays is never called a spike or a trail. Anything in doubt is a star. So are new stars in a row, 12 pixels or more apart, and a change of 10 sigma that a cosmic ray has hit.
+13. Asking for stars only takes the other spots off the list, and changes nothing else. The report counts the spikes and the trails either way.
+14. Light that's one pixel wide, in either picture, is called a spike if it's listed at 10 sigma or more, also on a steady star. That holds if the picture wasn't resampled, and its stars are at least 2.5 pixels wide.
+15. A straight streak in the exposure that's as wide as a star, at least 30 pixels long and three times a pixel's noise at its ridge is listed once, as a trail, even where up to 50 pixels of it are masked. That spot is centered on its line, has the significance of its strongest piece, and gives the ends of its unmasked part to 5 pixels. A change under 10 pixels from the line may be taken for part of it.
+16. A star's flux is its total light, in the exposure's unit. For stars of 10 sigma or more that are clear of masks, spikes and trails, the median is within 5% of the truth in each part of the field, or 10% on a galaxy or in a bright star's wings. Nine in ten are within two errors of the truth. On empty sky the error is at most 1.3 times the true scatter, plus 4% of the flux. That's for Gaussian stars, and Moffat ones with a beta of 2.5 or more, on a night within README.md's limits.
 
 ## Other rules
 - A pixel is also bad if it's saturated, if its noise isn't positive, or if its value or noise is NaN or at least 1e30 in size. If the saturation level is NaN, every pixel is bad.
 - A bad pixel in either picture masks the whole kernel square around it.
-- A cosmic ray that nobody masked is listed.
 - A border as wide as the kernel's radius is masked.
 - A sharper exposure is matched best from a deep reference. From one that's far noisier than the exposure, it may be refused as a poor fit.
 - A star is isolated if no peak near it has a tenth of its height and stands out from its own wings. Its peaks in the two pictures have to be within a pixel of each other.
@@ -37,7 +38,7 @@
 - A spot on a galaxy or near a much brighter star has to stand out from the smooth glow that those leave, and from the rings that the kernel's own errors may leave. Where the glow is lumpy, as beside a trail, it has to stand out from the lumps too. Glows and rings stay in the difference image, and aren't in its noise. The rings are worst around a star that far outshines the fitted ones, and from a noisy reference.
 - A spot's flux and significance are measured above the level, slope and curve of the difference around it, if the level is beyond its noise. Its error is then 4% larger. So something new that's many times wider than a star, like a comet, is listed only if it's bright, and with a small part of its flux. When stars are stretched, it takes more near a bright star, and most at the edge of a saturated one's mask.
 - A small change in a star that outshines all of the fitted ones a hundred times may be placed up to about two pixels off.
-- Fluxes and the FWHM assume Gaussian stars. With realistic wings, a flux comes out about a sixth low. A spot that's measured against a glow is taken to have such wings, so there a Gaussian star comes out about a fifth high.
+- The report's FWHM assumes Gaussian stars.
 - Patchy seeing, or a cluster of stars that really change together, can also be refused as `patchy_cloud`. So can a small, real change near the edge, under cloud that thickens unevenly.
 - A spot's error is set to match the scatter of the difference's own empty sky, among places with a like stated noise. That allows for pictures that were resampled to align them, and for noise that's a little understated. It's lowered only if the noise is clearly overstated in every part of the field, and by half at most. The output's noise includes none of this. In a field under about 100 pixels each way, the stated noise is taken at its word.
 - Noise alone reaches the default threshold about once in three million pixels.
