@@ -38,7 +38,7 @@ A call keeps no state, so several threads may call at once. A pair of 4096 × 40
 
 These are for the default options, and stars that are up to 5 pixels wide and up to 1.3 times as long as they're wide. From there to 1.5, a job isn't refused, and nearly all are right. But a star of 100 million or more then gives a spot of 5 to about 6 sigma in about one field of 30, and a faint change very near bright light is missed about once in 15.
 
-**On empty sky.** Clear of halos, glows and the mask, a new star's significance is its signal over that signal's true scatter, which includes its own shot noise. The median over many is right to 15%, however many bright stars, galaxies or other changes lie elsewhere. That allows for pictures that were resampled, and for noise that's stated up to a quarter too low or 1.8 times too high.
+**On empty sky.** Clear of halos, glows and the mask, a new star's significance is its signal over that signal's true scatter, which includes its own shot noise. The median over many is right to 15%, however many bright stars, galaxies or other changes lie elsewhere. That allows for pictures that were resampled, and for noise that's stated up to a quarter too low or 1.8 times too high. It holds over many jobs. In about one very crowded field of a hundred, the median may be 15 to 20% off, if the field also has a turned picture, overstated noise or a curved sky.
 
 **Near bright light.** A star that appears or vanishes is listed if it stands 12 sigma clear once the smooth light around it has been fitted and taken off, which takes about 16 sigma by the pictures' noise, and is:
 
@@ -58,13 +58,13 @@ The limit is that a cloud which shows clearly in four stars or fewer can't be to
 
 | The exposure's stars, beside the reference's | A fitted star, or one among them | A star beyond them |
 |-|-|-|
-| At least a quarter wider | 1% | 5% |
+| At least a quarter wider | 1%, or 1.5% if the exposure is the deeper picture | 5% |
 | As wide, up to a quarter wider | 5% | 5% |
 | Sharper | 15% | 15% |
 
-A star is beyond the fitted ones if it's outside the smallest convex outline that holds all of the report's `stars`. Stretched stars are compared in the direction where the exposure's are least wide beside the reference's. This is for a star that's no brighter than the brightest fitted one, and is clear of brighter stars' halos. No job is refused for its rings. The top of NOTES.md has a rare case, with a deep exposure, that reaches 1.1%.
+A star is beyond the fitted ones if it's outside the smallest convex outline that holds all of the report's `stars`. Stretched stars are compared in the direction where the exposure's are least wide beside the reference's. This is for a star that's no brighter than the brightest fitted one, and is clear of brighter stars' halos. No job is refused for its rings.
 
-**The camera.** Mask any seam where the sky steps by more than a pixel's noise, as between two amplifiers, or it may be listed as a row of faint spots. Masking one column is enough for a step of up to four times that noise. Pixels that were rounded to whole counts need a noise of at least one count.
+**The camera.** Mask any seam where the sky steps by more than a pixel's noise, as between two amplifiers, or it may be listed as a row of faint spots. Masking one column is enough for a step of up to four times that noise. Pixels that were rounded to whole counts need a noise of at least one count. A picture that was turned to align it has sharper stars in some stripes than in others, which the kernel can't follow. With a turn of about a degree, a bright star gives a spot of 5 to 7 sigma in about one field of a hundred.
 
 ## What's proved
 

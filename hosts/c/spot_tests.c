@@ -769,16 +769,26 @@ static void test_rings_from_a_noisy_reference_on_a_barely_soft_night(void) {
 }
 
 // The kernel is least sure in a corner, above all if the seeing drifts.
+static void check_corners(Night archived, Night last, double among) {
+  Scene scene = any_steady_field(archived, last);
+  scene.last.drift = between(0, 0.2);
+  for (int corner = 0; corner < 4; corner++) {
+    double flux = between(0.2, 0.6) * 85000 * archived.fwhm * archived.fwhm;
+    add_star(&scene, corner % 2 ? 500 : 11, corner / 2 ? 500 : 11, flux, flux);
+  }
+  check_rings_by_place(&scene, among, 0.05, 1);
+}
+
 static void test_the_rings_of_bright_stars_in_the_corners(void) {
   double fwhm = between(2.2, 3);
   Night last = night(between(1.25, 1.4) * fwhm, 1);
-  Scene scene = any_steady_field(night(fwhm, any_depth()), last);
-  scene.last.drift = between(0, 0.2);
-  for (int corner = 0; corner < 4; corner++) {
-    double flux = between(0.2, 0.6) * 85000 * fwhm * fwhm;
-    add_star(&scene, corner % 2 ? 500 : 11, corner / 2 ? 500 : 11, flux, flux);
-  }
-  check_rings_by_place(&scene, 0.01, 0.05, 1);
+  check_corners(night(fwhm, any_depth()), last, 0.01);
+}
+
+static void test_the_rings_in_the_corners_of_a_deeper_exposure(void) {
+  double fwhm = between(2.2, 3);
+  Night last = night(between(1.25, 1.4) * fwhm, between(2, 9));
+  check_corners(night(fwhm, trial.draw % 2 ? 1 : between(1, last.frames)), last, 0.015);
 }
 
 static void test_rings_on_any_other_night(void) {
@@ -998,6 +1008,7 @@ int main(int argc, char **argv) {
   RUN_SOME(test_rings_on_any_soft_night, 36);
   RUN_SOME(test_rings_from_a_noisy_reference_on_a_barely_soft_night, 30);
   RUN_SOME(test_the_rings_of_bright_stars_in_the_corners, 30);
+  RUN_SOME(test_the_rings_in_the_corners_of_a_deeper_exposure, 30);
   RUN_SOME(test_rings_on_any_other_night, 24);
   RUN_SOME(test_a_star_radius_under_the_kernels, 5);
   RUN_SOME(test_a_faint_change_near_bright_light_with_any_star_radius, 30);
