@@ -27,6 +27,14 @@ pub fn Equations.damp(edit self, strength: F64) {
   for i in 0..@matrix.size { @matrix[i][i] += ridge }
 }
 
+// The same observations, each with `factor` times its weight.
+pub fn Equations.scaled(self, factor: F64) -> Equations {
+  Equations {
+    matrix: @matrix.map(row => row.map(item => factor * item)),
+    target: @target.map(item => factor * item),
+  }
+}
+
 // The matrix, multiplied by `terms`.
 pub fn Equations.times(self, terms: [F64]) -> List<F64> {
   var product = List<F64>()
@@ -88,6 +96,11 @@ pub fn Factor.solve(self, target: [F64]) -> List<F64> {
 
 // The variance of `dot(terms, solution)`, if each observation's weight was one over its variance.
 pub fn Factor.variance_of(self, terms: [F64]) -> F64 { dot(terms, @solve(terms)) }
+
+// Columns 0 to i of row i of the matrix's inverse.
+pub fn Factor.inverse_row(self, i: Int) -> List<F64> {
+  @solve(List.filled_by(@lower.size, j => F64(Int(j == i))))[..=i]
+}
 
 pub simd fn add_scaled(edit sums: [F64], values: [F64], scale: F64) {
   require sums.size == values.size

@@ -54,6 +54,14 @@ pub fn Patch.times(self, other: Patch) -> Patch {
   }
 }
 
+// This patch, with `amount` times the other taken off.
+pub fn Patch.less(self, other: Patch, amount: F64 = 1.0) -> Patch {
+  Patch {
+    radius: @radius,
+    values: List.filled_by(@values.size, at => @values[at] - amount * other.values[at]),
+  }
+}
+
 pub fn Patch.cropped(self, radius: Size) -> Patch {
   Patch.filled_by(radius, (dx, dy) => @at(dx, dy))
 }

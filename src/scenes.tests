@@ -30,6 +30,8 @@ pub data Night {
   elongation: F64 = 1.0,
   // How many frames were averaged.
   frames: F64 = 1.0,
+  // Its stars have a Moffat profile with this beta, and the FWHM that `seeing` gives a Gaussian.
+  beta: F64? = none,
 }
 
 pub const sharp_night = Night { seeing: 1.1 }
@@ -75,14 +77,22 @@ pub fn photograph(sources: [Source], night: Night, seed: Int) -> Picture {
 fn draw(edit light: [F64], source: Source, night: Night) {
   sigma = night.seeing + night.seeing_drift * (source.x + source.y) / F64(width + height)
   peak = source.flux * night.transparency / (2.0 * pi * sigma * sigma)
+  reach = if night.beta is none { 14 } else { 40 }
   (column, row) = (source.x.to_int_clamped(0, width), source.y.to_int_clamped(0, height))
-  for y in max(row - 14, 0)..min(row + 15, height) {
-    for x in max(column - 14, 0)..min(column + 15, width) {
+  for y in max(row - reach, 0)..min(row + reach + 1, height) {
+    for x in max(column - reach, 0)..min(column + reach + 1, width) {
       (dx, dy) = ((F64(x) - source.x - night.shift) / sigma, (F64(y) - source.y) / sigma)
       square = (dx + dy).powi(2) / night.elongation + (dx - dy).powi(2) * night.elongation
-      light[index(x, y)] += peak * (-0.25 * square).exp()
+      light[index(x, y)] += peak * falloff(0.5 * square, night.beta)
     }
   }
+}
+
+// A star's light at this square of the distance, in units of its width. It adds up to 2 pi.
+fn falloff(square: F64, moffat_beta: F64?) -> F64 {
+  beta = moffat_beta else return (-0.5 * square).exp()
+  core = 4.0.ln() / (2.0.pow(1.0 / beta) - 1.0)
+  2.0 * (beta - 1.0) / core * (1.0 + square / core).pow(-beta)
 }
 
 pub fn pair_of(reference: Picture, exposure: Picture) -> Pair {
