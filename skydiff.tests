@@ -284,6 +284,23 @@ test "the width and a new star's flux are right, for any brightness and star_rad
   expect (report.spots[0].flux / nova.flux - 1.0).abs() < 0.05
 }
 
+test "a new, a vanished and a variable star each get their whole light, to within their errors" {
+  beta = each(none, 2.5)
+  var before = star_grid(0), after = star_grid(0)
+  before.push(Source { x: 70.0, y: 40.0, flux: 20_000.0 })
+  after.push(Source { x: 130.3, y: 99.6, flux: 50_000.0 })
+  after[20].flux *= 1.4
+  reference = photograph(before, Night { ..sharp_night, beta }, 1)
+  (report, _) = run(reference, photograph(after, Night { ..soft_night, beta }, 2), Options {})
+  spots = report.spots.sorted_by(spot => spot.y)
+  expect spots.size == 3
+  for at, change in [-20_000.0, 50_000.0, 0.4 * before[20].flux] {
+    truth = soft_night.transparency * change
+    expect (spots[at].flux - truth).abs() < 2.0 * spots[at].flux_error
+    expect spots[at].flux_error < 0.045 * truth.abs()
+  }
+}
+
 test "a difference that's too large for a float is refused" {
   var reference = rescaled(photograph(star_grid(0), sharp_night, 1), 1e-20)
   reference.pixels[index(40, 40)] = -1e29
@@ -318,6 +335,7 @@ test "wild pixels that nobody masked give a refusal or sound numbers" {
   expect report.flux_scale.is_finite() and report.fwhm.is_finite()
   for spot in report.spots {
     expect spot.flux.is_finite() and spot.significance.is_finite()
+    expect spot.flux_error.is_finite() and spot.flux_error >= 0.0
     expect spot.x_offset.abs() <= 0.5 and spot.y_offset.abs() <= 0.5
   }
 }

@@ -17,18 +17,21 @@ pub data Spot {
   // From that pixel's middle to the spot's, at most half a pixel each way.
   x_offset: F64,
   y_offset: F64,
-  // The light that was gained, or lost if it's negative, in the exposure's unit.
+  // The total light that was gained, wings included, or lost if it's negative, in the exposure's
+  // unit.
   flux: F64,
-  // The size of `flux` over its error, which includes what bright stars may leave behind, and the
-  // noise that aligning has shared among pixels.
+  // The light in its core over that light's error, which includes what bright stars may leave
+  // behind, and the noise that aligning has shared among pixels.
   significance: F64,
   // Part of it is masked, so its flux and position are less sure.
   is_near_mask: Bool,
+  // One standard deviation of `flux`.
+  flux_error: F64,
 }
 
 pub fn Spot.steps_to(self, x: Int, y: Int) -> Int { max((@x - x).abs(), (@y - y).abs()) }
 
-// Returns the spots, the most significant first.
+// Returns the spots, the most significant first, with rough fluxes.
 pub fn find_spots(pair: Pair, change: Difference, detector: Detector) -> List<Spot> {
   claim every spot in result { is_unmasked(change.mask, pair, spot.x, spot.y) }
   claim every spot in result { spot.significance >= detector.threshold }
@@ -102,7 +105,8 @@ fn measure_peak(
 
   weights = aperture.weights.values
   flux = rise * bell.sum() / dot(weights, weights)
-  Spot { x, y, x_offset, y_offset, flux, significance, is_near_mask: weights.has(0.0) }
+  flux_error = flux.abs() / significance
+  Spot { x, y, x_offset, y_offset, flux, significance, is_near_mask: weights.has(0.0), flux_error }
 }
 
 // `spots` have outshone any glow that might lie under them. This fits the glows, and adds the spots
@@ -225,7 +229,8 @@ fn measure_on_glow(
   error = (variance * max(lumpiness, 1.0)).sqrt().hypot(response * plain.edge_error(pair, detector))
   significance = aperture.signal(pair, change).abs() / error
   if significance < limit or not (significance >= detector.threshold) { return none }
-  Spot { x, y, x_offset, y_offset, flux, significance, is_near_mask: plain.weights.values.has(0.0) }
+  (is_near_mask, flux_error) = (plain.weights.values.has(0.0), flux.abs() / significance)
+  Spot { x, y, x_offset, y_offset, flux, significance, is_near_mask, flux_error }
 }
 
 // An image after a filter that's the same across and down. It's 0 outside the field.

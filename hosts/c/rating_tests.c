@@ -1,17 +1,7 @@
 // Tests that a new star on empty sky gets the significance that the noise there allows.
 #include <math.h>
-#include <stdlib.h>
 
 #include "trial.h"
-
-static int compare(const void *a, const void *b) {
-  return (*(const double *)a > *(const double *)b) - (*(const double *)a < *(const double *)b);
-}
-
-static double median(double *values, int count) {
-  qsort(values, count, sizeof *values, compare);
-  return values[count / 2];
-}
 
 static bool is_new_star_at(const Scene *scene, int n, skydiff_Spot spot) {
   return scene->before[n].flux == 0 && spot.flux > 0 && distance(spot, scene->after[n]) <= 2.5;
@@ -49,24 +39,9 @@ static int count_listed(const Scene *scene) {
   return rate(scene, subtract(scene), ratings);
 }
 
-enum { GRID_STARS = 400, PLACES = 25 };
-
-static Scene deep_field_b(double fwhm) {
-  Scene scene = field_b(2.8, fwhm);
-  scene.archived.frames = 9;
-  return scene;
-}
-
 static Scene field_d(double fwhm) {
   Scene scene = deep_field_b(fwhm);
   for (int n = 0; n < GRID_STARS; n++) scene.before[n].flux = scene.after[n].flux = 300000;
-  return scene;
-}
-
-static Scene with_new_stars(Scene scene, double flux) {
-  for (int n = 0; n < PLACES; n++) {
-    add_star(&scene, 112 + 200 * (n % 5), 112 + 200 * (n / 5), 0, flux);
-  }
   return scene;
 }
 

@@ -46,7 +46,7 @@ void scatter_stars(Source *stars, int count, int width, int height, uint64_t see
 }
 
 // A star's light falls with `xx`, `xy` and `yy` times those products of its offsets, over `core`.
-typedef struct { double peak, core, xx, xy, yy; } Profile;
+typedef struct { double peak, core, xx, xy, yy, beta; } Profile;
 
 // The mean of a profile over a grid of points in the pixel at offset (dx, dy).
 static double moffat(Profile profile, double dx, double dy, int points) {
@@ -54,7 +54,7 @@ static double moffat(Profile profile, double dx, double dy, int points) {
   for (int i = 0; i < points * points; i++) {
     double u = dx + (i % points + 0.5) / points - 0.5, v = dy + (i / points + 0.5) / points - 0.5;
     double fall = 1 + (profile.xx * u * u + profile.xy * u * v + profile.yy * v * v) / profile.core;
-    total += 1 / (fall * fall * fall);
+    total += profile.beta == 3 ? 1 / (fall * fall * fall) : pow(fall, -profile.beta);
   }
   return profile.peak * (total / (points * points));
 }
@@ -95,14 +95,16 @@ static void draw_galaxy(Frame *frame, Source galaxy, Profile profile) {
 static Profile profile_of(Source star, int width, int height, Night night) {
   double along = (star.x + star.y) / (width + height);
   double fwhm = night.fwhm * (1 + night.drift * along);
-  double core = fwhm * fwhm / (4 * (cbrt(2) - 1));
+  double beta = night.beta == 0 ? 3 : fmin(night.beta, 1e6);
+  double core = fwhm * fwhm / (4 * (pow(2, 1 / beta) - 1));
   double flux = star.flux * night.transparency * (1 - night.cloud * along * along);
   double ratio = 1 + night.stretch, c = cos(night.angle), s = sin(night.angle);
-  return (Profile){.peak = flux * 2 / (M_PI * core),
+  return (Profile){.peak = flux * (beta - 1) / (M_PI * core),
                    .core = core,
                    .xx = c * c / ratio + s * s * ratio,
                    .xy = 2 * c * s * (1 / ratio - ratio),
-                   .yy = s * s / ratio + c * c * ratio};
+                   .yy = s * s / ratio + c * c * ratio,
+                   .beta = beta};
 }
 
 double star_peak(Source star, int width, int height, Night night) {
@@ -118,7 +120,8 @@ static void draw(Frame *frame, Source star, Night night) {
     return;
   }
 
-  int reach = fmax(40, sqrt((1 + night.stretch) * profile.core * cbrt(profile.peak / 0.1)));
+  double fall = pow(profile.peak / 0.1, 1 / profile.beta) - (profile.beta > 3);
+  int reach = fmax(40, sqrt((1 + night.stretch) * profile.core * fall));
   for (int y = fmax(star.y - reach, 0); y < fmin(star.y + reach, frame->height); y++) {
     for (int x = fmax(star.x - reach, 0); x < fmin(star.x + reach, frame->width); x++) {
       double dx = x - star.x, dy = y - star.y;

@@ -18,10 +18,11 @@ typedef struct { double x, y, flux; Shape shape; } Source;
 // camera is off by `shift` pixels each way and turned by `turn` radians, which bilinear resampling
 // undoes. The noise that's stated is too low by the fraction `understatement`. The sky rises and
 // falls by `wave`, every `wavelength` pixels along `wave_angle`. Past the column `seam`, which is
-// masked, `step` is added to every pixel.
+// masked, `step` is added to every pixel. Stars have a Moffat profile with `beta`, for which 0
+// stands for 3, and infinity for a Gaussian.
 typedef struct {
   double fwhm, drift, transparency, cloud, sky, sky_slope, frames, read_variance, stretch, angle;
-  double shift, turn, understatement, wave, wavelength, wave_angle, step;
+  double shift, turn, understatement, wave, wavelength, wave_angle, step, beta;
   int seam;
   bool is_averaged;
 } Night;
@@ -40,7 +41,7 @@ skydiff_Image image_of(const Frame *frame);
 // Scatters stars at random: mostly faint ones, and a few that saturate.
 void scatter_stars(Source *stars, int count, int width, int height, uint64_t seed);
 
-// Stars have a Moffat profile, whose wings are much wider than a Gaussian's.
+// Draws the sources, and adds the night's sky and noise.
 Frame photograph(const Source *stars, int count, int width, int height, Night night, uint64_t seed);
 
 // The light in a star's brightest pixel, above the sky.

@@ -16,6 +16,15 @@ double between(double low, double high) {
 
 double log_between(double low, double high) { return exp(between(log(low), log(high))); }
 
+static int compare(const void *a, const void *b) {
+  return (*(const double *)a > *(const double *)b) - (*(const double *)a < *(const double *)b);
+}
+
+double median(double *values, int count) {
+  qsort(values, count, sizeof *values, compare);
+  return values[count / 2];
+}
+
 uint64_t new_seed(void) { return between(0, 0x1p52); }
 
 Night night(double fwhm, double frames) {
@@ -53,6 +62,19 @@ Scene field_b(double archived_fwhm, double last_fwhm) {
     int i = n % 20, j = n / 20;
     double flux = i % 4 == 1 && j % 4 == 1 ? 300000 : 10000;
     add_star(&scene, 37 + 50 * i, 37 + 50 * j, flux, flux);
+  }
+  return scene;
+}
+
+Scene deep_field_b(double fwhm) {
+  Scene scene = field_b(2.8, fwhm);
+  scene.archived.frames = 9;
+  return scene;
+}
+
+Scene with_new_stars(Scene scene, double flux) {
+  for (int n = 0; n < PLACES; n++) {
+    add_star(&scene, 112 + 200 * (n % 5), 112 + 200 * (n / 5), 0, flux);
   }
   return scene;
 }
@@ -107,6 +129,13 @@ Result subtract(const Scene *scene) {
 
 double distance(skydiff_Spot spot, Source star) {
   return hypot(spot.x + spot.x_offset - star.x, spot.y + spot.y_offset - star.y);
+}
+
+const skydiff_Spot *spot_near(skydiff_Report report, Source star, double limit) {
+  for (size_t i = 0; i < report.spots.size; i++) {
+    if (distance(report.spots.data[i], star) <= limit) return &report.spots.data[i];
+  }
+  return NULL;
 }
 
 // Whether the spot is on star `n`, and has the sign of its change.

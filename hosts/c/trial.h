@@ -47,14 +47,20 @@ extern bool wants_all;
 // In field A, the star at (116, 116) outshines the other 48.
 enum { A_STARS = 49, A_BRIGHT = 8 };
 
+// Field B has this many stars, and this many places for new ones.
+enum { GRID_STARS = 400, PLACES = 25 };
+
 double between(double low, double high);
 double log_between(double low, double high);
+double median(double *values, int count);
 uint64_t new_seed(void);
 Night night(double fwhm, double frames);
 void add_star(Scene *scene, double x, double y, double before, double after);
 void add_galaxy(Scene *scene, double x, double y, double flux, Shape shape);
 Scene field_a(void);
 Scene field_b(double archived_fwhm, double last_fwhm);
+Scene deep_field_b(double fwhm);
+Scene with_new_stars(Scene scene, double flux);
 Scene scattered_field(int count);
 
 // Photographs the scene on both nights, with new noise, and subtracts into `out`.
@@ -62,6 +68,9 @@ Result subtract_into(Frame out, const Scene *scene);
 
 Result subtract(const Scene *scene);
 double distance(skydiff_Spot spot, Source star);
+
+// The most significant spot that's within `limit` of the star, if there is one.
+const skydiff_Spot *spot_near(skydiff_Report report, Source star, double limit);
 
 // Checks that the job succeeded, that each star that changed is listed once and wasn't fitted, and
 // that at most three other spots are listed, all under 6 sigma. Returns the flux of the changes.

@@ -1,0 +1,208 @@
+// Tests that a star's flux is its whole light, and that its error is honest.
+#include <math.h>
+#include <stdlib.h>
+
+#include "trial.h"
+
+enum { MAX_FLUXES = 4096 };
+
+// The fluxes of the stars that changed, and their errors, as fractions of the true changes.
+typedef struct { int count, missed; double fluxes[MAX_FLUXES], errors[MAX_FLUXES]; } Tally;
+
+// Subtracts the scene, and adds each change that's listed at 10 sigma or more to the tally.
+static void measure(Tally *tally, const Scene *scene) {
+  Result result = subtract(scene);
+  CHECK(result.kind == skydiff_ReportOrRefusal_ok, "refused, for reason %d", result.failed.kind);
+  if (result.kind != skydiff_ReportOrRefusal_ok) return;
+  for (int n = 0; n < scene->count; n++) {
+    double change = (scene->after[n].flux - scene->before[n].flux) * scene->last.transparency;
+    if (change == 0) continue;
+    const skydiff_Spot *spot = spot_near(result.ok, scene->after[n], 2);
+    if (!spot || spot->significance < 10) {
+      tally->missed++;
+      continue;
+    }
+    tally->fluxes[tally->count] = spot->flux / change;
+    tally->errors[tally->count++] = spot->flux_error / fabs(change);
+  }
+  skydiff_drop_Report(&result.ok);
+}
+
+static double share_within_two_errors(const Tally *tally) {
+  int count = 0;
+  for (int i = 0; i < tally->count; i++) count += fabs(tally->fluxes[i] - 1) <= 2 * tally->errors[i];
+  return (double)count / tally->count;
+}
+
+static double scatter_of(const Tally *tally) {
+  double total = 0, squares = 0;
+  for (int i = 0; i < tally->count; i++) {
+    total += tally->fluxes[i];
+    squares += tally->fluxes[i] * tally->fluxes[i];
+  }
+  return sqrt((squares - total * total / tally->count) / (tally->count - 1));
+}
+
+static void check_median(Tally tally, double limit) {
+  CHECK(tally.count > 0, "none is listed");
+  if (tally.count == 0) return;
+  double middle = median(tally.fluxes, tally.count);
+  CHECK(fabs(middle - 1) <= limit, "the median flux is %.1f%% of the truth", 100 * middle);
+}
+
+// Checks all of rule 16, for changes of one size on empty sky.
+static void check_light(Tally tally) {
+  CHECK(tally.missed == 0, "%d aren't listed", tally.missed);
+  check_median(tally, 0.05);
+  double share = share_within_two_errors(&tally), scatter = scatter_of(&tally);
+  CHECK(share >= 0.9, "%.0f%% are within two errors", 100 * share);
+  double error = median(tally.errors, tally.count);
+  CHECK(error <= 1.3 * scatter + 0.04, "errors of %.3f, for a scatter of %.3f", error, scatter);
+}
+
+static void check_new_stars(double beta) {
+  Scene field = deep_field_b(trial.draw % 2 ? 5 : 3);
+  field.archived.beta = field.last.beta = beta;
+  Scene scene = with_new_stars(field, trial.draw / 2 % 2 ? 100000 : 4000);
+  Tally tally = {0};
+  for (int draw = 0; draw < 4; draw++) measure(&tally, &scene);
+  check_light(tally);
+}
+
+static void test_new_gaussian_stars(void) { check_new_stars(INFINITY); }
+
+static void test_new_stars_with_wings(void) { check_new_stars(3); }
+
+static void test_new_stars_with_wide_wings(void) { check_new_stars(2.5); }
+
+static void test_seeing_that_drifts(void) {
+  Scene scene = with_new_stars(deep_field_b(3.6), 100000);
+  scene.last.drift = 0.8 / 3.6;
+  Tally tally = {0};
+  measure(&tally, &scene);
+  CHECK(tally.missed == 0, "%d aren't listed", tally.missed);
+  for (int i = 0; i < tally.count; i++) {
+    CHECK(fabs(tally.fluxes[i] - 1) <= 0.06, "a flux is %.1f%% of the truth", 100 * tally.fluxes[i]);
+  }
+}
+
+// A night within README.md's limits, with any wings and weather.
+static void draw_nights(Scene *scene) {
+  double fwhm = between(2.4, 3.4), betas[] = {2.5, 3, 4.5, INFINITY};
+  scene->archived = night(fwhm, any_depth());
+  scene->last = night(between(fwhm, 4.9), any_depth());
+  scene->archived.beta = scene->last.beta = betas[(int)between(0, 4)];
+  if (between(0, 1) < 0.3 && scene->last.beta < 4) scene->archived.beta = between(2.5, 4.5);
+  scene->last.transparency = between(0.7, 1);
+  scene->last.drift = between(0, 1) < 0.5 ? 0 : between(0, 0.2);
+  scene->last.fwhm = fmin(scene->last.fwhm, 4.9 / (1 + scene->last.drift));
+  if (between(0, 1) < 0.2) scene->last.shift = between(0, 1);
+  if (between(0, 1) < 0.2) {
+    scene->last.wavelength = between(130, 400);
+    scene->last.wave = between(0.2, 0.5) * scene->last.wavelength / sqrt(scene->last.frames);
+    scene->last.wave_angle = between(0, 2 * M_PI);
+  }
+}
+
+// A grid of stars of any brightness, or scattered ones, on any night.
+static Scene any_field(void) {
+  Scene scene = trial.draw % 3 ? field_a() : scattered_field(between(300, 700));
+  double flux = log_between(15000, 200000);
+  for (int n = 0; trial.draw % 3 && n < A_STARS; n++) {
+    scene.before[n].flux = scene.after[n].flux = flux;
+  }
+  draw_nights(&scene);
+  return scene;
+}
+
+// Adds a star that has no other within 15 pixels, and no bright one within 30.
+static void add_lone_star(Scene *scene, double before, double after) {
+  for (;;) {
+    double x = between(22, scene->side - 22), y = between(22, scene->side - 22);
+    bool is_alone = true;
+    for (int n = 0; n < scene->count && is_alone; n++) {
+      double flux = fmax(scene->before[n].flux, scene->after[n].flux);
+      double room = flux > 1e6 ? 50 : flux > 30000 ? 30 : 15;
+      is_alone = hypot(x - scene->after[n].x, y - scene->after[n].y) > room;
+    }
+    if (!is_alone) continue;
+    add_star(scene, x, y, before, after);
+    return;
+  }
+}
+
+// Checks the median in each draw. It takes more stars to judge their errors, so that's done for all
+// of the draws so far.
+static void check_draw(Tally tally, double limit) {
+  static double within, count;
+  check_median(tally, limit);
+  within += tally.count * share_within_two_errors(&tally);
+  count += tally.count;
+  CHECK(count < 150 || within >= 0.9 * count, "%.0f of %.0f are within two errors", within, count);
+}
+
+// Four jobs in one field, each with `count` more stars that `add_change` adds.
+static void check_any_field(void (*add_change)(Scene *), int count) {
+  Scene field = any_field();
+  Tally tally = {0};
+  for (int job = 0; job < 4; job++) {
+    Scene scene = field;
+    for (int n = 0; n < count; n++) add_change(&scene);
+    measure(&tally, &scene);
+  }
+  check_draw(tally, 0.05);
+}
+
+static void add_new_star(Scene *scene) { add_lone_star(scene, 0, log_between(4000, 200000)); }
+
+static void add_vanished_star(Scene *scene) { add_lone_star(scene, log_between(4000, 200000), 0); }
+
+static void add_variable(Scene *scene) {
+  double flux = log_between(50000, 250000), change = log_between(0.13, 0.4);
+  add_lone_star(scene, flux, flux * (trial.draw % 2 ? 1 + change : 1 - change));
+}
+
+static void test_new_stars_in_any_field(void) { check_any_field(add_new_star, 10); }
+
+static void test_vanished_stars_in_any_field(void) { check_any_field(add_vanished_star, 3); }
+
+static void test_variables_in_any_field(void) { check_any_field(add_variable, 3); }
+
+static void test_the_errors_of_bright_variables(void) {
+  Scene scene = deep_field_b(trial.draw % 2 ? 5 : 3);
+  scene.archived.beta = scene.last.beta = trial.draw / 2 % 2 ? 2.5 : INFINITY;
+  for (int n = 0; n < PLACES; n += 2) {
+    add_star(&scene, 112 + 200 * (n % 5), 112 + 200 * (n / 5), 250000, 290000);
+  }
+  Tally tally = {0};
+  for (int draw = 0; draw < 4; draw++) measure(&tally, &scene);
+  check_light(tally);
+}
+
+// Each faint star has one that's ten times as bright on both sides.
+static void test_new_stars_in_a_row(void) {
+  Scene scene = field_a();
+  scene.last.fwhm = between(3, 5);
+  for (int n = 0; n < 100; n++) {
+    add_star(&scene, 100 + 12 * (n % 25), 81 + 70 * (n / 25), 0, n % 2 ? 10000 : 100000);
+  }
+  Tally tally = {0};
+  measure(&tally, &scene);
+  check_draw(tally, 0.05);
+}
+
+int main(int argc, char **argv) {
+  read_arguments(argc, argv);
+  RUN(test_new_gaussian_stars, 4);
+  RUN(test_new_stars_with_wings, 4);
+  RUN(test_new_stars_with_wide_wings, 4);
+  RUN(test_seeing_that_drifts, 3);
+  RUN_SOME(test_new_stars_in_any_field, 30);
+  RUN_STRETCHED(test_new_stars_in_any_field, 15);
+  RUN_SOME(test_vanished_stars_in_any_field, 30);
+  RUN_SOME(test_variables_in_any_field, 30);
+  RUN_STRETCHED(test_variables_in_any_field, 15);
+  RUN_SOME(test_the_errors_of_bright_variables, 5);
+  RUN_SOME(test_new_stars_in_a_row, 5);
+  return has_any_failed();
+}

@@ -1,0 +1,177 @@
+// Measures a star's whole light in the difference, and how wrong that may be.
+
+import math { dot }
+import ./aperture { Aperture, Detector }
+import ./difference { Difference }
+import ./image { Pair }
+import ./kernel { blend }
+import ./least_squares { add_scaled }
+import ./patch { Patch, median }
+import ./profile { Model, Profile, max_examples, mixture_of, sky_shapes }
+import ./spots { Spot }
+import ./stars { Stamp }
+
+// What's been learned from the fitted stars. The kernel can't move all of a star's wings, so a
+// steady star seems to gain the fraction `leftover` of its light, give or take `scatter`.
+pub type Photometer { profile: Profile, sky: List<Patch>, leftover: F64, scatter: F64 }
+
+// Only wild pixels leave none.
+pub fn Photometer.new(
+  pair: Pair,
+  change: Difference,
+  detector: Detector,
+  stamps: [Stamp],
+) -> Photometer? {
+  profile = try Profile(pair, stamps, detector.sigma)
+  radius = 2 * detector.bell().radius
+  sky = sky_shapes(radius)
+  readings = stamps.first_items(max_examples).filter_map(stamp => {
+    (x, y) = (stamp.star.x, stamp.star.y)
+    star = profile.model_at(x, y, radius, 0.0, 0.0).light
+    aperture = try aperture_for(star, sky, pair, change, x, y)
+    light = steady_light(aperture, pair, change)
+    excess = detector.excess.at(pair, x, y)
+    gain = detector.kernel.at(x, y).sum()
+    variance = excess.exposure * aperture.variance(pair.exposure)
+      + excess.reference * gain * gain * aperture.variance(pair.reference)
+    Reading { change: aperture.signal(pair, change) / light, variance: variance / (light * light) }
+  })
+
+  leftover = try typical_change(readings, detector.tolerance)
+  Photometer { profile, sky, leftover, scatter: scatter_of(readings, leftover, detector.tolerance) }
+}
+
+// The fraction of its light that a steady star seems to have gained, and that one's variance.
+data Reading { change: F64, variance: F64 }
+
+// A star that's this many standard deviations from the median has something else beside it.
+const max_deviation = 4.0
+
+fn typical_change(readings: [Reading], tolerance: F64) -> F64? {
+  if readings.is_empty() { return none }
+  middle = median(readings.map(reading => reading.change))
+  var total = 0.0, total_weight = 0.0
+  for Reading { change, variance } in readings {
+    weight = 1.0 / (variance + tolerance * tolerance)
+    if (change - middle).powi(2) * weight > max_deviation * max_deviation { continue }
+    total += weight * change
+    total_weight += weight
+  }
+
+  total / total_weight
+}
+
+const scatter_steps = 10
+
+// Calibration errors may be of any size up to the tolerance. This is the root mean square of those
+// sizes, with each counted by how well it explains the readings.
+fn scatter_of(readings: [Reading], leftover: F64, tolerance: F64) -> F64 {
+  squares =
+    List.filled_by(scatter_steps + 1, at => (tolerance * F64(at) / F64(scatter_steps)).powi(2))
+  costs = squares.map(square => readings.sum(reading => {
+    variance = reading.variance + square
+    variance.ln() + min((reading.change - leftover).powi(2) / variance, max_deviation.powi(2))
+  }))
+
+  var least = F64.infinity()
+  for cost in costs { least = least.min_ignoring_nan(cost) }
+  odds = costs.map(cost => (0.5 * (least - cost)).exp())
+  (dot(odds, squares) / odds.sum()).sqrt()
+}
+
+// The weights that give the amount of `star` in the unmasked pixels, whatever the sky under it.
+fn aperture_for(
+  star: Patch,
+  sky: [Patch],
+  pair: Pair,
+  change: Difference,
+  x: Int,
+  y: Int,
+) -> Aperture? {
+  usable = Aperture(pair, change, sky[0], x, y).weights
+  shapes = sky + [star]
+  factor = try mixture_of(shapes, star, usable).factor()
+  Aperture(pair, change, blend(star.radius, shapes, factor.inverse_row(sky.size)), x, y)
+}
+
+// What the aperture finds in the blurred reference.
+fn steady_light(aperture: Aperture, pair: Pair, change: Difference) -> F64 {
+  aperture.map((x, y, weight) => weight * pair.exposure.pixel_at(x, y)).sum()
+    - aperture.signal(pair, change)
+}
+
+// A star's total light, and its standard deviation.
+pub data Light { flux: F64, error: F64 }
+
+// No real star has quite the fitted profile, which may put its flux off by this much.
+const profile_error = 0.025
+
+// `others` is the light of the changes around the spot. Only wild pixels leave no answer.
+pub fn Photometer.measure(
+  self,
+  pair: Pair,
+  change: Difference,
+  detector: Detector,
+  spot: Spot,
+  others: Patch,
+) -> Light? {
+  Spot { x, y, x_offset, y_offset, .. } = spot
+  model = @profile.model_at(x, y, others.radius, x_offset, y_offset)
+  aperture = try aperture_for(model.light, @sky, pair, change, x, y)
+  steady = steady_light(aperture, pair, change)
+  flux = aperture.signal(pair, change) - aperture.weights.dot(others) - @leftover * steady
+  variance = aperture.noise_variance(pair, detector)
+    + (@scatter * steady).powi(2)
+    + flux * flux * (profile_error.powi(2) + @profile.variance_of(model, aperture.weights, x, y))
+  if not (flux.is_finite() and variance.is_finite()) { return none }
+  Light { flux, error: variance.sqrt() }
+}
+
+// Stars that are close are measured this many times, each with the others' light taken off.
+const crowd_rounds = 3
+
+// Gives each spot its whole light. If wild pixels prevent that, it keeps the rough one that it has.
+pub fn measure_stars(
+  pair: Pair,
+  change: Difference,
+  detector: Detector,
+  stamps: [Stamp],
+  take spots: List<Spot>,
+) -> List<Spot> {
+  if spots.is_empty() { return spots }
+  photometer = Photometer(pair, change, detector, stamps) else return spots
+  radius = photometer.sky[0].radius
+  neighbors = List.filled_by(spots.size, at => neighbors_of(spots, at, 2 * radius))
+  for round in 0..crowd_rounds {
+    for at, near in neighbors {
+      if near.is_empty() and round > 0 { continue }
+      spot = spots[at]
+      others = photometer.light_around(spot, near.map(other => spots[other]))
+      Light { flux, error } = photometer.measure(pair, change, detector, spot, others) else continue
+      spots[at] = Spot { ..spot, flux, flux_error: error }
+    }
+  }
+
+  spots
+}
+
+// The indexes of the other spots that are within `reach` of one.
+fn neighbors_of(spots: [Spot], at: Int, reach: Int) -> List<Int> {
+  var near = List<Int>()
+  for index, other in spots {
+    if index != at and other.steps_to(spots[at].x, spots[at].y) <= reach { near.push(index) }
+  }
+
+  near
+}
+
+// The light of some other stars, in the square where a spot is measured.
+fn Photometer.light_around(self, spot: Spot, others: [Spot]) -> Patch {
+  var light = Patch.filled_by(@sky[0].radius, (_, _) => 0.0)
+  for Spot { x, y, x_offset, y_offset, flux, .. } in others {
+    (dx, dy) = (F64(x - spot.x) + x_offset, F64(y - spot.y) + y_offset)
+    add_scaled(edit light.values, @profile.model_at(x, y, light.radius, dx, dy).light.values, flux)
+  }
+
+  light
+}
