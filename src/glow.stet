@@ -119,6 +119,18 @@ fn Glow.weigh(self, light: Patch) -> Patch {
   rest.times(@precision)
 }
 
+// The weights that give the amount of `star`, and the variance that the glow and the listed spots
+// add to that.
+pub fn Glow.weights_for(self, star: Patch) -> (Patch, F64) {
+  rough = @weigh(star)
+  weights = rough.scaled(1.0 / rough.dot(star))
+  (weights, @variance_through(weights))
+}
+
+fn Glow.variance_through(self, weights: Patch) -> F64 {
+  @shapes.sum(shape => shape.dot(weights).powi(2)) + @listed.dot(weights).powi(2)
+}
+
 // How many standard deviations a star at this offset stands clear of the glow.
 fn Glow.contrast_at(self, dx: Int, dy: Int, sigma: F64) -> F64 {
   star = Patch.moffat(@pixels.radius, sigma, F64(dx), F64(dy))
@@ -208,8 +220,7 @@ pub fn Glow.sighting(self, detector: Detector, limit: F64) -> Sighting? {
     flux: height * star.sum(),
     aperture: Aperture { x: @x, y: @y, weights },
     response: weights.dot(star),
-    glow_variance: @shapes.sum(shape => shape.dot(weights).powi(2))
-      + @listed.dot(weights).powi(2)
+    glow_variance: @variance_through(weights)
       + (detector.tolerance * core * weights.dot(star)).powi(2),
     lumpiness: dot(lumps, lumps) / F64(lumps.size),
   }

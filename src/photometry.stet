@@ -3,6 +3,7 @@
 import math { dot }
 import ./aperture { Aperture, Detector }
 import ./difference { Difference }
+import ./glow { Glow, smooth_shapes }
 import ./image { Pair }
 import ./kernel { blend }
 import ./least_squares { add_scaled }
@@ -10,13 +11,20 @@ import ./patch { Patch, median }
 import ./profile { Model, Profile, max_examples, mixture_of, sky_shapes }
 import ./spots { Spot }
 import ./stars { Stamp }
+import ./wings { halo_reach }
 
 // What's been learned from the fitted stars. The kernel can't move all of a star's wings, so a
 // steady star seems to gain the fraction `leftover` of its light, give or take `scatter`.
-pub type Photometer { profile: Profile, sky: List<Patch>, leftover: F64, scatter: F64 }
+type Photometer {
+  profile: Profile,
+  sky: List<Patch>,
+  smooth: List<Patch>,
+  leftover: F64,
+  scatter: F64,
+}
 
 // Only wild pixels leave none.
-pub fn Photometer.new(
+fn Photometer.new(
   pair: Pair,
   change: Difference,
   detector: Detector,
@@ -38,7 +46,13 @@ pub fn Photometer.new(
   })
 
   leftover = try typical_change(readings, detector.tolerance)
-  Photometer { profile, sky, leftover, scatter: scatter_of(readings, leftover, detector.tolerance) }
+  Photometer {
+    profile,
+    sky,
+    smooth: smooth_shapes(radius),
+    leftover,
+    scatter: scatter_of(readings, leftover, detector.tolerance),
+  }
 }
 
 // The fraction of its light that a steady star seems to have gained, and that one's variance.
@@ -100,14 +114,21 @@ fn steady_light(aperture: Aperture, pair: Pair, change: Difference) -> F64 {
     - aperture.signal(pair, change)
 }
 
-// A star's total light, and its standard deviation.
-pub data Light { flux: F64, error: F64 }
+// An amount of light, and its standard deviation.
+data Light { flux: F64, error: F64 }
 
 // No real star has quite the fitted profile, which may put its flux off by this much.
 const profile_error = 0.025
 
+// A star is measured against the glow around it if that may add this much of the error that it
+// would have there.
+const max_halo = 0.2
+
+// The light that's known may be off by this much in each pixel.
+const pixel_error = 0.02
+
 // `others` is the light of the changes around the spot. Only wild pixels leave no answer.
-pub fn Photometer.measure(
+fn Photometer.measure(
   self,
   pair: Pair,
   change: Difference,
@@ -117,14 +138,61 @@ pub fn Photometer.measure(
 ) -> Light? {
   Spot { x, y, x_offset, y_offset, .. } = spot
   model = @profile.model_at(x, y, others.radius, x_offset, y_offset)
-  aperture = try aperture_for(model.light, @sky, pair, change, x, y)
-  steady = steady_light(aperture, pair, change)
-  flux = aperture.signal(pair, change) - aperture.weights.dot(others) - @leftover * steady
+  plain = try aperture_for(model.light, @sky, pair, change, x, y)
+  steady = steady_light(plain, pair, change)
+  foreign = Light { flux: plain.weights.dot(others) + @leftover * steady, error: @scatter * steady }
+  light = try @light_through(plain, model, foreign, pair, change, detector)
+  halo = halo_under(
+    spot,
+    model.light,
+    others.less(model.light, -steady - light.flux),
+    pair,
+    change,
+    detector,
+  )
+  if halo <= max_halo * light.error.hypot(detector.tolerance * steady) { return light }
+
+  // The glow's fit adds the square of `sigma` times this to each pixel's variance.
+  unsure = others.less(model.light, -light.flux).scaled(pixel_error / detector.sigma)
+  glow = try Glow(pair, change, detector, @smooth, unsure, x, y)
+  (weights, variance) = glow.weights_for(model.light)
+  on_glow = Light { flux: weights.dot(others), error: variance.sqrt() }
+  @light_through(Aperture(pair, change, weights, x, y), model, on_glow, pair, change, detector)
+}
+
+// The light that an aperture finds, less the part that isn't the star's.
+fn Photometer.light_through(
+  self,
+  aperture: Aperture,
+  model: Model,
+  foreign: Light,
+  pair: Pair,
+  change: Difference,
+  detector: Detector,
+) -> Light? {
+  Aperture { x, y, weights } = aperture
+  flux = aperture.signal(pair, change) - foreign.flux
   variance = aperture.noise_variance(pair, detector)
-    + (@scatter * steady).powi(2)
-    + flux * flux * (profile_error.powi(2) + @profile.variance_of(model, aperture.weights, x, y))
+    + foreign.error.powi(2)
+    + flux * flux * (profile_error.powi(2) + @profile.variance_of(model, weights, x, y))
   if not (flux.is_finite() and variance.is_finite()) { return none }
   Light { flux, error: variance.sqrt() }
+}
+
+// How much halos and glows may add to a flux. The `known` light of the exposure doesn't count,
+// since what the star's own leaves is in the leftover.
+fn halo_under(
+  spot: Spot,
+  star: Patch,
+  known: Patch,
+  pair: Pair,
+  change: Difference,
+  detector: Detector,
+) -> F64 {
+  core = Aperture(pair, change, detector.bell(), spot.x, spot.y)
+  wide = known.padded(max(known.radius, halo_reach(detector.kernel.radius)))
+  core.halo(pair, detector, (x, y) => wide.at(x - spot.x, y - spot.y))
+    / core.weights.dot(star.cropped(core.weights.radius))
 }
 
 // Stars that are close are measured this many times, each with the others' light taken off.
@@ -148,7 +216,13 @@ pub fn measure_stars(
       spot = spots[at]
       others = photometer.light_around(spot, near.map(other => spots[other]))
       Light { flux, error } = photometer.measure(pair, change, detector, spot, others) else continue
-      spots[at] = Spot { ..spot, flux, flux_error: error }
+
+      // A fit can turn the sign of something that's nothing like a star, such as a comet's edge.
+      spots[at] = if flux * spot.flux > 0.0 {
+        Spot { ..spot, flux, flux_error: error }
+      } else {
+        Spot { ..spot, flux_error: error.hypot(flux - spot.flux) }
+      }
     }
   }
 

@@ -191,6 +191,65 @@ static void test_new_stars_in_a_row(void) {
   check_draw(tally, 0.05);
 }
 
+static void test_a_supernova(void) {
+  Scene scene = deep_field_b(5);
+  scene.archived.beta = scene.last.beta = trial.draw % 2 ? INFINITY : 3;
+  add_galaxy(&scene, 512, 512, 1e6, (Shape){.fwhm = 15});
+  add_star(&scene, 524, 512, 0, 30000);
+  Tally tally = {0};
+  for (int draw = 0; draw < 3; draw++) measure(&tally, &scene);
+  CHECK(tally.missed == 0, "%d aren't listed", tally.missed);
+  check_median(tally, 0.1);
+}
+
+// Seven jobs, each with a star that appears, vanishes or varies at some distance from the host.
+static void check_near(const Scene *field, Source host, double nearest, double farthest) {
+  Tally tally = {0};
+  for (int job = 0; job < 7; job++) {
+    Scene scene = *field;
+    double angle = between(0, 2 * M_PI), away = between(nearest, farthest);
+    double flux = log_between(10000, 80000);
+    double before[] = {0, flux, 2 * flux}, after[] = {flux, 0, (job % 2 ? 3 : 1) * flux};
+    add_star(&scene, host.x + away * cos(angle), host.y + away * sin(angle), before[trial.draw % 3],
+             after[trial.draw % 3]);
+    measure(&tally, &scene);
+  }
+  check_draw(tally, 0.1);
+}
+
+static void test_changes_on_any_galaxy(void) {
+  Scene field = field_a();
+  draw_nights(&field);
+  Source host = add_any_galaxy(&field, 2 * field.last.fwhm);
+  check_near(&field, host, 0, 1.2 * fmin(host.shape.fwhm, 25));
+}
+
+// The star saturates in half of the draws.
+static void test_changes_in_any_bright_stars_wings(void) {
+  Scene field = field_a();
+  draw_nights(&field);
+  double flux = trial.draw % 2 ? log_between(1e5, 4e5) : log_between(2e6, 3e7);
+  add_star(&field, between(285, 297), between(285, 297), flux, flux);
+  check_near(&field, field.after[A_STARS], trial.draw % 2 ? 8 : 22, trial.draw % 2 ? 16 : 32);
+}
+
+// The halo is brightest on a soft night with wide wings, and the change is only 10 to 20 sigma.
+static void test_faint_changes_in_a_bright_halo(void) {
+  Scene field = field_a();
+  field.last.fwhm = 4.9;
+  field.archived.beta = field.last.beta = 2.5;
+  add_star(&field, 291, 291, 3e7, 3e7);
+  Tally tally = {0};
+  for (int job = 0; job < 9; job++) {
+    Scene scene = field;
+    double angle = job * M_PI / 2, away = between(24, 36);
+    add_star(&scene, 291 + away * cos(angle), 291 + away * sin(angle), 0, 7000);
+    measure(&tally, &scene);
+  }
+  check_median(tally, 0.1);
+  CHECK(share_within_two_errors(&tally) > 0.7, "the errors are too small");
+}
+
 int main(int argc, char **argv) {
   read_arguments(argc, argv);
   RUN(test_new_gaussian_stars, 4);
@@ -204,5 +263,9 @@ int main(int argc, char **argv) {
   RUN_STRETCHED(test_variables_in_any_field, 15);
   RUN_SOME(test_the_errors_of_bright_variables, 5);
   RUN_SOME(test_new_stars_in_a_row, 5);
+  RUN(test_a_supernova, 2);
+  RUN_SOME(test_changes_on_any_galaxy, 30);
+  RUN_SOME(test_changes_in_any_bright_stars_wings, 30);
+  RUN_SOME(test_faint_changes_in_a_bright_halo, 10);
   return has_any_failed();
 }

@@ -339,18 +339,6 @@ static Scene any_grid(void) {
   return scene;
 }
 
-// Adds a galaxy between the grid's stars, with a peak of up to 30,000.
-static Source add_any_galaxy(Scene *scene, double min_fwhm) {
-  bool is_disk = between(0, 1) < 0.3;
-  Shape shape = {.fwhm = log_between(min_fwhm, is_disk ? 20 : 40), .is_disk = is_disk};
-  shape.flattening = between(0, fmin(0.6, 1 - min_fwhm / shape.fwhm));
-  shape.angle = between(0, M_PI);
-  double area = (is_disk ? 3.27 : 1.13) * shape.fwhm * shape.fwhm * (1 - shape.flattening);
-  double x = between(285, 297), y = between(285, 297);
-  add_galaxy(scene, x, y, area * log_between(300, 30000), shape);
-  return scene->after[scene->count - 1];
-}
-
 // The share of a star's light in a pixel at this distance from it.
 static double star_share(double fwhm, double away) {
   double core = fwhm * fwhm / (4 * (cbrt(2) - 1));

@@ -47,6 +47,17 @@ void add_galaxy(Scene *scene, double x, double y, double flux, Shape shape) {
   scene->count++;
 }
 
+Source add_any_galaxy(Scene *scene, double min_fwhm) {
+  bool is_disk = between(0, 1) < 0.3;
+  Shape shape = {.fwhm = log_between(min_fwhm, is_disk ? 20 : 40), .is_disk = is_disk};
+  shape.flattening = between(0, fmin(0.6, 1 - min_fwhm / shape.fwhm));
+  shape.angle = between(0, M_PI);
+  double area = (is_disk ? 3.27 : 1.13) * shape.fwhm * shape.fwhm * (1 - shape.flattening);
+  double x = between(285, 297), y = between(285, 297);
+  add_galaxy(scene, x, y, area * log_between(300, 30000), shape);
+  return scene->after[scene->count - 1];
+}
+
 Scene field_a(void) {
   Scene scene = {.side = 512, .archived = night(2.8, 9), .last = night(3.8, 1)};
   for (int n = 0; n < A_STARS; n++) {

@@ -57,6 +57,10 @@ uint64_t new_seed(void);
 Night night(double fwhm, double frames);
 void add_star(Scene *scene, double x, double y, double before, double after);
 void add_galaxy(Scene *scene, double x, double y, double flux, Shape shape);
+
+// Adds a galaxy between field A's stars, with a peak of up to 30,000.
+Source add_any_galaxy(Scene *scene, double min_fwhm);
+
 Scene field_a(void);
 Scene field_b(double archived_fwhm, double last_fwhm);
 Scene deep_field_b(double fwhm);
