@@ -1,6 +1,7 @@
 // Subtracts a reference star field from a new exposure, and lists what has changed.
 
 import ./src/aperture { Detector }
+import ./src/catalog { describe_spots }
 import ./src/clearance { Clearance, is_clear }
 import ./src/cloud { is_patchy }
 import ./src/difference { Difference, is_blank_under, is_exact_mask }
@@ -8,7 +9,6 @@ import ./src/excess { Excess }
 import ./src/image { Image, Pair, pair_up }
 import ./src/kernel { Surface }
 import ./src/matching { Demands, Match, covers, fit_to, match_stars }
-import ./src/photometry { measure_stars }
 import ./src/refusal { Refusal }
 import ./src/spots { Spot, find_spots }
 import ./src/stars {
@@ -150,7 +150,7 @@ export fn subtract(
   if is_patchy(pair, change, detector, spots) { fail :patchy_cloud }
 
   report = Report {
-    spots: measure_stars(pair, change, detector, stamps, spots),
+    spots: describe_spots(pair, change, detector, stamps, spots),
     stars: stars_of(stamps),
     flux_scale: kernel.at(pair.width / 2, pair.height / 2).sum(),
     fwhm: fwhm_per_sigma * sigma,

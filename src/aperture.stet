@@ -28,6 +28,9 @@ pub fn Detector.bell(self) -> Patch {
   Patch.gaussian(radius, @sigma)
 }
 
+// A spot's kind and its light are judged in a square that reaches this far.
+pub fn Detector.square_radius(self) -> Size { 2 * @bell().radius }
+
 pub fn Detector.stretch_at(self, x: Int, y: Int) -> Stretch {
   Stretch(@kernel.at(x, y), @sigma, @blur_variance)
 }
@@ -99,6 +102,11 @@ fn Aperture.kernel_variance(self, pair: Pair, detector: Detector) -> F64 {
     }
   })
 
+  @kernel_variance_on(starlight, detector)
+}
+
+// The same for some `starlight`, which reaches as far past the weights as the kernel does.
+pub fn Aperture.kernel_variance_on(self, starlight: Patch, detector: Detector) -> F64 {
   light = blur(starlight, @weights)
   detector.doubt.variance_of(light, @x, @y) + detector.ripple_variance(light, @x, @y)
 }

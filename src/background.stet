@@ -37,7 +37,7 @@ fn Level.new(aperture: Aperture, pair: Pair, change: Difference, radius: Size) -
 
   // Another change would shift the median, and so make a dip of the sky beside it.
   bumps = bumps_in(flat, weights.radius)
-  limit = max_bump * median(known(bumps))
+  limit = max_bump * median(bumps.known())
   var inside = List<F64>(), outside = List<F64>()
   for dy in -radius..=radius {
     for dx in -radius..=radius {
@@ -64,7 +64,7 @@ const max_bump = 4.5
 
 // How far a star's sum is from the median at each place. Where a level is NaN, so is that.
 fn bumps_in(levels: Patch, star_radius: Size) -> Patch {
-  middle = median(known(levels))
+  middle = median(levels.known())
   rises = levels.map(level => if level.is_nan() { 0.0 } else { level - middle })
   bell = Patch.gaussian(star_radius, F64(star_radius) / 3.0)
   sums = blur_both_ways(rises.padded(levels.radius + star_radius), bell.row(0))
@@ -72,8 +72,6 @@ fn bumps_in(levels: Patch, star_radius: Size) -> Patch {
     if levels.at(dx, dy).is_nan() { F64.nan() } else { sums.at(dx, dy).abs() }
   })
 }
-
-fn known(patch: Patch) -> List<F64> { patch.values.filter(value => not value.is_nan()) }
 
 // The difference's median rise for each pixel, between those with a weight that are this far apart.
 fn slope(square: Aperture, pair: Pair, change: Difference, dx: Size, dy: Size) -> F64 {

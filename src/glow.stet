@@ -119,6 +119,9 @@ fn Glow.weigh(self, light: Patch) -> Patch {
   rest.times(@precision)
 }
 
+// Takes some light out of the difference, and keeps the fit.
+pub fn Glow.remove(edit self, light: Patch) { @pixels = @pixels.less(light) }
+
 // The weights that give the amount of `star`, and the variance that the glow and the listed spots
 // add to that.
 pub fn Glow.weights_for(self, star: Patch) -> (Patch, F64) {
@@ -159,7 +162,7 @@ pub fn Glow.leads(self, detector: Detector, limit: F64) -> List<Lead> {
 }
 
 // The offsets of the peaks that reach `limit`, inside the patch's rim.
-fn peaks_in(patch: Patch, limit: F64) -> List<(Int, Int)> {
+pub fn peaks_in(patch: Patch, limit: F64) -> List<(Int, Int)> {
   var peaks = List<(Int, Int)>()
   for v in 1 - patch.radius..patch.radius {
     for u in 1 - patch.radius..patch.radius {

@@ -16,6 +16,8 @@ pub fn Patch.filled_by(radius: Size, value_at: fn(Int, Int) -> F64) -> Patch {
   Patch { radius, values }
 }
 
+pub fn Patch.blank(radius: Size) -> Patch { Patch.filled_by(radius, (_, _) => 0.0) }
+
 // A bell whose peak is 1, at offset (x, y).
 pub fn Patch.gaussian(radius: Size, sigma: F64, x: F64 = 0.0, y: F64 = 0.0) -> Patch {
   Patch.filled_by(radius, (dx, dy) => {
@@ -39,6 +41,8 @@ pub fn Patch.at(self, dx: Int, dy: Int) -> F64 { @row(dy)[dx + @radius] }
 
 pub fn Patch.sum(self) -> F64 { math.sum(@values) }
 
+pub fn Patch.is_blank(self) -> Bool { @values.all(value => value == 0.0) }
+
 pub fn Patch.dot(self, other: Patch) -> F64 { math.dot(@values, other.values) }
 
 pub fn Patch.map(self, change: fn(F64) -> F64) -> Patch {
@@ -54,6 +58,8 @@ pub fn Patch.times(self, other: Patch) -> Patch {
   }
 }
 
+pub fn Patch.plus(self, other: Patch) -> Patch { @less(other, -1.0) }
+
 // This patch, with `amount` times the other taken off.
 pub fn Patch.less(self, other: Patch, amount: F64 = 1.0) -> Patch {
   Patch {
@@ -66,12 +72,20 @@ pub fn Patch.cropped(self, radius: Size) -> Patch {
   Patch.filled_by(radius, (dx, dy) => @at(dx, dy))
 }
 
+// The smaller square around an offset.
+pub fn Patch.around(self, x: Int, y: Int, radius: Size) -> Patch {
+  Patch.filled_by(radius, (dx, dy) => @at(x + dx, y + dy))
+}
+
 // Surrounds the patch with zeros.
 pub fn Patch.padded(self, radius: Size) -> Patch {
   Patch.filled_by(radius, (dx, dy) => {
     if max(dx.abs(), dy.abs()) <= @radius { @at(dx, dy) } else { 0.0 }
   })
 }
+
+// The values that aren't NaN.
+pub fn Patch.known(self) -> List<F64> { @values.filter(value => not value.is_nan()) }
 
 // The local sky is the median of the outermost pixels.
 pub fn Patch.sky(self) -> F64 {

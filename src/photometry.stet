@@ -31,7 +31,7 @@ fn Photometer.new(
   stamps: [Stamp],
 ) -> Photometer? {
   profile = try Profile(pair, stamps, detector.sigma)
-  radius = 2 * detector.bell().radius
+  radius = detector.square_radius()
   sky = sky_shapes(radius)
   readings = stamps.first_items(max_examples).filter_map(stamp => {
     (x, y) = (stamp.star.x, stamp.star.y)
@@ -115,7 +115,7 @@ fn steady_light(aperture: Aperture, pair: Pair, change: Difference) -> F64 {
 }
 
 // An amount of light, and its standard deviation.
-data Light { flux: F64, error: F64 }
+pub data Light { flux: F64, error: F64 }
 
 // No real star has quite the fitted profile, which may put its flux off by this much.
 const profile_error = 0.025
@@ -127,7 +127,7 @@ const max_halo = 0.2
 // The light that's known may be off by this much in each pixel.
 const pixel_error = 0.02
 
-// `others` is the light of the changes around the spot. Only wild pixels leave no answer.
+// `others` is the known light around the spot. Only wild pixels leave no answer.
 fn Photometer.measure(
   self,
   pair: Pair,
@@ -198,42 +198,49 @@ fn halo_under(
 // Stars that are close are measured this many times, each with the others' light taken off.
 const crowd_rounds = 3
 
-// Gives each spot its whole light. If wild pixels prevent that, it keeps the rough one that it has.
+// Where a star is, with its rough flux, and the light around it that's known to be no star's.
+pub data Target { spot: Spot, foreign: Patch }
+
+// Returns each target's whole light. If wild pixels prevent that, it's the rough one.
 pub fn measure_stars(
   pair: Pair,
   change: Difference,
   detector: Detector,
   stamps: [Stamp],
-  take spots: List<Spot>,
-) -> List<Spot> {
-  if spots.is_empty() { return spots }
-  photometer = Photometer(pair, change, detector, stamps) else return spots
-  radius = photometer.sky[0].radius
-  neighbors = List.filled_by(spots.size, at => neighbors_of(spots, at, 2 * radius))
+  targets: [Target],
+) -> List<Light> {
+  var lights =
+    targets.map(target => Light { flux: target.spot.flux, error: target.spot.flux_error })
+  if targets.is_empty() { return lights }
+  photometer = Photometer(pair, change, detector, stamps) else return lights
+  neighbors = List.filled_by(targets.size, at => neighbors_of(targets, at))
   for round in 0..crowd_rounds {
-    for at, near in neighbors {
-      if near.is_empty() and round > 0 { continue }
-      spot = spots[at]
-      others = photometer.light_around(spot, near.map(other => spots[other]))
-      Light { flux, error } = photometer.measure(pair, change, detector, spot, others) else continue
+    for at, Target { spot, foreign } in targets {
+      if neighbors[at].is_empty() and round > 0 { continue }
+      others = neighbors[at].map(other => Spot { ..targets[other].spot, flux: lights[other].flux })
+      known = foreign.plus(photometer.light_around(spot, others))
+      light = photometer.measure(pair, change, detector, spot, known) else continue
 
       // A fit can turn the sign of something that's nothing like a star, such as a comet's edge.
-      spots[at] = if flux * spot.flux > 0.0 {
-        Spot { ..spot, flux, flux_error: error }
+      lights[at] = if light.flux * spot.flux > 0.0 {
+        light
       } else {
-        Spot { ..spot, flux_error: error.hypot(flux - spot.flux) }
+        Light { flux: spot.flux, error: light.error.hypot(light.flux - spot.flux) }
       }
     }
   }
 
-  spots
+  lights
 }
 
-// The indexes of the other spots that are within `reach` of one.
-fn neighbors_of(spots: [Spot], at: Int, reach: Int) -> List<Int> {
+// The indexes of the other targets whose light may reach one's square.
+fn neighbors_of(targets: [Target], at: Int) -> List<Int> {
+  Target { spot, foreign } = targets[at]
   var near = List<Int>()
-  for index, other in spots {
-    if index != at and other.steps_to(spots[at].x, spots[at].y) <= reach { near.push(index) }
+  for index, other in targets {
+    if index != at and other.spot.steps_to(spot.x, spot.y) <= 2 * foreign.radius {
+      near.push(index)
+    }
   }
 
   near
@@ -241,7 +248,7 @@ fn neighbors_of(spots: [Spot], at: Int, reach: Int) -> List<Int> {
 
 // The light of some other stars, in the square where a spot is measured.
 fn Photometer.light_around(self, spot: Spot, others: [Spot]) -> Patch {
-  var light = Patch.filled_by(@sky[0].radius, (_, _) => 0.0)
+  var light = Patch.blank(@sky[0].radius)
   for Spot { x, y, x_offset, y_offset, flux, .. } in others {
     (dx, dy) = (F64(x - spot.x) + x_offset, F64(y - spot.y) + y_offset)
     add_scaled(edit light.values, @profile.model_at(x, y, light.radius, dx, dy).light.values, flux)

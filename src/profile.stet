@@ -48,7 +48,7 @@ fn Model.new(features: [F64], radius: Size, x: F64, y: F64) -> Model {
   roundness = 1.0 - plus * plus - cross * cross
   peak = (1.0 - wings) * roundness.sqrt() / (tau * variance)
 
-  blank = Patch.filled_by(radius, (_, _) => 0.0)
+  blank = Patch.blank(radius)
   var light = copy blank
   var shifts = List.filled(2, blank)
   var changes = List.filled(feature_count, blank)

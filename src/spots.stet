@@ -9,6 +9,13 @@ import ./image { Pair }
 import ./least_squares { add_scaled }
 import ./patch { Patch, is_peak, vertex }
 
+// What made a spot. C callers see these as numbers, so a new kind goes last.
+pub type Kind =
+  // Anything that isn't surely of another kind.
+  | star
+  // Light that's one pixel wide, in either picture: a hot pixel or a cosmic ray's track.
+  | spike
+
 // Something that has changed.
 pub data Spot {
   // The pixel that it's centered on, which is never masked.
@@ -17,8 +24,8 @@ pub data Spot {
   // From that pixel's middle to the spot's, at most half a pixel each way.
   x_offset: F64,
   y_offset: F64,
-  // The total light that was gained, wings included, or lost if it's negative, in the exposure's
-  // unit.
+  // The light that was gained, or lost if it's negative, in the exposure's unit. For a star that's
+  // all of it, wings included. For another kind it's only what a star there would roughly have.
   flux: F64,
   // The light in its core over that light's error, which includes what bright stars may leave
   // behind, and the noise that aligning has shared among pixels.
@@ -27,6 +34,7 @@ pub data Spot {
   is_near_mask: Bool,
   // One standard deviation of `flux`.
   flux_error: F64,
+  kind: Kind = :star,
 }
 
 pub fn Spot.steps_to(self, x: Int, y: Int) -> Int { max((@x - x).abs(), (@y - y).abs()) }

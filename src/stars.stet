@@ -270,7 +270,7 @@ pub fn without_galaxies(stamps: [Stamp]) -> List<Stamp> {
 }
 
 // A source with a Gaussian width under this may be a clump of hot pixels or a cosmic ray.
-const min_star_sigma = 0.85
+pub const min_star_sigma = 0.85
 
 // Noise and the optics make stars up to about this many times as wide as the narrowest of them.
 const star_spread = 1.25

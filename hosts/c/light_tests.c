@@ -22,6 +22,7 @@ static void measure(Tally *tally, const Scene *scene) {
       tally->missed++;
       continue;
     }
+    CHECK(is_star(*spot), "a change isn't called a star");
     tally->fluxes[tally->count] = spot->flux / change;
     tally->errors[tally->count++] = spot->flux_error / fabs(change);
   }
@@ -115,20 +116,9 @@ static Scene any_field(void) {
   return scene;
 }
 
-// Adds a star that has no other within 15 pixels, and no bright one within 30.
 static void add_lone_star(Scene *scene, double before, double after) {
-  for (;;) {
-    double x = between(22, scene->side - 22), y = between(22, scene->side - 22);
-    bool is_alone = true;
-    for (int n = 0; n < scene->count && is_alone; n++) {
-      double flux = fmax(scene->before[n].flux, scene->after[n].flux);
-      double room = flux > 1e6 ? 50 : flux > 30000 ? 30 : 15;
-      is_alone = hypot(x - scene->after[n].x, y - scene->after[n].y) > room;
-    }
-    if (!is_alone) continue;
-    add_star(scene, x, y, before, after);
-    return;
-  }
+  Source place = lone_place(scene);
+  add_star(scene, place.x, place.y, before, after);
 }
 
 // Checks the median in each draw. It takes more stars to judge their errors, so that's done for all

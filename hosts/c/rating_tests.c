@@ -21,6 +21,7 @@ static int rate(const Scene *scene, Result result, double *ratings) {
     int n = 0;
     while (n < scene->count && (ratings[n] > 0 || !is_new_star_at(scene, n, spot))) n++;
     if (n < scene->count) {
+      CHECK(is_star(spot), "a new star isn't called one");
       ratings[n] = spot.significance;
       listed++;
     } else {

@@ -147,11 +147,6 @@ static Scene grid_with_variables(Night archived, Night last) {
   return scene;
 }
 
-static bool is_cloudy(Result result) {
-  return result.kind == skydiff_ReportOrRefusal_failed &&
-         result.failed.kind == skydiff_Refusal_patchy_cloud;
-}
-
 // Whether two stars that are side by side in field A's grid have changed in the same way.
 static bool have_neighbors_changed_together(const Scene *scene) {
   for (int n = 0; n < A_STARS; n++) {

@@ -38,10 +38,10 @@ skydiff_Image image_of(const Frame *frame) {
 
 void scatter_stars(Source *stars, int count, int width, int height, uint64_t seed) {
   for (int i = 0; i < count; i++) {
+    stars[i] = (Source){0};
     stars[i].x = width * uniform(&seed);
     stars[i].y = height * uniform(&seed);
     stars[i].flux = 1000 * pow(0.005 + uniform(&seed), -1.6);
-    stars[i].shape = (Shape){0};
   }
 }
 
@@ -114,6 +114,12 @@ double star_peak(Source star, int width, int height, Night night) {
 }
 
 static void draw(Frame *frame, Source star, Night night) {
+  if (star.flux == 0) return;
+  if (star.is_spike) {
+    frame->pixels[lround(star.y) * frame->width + lround(star.x)] += star.flux;
+    return;
+  }
+
   Profile profile = profile_of(star, frame->width, frame->height, night);
   if (star.shape.fwhm > 0) {
     draw_galaxy(frame, star, profile);

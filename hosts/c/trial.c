@@ -43,7 +43,8 @@ void add_star(Scene *scene, double x, double y, double before, double after) {
 }
 
 void add_galaxy(Scene *scene, double x, double y, double flux, Shape shape) {
-  scene->before[scene->count] = scene->after[scene->count] = (Source){x, y, flux, shape};
+  scene->before[scene->count] = scene->after[scene->count] =
+      (Source){.x = x, .y = y, .flux = flux, .shape = shape};
   scene->count++;
 }
 
@@ -138,9 +139,16 @@ Result subtract(const Scene *scene) {
   return result;
 }
 
+bool is_cloudy(Result result) {
+  return result.kind == skydiff_ReportOrRefusal_failed &&
+         result.failed.kind == skydiff_Refusal_patchy_cloud;
+}
+
 double distance(skydiff_Spot spot, Source star) {
   return hypot(spot.x + spot.x_offset - star.x, spot.y + spot.y_offset - star.y);
 }
+
+bool is_star(skydiff_Spot spot) { return spot.kind == skydiff_Kind_star; }
 
 const skydiff_Spot *spot_near(skydiff_Report report, Source star, double limit) {
   for (size_t i = 0; i < report.spots.size; i++) {
@@ -167,6 +175,7 @@ double check_spots(const Scene *scene, Result result) {
     int n = 0;
     while (n < scene->count && !shows_change(scene, n, spot)) n++;
     if (n < scene->count) {
+      CHECK(is_star(spot), "the change at (%d, %d) isn't called a star", (int)spot.x, (int)spot.y);
       listings[n]++;
       flux += spot.flux;
     } else {
@@ -198,6 +207,19 @@ bool is_open_sky(const Scene *scene, double x, double y) {
     if (hypot(x - scene->after[n].x, y - scene->after[n].y) < 30) return false;
   }
   return fmin(x, y) > 15 && fmax(x, y) < scene->side - 15;
+}
+
+Source lone_place(const Scene *scene) {
+  for (;;) {
+    double x = between(22, scene->side - 22), y = between(22, scene->side - 22);
+    bool is_alone = true;
+    for (int n = 0; n < scene->count && is_alone; n++) {
+      double flux = fmax(scene->before[n].flux, scene->after[n].flux);
+      double room = flux > 1e6 ? 50 : flux > 30000 ? 30 : 15;
+      is_alone = hypot(x - scene->after[n].x, y - scene->after[n].y) > room;
+    }
+    if (is_alone) return (Source){.x = x, .y = y};
+  }
 }
 
 double any_depth(void) { return between(0, 1) < 0.6 ? 1 : between(1, 9); }

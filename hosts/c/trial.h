@@ -71,19 +71,25 @@ Scene scattered_field(int count);
 Result subtract_into(Frame out, const Scene *scene);
 
 Result subtract(const Scene *scene);
+bool is_cloudy(Result result);
 double distance(skydiff_Spot spot, Source star);
+bool is_star(skydiff_Spot spot);
 
 // The most significant spot that's within `limit` of the star, if there is one.
 const skydiff_Spot *spot_near(skydiff_Report report, Source star, double limit);
 
-// Checks that the job succeeded, that each star that changed is listed once and wasn't fitted, and
-// that at most three other spots are listed, all under 6 sigma. Returns the flux of the changes.
+// Checks that the job succeeded, that each star that changed is listed once as a star and wasn't
+// fitted, and that at most three other spots are listed, all under 6 sigma. Returns the flux of the
+// changes.
 double check_spots(const Scene *scene, Result result);
 
 double check_scene(const Scene *scene);
 
 // Whether (x, y) is well inside the field, and away from every star.
 bool is_open_sky(const Scene *scene, double x, double y);
+
+// A random place that has no source within 15 pixels, and no bright one within 30.
+Source lone_place(const Scene *scene);
 
 double any_depth(void);
 void read_arguments(int argc, char **argv);

@@ -1,0 +1,280 @@
+// Tests that spikes and trails are told from stars, and that no star is taken for one.
+#include <math.h>
+#include <stdlib.h>
+
+#include "trial.h"
+
+static bool is_spike(skydiff_Spot spot) { return spot.kind == skydiff_Kind_spike; }
+
+// A cosmic ray's track in one of the pictures, with `light` in each of `length` pixels.
+typedef struct { double x, y, angle, light; int length; bool is_in_reference; } Ray;
+
+static void add_ray(Scene *scene, Ray ray) {
+  double step = 1 / fmax(fabs(cos(ray.angle)), fabs(sin(ray.angle)));
+  for (int i = 0; i < ray.length; i++) {
+    add_star(scene, round(ray.x + i * step * cos(ray.angle)), round(ray.y + i * step * sin(ray.angle)),
+             ray.is_in_reference ? ray.light : 0, ray.is_in_reference ? 0 : ray.light);
+    scene->before[scene->count - 1].is_spike = scene->after[scene->count - 1].is_spike = true;
+  }
+}
+
+static Scene with_rays(Scene scene, bool is_in_reference) {
+  for (int n = 0; n < PLACES; n++) {
+    int i = n % 5, j = n / 5;
+    add_ray(&scene, (Ray){162 + 200 * i, 162 + 200 * j, j % 2 * M_PI / 4, 2000, i + 1, is_in_reference});
+  }
+  return scene;
+}
+
+static bool is_ok(Result result) {
+  CHECK(result.kind == skydiff_ReportOrRefusal_ok, "refused, for reason %d", result.failed.kind);
+  return result.kind == skydiff_ReportOrRefusal_ok;
+}
+
+static double change_of(const Scene *scene, int n) {
+  return scene->after[n].flux - scene->before[n].flux;
+}
+
+// Whether a star that changed, or else a spike, is within `limit` of the spot and has its sign.
+static bool is_on(const Scene *scene, skydiff_Spot spot, bool is_on_spike, double limit) {
+  for (int n = 0; n < scene->count; n++) {
+    if (scene->after[n].is_spike != is_on_spike || change_of(scene, n) * spot.flux <= 0) continue;
+    if (distance(spot, scene->after[n]) <= limit) return true;
+  }
+  return false;
+}
+
+// Checks how many spots of each kind are where they should be, and that at most three others are
+// listed, all under 6 sigma.
+static void check_counts(const Scene *scene, skydiff_Report report, int stars, int spikes) {
+  int strays = 0;
+  for (size_t i = 0; i < report.spots.size; i++) {
+    skydiff_Spot spot = report.spots.data[i];
+    if (is_star(spot) && is_on(scene, spot, false, 1.5)) {
+      stars--;
+    } else if (is_spike(spot) && is_on(scene, spot, true, 1.5)) {
+      spikes--;
+    } else {
+      strays++;
+      CHECK(spot.significance < 6, "(%d, %d) is of kind %d, at %.1f sigma", (int)spot.x, (int)spot.y,
+            spot.kind, spot.significance);
+    }
+  }
+  CHECK(stars == 0 && spikes == 0, "%d stars and %d spikes are missing", stars, spikes);
+  CHECK(strays <= 3, "%d false spots", strays);
+  trial.strays += strays;
+}
+
+static void test_new_stars_and_cosmic_rays(void) {
+  double widths[] = {2.8, 3.8, 5};
+  Scene scene = with_rays(with_new_stars(deep_field_b(widths[trial.draw % 3]), 4000), false);
+  Result result = subtract(&scene);
+  if (!is_ok(result)) return;
+  check_counts(&scene, result.ok, PLACES, PLACES);
+  skydiff_drop_Report(&result.ok);
+}
+
+static double flux_near(skydiff_Report report, double x, double y) {
+  const skydiff_Spot *spot = spot_near(report, (Source){.x = x, .y = y}, 1.5);
+  return spot ? spot->flux : 0;
+}
+
+static void test_hot_pixels_on_stars(void) {
+  Scene scene = deep_field_b(3.8);
+  add_star(&scene, 512, 512, 0, 4000);
+  scene.after[13 * 20 + 13].flux += 60000;
+  add_ray(&scene, (Ray){.x = 513, .y = 512, .light = 3000, .length = 1});
+  add_ray(&scene, (Ray){.x = 338, .y = 337, .light = 3000, .length = 1});
+  double hit[3] = {0}, gained[3] = {0};
+  for (int draw = 0; draw < 3; draw++) {
+    Result result = subtract(&scene);
+    if (!is_ok(result)) return;
+    check_counts(&scene, result.ok, 2, 1);
+    hit[draw] = flux_near(result.ok, 512, 512);
+    gained[draw] = flux_near(result.ok, 687, 687);
+    skydiff_drop_Report(&result.ok);
+  }
+  CHECK(fabs(median(gained, 3) - 60000) <= 3000, "60000 is listed as %.0f", median(gained, 3));
+  CHECK(fabs(median(hit, 3) - 4000) <= 600, "4000 is listed as %.0f", median(hit, 3));
+}
+
+// Field A's grid, of any brightness, on any night whose stars are at least 2.5 pixels wide.
+static Scene any_grid(void) {
+  Scene scene = field_a();
+  double fwhm = trial.draw % 2 ? 2.5 : between(2.5, 3.4), betas[] = {2.5, 3, INFINITY};
+  scene.archived = night(fwhm, any_depth());
+  scene.last = night(trial.draw % 4 == 1 ? fwhm : between(fmax(0.9 * fwhm, 2.5), 4.7), any_depth());
+
+  // NOTES.md lets a sharper night be refused if its reference is noisy.
+  if (scene.last.fwhm < fwhm) scene.archived.frames = 9;
+  scene.archived.beta = scene.last.beta = betas[(int)between(0, 3)];
+  scene.last.transparency = between(0.7, 1);
+  double understatements[] = {0, 0, 0, 0.2, -0.5};
+  scene.archived.understatement = scene.last.understatement = understatements[trial.draw % 5];
+  for (int n = 0; n < A_STARS; n++) {
+    scene.before[n].x += between(-0.5, 0.5);
+    scene.before[n].y += between(-0.5, 0.5);
+    scene.before[n].flux = log_between(12000, 250000);
+    scene.after[n] = scene.before[n];
+  }
+  return scene;
+}
+
+// A hot pixel or a track of any length that passes within `miss` of a place, each way.
+static Ray any_ray(Source place, double miss, double light, bool is_in_reference) {
+  Ray ray = {.length = between(0, 1) < 0.3 ? 1 : log_between(2, 20), .light = light,
+             .angle = between(0, 1) < 0.5 ? (int)between(0, 4) * M_PI / 4 : between(0, M_PI),
+             .is_in_reference = is_in_reference};
+  double back = between(0, ray.length - 1);
+  ray.x = place.x + between(-miss, miss) - back * cos(ray.angle);
+  ray.y = place.y + between(-miss, miss) - back * sin(ray.angle);
+  return ray;
+}
+
+// Checks that a scene with no real change has only spikes at 10 sigma or more, and some of those.
+static void check_spikes(const Scene *scene) {
+  Result result = subtract(scene);
+  if (is_cloudy(result) || !is_ok(result)) return;
+  int count = 0;
+  for (size_t i = 0; i < result.ok.spots.size; i++) {
+    skydiff_Spot spot = result.ok.spots.data[i];
+    if (spot.significance < 10) continue;
+    count++;
+    CHECK(is_spike(spot), "(%d, %d) isn't a spike, at %.1f sigma", (int)spot.x, (int)spot.y,
+          spot.significance);
+  }
+  CHECK(count > 0, "nothing is listed");
+  skydiff_drop_Report(&result.ok);
+}
+
+// Some of them cross, and some lie beside the mask at the field's edge.
+static void check_rays_on_empty_sky(bool is_in_reference) {
+  Scene scene = any_grid();
+  for (int n = 0; n < 40; n++) {
+    Source place = {.x = 81 + 70 * (n % 6), .y = 81 + 70 * (n / 6 % 6)};
+    add_ray(&scene, any_ray(place, 10, log_between(100, n % 4 ? 1500 : 25000), is_in_reference));
+  }
+  for (int n = 0; n < 6; n++) {
+    add_ray(&scene, (Ray){81 + 70 * n, 7, 0, log_between(300, 5000), 1 + 2 * n, is_in_reference});
+  }
+  check_spikes(&scene);
+}
+
+// They're scattered among the stars, or the job could be refused as cloudy.
+static void check_rays_on_steady_stars(bool is_in_reference) {
+  Scene scene = any_grid();
+  for (int n = 0; n < A_STARS; n += 5) {
+    double light = fmin(scene.before[n].flux * log_between(0.015, 0.15), 20000);
+    add_ray(&scene, any_ray(scene.before[n], n % 2 ? 1 : 4, light, is_in_reference));
+  }
+  check_spikes(&scene);
+}
+
+// Gives the sources from `first` on their significances, or 0. The next job gets the same noise.
+static void rate_before_rays(const Scene *scene, int first, double *ratings) {
+  uint64_t state = trial.random;
+  Result result = subtract(scene);
+  trial.random = state;
+  for (int n = first; n < scene->count; n++) {
+    bool is_listed = result.kind == skydiff_ReportOrRefusal_ok && spot_near(result.ok, scene->after[n], 2);
+    ratings[n] = is_listed ? spot_near(result.ok, scene->after[n], 2)->significance : 0;
+  }
+  if (result.kind == skydiff_ReportOrRefusal_ok) skydiff_drop_Report(&result.ok);
+}
+
+// Adds stars that appear or vanish at about 10 sigma, each with a ray through it. A bright ray draws
+// the spot along itself.
+static void check_changes_that_were_hit(bool is_in_reference) {
+  Scene scene = any_grid();
+  double noise = sqrt(525 / scene.last.frames + 525 / scene.archived.frames);
+  double flux = 12 * noise * 2.4 * scene.last.fwhm / scene.last.transparency;
+  for (int n = 0; n < 18; n++) {
+    double x = 81 + 70 * (n % 6) + between(-3, 3), y = 81 + 140 * (n / 6) + between(-3, 3);
+    add_star(&scene, x, y, n % 6 == 5 ? flux : 0, n % 6 == 5 ? 0 : flux);
+  }
+  Scene hit = scene;
+  for (int n = A_STARS; n < scene.count; n++) {
+    add_ray(&hit, any_ray(scene.after[n], 1.5, log_between(200, 30000), is_in_reference));
+  }
+
+  double ratings[MAX_STARS];
+  rate_before_rays(&scene, A_STARS, ratings);
+  Result result = subtract(&hit);
+  if (is_cloudy(result) || !is_ok(result)) return;
+  for (int n = A_STARS; n < scene.count; n++) {
+    if (ratings[n] < 10) continue;
+    const skydiff_Spot *nearest = NULL;
+    for (size_t i = 0; i < result.ok.spots.size; i++) {
+      const skydiff_Spot *spot = &result.ok.spots.data[i];
+      double away = distance(*spot, scene.after[n]);
+      if (is_star(*spot) ? away <= 4.5 : away <= 3 && !nearest) nearest = spot;
+    }
+    CHECK(!nearest || is_star(*nearest), "(%.0f, %.0f) isn't a star", scene.after[n].x, scene.after[n].y);
+  }
+  skydiff_drop_Report(&result.ok);
+}
+
+static void test_any_rays_on_empty_sky(void) { check_rays_on_empty_sky(false); }
+
+static void test_any_rays_on_steady_stars(void) { check_rays_on_steady_stars(false); }
+
+static void test_any_changes_that_were_hit(void) { check_changes_that_were_hit(false); }
+
+// A supernova is hit in half of the draws. In the others, there's only the ray.
+static void check_a_ray_on_a_galaxy(bool is_in_reference) {
+  Scene scene = any_grid();
+  Source host = add_any_galaxy(&scene, 2 * scene.last.fwhm);
+  Source place = {.x = host.x + between(-1, 1) * host.shape.fwhm, .y = host.y};
+  bool is_real = trial.draw / 4 % 2;
+  if (is_real) add_star(&scene, place.x, place.y, 0, log_between(5000, 30000));
+  Scene hit = scene;
+  add_ray(&hit, (Ray){place.x - 1, place.y, 0, log_between(3000, 20000), 3, is_in_reference});
+
+  double ratings[MAX_STARS];
+  if (is_real) rate_before_rays(&scene, scene.count - 1, ratings);
+  if (is_real && ratings[scene.count - 1] < 10) return;
+  Result result = subtract(&hit);
+  if (!is_ok(result)) return;
+  const skydiff_Spot *spot = spot_near(result.ok, place, 2);
+  CHECK(!spot || spot->significance < 10 || is_star(*spot) == is_real, "it's of the wrong kind");
+  skydiff_drop_Report(&result.ok);
+}
+
+static void test_a_ray_on_any_galaxy(void) { check_a_ray_on_a_galaxy(false); }
+
+// The faintest and sharpest changes look most like spikes, and so does noise.
+static void test_faint_changes_on_any_sharp_night(void) {
+  Scene scene = any_grid();
+  scene.archived.fwhm = between(1.5, 2.6);
+  scene.last.fwhm = between(0.9, 1.3) * scene.archived.fwhm;
+  for (int n = 0; n < A_STARS; n++) {
+    scene.before[n].flux *= 0.5;
+    scene.after[n].flux = scene.before[n].flux * (n % 5 ? 1 : 1 - log_between(0.05, 0.12));
+  }
+  double noise = sqrt(525 / scene.last.frames + 525 / scene.archived.frames);
+  for (int n = 0; n < 120; n++) {
+    Source place = lone_place(&scene);
+    double flux = log_between(4, 12) * noise * 2.4 * scene.last.fwhm;
+    add_star(&scene, place.x, place.y, n % 10 ? 0 : flux, n % 10 ? flux : 0);
+  }
+
+  Result result = subtract(&scene);
+  if (result.kind != skydiff_ReportOrRefusal_ok) return;
+  for (size_t i = 0; i < result.ok.spots.size; i++) {
+    skydiff_Spot spot = result.ok.spots.data[i];
+    CHECK(is_star(spot), "(%d, %d) isn't a star, at %.1f sigma", (int)spot.x, (int)spot.y, spot.significance);
+  }
+  skydiff_drop_Report(&result.ok);
+}
+
+int main(int argc, char **argv) {
+  read_arguments(argc, argv);
+  RUN(test_new_stars_and_cosmic_rays, 6);
+  RUN(test_hot_pixels_on_stars, 1);
+  RUN_SOME(test_any_rays_on_empty_sky, 60);
+  RUN_SOME(test_any_rays_on_steady_stars, 100);
+  RUN_SOME(test_any_changes_that_were_hit, 60);
+  RUN_SOME(test_a_ray_on_any_galaxy, 40);
+  RUN_SOME(test_faint_changes_on_any_sharp_night, 60);
+  return has_any_failed();
+}

@@ -1,0 +1,117 @@
+// Finds the light in a picture that's one pixel wide, and so can't have come through the air.
+
+import ./patch { Patch }
+import ./profile { mixture_of }
+import ./stars { min_star_sigma }
+
+// The steps to four of a pixel's neighbors. The other four are opposite them.
+const directions = [(1, 0), (0, 1), (1, 1), (1, -1)]
+
+// The light around a pixel is read this far from it.
+const rim = 3
+
+// So this much of a patch's border is only looked at, and isn't judged.
+pub const thin_margin = rim + 1
+
+// A pixel is thin if it stands this many standard deviations above anything that a star could give.
+// The second number is enough if one of its neighbors does too.
+const min_alone = 6.5
+const min_in_track = 3.5
+
+// A star may be this many times as steep as a typical one, where the seeing is best.
+const max_steepness = 1.5
+
+// The thin light in each pixel, which is 0 in most. `picture` is NaN where it isn't known, and its
+// stars have the Gaussian width `sigma`.
+pub fn thin_light(picture: Patch, variance: Patch, sigma: F64) -> Patch {
+  if sigma < min_star_sigma { return Patch.blank(picture.radius - thin_margin) }
+
+  steepness = max_steepness / Patch.gaussian(1, sigma).at(1, 1)
+  bright = stand_outs(picture, variance, steepness)
+  if bright.is_blank() { return bright }
+
+  // A bright track hides a faint one that runs into it.
+  faint = stand_outs(picture.less(bright.padded(picture.radius)), variance, steepness)
+  bright.plus(faint)
+}
+
+// A star's peak is at most `steepness` times as high as its diagonal neighbors.
+fn stand_outs(picture: Patch, variance: Patch, steepness: F64) -> Patch {
+  scores = Patch.filled_by(picture.radius - rim, (x, y) => {
+    (level, flanks, noise) = (picture.at(x, y), flanks_of(picture, x, y), variance.at(x, y).sqrt())
+    if not (level - flanks > min_in_track * noise) { return 0.0 }
+
+    // Noise alone puts the flanks about a standard deviation above the floor.
+    relief = max(flanks - floor_of(picture, x, y) - noise, 0.0)
+    (level - flanks - (steepness - 1.0) * relief) / noise
+  })
+
+  Patch.filled_by(picture.radius - thin_margin, (x, y) => {
+    if not (scores.at(x, y) > min_in_track) { return 0.0 }
+    is_in_track = directions.any(((u, v)) => {
+      scores.at(x + u, y + v) > min_in_track or scores.at(x - u, y - v) > min_in_track
+    })
+
+    if not (is_in_track or scores.at(x, y) > min_alone) { return 0.0 }
+    sides = [(x - 1, y), (x + 1, y), (x, y - 1), (x, y + 1)]
+      .filter(((u, v)) => scores.at(u, v) <= min_in_track and not picture.at(u, v).is_nan())
+      .map(((u, v)) => picture.at(u, v))
+    picture.at(x, y)
+      - if sides.is_empty() { flanks_of(picture, x, y) } else { sides.sum() / F64(sides.size) }
+  })
+}
+
+// The mean of the two pixels on either side of one, in the direction where that's lowest. That's
+// across any track.
+fn flanks_of(picture: Patch, x: Int, y: Int) -> F64 {
+  var lowest = F64.infinity()
+  for (u, v) in directions {
+    lowest = lowest.min_ignoring_nan(0.5 * (picture.at(x + u, y + v) + picture.at(x - u, y - v)))
+  }
+
+  lowest
+}
+
+// The level that a star at this pixel would stand on. A neighbor may light up most of the rim.
+fn floor_of(picture: Patch, x: Int, y: Int) -> F64 {
+  var levels = List<F64>()
+  for along in -rim..rim {
+    for (u, v) in [(along, -rim), (rim, along), (-along, rim), (-rim, -along)] {
+      if not picture.at(x + u, y + v).is_nan() { levels.push(picture.at(x + u, y + v)) }
+    }
+  }
+
+  levels.sort_by(level => level)
+  levels.get(levels.size / 4) else -F64.infinity()
+}
+
+// Each thin pixel has to save this much chi-square, and all of them together the second amount
+// more.
+const pixel_cost = 8.0
+const spike_cost = 15.0
+
+// Noise can make a faint star's peak look thin. This says whether a star at the offset (x, y) fits
+// the picture so badly, with the thin pixels, that they must be something else.
+pub fn is_beyond_noise(
+  thin: Patch,
+  picture: Patch,
+  variance: Patch,
+  sigma: F64,
+  x: F64,
+  y: F64,
+) -> Bool {
+  shapes =
+    [sigma, 0.8 * sigma, F64.infinity()].map(width => Patch.gaussian(thin.radius, width, x, y))
+  light = picture.map(level => if level.is_nan() { 0.0 } else { level })
+  precision = variance.map(square => if square.is_nan() { 0.0 } else { 1.0 / square })
+  without = precision.times(thin.map(level => if level == 0.0 { 1.0 } else { 0.0 }))
+  saving = chi_square(shapes, light, precision) - chi_square(shapes, light, without)
+  saving > spike_cost + pixel_cost * F64(thin.values.count(level => level != 0.0))
+}
+
+// Of the best mixture of the shapes. It's NaN if too few pixels count to fit one.
+fn chi_square(shapes: [Patch], light: Patch, precision: Patch) -> F64 {
+  equations = mixture_of(shapes, light, precision)
+  factor = equations.factor() else return F64.nan()
+  light.times(precision).dot(light) - factor.variance_of(equations.target)
+}
