@@ -31,6 +31,8 @@ pub fn Detector.bell(self) -> Patch {
 // A spot's kind and its light are judged in a square that reaches this far.
 pub fn Detector.square_radius(self) -> Size { 2 * @bell().radius }
 
+pub fn Detector.reference_sigma(self) -> F64 { (@sigma * @sigma - @blur_variance).sqrt() }
+
 pub fn Detector.stretch_at(self, x: Int, y: Int) -> Stretch {
   Stretch(@kernel.at(x, y), @sigma, @blur_variance)
 }

@@ -43,6 +43,9 @@ pub fn smooth_shapes(radius: Size) -> List<Patch> {
   shapes
 }
 
+// Light around a glow's middle that's to be taken out of the difference, and out of the reference.
+pub data LeftOut { difference: Patch, reference: Patch }
+
 // Fits the square that `smooth` covers, around the unmasked pixel (x, y). `listed` is roughly the
 // light of the known spots there, which mustn't be taken for glow. Only wild pixels leave no fit.
 pub fn Glow.new(
@@ -53,6 +56,7 @@ pub fn Glow.new(
   listed: Patch,
   x: Int,
   y: Int,
+  left_out: LeftOut? = none,
 ) -> Glow? {
   Detector { kernel, sigma, tolerance, .. } = detector
   radius = listed.radius
@@ -60,7 +64,7 @@ pub fn Glow.new(
   gain = weights.sum()
   pixels = Patch.filled_by(radius, (dx, dy) => {
     if not is_unmasked(change.mask, pair, x + dx, y + dy) { return 0.0 }
-    F64(change.pixels[(y + dy) * pair.width + x + dx])
+    F64(change.pixels[(y + dy) * pair.width + x + dx]) - (left_out?.difference.at(dx, dy) else 0.0)
   })
 
   excess = detector.excess.at(pair, x, y)
@@ -72,7 +76,8 @@ pub fn Glow.new(
   // The polynomials grow with the difference itself, so a faint glow gets little of the higher
   // ones, which would take the most from a star.
   brightness = 2.0 * (pixels.dot(pixels) / F64(pixels.values.size)).sqrt()
-  light = starlight_around(pair, x, y, radius + halo_reach(kernel.radius))
+  var light = starlight_around(pair, x, y, radius + halo_reach(kernel.radius))
+  if left_out is some(out) { light = light.less(out.reference.padded(light.radius)) }
   steady = blur(light.cropped(radius + kernel.radius + 1), weights)
   stretch = detector.stretch_at(x, y).scaled(1.0 / (sigma * sigma))
   shapes = smooth.map(shape => shape.scaled(brightness))
@@ -118,9 +123,6 @@ fn Glow.weigh(self, light: Patch) -> Patch {
 
   rest.times(@precision)
 }
-
-// Takes some light out of the difference, and keeps the fit.
-pub fn Glow.remove(edit self, light: Patch) { @pixels = @pixels.less(light) }
 
 // The weights that give the amount of `star`, and the variance that the glow and the listed spots
 // add to that.

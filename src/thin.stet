@@ -87,8 +87,8 @@ fn floor_of(picture: Patch, x: Int, y: Int) -> F64 {
 
 // Each thin pixel has to save this much chi-square, and all of them together the second amount
 // more.
-const pixel_cost = 8.0
-const spike_cost = 15.0
+pub const pixel_cost = 8.0
+pub const spike_cost = 15.0
 
 // Noise can make a faint star's peak look thin. This says whether a star at the offset (x, y) fits
 // the picture so badly, with the thin pixels, that they must be something else.

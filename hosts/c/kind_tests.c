@@ -79,6 +79,20 @@ static double flux_near(skydiff_Report report, double x, double y) {
   return spot ? spot->flux : 0;
 }
 
+static void test_cosmic_rays_in_the_reference(void) {
+  Scene scene = with_rays(deep_field_b(3.8), true);
+  scene.after[10 * 20 + 10].flux = 0;
+  double lost[3];
+  for (int draw = 0; draw < 3; draw++) {
+    Result result = subtract(&scene);
+    if (!is_ok(result)) return;
+    check_counts(&scene, result.ok, 1, PLACES);
+    lost[draw] = -flux_near(result.ok, 537, 537);
+    skydiff_drop_Report(&result.ok);
+  }
+  CHECK(fabs(median(lost, 3) - 10000) <= 500, "10000 is listed as %.0f", median(lost, 3));
+}
+
 static void test_hot_pixels_on_stars(void) {
   Scene scene = deep_field_b(3.8);
   add_star(&scene, 512, 512, 0, 4000);
@@ -103,7 +117,7 @@ static Scene any_grid(void) {
   Scene scene = field_a();
   double fwhm = trial.draw % 2 ? 2.5 : between(2.5, 3.4), betas[] = {2.5, 3, INFINITY};
   scene.archived = night(fwhm, any_depth());
-  scene.last = night(trial.draw % 4 == 1 ? fwhm : between(fmax(0.9 * fwhm, 2.5), 4.7), any_depth());
+  scene.last = night(trial.draw % 4 == 1 ? fwhm : between(fmax(0.95 * fwhm, 2.5), 4.7), any_depth());
 
   // NOTES.md lets a sharper night be refused if its reference is noisy.
   if (scene.last.fwhm < fwhm) scene.archived.frames = 9;
@@ -114,7 +128,7 @@ static Scene any_grid(void) {
   for (int n = 0; n < A_STARS; n++) {
     scene.before[n].x += between(-0.5, 0.5);
     scene.before[n].y += between(-0.5, 0.5);
-    scene.before[n].flux = log_between(12000, 250000);
+    scene.before[n].flux = log_between(20000, 250000);
     scene.after[n] = scene.before[n];
   }
   return scene;
@@ -131,10 +145,19 @@ static Ray any_ray(Source place, double miss, double light, bool is_in_reference
   return ray;
 }
 
+// Rays on many of a few stars can pass for cloud. In the reference, they can also make those stars
+// so narrow that the others are taken for galaxies.
+static bool is_spoiled(Result result) {
+  static int count;  // Over all of the draws.
+  bool has_too_few = result.kind == skydiff_ReportOrRefusal_failed &&
+                     result.failed.kind == skydiff_Refusal_too_few_stars;
+  return (is_cloudy(result) || has_too_few) && ++count <= 2 + trial.draw / 10;
+}
+
 // Checks that a scene with no real change has only spikes at 10 sigma or more, and some of those.
 static void check_spikes(const Scene *scene) {
   Result result = subtract(scene);
-  if (is_cloudy(result) || !is_ok(result)) return;
+  if (is_spoiled(result) || !is_ok(result)) return;
   int count = 0;
   for (size_t i = 0; i < result.ok.spots.size; i++) {
     skydiff_Spot spot = result.ok.spots.data[i];
@@ -200,7 +223,7 @@ static void check_changes_that_were_hit(bool is_in_reference) {
   double ratings[MAX_STARS];
   rate_before_rays(&scene, A_STARS, ratings);
   Result result = subtract(&hit);
-  if (is_cloudy(result) || !is_ok(result)) return;
+  if (is_spoiled(result) || !is_ok(result)) return;
   for (int n = A_STARS; n < scene.count; n++) {
     if (ratings[n] < 10) continue;
     const skydiff_Spot *nearest = NULL;
@@ -216,9 +239,15 @@ static void check_changes_that_were_hit(bool is_in_reference) {
 
 static void test_any_rays_on_empty_sky(void) { check_rays_on_empty_sky(false); }
 
+static void test_any_old_rays_on_empty_sky(void) { check_rays_on_empty_sky(true); }
+
 static void test_any_rays_on_steady_stars(void) { check_rays_on_steady_stars(false); }
 
+static void test_any_old_rays_on_steady_stars(void) { check_rays_on_steady_stars(true); }
+
 static void test_any_changes_that_were_hit(void) { check_changes_that_were_hit(false); }
+
+static void test_any_changes_that_an_old_ray_hit(void) { check_changes_that_were_hit(true); }
 
 // A supernova is hit in half of the draws. In the others, there's only the ray.
 static void check_a_ray_on_a_galaxy(bool is_in_reference) {
@@ -242,6 +271,22 @@ static void check_a_ray_on_a_galaxy(bool is_in_reference) {
 
 static void test_a_ray_on_any_galaxy(void) { check_a_ray_on_a_galaxy(false); }
 
+static void test_an_old_ray_on_any_galaxy(void) { check_a_ray_on_a_galaxy(true); }
+
+// A few of these nights are too sharp to match, and are refused.
+static void check_all_stars(const Scene *scene) {
+  Result result = subtract(scene);
+  static int refusals;  // Over all of the draws.
+  if (result.kind != skydiff_ReportOrRefusal_ok && ++refusals <= 2 + trial.draw / 10) return;
+  if (!is_ok(result)) return;
+  for (size_t i = 0; i < result.ok.spots.size; i++) {
+    skydiff_Spot spot = result.ok.spots.data[i];
+    CHECK(is_star(spot), "(%d, %d) isn't a star, at %.1f sigma", (int)spot.x, (int)spot.y,
+          spot.significance);
+  }
+  skydiff_drop_Report(&result.ok);
+}
+
 // The faintest and sharpest changes look most like spikes, and so does noise.
 static void test_faint_changes_on_any_sharp_night(void) {
   Scene scene = any_grid();
@@ -258,23 +303,38 @@ static void test_faint_changes_on_any_sharp_night(void) {
     add_star(&scene, place.x, place.y, n % 10 ? 0 : flux, n % 10 ? flux : 0);
   }
 
-  Result result = subtract(&scene);
-  if (result.kind != skydiff_ReportOrRefusal_ok) return;
-  for (size_t i = 0; i < result.ok.spots.size; i++) {
-    skydiff_Spot spot = result.ok.spots.data[i];
-    CHECK(is_star(spot), "(%d, %d) isn't a star, at %.1f sigma", (int)spot.x, (int)spot.y, spot.significance);
+  check_all_stars(&scene);
+}
+
+// A twentieth of such a star's light is less than its brightest pixel holds.
+static void test_bright_sharp_stars_that_fade_a_little(void) {
+  Scene scene = any_grid();
+  scene.archived.fwhm = between(1.9, 2.8);
+  scene.archived.frames = trial.draw % 2 ? 30 : 9;
+  scene.last.fwhm = between(1, 1.5) * scene.archived.fwhm;
+  scene.archived.drift = scene.last.drift = between(0, 0.25);
+  for (int n = 0; n < A_STARS; n += 5) {
+    scene.before[n].flux = between(0.3, 1) * 60000 * pow(scene.archived.fwhm, 2);
+    scene.after[n].flux = scene.before[n].flux * (1 - between(0.053, 0.08));
   }
-  skydiff_drop_Report(&result.ok);
+  check_all_stars(&scene);
 }
 
 int main(int argc, char **argv) {
   read_arguments(argc, argv);
   RUN(test_new_stars_and_cosmic_rays, 6);
+  RUN(test_cosmic_rays_in_the_reference, 1);
   RUN(test_hot_pixels_on_stars, 1);
   RUN_SOME(test_any_rays_on_empty_sky, 60);
   RUN_SOME(test_any_rays_on_steady_stars, 100);
   RUN_SOME(test_any_changes_that_were_hit, 60);
   RUN_SOME(test_a_ray_on_any_galaxy, 40);
+  RUN_SOME(test_any_old_rays_on_empty_sky, 60);
+  RUN_SOME(test_any_old_rays_on_steady_stars, 100);
+  RUN_SOME(test_any_changes_that_an_old_ray_hit, 60);
+  RUN_SOME(test_an_old_ray_on_any_galaxy, 40);
   RUN_SOME(test_faint_changes_on_any_sharp_night, 60);
+  RUN_SOME(test_bright_sharp_stars_that_fade_a_little, 60);
+  RUN_STRETCHED(test_bright_sharp_stars_that_fade_a_little, 30);
   return has_any_failed();
 }

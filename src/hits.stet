@@ -1,0 +1,136 @@
+// Finds the thin light that each picture has around a spot, and takes it out of the difference.
+
+import ./aperture { Detector, is_unmasked }
+import ./buried { buried_light, buried_margin }
+import ./difference { Difference }
+import ./image { Image, Pair }
+import ./kernel { blur }
+import ./patch { Patch }
+import ./spots { Spot }
+import ./stars { min_star_sigma }
+import ./thin { is_beyond_noise, thin_light, thin_margin }
+import ./wings { sky_around }
+
+// Each of these is centered on a spot's pixel, and covers the detector's square.
+pub data Hits {
+  // The thin light in each picture. The reference's reaches further, by the kernel's radius at
+  // least.
+  exposure: Patch,
+  reference: Patch,
+  // What the two add to the difference, and the rest of that, which is NaN where it's masked.
+  light: Patch,
+  rest: Patch,
+}
+
+pub fn Hits.new(spot: Spot, pair: Pair, change: Difference, detector: Detector) -> Hits {
+  (x, y, radius) = (spot.x, spot.y, detector.square_radius())
+  var light = unmasked(pair, change, x, y, radius + thin_margin, at => F64(change.pixels[at]))
+
+  // The reference's comes out first, since a kernel that sharpens leaves thin light beside it.
+  reference = reference_hits(spot, light.radius + detector.kernel.radius, pair, detector)
+  shadow = if reference.is_blank() {
+    Patch.blank(light.radius)
+  } else {
+    blur(reference, detector.kernel.at(x, y))
+  }
+
+  light = light.plus(shadow)
+  exposure = exposure_hits(spot, light, pair, change, detector)
+  Hits {
+    exposure,
+    reference,
+    light: exposure.less(shadow.cropped(radius)),
+    rest: light.cropped(radius).less(exposure),
+  }
+}
+
+// The exposure's thin light is sought in the difference, where the steady stars don't hide it.
+fn exposure_hits(
+  spot: Spot,
+  light: Patch,
+  pair: Pair,
+  change: Difference,
+  detector: Detector,
+) -> Patch {
+  Spot { x, y, x_offset, y_offset, .. } = spot
+  excess = detector.excess.at(pair, x, y).exposure
+  variance =
+    unmasked(pair, change, x, y, light.radius, at => excess * F64(change.noise[at]).powi(2))
+  var hits = thin_light(light, variance, detector.sigma)
+
+  // But a pixel that's beside the mask has all of its neighbors only in the exposure itself.
+  if light.sum().is_nan() {
+    (pixels, stated) = picture_around(pair.exposure, pair, x, y, light.radius)
+    own = thin_light(pixels, stated.scaled(excess), detector.sigma)
+    hits = Patch.filled_by(hits.radius, (dx, dy) => {
+      if light.at(dx, dy).is_nan() { return 0.0 }
+      if hits.at(dx, dy) != 0.0 { return hits.at(dx, dy) }
+      if own.at(dx, dy) != 0.0 and light.around(dx, dy, 1).sum().is_nan() {
+        own.at(dx, dy)
+      } else {
+        0.0
+      }
+    })
+  }
+
+  radius = detector.bell().radius
+  core = hits.cropped(radius)
+  is_real = core.is_blank()
+    or is_beyond_noise(
+      core,
+      light.cropped(radius),
+      variance.cropped(radius),
+      detector.sigma,
+      x_offset,
+      y_offset,
+    )
+  if is_real { hits } else { hits.less(core.padded(hits.radius)) }
+}
+
+// Thin light that's buried in a star is sought this far from a spot.
+const max_buried_radius = 5
+
+fn reference_hits(spot: Spot, radius: Size, pair: Pair, detector: Detector) -> Patch {
+  sigma = detector.reference_sigma()
+  (pixels, stated) = picture_around(pair.reference, pair, spot.x, spot.y, radius + thin_margin)
+  variance = stated.scaled(detector.excess.at(pair, spot.x, spot.y).reference)
+  obvious = thin_light(pixels, variance, sigma)
+
+  // All of these pixels are good, since the spot is unmasked.
+  near = min(max_buried_radius, detector.kernel.radius)
+  core = obvious.cropped(near)
+  if sigma < min_star_sigma or spot.flux > 0.0 and core.is_blank() { return obvious }
+  sky = sky_around(pair, spot.x, spot.y, radius)
+  light = pixels.cropped(near + buried_margin).map(level => level - sky)
+  buried = buried_light(light, obvious.cropped(light.radius), variance.cropped(near), sigma)
+  obvious.plus(buried.less(core).padded(radius))
+}
+
+// A value for each unmasked pixel around (x, y), by its index, and NaN for the others.
+pub fn unmasked(
+  pair: Pair,
+  change: Difference,
+  x: Int,
+  y: Int,
+  radius: Size,
+  value_at: fn(Int) -> F64,
+) -> Patch {
+  Patch.filled_by(radius, (dx, dy) => {
+    if not is_unmasked(change.mask, pair, x + dx, y + dy) { return F64.nan() }
+    value_at((y + dy) * pair.width + x + dx)
+  })
+}
+
+// One of the pair's pictures around (x, y), and its variance. Both are NaN at a bad pixel.
+fn picture_around(picture: Image, pair: Pair, x: Int, y: Int, radius: Size) -> (Patch, Patch) {
+  pixels = Patch.filled_by(radius, (dx, dy) => {
+    if pair.is_good(x + dx, y + dy) { picture.pixel_at(x + dx, y + dy) } else { F64.nan() }
+  })
+
+  (
+    pixels,
+    Patch.filled_by(radius, (dx, dy) => {
+      if pixels.at(dx, dy).is_nan() { F64.nan() } else { picture.variance_at(x + dx, y + dy) }
+    }),
+  )
+}
