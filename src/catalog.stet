@@ -1,5 +1,5 @@
-// Turns the spots that were found into the list that's reported: each gets its kind, and each star
-// its whole light.
+// Turns the spots that were found into the list that's reported: each gets its kind, each trail's
+// pieces become one spot, and each star gets its whole light.
 
 import ./aperture { Detector }
 import ./difference { Difference }
@@ -8,8 +8,9 @@ import ./photometry { Target, measure_stars }
 import ./spikes { star_under }
 import ./spots { Spot }
 import ./stars { Stamp }
+import ./trails { Trail, find_trails, trail_light }
 
-// `stamps` are the fitted stars'.
+// `spots` and the result come most significant first. `stamps` are the fitted stars'.
 pub fn describe_spots(
   pair: Pair,
   change: Difference,
@@ -17,13 +18,23 @@ pub fn describe_spots(
   stamps: [Stamp],
   spots: [Spot],
 ) -> List<Spot> {
-  var described = copy spots, places = List<Int>(), targets = List<Target>()
-  for at, spot in spots {
-    if star_under(spot, spots, pair, change, detector) is some(target) {
-      places.push(at)
+  trails = find_trails(spots, pair, change, detector)
+  var is_listed = List.filled(trails.size, false)
+  var described = List<Spot>(), places = List<Int>(), targets = List<Target>()
+  for spot in spots {
+    if trails.find_where(trail => trail.has(spot)) is some(at) {
+      if not is_listed[at] { described.push(trails[at].spot(spot, pair, change)) }
+      is_listed[at] = true
+      continue
+    }
+
+    streaks = trail_light(trails, spot.x, spot.y, detector.square_radius(), detector.sigma)
+    if star_under(spot, spots, streaks, pair, change, detector) is some(target) {
+      places.push(described.size)
       targets.push(target)
+      described.push(spot)
     } else {
-      described[at].kind = :spike
+      described.push(Spot { ..spot, kind: :spike })
     }
   }
 
@@ -32,5 +43,18 @@ pub fn describe_spots(
     (star.flux, star.flux_error) = (light.flux, light.error)
   }
 
-  described
+  described.filter(spot => not is_trails_echo(spot, trails))
+}
+
+// A real change's flux is more errors from 0 than the lesser of this number, and this share of its
+// significance.
+const min_real_errors = 4.0
+const min_real_share = 0.45
+
+// A trail misleads the measure of the sky beside it, which can lift noise over the threshold. Such
+// a spot has no light of its own once the trail's has been taken off, so it's one more piece.
+fn is_trails_echo(spot: Spot, trails: [Trail]) -> Bool {
+  spot.kind == :star
+    and spot.flux.abs() < min(min_real_errors, min_real_share * spot.significance) * spot.flux_error
+    and trails.any(trail => trail.is_beside(spot))
 }

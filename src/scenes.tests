@@ -62,6 +62,15 @@ pub fn star_grid(seed: Int) -> List<Source> {
   })
 }
 
+// A star that moves evenly from one place to another, and leaves `light` in each pixel of the way.
+pub fn streak(from: (F64, F64), to: (F64, F64), light: F64) -> List<Source> {
+  (dx, dy) = (to.0 - from.0, to.1 - from.1)
+  List.filled_by(200, step => {
+    share = (F64(step) + 0.5) / 200.0
+    Source { x: from.0 + share * dx, y: from.1 + share * dy, flux: light * dx.hypot(dy) / 200.0 }
+  })
+}
+
 pub fn photograph(sources: [Source], night: Night, seed: Int) -> Picture {
   var light = List.filled_by(width * height, at => night.sky + night.sky_slope * F64(at % width))
   for source in sources { draw(edit light, source, night) }

@@ -13,22 +13,30 @@ import ./spots { Spot }
 import ./wings { halo_reach, starlight_around }
 
 // Returns none if the spot is a spike. Otherwise it returns the star to measure, which a cosmic ray
-// may have drawn the spot away from. `spots` are all that were found.
+// may have drawn the spot away from. `spots` are all that were found, and `streaks` is the light of
+// any trails in the detector's square.
 pub fn star_under(
   spot: Spot,
   spots: [Spot],
+  streaks: Patch,
   pair: Pair,
   change: Difference,
   detector: Detector,
 ) -> Target? {
   hits = Hits(spot, pair, change, detector)
-  if not may_have_made(hits.light, spot, pair, change, detector) {
-    return Target { spot, foreign: hits.light }
-  }
+  foreign = hits.light.plus(streaks)
+  if not may_have_made(hits.light, spot, pair, change, detector) { return Target { spot, foreign } }
 
-  square = Square(spot, hits, pair, change, detector)
+  square = Square(
+    spot,
+    Hits { ..hits, light: foreign, rest: hits.rest.less(streaks) },
+    streaks,
+    pair,
+    change,
+    detector,
+  )
   Remnant { x, y, flux } = try square.remnant(spots, pair, change, detector)
-  Target { spot: Spot { ..spot, x_offset: F64(x), y_offset: F64(y), flux }, foreign: hits.light }
+  Target { spot: Spot { ..spot, x_offset: F64(x), y_offset: F64(y), flux }, foreign }
 }
 
 // Thin light may have made a spot that owes it this much of its rough flux.
@@ -57,6 +65,8 @@ data Square {
   x: Int,
   y: Int,
   hits: Hits,
+  // The trails' light, which is out of it too, but is only roughly known.
+  streaks: Patch,
   // Each pixel's rise above the median, and the variance that it adds to a smooth sum. Both are 0
   // where the mask or the exposure's thin light hides it.
   rises: Patch,
@@ -66,6 +76,7 @@ data Square {
 fn Square.new(
   spot: Spot,
   hits: Hits,
+  streaks: Patch,
   pair: Pair,
   change: Difference,
   detector: Detector,
@@ -101,7 +112,7 @@ fn Square.new(
     if variance.at(dx, dy) == 0.0 { 0.0 } else { hits.rest.at(dx, dy) - level }
   })
 
-  Square { x, y, hits, rises, variance }
+  Square { x, y, hits, streaks, rises, variance }
 }
 
 // Half of a normal distribution's squares are under this.
@@ -173,14 +184,20 @@ fn Square.is_nearest(self, u: Int, v: Int, spots: [Spot]) -> Bool {
   spots.all(spot => (spot.x - @x - u).pow(2) + (spot.y - @y - v).pow(2) >= u * u + v * v)
 }
 
-// The variance that steady light may add to the signal of an aperture inside the square.
+// A trail's light at one place may differ from its usual profile by this much.
+const streak_error = 0.2
+
+// The variance that steady light and trails may add to the signal of an aperture inside the square.
 fn Square.allowance(self, aperture: Aperture, pair: Pair, detector: Detector) -> F64 {
   steady = aperture.above_sky((x, y) => {
     pair.exposure.pixel_at(x, y) - @hits.exposure.at(x - @x, y - @y) - @hits.rest.at(x - @x, y - @y)
   })
 
   thin = @hits.exposure.padded(@hits.exposure.radius + halo_reach(detector.kernel.radius))
+  streak =
+    aperture.weights.dot(@streaks.around(aperture.x - @x, aperture.y - @y, aperture.weights.radius))
   (detector.tolerance * steady).powi(2)
+    + (streak_error * streak).powi(2)
     + @kernel_variance(aperture, pair, detector)
     + aperture.glow_variance(pair, detector.kernel)
     + aperture.halo(pair, detector, (x, y) => thin.at(x - @x, y - @y)).powi(2)
@@ -204,7 +221,16 @@ fn Square.remnant_on_glow(
 ) -> Remnant? {
   radius = @rises.radius
   left_out = LeftOut { difference: @hits.light, reference: @hits.reference }
-  glow = try Glow(pair, change, detector, smooth_shapes(radius), @hits.exposure, @x, @y, left_out)
+  glow = try Glow(
+    pair,
+    change,
+    detector,
+    smooth_shapes(radius),
+    @hits.exposure.plus(@streaks.scaled(streak_error)),
+    @x,
+    @y,
+    left_out,
+  )
   rest = @hits.rest.map(light => if light.is_nan() { 0.0 } else { light })
   for lead in glow.leads(detector, min_remnant).sorted_by(lead => -lead.contrast) {
     (u, v) = (lead.x - @x, lead.y - @y)

@@ -15,6 +15,12 @@ pub type Kind =
   | star
   // Light that's one pixel wide, in either picture: a hot pixel or a cosmic ray's track.
   | spike
+  // A straight streak in the exposure that's as wide as a star, such as a satellite's. The spot is
+  // on its line, and has the flux and the significance of its strongest piece.
+  | trail
+
+// The two ends of a trail's unmasked part, in either order.
+pub data Ends { x1: F64, y1: F64, x2: F64, y2: F64 }
 
 // Something that has changed.
 pub data Spot {
@@ -35,7 +41,11 @@ pub data Spot {
   // One standard deviation of `flux`.
   flux_error: F64,
   kind: Kind = :star,
+  // Only a trail has these.
+  ends: Ends? = none,
 }
+
+pub fn Spot.place(self) -> (F64, F64) { (F64(@x) + @x_offset, F64(@y) + @y_offset) }
 
 pub fn Spot.steps_to(self, x: Int, y: Int) -> Int { max((@x - x).abs(), (@y - y).abs()) }
 

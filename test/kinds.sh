@@ -1,7 +1,7 @@
 #!/bin/sh
 set -eu
 
-# Builds the library for C, and checks which spots are called stars, spikes and trails.
+# Builds the library for C, and checks which spots are called spikes.
 out=dist/kinds
 stet build --lib c skydiff.stet -o $out/c
 cc -O3 -Wall -Wextra -iquote $out/c hosts/c/kind_tests.c hosts/c/trial.c hosts/c/telescope.c \

@@ -1,4 +1,4 @@
-// Tests that spikes and trails are told from stars, and that no star is taken for one.
+// Tests that spikes are told from stars, and that no star is taken for one.
 #include <math.h>
 #include <stdlib.h>
 

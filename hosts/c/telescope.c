@@ -120,6 +120,14 @@ static void draw(Frame *frame, Source star, Night night) {
     return;
   }
 
+  double length = hypot(star.dx, star.dy), steps = ceil(length);
+  for (double step = 0.5; step < steps; step++) {
+    Source part = {.x = star.x + star.dx * step / steps, .y = star.y + star.dy * step / steps,
+                   .flux = star.flux * length / steps};
+    draw(frame, part, night);
+  }
+  if (length > 0) return;
+
   Profile profile = profile_of(star, frame->width, frame->height, night);
   if (star.shape.fwhm > 0) {
     draw_galaxy(frame, star, profile);

@@ -109,6 +109,9 @@ Result subtract_into(Frame out, const Scene *scene) {
   int side = scene->side;
   Frame old = photograph(scene->before, scene->count, side, side, scene->archived, new_seed());
   Frame new = photograph(scene->after, scene->count, side, side, scene->last, new_seed());
+  for (int y = scene->bad.y; y < scene->bad.y + scene->bad.height; y++) {
+    memset(new.mask + y * side + scene->bad.x, 1, scene->bad.width);
+  }
   size_t size = out.area * sizeof(float);
   memset(out.pixels, UNWRITTEN, size);
   memset(out.noise, UNWRITTEN, size);

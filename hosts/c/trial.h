@@ -13,9 +13,10 @@ enum { MAX_STARS = 2048 };
 #define MAX_STRETCH 0.3
 
 // A square field, with each star as it is in the reference and in the exposure. A radius of 0
-// stands for the default.
+// stands for the default. The exposure's pixels in `bad` are masked.
 typedef struct {
   int side, count, kernel_radius, star_radius;
+  struct { int x, y, width, height; } bad;
   Night archived, last;
   Source before[MAX_STARS], after[MAX_STARS];
 } Scene;

@@ -1,0 +1,222 @@
+// Tests that a trail is listed once, with its ends, and that no row of stars is taken for one.
+#include <math.h>
+#include <stdlib.h>
+
+#include "trial.h"
+
+static void add_trail(Scene *scene, double x1, double y1, double x2, double y2, double light) {
+  add_star(scene, x1, y1, 0, light);
+  scene->after[scene->count - 1].dx = x2 - x1;
+  scene->after[scene->count - 1].dy = y2 - y1;
+}
+
+static bool is_trail(Source source) { return source.dx != 0 || source.dy != 0; }
+
+static Source point_on(Source trail, double share) {
+  return (Source){.x = trail.x + share * trail.dx, .y = trail.y + share * trail.dy};
+}
+
+static double distance_to_trail(Source trail, double x, double y) {
+  double share = ((x - trail.x) * trail.dx + (y - trail.y) * trail.dy) / pow(hypot(trail.dx, trail.dy), 2);
+  Source nearest = point_on(trail, fmin(fmax(share, 0), 1));
+  return hypot(x - nearest.x, y - nearest.y);
+}
+
+static bool is_unmasked(Frame out, Source point) {
+  long x = lround(point.x), y = lround(point.y);
+  return x >= 0 && y >= 0 && x < out.width && y < out.height && !out.mask[y * out.width + x];
+}
+
+// Whether the spot is centered on the trail, and gives the ends of its unmasked part.
+static bool stands_for(skydiff_Spot spot, Source trail, Frame out) {
+  if (!spot.ends.is_some || distance_to_trail(trail, spot.x + spot.x_offset, spot.y + spot.y_offset) > 2.5) {
+    return false;
+  }
+  double first = 0, last = 1;
+  while (first < 1 && !is_unmasked(out, point_on(trail, first))) first += 1e-4;
+  while (last > 0 && !is_unmasked(out, point_on(trail, last))) last -= 1e-4;
+  Source a = point_on(trail, first), b = point_on(trail, last);
+  skydiff_Ends ends = spot.ends.value;
+  return fmin(fmax(hypot(ends.x1 - a.x, ends.y1 - a.y), hypot(ends.x2 - b.x, ends.y2 - b.y)),
+              fmax(hypot(ends.x1 - b.x, ends.y1 - b.y), hypot(ends.x2 - a.x, ends.y2 - a.y))) <= 5;
+}
+
+static bool shows(const Scene *scene, int n, skydiff_Spot spot, Frame out) {
+  Source source = scene->after[n];
+  if (source.flux == scene->before[n].flux) return false;
+  if (is_trail(source)) return spot.kind == skydiff_Kind_trail && stands_for(spot, source, out);
+  skydiff_Kind kind = source.is_spike ? skydiff_Kind_spike : skydiff_Kind_star;
+  return spot.kind == kind && !spot.ends.is_some && distance(spot, source) <= 2;
+}
+
+// Checks that each change is listed once, as what it is, and that at most three other spots are
+// listed, all of them stars under 6 sigma.
+static void check_kinds(const Scene *scene) {
+  Frame out = new_frame(scene->side, scene->side);
+  Result result = subtract_into(out, scene);
+  CHECK(result.kind == skydiff_ReportOrRefusal_ok, "refused, for reason %d", result.failed.kind);
+  if (result.kind == skydiff_ReportOrRefusal_ok) {
+    int listings[MAX_STARS] = {0}, strays = 0;
+    for (size_t i = 0; i < result.ok.spots.size; i++) {
+      skydiff_Spot spot = result.ok.spots.data[i];
+      CHECK(!out.mask[spot.y * out.width + spot.x], "a spot is on the mask");
+      CHECK(i == 0 || spot.significance <= result.ok.spots.data[i - 1].significance, "out of order");
+      int n = 0;
+      while (n < scene->count && !shows(scene, n, spot, out)) n++;
+      if (n < scene->count) {
+        listings[n]++;
+        continue;
+      }
+      strays++;
+      CHECK(is_star(spot) && spot.significance < 6, "(%d, %d) is of kind %d, at %.1f sigma",
+            (int)spot.x, (int)spot.y, spot.kind, spot.significance);
+    }
+    CHECK(strays <= 3, "%d false spots", strays);
+    trial.strays += strays;
+    for (int n = 0; n < scene->count; n++) {
+      Source source = scene->after[n];
+      if (source.flux == scene->before[n].flux) continue;
+      CHECK(listings[n] == 1, "(%.0f, %.0f) is listed %d times", source.x, source.y, listings[n]);
+    }
+    skydiff_drop_Report(&result.ok);
+  }
+  free_frame(&out);
+}
+
+static void test_a_long_trail_among_new_stars(void) {
+  Scene scene = with_new_stars(deep_field_b(3.8), 4000);
+  add_star(&scene, 712, 550, 0, 8000);
+  add_trail(&scene, 100, 230, 900, 630, trial.draw % 2 ? 30000 : 600);
+  scene.bad.x = 500, scene.bad.y = 430, scene.bad.width = scene.bad.height = 1;
+  check_kinds(&scene);
+}
+
+static void test_a_short_trail_and_a_row_of_stars(void) {
+  Scene scene = deep_field_b(3.8);
+  add_trail(&scene, 497, 512, 527, 512, 1000);
+  for (int k = 0; k < 5; k++) add_star(&scene, 488 + 12 * k, 712, 0, 4000);
+  check_kinds(&scene);
+}
+
+// Field A on any night, with a reference that's at least as deep as the exposure.
+static Scene any_grid(void) {
+  Scene scene = field_a();
+  double fwhm = between(2.5, 3.2), betas[] = {2.5, 3, INFINITY};
+  scene.archived = night(fwhm, between(0, 1) < 0.25 ? 1 : 9);
+  scene.last = night(between(0, 1) < 0.25 ? 4.9 : between(fwhm, 4.9), between(0, 1) < 0.7 ? 1 : scene.archived.frames);
+  scene.archived.beta = scene.last.beta = betas[(int)between(0, 3)];
+  if (between(0, 1) < 0.15) {
+    scene.last.wavelength = between(130, 400);
+    scene.last.wave = between(0.2, 0.5) * scene.last.wavelength / sqrt(scene.last.frames);
+    scene.last.wave_angle = between(0, 2 * M_PI);
+  }
+  return scene;
+}
+
+// The light in each pixel of a trail's length, if its ridge is at least this many times a pixel's noise.
+static double light_for(const Scene *scene, double ridge) {
+  double beta = scene->last.beta, breadth = beta == 2.5 ? 1.4 : beta == 3 ? 1.35 : 1.12;
+  double width = scene->last.fwhm * sqrt(1 + scene->last.stretch);
+  return ridge * sqrt(525 / scene->last.frames) * breadth * width;
+}
+
+// Adds a trail through a random place, which it returns. Half of them are as faint as the rule allows.
+static Source add_any_trail(Scene *scene, double length) {
+  double x = between(60, 450), y = between(60, 450), back = between(0.3, 0.7) * length;
+  double angle = between(0, 1) < 0.3 ? (int)between(0, 4) * M_PI / 4 : between(0, M_PI);
+  double x1 = x - back * cos(angle), y1 = y - back * sin(angle);
+  add_trail(scene, x1, y1, x1 + length * cos(angle), y1 + length * sin(angle),
+            light_for(scene, between(0, 1) < 0.5 ? 3 : log_between(3, 300)));
+  return (Source){.x = x, .y = y};
+}
+
+static void test_any_trail(void) {
+  Scene scene = any_grid();
+  add_any_trail(&scene, trial.draw % 2 ? 30 : log_between(30, 1000));
+  check_kinds(&scene);
+}
+
+// The bad pixels hide up to 50 pixels of the trail, once the kernel has spread them.
+static void test_any_trail_under_a_mask(void) {
+  Scene scene = any_grid();
+  Source place = add_any_trail(&scene, log_between(90, 600));
+  int side = between(1, 22);
+  scene.bad.x = place.x + between(-10, 10) - side / 2, scene.bad.y = place.y + between(-10, 10) - side / 2;
+  scene.bad.width = scene.bad.height = side;
+  check_kinds(&scene);
+}
+
+// Three stars and a hot pixel are 10 to 14 pixels from the line, and a star is just past the end.
+static void test_changes_beside_any_trail(void) {
+  Scene scene = any_grid();
+  double y = 81 + 70 * (int)between(0, 6), slope = between(-0.03, 0.03);
+  add_trail(&scene, 100, y - 150 * slope, 400, y + 150 * slope, light_for(&scene, log_between(3, 30)));
+  Source trail = scene.after[scene.count - 1];
+  double flux = 150 * sqrt(525 / scene.last.frames + 525 / scene.archived.frames) * scene.last.fwhm;
+  for (int n = 0; n < 4; n++) {
+    Source place = point_on(trail, 0.2 + 0.2 * n);
+    place.y += (n % 2 ? 1 : -1) * between(10, 14);
+    add_star(&scene, round(place.x), place.y, n == 1 ? flux : 0, n == 1 ? 0 : flux);
+  }
+  scene.after[scene.count - 1].is_spike = true;
+  add_star(&scene, 400 + between(12, 14), y + 163 * slope, 0, flux);
+  check_kinds(&scene);
+}
+
+static void test_any_trails_that_cross(void) {
+  Scene scene = any_grid();
+  double x = between(200, 300), y = between(200, 300), angle = between(0, M_PI);
+  for (int n = 0; n < 2; n++, angle += between(0.5, M_PI - 0.5)) {
+    double dx = 150 * cos(angle), dy = 150 * sin(angle);
+    add_trail(&scene, x - dx, y - dy, x + dx, y + dy, light_for(&scene, log_between(3, 100)));
+  }
+  check_kinds(&scene);
+}
+
+// Six rows of stars that are as close as the rule allows, and often too faint for all to be listed.
+// A bad column runs through them.
+static void test_any_rows_of_stars(void) {
+  Scene scene = any_grid();
+  double sigma = 2.3 * sqrt(525 / scene.last.frames + 525 / scene.archived.frames) * scene.last.fwhm;
+  for (int row = 0; row < 6; row++) {
+    double flux = sigma * (row % 2 ? log_between(5, 15) : log_between(15, 500));
+    double angle = between(-0.1, 0.1), x = between(60, 80), y = 81 + 70 * row;
+    for (int n = 0; n < 32; n++) {
+      double spread = row % 4 == 0 ? log_between(0.03, 1) : 1;
+      add_star(&scene, x + 12 * n * cos(angle), y + 12 * (n - 16) * sin(angle), 0, spread * flux);
+    }
+  }
+  scene.bad.x = between(100, 400), scene.bad.width = between(1, 10), scene.bad.height = scene.side;
+
+  Result result = subtract(&scene);
+  CHECK(result.kind == skydiff_ReportOrRefusal_ok, "refused, for reason %d", result.failed.kind);
+  if (result.kind != skydiff_ReportOrRefusal_ok) return;
+  for (size_t i = 0; i < result.ok.spots.size; i++) {
+    skydiff_Spot spot = result.ok.spots.data[i];
+    CHECK(is_star(spot), "(%d, %d) is of kind %d", (int)spot.x, (int)spot.y, spot.kind);
+  }
+  skydiff_drop_Report(&result.ok);
+}
+
+// What the kernel leaves of the galaxy is a straight ridge.
+static void test_a_supernova_on_a_galaxy_seen_edge_on(void) {
+  Scene scene = any_grid();
+  double angle = between(0, M_PI), away = between(-10, 10);
+  add_galaxy(&scene, 291, 291, log_between(5e5, 5e6), (Shape){40, 0.92, angle, false});
+  add_star(&scene, 291 + away * cos(angle), 291 + away * sin(angle), 0, scene.after[A_STARS].flux / 25);
+  check_kinds(&scene);
+}
+
+int main(int argc, char **argv) {
+  read_arguments(argc, argv);
+  RUN(test_a_long_trail_among_new_stars, 6);
+  RUN(test_a_short_trail_and_a_row_of_stars, 3);
+  RUN_SOME(test_any_trail, 100);
+  RUN_STRETCHED(test_any_trail, 30);
+  RUN_SOME(test_any_trail_under_a_mask, 60);
+  RUN_SOME(test_changes_beside_any_trail, 40);
+  RUN_SOME(test_any_trails_that_cross, 20);
+  RUN_SOME(test_any_rows_of_stars, 60);
+  RUN_SOME(test_a_supernova_on_a_galaxy_seen_edge_on, 20);
+  return has_any_failed();
+}

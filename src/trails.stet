@@ -1,0 +1,350 @@
+// Finds the straight streaks that satellites leave, each of which gives a row of spots.
+
+import math { pi, tau }
+import ./aperture { Detector, is_unmasked }
+import ./difference { Difference }
+import ./image { Pair }
+import ./patch { Patch, median }
+import ./ridge { Cut, Line, smooth_heights }
+import ./spots { Ends, Spot }
+
+// Its unmasked part runs from `first` to `last` along the line. The mask may hide more of it, from
+// `start` to `end`.
+pub data Trail {
+  line: Line,
+  // Its light at each distance from the line.
+  profile: List<F64>,
+  first: Int,
+  last: Int,
+  start: Int,
+  end: Int,
+  is_near_mask: Bool,
+}
+
+// Follows each spot that may be a piece of a trail, the most significant first.
+pub fn find_trails(
+  spots: [Spot],
+  pair: Pair,
+  change: Difference,
+  detector: Detector,
+) -> List<Trail> {
+  var trails = List<Trail>()
+  for spot in spots {
+    if spot.flux < 0.0 or trails.any(trail => trail.has(spot)) { continue }
+    trail = trail_through(spot, pair, change, detector) else continue
+
+    // A short piece may not have shown the way across a mask, which a longer one then does.
+    trails.retain(
+      piece => not [piece.first, piece.last].all(
+        along => trail.reaches(piece.line.point_at(F64(along)))
+      )
+    )
+    trails.push(trail)
+  }
+
+  trails
+}
+
+// A spot is a piece of a trail if it's under this many pixels from its line, and from its ends.
+const max_across = 8.5
+const max_beyond = 6.0
+
+pub fn Trail.has(self, spot: Spot) -> Bool { @reaches(spot.place()) }
+
+fn Trail.reaches(self, point: (F64, F64)) -> Bool {
+  (along, across) = @line.place_of(point.0, point.1)
+  across.abs() < max_across and F64(@start) - max_beyond < along < F64(@end) + max_beyond
+}
+
+// The one spot that stands for the trail: its strongest piece, moved to the nearest unmasked place
+// on its line.
+pub fn Trail.spot(self, piece: Spot, pair: Pair, change: Difference) -> Spot {
+  claim result.significance == piece.significance and result.kind == :trail
+  claim result.x == piece.x and result.y == piece.y
+    or is_unmasked(change.mask, pair, result.x, result.y)
+
+  ((x1, y1), (x2, y2)) = (@line.point_at(F64(@first)), @line.point_at(F64(@last)))
+  spot = Spot { ..piece, kind: :trail, ends: Ends { x1, y1, x2, y2 }, is_near_mask: @is_near_mask }
+  (wanted, _) = @line.place_of(piece.place().0, piece.place().1)
+  places = List.filled_by(@last + 1 - @first, at => F64(@first + at))
+  for along in places.sorted_by(along => (along - wanted).abs()) {
+    ((x, y), (exact_x, exact_y)) = (@line.pixel_at(along), @line.point_at(along))
+    if not is_unmasked(change.mask, pair, x, y) { continue }
+    return Spot { ..spot, x, y, x_offset: exact_x - F64(x), y_offset: exact_y - F64(y) }
+  }
+
+  spot
+}
+
+// Whether a spot is near enough for the trail's wings to have made it.
+pub fn Trail.is_beside(self, spot: Spot) -> Bool {
+  (along, across) = @line.place_of(F64(spot.x), F64(spot.y))
+  reach = F64(@profile.size)
+  across.abs() < reach and F64(@start) - reach < along < F64(@end) + reach
+}
+
+// Roughly the trails' light around (x, y).
+pub fn trail_light(trails: [Trail], x: Int, y: Int, radius: Size, sigma: F64) -> Patch {
+  var light = Patch.blank(radius)
+  for Trail { line, profile, start, end, .. } in trails {
+    if line.place_of(F64(x), F64(y)).1.abs() > F64(profile.size + 2 * radius) { continue }
+    light = light.plus(Patch.filled_by(radius, (dx, dy) => {
+      (along, across) = line.place_of(F64(x + dx), F64(y + dy))
+      inner = across.abs().to_int(0, profile.size - 2) else return 0.0
+      level = profile[inner] + (across.abs() - F64(inner)) * (profile[inner + 1] - profile[inner])
+
+      // An end is as soft as a star, and softer in the wings.
+      softness = sigma.hypot(0.5 * across)
+      level * 0.5
+        * (((along - F64(start)) / softness).tanh() - ((along - F64(end)) / softness).tanh())
+    }))
+  }
+
+  light
+}
+
+// A trail is sought this far from a spot, which is enough to cross a mask.
+const search_reach = 75
+
+// A ridge that's more uneven than this, along the first guess at its line, isn't looked at again.
+const max_rough_unevenness = 0.45
+
+fn trail_through(spot: Spot, pair: Pair, change: Difference, detector: Detector) -> Trail? {
+  rough = brightest_line(spot, pair, change, detector.sigma)
+  for (length_in_sigmas, min_height) in stretches {
+    count = (length_in_sigmas * detector.sigma).to_int_clamped(min_stretch, search_reach)
+    cuts = rough.cuts(-search_reach, search_reach, pair, change, detector)
+    first_look = evenest_stretch(cuts, count, min_height) else continue
+    if not (first_look.unevenness() < max_rough_unevenness) { continue }
+    line = rough.refitted(first_look.cuts, first_look.height, detector.sigma) else continue
+    stretch = evenest_stretch(
+      line.cuts(-search_reach, search_reach, pair, change, detector),
+      count,
+      min_height,
+    ) else continue
+    if stretch.is_like_a_trail(detector.sigma)
+        and follow(line, stretch, pair, change, detector) is some(trail) {
+      return trail
+    }
+  }
+
+  none
+}
+
+const direction_count = 90
+
+// Each direction is judged by this many unmasked pixels each way, this far apart.
+const direction_samples = 14
+const direction_step = 1.5
+
+// The line through a spot that has the most light on it. No pixel counts for more than the spot's
+// own height, or a bright neighbor would decide.
+fn brightest_line(spot: Spot, pair: Pair, change: Difference, sigma: F64) -> Line {
+  noise = F64(change.noise[spot.y * pair.width + spot.x])
+  cap = (spot.flux / (tau * sigma * sigma)).max_ignoring_nan(2.0 * noise)
+  (x, y) = spot.place()
+  var best = Line.through(x, y, 0.0), top = -F64.infinity()
+  for at in 0..direction_count {
+    line = Line.through(x, y, pi * F64(at) / F64(direction_count))
+    var total = 0.0
+    for way in [-1.0, 1.0] {
+      var along = 2.0 * sigma, count = 0
+      while count < direction_samples and along < F64(search_reach) {
+        (u, v) = line.pixel_at(way * along)
+        along += direction_step
+        if not is_unmasked(change.mask, pair, u, v) { continue }
+        total += min(F64(change.pixels[v * pair.width + u]), cap)
+        count += 1
+      }
+    }
+
+    if total > top { (best, top) = (line, total) }
+  }
+
+  best
+}
+
+// A trail has an even stretch that's this many times a star's Gaussian width, and this many times
+// as high as a pixel's noise. That's longer than two stars, and high enough to show the dips
+// between stars in a row. A fainter one has to be longer to show them.
+const stretches = [(8.0, 1.7), (24.0, 1.2)]
+const min_stretch = 14
+
+// Some cuts in a row, their mean height, and the variance of their smoothed heights, with the part
+// of that which noise should give.
+data Stretch { cuts: List<Cut>, height: F64, variance: F64, noise_variance: F64 }
+
+fn Stretch.new(cuts: [Cut], smoothed: [F64]) -> Stretch {
+  count = F64(cuts.size)
+  height = smoothed.sum() / count
+  Stretch {
+    cuts,
+    height,
+    variance: smoothed.sum(level => (level - height).powi(2)) / count,
+    noise_variance: cuts.sum(cut => cut.variance) / 3.0 / count,
+  }
+}
+
+// How far the true heights scatter, as a fraction.
+fn Stretch.unevenness(self) -> F64 { max(@variance - @noise_variance, 0.0).sqrt() / @height }
+
+// A spot may be this many pixels from the even stretch of its trail, as it is at an end.
+const max_detour = 6
+
+// Of the stretches of `count` whole cuts by the line's own point, the evenest one that's high
+// enough.
+fn evenest_stretch(all: [Cut], count: Size, min_height: F64) -> Stretch? {
+  cuts = all.filter(cut => cut.is_whole)
+  heights = smooth_heights(cuts)
+  middle = cuts.partition_point(cut => cut.along < 0)
+  var best: Stretch? = none
+  for start in max(middle - count - max_detour, 0)
+      ..min(middle + max_detour, cuts.size - count) + 1 {
+    stretch = Stretch(cuts[start..][..count], heights[start..][..count])
+    noise = (stretch.cuts.sum(cut => cut.pixel_variance) / F64(count)).sqrt()
+    if not (stretch.height >= min_height * noise) { continue }
+    if stretch.unevenness() < (best?.unevenness() else F64.infinity()) { best = stretch }
+  }
+
+  best
+}
+
+// A trail may be this uneven without the help of noise.
+const usual_unevenness = 0.12
+
+// Stars in a row are this many pixels apart at least.
+const row_spacing = 12.0
+
+// Just under half as uneven as such a row, if its stars have wide wings.
+fn max_unevenness(sigma: F64) -> F64 { 0.42 * (-0.5 * (tau * sigma / row_spacing).powi(2)).exp() }
+
+// Through a star's profile, the mean square of the distance from the line is a half for a trail,
+// about 0 for a cosmic ray's track, and nearly 1 for a comet or a glow.
+const min_spread = 0.25
+const max_spread = 0.74
+
+// What the kernel leaves of a thin galaxy is a ridge too, but under this much of the galaxy's own.
+const min_novelty = 0.25
+
+fn Stretch.is_like_a_trail(self, sigma: F64) -> Bool {
+  count = F64(@cuts.size)
+  by_chance = 4.0 * (6.0 / count).sqrt() * @noise_variance / (@height * @height)
+  spread = @cuts.sum(cut => cut.spread) / @cuts.sum(cut => cut.height)
+  @unevenness() <= min((usual_unevenness.powi(2) + by_chance).sqrt(), max_unevenness(sigma))
+    and min_spread <= spread <= max_spread
+    and @height >= min_novelty * median(@cuts.map(cut => cut.steady))
+}
+
+// A trail fades over this many pixels inside each end.
+const end_margin = 2
+
+// Follows a stretch both ways until its light ends, and corrects the line as it goes.
+fn follow(
+  rough: Line,
+  stretch: Stretch,
+  pair: Pair,
+  change: Difference,
+  detector: Detector,
+) -> Trail? {
+  var line = rough, height = stretch.height
+  var first = stretch.cuts[0].along, last = stretch.cuts[stretch.cuts.size - 1].along
+  middle = stretch.cuts[stretch.cuts.size / 2].along
+  loop {
+    reach = last - first + search_reach
+    cuts = line.cuts(first - reach, last + reach, pair, change, detector)
+    heights = smooth_heights(cuts)
+    votes = List.filled_by(cuts.size, at => vote(cuts[at], heights[at], height))
+    split = cuts.partition_point(cut => cut.along < middle)
+    (low, high) = (split - lit_count(votes[..split].reversed()), split + lit_count(votes[split..]))
+    if low == high { return none }
+    has_grown = cuts[high - 1].along - cuts[low].along > last - first
+    (first, last) = (cuts[low].along, cuts[high - 1].along)
+    lit = List
+      .filled_by(high - low, at => low + at)
+      .filter(at => votes[at] > 0.0)
+      .map(at => cuts[at])
+    if not has_grown {
+      if not is_carried(votes[low..high]) { return none }
+
+      // Noise can make a short part of a row look even, so all of it is judged again.
+      inner = List
+        .filled_by(high - low - 2 * end_margin, at => low + end_margin + at)
+        .filter(at => votes[at] > 0.0 or votes[at] == dark_vote)
+      whole = Stretch(inner.map(at => cuts[at]), inner.map(at => heights[at]))
+      if not (whole.unevenness() <= max_unevenness(detector.sigma)) { return none }
+
+      // Past the last cut, the line is masked until it leaves the field.
+      start = if low > 0 { cuts[low - 1].along + 1 } else { first - reach }
+      end = if high < cuts.size { cuts[high].along - 1 } else { last + reach }
+      return Trail {
+        line,
+        profile: line.profile(lit, 3 * detector.bell().radius, pair, change),
+        first,
+        last,
+        start,
+        end,
+        is_near_mask: end + 1 - start > high - low or cuts[low..high].any(cut => not cut.is_whole),
+      }
+    }
+
+    height = median(lit.map(cut => cut.height))
+    line = try line.refitted(lit, height, detector.sigma)
+  }
+}
+
+// A trail goes on where its height is between these shares of the usual one.
+const min_share = 0.5
+const max_share = 1.6
+
+// The kernel may leave this much of a steady star that the trail crosses.
+const steady_error = 0.03
+
+// A sky that's this many times a pixel's noise is something that crosses the trail.
+const max_sky = 2.5
+
+// Darkness counts double, so that a trail doesn't run on along a row of stars. Something brighter
+// may lie on it or beyond it, which says little.
+const dark_vote = -2.0
+const bright_vote = -0.2
+
+// What a cut says for the trail going on.
+fn vote(cut: Cut, smoothed: F64, usual: F64) -> F64 {
+  least = min_share * usual
+  if (cut.variance / 3.0).sqrt().hypot(steady_error * cut.steady) > least { return 0.0 }
+  if smoothed > max_share * usual { return bright_vote }
+  if smoothed >= least { return 1.0 }
+  if cut.sky > max(0.5 * least, max_sky * cut.pixel_variance.sqrt()) {
+    bright_vote
+  } else {
+    dark_vote
+  }
+}
+
+// A trail's votes add up to this much at least, which is more than two stars beside a mask can get.
+const min_votes = 21.0
+
+// At most these shares of them are for darkness, and for something brighter. In a row of unequal
+// stars, the bright ones' wings may fill the dips.
+const max_dark = 0.1
+const max_bright = 0.3
+
+fn is_carried(votes: [F64]) -> Bool {
+  votes.sum() >= min_votes
+    and F64(votes.count(amount => amount == dark_vote)) <= max_dark * F64(votes.size)
+    and F64(votes.count(amount => amount == bright_vote)) <= max_bright * F64(votes.size)
+}
+
+// A trail has ended once the votes have fallen this far from their highest total.
+const max_fall = 24.0
+
+// How many of the votes give the highest total.
+fn lit_count(votes: [F64]) -> Size {
+  var total = 0.0, top = 0.0, count = 0
+  for at, amount in votes {
+    total += amount
+    if total > top { (top, count) = (total, at + 1) }
+    if total < top - max_fall { break }
+  }
+
+  count
+}
