@@ -40,6 +40,8 @@ pub data Options {
   // The fraction of a steady star's light that calibration errors may leave behind, as one standard
   // deviation. It's added to the noise of stars and spots. At least 0.
   tolerance: F64 = 0.01,
+  // Leaves the spikes and the trails off the list of spots, and changes nothing else.
+  stars_only: Bool = false,
 }
 
 pub data Report {
@@ -54,6 +56,9 @@ pub data Report {
   fwhm: F64,
   // The median of those stars' mean chi-squares, which is about 1 for a good match.
   misfit: F64,
+  // How many spikes and trails were found, even if `stars_only` left them off the list.
+  spike_count: Int,
+  trail_count: Int,
 }
 
 export fn default_options() -> Options { Options {} }
@@ -113,6 +118,40 @@ export fn subtract(
     every spot in result.spots { spot.significance >= options.spot_threshold }
   }
 
+  // With or without `stars_only`, the answer is that of the same survey, which is never told of it.
+  // The option only takes the spikes and the trails off its list.
+  spec everything = Options { ..options, stars_only: false }
+  claim if succeeds {
+    pair_up(reference, exposure) is some(field)
+      and survey(field, everything) returns whole
+      and identical(pixels, whole.change.pixels)
+      and identical(noise, whole.change.noise)
+      and mask == whole.change.mask
+      and identical(result, Report { ..whole.report, spots: result.spots })
+      and identical(
+        result.spots,
+        if options.stars_only {
+          whole.report.spots.filter(spot => spot.kind is not :spike and spot.kind is not :trail)
+        } else {
+          whole.report.spots
+        },
+      )
+  }
+
+  // Nor does it change which jobs are refused.
+  claim if pair_up(reference, exposure) is some(field) and everything.are_valid() {
+    spec area = reference.pixels.size
+    if (old pixels).size == area and (old noise).size == area and (old mask).size == area {
+      succeeds == (survey(field, everything) returns _)
+    }
+  }
+
+  // The counts are those of the full list.
+  claim if succeeds and not options.stars_only {
+    result.spike_count == result.spots.count(spot => spot.kind == :spike)
+      and result.trail_count == result.spots.count(spot => spot.kind == :trail)
+  }
+
   // What a bad pixel holds never leaks out as a NaN, or from under the mask.
   claim if succeeds {
     pixels.all(value => value.is_finite()) and noise.all(value => value.is_finite())
@@ -124,6 +163,26 @@ export fn subtract(
   area = reference.pixels.size
   if pixels.size != area or noise.size != area or mask.size != area { fail :wrong_size }
   if not options.are_valid() { fail :bad_option }
+
+  Survey { report, change } = survey(pair, Options { ..options, stars_only: false })
+  listed = if options.stars_only {
+    Report { ..report, spots: report.spots.filter(spot => spot.kind == :star) }
+  } else {
+    report
+  }
+
+  // These come last, so that even running out of memory leaves the outputs untouched.
+  pixels.copy_from(change.pixels)
+  noise.copy_from(change.noise)
+  mask.copy_from(change.mask)
+  listed
+}
+
+data Survey { report: Report, change: Difference }
+
+// Does the whole job, and lists every kind of spot.
+fn survey(pair: Pair, options: Options) -> Survey fails Refusal {
+  proved require options.are_valid()
 
   clearance = Clearance(pair)
   Match { kernel, doubt, stamps, misfit } = match_pictures(pair, clearance, options)
@@ -149,19 +208,18 @@ export fn subtract(
   spots = find_spots(pair, change, detector)
   if is_patchy(pair, change, detector, spots) { fail :patchy_cloud }
 
+  described = describe_spots(pair, change, detector, stamps, spots)
   report = Report {
-    spots: describe_spots(pair, change, detector, stamps, spots),
+    spike_count: described.count(spot => spot.kind == :spike),
+    trail_count: described.count(spot => spot.kind == :trail),
+    spots: described,
     stars: stars_of(stamps),
     flux_scale: kernel.at(pair.width / 2, pair.height / 2).sum(),
     fwhm: fwhm_per_sigma * sigma,
     misfit,
   }
 
-  // These come last, so that even running out of memory leaves the outputs untouched.
-  pixels.copy_from(change.pixels)
-  noise.copy_from(change.noise)
-  mask.copy_from(change.mask)
-  report
+  Survey { report, change }
 }
 
 // Fits a kernel to the stamps of exactly these stars, and subtracts. Only claims and tests call

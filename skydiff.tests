@@ -2,7 +2,7 @@ import math { tau }
 import random
 import ./src/scenes {
   Night, Picture, Source, height, index, pair_of, photograph, sharp_night, soft_night, star_grid,
-  width,
+  streak, width,
 }
 
 const small = Options { kernel_radius: 5, star_radius: 6 }
@@ -299,6 +299,23 @@ test "a new, a vanished and a variable star each get their whole light, to withi
     expect (spots[at].flux - truth).abs() < 2.0 * spots[at].flux_error
     expect spots[at].flux_error < 0.045 * truth.abs()
   }
+}
+
+test "stars only takes the spikes and the trails off the list, and changes nothing else" {
+  novae = [Source { x: 130.0, y: 100.0, flux: 2500.0 }, Source { x: 40.0, y: 70.0, flux: 9000.0 }]
+  var reference = photograph(star_grid(0), sharp_night, 1)
+  var exposure =
+    photograph(star_grid(0) + novae + streak((60.0, 130.0), (120.0, 131.0), 900.0), soft_night, 2)
+  reference.pixels[index(100, 40)] += 5000.0
+  exposure.pixels[index(160, 70)] += 2000.0
+  (all, outputs) = run(reference, exposure)
+  expect all.spots.sorted_by(spot => spot.y).map(spot => spot.kind.name).join(" ")
+    == "spike star spike star trail"
+  expect (all.spike_count, all.trail_count) == (2, 1)
+  expect all.spots.all(spot => (spot.ends is not none) == (spot.kind == :trail))
+
+  stars = Report { ..all, spots: all.spots.filter(spot => spot.kind == :star) }
+  expect run(reference, exposure, Options { ..small, stars_only: true }) == (stars, outputs)
 }
 
 test "a difference that's too large for a float is refused" {

@@ -6,7 +6,7 @@ import ./difference { Difference }
 import ./image { Pair }
 import ./photometry { Target, measure_stars }
 import ./spikes { star_under }
-import ./spots { Spot }
+import ./spots { Spot, is_listable }
 import ./stars { Stamp }
 import ./trails { Trail, find_trails, trail_light }
 
@@ -18,6 +18,16 @@ pub fn describe_spots(
   stamps: [Stamp],
   spots: [Spot],
 ) -> List<Spot> {
+  proved require every spot in spots { is_listable(spot, change.mask, pair, detector.threshold) }
+  claim every spot in result { is_listable(spot, change.mask, pair, detector.threshold) }
+
+  // A star keeps the place and the significance that it was found with.
+  claim every star in result {
+    star.kind != :star or any spot in spots {
+      identical(star, Spot { ..spot, flux: star.flux, flux_error: star.flux_error })
+    }
+  }
+
   trails = find_trails(spots, pair, change, detector)
   var is_listed = List.filled(trails.size, false)
   var described = List<Spot>(), places = List<Int>(), targets = List<Target>()

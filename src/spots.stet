@@ -174,7 +174,7 @@ fn search_glows(
   spots
 }
 
-spec fn is_listable(spot: Spot, mask: [u8], pair: Pair, threshold: F64) -> Bool {
+pub spec fn is_listable(spot: Spot, mask: [u8], pair: Pair, threshold: F64) -> Bool {
   is_unmasked(mask, pair, spot.x, spot.y) and spot.significance >= threshold
 }
 

@@ -68,9 +68,11 @@ static void check_counts(const Scene *scene, skydiff_Report report, int stars, i
 static void test_new_stars_and_cosmic_rays(void) {
   double widths[] = {2.8, 3.8, 5};
   Scene scene = with_rays(with_new_stars(deep_field_b(widths[trial.draw % 3]), 4000), false);
+  if (trial.draw < 3) check_stars_only(&scene);
   Result result = subtract(&scene);
   if (!is_ok(result)) return;
   check_counts(&scene, result.ok, PLACES, PLACES);
+  CHECK(result.ok.spike_count == PLACES && result.ok.trail_count == 0, "the counts are wrong");
   skydiff_drop_Report(&result.ok);
 }
 

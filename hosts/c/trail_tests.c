@@ -88,6 +88,7 @@ static void test_a_long_trail_among_new_stars(void) {
   add_star(&scene, 712, 550, 0, 8000);
   add_trail(&scene, 100, 230, 900, 630, trial.draw % 2 ? 30000 : 600);
   scene.bad.x = 500, scene.bad.y = 430, scene.bad.width = scene.bad.height = 1;
+  if (trial.draw < 2) check_stars_only(&scene);
   check_kinds(&scene);
 }
 

@@ -121,6 +121,7 @@ Result subtract_into(Frame out, const Scene *scene) {
   skydiff_Options options = skydiff_default_options();
   if (scene->kernel_radius) options.kernel_radius = scene->kernel_radius;
   if (scene->star_radius) options.star_radius = scene->star_radius;
+  if (scene->stars_only) options.stars_only = true;
   Result result = skydiff_subtract(&before, &after, &options,
                                    (skydiff_MutableF32Slice){out.pixels, out.area},
                                    (skydiff_MutableF32Slice){out.noise, out.area},
@@ -204,6 +205,53 @@ double check_spots(const Scene *scene, Result result) {
 }
 
 double check_scene(const Scene *scene) { return check_spots(scene, subtract(scene)); }
+
+static bool are_same(skydiff_Spot a, skydiff_Spot b) {
+  return a.x == b.x && a.y == b.y && a.x_offset == b.x_offset && a.y_offset == b.y_offset &&
+         a.flux == b.flux && a.flux_error == b.flux_error && a.significance == b.significance &&
+         a.is_near_mask == b.is_near_mask && a.kind == b.kind;
+}
+
+static void check_lists(skydiff_Report all, skydiff_Report stars) {
+  size_t count = 0;
+  int64_t spikes = 0, trails = 0;
+  for (size_t i = 0; i < all.spots.size; i++) {
+    skydiff_Spot spot = all.spots.data[i];
+    spikes += spot.kind == skydiff_Kind_spike;
+    trails += spot.kind == skydiff_Kind_trail;
+    if (!is_star(spot)) continue;
+    CHECK(count < stars.spots.size && are_same(spot, stars.spots.data[count]), "a star differs");
+    count++;
+  }
+  CHECK(stars.spots.size == count, "%zu are listed, of %zu stars", stars.spots.size, count);
+  CHECK(all.spike_count == spikes && stars.spike_count == spikes, "the spikes are miscounted");
+  CHECK(all.trail_count == trails && stars.trail_count == trails, "the trails are miscounted");
+}
+
+void check_stars_only(const Scene *scene) {
+  Frame outs[2];
+  Result results[2];
+  for (int i = 0; i < 2; i++) {
+    Scene job = *scene;
+    job.stars_only = i;
+    uint64_t state = trial.random;
+    outs[i] = new_frame(job.side, job.side);
+    results[i] = subtract_into(outs[i], &job);
+    trial.random = state;
+  }
+
+  size_t size = outs[0].area * sizeof(float);
+  CHECK(!memcmp(outs[0].pixels, outs[1].pixels, size) && !memcmp(outs[0].noise, outs[1].noise, size) &&
+            !memcmp(outs[0].mask, outs[1].mask, outs[0].area),
+        "the outputs differ");
+  bool are_ok = results[0].kind == skydiff_ReportOrRefusal_ok && results[1].kind == results[0].kind;
+  CHECK(are_ok, "refused");
+  if (are_ok) check_lists(results[0].ok, results[1].ok);
+  for (int i = 0; i < 2; i++) {
+    if (results[i].kind == skydiff_ReportOrRefusal_ok) skydiff_drop_Report(&results[i].ok);
+    free_frame(&outs[i]);
+  }
+}
 
 bool is_open_sky(const Scene *scene, double x, double y) {
   for (int n = 0; n < scene->count; n++) {

@@ -16,6 +16,7 @@ enum { MAX_STARS = 2048 };
 // stands for the default. The exposure's pixels in `bad` are masked.
 typedef struct {
   int side, count, kernel_radius, star_radius;
+  bool stars_only;
   struct { int x, y, width, height; } bad;
   Night archived, last;
   Source before[MAX_STARS], after[MAX_STARS];
@@ -85,6 +86,10 @@ const skydiff_Spot *spot_near(skydiff_Report report, Source star, double limit);
 double check_spots(const Scene *scene, Result result);
 
 double check_scene(const Scene *scene);
+
+// Checks that the report counts the spikes and the trails in the full list, and that asking for stars
+// only takes them off it and changes nothing else. The next job gets the same noise.
+void check_stars_only(const Scene *scene);
 
 // Whether (x, y) is well inside the field, and away from every star.
 bool is_open_sky(const Scene *scene, double x, double y);
