@@ -92,7 +92,7 @@ pub fn Aperture.noise_variance(self, pair: Pair, detector: Detector) -> F64 {
 }
 
 // The variance that the kernel's own errors add, which grows with the starlight in its reach.
-fn Aperture.kernel_variance(self, pair: Pair, detector: Detector) -> F64 {
+pub fn Aperture.kernel_variance(self, pair: Pair, detector: Detector) -> F64 {
   sky = median(@map((x, y, _) => pair.reference.pixel_at(x, y)))
 
   // As above, the pixels that are bad or outside the field get no weight.

@@ -19,7 +19,16 @@ const max_misfit = 1.1
 // variance and the result are narrower than those two by the margin, where a pixel may be NaN.
 pub fn buried_light(picture: Patch, obvious: Patch, variance: Patch, sigma: F64) -> Patch {
   var thin = Patch.blank(variance.radius)
-  factor = covariance_of(picture.less(obvious), variance, sigma).factor() else return thin
+  bell = Patch.gaussian(buried_margin, sigma)
+  known = picture.less(obvious).map(level => if level.is_nan() { 0.0 } else { level })
+  sizes = blur_both_ways(known, bell.row(0)).map(level => level.abs() / bell.sum())
+
+  // Where there's no starlight, nothing is buried.
+  if sizes.times(sizes).less(variance).values.all(excess => excess < 0.0) {
+    return obvious.cropped(variance.radius)
+  }
+
+  factor = covariance_of(sizes.values, variance, sigma).factor() else return thin
   light = picture.cropped(variance.radius).values
   pulls = factor.solve(light)
   if not (dot(pulls, light) > max_misfit * F64(light.size)) { return thin }
@@ -60,11 +69,9 @@ const detail_width = 1.4
 // bright star that's sharper than most could pass for a hot pixel.
 const prediction_floor = 0.025
 
-// How much the pixels may differ from 0, and how closely each follows the others.
-fn covariance_of(picture: Patch, variance: Patch, sigma: F64) -> Equations {
-  bell = Patch.gaussian(buried_margin, sigma)
-  known = picture.map(level => if level.is_nan() { 0.0 } else { level })
-  sizes = blur_both_ways(known, bell.row(0)).map(level => level.abs() / bell.sum()).values
+// How much the pixels may differ from 0, given the `sizes` of their smoothed light, and how closely
+// each follows the others.
+fn covariance_of(sizes: [F64], variance: Patch, sigma: F64) -> Equations {
   likeness = Patch.moffat(2 * variance.radius, 2.0.sqrt() * detail_width * sigma)
   side = variance.side()
 

@@ -16,7 +16,9 @@ pub fn Patch.filled_by(radius: Size, value_at: fn(Int, Int) -> F64) -> Patch {
   Patch { radius, values }
 }
 
-pub fn Patch.blank(radius: Size) -> Patch { Patch.filled_by(radius, (_, _) => 0.0) }
+pub fn Patch.blank(radius: Size) -> Patch {
+  Patch { radius, values: List.filled((2 * radius + 1).pow(2), 0.0) }
+}
 
 // A bell whose peak is 1, at offset (x, y).
 pub fn Patch.gaussian(radius: Size, sigma: F64, x: F64 = 0.0, y: F64 = 0.0) -> Patch {
@@ -38,6 +40,10 @@ pub fn Patch.side(self) -> Int { 2 * @radius + 1 }
 pub fn Patch.row(self, dy: Int) -> [F64] { @values[(dy + @radius) * @side()..][..@side()] }
 
 pub fn Patch.at(self, dx: Int, dy: Int) -> F64 { @row(dy)[dx + @radius] }
+
+pub fn Patch.set(edit self, dx: Int, dy: Int, value: F64) {
+  @values[(dy + @radius) * @side() + dx + @radius] = value
+}
 
 pub fn Patch.sum(self) -> F64 { math.sum(@values) }
 
@@ -79,9 +85,13 @@ pub fn Patch.around(self, x: Int, y: Int, radius: Size) -> Patch {
 
 // Surrounds the patch with zeros.
 pub fn Patch.padded(self, radius: Size) -> Patch {
-  Patch.filled_by(radius, (dx, dy) => {
-    if max(dx.abs(), dy.abs()) <= @radius { @at(dx, dy) } else { 0.0 }
-  })
+  var wide = Patch.blank(radius)
+  for dy in -@radius..=@radius {
+    start = (dy + radius) * wide.side() + radius - @radius
+    wide.values[start..][..@side()].copy_from(@row(dy))
+  }
+
+  wide
 }
 
 // The values that aren't NaN.

@@ -5,13 +5,12 @@ import ./aperture { Aperture, Detector }
 import ./difference { Difference }
 import ./glow { Glow, smooth_shapes }
 import ./image { Pair }
-import ./kernel { blend }
+import ./kernel { blend, blur }
 import ./least_squares { add_scaled }
 import ./patch { Patch, median }
 import ./profile { Model, Profile, max_examples, mixture_of, sky_shapes }
 import ./spots { Spot }
 import ./stars { Stamp }
-import ./wings { halo_reach }
 
 // What's been learned from the fitted stars. The kernel can't move all of a star's wings, so a
 // steady star seems to gain the fraction `leftover` of its light, give or take `scatter`.
@@ -21,6 +20,8 @@ type Photometer {
   smooth: List<Patch>,
   leftover: F64,
   scatter: F64,
+  // How much of the reference's variance reaches a star's sum, through a kernel that sums to 1.
+  reference_share: F64,
 }
 
 // Only wild pixels leave none.
@@ -33,15 +34,16 @@ fn Photometer.new(
   profile = try Profile(pair, stamps, detector.sigma)
   radius = detector.square_radius()
   sky = sky_shapes(radius)
+  blurring = detector.kernel.at(pair.width / 2, pair.height / 2)
+  bell = detector.bell()
+  seen = blur(bell.padded(bell.radius + 2 * blurring.radius), blurring)
+  reference_share = seen.dot(seen) / bell.dot(bell) / blurring.sum().powi(2)
   readings = stamps.first_items(max_examples).filter_map(stamp => {
     (x, y) = (stamp.star.x, stamp.star.y)
-    star = profile.model_at(x, y, radius, 0.0, 0.0).light
+    star = profile.light_at(x, y, radius, 0.0, 0.0)
     aperture = try aperture_for(star, sky, pair, change, x, y)
     light = steady_light(aperture, pair, change)
-    excess = detector.excess.at(pair, x, y)
-    gain = detector.kernel.at(x, y).sum()
-    variance = excess.exposure * aperture.variance(pair.exposure)
-      + excess.reference * gain * gain * aperture.variance(pair.reference)
+    variance = pixel_variance(aperture, reference_share, pair, detector)
     Reading { change: aperture.signal(pair, change) / light, variance: variance / (light * light) }
   })
 
@@ -52,7 +54,17 @@ fn Photometer.new(
     smooth: smooth_shapes(radius),
     leftover,
     scatter: scatter_of(readings, leftover, detector.tolerance),
+    reference_share,
   }
+}
+
+// The variance that the pictures' noise gives an aperture's signal. Following each pixel through
+// the kernel would be a little more exact, and far slower.
+fn pixel_variance(aperture: Aperture, reference_share: F64, pair: Pair, detector: Detector) -> F64 {
+  excess = detector.excess.at(pair, aperture.x, aperture.y)
+  gain = detector.kernel.at(aperture.x, aperture.y).sum()
+  excess.exposure * aperture.variance(pair.exposure)
+    + excess.reference * reference_share * gain * gain * aperture.variance(pair.reference)
 }
 
 // The fraction of its light that a steady star seems to have gained, and that one's variance.
@@ -127,6 +139,9 @@ const max_halo = 0.2
 // The light that's known may be off by this much in each pixel.
 const pixel_error = 0.02
 
+// The kernel's errors don't matter unless the steady light is this many times the noise.
+const min_steady = 5.0
+
 // `others` is the known light around the spot. Only wild pixels leave no answer.
 fn Photometer.measure(
   self,
@@ -140,47 +155,47 @@ fn Photometer.measure(
   model = @profile.model_at(x, y, others.radius, x_offset, y_offset)
   plain = try aperture_for(model.light, @sky, pair, change, x, y)
   steady = steady_light(plain, pair, change)
-  foreign = Light { flux: plain.weights.dot(others) + @leftover * steady, error: @scatter * steady }
-  light = try @light_through(plain, model, foreign, pair, change, detector)
-  halo = halo_under(
-    spot,
-    model.light,
-    others.less(model.light, -steady - light.flux),
-    pair,
-    change,
-    detector,
-  )
+  var variance = pixel_variance(plain, @reference_share, pair, detector)
+  if steady * steady > min_steady * min_steady * variance {
+    core = Aperture { x, y, weights: plain.weights.cropped(detector.bell().radius) }
+    variance += core.kernel_variance(pair, detector) + (@scatter * steady).powi(2)
+  }
+
+  flux = plain.signal(pair, change) - plain.weights.dot(others) - @leftover * steady
+  light = try @with_profile_errors(flux, variance, plain, model)
+  halo =
+    halo_under(spot, model.light, others.less(model.light, -steady - flux), pair, change, detector)
   if halo <= max_halo * light.error.hypot(detector.tolerance * steady) { return light }
 
   // The glow's fit adds the square of `sigma` times this to each pixel's variance.
-  unsure = others.less(model.light, -light.flux).scaled(pixel_error / detector.sigma)
+  unsure = others.less(model.light, -flux).scaled(pixel_error / detector.sigma)
   glow = try Glow(pair, change, detector, @smooth, unsure, x, y)
-  (weights, variance) = glow.weights_for(model.light)
-  on_glow = Light { flux: weights.dot(others), error: variance.sqrt() }
-  @light_through(Aperture(pair, change, weights, x, y), model, on_glow, pair, change, detector)
+  (weights, glow_variance) = glow.weights_for(model.light)
+  aperture = Aperture(pair, change, weights, x, y)
+  @with_profile_errors(
+    aperture.signal(pair, change) - weights.dot(others),
+    aperture.noise_variance(pair, detector) + glow_variance,
+    aperture,
+    model,
+  )
 }
 
-// The light that an aperture finds, less the part that isn't the star's.
-fn Photometer.light_through(
+fn Photometer.with_profile_errors(
   self,
+  flux: F64,
+  variance: F64,
   aperture: Aperture,
   model: Model,
-  foreign: Light,
-  pair: Pair,
-  change: Difference,
-  detector: Detector,
 ) -> Light? {
   Aperture { x, y, weights } = aperture
-  flux = aperture.signal(pair, change) - foreign.flux
-  variance = aperture.noise_variance(pair, detector)
-    + foreign.error.powi(2)
-    + flux * flux * (profile_error.powi(2) + @profile.variance_of(model, weights, x, y))
-  if not (flux.is_finite() and variance.is_finite()) { return none }
-  Light { flux, error: variance.sqrt() }
+  total =
+    variance + flux * flux * (profile_error.powi(2) + @profile.variance_of(model, weights, x, y))
+  if not (flux.is_finite() and total.is_finite()) { return none }
+  Light { flux, error: total.sqrt() }
 }
 
 // How much halos and glows may add to a flux. The `known` light of the exposure doesn't count,
-// since what the star's own leaves is in the leftover.
+// since what the star's own leaves is in the leftover. Past that patch, only steady light counts.
 fn halo_under(
   spot: Spot,
   star: Patch,
@@ -190,13 +205,13 @@ fn halo_under(
   detector: Detector,
 ) -> F64 {
   core = Aperture(pair, change, detector.bell(), spot.x, spot.y)
-  wide = known.padded(max(known.radius, halo_reach(detector.kernel.radius)))
-  core.halo(pair, detector, (x, y) => wide.at(x - spot.x, y - spot.y))
-    / core.weights.dot(star.cropped(core.weights.radius))
-}
+  halo = core.halo(pair, detector, (x, y) => {
+    if spot.steps_to(x, y) > known.radius { return F64(change.pixels[y * pair.width + x]) }
+    known.at(x - spot.x, y - spot.y)
+  })
 
-// Stars that are close are measured this many times, each with the others' light taken off.
-const crowd_rounds = 3
+  halo / core.weights.dot(star.cropped(core.weights.radius))
+}
 
 // Where a star is, with its rough flux, and the light around it that's known to be no star's.
 pub data Target { spot: Spot, foreign: Patch }
@@ -214,19 +229,26 @@ pub fn measure_stars(
   if targets.is_empty() { return lights }
   photometer = Photometer(pair, change, detector, stamps) else return lights
   neighbors = List.filled_by(targets.size, at => neighbors_of(targets, at))
-  for round in 0..crowd_rounds {
-    for at, Target { spot, foreign } in targets {
-      if neighbors[at].is_empty() and round > 0 { continue }
-      others = neighbors[at].map(other => Spot { ..targets[other].spot, flux: lights[other].flux })
-      known = foreign.plus(photometer.light_around(spot, others))
-      light = photometer.measure(pair, change, detector, spot, known) else continue
 
-      // A fit can turn the sign of something that's nothing like a star, such as a comet's edge.
-      lights[at] = if light.flux * spot.flux > 0.0 {
-        light
-      } else {
-        Light { flux: spot.flux, error: light.error.hypot(light.flux - spot.flux) }
-      }
+  // Stars that are close need better fluxes than the rough ones, to take each other's light off.
+  for at, Target { spot, .. } in targets {
+    if neighbors[at].is_empty() { continue }
+    known = photometer.light_around(targets, lights, at, neighbors[at])
+    star = photometer.profile.light_at(spot.x, spot.y, known.radius, spot.x_offset, spot.y_offset)
+    aperture = aperture_for(star, photometer.sky, pair, change, spot.x, spot.y) else continue
+    flux = aperture.signal(pair, change) - aperture.weights.dot(known)
+    if flux * spot.flux > 0.0 and flux.is_finite() { lights[at].flux = flux }
+  }
+
+  for at, Target { spot, .. } in targets {
+    known = photometer.light_around(targets, lights, at, neighbors[at])
+    light = photometer.measure(pair, change, detector, spot, known) else continue
+
+    // A fit can turn the sign of something that's nothing like a star, such as a comet's edge.
+    lights[at] = if light.flux * spot.flux > 0.0 {
+      light
+    } else {
+      Light { flux: spot.flux, error: light.error.hypot(light.flux - spot.flux) }
     }
   }
 
@@ -246,12 +268,24 @@ fn neighbors_of(targets: [Target], at: Int) -> List<Int> {
   near
 }
 
-// The light of some other stars, in the square where a spot is measured.
-fn Photometer.light_around(self, spot: Spot, others: [Spot]) -> Patch {
-  var light = Patch.blank(@sky[0].radius)
-  for Spot { x, y, x_offset, y_offset, flux, .. } in others {
+// The light in one target's square that isn't its own, with that of its neighbors.
+fn Photometer.light_around(
+  self,
+  targets: [Target],
+  lights: [Light],
+  at: Int,
+  neighbors: [Int],
+) -> Patch {
+  spot = targets[at].spot
+  var light = copy targets[at].foreign
+  for other in neighbors {
+    Spot { x, y, x_offset, y_offset, .. } = targets[other].spot
     (dx, dy) = (F64(x - spot.x) + x_offset, F64(y - spot.y) + y_offset)
-    add_scaled(edit light.values, @profile.model_at(x, y, light.radius, dx, dy).light.values, flux)
+    add_scaled(
+      edit light.values,
+      @profile.light_at(x, y, light.radius, dx, dy).values,
+      lights[other].flux,
+    )
   }
 
   light

@@ -24,6 +24,11 @@ pub fn Profile.model_at(self, x: Int, y: Int, radius: Size, x_offset: F64, y_off
   Model(features_at(@amounts, @surface.terms_at(x, y)), radius, x_offset, y_offset)
 }
 
+// Just that star's light.
+pub fn Profile.light_at(self, x: Int, y: Int, radius: Size, x_offset: F64, y_offset: F64) -> Patch {
+  Moffat(features_at(@amounts, @surface.terms_at(x, y))).light(radius, x_offset, y_offset)
+}
+
 // The variance that the profile's errors give to the model's light, summed with these weights.
 pub fn Profile.variance_of(self, model: Model, weights: Patch, x: Int, y: Int) -> F64 {
   slopes = model.changes.map(change => change.dot(weights))
@@ -42,34 +47,54 @@ const max_wings = 0.65
 // The formulas divide by the last feature, so one that's nearer to 0 is taken as this.
 const min_wings = 1e-4
 
-fn Model.new(features: [F64], radius: Size, x: F64, y: F64) -> Model {
+// The features, with the width as a variance, and the height of a star whose light is 1.
+data Moffat { variance: F64, plus: F64, cross: F64, wings: F64, peak: F64 }
+
+fn Moffat.new(features: [F64]) -> Moffat {
   (variance, plus, cross) = ((2.0 * features[0]).exp(), features[1], features[2])
   wings = if features[3].abs() < min_wings { min_wings } else { min(features[3], max_wings) }
-  roundness = 1.0 - plus * plus - cross * cross
-  peak = (1.0 - wings) * roundness.sqrt() / (tau * variance)
+  peak = (1.0 - wings) * (1.0 - plus * plus - cross * cross).sqrt() / (tau * variance)
+  Moffat { variance, plus, cross, wings, peak }
+}
 
-  blank = Patch.blank(radius)
-  var light = copy blank
-  var shifts = List.filled(2, blank)
-  var changes = List.filled(feature_count, blank)
-  for at in 0..blank.values.size {
-    (u, v) = (F64(at % blank.side() - radius) - x, F64(at / blank.side() - radius) - y)
-    (across, down) = ((1.0 - plus) * u - cross * v, (1.0 + plus) * v - cross * u)
-    fall = 0.5 * (u * across + v * down) / variance
-    base = 1.0 + wings * fall
+// Half of the square of an offset's distance, in units of the star's width that way.
+fn Moffat.fall_at(self, u: F64, v: F64) -> F64 {
+  0.5 * ((1.0 - @plus) * u * u + (1.0 + @plus) * v * v - 2.0 * @cross * u * v) / @variance
+}
+
+fn Moffat.light(self, radius: Size, x: F64, y: F64) -> Patch {
+  Patch.filled_by(radius, (dx, dy) => {
+    base = 1.0 + @wings * @fall_at(F64(dx) - x, F64(dy) - y)
 
     // A star that's blunter than a Gaussian has an edge.
-    if base <= 0.0 { continue }
-    depth = base.ln() / wings
-    level = peak * (-depth).exp()
-    slope = level / (base * variance)
-    light.values[at] = level
-    shifts[0].values[at] = slope * across
-    shifts[1].values[at] = slope * down
-    changes[0].values[at] = 2.0 * level * (fall / base - 1.0)
-    changes[1].values[at] = 0.5 * slope * (u * u - v * v) - level * plus / roundness
-    changes[2].values[at] = slope * u * v - level * cross / roundness
-    changes[3].values[at] = level * ((depth - fall / base) / wings - 1.0 / (1.0 - wings))
+    if base <= 0.0 { 0.0 } else { @peak * (-base.ln() / @wings).exp() }
+  })
+}
+
+fn Model.new(features: [F64], radius: Size, x: F64, y: F64) -> Model {
+  moffat = Moffat(features)
+  Moffat { variance, plus, cross, wings, .. } = moffat
+  roundness = 1.0 - plus * plus - cross * cross
+  light = moffat.light(radius, x, y)
+  var shifts = List.filled(2, Patch.blank(radius))
+  var changes = List.filled(feature_count, Patch.blank(radius))
+  var at = -1
+  for dy in -radius..=radius {
+    for dx in -radius..=radius {
+      at += 1
+      (level, u, v) = (light.values[at], F64(dx) - x, F64(dy) - y)
+      if level == 0.0 { continue }
+      fall = moffat.fall_at(u, v)
+      base = 1.0 + wings * fall
+      slope = level / (base * variance)
+      shifts[0].values[at] = slope * ((1.0 - plus) * u - cross * v)
+      shifts[1].values[at] = slope * ((1.0 + plus) * v - cross * u)
+      changes[0].values[at] = 2.0 * level * (fall / base - 1.0)
+      changes[1].values[at] = 0.5 * slope * (u * u - v * v) - level * plus / roundness
+      changes[2].values[at] = slope * u * v - level * cross / roundness
+      changes[3].values[at] =
+        level * ((base.ln() / wings - fall / base) / wings - 1.0 / (1.0 - wings))
+    }
   }
 
   Model { light, shifts, changes }
@@ -175,7 +200,7 @@ fn Example.refit(
   model_error: F64,
 ) -> Vote? {
   radius = @pixels.radius
-  Model { light, shifts, changes } = Model(features, radius, @x_offset, @y_offset)
+  Model { light, shifts, changes } = take Model(features, radius, @x_offset, @y_offset)
   rest = @pixels.less(@sky).less(light, @flux)
   precision = Patch {
     radius,
@@ -188,7 +213,10 @@ fn Example.refit(
   }
 
   // The features come last, so the equations before them are those for a star of the given shape.
-  shapes = [light] + shifts + sky + changes
+  var shapes: List<Patch> = [light]
+  shapes.append(shifts)
+  shapes.extend(sky)
+  shapes.append(changes)
   own = shapes.size - feature_count
   equations = mixture_of(shapes, rest, precision)
   steps = try Equations { matrix: equations.matrix[..own], target: equations.target[..own] }.solve()

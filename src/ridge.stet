@@ -20,7 +20,7 @@ pub fn Line.point_at(self, along: F64, across: F64 = 0.0) -> (F64, F64) {
 // The pixel that holds a point. One that's far outside the field may come out nearer to it.
 pub fn Line.pixel_at(self, along: F64, across: F64 = 0.0) -> (Int, Int) {
   (x, y) = @point_at(along, across)
-  ((x + 0.5).floor().to_int_clamped(-1, 1 << 56), (y + 0.5).floor().to_int_clamped(-1, 1 << 56))
+  ((x + 1.5).to_int_clamped(0, 1 << 52) - 1, (y + 1.5).to_int_clamped(0, 1 << 52) - 1)
 }
 
 // How far a point is along the line, and across it.
@@ -51,6 +51,9 @@ pub data Cut {
 const sky_width = 3
 const sky_reach = 8
 
+// This many cuts share a sky.
+const sky_step = 5
+
 // The cuts at each pixel along a part of the line, but for those whose middles are masked.
 pub fn Line.cuts(
   self,
@@ -70,11 +73,16 @@ pub fn Line.cuts(
   (x, y) = @pixel_at(F64(places[places.size / 2]))
   (excess, gain) = (detector.excess.at(pair, x, y), detector.kernel.at(x, y).sum())
   skies = places.map(along => @sky_beside(along, radius, pair, change))
-  List.filled_by(places.size, at => {
-    near = skies[max(at - sky_reach, 0)..min(at + sky_reach + 1, skies.size)].filter(
+  levels = List.filled_by(skies.size.ceil_div(sky_step), block => {
+    middle = block * sky_step + sky_step / 2
+    near = skies[max(middle - sky_reach, 0)..min(middle + sky_reach + 1, skies.size)].filter(
       sky => not sky.is_nan()
     )
-    sky = if near.is_empty() { 0.0 } else { median(near) }
+    if near.is_empty() { 0.0 } else { median(near) }
+  })
+
+  List.filled_by(places.size, at => {
+    sky = levels[at / sky_step]
     @cut_at(
       places[at],
       radius,
@@ -124,8 +132,9 @@ fn Line.cut_at(
     lean += weight * (level - sky) * away
     spread += weight * (level - sky) * away * away
     squares += weight * weight
-    variance += weight * weight * variance_at(x, y)
-    pixel_variance = min(pixel_variance, variance_at(x, y))
+    own_variance = variance_at(x, y)
+    variance += weight * weight * own_variance
+    pixel_variance = min(pixel_variance, own_variance)
     last_steady = pair.exposure.pixel_at(x, y) - level
     if count == 0 { first_steady = last_steady }
     if across == 0 { top_steady = last_steady }

@@ -37,39 +37,60 @@ pub fn thin_light(picture: Patch, variance: Patch, sigma: F64) -> Patch {
 
 // A star's peak is at most `steepness` times as high as its diagonal neighbors.
 fn stand_outs(picture: Patch, variance: Patch, steepness: F64) -> Patch {
-  scores = Patch.filled_by(picture.radius - rim, (x, y) => {
-    (level, flanks, noise) = (picture.at(x, y), flanks_of(picture, x, y), variance.at(x, y).sqrt())
-    if not (level - flanks > min_in_track * noise) { return 0.0 }
+  var scores = Patch.blank(picture.radius), suspects = List<(Int, Int)>()
+  reach = picture.radius - rim
+  for y in -reach..=reach {
+    (above, row, below, squares) =
+      (picture.row(y - 1), picture.row(y), picture.row(y + 1), variance.row(y))
+    for at in rim..row.size - rim {
+      rise = row[at] - flanks_in(above, row, below, at)
+      if not (rise > 0.0 and rise * rise > min_in_track * min_in_track * squares[at]) { continue }
 
-    // Noise alone puts the flanks about a standard deviation above the floor.
-    relief = max(flanks - floor_of(picture, x, y) - noise, 0.0)
-    (level - flanks - (steepness - 1.0) * relief) / noise
-  })
+      // Noise alone puts the flanks about a standard deviation above the floor.
+      (x, noise) = (at - picture.radius, squares[at].sqrt())
+      relief = max(row[at] - rise - floor_of(picture, x, y) - noise, 0.0)
+      score = (rise - (steepness - 1.0) * relief) / noise
+      scores.set(x, y, score)
+      if score > min_in_track and max(x.abs(), y.abs()) < reach { suspects.push((x, y)) }
+    }
+  }
 
-  Patch.filled_by(picture.radius - thin_margin, (x, y) => {
-    if not (scores.at(x, y) > min_in_track) { return 0.0 }
+  var thin = Patch.blank(picture.radius - thin_margin)
+  for (x, y) in suspects {
     is_in_track = directions.any(((u, v)) => {
       scores.at(x + u, y + v) > min_in_track or scores.at(x - u, y - v) > min_in_track
     })
 
-    if not (is_in_track or scores.at(x, y) > min_alone) { return 0.0 }
+    if not (is_in_track or scores.at(x, y) > min_alone) { continue }
     sides = [(x - 1, y), (x + 1, y), (x, y - 1), (x, y + 1)]
       .filter(((u, v)) => scores.at(u, v) <= min_in_track and not picture.at(u, v).is_nan())
       .map(((u, v)) => picture.at(u, v))
-    picture.at(x, y)
-      - if sides.is_empty() { flanks_of(picture, x, y) } else { sides.sum() / F64(sides.size) }
-  })
-}
+    under = if sides.is_empty() {
+      flanks_in(picture.row(y - 1), picture.row(y), picture.row(y + 1), x + picture.radius)
+    } else {
+      sides.sum() / F64(sides.size)
+    }
 
-// The mean of the two pixels on either side of one, in the direction where that's lowest. That's
-// across any track.
-fn flanks_of(picture: Patch, x: Int, y: Int) -> F64 {
-  var lowest = F64.infinity()
-  for (u, v) in directions {
-    lowest = lowest.min_ignoring_nan(0.5 * (picture.at(x + u, y + v) + picture.at(x - u, y - v)))
+    thin.set(x, y, picture.at(x, y) - under)
   }
 
-  lowest
+  thin
+}
+
+// The mean of the two pixels on either side of one in the middle row, in the direction where that's
+// lowest. That's across any track.
+inline fn flanks_in(above: [F64], row: [F64], below: [F64], at: Int) -> F64 {
+  var lowest = F64.infinity()
+  for pair in [
+    row[at - 1] + row[at + 1],
+    above[at] + below[at],
+    above[at - 1] + below[at + 1],
+    above[at + 1] + below[at - 1],
+  ] {
+    if pair < lowest { lowest = pair }
+  }
+
+  0.5 * lowest
 }
 
 // The level that a star at this pixel would stand on. A neighbor may light up most of the rim.

@@ -106,6 +106,9 @@ pub fn trail_light(trails: [Trail], x: Int, y: Int, radius: Size, sigma: F64) ->
 // A trail is sought this far from a spot, which is enough to cross a mask.
 const search_reach = 75
 
+// Most of a trail's cuts are at least this many times as high as a pixel's noise.
+const min_glimpse = 0.9
+
 // A ridge that's more uneven than this, along the first guess at its line, isn't looked at again.
 const max_rough_unevenness = 0.45
 
@@ -113,15 +116,18 @@ fn trail_through(spot: Spot, pair: Pair, change: Difference, detector: Detector)
   rough = brightest_line(spot, pair, change, detector.sigma)
   for (length_in_sigmas, min_height) in stretches {
     count = (length_in_sigmas * detector.sigma).to_int_clamped(min_stretch, search_reach)
-    cuts = rough.cuts(-search_reach, search_reach, pair, change, detector)
+    cuts = cuts_for(rough, count, pair, change, detector)
+
+    // Most spots are stars, with nothing along any line.
+    if cuts.count(cut => cut.height > min_glimpse * cut.pixel_variance.sqrt()) < 2 * count / 3 {
+      return none
+    }
+
     first_look = evenest_stretch(cuts, count, min_height) else continue
     if not (first_look.unevenness() < max_rough_unevenness) { continue }
     line = rough.refitted(first_look.cuts, first_look.height, detector.sigma) else continue
-    stretch = evenest_stretch(
-      line.cuts(-search_reach, search_reach, pair, change, detector),
-      count,
-      min_height,
-    ) else continue
+    stretch = evenest_stretch(cuts_for(line, count, pair, change, detector), count, min_height)
+      else continue
     if stretch.is_like_a_trail(detector.sigma)
         and follow(line, stretch, pair, change, detector) is some(trail) {
       return trail
@@ -129,6 +135,20 @@ fn trail_through(spot: Spot, pair: Pair, change: Difference, detector: Detector)
   }
 
   none
+}
+
+// The cuts that a stretch of `count` of them may take in, around the line's own point.
+fn cuts_for(
+  line: Line,
+  count: Size,
+  pair: Pair,
+  change: Difference,
+  detector: Detector,
+) -> List<Cut> {
+  reach = min(count + max_detour, search_reach)
+  near = line.cuts(-reach, reach, pair, change, detector)
+  if near.count(cut => cut.is_whole) == 2 * reach + 1 { return near }
+  line.cuts(-search_reach, search_reach, pair, change, detector)
 }
 
 const direction_count = 90
