@@ -48,15 +48,41 @@ pub fn blur(source: Patch, weights: Patch) -> Patch {
 
   // The sums keep the source's stride, so that each weight takes one long loop.
   var sums = List.filled(2 * radius * (stride + 1) + 1, 0.0)
-  for at, weight in weights.values {
-    start = at / weights.side() * stride + at % weights.side()
-    add_scaled(edit sums, source.values[start..][..sums.size], weight)
+  for row, part in weights.values.chunks(weights.side()) {
+    add_shifted(edit sums, source.values[row * stride..], part)
   }
 
   Patch.filled_by(radius, (dx, dy) => sums[(dy + radius) * stride + dx + radius])
 }
 
-// The same, and much faster, for weights that are one profile across times the same one down.
+// Adds each weight times the values, shifted by that weight's index. Taking five at a time saves
+// most of the stores, and adds them in the same order.
+fn add_shifted(edit sums: [F64], values: [F64], weights: [F64]) {
+  for at in 0..weights.size / 5 {
+    add_five(edit sums, values[5 * at..][..sums.size + 4], weights[5 * at..][..5])
+  }
+
+  for at in weights.size / 5 * 5..weights.size {
+    add_scaled(edit sums, values[at..][..sums.size], weights[at])
+  }
+}
+
+simd fn add_five(edit sums: [F64], values: [F64], weights: [F64]) {
+  require values.size == sums.size + 4, weights.size == 5
+
+  (a, b, c, d, e) = (weights[0], weights[1], weights[2], weights[3], weights[4])
+  for i in 0..sums.size {
+    sums[i] = sums[i]
+      + a * values[i]
+      + b * values[i + 1]
+      + c * values[i + 2]
+      + d * values[i + 3]
+      + e * values[i + 4]
+  }
+}
+
+// The same as `blur`, and much faster, for weights that are one profile across times the same one
+// down.
 pub fn blur_both_ways(source: Patch, profile: [F64]) -> Patch {
   blur_across_and_down(source, profile, profile)
 }
@@ -73,7 +99,7 @@ pub fn blur_across_and_down(source: Patch, across: [F64], down: [F64]) -> Patch 
   }
 
   var sums = List.filled(2 * radius * (stride + 1) + 1, 0.0)
-  for at, weight in across { add_scaled(edit sums, columns[at..][..sums.size], weight) }
+  add_shifted(edit sums, columns, across)
   Patch.filled_by(radius, (dx, dy) => sums[(dy + radius) * stride + dx + radius])
 }
 
