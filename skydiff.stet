@@ -165,11 +165,7 @@ export fn subtract(
   if not options.are_valid() { fail :bad_option }
 
   Survey { report, change } = survey(pair, Options { ..options, stars_only: false })
-  listed = if options.stars_only {
-    Report { ..report, spots: report.spots.filter(spot => spot.kind == :star) }
-  } else {
-    report
-  }
+  listed = Report { ..report, spots: wanted(report.spots, options.stars_only) }
 
   // These come last, so that even running out of memory leaves the outputs untouched.
   pixels.copy_from(change.pixels)
@@ -178,11 +174,25 @@ export fn subtract(
   listed
 }
 
+fn wanted(spots: [Spot], stars_only: Bool) -> List<Spot> {
+  claim every kept in result {
+    any spot in spots { identical(kept, spot) }
+  }
+
+  if stars_only { spots.filter(spot => spot.kind == :star) } else { spots }
+}
+
 data Survey { report: Report, change: Difference }
 
 // Does the whole job, and lists every kind of spot.
 fn survey(pair: Pair, options: Options) -> Survey fails Refusal {
   proved require options.are_valid()
+  claim if succeeds {
+    every spot in result.report.spots {
+      is_clear(pair, spot.x, spot.y, options.kernel_radius)
+        and spot.significance >= options.spot_threshold
+    }
+  }
 
   clearance = Clearance(pair)
   Match { kernel, doubt, stamps, misfit } = match_pictures(pair, clearance, options)

@@ -22,16 +22,16 @@ pub fn describe_spots(
   claim every spot in result { is_listable(spot, change.mask, pair, detector.threshold) }
 
   // A star keeps the place and the significance that it was found with.
-  claim every star in result {
-    star.kind != :star or any spot in spots {
-      identical(star, Spot { ..spot, flux: star.flux, flux_error: star.flux_error })
-    }
-  }
+  claim every spot in result { is_as_found(spot, spots) }
 
   trails = find_trails(spots, pair, change, detector)
   var is_listed = List.filled(trails.size, false)
   var described = List<Spot>(), places = List<Int>(), targets = List<Target>()
   for spot in spots {
+    invariant every item in described {
+      is_listable(item, change.mask, pair, detector.threshold) and is_as_found(item, spots)
+    }
+
     if trails.find_where(trail => trail.has(spot)) is some(at) {
       if not is_listed[at] { described.push(trails[at].spot(spot, pair, change)) }
       is_listed[at] = true
@@ -49,11 +49,24 @@ pub fn describe_spots(
   }
 
   for index, light in measure_stars(pair, change, detector, stamps, targets) {
-    edit star = described[places[index]]
-    (star.flux, star.flux_error) = (light.flux, light.error)
+    invariant every item in described {
+      is_listable(item, change.mask, pair, detector.threshold) and is_as_found(item, spots)
+    }
+
+    at = places[index]
+    described[at] = Spot { ..described[at], flux: light.flux, flux_error: light.error }
   }
 
   described.filter(spot => not is_trails_echo(spot, trails))
+}
+
+spec fn is_as_found(star: Spot, found: [Spot]) -> Bool {
+  star.kind != :star or any spot in found {
+    spot.x == star.x
+      and spot.y == star.y
+      and identical((spot.x_offset, spot.y_offset), (star.x_offset, star.y_offset))
+      and identical(spot.significance, star.significance)
+  }
 }
 
 // A real change's flux is more errors from 0 than the lesser of this number, and this share of its

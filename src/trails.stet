@@ -59,7 +59,7 @@ fn Trail.reaches(self, point: (F64, F64)) -> Bool {
 // The one spot that stands for the trail: its strongest piece, moved to the nearest unmasked place
 // on its line.
 pub fn Trail.spot(self, piece: Spot, pair: Pair, change: Difference) -> Spot {
-  claim result.significance == piece.significance and result.kind == :trail
+  claim identical(result.significance, piece.significance) and result.kind == :trail
   claim result.x == piece.x and result.y == piece.y
     or is_unmasked(change.mask, pair, result.x, result.y)
 
