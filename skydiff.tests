@@ -326,8 +326,13 @@ test "a difference that's too large for a float is refused" {
 
 test "wild pixels that nobody masked give a refusal or sound numbers" {
   set_time_limit(120s)
-  var rng = random.new(each(0..24))
-  var pictures = [photograph(star_grid(0), sharp_night, 1), photograph(star_grid(0), soft_night, 2)]
+  seed = each(0..32)
+  var rng = random.new(seed)
+  trail = if seed < 24 { [] } else { streak((10.0, 100.0), (190.0, 70.0), 900.0) }
+  var pictures = [
+    photograph(star_grid(0), sharp_night, 1),
+    photograph(star_grid(0) + trail, soft_night, 2),
+  ]
   for _ in 0..rng.between(1, 40) {
     edit picture = pictures[rng.below(2)]
     picture.saturation = F32.infinity()

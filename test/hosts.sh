@@ -10,8 +10,11 @@ done
 
 dist/tests
 
-# The demo lists the star that faded, the one that appeared, and nothing else.
+# The demo lists the star that faded, the one that appeared, the cosmic ray, the satellite and
+# nothing else.
 dist/demo dist/demo.pgm > dist/demo.txt
 grep -q '^(140\.0, 379\.9) flux -' dist/demo.txt
 grep -q '^(300\.2, 200\.4) flux +' dist/demo.txt
-test "$(grep -c sigma dist/demo.txt)" = 2
+grep -q '^(100\.., 1[12].\..) spike' dist/demo.txt
+test "$(grep -c ') trail from' dist/demo.txt)" = 1
+test "$(grep -c sigma dist/demo.txt)" = 4

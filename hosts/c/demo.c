@@ -24,11 +24,22 @@ static bool save_panels(const char *path, const Frame panels[3], const double sk
   return fclose(file) == 0 && !failed;
 }
 
+static void print_spot(skydiff_Spot spot) {
+  printf("(%.1f, %.1f) ", spot.x + spot.x_offset, spot.y + spot.y_offset);
+  if (spot.kind == skydiff_Kind_star) printf("flux %+.0f, error %.0f", spot.flux, spot.flux_error);
+  if (spot.kind == skydiff_Kind_spike) printf("spike");
+  if (spot.kind == skydiff_Kind_trail) {
+    skydiff_Ends ends = spot.ends.value;
+    printf("trail from (%.0f, %.0f) to (%.0f, %.0f)", ends.x1, ends.y1, ends.x2, ends.y2);
+  }
+  printf(", %.1f sigma%s\n", spot.significance, spot.is_near_mask ? ", near the mask" : "");
+}
+
 int main(int argc, char **argv) {
   Night archived = {.fwhm = 2.6, .transparency = 1, .sky = 200, .frames = 9};
   Night last = {.fwhm = 3.8, .drift = 0.15, .transparency = 0.85, .sky = 600, .sky_slope = 0.1,
                 .frames = 1};
-  Source stars[STARS + 1];
+  Source stars[STARS + 3];
   scatter_stars(stars, STARS, SIDE, SIDE, 1);
   stars[0] = (Source){.x = 140.0, .y = 380.0, .flux = 30000};
   Frame reference = photograph(stars, STARS, SIDE, SIDE, archived, 2);
@@ -36,7 +47,11 @@ int main(int argc, char **argv) {
   // Since then one star has faded, another has appeared, and part of a column has gone bad.
   stars[0].flux = 15000;
   stars[STARS] = (Source){.x = 300.3, .y = 200.6, .flux = 4000};
-  Frame exposure = photograph(stars, STARS + 1, SIDE, SIDE, last, 3);
+
+  // A cosmic ray has struck too, and a satellite has passed.
+  stars[STARS + 1] = (Source){.x = 100, .y = 120, .flux = 2000, .is_spike = true};
+  stars[STARS + 2] = (Source){.x = 200, .y = 470, .dx = 260, .dy = -150, .flux = 1000};
+  Frame exposure = photograph(stars, STARS + 3, SIDE, SIDE, last, 3);
   for (int y = 0; y < 150; y++) exposure.mask[y * SIDE + 420] = 1;
 
   Frame out = new_frame(SIDE, SIDE);
@@ -51,12 +66,7 @@ int main(int argc, char **argv) {
     skydiff_Report *report = &result.ok;
     printf("%zu stars, flux scale %.3f, FWHM %.1f, misfit %.2f\n", report->stars.size,
            report->flux_scale, report->fwhm, report->misfit);
-    for (size_t i = 0; i < report->spots.size; i++) {
-      skydiff_Spot spot = report->spots.data[i];
-      printf("(%.1f, %.1f) flux %+.0f, %.1f sigma%s\n", spot.x + spot.x_offset,
-             spot.y + spot.y_offset, spot.flux, spot.significance,
-             spot.is_near_mask ? ", near the mask" : "");
-    }
+    for (size_t i = 0; i < report->spots.size; i++) print_spot(report->spots.data[i]);
     skydiff_drop_Report(report);
 
     double skies[] = {archived.sky, last.sky, 0};
