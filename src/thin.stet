@@ -21,6 +21,10 @@ const min_in_track = 3.5
 // A star may be this many times as steep as a typical one, where the seeing is best.
 const max_steepness = 1.5
 
+// On the brink of the pit that a vanished star leaves, a pixel rises above its flanks too, by less
+// than this many times their depth.
+const min_brink = 1.5
+
 // The thin light in each pixel, which is 0 in most. `picture` is NaN where it isn't known, and its
 // stars have the Gaussian width `sigma`.
 pub fn thin_light(picture: Patch, variance: Patch, sigma: F64) -> Patch {
@@ -46,10 +50,13 @@ fn stand_outs(picture: Patch, variance: Patch, steepness: F64) -> Patch {
       rise = row[at] - flanks_in(above, row, below, at)
       if not (rise > 0.0 and rise * rise > min_in_track * min_in_track * squares[at]) { continue }
 
-      // Noise alone puts the flanks about a standard deviation above the floor.
-      (x, noise) = (at - picture.radius, squares[at].sqrt())
-      relief = max(row[at] - rise - floor_of(picture, x, y) - noise, 0.0)
-      score = (rise - (steepness - 1.0) * relief) / noise
+      (x, noise, flanks) = (at - picture.radius, squares[at].sqrt(), row[at] - rise)
+      (floor, middle) = levels_around(picture, x, y) else continue
+
+      // Noise alone puts the flanks a standard deviation or so from each of those.
+      on_peak = (steepness - 1.0) * (flanks - floor - noise)
+      on_brink = max(steepness - 1.0, min_brink) * (middle - flanks - 1.5 * noise)
+      score = (rise - max(max(on_peak, on_brink), 0.0)) / noise
       scores.set(x, y, score)
       if score > min_in_track and max(x.abs(), y.abs()) < reach { suspects.push((x, y)) }
     }
@@ -93,8 +100,9 @@ inline fn flanks_in(above: [F64], row: [F64], below: [F64], at: Int) -> F64 {
   0.5 * lowest
 }
 
-// The level that a star at this pixel would stand on. A neighbor may light up most of the rim.
-fn floor_of(picture: Patch, x: Int, y: Int) -> F64 {
+// The level that a star at this pixel would stand on, even if a neighbor lights up most of the rim,
+// and the rim's median.
+fn levels_around(picture: Patch, x: Int, y: Int) -> (F64, F64)? {
   var levels = List<F64>()
   for along in -rim..rim {
     for (u, v) in [(along, -rim), (rim, along), (-along, rim), (-rim, -along)] {
@@ -103,7 +111,7 @@ fn floor_of(picture: Patch, x: Int, y: Int) -> F64 {
   }
 
   levels.sort_by(level => level)
-  levels.get(levels.size / 4) else -F64.infinity()
+  if levels.is_empty() { none } else { (levels[levels.size / 4], levels[levels.size / 2]) }
 }
 
 // Each thin pixel has to save this much chi-square, and all of them together the second amount

@@ -18,6 +18,13 @@ test "no star is thin, however bright it is and wherever it lies" {
   expect found_in(star(each(50.0, 1e3, 1e7), each(0.0, 0.5))).is_blank()
 }
 
+test "nothing is thin on the brink of the pit that a star leaves" {
+  width = each(0.9, 1.15, 1.6, 2.3)
+  (x, y) = each((0.0, 0.0), (0.5, 0.0), (0.3, 0.5))
+  pit = each(Patch.gaussian(12, width, x, y), Patch.moffat(12, width, x, y)).scaled(-each(1e3, 3e4))
+  expect thin_light(pit, pit.map(_ => 100.0), width).is_blank()
+}
+
 test "a pixel that isn't known neither hides a hot pixel nor makes one" {
   hot = Patch.filled_by(10, (x, y) => if x > 0 {
     F64.nan()
