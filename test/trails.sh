@@ -1,7 +1,8 @@
 #!/bin/sh
 set -eu
 
-# Builds the library for C, and checks that trails are listed once, and nothing else is taken for one.
+# Builds the library for C, and checks that trails are listed once, and nothing else is taken for
+# one.
 out=dist/trails
 stet build --lib c skydiff.stet -o $out/c
 cc -O3 -Wall -Wextra -iquote $out/c hosts/c/trail_tests.c hosts/c/trial.c hosts/c/telescope.c \

@@ -12,7 +12,8 @@ typedef struct { double x, y, angle, light; int length; bool is_in_reference; } 
 static void add_ray(Scene *scene, Ray ray) {
   double step = 1 / fmax(fabs(cos(ray.angle)), fabs(sin(ray.angle)));
   for (int i = 0; i < ray.length; i++) {
-    add_star(scene, round(ray.x + i * step * cos(ray.angle)), round(ray.y + i * step * sin(ray.angle)),
+    add_star(scene, round(ray.x + i * step * cos(ray.angle)),
+             round(ray.y + i * step * sin(ray.angle)),
              ray.is_in_reference ? ray.light : 0, ray.is_in_reference ? 0 : ray.light);
     scene->before[scene->count - 1].is_spike = scene->after[scene->count - 1].is_spike = true;
   }
@@ -21,7 +22,8 @@ static void add_ray(Scene *scene, Ray ray) {
 static Scene with_rays(Scene scene, bool is_in_reference) {
   for (int n = 0; n < PLACES; n++) {
     int i = n % 5, j = n / 5;
-    add_ray(&scene, (Ray){162 + 200 * i, 162 + 200 * j, j % 2 * M_PI / 4, 2000, i + 1, is_in_reference});
+    Ray ray = {162 + 200 * i, 162 + 200 * j, j % 2 * M_PI / 4, 2000, i + 1, is_in_reference};
+    add_ray(&scene, ray);
   }
   return scene;
 }
@@ -56,8 +58,8 @@ static void check_counts(const Scene *scene, skydiff_Report report, int stars, i
       spikes--;
     } else {
       strays++;
-      CHECK(spot.significance < 6, "(%d, %d) is of kind %d, at %.1f sigma", (int)spot.x, (int)spot.y,
-            spot.kind, spot.significance);
+      CHECK(spot.significance < 6, "(%d, %d) is of kind %d, at %.1f sigma", (int)spot.x,
+            (int)spot.y, spot.kind, spot.significance);
     }
   }
   CHECK(stars == 0 && spikes == 0, "%d stars and %d spikes are missing", stars, spikes);
@@ -119,7 +121,8 @@ static Scene any_grid(void) {
   Scene scene = field_a();
   double fwhm = trial.draw % 2 ? 2.5 : between(2.5, 3.4), betas[] = {2.5, 3, INFINITY};
   scene.archived = night(fwhm, any_depth());
-  scene.last = night(trial.draw % 4 == 1 ? fwhm : between(fmax(0.95 * fwhm, 2.5), 4.7), any_depth());
+  scene.last =
+      night(trial.draw % 4 == 1 ? fwhm : between(fmax(0.95 * fwhm, 2.5), 4.7), any_depth());
 
   // NOTES.md lets a sharper night be refused if its reference is noisy.
   if (scene.last.fwhm < fwhm) scene.archived.frames = 9;
@@ -201,14 +204,15 @@ static void rate_before_rays(const Scene *scene, int first, double *ratings) {
   Result result = subtract(scene);
   trial.random = state;
   for (int n = first; n < scene->count; n++) {
-    bool is_listed = result.kind == skydiff_ReportOrRefusal_ok && spot_near(result.ok, scene->after[n], 2);
-    ratings[n] = is_listed ? spot_near(result.ok, scene->after[n], 2)->significance : 0;
+    const skydiff_Spot *spot = NULL;
+    if (result.kind == skydiff_ReportOrRefusal_ok) spot = spot_near(result.ok, scene->after[n], 2);
+    ratings[n] = spot ? spot->significance : 0;
   }
   if (result.kind == skydiff_ReportOrRefusal_ok) skydiff_drop_Report(&result.ok);
 }
 
-// Adds stars that appear or vanish at about 10 sigma, each with a ray through it. A bright ray draws
-// the spot along itself.
+// Adds stars that appear or vanish at about 10 sigma, each with a ray through it. A bright ray
+// draws the spot along itself.
 static void check_changes_that_were_hit(bool is_in_reference) {
   Scene scene = any_grid();
   double noise = sqrt(525 / scene.last.frames + 525 / scene.archived.frames);
@@ -234,7 +238,8 @@ static void check_changes_that_were_hit(bool is_in_reference) {
       double away = distance(*spot, scene.after[n]);
       if (is_star(*spot) ? away <= 4.5 : away <= 3 && !nearest) nearest = spot;
     }
-    CHECK(!nearest || is_star(*nearest), "(%.0f, %.0f) isn't a star", scene.after[n].x, scene.after[n].y);
+    CHECK(!nearest || is_star(*nearest), "(%.0f, %.0f) isn't a star", scene.after[n].x,
+          scene.after[n].y);
   }
   skydiff_drop_Report(&result.ok);
 }

@@ -31,7 +31,9 @@ static void measure(Tally *tally, const Scene *scene) {
 
 static double share_within_two_errors(const Tally *tally) {
   int count = 0;
-  for (int i = 0; i < tally->count; i++) count += fabs(tally->fluxes[i] - 1) <= 2 * tally->errors[i];
+  for (int i = 0; i < tally->count; i++) {
+    count += fabs(tally->fluxes[i] - 1) <= 2 * tally->errors[i];
+  }
   return (double)count / tally->count;
 }
 
@@ -83,7 +85,7 @@ static void test_seeing_that_drifts(void) {
   measure(&tally, &scene);
   CHECK(tally.missed == 0, "%d aren't listed", tally.missed);
   for (int i = 0; i < tally.count; i++) {
-    CHECK(fabs(tally.fluxes[i] - 1) <= 0.06, "a flux is %.1f%% of the truth", 100 * tally.fluxes[i]);
+    CHECK(fabs(tally.fluxes[i] - 1) <= 0.06, "a flux is %.3f of the truth", tally.fluxes[i]);
   }
 }
 

@@ -17,7 +17,8 @@ static Source point_on(Source trail, double share) {
 }
 
 static double distance_to_trail(Source trail, double x, double y) {
-  double share = ((x - trail.x) * trail.dx + (y - trail.y) * trail.dy) / pow(hypot(trail.dx, trail.dy), 2);
+  double length = hypot(trail.dx, trail.dy);
+  double share = ((x - trail.x) * trail.dx + (y - trail.y) * trail.dy) / (length * length);
   Source nearest = point_on(trail, fmin(fmax(share, 0), 1));
   return hypot(x - nearest.x, y - nearest.y);
 }
@@ -29,9 +30,8 @@ static bool is_unmasked(Frame out, Source point) {
 
 // Whether the spot is centered on the trail, and gives the ends of its unmasked part.
 static bool stands_for(skydiff_Spot spot, Source trail, Frame out) {
-  if (!spot.ends.is_some || distance_to_trail(trail, spot.x + spot.x_offset, spot.y + spot.y_offset) > 2.5) {
-    return false;
-  }
+  double away = distance_to_trail(trail, spot.x + spot.x_offset, spot.y + spot.y_offset);
+  if (!spot.ends.is_some || away > 2.5) return false;
   double first = 0, last = 1;
   while (first < 1 && !is_unmasked(out, point_on(trail, first))) first += 1e-4;
   while (last > 0 && !is_unmasked(out, point_on(trail, last))) last -= 1e-4;
@@ -60,7 +60,8 @@ static void check_kinds(const Scene *scene) {
     for (size_t i = 0; i < result.ok.spots.size; i++) {
       skydiff_Spot spot = result.ok.spots.data[i];
       CHECK(!out.mask[spot.y * out.width + spot.x], "a spot is on the mask");
-      CHECK(i == 0 || spot.significance <= result.ok.spots.data[i - 1].significance, "out of order");
+      CHECK(i == 0 || spot.significance <= result.ok.spots.data[i - 1].significance,
+            "the spots are out of order");
       int n = 0;
       while (n < scene->count && !shows(scene, n, spot, out)) n++;
       if (n < scene->count) {
@@ -104,7 +105,8 @@ static Scene any_grid(void) {
   Scene scene = field_a();
   double fwhm = between(2.5, 3.2), betas[] = {2.5, 3, INFINITY};
   scene.archived = night(fwhm, between(0, 1) < 0.25 ? 1 : 9);
-  scene.last = night(between(0, 1) < 0.25 ? 4.9 : between(fwhm, 4.9), between(0, 1) < 0.7 ? 1 : scene.archived.frames);
+  scene.last = night(between(0, 1) < 0.25 ? 4.9 : between(fwhm, 4.9),
+                     between(0, 1) < 0.7 ? 1 : scene.archived.frames);
   scene.archived.beta = scene.last.beta = betas[(int)between(0, 3)];
   if (between(0, 1) < 0.15) {
     scene.last.wavelength = between(130, 400);
@@ -114,14 +116,16 @@ static Scene any_grid(void) {
   return scene;
 }
 
-// The light in each pixel of a trail's length, if its ridge is at least this many times a pixel's noise.
+// The light in each pixel of a trail's length, if its ridge is at least this many times a pixel's
+// noise.
 static double light_for(const Scene *scene, double ridge) {
   double beta = scene->last.beta, breadth = beta == 2.5 ? 1.4 : beta == 3 ? 1.35 : 1.12;
   double width = scene->last.fwhm * sqrt(1 + scene->last.stretch);
   return ridge * sqrt(525 / scene->last.frames) * breadth * width;
 }
 
-// Adds a trail through a random place, which it returns. Half of them are as faint as the rule allows.
+// Adds a trail through a random place, which it returns. Half of them are as faint as the rule
+// allows.
 static Source add_any_trail(Scene *scene, double length) {
   double x = between(60, 450), y = between(60, 450), back = between(0.3, 0.7) * length;
   double angle = between(0, 1) < 0.3 ? (int)between(0, 4) * M_PI / 4 : between(0, M_PI);
@@ -142,7 +146,8 @@ static void test_any_trail_under_a_mask(void) {
   Scene scene = any_grid();
   Source place = add_any_trail(&scene, log_between(90, 600));
   int side = between(1, 22);
-  scene.bad.x = place.x + between(-10, 10) - side / 2, scene.bad.y = place.y + between(-10, 10) - side / 2;
+  scene.bad.x = place.x + between(-10, 10) - side / 2;
+  scene.bad.y = place.y + between(-10, 10) - side / 2;
   scene.bad.width = scene.bad.height = side;
   check_kinds(&scene);
 }
@@ -151,7 +156,8 @@ static void test_any_trail_under_a_mask(void) {
 static void test_changes_beside_any_trail(void) {
   Scene scene = any_grid();
   double y = 81 + 70 * (int)between(0, 6), slope = between(-0.03, 0.03);
-  add_trail(&scene, 100, y - 150 * slope, 400, y + 150 * slope, light_for(&scene, log_between(3, 30)));
+  add_trail(&scene, 100, y - 150 * slope, 400, y + 150 * slope,
+            light_for(&scene, log_between(3, 30)));
   Source trail = scene.after[scene.count - 1];
   double flux = 150 * sqrt(525 / scene.last.frames + 525 / scene.archived.frames) * scene.last.fwhm;
   for (int n = 0; n < 4; n++) {
@@ -178,7 +184,8 @@ static void test_any_trails_that_cross(void) {
 // A bad column runs through them.
 static void test_any_rows_of_stars(void) {
   Scene scene = any_grid();
-  double sigma = 2.3 * sqrt(525 / scene.last.frames + 525 / scene.archived.frames) * scene.last.fwhm;
+  double noise = sqrt(525 / scene.last.frames + 525 / scene.archived.frames);
+  double sigma = 2.3 * noise * scene.last.fwhm;
   for (int row = 0; row < 6; row++) {
     double flux = sigma * (row % 2 ? log_between(5, 15) : log_between(15, 500));
     double angle = between(-0.1, 0.1), x = between(60, 80), y = 81 + 70 * row;
@@ -204,7 +211,8 @@ static void test_a_supernova_on_a_galaxy_seen_edge_on(void) {
   Scene scene = any_grid();
   double angle = between(0, M_PI), away = between(-10, 10);
   add_galaxy(&scene, 291, 291, log_between(5e5, 5e6), (Shape){40, 0.92, angle, false});
-  add_star(&scene, 291 + away * cos(angle), 291 + away * sin(angle), 0, scene.after[A_STARS].flux / 25);
+  add_star(&scene, 291 + away * cos(angle), 291 + away * sin(angle), 0,
+           scene.after[A_STARS].flux / 25);
   check_kinds(&scene);
 }
 

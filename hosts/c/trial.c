@@ -241,7 +241,8 @@ void check_stars_only(const Scene *scene) {
   }
 
   size_t size = outs[0].area * sizeof(float);
-  CHECK(!memcmp(outs[0].pixels, outs[1].pixels, size) && !memcmp(outs[0].noise, outs[1].noise, size) &&
+  CHECK(!memcmp(outs[0].pixels, outs[1].pixels, size) &&
+            !memcmp(outs[0].noise, outs[1].noise, size) &&
             !memcmp(outs[0].mask, outs[1].mask, outs[0].area),
         "the outputs differ");
   bool are_ok = results[0].kind == skydiff_ReportOrRefusal_ok && results[1].kind == results[0].kind;

@@ -87,8 +87,8 @@ double check_spots(const Scene *scene, Result result);
 
 double check_scene(const Scene *scene);
 
-// Checks that the report counts the spikes and the trails in the full list, and that asking for stars
-// only takes them off it and changes nothing else. The next job gets the same noise.
+// Checks that the report counts the spikes and the trails in the full list, and that asking for
+// stars only takes them off it and changes nothing else. The next job gets the same noise.
 void check_stars_only(const Scene *scene);
 
 // Whether (x, y) is well inside the field, and away from every star.
