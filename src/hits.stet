@@ -54,8 +54,9 @@ fn exposure_hits(
 ) -> Patch {
   Spot { x, y, x_offset, y_offset, .. } = spot
   excess = detector.excess.at(pair, x, y).exposure
-  variance =
-    unmasked(pair, change, x, y, light.radius, at => excess * F64(change.noise[at]).powi(2))
+  noise = unmasked(pair, change, x, y, light.radius, at => F64(change.noise[at]))
+  rings = rings_around(spot, light.radius, pair, change, detector)
+  variance = noise.times(noise).scaled(excess).plus(rings.times(rings))
   var hits = thin_light(light, variance, detector.sigma)
 
   // But a pixel that's beside the mask has all of its neighbors only in the exposure itself.
@@ -85,6 +86,31 @@ fn exposure_hits(
       y_offset,
     )
   if is_real { hits } else { hits.less(core.padded(hits.radius)) }
+}
+
+// A kernel that has to sharpen the reference in some direction may miss this much of that.
+const sharpening_error = 0.1
+
+// The size of the rings which that leaves on a bright star. They can be as fine as thin light.
+fn rings_around(
+  spot: Spot,
+  radius: Size,
+  pair: Pair,
+  change: Difference,
+  detector: Detector,
+) -> Patch {
+  sharpening = detector.stretch_at(spot.x, spot.y).size() - detector.blur_variance
+  if not (sharpening > 0.0) { return Patch.blank(radius) }
+
+  steady = unmasked(pair, change, spot.x, spot.y, radius + 1, at => {
+    pair.exposure.pixel_at(at % pair.width, at / pair.width) - F64(change.pixels[at])
+  })
+
+  Patch.filled_by(radius, (dx, dy) => {
+    sides =
+      steady.at(dx - 1, dy) + steady.at(dx + 1, dy) + steady.at(dx, dy - 1) + steady.at(dx, dy + 1)
+    (sharpening_error * sharpening * (4.0 * steady.at(dx, dy) - sides)).abs().max_ignoring_nan(0.0)
+  })
 }
 
 // Thin light that's buried in a star is sought this far from a spot.

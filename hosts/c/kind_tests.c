@@ -327,6 +327,20 @@ static void test_bright_sharp_stars_that_fade_a_little(void) {
   check_all_stars(&scene);
 }
 
+// A kernel that sharpens leaves rings on a bright star, and they make its change look narrower.
+static void test_bright_variables_on_any_sharper_night(void) {
+  Scene scene = any_grid();
+  scene.archived.fwhm = between(2.2, 3.2);
+  scene.archived.frames = trial.draw % 2 ? 30 : 9;
+  scene.last.fwhm = between(0.85, 1.05) * scene.archived.fwhm;
+  for (int n = 0; n < 10; n++) {
+    double flux = log_between(50000, 200000), change = log_between(0.06, 0.4);
+    Source place = lone_place(&scene);
+    add_star(&scene, place.x, place.y, flux, flux * (n % 3 ? 1 + change : 1 - change));
+  }
+  check_all_stars(&scene);
+}
+
 int main(int argc, char **argv) {
   read_arguments(argc, argv);
   RUN(test_new_stars_and_cosmic_rays, 6);
@@ -343,5 +357,7 @@ int main(int argc, char **argv) {
   RUN_SOME(test_faint_changes_on_any_sharp_night, 60);
   RUN_SOME(test_bright_sharp_stars_that_fade_a_little, 60);
   RUN_STRETCHED(test_bright_sharp_stars_that_fade_a_little, 30);
+  RUN_SOME(test_bright_variables_on_any_sharper_night, 60);
+  RUN_STRETCHED(test_bright_variables_on_any_sharper_night, 100);
   return has_any_failed();
 }

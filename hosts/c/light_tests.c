@@ -134,8 +134,7 @@ static void check_draw(Tally tally, double limit) {
 }
 
 // Four jobs in one field, each with `count` more stars that `add_change` adds.
-static void check_any_field(void (*add_change)(Scene *), int count) {
-  Scene field = any_field();
+static void check_field(Scene field, void (*add_change)(Scene *), int count) {
   Tally tally = {0};
   for (int job = 0; job < 4; job++) {
     Scene scene = field;
@@ -154,11 +153,21 @@ static void add_variable(Scene *scene) {
   add_lone_star(scene, flux, flux * (trial.draw % 2 ? 1 + change : 1 - change));
 }
 
-static void test_new_stars_in_any_field(void) { check_any_field(add_new_star, 10); }
+static void test_new_stars_in_any_field(void) { check_field(any_field(), add_new_star, 10); }
 
-static void test_vanished_stars_in_any_field(void) { check_any_field(add_vanished_star, 3); }
+static void test_vanished_stars_in_any_field(void) {
+  check_field(any_field(), add_vanished_star, 3);
+}
 
-static void test_variables_in_any_field(void) { check_any_field(add_variable, 3); }
+static void test_variables_in_any_field(void) { check_field(any_field(), add_variable, 3); }
+
+static void test_variables_on_any_sharper_night(void) {
+  Scene field = any_field();
+  field.archived.frames = 9;
+  field.last = night(between(0.85, 1.05) * field.archived.fwhm, 1);
+  field.last.beta = field.archived.beta;
+  check_field(field, add_variable, 3);
+}
 
 static void test_the_errors_of_bright_variables(void) {
   Scene scene = deep_field_b(trial.draw % 2 ? 5 : 3);
@@ -253,6 +262,7 @@ int main(int argc, char **argv) {
   RUN_SOME(test_vanished_stars_in_any_field, 30);
   RUN_SOME(test_variables_in_any_field, 30);
   RUN_STRETCHED(test_variables_in_any_field, 15);
+  RUN_STRETCHED(test_variables_on_any_sharper_night, 15);
   RUN_SOME(test_the_errors_of_bright_variables, 5);
   RUN_SOME(test_new_stars_in_a_row, 5);
   RUN(test_a_supernova, 2);
