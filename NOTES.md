@@ -1,7 +1,8 @@
 # Notes
 
 ## Open questions
-None.
+- **How much of a trail has to be left unmasked?** Rule 15 lets 50 pixels of a 30-pixel trail be masked. With under about 22 pixels left, or with a much brighter change in the middle of so short a trail, it can't be told from two or three stars. Rule 12 then wins, and its pieces are listed as stars.
+- **Should cosmic rays and trails stop counting toward a refusal?** The refusals were to stay as they are. So rays or a trail on several neighboring stars can still give `patchy_cloud`, and rays on a fifth of the reference's stars can give `too_few_stars`.
 
 ## Rules that must always hold
 1. A saturated or masked star never helps fit the kernel.
@@ -36,9 +37,12 @@ None.
 - A change that's smooth over much more than 64 pixels is taken for sky, and removed. A sky that curves faster is partly left in the difference. The sky isn't measured in bright stars' halos, where it follows the sky around them.
 - Fading is listed as well as brightening, with a negative flux. By default a star has to change by about 5%, however bright it is, and so does a galaxy that's about as sharp as one.
 - A spot on a galaxy or near a much brighter star has to stand out from the smooth glow that those leave, and from the rings that the kernel's own errors may leave. Where the glow is lumpy, as beside a trail, it has to stand out from the lumps too. Glows and rings stay in the difference image, and aren't in its noise. The rings are worst around a star that far outshines the fitted ones, and from a noisy reference.
-- A spot's flux and significance are measured above the level, slope and curve of the difference around it, if the level is beyond its noise. Its error is then 4% larger. So something new that's many times wider than a star, like a comet, is listed only if it's bright, and with a small part of its flux. When stars are stretched, it takes more near a bright star, and most at the edge of a saturated one's mask.
+- A spot's significance is measured above the level, slope and curve of the difference around it, if the level is beyond its noise, and is then 4% lower. A star's flux always is. So something new that's many times wider than a star, like a comet, is listed only if it's bright, and with a small part of its flux. When stars are stretched, it takes more near a bright star, and most at the edge of a saturated one's mask.
 - A small change in a star that outshines all of the fitted ones a hundred times may be placed up to about two pixels off.
 - The report's FWHM assumes Gaussian stars.
+- A variable's error includes the scatter that the fitted stars show beyond their noise, which is `tolerance` at most. So a flux over its error isn't the spot's significance.
+- A change that a ray has hit has the sign of its own light, whatever the ray's.
+- A cosmic ray that's under 8.5 pixels from a trail's line is taken for a piece of the trail too. So is a spot a little further out that has no light of its own once the trail's is taken off. A trail is flagged as near the mask if any of it is masked.
 - Patchy seeing, or a cluster of stars that really change together, can also be refused as `patchy_cloud`. So can a small, real change near the edge, under cloud that thickens unevenly.
 - A spot's error is set to match the scatter of the difference's own empty sky, among places with a like stated noise. That allows for pictures that were resampled to align them, and for noise that's a little understated. It's lowered only if the noise is clearly overstated in every part of the field, and by half at most. The output's noise includes none of this. In a field under about 100 pixels each way, the stated noise is taken at its word.
 - Noise alone reaches the default threshold about once in three million pixels.

@@ -2,7 +2,7 @@
 
 A library for C programs that subtracts a reference star field from a new exposure, and lists what has changed.
 
-It picks bright, isolated stars, drops those that the others show to have changed, and fits a small kernel that blurs the reference to match the exposure and varies across the field. Then it subtracts the blurred reference and the difference between the two skies, and searches what's left with a filter shaped like a star. Where a galaxy or a bright star leaves a glow, it fits that too, and looks for stars that stand clear of it. It opens no files, and its positions are pixels, counted from 0.
+It picks bright, isolated stars, drops those that the others show to have changed, and fits a small kernel that blurs the reference to match the exposure and varies across the field. Then it subtracts the blurred reference and the difference between the two skies, and searches what's left with a filter shaped like a star. Where a galaxy or a bright star leaves a glow, it fits that too, and looks for stars that stand clear of it. Each spot is then called a star, a spike or a trail, and each star's whole light is measured with a profile that's fitted to the same isolated stars. It opens no files, and its positions are pixels, counted from 0.
 
 ## Building it
 
@@ -13,12 +13,14 @@ cc -O2 -iquote dist/c hosts/c/demo.c hosts/c/telescope.c \
 dist/demo dist/demo.pgm
 ```
 
-The demo simulates two nights, between which one star fades and another appears. It saves both beside their difference, and prints:
+The demo simulates two nights, between which one star fades and another appears. The second also has a cosmic ray and a satellite. It saves both beside their difference, and prints:
 
 ```text
-34 stars, flux scale 0.828, FWHM 4.4, misfit 0.98
-(140.0, 379.9) flux -10525, 32.6 sigma
-(300.2, 200.4) flux +2898, 15.4 sigma
+30 stars, flux scale 0.826, FWHM 4.3, misfit 0.98
+(140.0, 379.9) flux -12600, error 665, 32.3 sigma
+(296.8, 414.1) trail from (460, 320) to (200, 470), 23.3 sigma
+(100.0, 120.0) spike, 21.7 sigma
+(300.2, 200.4) flux +3733, error 275, 15.4 sigma
 ```
 
 ## Calling it
@@ -30,9 +32,17 @@ Start from [hosts/c/demo.c](hosts/c/demo.c). The generated `skydiff.h` explains 
 3. Call `skydiff_subtract` with three buffers of your own, for the difference, its noise and its mask. They mustn't overlap each other or the inputs.
 4. You get a report with the spots, which `skydiff_drop_Report` frees, or a refusal, which `skydiff_explain` puts in words.
 
+Each spot has a `kind`:
+
+- A **spike** is light that's one pixel wide, in either picture: a hot pixel or a cosmic ray's track. A long track may give several.
+- A **trail** is a straight streak in the exposure that's as wide as a star. It's listed once, on its line, with the significance of its strongest piece. Its `ends` are those of its unmasked part.
+- A **star** is anything else, and anything in doubt. Its `flux` is its total light, and `flux_error` is one standard deviation of that. For the other kinds, those two are only rough.
+
+With the option `stars_only`, the list has just the stars. The report's `spike_count` and `trail_count` are the same either way.
+
 Only the reference is blurred, so use the sharpest one that you have. If the exposure's stars are under 0.8 times as wide as the reference's, by the median over the isolated stars, the job is refused as `too_sharp`. If either picture's brightest fitted stars are over about 1.5 times as long as they're wide, it's refused as `too_stretched`.
 
-A call keeps no state, so several threads may call at once. A pair of 4096 × 4096 pictures takes about 10 seconds on one core, or 30 if it's very crowded, and about 13 bytes of working memory for each pixel. Stretched stars add up to a quarter to that time. Overlapping buffers or a lack of memory abort the process, unless the call is inside `skydiff_TRY`.
+A call keeps no state, so several threads may call at once. A pair of 4096 × 4096 pictures takes about 10 seconds on one core, or 30 if it's very crowded, and about 13 bytes of working memory for each pixel. Stretched stars add up to a quarter to that time. Each spot takes about a millisecond, half of it for its kind and its light. Overlapping buffers or a lack of memory abort the process, unless the call is inside `skydiff_TRY`.
 
 ## Its limits
 
@@ -47,6 +57,23 @@ These are for the default options, and stars that are up to 5 pixels wide and up
 - 10 pixels or more from the nearest pixel of a saturated star's mask, for a star up to about 400 times too bright.
 
 Nearer than that it may take more, though nearly all such changes are still listed from 3 pixels outside a mask. Within about 6 pixels of a bright star, it can take a tenth of that star's light, or more on a soft night. On the core of a star, or of a galaxy that's about as sharp, a change has to be about five times `tolerance`.
+
+**Light.** For stars of 10 sigma or more that are clear of masks, spikes and trails, the median flux is within 5% of the truth in each part of the field, or 10% on a galaxy or in a bright star's wings. Nine in ten are within two errors of it. That's for Gaussian stars, and Moffat ones with a beta of 2.5 or more. Light that lies further out than such a profile allows isn't counted. An error is never under 2.5% of its flux, for the profile's sake, and the stars of one exposure share most of that part.
+
+**Spikes.** One that's listed at 10 sigma or more is called a spike, also on a steady star, if its picture wasn't resampled and has stars at least 2.5 pixels wide. Noise leaves one in several thousand as a star. The worst case is a track that only just reaches 10 sigma on the core of a star 2.5 pixels wide in the reference, at about one in 500.
+
+- *Faint spikes.* A hot pixel that's listed at all is nearly always called a spike. A track needs about five times the noise in each pixel. At four times, half of them are called stars.
+- *Resampled spikes.* Aligning spreads a spike over two pixels each way. A hot pixel is then usually still called a spike, but nothing is promised, and any of them may be called a star.
+- *Sharp pictures.* Nothing in a picture is called a spike if its stars are under about 2 pixels wide. On a night that's sharper than the reference, a spike on a bright star also has to stand out from that star's rings.
+- *A change that a ray has hit* is a star if the change itself is 10 sigma or more. Under about 6 it's called a spike. The spot may be centered on the ray, but its flux leaves out the ray's light as far as that can be told apart.
+
+**Trails.** A trail is listed once if it's at least 30 pixels long and its ridge is three times a pixel's noise, even where up to 50 pixels of it are masked. A spot that's under 8.5 pixels from its line is taken for a piece of it.
+
+- *Faint trails.* The noise that counts is that of both pictures together. A trail of 30 pixels is found down to about twice that noise, and a long one down to about 1.4 times. A fainter one gives a broken row of stars of 5 to 7 sigma, or nothing.
+- *Trails in the reference* aren't recognized. One gives a row of stars with negative fluxes, about 7 pixels apart, so mask it.
+- *Too little to see.* About 22 pixels of a trail have to be unmasked, and 14 to 18 of them clear of brighter changes and 6 pixels from the mask on both sides. Otherwise its pieces are listed as stars. A trail that saturates is masked, and at most its wings are listed.
+- *On a steeply curved sky,* about one trail in ten leaves a star of 6 to 8 sigma within 15 pixels of its line.
+- Rays or a trail that lie on many of a sparse field's stars can still get the job refused, as `patchy_cloud` or for too few stars.
 
 **A new star that saturates** is masked, and no spot is centered on it. At most its wings are listed, so look in the output's mask for the brightest novae.
 
@@ -75,11 +102,14 @@ For every call that returns:
 - The difference and its noise are exactly what a fit to just the reported stars gives, so a star that was dropped has no say in the kernel. That fit sees only their stamps, and every pixel that's read for a stamp is good.
 - An output pixel is masked exactly when its kernel touches a bad pixel of either picture, or leaves the field. A pixel is bad exactly when it's masked, saturated or no measurement, as NOTES.md lists, so an ordinary one never counts as bad.
 - The difference and its noise are finite, which is checked on every call, and are 0 under the mask.
-- No listed spot is centered on a masked pixel, and each one's significance is at least `spot_threshold`.
+- No listed spot, of any kind, is centered on a masked pixel, and each one's significance is at least `spot_threshold`.
+- `stars_only` takes exactly the spikes and the trails off the list, and keeps the order. The rest of the report, the three outputs and whether the job is refused are the same without it.
+- The report's two counts are those of the spikes and the trails in the full list.
+- Giving spots their kinds and their light moves no star, and changes no star's significance.
 
 These proofs stop short in three places:
 
-- Apart from the first, they're about jobs that succeed. Code that refused every job would meet them.
+- Apart from the first and the one about `stars_only`, they're about jobs that succeed. Code that refused every job would meet them.
 - The fit to just the reported stars shares the library's own arithmetic. So the proof says which stars were used, and not that the kernel is right. It also supposes that this fit gives an answer.
 - The claim about a stamp's pixels covers the two functions that read them today, `Image.pixel_at` and `Image.variance_at`.
 
@@ -90,9 +120,11 @@ All of the tests use simulated skies. None uses real telescope data.
 - That good pictures are accepted, and which reason a refusal gives.
 - That what a bad pixel holds changes nothing in the rest of the work. A test overwrites the bad pixels, and expects the same output.
 - That a fit to just the reported stars gives an answer.
-- All of the numerical work: which stars are isolated and steady, the kernel, the sky, the noise, and the spots' positions, fluxes and significances.
+- All of the numerical work: which stars are isolated and steady, the kernel, the sky, the noise, and the spots' positions, kinds, fluxes, errors and significances.
 - That what has changed is listed and isn't fitted, and that steady stars, steady galaxies and empty sky give no more spots than noise. About 1,500 fields are drawn, with bright variables, sharp nights, cloud, crowds, any share of galaxies, saturated stars, stretched stars, curved skies, resampled pictures and radii from 1 to 12. `stet test --scripts` runs about 500 of them, and `sh slow/spots.sh` runs them all.
 - The significances on empty sky, against the scatter in a nearly empty field on the same nights. `sh slow/ratings.sh` draws about 300 fields, and `stet test --scripts` runs about 80 of them.
-- The limits above, for bright light, cloud and rings. Those for cloud are tested with round stars only. A masked seam is tested, and so is a new star that saturates. The limits for rounded pixels, and the rates for stars that are stretched past 1.3, were measured by hand.
+- That a real change is never called a spike or a trail. Every test of a change expects a star. `sh slow/kinds.sh` also draws about 900 fields with cosmic rays, or with the changes that look most like them, and `sh slow/trails.sh` about 340 with trails or rows of stars.
+- The fluxes and their errors, for new, vanished and variable stars. `sh slow/light.sh` draws about 250 fields, with several jobs in each. `stet test --scripts` runs the fixed cases of these three scripts, and a fifth of their other draws.
+- The limits above, for bright light, cloud and rings. Those for cloud are tested with round stars only. A masked seam is tested, and so is a new star that saturates. The limits for rounded pixels, for faint and resampled spikes, for faint, short and saturated trails and for those in the reference were measured by hand. So were the rates for stars that are stretched past 1.3.
 - Calls from C: a whole 2048 × 4096 chip, several threads at once, and untouched output when memory runs out.
 - That a call ends without a panic. Indexes and integer sums are checked at run time.
