@@ -60,6 +60,7 @@ pub fn pick_stars(pair: Pair, clearance: Clearance, search: Search) -> List<Star
       every j in 0..i { is_far(found[i].star, found[j].star, reach) }
     }
 
+    // So whichever peak is taken next is far from those that have been.
     invariant every item in found {
       every later in at..peaks.size { is_far(peaks[later], item.star, reach) }
     }
