@@ -67,9 +67,13 @@ static void check_counts(const Scene *scene, skydiff_Report report, int stars, i
   trial.strays += strays;
 }
 
-static void test_new_stars_and_cosmic_rays(void) {
+static Scene field_b_at_any_width(void) {
   double widths[] = {2.8, 3.8, 5};
-  Scene scene = with_rays(with_new_stars(deep_field_b(widths[trial.draw % 3]), 4000), false);
+  return deep_field_b(widths[trial.draw % 3]);
+}
+
+static void test_new_stars_and_cosmic_rays(void) {
+  Scene scene = with_rays(with_new_stars(field_b_at_any_width(), 4000), false);
   if (trial.draw < 3) check_stars_only(&scene);
   Result result = subtract(&scene);
   if (!is_ok(result)) return;
@@ -114,6 +118,77 @@ static void test_hot_pixels_on_stars(void) {
   }
   CHECK(fabs(median(gained, 3) - 60000) <= 3000, "60000 is listed as %.0f", median(gained, 3));
   CHECK(fabs(median(hit, 3) - 4000) <= 600, "4000 is listed as %.0f", median(hit, 3));
+}
+
+static void add_hot_pixel(Scene *scene, double x, double y, double light) {
+  add_ray(scene, (Ray){.x = x, .y = y, .light = light, .length = 1});
+}
+
+// Checks that the changes are the only stars of 6 sigma or more, and that every other such spot is
+// a spike. Returns how many of those there are, and gives the first star's flux.
+static int check_only_stars(const Scene *scene, int stars, double *flux) {
+  Result result = subtract(scene);
+  if (!is_ok(result)) return 0;
+  int spikes = 0;
+  for (size_t i = result.ok.spots.size; i-- > 0;) {
+    skydiff_Spot spot = result.ok.spots.data[i];
+    if (spot.significance < 6) continue;
+    if (is_star(spot) && is_on(scene, spot, false, 1.5)) {
+      stars--;
+      if (flux) *flux = spot.flux;
+    } else {
+      spikes++;
+      CHECK(is_spike(spot), "(%d, %d) isn't a spike, at %.1f sigma", (int)spot.x, (int)spot.y,
+            spot.significance);
+    }
+  }
+  CHECK(stars == 0, "%d stars are missing", stars);
+  skydiff_drop_Report(&result.ok);
+  return spikes;
+}
+
+static void test_hot_pixels_beside_new_stars(void) {
+  Scene scene = with_new_stars(field_b_at_any_width(), 60000);
+  for (int n = GRID_STARS; n < GRID_STARS + PLACES; n++) {
+    add_hot_pixel(&scene, scene.after[n].x + (trial.draw % 2 ? 12 : 9), scene.after[n].y, 3000);
+  }
+  check_only_stars(&scene, PLACES, NULL);
+}
+
+static void test_hot_pixels_beside_variables(void) {
+  Scene scene = field_b_at_any_width();
+  scene.after[13 * 20 + 13].flux -= 150000;
+  scene.after[6 * 20 + 6].flux += 40000;
+  add_hot_pixel(&scene, 687, 699, 8000);
+  add_hot_pixel(&scene, 337, 347, 3000);
+  check_only_stars(&scene, 2, NULL);
+}
+
+static void test_an_old_ray_beside_a_new_star(void) {
+  Scene scene = field_b_at_any_width();
+  add_star(&scene, 512, 512, 0, 60000);
+  add_ray(&scene, (Ray){522, 512, M_PI / 4, 3000, 3, true});
+  Result result = subtract(&scene);
+  if (!is_ok(result)) return;
+  check_counts(&scene, result.ok, 1, 1);
+  skydiff_drop_Report(&result.ok);
+}
+
+static void test_a_track_beside_a_new_star(void) {
+  Scene scene = field_b_at_any_width();
+  add_star(&scene, 512, 512, 0, 60000);
+  add_ray(&scene, (Ray){.x = 505, .y = 520, .light = 2000, .length = 15});
+  double flux = 0;
+  check_only_stars(&scene, 1, &flux);
+  CHECK(fabs(flux - 60000) <= 3000, "60000 is listed as %.0f", flux);
+}
+
+static void test_a_hit_star_beside_a_brighter_one(void) {
+  Scene scene = field_b_at_any_width();
+  add_star(&scene, 512, 512, 0, 60000);
+  add_star(&scene, 524, 512, 0, 8000);
+  if (trial.draw % 2) add_hot_pixel(&scene, 525, 512, 3000);
+  CHECK(check_only_stars(&scene, 2, NULL) == 0, "a spike is listed");
 }
 
 // Field A's grid, of any brightness, on any night whose stars are at least 2.5 pixels wide.
@@ -346,6 +421,11 @@ int main(int argc, char **argv) {
   RUN(test_new_stars_and_cosmic_rays, 6);
   RUN(test_cosmic_rays_in_the_reference, 1);
   RUN(test_hot_pixels_on_stars, 1);
+  RUN(test_hot_pixels_beside_new_stars, 6);
+  RUN(test_hot_pixels_beside_variables, 6);
+  RUN(test_an_old_ray_beside_a_new_star, 6);
+  RUN(test_a_track_beside_a_new_star, 6);
+  RUN(test_a_hit_star_beside_a_brighter_one, 6);
   RUN_SOME(test_any_rays_on_empty_sky, 60);
   RUN_SOME(test_any_rays_on_steady_stars, 100);
   RUN_SOME(test_any_changes_that_were_hit, 60);
