@@ -286,26 +286,42 @@ static void rate_before_rays(const Scene *scene, int first, double *ratings) {
   if (result.kind == skydiff_ReportOrRefusal_ok) skydiff_drop_Report(&result.ok);
 }
 
-// Adds stars that appear or vanish at about 10 sigma, each with a ray through it. A bright ray
-// draws the spot along itself.
-static void check_changes_that_were_hit(bool is_in_reference) {
-  Scene scene = any_grid();
-  double noise = sqrt(525 / scene.last.frames + 525 / scene.archived.frames);
-  double flux = 12 * noise * 2.4 * scene.last.fwhm / scene.last.transparency;
-  for (int n = 0; n < 18; n++) {
-    double x = 81 + 70 * (n % 6) + between(-3, 3), y = 81 + 140 * (n / 6) + between(-3, 3);
-    add_star(&scene, x, y, n % 6 == 5 ? flux : 0, n % 6 == 5 ? 0 : flux);
-  }
+// The flux of a change of about 12 sigma.
+static double faint_flux(const Scene *scene) {
+  double noise = sqrt(525 / scene->last.frames + 525 / scene->archived.frames);
+  return 12 * noise * 2.4 * scene->last.fwhm / scene->last.transparency;
+}
+
+// Adds a star that appears, vanishes, brightens or fades, by anything from `least` up to what would
+// saturate it.
+static Source add_any_change(Scene *scene, int n, double least) {
+  double x = 81 + 70 * (n % 6) + between(-3, 3), y = 81 + 70 * (n / 6) + between(-3, 3);
+  double most = 55000 * pow(fmin(scene->archived.fwhm, scene->last.fwhm), 2);
+  double change = log_between(least, most), way = between(0, 1);
+  double steady = way < 0.7 ? 0 : fmin(change * between(0.2, 3), most - change);
+  bool has_faded = between(0, 1) < (steady > 0 ? 0.5 : 0.2);
+  add_star(scene, x, y, steady + has_faded * change, steady + !has_faded * change);
+  return scene->after[scene->count - 1];
+}
+
+static Source any_place_around(Source center, double away) {
+  double angle = between(0, 2 * M_PI);
+  return (Source){.x = center.x + away * cos(angle), .y = center.y + away * sin(angle)};
+}
+
+// Sends a ray through each of the sources from `first` on, and checks that those of 10 sigma stay
+// stars. A bright ray draws the spot along itself.
+static void check_hits_on(Scene scene, int first, bool is_in_reference) {
   Scene hit = scene;
-  for (int n = A_STARS; n < scene.count; n++) {
+  for (int n = first; n < scene.count; n++) {
     add_ray(&hit, any_ray(scene.after[n], 1.5, log_between(200, 30000), is_in_reference));
   }
 
   double ratings[MAX_STARS];
-  rate_before_rays(&scene, A_STARS, ratings);
+  rate_before_rays(&scene, first, ratings);
   Result result = subtract(&hit);
   if (is_spoiled(result) || !is_ok(result)) return;
-  for (int n = A_STARS; n < scene.count; n++) {
+  for (int n = first; n < scene.count; n++) {
     if (ratings[n] < 10) continue;
     const skydiff_Spot *nearest = NULL;
     for (size_t i = 0; i < result.ok.spots.size; i++) {
@@ -319,6 +335,30 @@ static void check_changes_that_were_hit(bool is_in_reference) {
   skydiff_drop_Report(&result.ok);
 }
 
+// Adds stars that appear or vanish at about 10 sigma.
+static void check_changes_that_were_hit(bool is_in_reference) {
+  Scene scene = any_grid();
+  double flux = faint_flux(&scene);
+  for (int n = 0; n < 18; n++) {
+    double x = 81 + 70 * (n % 6) + between(-3, 3), y = 81 + 140 * (n / 6) + between(-3, 3);
+    add_star(&scene, x, y, n % 6 == 5 ? flux : 0, n % 6 == 5 ? 0 : flux);
+  }
+  check_hits_on(scene, A_STARS, is_in_reference);
+}
+
+// The same, each with a brighter change 6 to 18 pixels away.
+static void check_hit_changes_beside_brighter_ones(bool is_in_reference) {
+  Scene scene = any_grid();
+  for (int n = 0; n < 36; n++) add_any_change(&scene, n, 5 * faint_flux(&scene));
+  int first = scene.count;
+  for (int n = 0; n < 36; n++) {
+    Source place = any_place_around(scene.after[A_STARS + n], between(6, 18));
+    double flux = faint_flux(&scene) * log_between(1, 3);
+    add_star(&scene, place.x, place.y, n % 12 ? 0 : flux, n % 12 ? flux : 0);
+  }
+  check_hits_on(scene, first, is_in_reference);
+}
+
 static void test_any_rays_on_empty_sky(void) { check_rays_on_empty_sky(false); }
 
 static void test_any_old_rays_on_empty_sky(void) { check_rays_on_empty_sky(true); }
@@ -330,6 +370,47 @@ static void test_any_old_rays_on_steady_stars(void) { check_rays_on_steady_stars
 static void test_any_changes_that_were_hit(void) { check_changes_that_were_hit(false); }
 
 static void test_any_changes_that_an_old_ray_hit(void) { check_changes_that_were_hit(true); }
+
+static void test_any_hit_changes_beside_brighter_ones(void) {
+  check_hit_changes_beside_brighter_ones(trial.draw / 4 % 2);
+}
+
+// Adds a ray whose nearest pixel is 6 to 18 pixels from the change, and often barely 6.
+static void add_ray_beside(Scene *scene, Source change, bool is_in_reference) {
+  for (int first = scene->count;; scene->count = first) {
+    Source place = any_place_around(change, between(6, between(0, 1) < 0.4 ? 8 : 18));
+    add_ray(scene, any_ray(place, 0, log_between(300, 25000), is_in_reference));
+    int n = first;
+    while (n < scene->count &&
+           hypot(scene->after[n].x - change.x, scene->after[n].y - change.y) >= 6) {
+      n++;
+    }
+    if (n == scene->count) return;
+  }
+}
+
+// No spot of 10 sigma is a star unless it's on a change, and no spot on a change is anything else.
+static void check_rays_beside_changes(bool is_in_reference) {
+  Scene scene = any_grid();
+  for (int n = 0; n < 36; n++) {
+    add_ray_beside(&scene, add_any_change(&scene, n, faint_flux(&scene)), is_in_reference);
+  }
+
+  Result result = subtract(&scene);
+  if (is_spoiled(result) || !is_ok(result)) return;
+  for (size_t i = 0; i < result.ok.spots.size; i++) {
+    skydiff_Spot spot = result.ok.spots.data[i];
+    if (spot.significance < 10) continue;
+    CHECK(is_on(&scene, spot, false, 3) ? is_star(spot) : is_spike(spot),
+          "(%d, %d) is of kind %d, at %.1f sigma", (int)spot.x, (int)spot.y, spot.kind,
+          spot.significance);
+  }
+  skydiff_drop_Report(&result.ok);
+}
+
+static void test_any_rays_beside_changes(void) { check_rays_beside_changes(false); }
+
+static void test_any_old_rays_beside_changes(void) { check_rays_beside_changes(true); }
 
 // A supernova is hit in half of the draws. In the others, there's only the ray.
 static void check_a_ray_on_a_galaxy(bool is_in_reference) {
@@ -434,6 +515,9 @@ int main(int argc, char **argv) {
   RUN_SOME(test_any_old_rays_on_steady_stars, 100);
   RUN_SOME(test_any_changes_that_an_old_ray_hit, 60);
   RUN_SOME(test_an_old_ray_on_any_galaxy, 40);
+  RUN_SOME(test_any_rays_beside_changes, 60);
+  RUN_SOME(test_any_old_rays_beside_changes, 60);
+  RUN_SOME(test_any_hit_changes_beside_brighter_ones, 60);
   RUN_SOME(test_faint_changes_on_any_sharp_night, 60);
   RUN_SOME(test_bright_sharp_stars_that_fade_a_little, 60);
   RUN_STRETCHED(test_bright_sharp_stars_that_fade_a_little, 30);
