@@ -4,11 +4,12 @@
 import ./aperture { Detector }
 import ./difference { Difference }
 import ./image { Pair }
+import ./neighbors { judge_spots }
 import ./photometry { Target, measure_stars }
-import ./spikes { star_under }
+import ./profile { Profile }
 import ./spots { Spot, is_listable }
 import ./stars { Stamp }
-import ./trails { Trail, find_trails, trail_light }
+import ./trails { Trail, find_trails }
 
 // `spots` and the result come most significant first. `stamps` are the fitted stars'.
 pub fn describe_spots(
@@ -24,10 +25,13 @@ pub fn describe_spots(
   // A star keeps the place and the significance that it was found with.
   claim every spot in result { is_as_found(spot, spots) }
 
+  if spots.is_empty() { return [] }
   trails = find_trails(spots, pair, change, detector)
+  profile = Profile(pair, stamps, detector.sigma)
+  verdicts = judge_spots(spots, trails, profile, pair, change, detector)
   var is_listed = List.filled(trails.size, false)
   var described = List<Spot>(), places = List<Int>(), targets = List<Target>()
-  for spot in spots {
+  for number, spot in spots {
     invariant every item in described {
       is_listable(item, change.mask, pair, detector.threshold) and is_as_found(item, spots)
     }
@@ -38,8 +42,7 @@ pub fn describe_spots(
       continue
     }
 
-    streaks = trail_light(trails, spot.x, spot.y, detector.square_radius(), detector.sigma)
-    if star_under(spot, spots, streaks, pair, change, detector) is some(target) {
+    if verdicts[number].target is some(target) {
       places.push(described.size)
       targets.push(target)
       described.push(spot)
@@ -48,7 +51,7 @@ pub fn describe_spots(
     }
   }
 
-  for index, light in measure_stars(pair, change, detector, stamps, targets) {
+  for index, light in measure_stars(pair, change, detector, stamps, profile, targets) {
     invariant every item in described {
       is_listable(item, change.mask, pair, detector.threshold) and is_as_found(item, spots)
     }

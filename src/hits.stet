@@ -17,12 +17,26 @@ pub data Hits {
   // least.
   exposure: Patch,
   reference: Patch,
-  // What the two add to the difference, and the rest of that, which is NaN where it's masked.
+  // What the two add to the difference.
   light: Patch,
+  // The difference without that or the neighbors' light, which is NaN where it's masked.
   rest: Patch,
 }
 
-pub fn Hits.new(spot: Spot, pair: Pair, change: Difference, detector: Detector) -> Hits {
+// A neighbor's fitted light may be off by this much in each pixel.
+const neighbor_misfit = 0.04
+
+pub fn neighbor_error(light: Patch) -> Patch { light.map(level => neighbor_misfit * level.abs()) }
+
+// `neighbors` is the light of the changes beside the spot, whose slopes would hide a faint ray. It
+// reaches past the detector's square by `thin_margin` at least.
+pub fn Hits.new(
+  spot: Spot,
+  neighbors: Patch,
+  pair: Pair,
+  change: Difference,
+  detector: Detector,
+) -> Hits {
   (x, y, radius) = (spot.x, spot.y, detector.square_radius())
   var light = unmasked(pair, change, x, y, radius + thin_margin, at => F64(change.pixels[at]))
 
@@ -34,8 +48,9 @@ pub fn Hits.new(spot: Spot, pair: Pair, change: Difference, detector: Detector) 
     blur(reference, detector.kernel.at(x, y))
   }
 
-  light = light.plus(shadow)
-  exposure = exposure_hits(spot, light, pair, change, detector)
+  others = neighbors.cropped(light.radius)
+  light = light.plus(shadow).less(others)
+  exposure = exposure_hits(spot, light, neighbor_error(others), pair, change, detector)
   Hits {
     exposure,
     reference,
@@ -44,10 +59,24 @@ pub fn Hits.new(spot: Spot, pair: Pair, change: Difference, detector: Detector) 
   }
 }
 
-// The exposure's thin light is sought in the difference, where the steady stars don't hide it.
+// The offsets in the detector's square that have thin light.
+pub fn Hits.offsets(self) -> List<(Int, Int)> {
+  var offsets = List<(Int, Int)>()
+  for dy in -@exposure.radius..=@exposure.radius {
+    for dx in -@exposure.radius..=@exposure.radius {
+      if @exposure.at(dx, dy) != 0.0 or @reference.at(dx, dy) != 0.0 { offsets.push((dx, dy)) }
+    }
+  }
+
+  offsets
+}
+
+// The exposure's thin light is sought in the difference, where the steady stars don't hide it. What
+// was taken off that `light` may be wrong by `error`.
 fn exposure_hits(
   spot: Spot,
   light: Patch,
+  error: Patch,
   pair: Pair,
   change: Difference,
   detector: Detector,
@@ -56,7 +85,7 @@ fn exposure_hits(
   excess = detector.excess.at(pair, x, y).exposure
   noise = unmasked(pair, change, x, y, light.radius, at => F64(change.noise[at]))
   rings = rings_around(spot, light.radius, pair, change, detector)
-  variance = noise.times(noise).scaled(excess).plus(rings.times(rings))
+  variance = noise.times(noise).scaled(excess).plus(rings.times(rings)).plus(error.times(error))
   var hits = thin_light(light, variance, detector.sigma)
 
   // But a pixel that's beside the mask has all of its neighbors only in the exposure itself.

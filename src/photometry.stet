@@ -30,8 +30,8 @@ fn Photometer.new(
   change: Difference,
   detector: Detector,
   stamps: [Stamp],
+  profile: Profile,
 ) -> Photometer? {
-  profile = try Profile(pair, stamps, detector.sigma)
   radius = detector.square_radius()
   sky = sky_shapes(radius)
   blurring = detector.kernel.at(pair.width / 2, pair.height / 2)
@@ -222,12 +222,14 @@ pub fn measure_stars(
   change: Difference,
   detector: Detector,
   stamps: [Stamp],
+  profile: Profile?,
   targets: [Target],
 ) -> List<Light> {
   var lights =
     targets.map(target => Light { flux: target.spot.flux, error: target.spot.flux_error })
   if targets.is_empty() { return lights }
-  photometer = Photometer(pair, change, detector, stamps) else return lights
+  fitted = profile else return lights
+  photometer = Photometer(pair, change, detector, stamps, fitted) else return lights
   neighbors = List.filled_by(targets.size, at => neighbors_of(targets, at))
 
   // Stars that are close need better fluxes than the rough ones, to take each other's light off.
