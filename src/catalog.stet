@@ -1,7 +1,7 @@
 // Turns the spots that were found into the list that's reported: each gets its kind, each trail's
 // pieces become one spot, and each star gets its whole light.
 
-import ./aperture { Detector }
+import ./aperture { Detector, is_unmasked }
 import ./difference { Difference }
 import ./image { Pair }
 import ./neighbors { judge_spots }
@@ -22,13 +22,14 @@ pub fn describe_spots(
   proved require every spot in spots { is_listable(spot, change.mask, pair, detector.threshold) }
   claim every spot in result { is_listable(spot, change.mask, pair, detector.threshold) }
 
-  // A star keeps the place and the significance that it was found with.
+  // A star keeps the place and the significance that it was found with. One that a ray had hidden
+  // is added only where no spot was found.
   claim every spot in result { is_as_found(spot, spots) }
 
   if spots.is_empty() { return [] }
   trails = find_trails(spots, pair, change, detector)
   profile = Profile(pair, stamps, detector.sigma)
-  verdicts = judge_spots(spots, trails, profile, pair, change, detector)
+  judgment = judge_spots(spots, trails, profile, pair, change, detector)
   var is_listed = List.filled(trails.size, false)
   var described = List<Spot>(), places = List<Int>(), targets = List<Target>()
   for number, spot in spots {
@@ -42,13 +43,30 @@ pub fn describe_spots(
       continue
     }
 
-    if verdicts[number].target is some(target) {
+    if judgment.targets[number] is some(target) {
       places.push(described.size)
       targets.push(target)
       described.push(spot)
     } else {
       described.push(Spot { ..spot, kind: :spike })
     }
+  }
+
+  for target in judgment.uncovered {
+    invariant every item in described {
+      is_listable(item, change.mask, pair, detector.threshold) and is_as_found(item, spots)
+    }
+
+    spot = target.spot
+    if not (is_unmasked(change.mask, pair, spot.x, spot.y)
+        and spot.significance >= detector.threshold) {
+      continue
+    }
+
+    if not (is_unlisted(spot, spots) and is_unlisted(spot, described)) { continue }
+    places.push(described.size)
+    targets.push(target)
+    described.push(spot)
   }
 
   for index, light in measure_stars(pair, change, detector, stamps, profile, targets) {
@@ -60,16 +78,21 @@ pub fn describe_spots(
     described[at] = Spot { ..described[at], flux: light.flux, flux_error: light.error }
   }
 
-  described.filter(spot => not is_trails_echo(spot, trails))
+  described.filter(spot => not is_trails_echo(spot, trails)).sorted_by(spot => -spot.significance)
 }
 
 spec fn is_as_found(star: Spot, found: [Spot]) -> Bool {
-  star.kind != :star or any spot in found {
+  star.kind != :star or is_unlisted(star, found) or any spot in found {
     spot.x == star.x
       and spot.y == star.y
       and identical((spot.x_offset, spot.y_offset), (star.x_offset, star.y_offset))
       and identical(spot.significance, star.significance)
   }
+}
+
+// Whether none of the spots is within two pixels of the star, each way.
+fn is_unlisted(star: Spot, spots: [Spot]) -> Bool {
+  spots.all(spot => spot.steps_to(star.x, star.y) > 2)
 }
 
 // A real change's flux is more errors from 0 than the lesser of this number, and this share of its

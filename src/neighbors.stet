@@ -8,13 +8,19 @@ import ./image { Pair }
 import ./least_squares { add_scaled }
 import ./patch { Patch }
 import ./photometry { Target }
-import ./profile { Profile, mixture_of }
-import ./spikes { Backdrop, Verdict, backdrop_radius }
+import ./profile { Moffat, Profile, mixture_of }
+import ./spikes { Backdrop, Finding, Verdict, backdrop_radius, max_stray, uncover }
 import ./spots { Spot }
 import ./trails { Trail, trail_light }
 
-// Returns a verdict for each spot. A piece of a trail has no star under it. Only wild pixels leave
-// no `profile`.
+pub data Judgment {
+  // The star to measure for each spot. A spike has none, and nor has a piece of a trail.
+  targets: List<Target?>,
+  // The changes whose own spots a ray has swallowed.
+  uncovered: List<Target>,
+}
+
+// Only wild pixels leave no `profile`.
 pub fn judge_spots(
   spots: [Spot],
   trails: [Trail],
@@ -22,58 +28,80 @@ pub fn judge_spots(
   pair: Pair,
   change: Difference,
   detector: Detector,
-) -> List<Verdict> {
+) -> Judgment {
   (radius, reach) = (detector.square_radius(), backdrop_radius(detector))
   is_piece = spots.map(spot => trails.any(trail => trail.has(spot)))
 
   // A first look at each spot by itself shows which are the brightest changes.
-  var verdicts = List.filled_by(spots.size, at => {
-    if is_piece[at] { return Verdict { target: none, thin: [] } }
-    streaks = trail_light(trails, spots[at].x, spots[at].y, radius, detector.sigma)
-    backdrop = Backdrop { streaks, neighbors: Patch.blank(reach) }
-    Verdict(spots[at], spots, backdrop, pair, change, detector)
+  verdicts = List.filled_by(spots.size, at => {
+    if is_piece[at] { return Verdict { finding: :spike, has_thin_light: false } }
+    Verdict(spots[at], spots, backdrop_of(spots[at], trails, [], detector), pair, change, detector)
   })
 
-  shape = profile else return verdicts
   indexes = List.filled_by(spots.size, at => at).filter(at => not is_piece[at])
   near = spots.map(spot => indexes.filter(other => spots[other].steps_to(spot.x, spot.y) <= reach))
 
   // Thin light may be hidden on the slope of a change that's in the same square.
   is_in_doubt = List.filled_by(spots.size, at => {
-    not verdicts[at].thin.is_empty()
+    verdicts[at].has_thin_light
       or near[at].count(other => spots[other].steps_to(spots[at].x, spots[at].y) <= radius) > 1
   })
 
-  var fitted: List<Neighbor?> = List.filled(spots.size, none)
-  for at in indexes.sorted_by(at => -(verdicts[at].target?.spot.flux else 0.0).abs()) {
-    (spot, brighter) = (spots[at], near[at].filter_map(other => fitted[other]))
-    if is_in_doubt[at] and not brighter.is_empty() and not brighter.any(star => star.has(spot)) {
-      backdrop = Backdrop {
-        streaks: trail_light(trails, spot.x, spot.y, radius, detector.sigma),
-        neighbors: light_of(brighter, shape, spot.x, spot.y, reach),
-      }
-
-      rivals = near[at].filter(other => fitted[other] is none).map(other => spots[other])
-      verdicts[at] = Verdict(spot, rivals, backdrop, pair, change, detector)
+  var targets: List<Target?> = List.filled(spots.size, none), uncovered = List<Target>()
+  var fitted = List.filled(spots.size, List<Neighbor>())
+  for at in indexes.sorted_by(at => -rough_flux(verdicts[at].finding).abs()) {
+    spot = spots[at]
+    rivals = near[at].filter(other => fitted[other].is_empty()).map(other => spots[other])
+    var beside = near[at].flat_map(other => fitted[other]), finding = verdicts[at].finding
+    if is_in_doubt[at] and not beside.is_empty() and not beside.any(star => star.has(spot)) {
+      backdrop = backdrop_of(spot, trails, beside, detector)
+      finding = Verdict(spot, rivals, backdrop, pair, change, detector).finding
     }
 
-    if verdicts[at].target is some(target) and near[at].any(other => is_in_doubt[other]) {
-      fitted[at] = Neighbor(target, brighter, shape, pair, change)
+    if finding is :spike_beside(lead) and not trails.any(trail => trail.has(lead)) {
+      star = uncover(lead, backdrop_of(lead, trails, beside, detector), pair, change, detector)
+        else continue
+      uncovered.push(star)
+      fitted[at].push(Neighbor(star, beside, profile, pair, change) else continue)
+
+      // The ray may have hit a fainter change too.
+      beside.extend(fitted[at])
+      backdrop = backdrop_of(spot, trails, beside, detector)
+      finding = Verdict(spot, rivals, backdrop, pair, change, detector).finding
+    }
+
+    :star(target) = finding else continue
+    targets[at] = target
+    if near[at].any(other => is_in_doubt[other]) {
+      fitted[at].push(Neighbor(target, beside, profile, pair, change) else continue)
     }
   }
 
-  verdicts
+  Judgment { targets, uncovered }
+}
+
+fn rough_flux(finding: Finding) -> F64 {
+  match finding {
+    :star(target) => target.spot.flux
+    :spike => 0.0
+    :spike_beside(lead) => lead.flux
+  }
+}
+
+fn backdrop_of(spot: Spot, trails: [Trail], neighbors: [Neighbor], detector: Detector) -> Backdrop {
+  Backdrop {
+    streaks: trail_light(trails, spot.x, spot.y, detector.square_radius(), detector.sigma),
+    neighbors: light_of(neighbors, spot.x, spot.y, backdrop_radius(detector)),
+  }
 }
 
 // A star's exact place, and the light that it has gained.
-data Neighbor { x: F64, y: F64, flux: F64 }
+data Neighbor { x: F64, y: F64, flux: F64, shape: Moffat }
 
-// A ray across a star can split it into two spots, each up to this many pixels from it.
-const max_split = 3.5
-
+// A ray across a star can split it into two spots, and then both stand for it.
 fn Neighbor.has(self, spot: Spot) -> Bool {
   (x, y) = spot.place()
-  (x - @x).hypot(y - @y) < max_split
+  (x - @x).hypot(y - @y) < max_stray
 }
 
 const fit_rounds = 4
@@ -89,13 +117,14 @@ const max_shift = 3.0
 fn Neighbor.new(
   target: Target,
   others: [Neighbor],
-  profile: Profile,
+  known_profile: Profile?,
   pair: Pair,
   change: Difference,
 ) -> Neighbor? {
+  profile = try known_profile
   Target { spot, foreign } = target
   (x, y, radius) = (spot.x, spot.y, foreign.radius)
-  known = foreign.plus(light_of(others, profile, x, y, radius))
+  known = foreign.plus(light_of(others, x, y, radius))
   light = unmasked(pair, change, x, y, radius, at => F64(change.pixels[at]))
     .less(known)
     .map(level => if level.is_nan() { 0.0 } else { level })
@@ -112,14 +141,14 @@ fn Neighbor.new(
     if not ((u - spot.x_offset).hypot(v - spot.y_offset) < max_shift) { return none }
   }
 
-  Neighbor { x: F64(x) + u, y: F64(y) + v, flux }
+  Neighbor { x: F64(x) + u, y: F64(y) + v, flux, shape: profile.shape_at(x, y) }
 }
 
 // The neighbors' light around (x, y).
-fn light_of(neighbors: [Neighbor], profile: Profile, x: Int, y: Int, radius: Size) -> Patch {
+fn light_of(neighbors: [Neighbor], x: Int, y: Int, radius: Size) -> Patch {
   var light = Patch.blank(radius)
   for star in neighbors {
-    shape = profile.light_at(x, y, radius, star.x - F64(x), star.y - F64(y))
+    shape = star.shape.light(radius, star.x - F64(x), star.y - F64(y))
     add_scaled(edit light.values, shape.values, star.flux)
   }
 

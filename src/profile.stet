@@ -26,7 +26,11 @@ pub fn Profile.model_at(self, x: Int, y: Int, radius: Size, x_offset: F64, y_off
 
 // Just that star's light.
 pub fn Profile.light_at(self, x: Int, y: Int, radius: Size, x_offset: F64, y_offset: F64) -> Patch {
-  Moffat(features_at(@amounts, @surface.terms_at(x, y))).light(radius, x_offset, y_offset)
+  @shape_at(x, y).light(radius, x_offset, y_offset)
+}
+
+pub fn Profile.shape_at(self, x: Int, y: Int) -> Moffat {
+  Moffat(features_at(@amounts, @surface.terms_at(x, y)))
 }
 
 // The variance that the profile's errors give to the model's light, summed with these weights.
@@ -48,7 +52,7 @@ const max_wings = 0.65
 const min_wings = 1e-4
 
 // The features, with the width as a variance, and the height of a star whose light is 1.
-data Moffat { variance: F64, plus: F64, cross: F64, wings: F64, peak: F64 }
+pub type Moffat { variance: F64, plus: F64, cross: F64, wings: F64, peak: F64 }
 
 fn Moffat.new(features: [F64]) -> Moffat {
   (variance, plus, cross) = ((2.0 * features[0]).exp(), features[1], features[2])
@@ -62,7 +66,7 @@ fn Moffat.fall_at(self, u: F64, v: F64) -> F64 {
   0.5 * ((1.0 - @plus) * u * u + (1.0 + @plus) * v * v - 2.0 * @cross * u * v) / @variance
 }
 
-fn Moffat.light(self, radius: Size, x: F64, y: F64) -> Patch {
+pub fn Moffat.light(self, radius: Size, x: F64, y: F64) -> Patch {
   Patch.filled_by(radius, (dx, dy) => {
     base = 1.0 + @wings * @fall_at(F64(dx) - x, F64(dy) - y)
 

@@ -1,13 +1,13 @@
 // Tells a spike from a star, by what's left of a spot once the thin light has been taken out.
 
-import ./aperture { Aperture, Detector }
+import ./aperture { Aperture, Detector, is_unmasked }
 import ./difference { Difference }
 import ./excess { Factors }
 import ./glow { Glow, LeftOut, peaks_in, smooth_shapes }
 import ./hits { Hits, neighbor_error, unmasked }
 import ./image { Pair }
 import ./kernel { blur_both_ways }
-import ./patch { Patch, median }
+import ./patch { Patch, median, vertex }
 import ./photometry { Target }
 import ./spots { Spot }
 import ./wings { halo_reach, starlight_around }
@@ -28,12 +28,14 @@ fn Backdrop.error(self) -> Patch {
   @streaks.scaled(streak_error).plus(neighbor_error(@neighbors.cropped(@streaks.radius)))
 }
 
-pub data Verdict {
-  // The star to measure, which a cosmic ray may have drawn the spot away from. A spike has none.
-  target: Target?,
-  // The pixels around the spot that have thin light, in either picture.
-  thin: List<(Int, Int)>,
-}
+pub type Finding =
+  // The star to measure, which a cosmic ray may have drawn the spot away from.
+  | star(Target)
+  | spike
+  // A spike that may have swallowed the spot of a change at this place.
+  | spike_beside(Spot)
+
+pub data Verdict { finding: Finding, has_thin_light: Bool }
 
 // A change that's nearer to one of the `rivals` than to this spot is left to that one.
 pub fn Verdict.new(
@@ -46,12 +48,12 @@ pub fn Verdict.new(
 ) -> Verdict {
   hits = Hits(spot, backdrop.neighbors, pair, change, detector)
   Verdict {
-    target: star_under(spot, rivals, hits, backdrop, pair, change, detector),
-    thin: hits.offsets().map(((dx, dy)) => (spot.x + dx, spot.y + dy)),
+    finding: look_under(spot, rivals, hits, backdrop, pair, change, detector),
+    has_thin_light: not hits.light.is_blank(),
   }
 }
 
-fn star_under(
+fn look_under(
   spot: Spot,
   rivals: [Spot],
   hits: Hits,
@@ -59,21 +61,57 @@ fn star_under(
   pair: Pair,
   change: Difference,
   detector: Detector,
-) -> Target? {
+) -> Finding {
   foreign = hits.light.plus(backdrop.streaks)
   is_suspect = may_have_made(hits.light, spot, pair, change, detector)
 
   // Beside a bright change, even a ray that misses a spot can make one out of that change's wings.
   is_hemmed_in = not hits.light.is_blank() and not backdrop.neighbors.is_blank()
-  if not (is_suspect or is_hemmed_in) { return Target { spot, foreign } }
+  if not (is_suspect or is_hemmed_in) { return :star(Target { spot, foreign }) }
 
   square = Square(spot, hits, backdrop, pair, change, detector)
   if not is_suspect and square.has_light_of(spot, pair, change, detector) {
-    return Target { spot, foreign }
+    return :star(Target { spot, foreign })
   }
 
-  Remnant { x, y, flux } = try square.remnant(rivals, pair, change, detector)
-  Target { spot: Spot { ..spot, x_offset: F64(x), y_offset: F64(y), flux }, foreign }
+  remnant = square.remnant(rivals, pair, change, detector)
+    else return :spike_beside(square.far_lead(rivals, detector) else return :spike)
+
+  (u, v) = (remnant.x - spot.x, remnant.y - spot.y)
+  if is_apart(u, v, hits) { return :spike_beside(remnant) }
+  moved = Spot { ..spot, x_offset: F64(u), y_offset: F64(v), flux: remnant.flux }
+  :star(Target { spot: moved, foreign })
+}
+
+// A spot stands for a change that's under this many pixels from it.
+pub const max_stray = 3.5
+
+// So it does for one that's under this many from its ray. That's 6, less the error of its place.
+const max_miss = 5.0
+
+// Whether a change at this offset is clear of the spot and of its ray.
+fn is_apart(u: Int, v: Int, hits: Hits) -> Bool {
+  F64(u).hypot(F64(v)) >= max_stray
+    and hits.offsets().all(((dx, dy)) => F64(dx - u).hypot(F64(dy - v)) >= max_miss)
+}
+
+// Looks again around a `lead`, and returns the change that's there as a spot of its own.
+pub fn uncover(
+  lead: Spot,
+  backdrop: Backdrop,
+  pair: Pair,
+  change: Difference,
+  detector: Detector,
+) -> Target? {
+  if not is_unmasked(change.mask, pair, lead.x, lead.y) { return none }
+  hits = Hits(lead, backdrop.neighbors, pair, change, detector)
+  spot =
+    try Square(lead, hits, backdrop, pair, change, detector).remnant([], pair, change, detector)
+  if spot.steps_to(lead.x, lead.y) > 1 { return none }
+  foreign = hits.light.plus(backdrop.streaks)
+  centered =
+    foreign.padded(foreign.radius + 1).around(spot.x - lead.x, spot.y - lead.y, foreign.radius)
+  Target { spot, foreign: centered }
 }
 
 // Thin light may have made a spot that owes it this much of its rough flux.
@@ -200,8 +238,33 @@ fn Square.has_light_of(
     or signal >= min_own_contrast * variance.sqrt()
 }
 
-// A change that's left at an offset in the square, and its rough flux.
-data Remnant { x: Int, y: Int, flux: F64 }
+// A change that's left at an offset in the square, with its rough flux.
+fn Square.spot_at(self, u: Int, v: Int, flux: F64, significance: F64) -> Spot {
+  Spot {
+    x: @x + u,
+    y: @y + v,
+    x_offset: 0.0,
+    y_offset: 0.0,
+    flux,
+    significance,
+    is_near_mask: @rest.sum().is_nan(),
+    flux_error: flux.abs() / significance,
+  }
+}
+
+// A star's sum at each offset, its variance, and the one over the other's root.
+data Sums { signals: Patch, variances: Patch, contrasts: Patch }
+
+// They're narrower than the `rises` by the bell's radius.
+fn Sums.new(rises: Patch, variance: Patch, bell: Patch) -> Sums {
+  signals = blur_both_ways(rises, bell.row(0))
+  variances = blur_both_ways(variance, bell.row(0).map(weight => weight * weight))
+  contrasts = Patch.filled_by(signals.radius, (dx, dy) => {
+    (signals.at(dx, dy).abs() / variances.at(dx, dy).sqrt()).max_ignoring_nan(0.0)
+  })
+
+  Sums { signals, variances, contrasts }
+}
 
 // A remnant's flux has to be that of a change of this many standard deviations, which one of 10
 // nearly always passes. A track through its core makes it less sure, and it then needs at least the
@@ -216,27 +279,46 @@ fn Square.remnant(
   pair: Pair,
   change: Difference,
   detector: Detector,
-) -> Remnant? {
+) -> Spot? {
   bell = detector.bell()
-  squares = bell.row(0).map(weight => weight * weight)
-  signals = blur_both_ways(@rises, bell.row(0))
-  variances = blur_both_ways(@variance, squares)
-  contrasts = Patch.filled_by(signals.radius, (dx, dy) => {
-    (signals.at(dx, dy).abs() / variances.at(dx, dy).sqrt()).max_ignoring_nan(0.0)
-  })
-
+  Sums { signals, variances, contrasts } = Sums(@rises, @variance, bell)
   if contrasts.values.all(contrast => contrast < min_contrast) { return none }
+  squares = bell.row(0).map(weight => weight * weight)
   usable = blur_both_ways(@variance.map(variance => F64(Int(variance != 0.0))), squares)
   for (u, v) in peaks_in(contrasts, min_contrast).sorted_by(((u, v)) => -contrasts.at(u, v)) {
-    if not @is_nearest(u, v, rivals) or @rest.at(u, v).is_nan() { continue }
+    if not @may_claim(u, v, rivals) or @rest.at(u, v).is_nan() { continue }
     seen = usable.at(u, v) / bell.dot(bell)
     allowance = @allowance(Aperture(pair, change, bell, @x + u, @y + v), pair, detector)
     error = (variances.at(u, v) + seen * seen * allowance).sqrt()
     if signals.at(u, v).abs() < max(min_remnant * seen.sqrt(), min_contrast) * error { continue }
-    return Remnant { x: u, y: v, flux: signals.at(u, v) * bell.sum() / usable.at(u, v) }
+    flux = signals.at(u, v) * bell.sum() / usable.at(u, v)
+    return Spot {
+      ..@spot_at(u, v, flux, signals.at(u, v).abs() / error),
+      x_offset: vertex(contrasts.at(u - 1, v), contrasts.at(u, v), contrasts.at(u + 1, v)),
+      y_offset: vertex(contrasts.at(u, v - 1), contrasts.at(u, v), contrasts.at(u, v + 1)),
+    }
   }
 
   @remnant_on_glow(rivals, pair, change, detector)
+}
+
+// A bright track's spot can lie far along it from a change that it has hit. This is the strongest
+// peak that's too near the square's edge for `remnant` to judge.
+fn Square.far_lead(self, rivals: [Spot], detector: Detector) -> Spot? {
+  bell = detector.bell()
+  reach = @rises.radius + bell.radius
+  Sums { signals, contrasts, .. } = Sums(@rises.padded(reach), @variance.padded(reach), bell)
+  (u, v) = try peaks_in(contrasts, min_remnant)
+    .filter(((dx, dy)) => max(dx.abs(), dy.abs()) >= bell.radius and @may_claim(dx, dy, rivals))
+    .max_by(((dx, dy)) => contrasts.at(dx, dy))
+  @spot_at(u, v, signals.at(u, v) * bell.sum() / bell.dot(bell), contrasts.at(u, v))
+}
+
+// Whether a change at an offset is this spot's to stand for, or is one that no spot stands for.
+fn Square.may_claim(self, u: Int, v: Int, rivals: [Spot]) -> Bool {
+  @is_nearest(u, v, rivals)
+    or is_apart(u, v, @hits)
+      and rivals.all(spot => F64(spot.x - @x - u).hypot(F64(spot.y - @y - v)) >= max_stray)
 }
 
 // Whether no spot is nearer to an offset than the square's own.
@@ -275,7 +357,7 @@ fn Square.remnant_on_glow(
   pair: Pair,
   change: Difference,
   detector: Detector,
-) -> Remnant? {
+) -> Spot? {
   radius = @rises.radius
   known = @hits.light.plus(@backdrop.streaks).plus(@backdrop.neighbors.cropped(radius))
   left_out = LeftOut { difference: known, reference: @hits.reference }
@@ -299,7 +381,9 @@ fn Square.remnant_on_glow(
       + weights.times(weights).dot(@variance)
       + @kernel_variance(Aperture { x: @x, y: @y, weights }, pair, detector)
     flux = weights.dot(rest)
-    if flux.abs() >= min_remnant * variance.sqrt() { return Remnant { x: u, y: v, flux } }
+    if flux.abs() >= min_remnant * variance.sqrt() {
+      return @spot_at(u, v, flux, flux.abs() / variance.sqrt())
+    }
   }
 
   none

@@ -191,6 +191,17 @@ static void test_a_hit_star_beside_a_brighter_one(void) {
   CHECK(check_only_stars(&scene, 2, NULL) == 0, "a spike is listed");
 }
 
+// Stars appear beside new rays, and vanish beside old ones. Each ray outshines its star so far that
+// the search finds no peak there.
+static void test_stars_whose_spots_rays_have_swallowed(void) {
+  Scene scene = with_new_stars(deep_field_b(5), 6000);
+  for (int n = GRID_STARS; n < GRID_STARS + PLACES; n++) {
+    if (n % 2) scene.before[n].flux = 6000, scene.after[n].flux = 0;
+    add_ray(&scene, (Ray){scene.after[n].x + 6, scene.after[n].y - 2, M_PI / 2, 20000, 5, n % 2});
+  }
+  check_only_stars(&scene, PLACES, NULL);
+}
+
 // Field A's grid, of any brightness, on any night whose stars are at least 2.5 pixels wide.
 static Scene any_grid(void) {
   Scene scene = field_a();
@@ -507,6 +518,7 @@ int main(int argc, char **argv) {
   RUN(test_an_old_ray_beside_a_new_star, 6);
   RUN(test_a_track_beside_a_new_star, 6);
   RUN(test_a_hit_star_beside_a_brighter_one, 6);
+  RUN(test_stars_whose_spots_rays_have_swallowed, 2);
   RUN_SOME(test_any_rays_on_empty_sky, 60);
   RUN_SOME(test_any_rays_on_steady_stars, 100);
   RUN_SOME(test_any_changes_that_were_hit, 60);
