@@ -53,6 +53,12 @@ pub fn judge_spots(
     spot = spots[at]
     rivals = near[at].filter(other => fitted[other].is_empty()).map(other => spots[other])
     var beside = near[at].flat_map(other => fitted[other]), finding = verdicts[at].finding
+    if verdicts[at].has_thin_light and finding is not :spike {
+      if masked_neighbor(spot, beside, profile, pair, change, detector) is some(star) {
+        beside.push(star)
+      }
+    }
+
     if is_in_doubt[at] and not beside.is_empty() and not beside.any(star => star.has(spot)) {
       backdrop = backdrop_of(spot, trails, beside, detector)
       finding = Verdict(spot, rivals, backdrop, pair, change, detector).finding
@@ -104,44 +110,112 @@ fn Neighbor.has(self, spot: Spot) -> Bool {
   (x - @x).hypot(y - @y) < max_stray
 }
 
-const fit_rounds = 4
+// A spot's own place and flux won't do, since a ray beside it pulls them its way.
+fn Neighbor.new(
+  target: Target,
+  others: [Neighbor],
+  profile: Profile?,
+  pair: Pair,
+  change: Difference,
+) -> Neighbor? {
+  Target { spot, foreign } = target
+  shape = (try profile).shape_at(spot.x, spot.y)
+  Neighbor { x: spot.place().0, y: spot.place().1, flux: spot.flux, shape }.refitted(
+    spot.x, spot.y, foreign, others, pair, change,
+  )
+}
+
+const centering_rounds = 4
+
+// A star is within this many pixels of the middle of those that it saturates.
+const max_centering_error = 1.2
+
+// A change that saturates has no spot, but its wings reach past the mask. This fits one in the
+// middle of the bad pixels that are nearest to a spot, if their mask reaches the spot's square.
+fn masked_neighbor(
+  spot: Spot,
+  others: [Neighbor],
+  profile: Profile?,
+  pair: Pair,
+  change: Difference,
+  detector: Detector,
+) -> Neighbor? {
+  radius = detector.square_radius()
+  var (x, y) = try bad_pixels(pair, spot.x, spot.y, radius + detector.kernel.radius)
+    .min_by(((u, v)) => (u - spot.x).pow(2) + (v - spot.y).pow(2))
+  for _ in 0..centering_rounds {
+    bad = bad_pixels(pair, x, y, radius)
+    if bad.is_empty() { return none }
+    (x, y) = (
+      (2 * bad.sum(pixel => pixel.0) / bad.size + 1) / 2,
+      (2 * bad.sum(pixel => pixel.1) / bad.size + 1) / 2,
+    )
+  }
+
+  foreign = Patch.blank(spot.steps_to(x, y) + radius)
+  guess = Neighbor { x: F64(x), y: F64(y), flux: 0.0, shape: (try profile).shape_at(x, y) }
+  star = try guess.refitted(x, y, foreign, others, pair, change)
+
+  // Around a steady star, the fit has no wings to follow, and drifts toward any change outside.
+  if (star.x - guess.x).hypot(star.y - guess.y) < max_centering_error { star } else { none }
+}
+
+// Those in the field that are up to `radius` steps from (x, y).
+fn bad_pixels(pair: Pair, x: Int, y: Int, radius: Size) -> List<(Int, Int)> {
+  var bad = List<(Int, Int)>()
+  for v in max(y - radius, 0)..min(y + radius + 1, pair.height) {
+    for u in max(x - radius, 0)..min(x + radius + 1, pair.width) {
+      if not pair.is_good(u, v) { bad.push((u, v)) }
+    }
+  }
+
+  bad
+}
+
+const fit_rounds = 6
 
 // What was taken off a pixel may be wrong by this much.
 const foreign_error = 0.2
 
-// A ray may have drawn a spot this many pixels from its star.
+// A pixel that's this many standard deviations off counts for half, since a ray may have hit it.
+const half_weight_deviation = 3.0
+
+// The first guess may be this many pixels from its star.
 const max_shift = 3.0
 
-// A spot's own place and flux won't do, since a ray beside it pulls them its way. Returns none if
-// there's no star there.
-fn Neighbor.new(
-  target: Target,
+// Fits the square that the `foreign` light covers, around (x, y). Returns none if no star is there.
+fn Neighbor.refitted(
+  self,
+  x: Int,
+  y: Int,
+  foreign: Patch,
   others: [Neighbor],
-  known_profile: Profile?,
   pair: Pair,
   change: Difference,
 ) -> Neighbor? {
-  profile = try known_profile
-  Target { spot, foreign } = target
-  (x, y, radius) = (spot.x, spot.y, foreign.radius)
+  radius = foreign.radius
   known = foreign.plus(light_of(others, x, y, radius))
   light = unmasked(pair, change, x, y, radius, at => F64(change.pixels[at]))
     .less(known)
     .map(level => if level.is_nan() { 0.0 } else { level })
-  precision = unmasked(pair, change, x, y, radius, at => F64(change.noise[at]).powi(2))
+  variance = unmasked(pair, change, x, y, radius, at => F64(change.noise[at]).powi(2))
     .plus(known.map(level => (foreign_error * level).powi(2)))
-    .map(variance => (1.0 / variance).max_ignoring_nan(0.0))
 
-  var u = spot.x_offset, v = spot.y_offset, flux = 0.0
+  var star = self
   for _ in 0..fit_rounds {
-    model = profile.model_at(x, y, radius, u, v)
+    model = star.shape.model(radius, star.x - F64(x), star.y - F64(y))
+    misses = light.less(model.light, star.flux).scaled(1.0 / half_weight_deviation)
+    precision =
+      variance.plus(misses.times(misses)).map(total => (1.0 / total).max_ignoring_nan(0.0))
     shapes: List<Patch> = [model.light, model.shifts[0], model.shifts[1], light.map(_ => 1.0)]
     amounts = try mixture_of(shapes, light, precision).solve()
-    (u, v, flux) = (u + amounts[1] / amounts[0], v + amounts[2] / amounts[0], amounts[0])
-    if not ((u - spot.x_offset).hypot(v - spot.y_offset) < max_shift) { return none }
+    star.flux = amounts[0]
+    star.x += amounts[1] / star.flux
+    star.y += amounts[2] / star.flux
+    if not ((star.x - @x).hypot(star.y - @y) < max_shift) { return none }
   }
 
-  Neighbor { x: F64(x) + u, y: F64(y) + v, flux, shape: profile.shape_at(x, y) }
+  star
 }
 
 // The neighbors' light around (x, y).

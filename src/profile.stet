@@ -21,7 +21,7 @@ pub data Model { light: Patch, shifts: List<Patch>, changes: List<Patch> }
 
 // The star that's at an offset from the pixel (x, y).
 pub fn Profile.model_at(self, x: Int, y: Int, radius: Size, x_offset: F64, y_offset: F64) -> Model {
-  Model(features_at(@amounts, @surface.terms_at(x, y)), radius, x_offset, y_offset)
+  @shape_at(x, y).model(radius, x_offset, y_offset)
 }
 
 // Just that star's light.
@@ -75,11 +75,10 @@ pub fn Moffat.light(self, radius: Size, x: F64, y: F64) -> Patch {
   })
 }
 
-fn Model.new(features: [F64], radius: Size, x: F64, y: F64) -> Model {
-  moffat = Moffat(features)
-  Moffat { variance, plus, cross, wings, .. } = moffat
+pub fn Moffat.model(self, radius: Size, x: F64, y: F64) -> Model {
+  Moffat { variance, plus, cross, wings, .. } = self
   roundness = 1.0 - plus * plus - cross * cross
-  light = moffat.light(radius, x, y)
+  light = @light(radius, x, y)
   var shifts = List.filled(2, Patch.blank(radius))
   var changes = List.filled(feature_count, Patch.blank(radius))
   var at = -1
@@ -88,7 +87,7 @@ fn Model.new(features: [F64], radius: Size, x: F64, y: F64) -> Model {
       at += 1
       (level, u, v) = (light.values[at], F64(dx) - x, F64(dy) - y)
       if level == 0.0 { continue }
-      fall = moffat.fall_at(u, v)
+      fall = @fall_at(u, v)
       base = 1.0 + wings * fall
       slope = level / (base * variance)
       shifts[0].values[at] = slope * ((1.0 - plus) * u - cross * v)
@@ -204,7 +203,7 @@ fn Example.refit(
   model_error: F64,
 ) -> Vote? {
   radius = @pixels.radius
-  Model { light, shifts, changes } = take Model(features, radius, @x_offset, @y_offset)
+  Model { light, shifts, changes } = take Moffat(features).model(radius, @x_offset, @y_offset)
   rest = @pixels.less(@sky).less(light, @flux)
   precision = Patch {
     radius,

@@ -38,7 +38,7 @@ test "a model's changes are its light's derivatives" {
   at = each(0..feature_count)
   var moved = copy features
   moved[at] += 1e-3
-  (before, after) = (Model(features, 8, 0.2, -0.4), Model(moved, 8, 0.2, -0.4))
+  (before, after) = (Moffat(features).model(8, 0.2, -0.4), Moffat(moved).model(8, 0.2, -0.4))
   step = after.light.less(before.light)
   error = step.less(before.changes[at], 1e-3)
   expect error.dot(error) < 0.02 * step.dot(step)

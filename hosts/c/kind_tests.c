@@ -423,6 +423,27 @@ static void test_any_rays_beside_changes(void) { check_rays_beside_changes(false
 
 static void test_any_old_rays_beside_changes(void) { check_rays_beside_changes(true); }
 
+// Such a star is masked, and its wings may be listed as stars. But no ray on them may.
+static void test_any_rays_beside_changes_that_saturate(void) {
+  Scene scene = any_grid();
+  for (int n = 0; n < 12; n++) {
+    double x = 81 + 70 * (n % 6) + between(-3, 3), y = 151 + 210 * (n / 6) + between(-3, 3);
+    double flux = log_between(1.5, 30) * SATURATION * pow(scene.last.fwhm, 2);
+    add_star(&scene, x, y, n % 4 ? 0 : flux, n % 4 ? flux : 0);
+    Source place = any_place_around((Source){.x = x, .y = y}, between(10, 18));
+    add_ray(&scene, any_ray(place, 0, log_between(1000, 25000), trial.draw / 4 % 2));
+  }
+
+  Result result = subtract(&scene);
+  if (is_spoiled(result) || !is_ok(result)) return;
+  for (size_t i = 0; i < result.ok.spots.size; i++) {
+    skydiff_Spot spot = result.ok.spots.data[i];
+    CHECK(spot.significance < 10 || !is_on(&scene, spot, true, 1.5) || is_spike(spot),
+          "(%d, %d) isn't a spike, at %.1f sigma", (int)spot.x, (int)spot.y, spot.significance);
+  }
+  skydiff_drop_Report(&result.ok);
+}
+
 // A supernova is hit in half of the draws. In the others, there's only the ray.
 static void check_a_ray_on_a_galaxy(bool is_in_reference) {
   Scene scene = any_grid();
@@ -530,6 +551,7 @@ int main(int argc, char **argv) {
   RUN_SOME(test_any_rays_beside_changes, 60);
   RUN_SOME(test_any_old_rays_beside_changes, 60);
   RUN_SOME(test_any_hit_changes_beside_brighter_ones, 60);
+  RUN_SOME(test_any_rays_beside_changes_that_saturate, 60);
   RUN_SOME(test_faint_changes_on_any_sharp_night, 60);
   RUN_SOME(test_bright_sharp_stars_that_fade_a_little, 60);
   RUN_STRETCHED(test_bright_sharp_stars_that_fade_a_little, 30);
