@@ -6,19 +6,6 @@
 
 static bool is_spike(skydiff_Spot spot) { return spot.kind == skydiff_Kind_spike; }
 
-// A cosmic ray's track in one of the pictures, with `light` in each of `length` pixels.
-typedef struct { double x, y, angle, light; int length; bool is_in_reference; } Ray;
-
-static void add_ray(Scene *scene, Ray ray) {
-  double step = 1 / fmax(fabs(cos(ray.angle)), fabs(sin(ray.angle)));
-  for (int i = 0; i < ray.length; i++) {
-    add_star(scene, round(ray.x + i * step * cos(ray.angle)),
-             round(ray.y + i * step * sin(ray.angle)),
-             ray.is_in_reference ? ray.light : 0, ray.is_in_reference ? 0 : ray.light);
-    scene->before[scene->count - 1].is_spike = scene->after[scene->count - 1].is_spike = true;
-  }
-}
-
 static Scene with_rays(Scene scene, bool is_in_reference) {
   for (int n = 0; n < PLACES; n++) {
     int i = n % 5, j = n / 5;
@@ -26,11 +13,6 @@ static Scene with_rays(Scene scene, bool is_in_reference) {
     add_ray(&scene, ray);
   }
   return scene;
-}
-
-static bool is_ok(Result result) {
-  CHECK(result.kind == skydiff_ReportOrRefusal_ok, "refused, for reason %d", result.failed.kind);
-  return result.kind == skydiff_ReportOrRefusal_ok;
 }
 
 static double change_of(const Scene *scene, int n) {
@@ -118,10 +100,6 @@ static void test_hot_pixels_on_stars(void) {
   }
   CHECK(fabs(median(gained, 3) - 60000) <= 3000, "60000 is listed as %.0f", median(gained, 3));
   CHECK(fabs(median(hit, 3) - 4000) <= 600, "4000 is listed as %.0f", median(hit, 3));
-}
-
-static void add_hot_pixel(Scene *scene, double x, double y, double light) {
-  add_ray(scene, (Ray){.x = x, .y = y, .light = light, .length = 1});
 }
 
 // Checks that the changes are the only stars of 6 sigma or more, and that every other such spot is
@@ -223,17 +201,6 @@ static Scene any_grid(void) {
     scene.after[n] = scene.before[n];
   }
   return scene;
-}
-
-// A hot pixel or a track of any length that passes within `miss` of a place, each way.
-static Ray any_ray(Source place, double miss, double light, bool is_in_reference) {
-  Ray ray = {.length = between(0, 1) < 0.3 ? 1 : log_between(2, 20), .light = light,
-             .angle = between(0, 1) < 0.5 ? (int)between(0, 4) * M_PI / 4 : between(0, M_PI),
-             .is_in_reference = is_in_reference};
-  double back = between(0, ray.length - 1);
-  ray.x = place.x + between(-miss, miss) - back * cos(ray.angle);
-  ray.y = place.y + between(-miss, miss) - back * sin(ray.angle);
-  return ray;
 }
 
 // Rays on many of a few stars can pass for cloud. In the reference, they can also make those stars

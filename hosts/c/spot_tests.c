@@ -519,19 +519,6 @@ static void test_nothing_fades_beside_a_comet_or_a_saturated_nova(void) {
   skydiff_drop_Report(&result.ok);
 }
 
-// Dims the stars under a round cloud. Returns how many of them lose a tenth or more, among those
-// that are bright enough to show it.
-static int add_cloud(Scene *scene, double x, double y, double size, double depth) {
-  int dimmed = 0;
-  for (int n = 0; n < scene->count; n++) {
-    Source *star = &scene->after[n];
-    double loss = depth * exp(-pow(hypot(star->x - x, star->y - y) / size, 2) / 2);
-    dimmed += loss >= 0.1 && star->flux >= 5000;
-    star->flux *= 1 - loss;
-  }
-  return dimmed;
-}
-
 static void check_unless_cloudy(const Scene *cloudy) {
   Result result = subtract(cloudy);
   if (is_cloudy(result)) return;

@@ -4,12 +4,6 @@
 
 #include "trial.h"
 
-static void add_trail(Scene *scene, double x1, double y1, double x2, double y2, double light) {
-  add_star(scene, x1, y1, 0, light);
-  scene->after[scene->count - 1].dx = x2 - x1;
-  scene->after[scene->count - 1].dy = y2 - y1;
-}
-
 static bool is_trail(Source source) { return source.dx != 0 || source.dy != 0; }
 
 static Source point_on(Source trail, double share) {

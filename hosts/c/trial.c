@@ -59,6 +59,47 @@ Source add_any_galaxy(Scene *scene, double min_fwhm) {
   return scene->after[scene->count - 1];
 }
 
+void add_ray(Scene *scene, Ray ray) {
+  double step = 1 / fmax(fabs(cos(ray.angle)), fabs(sin(ray.angle)));
+  for (int i = 0; i < ray.length; i++) {
+    add_star(scene, round(ray.x + i * step * cos(ray.angle)),
+             round(ray.y + i * step * sin(ray.angle)),
+             ray.is_in_reference ? ray.light : 0, ray.is_in_reference ? 0 : ray.light);
+    scene->before[scene->count - 1].is_spike = scene->after[scene->count - 1].is_spike = true;
+  }
+}
+
+void add_hot_pixel(Scene *scene, double x, double y, double light) {
+  add_ray(scene, (Ray){.x = x, .y = y, .light = light, .length = 1});
+}
+
+Ray any_ray(Source place, double miss, double light, bool is_in_reference) {
+  Ray ray = {.length = between(0, 1) < 0.3 ? 1 : log_between(2, 20), .light = light,
+             .angle = between(0, 1) < 0.5 ? (int)between(0, 4) * M_PI / 4 : between(0, M_PI),
+             .is_in_reference = is_in_reference};
+  double back = between(0, ray.length - 1);
+  ray.x = place.x + between(-miss, miss) - back * cos(ray.angle);
+  ray.y = place.y + between(-miss, miss) - back * sin(ray.angle);
+  return ray;
+}
+
+void add_trail(Scene *scene, double x1, double y1, double x2, double y2, double light) {
+  add_star(scene, x1, y1, 0, light);
+  scene->after[scene->count - 1].dx = x2 - x1;
+  scene->after[scene->count - 1].dy = y2 - y1;
+}
+
+int add_cloud(Scene *scene, double x, double y, double size, double depth) {
+  int dimmed = 0;
+  for (int n = 0; n < scene->count; n++) {
+    Source *star = &scene->after[n];
+    double loss = depth * exp(-pow(hypot(star->x - x, star->y - y) / size, 2) / 2);
+    dimmed += loss >= 0.1 && star->flux >= 5000;
+    star->flux *= 1 - loss;
+  }
+  return dimmed;
+}
+
 Scene field_a(void) {
   Scene scene = {.side = 512, .archived = night(2.8, 9), .last = night(3.8, 1)};
   for (int n = 0; n < A_STARS; n++) {
@@ -141,6 +182,11 @@ Result subtract(const Scene *scene) {
   Result result = subtract_into(out, scene);
   free_frame(&out);
   return result;
+}
+
+bool is_ok(Result result) {
+  CHECK(result.kind == skydiff_ReportOrRefusal_ok, "refused, for reason %d", result.failed.kind);
+  return result.kind == skydiff_ReportOrRefusal_ok;
 }
 
 bool is_cloudy(Result result) {

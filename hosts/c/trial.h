@@ -22,6 +22,9 @@ typedef struct {
   Source before[MAX_STARS], after[MAX_STARS];
 } Scene;
 
+// A cosmic ray's track in one of the pictures, with `light` in each of `length` pixels.
+typedef struct { double x, y, angle, light; int length; bool is_in_reference; } Ray;
+
 typedef skydiff_ReportOrRefusal Result;
 
 // The state of the test that's running. `strays` counts spots where nothing changed, over its draws.
@@ -63,6 +66,18 @@ void add_galaxy(Scene *scene, double x, double y, double flux, Shape shape);
 // Adds a galaxy between field A's stars, with a peak of up to 30,000.
 Source add_any_galaxy(Scene *scene, double min_fwhm);
 
+void add_ray(Scene *scene, Ray ray);
+void add_hot_pixel(Scene *scene, double x, double y, double light);
+
+// A hot pixel or a track of any length that passes within `miss` of a place, each way.
+Ray any_ray(Source place, double miss, double light, bool is_in_reference);
+
+void add_trail(Scene *scene, double x1, double y1, double x2, double y2, double light);
+
+// Dims the stars under a round cloud. Returns how many of them lose a tenth or more, among those
+// that are bright enough to show it.
+int add_cloud(Scene *scene, double x, double y, double size, double depth);
+
 Scene field_a(void);
 Scene field_b(double archived_fwhm, double last_fwhm);
 Scene deep_field_b(double fwhm);
@@ -73,6 +88,10 @@ Scene scattered_field(int count);
 Result subtract_into(Frame out, const Scene *scene);
 
 Result subtract(const Scene *scene);
+
+// Checks that the job succeeded, and says whether it did.
+bool is_ok(Result result);
+
 bool is_cloudy(Result result);
 double distance(skydiff_Spot spot, Source star);
 bool is_star(skydiff_Spot spot);
