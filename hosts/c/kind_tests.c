@@ -203,13 +203,13 @@ static Scene any_grid(void) {
   return scene;
 }
 
-// Rays on many of a few stars can pass for cloud. In the reference, they can also make those stars
-// so narrow that the others are taken for galaxies.
+// Rays on many of a few stars in the reference can make those so narrow that the others are taken
+// for galaxies.
 static bool is_spoiled(Result result) {
   static int count;  // Over all of the draws.
   bool has_too_few = result.kind == skydiff_ReportOrRefusal_failed &&
                      result.failed.kind == skydiff_Refusal_too_few_stars;
-  return (is_cloudy(result) || has_too_few) && ++count <= 2 + trial.draw / 10;
+  return has_too_few && ++count <= 2 + trial.draw / 10;
 }
 
 // Checks that a scene with no real change has only spikes at 10 sigma or more, and some of those.
@@ -241,7 +241,6 @@ static void check_rays_on_empty_sky(bool is_in_reference) {
   check_spikes(&scene);
 }
 
-// They're scattered among the stars, or the job could be refused as cloudy.
 static void check_rays_on_steady_stars(bool is_in_reference) {
   Scene scene = any_grid();
   for (int n = 0; n < A_STARS; n += 5) {
