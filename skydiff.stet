@@ -16,6 +16,7 @@ import ./src/stars {
   cutting_again_changes_nothing, exposure_sigma, is_among, pick_stars, reference_sigma,
   reference_sky, stars_of, without_galaxies,
 }
+import ./src/trails { find_trails }
 
 // Start from `default_options`, and change what you need. Every number has to be finite.
 pub data Options {
@@ -216,9 +217,10 @@ fn survey(pair: Pair, options: Options) -> Survey fails Refusal {
   }
 
   spots = find_spots(pair, change, detector)
-  if is_patchy(pair, change, detector, spots) { fail :patchy_cloud }
+  trails = find_trails(spots, pair, change, detector)
+  described = describe_spots(pair, change, detector, stamps, spots, trails)
+  if is_patchy(pair, change, detector, described, trails) { fail :patchy_cloud }
 
-  described = describe_spots(pair, change, detector, stamps, spots)
   report = Report {
     spike_count: described.count(spot => spot.kind == :spike),
     trail_count: described.count(spot => spot.kind == :trail),

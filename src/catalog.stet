@@ -9,7 +9,7 @@ import ./photometry { Target, measure_stars }
 import ./profile { Profile }
 import ./spots { Spot, is_listable }
 import ./stars { Stamp }
-import ./trails { Trail, find_trails }
+import ./trails { Trail }
 
 // `spots` and the result come most significant first. `stamps` are the fitted stars'.
 pub fn describe_spots(
@@ -18,6 +18,7 @@ pub fn describe_spots(
   detector: Detector,
   stamps: [Stamp],
   spots: [Spot],
+  trails: [Trail],
 ) -> List<Spot> {
   proved require every spot in spots { is_listable(spot, change.mask, pair, detector.threshold) }
   claim every spot in result { is_listable(spot, change.mask, pair, detector.threshold) }
@@ -27,7 +28,6 @@ pub fn describe_spots(
   claim every spot in result { is_as_found(spot, spots) }
 
   if spots.is_empty() { return [] }
-  trails = find_trails(spots, pair, change, detector)
   profile = Profile(pair, stamps, detector.sigma)
   judgment = judge_spots(spots, trails, profile, pair, change, detector)
   var is_listed = List.filled(trails.size, false)

@@ -5,27 +5,47 @@ import math { dot }
 import sorted
 import ./aperture { Aperture, Detector, is_unmasked }
 import ./difference { Difference }
+import ./hits { Hits }
 import ./image { Pair }
 import ./kernel { Surface }
 import ./least_squares { Equations }
-import ./patch { is_peak, median }
+import ./patch { Patch, is_peak, median }
 import ./spots { Spot }
+import ./thin { thin_margin }
+import ./trails { Trail, streak_error, trail_light }
 
 // A star of the reference, with the fraction of its light that it has gained, and that one's error.
 data Witness { x: Int, y: Int, change: F64, error: F64, is_listed: Bool }
 
 fn Witness.deviation(self) -> F64 { @change / @error }
 
-// Whether a spot lies on a star, and neighboring stars have changed together by more than chance
-// would arrange. A small cloud shows around that star, and a wide one over the whole field. A very
-// wide one shows in the kernel's gain.
-pub fn is_patchy(pair: Pair, change: Difference, detector: Detector, spots: [Spot]) -> Bool {
-  if spots.is_empty() { return false }
-  witnesses = find_witnesses(pair, change, detector, spots)
-  witnesses.any(witness => witness.is_listed)
-    and (has_patch(witnesses, detector.tolerance)
-      or is_mottled(witnesses, detector.tolerance)
-      or is_followed_badly(witnesses, detector.kernel.surface, detector.doubt.consensus.bend()))
+// Looking for thin light is slow, so at first that's done only on stars that seem to have changed
+// by this many standard deviations. Before a job is refused, it's done down to the second number.
+const search_limits = [2.5, 1.0]
+
+// Whether a listed star lies on one of the reference, and neighboring stars have changed together
+// by more than chance would arrange. A small cloud shows around that star, and a wide one over the
+// whole field. A very wide one shows in the kernel's gain.
+pub fn is_patchy(
+  pair: Pair,
+  change: Difference,
+  detector: Detector,
+  spots: [Spot],
+  trails: [Trail],
+) -> Bool {
+  stars = spots.filter(spot => spot.kind == :star)
+  if stars.is_empty() { return false }
+  peaks = reference_peaks(pair, change, detector)
+  search_limits.all(limit => {
+    witnesses = peaks.filter_map(((x, y)) => {
+      witness_at(x, y, limit, stars, trails, pair, change, detector)
+    })
+
+    witnesses.any(witness => witness.is_listed)
+      and (has_patch(witnesses, detector.tolerance)
+        or is_mottled(witnesses, detector.tolerance)
+        or is_followed_badly(witnesses, detector.kernel.surface, detector.doubt.consensus.bend()))
+  })
 }
 
 // A witness's peak pixel, and all of its light, are these many standard deviations above the sky.
@@ -34,39 +54,105 @@ const min_light = 10.0
 
 // The fitted stars wouldn't do. They're too sparse in a large field, and leave out any that a thick
 // cloud hides.
-fn find_witnesses(
-  pair: Pair,
-  change: Difference,
-  detector: Detector,
-  spots: [Spot],
-) -> List<Witness> {
-  (reference, reach, bell) = (pair.reference, detector.kernel.radius, detector.bell())
-  var witnesses = List<Witness>()
+fn reference_peaks(pair: Pair, change: Difference, detector: Detector) -> List<(Int, Int)> {
+  (reference, reach) = (pair.reference, detector.kernel.radius)
+  var peaks = List<(Int, Int)>()
   for y in reach..pair.height - reach {
     for x in reach..pair.width - reach {
       rise = reference.pixel_at(x, y) - reference.pixel_at(x - reach, y)
       if rise * rise < min_peak * min_peak * reference.variance_at(x, y) { continue }
       if not is_unmasked(change.mask, pair, x, y) { continue }
-      if not is_peak(reach, (dx, dy) => reference.pixel_at(x + dx, y + dy)) { continue }
-
-      aperture = Aperture(pair, change, bell, x, y)
-      light = aperture.steady_light(pair, change)
-      excess = detector.excess.at(pair, x, y)
-      variance = excess.exposure * aperture.variance(pair.exposure)
-        + excess.reference * detector.kernel.at(x, y).sum().powi(2) * aperture.variance(reference)
-      if not (light >= min_light * variance.sqrt()) { continue }
-
-      witnesses.push(Witness {
-        x,
-        y,
-        change: aperture.above_sky((u, v) => F64(change.pixels[v * pair.width + u])) / light,
-        error: (variance.sqrt() / light).hypot(detector.tolerance),
-        is_listed: spots.any(spot => spot.steps_to(x, y) <= bell.radius / 2),
-      })
+      if is_peak(reach, (dx, dy) => reference.pixel_at(x + dx, y + dy)) { peaks.push((x, y)) }
     }
   }
 
-  witnesses
+  peaks
+}
+
+// Thin light is known to this much of itself, in the exposure and in the reference.
+const new_hit_error = 0.03
+const old_hit_error = 0.05
+
+// A star that's listed has changed by this many standard deviations, or more.
+const min_listed = 4.0
+
+// Measures a star without the light of the trails, and without any thin light if it seems to have
+// changed by `search_limit` standard deviations. A peak that's only thin light is no witness.
+fn witness_at(
+  x: Int,
+  y: Int,
+  search_limit: F64,
+  stars: [Spot],
+  trails: [Trail],
+  pair: Pair,
+  change: Difference,
+  detector: Detector,
+) -> Witness? {
+  aperture = Aperture(pair, change, detector.bell(), x, y)
+  (weights, radius) = (aperture.weights, aperture.weights.radius)
+  excess = detector.excess.at(pair, x, y)
+  variance = excess.exposure * aperture.variance(pair.exposure)
+    + excess.reference * detector.kernel.at(x, y).sum().powi(2) * aperture.variance(pair.reference)
+  var light = aperture.steady_light(pair, change)
+  if not (light >= min_light * variance.sqrt()) { return none }
+
+  streaks = trail_light(trails, x, y, radius, detector.sigma)
+  var gained = gain_without(streaks, aperture, pair, change)
+  var unsure = streak_error * weights.dot(streaks), reach = radius / 2
+  if gained.abs() > search_limit * variance.sqrt().hypot(detector.tolerance * light) {
+    hits = hits_on_star(x, y, gained, pair, change, detector)
+    (fresh, net) = (hits.exposure.cropped(radius), hits.light.cropped(radius))
+    old_light = weights.dot(fresh.less(net))
+    light -= old_light
+    gained = gain_without(streaks.plus(net), aperture, pair, change)
+    unsure = unsure.hypot(new_hit_error * weights.dot(fresh)).hypot(old_hit_error * old_light)
+
+    // A ray may have drawn the star's spot along itself.
+    if not net.is_blank() and gained.abs() > min_listed * variance.sqrt().hypot(unsure) {
+      reach = radius
+    }
+  }
+
+  // One that's listed has to answer for its neighbors, however badly it's measured itself.
+  is_listed = stars.any(spot => spot.steps_to(x, y) <= reach)
+  error = variance.sqrt().hypot(unsure)
+  if not (light >= min_light * if is_listed { variance.sqrt() } else { error }) { return none }
+  Witness {
+    x,
+    y,
+    change: gained / light,
+    error: (error / light).hypot(detector.tolerance),
+    is_listed,
+  }
+}
+
+// What an aperture has gained, less some `foreign` light that's centered on it.
+fn gain_without(foreign: Patch, aperture: Aperture, pair: Pair, change: Difference) -> F64 {
+  aperture.above_sky((x, y) => {
+    F64(change.pixels[y * pair.width + x]) - foreign.at(x - aperture.x, y - aperture.y)
+  })
+}
+
+fn hits_on_star(
+  x: Int,
+  y: Int,
+  gained: F64,
+  pair: Pair,
+  change: Difference,
+  detector: Detector,
+) -> Hits {
+  spot = Spot {
+    x,
+    y,
+    x_offset: 0.0,
+    y_offset: 0.0,
+    flux: gained,
+    significance: 0.0,
+    is_near_mask: false,
+    flux_error: 0.0,
+  }
+
+  Hits(spot, Patch.blank(detector.square_radius() + thin_margin), pair, change, detector)
 }
 
 // Clouds come in all sizes, so a star is compared with each of these numbers of its neighbors.

@@ -10,6 +10,7 @@ import ./kernel { blur_both_ways }
 import ./patch { Patch, median, vertex }
 import ./photometry { Target }
 import ./spots { Spot }
+import ./trails { streak_error }
 import ./wings { halo_reach, starlight_around }
 
 // The smooth light around a spot that's known to be something else's. That of the trails covers the
@@ -19,9 +20,6 @@ pub data Backdrop { streaks: Patch, neighbors: Patch }
 pub fn backdrop_radius(detector: Detector) -> Size {
   detector.square_radius() + halo_reach(detector.kernel.radius)
 }
-
-// A trail's light at one place may differ from its usual profile by this much.
-const streak_error = 0.2
 
 // How wrong the backdrop may be, in the detector's square.
 fn Backdrop.error(self) -> Patch {

@@ -83,6 +83,9 @@ pub fn Trail.is_beside(self, spot: Spot) -> Bool {
   across.abs() < reach and F64(@start) - reach < along < F64(@end) + reach
 }
 
+// A trail's light at one place may differ from its usual profile by this much.
+pub const streak_error = 0.2
+
 // Roughly the trails' light around (x, y).
 pub fn trail_light(trails: [Trail], x: Int, y: Int, radius: Size, sigma: F64) -> Patch {
   var light = Patch.blank(radius)
