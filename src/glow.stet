@@ -207,12 +207,7 @@ pub fn Glow.sighting(self, detector: Detector, limit: F64) -> Sighting? {
   star = Patch.moffat(@pixels.radius, detector.sigma, F64(u) + x_offset, F64(v) + y_offset)
   weights = @weigh(star)
   height = weights.dot(@pixels) / weights.dot(star)
-
-  // The fit gives all of the steady light one calibration, which may have followed another star's
-  // change. So unless a core has vanished, its change has to show without the fit too.
-  steady = @around(@steady, u, v)
-  core = if steady.at(0, 0) > 2.0 * steady.sky().abs() { steady.at(0, 0) } else { 0.0 }
-  if -0.5 * core < height < 2.0 * core and @plain_height(star, u, v) / height < 0.5 { return none }
+  if @is_borrowed(star, height, u, v) { return none }
 
   var rest = copy @pixels
   add_scaled(edit rest.values, star.values, -height)
@@ -226,9 +221,23 @@ pub fn Glow.sighting(self, detector: Detector, limit: F64) -> Sighting? {
     aperture: Aperture { x: @x, y: @y, weights },
     response: weights.dot(star),
     glow_variance: @variance_through(weights)
-      + (detector.tolerance * core * weights.dot(star)).powi(2),
+      + (detector.tolerance * @core_at(u, v) * weights.dot(star)).powi(2),
     lumpiness: dot(lumps, lumps) / F64(lumps.size),
   }
+}
+
+// The fit gives all of the steady light one calibration, which may have followed another star's
+// change. So unless a core has vanished, its change has to show without the fit too. This says
+// whether a `star` of this height, at an offset, fails to.
+pub fn Glow.is_borrowed(self, star: Patch, height: F64, u: Int, v: Int) -> Bool {
+  core = @core_at(u, v)
+  -0.5 * core < height < 2.0 * core and @plain_height(star, u, v) / height < 0.5
+}
+
+// The steady light at an offset, or 0 if that's no star's core.
+fn Glow.core_at(self, u: Int, v: Int) -> F64 {
+  steady = @around(@steady, u, v)
+  if steady.at(0, 0) > 2.0 * steady.sky().abs() { steady.at(0, 0) } else { 0.0 }
 }
 
 // The part of a patch that's within about a star's FWHM of an offset.

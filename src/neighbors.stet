@@ -1,7 +1,7 @@
 // Judges each spot with the light of the real changes beside it taken off. Left on, their wings
 // would pass for a star under a spike.
 
-import ./aperture { Detector }
+import ./aperture { Aperture, Detector }
 import ./difference { Difference }
 import ./hits { unmasked }
 import ./image { Pair }
@@ -49,7 +49,8 @@ pub fn judge_spots(
 
   var targets: List<Target?> = List.filled(spots.size, none), uncovered = List<Target>()
   var fitted = List.filled(spots.size, List<Neighbor>())
-  for at in indexes.sorted_by(at => -rough_flux(verdicts[at].finding).abs()) {
+  sizes = verdicts.map(verdict => brightness(verdict.finding, pair, change, detector.sigma))
+  for at in indexes.sorted_by(at => -sizes[at]) {
     spot = spots[at]
     rivals = near[at].filter(other => fitted[other].is_empty()).map(other => spots[other])
     var beside = near[at].flat_map(other => fitted[other]), finding = verdicts[at].finding
@@ -86,11 +87,18 @@ pub fn judge_spots(
   Judgment { targets, uncovered }
 }
 
-fn rough_flux(finding: Finding) -> F64 {
+// Roughly the size of the change that was found. A spot's own flux won't do, since a glow's fit can
+// give one on a star's wings more than that star has.
+fn brightness(finding: Finding, pair: Pair, change: Difference, sigma: F64) -> F64 {
   match finding {
-    :star(target) => target.spot.flux
     :spike => 0.0
-    :spike_beside(lead) => lead.flux
+    :spike_beside(lead) => lead.flux.abs()
+    :star(Target { spot, foreign }) => {
+      bell = Patch.gaussian(foreign.radius, sigma, spot.x_offset, spot.y_offset)
+      aperture = Aperture(pair, change, bell, spot.x, spot.y)
+      signal = aperture.signal(pair, change) - aperture.weights.dot(foreign)
+      signal.abs() * bell.sum() / aperture.weights.dot(bell)
+    }
   }
 }
 

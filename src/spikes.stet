@@ -379,6 +379,7 @@ fn Square.remnant_on_glow(
       + weights.times(weights).dot(@variance)
       + @kernel_variance(Aperture { x: @x, y: @y, weights }, pair, detector)
     flux = weights.dot(rest)
+    if glow.is_borrowed(star, flux / star.sum(), u, v) { continue }
     if flux.abs() >= min_remnant * variance.sqrt() {
       return @spot_at(u, v, flux, flux.abs() / variance.sqrt())
     }

@@ -367,12 +367,19 @@ static void add_ray_beside(Scene *scene, Source change, bool is_in_reference) {
 }
 
 // No spot of 10 sigma is a star unless it's on a change, and no spot on a change is anything else.
-static void check_rays_beside_changes(bool is_in_reference) {
+static void check_rays_beside_changes(bool is_in_reference, bool has_companions) {
   Scene scene = any_grid();
   for (int n = 0; n < 36; n++) {
-    add_ray_beside(&scene, add_any_change(&scene, n, faint_flux(&scene)), is_in_reference);
+    Source change = add_any_change(&scene, n, faint_flux(&scene));
+    add_ray_beside(&scene, change, is_in_reference);
+    if (!has_companions) continue;
+    Source place = any_place_around(change, between(6, 16));
+    double flux = log_between(5000, 100000);
+    add_star(&scene, place.x, place.y, flux, flux);
   }
 
+  // From a reference that's far noisier than the exposure, so many pairs can make a poor fit.
+  if (has_companions) scene.archived.frames = fmax(scene.archived.frames, scene.last.frames / 2);
   Result result = subtract(&scene);
   if (is_spoiled(result) || !is_ok(result)) return;
   for (size_t i = 0; i < result.ok.spots.size; i++) {
@@ -385,9 +392,14 @@ static void check_rays_beside_changes(bool is_in_reference) {
   skydiff_drop_Report(&result.ok);
 }
 
-static void test_any_rays_beside_changes(void) { check_rays_beside_changes(false); }
+static void test_any_rays_beside_changes(void) { check_rays_beside_changes(false, false); }
 
-static void test_any_old_rays_beside_changes(void) { check_rays_beside_changes(true); }
+static void test_any_old_rays_beside_changes(void) { check_rays_beside_changes(true, false); }
+
+// A glow's fit can give a steady star some of its companion's change.
+static void test_any_rays_beside_changes_with_steady_companions(void) {
+  check_rays_beside_changes(trial.draw / 4 % 2, true);
+}
 
 // Such a star is masked, and its wings may be listed as stars. But no ray on them may.
 static void test_any_rays_beside_changes_that_saturate(void) {
@@ -518,6 +530,7 @@ int main(int argc, char **argv) {
   RUN_SOME(test_any_old_rays_beside_changes, 60);
   RUN_SOME(test_any_hit_changes_beside_brighter_ones, 60);
   RUN_SOME(test_any_rays_beside_changes_that_saturate, 60);
+  RUN_SOME(test_any_rays_beside_changes_with_steady_companions, 60);
   RUN_SOME(test_faint_changes_on_any_sharp_night, 60);
   RUN_SOME(test_bright_sharp_stars_that_fade_a_little, 60);
   RUN_STRETCHED(test_bright_sharp_stars_that_fade_a_little, 30);
