@@ -10,6 +10,7 @@ import ./kernel { blur_both_ways }
 import ./patch { Patch, median, vertex }
 import ./photometry { Target }
 import ./spots { Spot }
+import ./thin { thin_margin }
 import ./trails { streak_error }
 import ./wings { halo_reach, starlight_around }
 
@@ -18,7 +19,7 @@ import ./wings { halo_reach, starlight_around }
 pub data Backdrop { streaks: Patch, neighbors: Patch }
 
 pub fn backdrop_radius(detector: Detector) -> Size {
-  detector.square_radius() + halo_reach(detector.kernel.radius)
+  detector.square_radius() + max(halo_reach(detector.kernel.radius), thin_margin)
 }
 
 // How wrong the backdrop may be, in the detector's square.
