@@ -1,8 +1,7 @@
 # Notes
 
 ## Open questions
-- **How much of a trail has to be left unmasked?** Rule 15 lets 50 pixels of a 30-pixel trail be masked. With under about 22 pixels left, or with a much brighter change in the middle of so short a trail, it can't be told from two or three stars. Rule 12 then wins, and its pieces are listed as stars.
-- **Should cosmic rays and trails stop counting toward a refusal?** The refusals were to stay as they are. So rays or a trail on several neighboring stars can still give `patchy_cloud`, and rays on a fifth of the reference's stars can give `too_few_stars`.
+- **May a change be listed where the search found no spot?** A bright ray 6 to 8 pixels from a faint change leaves one spot, on the ray. Rule 14 makes that a spike and rule 12 keeps the change a star, so the change gets a spot of its own.
 
 ## Rules that must always hold
 1. A saturated or masked star never helps fit the kernel.
@@ -16,11 +15,12 @@
 9. A star that appears or vanishes on a galaxy, or in a brighter star's unmasked wings, is listed if it stands 12 sigma clear once the smooth light around it has been fitted and taken off. Beside a saturated star, that holds from 10 pixels outside the mask. README.md says how near other bright light it holds.
 10. Cloud that thickens evenly across the field is accepted, and so are many variables scattered over it.
 11. A new star on empty sky, clear of halos, glows and the mask, gets the significance that the noise there really allows, whatever lies elsewhere in the field. Over many such stars, in many jobs, the median is within 15% of the signal over its true scatter.
-12. A real change that's clear of trails and cosmic rays is never called a spike or a trail. Anything in doubt is a star. So are new stars in a row, 12 pixels or more apart, and a change of 10 sigma that a cosmic ray has hit.
+12. A real change that's clear of trails and cosmic rays is never called a spike or a trail. Anything in doubt is a star. So are new stars in a row, 12 pixels or more apart, and a change of 10 sigma that a cosmic ray has hit, even if a brighter change lies beside it.
 13. Asking for stars only takes the other spots off the list, and changes nothing else. The report counts the spikes and the trails either way.
-14. Light that's one pixel wide, in either picture, is called a spike if it's listed at 10 sigma or more, also on a steady star. That holds if the picture wasn't resampled, and its stars are at least 2.5 pixels wide.
-15. A straight streak in the exposure that's as wide as a star, at least 30 pixels long and three times a pixel's noise at its ridge is listed once, as a trail, even where up to 50 pixels of it are masked. That spot is centered on its line, has the significance of its strongest piece, and gives the ends of its unmasked part to 5 pixels. A change under 10 pixels from the line may be taken for part of it.
+14. Light that's one pixel wide, in either picture, is called a spike if it's listed at 10 sigma or more, also on a steady star, and 6 pixels or more from the center of a real change, however bright. That holds if the picture wasn't resampled, and its stars are at least 2.5 pixels wide.
+15. A straight streak in the exposure that's as wide as a star, at least 30 pixels long and three times a pixel's noise at its ridge is listed once, as a trail, even where up to 50 pixels of it are masked. With under about 22 pixels left unmasked, or with a much brighter change on so short a trail, it may be listed as stars. Its spot is centered on its line, has the significance of its strongest piece, and gives the ends of its unmasked part to 5 pixels. A change under 10 pixels from the line may be taken for part of it.
 16. A star's flux is its total light, in the exposure's unit. For stars of 10 sigma or more that are clear of masks, spikes and trails, the median is within 5% of the truth in each part of the field, or 10% on a galaxy or in a bright star's wings. Nine in ten are within two errors of the truth. On empty sky the error is at most 1.3 times the true scatter, plus 4% of the flux. That's for Gaussian stars, and Moffat ones with a beta of 2.5 or more, on a night within README.md's limits.
+17. Spikes and trails don't make a clear night count as cloudy, and don't let a cloud's stars onto the list. That's for a spike in either picture, a trail in the exposure, and a star that lies under one of those.
 
 ## Other rules
 - A pixel is also bad if it's saturated, if its noise isn't positive, or if its value or noise is NaN or at least 1e30 in size. If the saturation level is NaN, every pixel is bad.
@@ -42,6 +42,7 @@
 - The report's FWHM assumes Gaussian stars.
 - A variable's error includes the scatter that the fitted stars show beyond their noise, which is `tolerance` at most. So a flux over its error isn't the spot's significance.
 - A change that a ray has hit has the sign of its own light, whatever the ray's.
+- A change that gets a spot of its own, because a ray had swallowed it, has the significance that's left once the ray's light is taken off.
 - A cosmic ray that's under 8.5 pixels from a trail's line is taken for a piece of the trail too. So is a spot a little further out that has no light of its own once the trail's is taken off. A trail is flagged as near the mask if any of it is masked.
 - Patchy seeing, or a cluster of stars that really change together, can also be refused as `patchy_cloud`. So can a small, real change near the edge, under cloud that thickens unevenly.
 - A spot's error is set to match the scatter of the difference's own empty sky, among places with a like stated noise. That allows for pictures that were resampled to align them, and for noise that's a little understated. It's lowered only if the noise is clearly overstated in every part of the field, and by half at most. The output's noise includes none of this. In a field under about 100 pixels each way, the stated noise is taken at its word.

@@ -60,12 +60,14 @@ Nearer than that it may take more, though nearly all such changes are still list
 
 **Light.** For stars of 10 sigma or more that are clear of masks, spikes and trails, the median flux is within 5% of the truth in each part of the field, or 10% on a galaxy or in a bright star's wings. Nine in ten are within two errors of it. That's for Gaussian stars, and Moffat ones with a beta of 2.5 or more. Light that lies further out than such a profile allows isn't counted. An error is never under 2.5% of its flux, for the profile's sake, and the stars of one exposure share most of that part.
 
-**Spikes.** One that's listed at 10 sigma or more is called a spike, also on a steady star, if its picture wasn't resampled and has stars at least 2.5 pixels wide. Noise leaves one in several thousand as a star. The worst case is a track that only just reaches 10 sigma on the core of a star 2.5 pixels wide in the reference, at about one in 500.
+**Spikes.** One that's listed at 10 sigma or more is called a spike if its picture wasn't resampled and has stars at least 2.5 pixels wide. That holds on a steady star too, and 6 pixels or more from the center of a real change, however bright. Noise leaves one in several thousand as a star. The worst case is a track that only just reaches 10 sigma on the core of a star 2.5 pixels wide in the reference, at about one in 500.
 
 - *Faint spikes.* A hot pixel that's listed at all is nearly always called a spike. A track needs about five times the noise in each pixel. At four times, half of them are called stars.
 - *Resampled spikes.* Aligning spreads a spike over two pixels each way. A hot pixel is then usually still called a spike, but nothing is promised, and any of them may be called a star.
 - *Sharp pictures.* Nothing in a picture is called a spike if its stars are under about 2 pixels wide. On a night that's sharper than the reference, a spike on a bright star also has to stand out from that star's rings.
-- *A change that a ray has hit* is a star if the change itself is 10 sigma or more. Under about 6 it's called a spike. The spot may be centered on the ray, but its flux leaves out the ray's light as far as that can be told apart.
+- *A change that a ray has hit* is a star if the change itself is 10 sigma or more, even beside a brighter one. Under about 6 it's called a spike. The spot may be centered on the ray, but its flux leaves out the ray's light as far as that can be told apart. A ray of the opposite sign can cancel a faint change, so that nothing is listed there.
+- *A ray that comes nearer than 6 pixels to a change* may give other spots too, and each of those may be called a spike or a star. Nearly all that are 6 pixels or more from the change are spikes. One that's within about 4 may list the change a second time.
+- *A bright ray beside a faint change* may leave a single peak, on the ray. That spot is a spike, and the change is listed at its own place.
 
 **Trails.** A trail is listed once if it's at least 30 pixels long and its ridge is three times a pixel's noise, even where up to 50 pixels of it are masked. A spot that's under 8.5 pixels from its line is taken for a piece of it.
 
@@ -73,11 +75,14 @@ Nearer than that it may take more, though nearly all such changes are still list
 - *Trails in the reference* aren't recognized. One gives a row of stars with negative fluxes, about 7 pixels apart, so mask it.
 - *Too little to see.* About 22 pixels of a trail have to be unmasked, and 14 to 18 of them clear of brighter changes and 6 pixels from the mask on both sides. Otherwise its pieces are listed as stars. A trail that saturates is masked, and at most its wings are listed.
 - *On a steeply curved sky,* about one trail in ten leaves a star of 6 to 8 sigma within 15 pixels of its line.
-- Rays or a trail that lie on many of a sparse field's stars can still get the job refused, as `patchy_cloud` or for too few stars.
+- *In a crowd,* about one long trail in 60 leaves a star of up to about 10 sigma within 15 pixels of its line.
+- Rays or a trail that lie on many of a sparse field's stars can still leave too few good ones, and get the job refused.
 
 **A new star that saturates** is masked, and no spot is centered on it. At most its wings are listed, so look in the output's mask for the brightest novae.
 
 **Cloud.** A job is refused as `patchy_cloud` if a star of the reference would be listed, and neighboring stars have faded or brightened together by more than chance would arrange. They have to share a change of three times `tolerance` around that star, or half of that over the whole field. Cloud that the kernel follows doesn't count, such as any that thickens evenly. But it follows a wide, uneven cloud only roughly, above all in the corners, so the job is also refused if that could explain a listed star's change.
+
+A spike in either picture and a trail in the exposure are no sign of cloud. A star that lies under one is judged with that light taken off, or is left out if too little of it can be measured. That takes a trail that's recognized, so a very faint one, or one in the reference, can still get a job refused.
 
 The limit is that a cloud which shows clearly in four stars or fewer can't be told from variables, and those stars may be listed. In a field of hundreds of stars, a cloud that takes a tenth from ten well-measured ones leaves the job clean or refused, but for a spot of about 6 sigma in one such field of 300. Scattered variables lie so close by chance as to be refused in under one field of a hundred.
 
@@ -105,7 +110,7 @@ For every call that returns:
 - No listed spot, of any kind, is centered on a masked pixel, and each one's significance is at least `spot_threshold`.
 - `stars_only` takes exactly the spikes and the trails off the list, and keeps the order. The rest of the report, the three outputs and whether the job is refused are the same without it.
 - The report's two counts are those of the spikes and the trails in the full list.
-- Giving spots their kinds and their light moves no star, and changes no star's significance.
+- Each listed star has the place and the significance of a spot that the search found, unless the search found none within two pixels of it. That such a star is a change which a ray had hidden is only tested.
 
 These proofs stop short in three places:
 
@@ -123,8 +128,9 @@ All of the tests use simulated skies. None uses real telescope data.
 - All of the numerical work: which stars are isolated and steady, the kernel, the sky, the noise, and the spots' positions, kinds, fluxes, errors and significances.
 - That what has changed is listed and isn't fitted, and that steady stars, steady galaxies and empty sky give no more spots than noise. About 1,500 fields are drawn, with bright variables, sharp nights, cloud, crowds, any share of galaxies, saturated stars, stretched stars, curved skies, resampled pictures and radii from 1 to 12. `stet test --scripts` runs about 500 of them, and `sh slow/spots.sh` runs them all.
 - The significances on empty sky, against the scatter in a nearly empty field on the same nights. `sh slow/ratings.sh` draws about 300 fields, and `stet test --scripts` runs about 80 of them.
-- That a real change is never called a spike or a trail. Every test of a change expects a star. `sh slow/kinds.sh` also draws about 900 fields with cosmic rays, or with the changes that look most like them, and `sh slow/trails.sh` about 340 with trails or rows of stars.
+- That a real change is never called a spike or a trail. Every test of a change expects a star. `sh slow/kinds.sh` also draws about 1,200 fields with cosmic rays, alone or beside changes, or with the changes that look most like them, and `sh slow/trails.sh` about 340 with trails or rows of stars.
 - The fluxes and their errors, for new, vanished and variable stars. `sh slow/light.sh` draws about 250 fields, with several jobs in each. `stet test --scripts` runs the fixed cases of these three scripts, and a fifth of their other draws.
-- The limits above, for bright light, cloud and rings. Those for cloud are tested with round stars only. A masked seam is tested, and so is a new star that saturates. The limits for rounded pixels, for faint and resampled spikes, for faint, short and saturated trails and for those in the reference were measured by hand. So were the rates for stars that are stretched past 1.3.
+- That spikes and trails neither pass for cloud nor hide it. `sh slow/clouds.sh` draws about 500 clear and cloudy nights, and `stet test --scripts` runs about 120 of them.
+- The limits above, for bright light, cloud and rings. Those for cloud are tested with round stars only. A masked seam is tested, and so is a new star that saturates. The limits for rounded pixels, for faint and resampled spikes, for rays nearer than 6 pixels to a change, for faint, short and saturated trails and for those in a crowd or in the reference were measured by hand. So were the rates for stars that are stretched past 1.3.
 - Calls from C: a whole 2048 × 4096 chip, several threads at once, and untouched output when memory runs out.
 - That a call ends without a panic. Indexes and integer sums are checked at run time.
