@@ -70,7 +70,7 @@ static int any_clear_star(const Scene *scene) {
   }
 }
 
-// In half of the draws, it runs along a row or a column of a grid, on the stars or just beside them.
+// In half of the draws, it runs along a row or a column of a grid, on the stars or beside them.
 static void add_trail_through(Scene *scene, Source place) {
   double angle = between(0, 1) < 0.5 ? (int)between(0, 2) * M_PI / 2 : between(0, M_PI);
   double away = between(0, 1) < 0.6 ? between(0, 2) : between(2, 12);
