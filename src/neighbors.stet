@@ -34,27 +34,28 @@ pub fn judge_spots(
 
   // A first look at each spot by itself shows which are the brightest changes.
   verdicts = List.filled_by(spots.size, at => {
-    if is_piece[at] { return Verdict { finding: :spike, has_thin_light: false } }
+    if is_piece[at] { return Verdict { finding: :spike, has_ray: false } }
     Verdict(spots[at], spots, backdrop_of(spots[at], trails, [], detector), pair, change, detector)
   })
 
+  sizes = verdicts.map(verdict => brightness(verdict.finding, pair, change, detector.sigma))
   indexes = List.filled_by(spots.size, at => at).filter(at => not is_piece[at])
   near = spots.map(spot => indexes.filter(other => spots[other].steps_to(spot.x, spot.y) <= reach))
 
-  // Thin light may be hidden on the slope of a change that's in the same square.
+  // Thin light may be hidden on the slope of a brighter change that's in the same square.
   is_in_doubt = List.filled_by(spots.size, at => {
-    verdicts[at].has_thin_light
-      or near[at].count(other => spots[other].steps_to(spots[at].x, spots[at].y) <= radius) > 1
+    verdicts[at].has_ray or near[at].any(other => {
+      sizes[other] > sizes[at] and spots[other].steps_to(spots[at].x, spots[at].y) <= radius
+    })
   })
 
   var targets: List<Target?> = List.filled(spots.size, none), uncovered = List<Target>()
   var fitted = List.filled(spots.size, List<Neighbor>())
-  sizes = verdicts.map(verdict => brightness(verdict.finding, pair, change, detector.sigma))
   for at in indexes.sorted_by(at => -sizes[at]) {
     spot = spots[at]
     rivals = near[at].filter(other => fitted[other].is_empty()).map(other => spots[other])
     var beside = near[at].flat_map(other => fitted[other]), finding = verdicts[at].finding
-    if verdicts[at].has_thin_light and finding is not :spike {
+    if verdicts[at].has_ray and finding is not :spike {
       if masked_neighbor(spot, beside, profile, pair, change, detector) is some(star) {
         beside.push(star)
       }
@@ -79,7 +80,7 @@ pub fn judge_spots(
 
     :star(target) = finding else continue
     targets[at] = target
-    if near[at].any(other => is_in_doubt[other]) {
+    if near[at].any(other => other != at and is_in_doubt[other] and sizes[other] <= sizes[at]) {
       fitted[at].push(Neighbor(target, beside, profile, pair, change) else continue)
     }
   }

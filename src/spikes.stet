@@ -34,7 +34,7 @@ pub type Finding =
   // A spike that may have swallowed the spot of a change at this place.
   | spike_beside(Spot)
 
-pub data Verdict { finding: Finding, has_thin_light: Bool }
+pub data Verdict { finding: Finding, has_ray: Bool }
 
 // A change that's nearer to one of the `rivals` than to this spot is left to that one.
 pub fn Verdict.new(
@@ -48,8 +48,16 @@ pub fn Verdict.new(
   hits = Hits(spot, backdrop.neighbors, pair, change, detector)
   Verdict {
     finding: look_under(spot, rivals, hits, backdrop, pair, change, detector),
-    has_thin_light: not hits.light.is_blank(),
+    has_ray: has_ray(spot, hits, pair, change),
   }
+}
+
+// Noise often gives a square two thin pixels. A ray has this many times a pixel's noise in all.
+const min_ray = 15.0
+
+fn has_ray(spot: Spot, hits: Hits, pair: Pair, change: Difference) -> Bool {
+  noise = F64(change.noise[spot.y * pair.width + spot.x])
+  hits.light.values.sum(light => light.abs()) >= min_ray * noise
 }
 
 fn look_under(
@@ -65,7 +73,7 @@ fn look_under(
   is_suspect = may_have_made(hits.light, spot, pair, change, detector)
 
   // Beside a bright change, even a ray that misses a spot can make one out of that change's wings.
-  is_hemmed_in = not hits.light.is_blank() and not backdrop.neighbors.is_blank()
+  is_hemmed_in = has_ray(spot, hits, pair, change) and not backdrop.neighbors.is_blank()
   if not (is_suspect or is_hemmed_in) { return :star(Target { spot, foreign }) }
 
   square = Square(spot, hits, backdrop, pair, change, detector)
