@@ -1,7 +1,7 @@
 # Notes
 
 ## Open questions
-- **May a change be listed where the search found no spot?** A bright ray 6 to 8 pixels from a faint change leaves one spot, on the ray. Rule 14 makes that a spike and rule 12 keeps the change a star, so the change gets a spot of its own.
+- **Should a watched place whose pixel is masked get a spot?** It gets none, as one that can't be measured, since rule 5 allows no spot there. So a watched object that saturates still leaves a gap in its light curve.
 
 ## Rules that must always hold
 1. A saturated or masked star never helps fit the kernel.
@@ -9,18 +9,21 @@
 3. A refusal leaves my output buffers exactly as they were.
 4. Every output pixel whose kernel touches a bad pixel is masked, and no other is.
 5. No listed spot, of any kind, is centered on a masked or bad pixel.
-6. When a job succeeds, steady stars, steady galaxies and empty sky give no more spots than noise would, within README.md's limits for cloud and the camera.
+6. When a job succeeds, steady stars, steady galaxies and empty sky give no more spots than noise would, apart from watched ones, within README.md's limits for cloud and the camera.
 7. A clear change in an unmasked star is listed, even if it's the brightest in the field, and that star isn't among the fitted ones.
 8. When the exposure is at least a quarter wider than the reference, a steady star leaves no pixel, within 10 pixels of it, beyond five times that pixel's noise plus 1% of the star's peak. That's for the fitted stars and those among them, and it's 1.5% if the exposure is deeper than the reference. It's 5% for a star beyond them, which means outside the smallest convex outline that holds all of the fitted stars. It's 5% for any star on other nights that are no sharper than the reference, and 15% on sharper ones. For a faint star, that share counts as at least the pixel's noise. This is for a star that's no brighter than the brightest fitted one, and is clear of brighter stars' halos. Stretched stars are compared in the direction where the exposure's are least wide beside the reference's. No job is refused for its rings.
 9. A star that appears or vanishes on a galaxy, or in a brighter star's unmasked wings, is listed if it stands 12 sigma clear once the smooth light around it has been fitted and taken off. Beside a saturated star, that holds from 10 pixels outside the mask. README.md says how near other bright light it holds.
 10. Cloud that thickens evenly across the field is accepted, and so are many variables scattered over it.
 11. A new star on empty sky, clear of halos, glows and the mask, gets the significance that the noise there really allows, whatever lies elsewhere in the field. Over many such stars, in many jobs, the median is within 15% of the signal over its true scatter.
 12. A real change that's clear of trails and cosmic rays is never called a spike or a trail. Anything in doubt is a star. So are new stars in a row, 12 pixels or more apart, and a change of 10 sigma that a cosmic ray has hit, even if a brighter change lies beside it.
-13. Asking for stars only takes the other spots off the list, and changes nothing else. The report counts the spikes and the trails either way.
+13. Asking for stars only takes the spikes and the trails off the list, and changes nothing else. The report counts the spikes and the trails either way.
 14. Light that's one pixel wide, in either picture, is called a spike if it's listed at 10 sigma or more, also on a steady star, and 6 pixels or more from the center of a real change, however bright. That holds if the picture wasn't resampled, and its stars are at least 2.5 pixels wide.
 15. A straight streak in the exposure that's as wide as a star, at least 30 pixels long and three times a pixel's noise at its ridge is listed once, as a trail, even where up to 50 pixels of it are masked. With under about 22 pixels left unmasked, or with a much brighter change on so short a trail, it may be listed as stars. Its spot is centered on its line, has the significance of its strongest piece, and gives the ends of its unmasked part to 5 pixels. A change under 10 pixels from the line may be taken for part of it.
 16. A star's flux is its total light, in the exposure's unit. For stars of 10 sigma or more that are clear of masks, spikes and trails, the median is within 5% of the truth in each part of the field, or 10% on a galaxy or in a bright star's wings. Nine in ten are within two errors of the truth. On empty sky the error is at most 1.3 times the true scatter, plus 4% of the flux. That's for Gaussian stars, and Moffat ones with a beta of 2.5 or more, on a night within README.md's limits.
 17. Spikes and trails don't make a clear night count as cloudy, and don't let a cloud's stars onto the list. That's for a spike in either picture, a trail in the exposure, and a star that lies under one of those.
+18. A watch list only adds its own spots. The other spots, the rest of the report, the three outputs and whether the job is refused are the same without it.
+19. Wherever a star's flux can be trusted, by rule 16, a watched flux can too, however faint. It's right on average, and nine in ten are within two errors of the truth.
+20. Each watched place that can be measured gets one spot of the kind `watched`, however low its significance, and whatever else is listed there. Those come after the other spots, in the watch list's order, and each gives its place's number, counted from 0. Each is measured exactly at its place, which is its position. Its significance is the size of its flux over its error.
 
 ## Other rules
 - A pixel is also bad if it's saturated, if its noise isn't positive, or if its value or noise is NaN or at least 1e30 in size. If the saturation level is NaN, every pixel is bad.
@@ -42,7 +45,8 @@
 - The report's FWHM assumes Gaussian stars.
 - A variable's error includes the scatter that the fitted stars show beyond their noise, which is `tolerance` at most. So a flux over its error isn't the spot's significance.
 - A change that a ray has hit has the sign of its own light, whatever the ray's.
-- A change that gets a spot of its own, because a ray had swallowed it, has the significance that's left once the ray's light is taken off.
+- A change that a ray had swallowed gets a spot of its own, which has the significance that's left once the ray's light is taken off.
+- A watched place can't be measured if it isn't a number, or if its nearest pixel is outside the picture or masked.
 - A cosmic ray that's under 8.5 pixels from a trail's line is taken for a piece of the trail too. So is a spot a little further out that has no light of its own once the trail's is taken off. A trail is flagged as near the mask if any of it is masked.
 - Patchy seeing, or a cluster of stars that really change together, can also be refused as `patchy_cloud`. So can a small, real change near the edge, under cloud that thickens unevenly.
 - A spot's error is set to match the scatter of the difference's own empty sky, among places with a like stated noise. That allows for pictures that were resampled to align them, and for noise that's a little understated. It's lowered only if the noise is clearly overstated in every part of the field, and by half at most. The output's noise includes none of this. In a field under about 100 pixels each way, the stated noise is taken at its word.
