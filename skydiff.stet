@@ -12,13 +12,15 @@ import ./src/matching { Demands, Match, covers, fit_to, match_stars }
 import ./src/refusal { Refusal }
 import ./src/spots { Spot, find_spots }
 import ./src/stars {
-  Search, Star, are_apart, are_round_enough, are_stamps_apart, cut_stamp, cut_stamps,
+  Search, Stamp, Star, are_apart, are_round_enough, are_stamps_apart, cut_stamp, cut_stamps,
   cutting_again_changes_nothing, exposure_sigma, is_among, pick_stars, reference_sigma,
   reference_sky, stars_of, without_galaxies,
 }
 import ./src/trails { find_trails }
+import ./src/watch { Place, measure_places }
 
-// Start from `default_options`, and change what you need. Every number has to be finite.
+// Start from `default_options`, and change what you need. Every number has to be finite, except in
+// the watch list.
 pub data Options {
   // The kernel reaches this many pixels each way, and so does the mask around a bad pixel. About
   // 1.5 times the exposure's FWHM suits. At least 1.
@@ -43,10 +45,13 @@ pub data Options {
   tolerance: F64 = 0.01,
   // Leaves the spikes and the trails off the list of spots, and changes nothing else.
   stars_only: Bool = false,
+  // Each of these places gets a `watched` spot, however little has changed there, unless it can't
+  // be measured, as when it's masked, outside the picture or not a number. Nothing else changes.
+  watch_list: [Place] = [],
 }
 
 pub data Report {
-  // What has changed, the most significant first.
+  // What has changed, the most significant first, and then the watched places in their order.
   spots: List<Spot>,
   // The stars that the kernel was fitted to.
   stars: List<Star>,
@@ -116,12 +121,15 @@ export fn subtract(
   }
 
   claim if succeeds {
-    every spot in result.spots { spot.significance >= options.spot_threshold }
+    every spot in result.spots {
+      spot.kind == :watched or spot.significance >= options.spot_threshold
+    }
   }
 
-  // With or without `stars_only`, the answer is that of the same survey, which is never told of it.
-  // The option only takes the spikes and the trails off its list.
-  spec everything = Options { ..options, stars_only: false }
+  // With or without `stars_only` or a watch list, the answer is that of the same survey, which is
+  // never told of them. The one only takes the spikes and the trails off its list, and the other
+  // only adds its own spots after the rest.
+  spec everything = Options { ..options, stars_only: false, watch_list: [] }
   claim if succeeds {
     pair_up(reference, exposure) is some(field)
       and survey(field, everything) returns whole
@@ -131,15 +139,15 @@ export fn subtract(
       and identical(result, Report { ..whole.report, spots: result.spots })
       and identical(
         result.spots,
-        if options.stars_only {
+        (if options.stars_only {
           whole.report.spots.filter(spot => spot.kind is not :spike and spot.kind is not :trail)
         } else {
           whole.report.spots
-        },
+        }) + measure_places(options.watch_list, field, whole.change, whole.detector, whole.stamps),
       )
   }
 
-  // Nor does it change which jobs are refused.
+  // Nor do they change which jobs are refused.
   claim if pair_up(reference, exposure) is some(field) and everything.are_valid() {
     spec area = reference.pixels.size
     if (old pixels).size == area and (old noise).size == area and (old mask).size == area {
@@ -165,8 +173,10 @@ export fn subtract(
   if pixels.size != area or noise.size != area or mask.size != area { fail :wrong_size }
   if not options.are_valid() { fail :bad_option }
 
-  Survey { report, change } = survey(pair, Options { ..options, stars_only: false })
-  listed = Report { ..report, spots: wanted(report.spots, options.stars_only) }
+  Survey { report, change, detector, stamps } =
+    survey(pair, Options { ..options, stars_only: false, watch_list: [] })
+  watched = measure_places(options.watch_list, pair, change, detector, stamps)
+  listed = Report { ..report, spots: wanted(report.spots, options.stars_only) + watched }
 
   // These come last, so that even running out of memory leaves the outputs untouched.
   pixels.copy_from(change.pixels)
@@ -183,9 +193,9 @@ fn wanted(spots: [Spot], stars_only: Bool) -> List<Spot> {
   if stars_only { spots.filter(spot => spot.kind == :star) } else { spots }
 }
 
-data Survey { report: Report, change: Difference }
+data Survey { report: Report, change: Difference, detector: Detector, stamps: List<Stamp> }
 
-// Does the whole job, and lists every kind of spot.
+// Does the whole job but for the watch list, and lists every kind of spot that's found.
 fn survey(pair: Pair, options: Options) -> Survey fails Refusal {
   proved require options.are_valid()
   claim if succeeds {
@@ -231,7 +241,7 @@ fn survey(pair: Pair, options: Options) -> Survey fails Refusal {
     misfit,
   }
 
-  Survey { report, change }
+  Survey { report, change, detector, stamps }
 }
 
 // Fits a kernel to the stamps of exactly these stars, and subtracts. Only claims and tests call

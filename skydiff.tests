@@ -318,6 +318,63 @@ test "stars only takes the spikes and the trails off the list, and changes nothi
   expect run(reference, exposure, Options { ..small, stars_only: true }) == (stars, outputs)
 }
 
+fn watching(places: [Place]) -> Options { Options { ..small, watch_list: places } }
+
+fn watched_in(report: Report) -> List<Spot> { report.spots.filter(spot => spot.kind == :watched) }
+
+test "each watched place gets a spot just there, after the others, and nothing else changes" {
+  novae = [Source { x: 130.0, y: 100.0, flux: 9000.0 }, Source { x: 40.3, y: 69.6, flux: 500.0 }]
+  reference = photograph(star_grid(0), sharp_night, 1)
+  var exposure =
+    photograph(star_grid(0) + novae + streak((60.0, 130.0), (120.0, 131.0), 900.0), soft_night, 2)
+  exposure.pixels[index(160, 70)] += 2000.0
+  faint = Place { x: 40.3, y: 69.6 }
+  places = [
+    faint,
+    Place { x: 160.0, y: 70.0 },
+    Place { x: 130.0, y: 100.0 },
+    Place { x: 90.5, y: 130.5 },
+    faint,
+  ]
+  stars_only = each(false, true)
+  (plain, outputs) = run(reference, exposure, Options { ..small, stars_only })
+  (report, written) = run(reference, exposure, Options { ..watching(places), stars_only })
+  watched = watched_in(report)
+  expect plain.spots.size == if stars_only { 1 } else { 3 }
+  expect (report, written) == (Report { ..plain, spots: plain.spots + watched }, outputs)
+  expect watched.size == places.size
+  for number, spot in watched {
+    expect spot.watch_number == number and spot.place() == (places[number].x, places[number].y)
+    expect spot.significance == spot.flux.abs() / spot.flux_error and not spot.is_near_mask
+  }
+
+  expect watched[4] == Spot { ..watched[0], watch_number: 4 }
+  expect (watched[0].flux - 400.0).abs() < 2.0 * watched[0].flux_error < 500.0
+  expect (watched[2].flux / plain.spots[0].flux - 1.0).abs() < 0.01
+}
+
+test "a watched place is measured where it is, and not at a peak beside it" {
+  tonight = star_grid(0) + [Source { x: 130.0, y: 100.0, flux: 50_000.0 }]
+  (reference, exposure) =
+    (photograph(star_grid(0), sharp_night, 1), photograph(tonight, soft_night, 2))
+  places = [0.0, 0.4, 1.0, 2.0].map(miss => Place { x: 130.0 + miss, y: 100.0 })
+  fluxes = watched_in(run(reference, exposure, watching(places)).0).map(spot => spot.flux)
+  expect fluxes[0] > fluxes[1] > fluxes[2] > fluxes[3] and fluxes[3] < 0.8 * fluxes[0]
+}
+
+test "a watched place that's masked, outside the picture or not a number gets no spot" {
+  reference = photograph(star_grid(0), sharp_night, 1)
+  var exposure = photograph(star_grid(0), soft_night, 2)
+  exposure.mask[index(100, 70)] = 1
+  wild = [F64.nan(), F64.infinity(), -F64.infinity(), 1e300, 9e18, -9e18, -3.0, 0.0, 4.4, 200.0]
+  places = [100.0, 105.4, 105.6, 4.6].map(x => Place { x, y: 70.0 })
+    + wild.map(x => Place { x, y: 70.0 })
+    + wild.map(y => Place { x: 70.0, y })
+  (report, _) = run(reference, exposure, watching(places))
+  expect report.spots.map(spot => (spot.watch_number else -1, spot.x, spot.is_near_mask))
+    == [(2, 106, true), (3, 5, true)]
+}
+
 test "a difference that's too large for a float is refused" {
   var reference = rescaled(photograph(star_grid(0), sharp_night, 1), 1e-20)
   reference.pixels[index(40, 40)] = -1e29

@@ -14,7 +14,7 @@ import ./stars { Stamp }
 
 // What's been learned from the fitted stars. The kernel can't move all of a star's wings, so a
 // steady star seems to gain the fraction `leftover` of its light, give or take `scatter`.
-type Photometer {
+pub type Photometer {
   profile: Profile,
   sky: List<Patch>,
   smooth: List<Patch>,
@@ -25,7 +25,7 @@ type Photometer {
 }
 
 // Only wild pixels leave none.
-fn Photometer.new(
+pub fn Photometer.new(
   pair: Pair,
   change: Difference,
   detector: Detector,
@@ -143,7 +143,7 @@ const pixel_error = 0.02
 const min_steady = 5.0
 
 // `others` is the known light around the spot. Only wild pixels leave no answer.
-fn Photometer.measure(
+pub fn Photometer.measure(
   self,
   pair: Pair,
   change: Difference,

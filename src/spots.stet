@@ -18,11 +18,13 @@ pub type Kind =
   // A straight streak in the exposure that's as wide as a star, such as a satellite's. The spot is
   // on its line, and has the flux and the significance of its strongest piece.
   | trail
+  // A place on the watch list, whether or not anything has changed there. It's no discovery.
+  | watched
 
 // The two ends of a trail's unmasked part, in either order.
 pub data Ends { x1: F64, y1: F64, x2: F64, y2: F64 }
 
-// Something that has changed.
+// Something that has changed, or a place that's watched.
 pub data Spot {
   // The pixel that it's centered on, which is never masked.
   x: Int,
@@ -30,11 +32,13 @@ pub data Spot {
   // From that pixel's middle to the spot's, at most half a pixel each way.
   x_offset: F64,
   y_offset: F64,
-  // The light that was gained, or lost if it's negative, in the exposure's unit. For a star that's
-  // all of it, wings included. For another kind it's only what a star there would roughly have.
+  // The light that was gained, or lost if it's negative, in the exposure's unit. For a star or a
+  // watched place that's all of it, wings included. For a spike or a trail it's only what a star
+  // there would roughly have.
   flux: F64,
   // The light in its core over that light's error, which includes what bright stars may leave
-  // behind, and the noise that aligning has shared among pixels.
+  // behind, and the noise that aligning has shared among pixels. For a watched place it's the size
+  // of `flux` over `flux_error`.
   significance: F64,
   // Part of it is masked, so its flux and position are less sure.
   is_near_mask: Bool,
@@ -43,6 +47,8 @@ pub data Spot {
   kind: Kind = :star,
   // Only a trail has these.
   ends: Ends? = none,
+  // Only a watched spot has this: its place's number in the watch list, counted from 0.
+  watch_number: Int? = none,
 }
 
 pub fn Spot.place(self) -> (F64, F64) { (F64(@x) + @x_offset, F64(@y) + @y_offset) }
