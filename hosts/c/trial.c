@@ -163,6 +163,7 @@ Result subtract_into(Frame out, const Scene *scene) {
   if (scene->kernel_radius) options.kernel_radius = scene->kernel_radius;
   if (scene->star_radius) options.star_radius = scene->star_radius;
   if (scene->stars_only) options.stars_only = true;
+  if (scene->watch_list.size) options.watch_list = scene->watch_list;
   Result result = skydiff_subtract(&before, &after, &options,
                                    (skydiff_MutableF32Slice){out.pixels, out.area},
                                    (skydiff_MutableF32Slice){out.noise, out.area},
@@ -252,10 +253,16 @@ double check_spots(const Scene *scene, Result result) {
 
 double check_scene(const Scene *scene) { return check_spots(scene, subtract(scene)); }
 
-static bool are_same(skydiff_Spot a, skydiff_Spot b) {
+bool are_same_spots(skydiff_Spot a, skydiff_Spot b) {
   return a.x == b.x && a.y == b.y && a.x_offset == b.x_offset && a.y_offset == b.y_offset &&
          a.flux == b.flux && a.flux_error == b.flux_error && a.significance == b.significance &&
          a.is_near_mask == b.is_near_mask && a.kind == b.kind;
+}
+
+bool are_same_frames(Frame a, Frame b) {
+  size_t size = a.area * sizeof(float);
+  return !memcmp(a.pixels, b.pixels, size) && !memcmp(a.noise, b.noise, size) &&
+         !memcmp(a.mask, b.mask, a.area);
 }
 
 static void check_lists(skydiff_Report all, skydiff_Report stars) {
@@ -266,7 +273,8 @@ static void check_lists(skydiff_Report all, skydiff_Report stars) {
     spikes += spot.kind == skydiff_Kind_spike;
     trails += spot.kind == skydiff_Kind_trail;
     if (!is_star(spot)) continue;
-    CHECK(count < stars.spots.size && are_same(spot, stars.spots.data[count]), "a star differs");
+    CHECK(count < stars.spots.size && are_same_spots(spot, stars.spots.data[count]),
+          "a star differs");
     count++;
   }
   CHECK(stars.spots.size == count, "%zu are listed, of %zu stars", stars.spots.size, count);
@@ -286,11 +294,7 @@ void check_stars_only(const Scene *scene) {
     trial.random = state;
   }
 
-  size_t size = outs[0].area * sizeof(float);
-  CHECK(!memcmp(outs[0].pixels, outs[1].pixels, size) &&
-            !memcmp(outs[0].noise, outs[1].noise, size) &&
-            !memcmp(outs[0].mask, outs[1].mask, outs[0].area),
-        "the outputs differ");
+  CHECK(are_same_frames(outs[0], outs[1]), "the outputs differ");
   bool are_ok = results[0].kind == skydiff_ReportOrRefusal_ok && results[1].kind == results[0].kind;
   CHECK(are_ok, "refused");
   if (are_ok) check_lists(results[0].ok, results[1].ok);

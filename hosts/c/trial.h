@@ -17,6 +17,7 @@ enum { MAX_STARS = 2048 };
 typedef struct {
   int side, count, kernel_radius, star_radius;
   bool stars_only;
+  skydiff_PlaceSlice watch_list;
   struct { int x, y, width, height; } bad;
   Night archived, last;
   Source before[MAX_STARS], after[MAX_STARS];
@@ -105,6 +106,9 @@ const skydiff_Spot *spot_near(skydiff_Report report, Source star, double limit);
 double check_spots(const Scene *scene, Result result);
 
 double check_scene(const Scene *scene);
+
+bool are_same_spots(skydiff_Spot a, skydiff_Spot b);
+bool are_same_frames(Frame a, Frame b);
 
 // Checks that the report counts the spikes and the trails in the full list, and that asking for
 // stars only takes them off it and changes nothing else. The next job gets the same noise.

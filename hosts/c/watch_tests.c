@@ -1,0 +1,212 @@
+// Tests that each watched place gets its spot, and that its flux is right however faint it is.
+#include <assert.h>
+#include <math.h>
+#include <string.h>
+
+#include "trial.h"
+
+static_assert(skydiff_Kind_star == 0 && skydiff_Kind_spike == 1 && skydiff_Kind_trail == 2 &&
+                  skydiff_Kind_watched == 3,
+              "the kinds keep their numbers");
+
+enum { GAPS = 361, MAX_FLUXES = 8192 };
+
+// Each watched flux less the true change, and its error.
+typedef struct { int count; double misses[MAX_FLUXES], errors[MAX_FLUXES]; } Tally;
+
+static void watch(Scene *scene, const skydiff_Place *places, size_t count) {
+  scene->watch_list = (skydiff_PlaceSlice){places, count};
+}
+
+static bool is_watched(skydiff_Spot spot) { return spot.kind == skydiff_Kind_watched; }
+
+// How many spots come before the watched ones.
+static size_t found_count(skydiff_Report report) {
+  size_t count = 0;
+  while (count < report.spots.size && !is_watched(report.spots.data[count])) count++;
+  return count;
+}
+
+static void check_place(skydiff_Spot spot, skydiff_Place place, int number) {
+  CHECK(is_watched(spot) && spot.watch_number.is_some && spot.watch_number.value == number,
+        "number %d is out of order", number);
+  CHECK(distance(spot, (Source){.x = place.x, .y = place.y}) < 1e-6, "number %d has moved", number);
+  CHECK(spot.significance == fabs(spot.flux) / spot.flux_error, "number %d is misrated", number);
+}
+
+// Checks that the list ends with a spot for each watched place, and returns the first of those.
+static const skydiff_Spot *watched_spots(const Scene *scene, skydiff_Report report) {
+  size_t found = found_count(report), count = report.spots.size - found;
+  CHECK(count == scene->watch_list.size, "%zu of %zu are listed", count, scene->watch_list.size);
+  if (count != scene->watch_list.size) return NULL;
+  for (size_t n = 0; n < count; n++) {
+    check_place(report.spots.data[found + n], scene->watch_list.data[n], n);
+  }
+  return report.spots.data + found;
+}
+
+// Subtracts the scene, where each watched place has gained `change`, and adds those to the tally.
+static void measure(Tally *tally, const Scene *scene, double change) {
+  Result result = subtract(scene);
+  if (!is_ok(result)) return;
+  const skydiff_Spot *spots = watched_spots(scene, result.ok);
+  for (size_t n = 0; spots && n < scene->watch_list.size; n++) {
+    assert(tally->count < MAX_FLUXES);
+    tally->misses[tally->count] = spots[n].flux - change * scene->last.transparency;
+    tally->errors[tally->count++] = spots[n].flux_error;
+  }
+  skydiff_drop_Report(&result.ok);
+}
+
+static double mean_miss(const Tally *tally) {
+  double total = 0;
+  for (int i = 0; i < tally->count; i++) total += tally->misses[i];
+  return total / tally->count;
+}
+
+static double scatter_of(const Tally *tally) {
+  double mean = mean_miss(tally), squares = 0;
+  for (int i = 0; i < tally->count; i++) squares += pow(tally->misses[i] - mean, 2);
+  return sqrt(squares / (tally->count - 1));
+}
+
+static void check_nine_in_ten(const Tally *tally, double errors) {
+  int within = 0, count = tally->count;
+  for (int i = 0; i < count; i++) within += fabs(tally->misses[i]) <= errors * tally->errors[i];
+  CHECK(within >= 0.9 * count, "%d of %d are within %.0f errors", within, count, errors);
+}
+
+// Checks that the job without its watch list, and with the same noise, gives the same but for the
+// watched spots. Returns the result with it.
+static Result subtract_both_ways(const Scene *scene) {
+  Scene plain = *scene;
+  watch(&plain, NULL, 0);
+  Frame outs[] = {new_frame(scene->side, scene->side), new_frame(scene->side, scene->side)};
+  uint64_t state = trial.random;
+  Result without = subtract_into(outs[0], &plain);
+  trial.random = state;
+  Result with = subtract_into(outs[1], scene);
+  CHECK(are_same_frames(outs[0], outs[1]), "the outputs differ");
+  for (int i = 0; i < 2; i++) free_frame(&outs[i]);
+  if (!is_ok(without) || !is_ok(with)) return with;
+
+  skydiff_Report a = without.ok, b = with.ok;
+  bool are_same = a.spots.size == found_count(b) && a.stars.size == b.stars.size &&
+                  !memcmp(a.stars.data, b.stars.data, a.stars.size * sizeof *a.stars.data) &&
+                  a.flux_scale == b.flux_scale && a.fwhm == b.fwhm && a.misfit == b.misfit &&
+                  a.spike_count == b.spike_count && a.trail_count == b.trail_count;
+  for (size_t i = 0; are_same && i < a.spots.size; i++) {
+    are_same = are_same_spots(a.spots.data[i], b.spots.data[i]) &&
+               !b.spots.data[i].watch_number.is_some;
+  }
+  CHECK(are_same, "the reports differ");
+  skydiff_drop_Report(&a);
+  return with;
+}
+
+// Checks that what's listed at 6 sigma or more, apart from the watched spots, is `count` stars.
+static void check_stars(skydiff_Report report, size_t count) {
+  size_t clear = 0;
+  for (size_t i = 0; i < found_count(report); i++) {
+    if (report.spots.data[i].significance < 6) continue;
+    CHECK(is_star(report.spots.data[i]), "spot %zu isn't a star", i);
+    clear++;
+  }
+  CHECK(clear == count, "%zu stars are listed", clear);
+}
+
+static Scene grid_field(void) { return deep_field_b((double[]){2.8, 3.8, 5}[trial.draw % 3]); }
+
+// Watches the gaps in the grid, each of which has a new star of `flux`.
+static Tally measure_gaps(double flux) {
+  Scene scene = grid_field();
+  skydiff_Place gaps[GAPS];
+  for (int n = 0; n < GAPS; n++) {
+    gaps[n] = (skydiff_Place){.x = 62.3 + 50 * (n % 19), .y = 61.6 + 50 * (n / 19)};
+    add_star(&scene, gaps[n].x, gaps[n].y, 0, flux);
+  }
+  watch(&scene, gaps, GAPS);
+  Tally tally = {0};
+  for (int job = 0; job < 3; job++) measure(&tally, &scene, flux);
+  CHECK(fabs(mean_miss(&tally)) <= 50, "the mean flux is off by %.0f", mean_miss(&tally));
+  check_nine_in_ten(&tally, 2);
+  return tally;
+}
+
+static void test_empty_gaps(void) {
+  Tally tally = measure_gaps(0);
+  double error = median(tally.errors, tally.count), scatter = scatter_of(&tally);
+  CHECK(error <= 1.3 * scatter, "errors of %.0f, for a scatter of %.0f", error, scatter);
+}
+
+static void test_faint_stars_in_the_gaps(void) { measure_gaps(400); }
+
+static void test_steady_stars(void) {
+  Scene scene = grid_field();
+  skydiff_Place stars[GRID_STARS];
+  for (int n = 0; n < GRID_STARS; n++) {
+    stars[n] = (skydiff_Place){.x = scene.after[n].x, .y = scene.after[n].y};
+  }
+  watch(&scene, stars, GRID_STARS);
+  Tally tally = {0};
+  for (int job = 0; job < 2; job++) measure(&tally, &scene, 0);
+  check_nine_in_ten(&tally, 3);
+  Result result = subtract_both_ways(&scene);
+  if (is_ok(result)) skydiff_drop_Report(&result.ok);
+}
+
+static void test_places_that_are_listed_too(void) {
+  Scene scene = grid_field();
+  add_star(&scene, 512, 512, 0, 60000);
+  scene.after[13 * 20 + 13].flux -= 60000;
+  watch(&scene, (skydiff_Place[]){{687, 687}, {512, 512}, {512, 512}}, 3);
+  Result result = subtract_both_ways(&scene);
+  if (!is_ok(result)) return;
+  check_stars(result.ok, 2);
+  const skydiff_Spot *spots = watched_spots(&scene, result.ok);
+  if (spots) {
+    CHECK(fabs(spots[0].flux + 60000) <= 6000, "the fading is %.0f", spots[0].flux);
+    CHECK(fabs(spots[1].flux - 60000) <= 3000, "the new star has %.0f", spots[1].flux);
+    CHECK(spots[2].flux == spots[1].flux, "a place has two fluxes");
+  }
+  skydiff_drop_Report(&result.ok);
+}
+
+static void test_places_that_cant_be_measured(void) {
+  Scene scene = grid_field();
+  skydiff_Place places[] = {{-3, 500}, {512, 712}, {2000, 10}, {NAN, 40}};
+  watch(&scene, places, 4);
+  Result result = subtract_both_ways(&scene);
+  if (!is_ok(result)) return;
+  size_t found = found_count(result.ok), count = result.ok.spots.size - found;
+  CHECK(count == 1, "%zu watched spots are listed", count);
+  if (count == 1) check_place(result.ok.spots.data[found], places[1], 1);
+  skydiff_drop_Report(&result.ok);
+}
+
+static void test_stars_only(void) {
+  Scene scene = grid_field();
+  add_star(&scene, 512, 512, 0, 60000);
+  add_hot_pixel(&scene, 212, 212, 3000);
+  add_trail(&scene, 112, 812, 912, 812, 2000);
+  watch(&scene, (skydiff_Place[]){{312, 612}}, 1);
+  scene.stars_only = true;
+  Result result = subtract_both_ways(&scene);
+  if (!is_ok(result)) return;
+  check_stars(result.ok, 1);
+  watched_spots(&scene, result.ok);
+  CHECK(result.ok.spike_count == 1 && result.ok.trail_count == 1, "the counts are %d and %d",
+        (int)result.ok.spike_count, (int)result.ok.trail_count);
+  skydiff_drop_Report(&result.ok);
+}
+
+int main(int argc, char **argv) {
+  read_arguments(argc, argv);
+  RUN(test_empty_gaps, 3);
+  RUN(test_faint_stars_in_the_gaps, 3);
+  RUN(test_steady_stars, 3);
+  RUN(test_places_that_are_listed_too, 3);
+  RUN(test_places_that_cant_be_measured, 3);
+  RUN(test_stars_only, 3);
+  return has_any_failed();
+}
