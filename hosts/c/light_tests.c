@@ -89,35 +89,6 @@ static void test_seeing_that_drifts(void) {
   }
 }
 
-// A night within README.md's limits, with any wings and weather.
-static void draw_nights(Scene *scene) {
-  double fwhm = between(2.4, 3.4), betas[] = {2.5, 3, 4.5, INFINITY};
-  scene->archived = night(fwhm, any_depth());
-  scene->last = night(between(fwhm, 4.9), any_depth());
-  scene->archived.beta = scene->last.beta = betas[(int)between(0, 4)];
-  if (between(0, 1) < 0.3 && scene->last.beta < 4) scene->archived.beta = between(2.5, 4.5);
-  scene->last.transparency = between(0.7, 1);
-  scene->last.drift = between(0, 1) < 0.5 ? 0 : between(0, 0.2);
-  scene->last.fwhm = fmin(scene->last.fwhm, 4.9 / (1 + scene->last.drift));
-  if (between(0, 1) < 0.2) scene->last.shift = between(0, 1);
-  if (between(0, 1) < 0.2) {
-    scene->last.wavelength = between(130, 400);
-    scene->last.wave = between(0.2, 0.5) * scene->last.wavelength / sqrt(scene->last.frames);
-    scene->last.wave_angle = between(0, 2 * M_PI);
-  }
-}
-
-// A grid of stars of any brightness, or scattered ones, on any night.
-static Scene any_field(void) {
-  Scene scene = trial.draw % 3 ? field_a() : scattered_field(between(300, 700));
-  double flux = log_between(15000, 200000);
-  for (int n = 0; trial.draw % 3 && n < A_STARS; n++) {
-    scene.before[n].flux = scene.after[n].flux = flux;
-  }
-  draw_nights(&scene);
-  return scene;
-}
-
 static void add_lone_star(Scene *scene, double before, double after) {
   Source place = lone_place(scene);
   add_star(scene, place.x, place.y, before, after);

@@ -121,6 +121,13 @@ bool is_open_sky(const Scene *scene, double x, double y);
 Source lone_place(const Scene *scene);
 
 double any_depth(void);
+
+// A night within README.md's limits, with any wings and weather.
+void draw_nights(Scene *scene);
+
+// A grid of stars of any brightness, or scattered ones, on any night.
+Scene any_field(void);
+
 void read_arguments(int argc, char **argv);
 
 // Starts a test in a process of its own, with random numbers that depend only on its name.
