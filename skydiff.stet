@@ -1,7 +1,7 @@
 // Subtracts a reference star field from a new exposure, and lists what has changed.
 
 import ./src/aperture { Detector }
-import ./src/catalog { describe_spots }
+import ./src/catalog { Catalog, describe_spots }
 import ./src/clearance { Clearance, is_clear }
 import ./src/cloud { is_patchy }
 import ./src/difference { Difference, is_blank_under, is_exact_mask }
@@ -12,12 +12,12 @@ import ./src/matching { Demands, Match, covers, fit_to, match_stars }
 import ./src/refusal { Refusal }
 import ./src/spots { Spot, find_spots }
 import ./src/stars {
-  Search, Stamp, Star, are_apart, are_round_enough, are_stamps_apart, cut_stamp, cut_stamps,
+  Search, Star, are_apart, are_round_enough, are_stamps_apart, cut_stamp, cut_stamps,
   cutting_again_changes_nothing, exposure_sigma, is_among, pick_stars, reference_sigma,
   reference_sky, stars_of, without_galaxies,
 }
 import ./src/trails { find_trails }
-import ./src/watch { Place, measure_places }
+import ./src/watch { Findings, Place, measure_places }
 
 // Start from `default_options`, and change what you need. Every number has to be finite, except in
 // the watch list.
@@ -143,7 +143,7 @@ export fn subtract(
           whole.report.spots.filter(spot => spot.kind is not :spike and spot.kind is not :trail)
         } else {
           whole.report.spots
-        }) + measure_places(options.watch_list, field, whole.change, whole.detector, whole.stamps),
+        }) + measure_places(options.watch_list, field, whole.change, whole.findings),
       )
   }
 
@@ -173,9 +173,9 @@ export fn subtract(
   if pixels.size != area or noise.size != area or mask.size != area { fail :wrong_size }
   if not options.are_valid() { fail :bad_option }
 
-  Survey { report, change, detector, stamps } =
+  Survey { report, change, findings } =
     survey(pair, Options { ..options, stars_only: false, watch_list: [] })
-  watched = measure_places(options.watch_list, pair, change, detector, stamps)
+  watched = measure_places(options.watch_list, pair, change, findings)
   listed = Report { ..report, spots: wanted(report.spots, options.stars_only) + watched }
 
   // These come last, so that even running out of memory leaves the outputs untouched.
@@ -193,7 +193,7 @@ fn wanted(spots: [Spot], stars_only: Bool) -> List<Spot> {
   if stars_only { spots.filter(spot => spot.kind == :star) } else { spots }
 }
 
-data Survey { report: Report, change: Difference, detector: Detector, stamps: List<Stamp> }
+data Survey { report: Report, change: Difference, findings: Findings }
 
 // Does the whole job but for the watch list, and lists every kind of spot that's found.
 fn survey(pair: Pair, options: Options) -> Survey fails Refusal {
@@ -228,7 +228,8 @@ fn survey(pair: Pair, options: Options) -> Survey fails Refusal {
 
   spots = find_spots(pair, change, detector)
   trails = find_trails(spots, pair, change, detector)
-  described = describe_spots(pair, change, detector, stamps, spots, trails)
+  Catalog { spots: described, changes } =
+    describe_spots(pair, change, detector, stamps, spots, trails)
   if is_patchy(pair, change, detector, described, trails) { fail :patchy_cloud }
 
   report = Report {
@@ -241,7 +242,7 @@ fn survey(pair: Pair, options: Options) -> Survey fails Refusal {
     misfit,
   }
 
-  Survey { report, change, detector, stamps }
+  Survey { report, change, findings: Findings { detector, stamps, changes, trails } }
 }
 
 // Fits a kernel to the stamps of exactly these stars, and subtracts. Only claims and tests call

@@ -11,7 +11,14 @@ import ./spots { Spot, is_listable }
 import ./stars { Stamp }
 import ./trails { Trail }
 
-// `spots` and the result come most significant first. `stamps` are the fitted stars'.
+pub data Catalog {
+  spots: List<Spot>,
+  // Each star with its whole light, at the place where it was measured. That's not its spot's, if a
+  // ray has drawn that away.
+  changes: List<Spot>,
+}
+
+// `spots` and the result's come most significant first. `stamps` are the fitted stars'.
 pub fn describe_spots(
   pair: Pair,
   change: Difference,
@@ -19,15 +26,15 @@ pub fn describe_spots(
   stamps: [Stamp],
   spots: [Spot],
   trails: [Trail],
-) -> List<Spot> {
+) -> Catalog {
   proved require every spot in spots { is_listable(spot, change.mask, pair, detector.threshold) }
-  claim every spot in result { is_listable(spot, change.mask, pair, detector.threshold) }
+  claim every spot in result.spots { is_listable(spot, change.mask, pair, detector.threshold) }
 
   // A star keeps the place and the significance that it was found with. One that a ray had hidden
   // is added only where no spot was found.
-  claim every spot in result { is_as_found(spot, spots) }
+  claim every spot in result.spots { is_as_found(spot, spots) }
 
-  if spots.is_empty() { return [] }
+  if spots.is_empty() { return Catalog { spots: [], changes: [] } }
   profile = Profile(pair, stamps, detector.sigma)
   judgment = judge_spots(spots, trails, profile, pair, change, detector)
   var is_listed = List.filled(trails.size, false)
@@ -69,6 +76,7 @@ pub fn describe_spots(
     described.push(spot)
   }
 
+  var changes = List<Spot>()
   for index, light in measure_stars(pair, change, detector, stamps, profile, targets) {
     invariant every item in described {
       is_listable(item, change.mask, pair, detector.threshold) and is_as_found(item, spots)
@@ -76,9 +84,11 @@ pub fn describe_spots(
 
     at = places[index]
     described[at] = Spot { ..described[at], flux: light.flux, flux_error: light.error }
+    changes.push(Spot { ..targets[index].spot, flux: light.flux, flux_error: light.error })
   }
 
-  described.filter(spot => not is_trails_echo(spot, trails)).sorted_by(spot => -spot.significance)
+  listed = described.filter(spot => not is_trails_echo(spot, trails))
+  Catalog { spots: listed.sorted_by(spot => -spot.significance), changes }
 }
 
 spec fn is_as_found(star: Spot, found: [Spot]) -> Bool {

@@ -180,6 +180,20 @@ pub fn Photometer.measure(
   )
 }
 
+// The most that the flux at a spot can be put off by light that's wrong by `errors` in each pixel.
+pub fn Photometer.worst_error(
+  self,
+  pair: Pair,
+  change: Difference,
+  spot: Spot,
+  errors: Patch,
+) -> F64? {
+  if errors.is_blank() { return 0.0 }
+  star = @profile.light_at(spot.x, spot.y, errors.radius, spot.x_offset, spot.y_offset)
+  aperture = try aperture_for(star, @sky, pair, change, spot.x, spot.y)
+  aperture.weights.times(errors).values.sum(error => error.abs())
+}
+
 fn Photometer.with_profile_errors(
   self,
   flux: F64,
@@ -278,16 +292,16 @@ fn Photometer.light_around(
   at: Int,
   neighbors: [Int],
 ) -> Patch {
-  spot = targets[at].spot
-  var light = copy targets[at].foreign
-  for other in neighbors {
-    Spot { x, y, x_offset, y_offset, .. } = targets[other].spot
+  Target { spot, foreign } = targets[at]
+  stars = neighbors.map(other => Spot { ..targets[other].spot, flux: lights[other].flux })
+  @with_stars(foreign, spot, stars)
+}
+
+// Adds the stars to some `light` that's centered on a spot's pixel.
+pub fn Photometer.with_stars(self, take light: Patch, spot: Spot, stars: [Spot]) -> Patch {
+  for Spot { x, y, x_offset, y_offset, flux, .. } in stars {
     (dx, dy) = (F64(x - spot.x) + x_offset, F64(y - spot.y) + y_offset)
-    add_scaled(
-      edit light.values,
-      @profile.light_at(x, y, light.radius, dx, dy).values,
-      lights[other].flux,
-    )
+    add_scaled(edit light.values, @profile.light_at(x, y, light.radius, dx, dy).values, flux)
   }
 
   light

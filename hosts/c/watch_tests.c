@@ -200,6 +200,101 @@ static void test_stars_only(void) {
   skydiff_drop_Report(&result.ok);
 }
 
+// A change that's too faint to list, on any night.
+static double any_faint_change(void) { return (double[]){0, 400, -400}[(int)between(0, 3)]; }
+
+static void add_change(Scene *scene, skydiff_Place place, double change) {
+  add_star(scene, place.x, place.y, fmax(-change, 0), fmax(change, 0));
+}
+
+// Checks rule 19. The mean may be off by a fifth of an error, and by what chance adds. It takes more
+// fluxes to judge their errors, so that's done for all of the draws so far.
+static void check_draw(const Tally *tally) {
+  static int within, count;
+  double total = 0;
+  for (int i = 0; i < tally->count; i++) {
+    total += tally->misses[i] / tally->errors[i];
+    within += fabs(tally->misses[i]) <= 2 * tally->errors[i];
+  }
+  count += tally->count;
+  double bias = total / tally->count;
+  CHECK(fabs(bias) <= 0.2 + 3 / sqrt(tally->count), "the mean is off by %.2f errors", bias);
+  CHECK(count < 250 || within >= 0.9 * count, "%d of %d are within two errors", within, count);
+}
+
+static Scene field_a_on_any_night(void) {
+  Scene field = field_a();
+  draw_nights(&field);
+  return field;
+}
+
+// Several jobs, each of which has something at nine places between field A's stars, which `add_host`
+// adds. A faint change is watched at the distance `away` from each.
+static void check_beside(Scene field, void (*add_host)(Scene *, Source), double flux, double away) {
+  enum { HOSTS = 9 };
+  double change = any_faint_change();
+  Tally tally = {0};
+  for (int job = 0; job < 12; job++) {
+    Scene scene = field;
+    skydiff_Place places[HOSTS];
+    for (int n = 0; n < HOSTS; n++) {
+      double x = 151 + 140 * (n % 3) + between(-1, 1), y = 151 + 140 * (n / 3) + between(-1, 1);
+      add_host(&scene, (Source){.x = x, .y = y, .flux = flux});
+      double angle = between(0, 2 * M_PI);
+      places[n] = (skydiff_Place){x + away * cos(angle), y + away * sin(angle)};
+      add_change(&scene, places[n], change);
+    }
+    watch(&scene, places, HOSTS);
+    measure(&tally, &scene, change);
+  }
+  check_draw(&tally);
+}
+
+static void add_bright_change(Scene *scene, Source host) {
+  double before[] = {0, 1, 0.5}, after[] = {1, 0, 1};
+  int way = trial.draw % 3;
+  add_star(scene, host.x, host.y, before[way] * host.flux, after[way] * host.flux);
+}
+
+static void test_places_beside_any_change(void) {
+  Scene field = field_a_on_any_night();
+  double flux = log_between(10000, 300000);
+  check_beside(field, add_bright_change, flux, between(7, 18));
+}
+
+static void add_any_ray(Scene *scene, Source host) {
+  add_ray(scene, any_ray(host, 0, host.flux, trial.draw % 2));
+}
+
+// A ray in a resampled picture isn't one pixel wide.
+static void test_places_under_any_ray(void) {
+  Scene field = field_a_on_any_night();
+  field.last.shift = 0;
+  double light = log_between(500, 10000);
+  check_beside(field, add_any_ray, light, between(0, 6));
+}
+
+static void test_places_by_any_trail(void) {
+  enum { COUNT = 10 };
+  Scene field = field_a_on_any_night();
+  double change = any_faint_change(), light = log_between(800, 10000), away = between(0, 15);
+  Tally tally = {0};
+  for (int job = 0; job < 8; job++) {
+    Scene scene = field;
+    double y = between(213, 219), slope = between(-0.02, 0.02);
+    add_trail(&scene, 0, y - 256 * slope, 512, y + 256 * slope, light);
+    skydiff_Place places[COUNT];
+    for (int n = 0; n < COUNT; n++) {
+      double x = 50 + 45 * n;
+      places[n] = (skydiff_Place){x, y + (x - 256) * slope + away};
+      add_change(&scene, places[n], change);
+    }
+    watch(&scene, places, COUNT);
+    measure(&tally, &scene, change);
+  }
+  check_draw(&tally);
+}
+
 int main(int argc, char **argv) {
   read_arguments(argc, argv);
   RUN(test_empty_gaps, 3);
@@ -208,5 +303,9 @@ int main(int argc, char **argv) {
   RUN(test_places_that_are_listed_too, 3);
   RUN(test_places_that_cant_be_measured, 3);
   RUN(test_stars_only, 3);
+  RUN_SOME(test_places_beside_any_change, 30);
+  RUN_STRETCHED(test_places_beside_any_change, 15);
+  RUN_SOME(test_places_under_any_ray, 20);
+  RUN_SOME(test_places_by_any_trail, 20);
   return has_any_failed();
 }
