@@ -48,6 +48,7 @@
 - A change that a ray had swallowed gets a spot of its own, which has the significance that's left once the ray's light is taken off.
 - A watched place can't be measured if it isn't a number, or if its nearest pixel is outside the picture or masked.
 - A watched flux leaves out the light of spikes, of trails and of listed stars that are 3.5 pixels or more from its place. Its error allows for what's left of the last two. A change that's nearer counts as the place's own.
+- Watched places that are close take each other's light off, so a flux can depend a little on the rest of the watch list. Two that are under about 1.3 times a star's FWHM apart can't be told apart, and each has some of the other's light unless that's listed.
 - A cosmic ray that's under 8.5 pixels from a trail's line is taken for a piece of the trail too. So is a spot a little further out that has no light of its own once the trail's is taken off. A trail is flagged as near the mask if any of it is masked.
 - Patchy seeing, or a cluster of stars that really change together, can also be refused as `patchy_cloud`. So can a small, real change near the edge, under cloud that thickens unevenly.
 - A spot's error is set to match the scatter of the difference's own empty sky, among places with a like stated noise. That allows for pictures that were resampled to align them, and for noise that's a little understated. It's lowered only if the noise is clearly overstated in every part of the field, and by half at most. The output's noise includes none of this. In a field under about 100 pixels each way, the stated noise is taken at its word.

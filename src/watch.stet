@@ -25,6 +25,9 @@ pub data Findings {
   trails: List<Trail>,
 }
 
+// In a row of faint stars, each round leaves under a third of the light that they share.
+const crowd_rounds = 2
+
 // Returns a spot for each place that can be measured, in order.
 pub fn measure_places(
   places: [Place],
@@ -39,7 +42,17 @@ pub fn measure_places(
   var watched = List<Spot>()
   for number, place in places {
     spot = unmeasured_spot(place, number, pair, change, detector) else continue
-    watched.push(measured(spot, photometer, pair, change, findings) else continue)
+    watched.push(measured(spot, [], photometer, pair, change, findings) else continue)
+  }
+
+  // Places that are close take each other's light off, even if it's too faint to be listed.
+  for _ in 0..crowd_rounds {
+    crowd = Crowd(watched, findings.changes, detector)
+    watched = watched.map(spot => {
+      faint = crowd.beside(spot)
+      if faint.is_empty() { return spot }
+      measured(spot, faint, photometer, pair, change, findings) else spot
+    })
   }
 
   watched
@@ -74,10 +87,12 @@ fn unmeasured_spot(
 const star_misfit = 0.007
 const trail_misfit = 0.03
 
-// Gives a spot its light, without that of spikes, trails and other changes. A change that's under
-// `max_stray` pixels away is the place's own. Only wild pixels leave no answer.
+// Gives a spot its light, without that of spikes, trails, listed changes and the `faint` ones. A
+// listed change that's under `max_stray` pixels away is the place's own. Only wild pixels leave no
+// answer.
 fn measured(
   spot: Spot,
+  faint: [Spot],
   photometer: Photometer,
   pair: Pair,
   change: Difference,
@@ -89,7 +104,7 @@ fn measured(
     star.steps_to(spot.x, spot.y) <= 2 * radius and distance(star, spot) >= max_stray
   })
 
-  wide = photometer.with_stars(Patch.blank(radius + thin_margin), spot, neighbors)
+  wide = photometer.with_stars(Patch.blank(radius + thin_margin), spot, neighbors + faint)
   beside = wide.cropped(radius)
   streaks = trail_light(trails, spot.x, spot.y, radius, detector.sigma)
   others = Hits(spot, wide, pair, change, detector).light.plus(streaks).plus(beside)
@@ -104,4 +119,43 @@ fn measured(
 fn distance(one: Spot, other: Spot) -> F64 {
   ((x1, y1), (x2, y2)) = (one.place(), other.place())
   (x1 - x2).hypot(y1 - y2)
+}
+
+// Two stars can be told apart if they're this many times their Gaussian width from each other.
+const min_spacing = 3.0
+
+// The watched spots that stand for light of their own, so that none is taken off twice. Each is
+// `spacing` from the others and from the listed changes. A cell is `reach` pixels each way.
+type Crowd { spacing: F64, reach: Size, cells: Map<(Int, Int), List<Spot>> }
+
+fn Crowd.new(watched: [Spot], changes: [Spot], detector: Detector) -> Crowd {
+  (spacing, reach) = (min_spacing * detector.sigma, 3 * detector.bell().radius)
+  var crowd = Crowd { spacing, reach, cells: Map() }
+  for spot in watched {
+    // Beside the mask, a flux may rest on too few pixels to say what lies around them.
+    if spot.is_near_mask { continue }
+    if crowd.around(spot).any(other => crowd.are_blended(spot, other)) { continue }
+    if changes.any(star => crowd.are_blended(spot, star)) { continue }
+    crowd.cells.get_or_insert((spot.x / reach, spot.y / reach), []).push(spot)
+  }
+
+  crowd
+}
+
+fn Crowd.are_blended(self, one: Spot, other: Spot) -> Bool { distance(one, other) < @spacing }
+
+// Those that reach a spot's square, and aren't its own light.
+fn Crowd.beside(self, spot: Spot) -> List<Spot> {
+  @around(spot).filter(other => not @are_blended(spot, other))
+}
+
+fn Crowd.around(self, spot: Spot) -> List<Spot> {
+  var near = List<Spot>()
+  for v in -1..=1 {
+    for u in -1..=1 {
+      near.extend(@cells.get((spot.x / @reach + u, spot.y / @reach + v)) else continue)
+    }
+  }
+
+  near.filter(other => other.steps_to(spot.x, spot.y) <= @reach)
 }

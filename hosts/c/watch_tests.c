@@ -295,6 +295,29 @@ static void test_places_by_any_trail(void) {
   check_draw(&tally);
 }
 
+// Each is watched twice, and again from a little way off, and mustn't be taken off its neighbors
+// more than once.
+static void test_faint_stars_in_a_row(void) {
+  enum { STARS = 150 };
+  Scene scene = field_a();
+  scene.last.fwhm = (double[]){3.8, 5}[trial.draw % 2];
+  skydiff_Place places[3 * STARS];
+  for (int n = 0; n < STARS; n++) {
+    skydiff_Place place = {80.3 + 12 * (n % 30), 80.6 + 70 * (n / 30)};
+    add_change(&scene, place, 700);
+    places[3 * n] = places[3 * n + 1] = place;
+    places[3 * n + 2] = (skydiff_Place){place.x + 0.2, place.y};
+  }
+  watch(&scene, places, 3 * STARS);
+  Tally tally = {0};
+  for (int job = 0; job < 4; job++) measure(&tally, &scene, 700);
+  CHECK(fabs(mean_miss(&tally)) <= 50, "the mean flux is off by %.0f", mean_miss(&tally));
+  check_nine_in_ten(&tally, 2);
+  for (int i = 0; i < tally.count; i += 3) {
+    CHECK(tally.misses[i] == tally.misses[i + 1], "a place has two fluxes");
+  }
+}
+
 int main(int argc, char **argv) {
   read_arguments(argc, argv);
   RUN(test_empty_gaps, 3);
@@ -307,5 +330,6 @@ int main(int argc, char **argv) {
   RUN_STRETCHED(test_places_beside_any_change, 15);
   RUN_SOME(test_places_under_any_ray, 20);
   RUN_SOME(test_places_by_any_trail, 20);
+  RUN(test_faint_stars_in_a_row, 2);
   return has_any_failed();
 }
