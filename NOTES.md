@@ -47,7 +47,7 @@
 - A change that a ray has hit has the sign of its own light, whatever the ray's.
 - A change that a ray had swallowed gets a spot of its own, which has the significance that's left once the ray's light is taken off.
 - A watched place can't be measured if it isn't a number, or if its nearest pixel is outside the picture or masked.
-- A watched flux leaves out the light of spikes, of trails and of listed stars that are 3.5 pixels or more from its place. Its error allows for what's left of the last two. A change that's nearer counts as the place's own.
+- A watched flux leaves out the light of spikes, trails, a change that saturates, and listed stars that are 3.5 pixels or more from its place. A change that's nearer counts as the place's own. Its error allows for what's left of those trails and changes.
 - Watched places that are close take each other's light off, so a flux can depend a little on the rest of the watch list. Two that are under about 1.3 times a star's FWHM apart can't be told apart, and each has some of the other's light unless that's listed.
 - A cosmic ray that's under 8.5 pixels from a trail's line is taken for a piece of the trail too. So is a spot a little further out that has no light of its own once the trail's is taken off. A trail is flagged as near the mask if any of it is masked.
 - Patchy seeing, or a cluster of stars that really change together, can also be refused as `patchy_cloud`. So can a small, real change near the edge, under cloud that thickens unevenly.

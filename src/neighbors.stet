@@ -169,6 +169,19 @@ fn masked_neighbor(
   if (star.x - guess.x).hypot(star.y - guess.y) < max_centering_error { star } else { none }
 }
 
+// That change's light, out to `radius` from the spot's pixel.
+pub fn masked_light(
+  spot: Spot,
+  radius: Size,
+  profile: Profile,
+  pair: Pair,
+  change: Difference,
+  detector: Detector,
+) -> Patch {
+  star = masked_neighbor(spot, [], profile, pair, change, detector) else return Patch.blank(radius)
+  light_of([star], spot.x, spot.y, radius)
+}
+
 // Those in the field that are up to `radius` steps from (x, y).
 fn bad_pixels(pair: Pair, x: Int, y: Int, radius: Size) -> List<(Int, Int)> {
   var bad = List<(Int, Int)>()

@@ -15,7 +15,7 @@ import ./stars { Stamp }
 // What's been learned from the fitted stars. The kernel can't move all of a star's wings, so a
 // steady star seems to gain the fraction `leftover` of its light, give or take `scatter`.
 pub type Photometer {
-  profile: Profile,
+  pub readonly profile: Profile,
   sky: List<Patch>,
   smooth: List<Patch>,
   leftover: F64,

@@ -4,7 +4,7 @@ import ./aperture { Aperture, Detector, is_unmasked }
 import ./difference { Difference }
 import ./hits { Hits }
 import ./image { Pair }
-import ./patch { Patch }
+import ./neighbors { masked_light }
 import ./photometry { Light, Photometer }
 import ./profile { Profile }
 import ./spikes { max_stray }
@@ -87,9 +87,9 @@ fn unmeasured_spot(
 const star_misfit = 0.007
 const trail_misfit = 0.03
 
-// Gives a spot its light, without that of spikes, trails, listed changes and the `faint` ones. A
-// listed change that's under `max_stray` pixels away is the place's own. Only wild pixels leave no
-// answer.
+// Gives a spot its light, without that of spikes, trails and other changes, whether those are
+// listed, saturated or `faint`. A listed one that's under `max_stray` pixels away is the place's
+// own. Only wild pixels leave no answer.
 fn measured(
   spot: Spot,
   faint: [Spot],
@@ -104,7 +104,8 @@ fn measured(
     star.steps_to(spot.x, spot.y) <= 2 * radius and distance(star, spot) >= max_stray
   })
 
-  wide = photometer.with_stars(Patch.blank(radius + thin_margin), spot, neighbors + faint)
+  masked = masked_light(spot, radius + thin_margin, photometer.profile, pair, change, detector)
+  wide = photometer.with_stars(masked, spot, neighbors + faint)
   beside = wide.cropped(radius)
   streaks = trail_light(trails, spot.x, spot.y, radius, detector.sigma)
   others = Hits(spot, wide, pair, change, detector).light.plus(streaks).plus(beside)

@@ -262,6 +262,17 @@ static void test_places_beside_any_change(void) {
   check_beside(field, add_bright_change, flux, between(7, 18));
 }
 
+static void add_new_star(Scene *scene, Source host) {
+  add_star(scene, host.x, host.y, 0, host.flux);
+}
+
+// It's masked, so it has no spot.
+static void test_places_beside_a_new_star_that_saturates(void) {
+  Scene field = field_a_on_any_night();
+  double flux = log_between(4e6, 3e7);
+  check_beside(field, add_new_star, flux, between(20, 28));
+}
+
 static void add_any_ray(Scene *scene, Source host) {
   add_ray(scene, any_ray(host, 0, host.flux, trial.draw % 2));
 }
@@ -328,6 +339,7 @@ int main(int argc, char **argv) {
   RUN(test_stars_only, 3);
   RUN_SOME(test_places_beside_any_change, 30);
   RUN_STRETCHED(test_places_beside_any_change, 15);
+  RUN_SOME(test_places_beside_a_new_star_that_saturates, 20);
   RUN_SOME(test_places_under_any_ray, 20);
   RUN_SOME(test_places_by_any_trail, 20);
   RUN(test_faint_stars_in_a_row, 2);
