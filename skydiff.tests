@@ -390,11 +390,14 @@ test "wild pixels that nobody masked give a refusal or sound numbers" {
     photograph(star_grid(0), sharp_night, 1),
     photograph(star_grid(0) + trail, soft_night, 2),
   ]
+  var places = List<Place>()
   for _ in 0..rng.between(1, 40) {
     edit picture = pictures[rng.below(2)]
     picture.saturation = F32.infinity()
     start = rng.below(width * height - 3)
     end = start + rng.between(1, 3)
+    (x, y) = (F64(start % width), F64(start / width))
+    places.extend([Place { x, y }, Place { x: x + 5.5, y: y - 4.3 }])
     value = try rng.choice([F32(9e29), -9e29, 1e-44, 1e-20, 0.0, 1e9, -1e9])
     if rng.chance(0.5) {
       picture.pixels[start..end].fill(value)
@@ -408,6 +411,7 @@ test "wild pixels that nobody masked give a refusal or sound numbers" {
     min_stars: 1,
     degree: i32(rng.below(3)),
     max_misfit: try rng.choice([2.0, 1e300]),
+    watch_list: places,
   }
 
   (report, _) = run(pictures[0], pictures[1], options) catch _ { return }
@@ -417,6 +421,33 @@ test "wild pixels that nobody masked give a refusal or sound numbers" {
     expect spot.flux_error.is_finite() and spot.flux_error >= 0.0
     expect spot.x_offset.abs() <= 0.5 and spot.y_offset.abs() <= 0.5
   }
+}
+
+test "every unmasked place can be watched, for any radius and in a maze of bad pixels" {
+  set_time_limit(120s)
+  (kernel_radius, seeing) = each((2, 0.9), (3, 1.2), (5, 1.6), (9, 2.4))
+  var rng = random.new(kernel_radius)
+  stars = star_grid(0).map(star => Source { ..star, flux: 0.1 * seeing * star.flux })
+  reference = photograph(stars, Night { seeing: 0.9 * seeing, frames: 9.0 }, 1)
+  var exposure = photograph(stars, Night { seeing }, 2)
+  for _ in 0..1000 / kernel_radius.pow(2) { exposure.mask[rng.below(width * 40)] = 1 }
+  places = List.filled_by(200, _ => Place { x: 200.0 * rng.float(), y: 50.0 * rng.float() })
+  options = Options {
+    kernel_radius: i32(kernel_radius),
+    degree: 0,
+    min_stars: 5,
+    watch_list: places,
+  }
+
+  (report, outputs) = run(reference, exposure, options)
+  unmasked = places.filter(place => {
+    (x, y) = (place.x.round().to_int_clamped(0, width - 1), place.y.round().to_int_clamped(0, 50))
+    outputs.mask[index(x, y)] == 0
+  })
+
+  watched = watched_in(report)
+  expect watched.map(spot => spot.place()) == unmasked.map(place => (place.x, place.y))
+  expect 10 * watched.count(spot => spot.significance < 2.0) > 9 * watched.size
 }
 
 type Side = Int where 1 <= it <= 12

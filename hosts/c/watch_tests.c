@@ -222,6 +222,51 @@ static void check_draw(const Tally *tally) {
   CHECK(count < 250 || within >= 0.9 * count, "%d of %d are within two errors", within, count);
 }
 
+static void check_lone_places(Scene field) {
+  enum { COUNT = 40 };
+  double change = any_faint_change();
+  Tally tally = {0};
+  for (int job = 0; job < 4; job++) {
+    Scene scene = field;
+    skydiff_Place places[COUNT];
+    for (int n = 0; n < COUNT; n++) {
+      Source place = lone_place(&scene);
+      places[n] = (skydiff_Place){place.x, place.y};
+      add_change(&scene, places[n], change);
+    }
+    watch(&scene, places, COUNT);
+    measure(&tally, &scene, change);
+  }
+  check_draw(&tally);
+}
+
+static void test_places_in_any_field(void) { check_lone_places(any_field()); }
+
+static void test_places_on_any_sharper_night(void) {
+  Scene field = any_field();
+  field.archived.frames = 9;
+  field.last = night(between(0.85, 1.05) * field.archived.fwhm, 1);
+  field.last.beta = field.archived.beta;
+  check_lone_places(field);
+}
+
+// A tenth of the stars change by too little to be listed or dropped from the fit.
+static void test_faint_variables_among_the_fitted_stars(void) {
+  enum { COUNT = 40 };
+  Scene scene = grid_field();
+  double change = trial.draw % 2 ? 300 : -300;
+  skydiff_Place places[COUNT];
+  for (int n = 0; n < COUNT; n++) {
+    Source *star = &scene.after[10 * n + n / 2 % 5 * 2];
+    star->flux += change;
+    places[n] = (skydiff_Place){star->x, star->y};
+  }
+  watch(&scene, places, COUNT);
+  Tally tally = {0};
+  for (int job = 0; job < 4; job++) measure(&tally, &scene, change);
+  check_draw(&tally);
+}
+
 static Scene field_a_on_any_night(void) {
   Scene field = field_a();
   draw_nights(&field);
@@ -248,6 +293,30 @@ static void check_beside(Scene field, void (*add_host)(Scene *, Source), double 
     measure(&tally, &scene, change);
   }
   check_draw(&tally);
+}
+
+static void add_host_galaxy(Scene *scene, Source host) {
+  Shape shape = {.fwhm = 10 + 2 * (trial.draw % 4), .is_disk = trial.draw % 4 == 0};
+  shape.flattening = between(0, 0.3);
+  shape.angle = between(0, M_PI);
+  add_galaxy(scene, host.x, host.y, host.flux, shape);
+}
+
+static void test_places_on_any_galaxy(void) {
+  Scene field = field_a_on_any_night();
+  double flux = log_between(5e4, 3e6);
+  check_beside(field, add_host_galaxy, flux, between(0, 16));
+}
+
+static void add_steady_star(Scene *scene, Source host) {
+  add_star(scene, host.x, host.y, host.flux, host.flux);
+}
+
+// The stars saturate in half of the draws.
+static void test_places_in_any_bright_stars_wings(void) {
+  Scene field = field_a_on_any_night();
+  double flux = trial.draw % 2 ? log_between(1e5, 4e5) : log_between(2e6, 3e7);
+  check_beside(field, add_steady_star, flux, trial.draw % 2 ? between(8, 16) : between(22, 32));
 }
 
 static void add_bright_change(Scene *scene, Source host) {
@@ -337,6 +406,14 @@ int main(int argc, char **argv) {
   RUN(test_places_that_are_listed_too, 3);
   RUN(test_places_that_cant_be_measured, 3);
   RUN(test_stars_only, 3);
+  RUN_SOME(test_places_in_any_field, 40);
+  RUN_STRETCHED(test_places_in_any_field, 20);
+  RUN_STRETCHED(test_places_on_any_sharper_night, 20);
+  RUN_SOME(test_faint_variables_among_the_fitted_stars, 10);
+  RUN_SOME(test_places_on_any_galaxy, 20);
+  RUN_STRETCHED(test_places_on_any_galaxy, 10);
+  RUN_SOME(test_places_in_any_bright_stars_wings, 20);
+  RUN_STRETCHED(test_places_in_any_bright_stars_wings, 10);
   RUN_SOME(test_places_beside_any_change, 30);
   RUN_STRETCHED(test_places_beside_any_change, 15);
   RUN_SOME(test_places_beside_a_new_star_that_saturates, 20);
