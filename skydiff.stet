@@ -17,7 +17,7 @@ import ./src/stars {
   reference_sky, stars_of, without_galaxies,
 }
 import ./src/trails { find_trails }
-import ./src/watch { Findings, Place, measure_places }
+import ./src/watch { Findings, Place, are_in_order, is_rated, is_watching, measure_places }
 
 // Start from `default_options`, and change what you need. Every number has to be finite, except in
 // the watch list.
@@ -126,6 +126,14 @@ export fn subtract(
     }
   }
 
+  // A watched spot is at its own place in the list, and its significance is its flux over its
+  // error.
+  claim if succeeds {
+    every spot in result.spots {
+      if spot.kind == :watched { is_watching(spot, options.watch_list) and is_rated(spot) }
+    }
+  }
+
   // With or without `stars_only` or a watch list, the answer is that of the same survey, which is
   // never told of them. The one only takes the spikes and the trails off its list, and the other
   // only adds its own spots after the rest.
@@ -137,17 +145,21 @@ export fn subtract(
       and identical(noise, whole.change.noise)
       and mask == whole.change.mask
       and identical(result, Report { ..whole.report, spots: result.spots })
-      and identical(
-        result.spots,
-        (if options.stars_only {
-          whole.report.spots.filter(spot => spot.kind is not :spike and spot.kind is not :trail)
-        } else {
-          whole.report.spots
-        }) + measure_places(options.watch_list, field, whole.change, whole.findings),
-      )
+      and is_list_of(result.spots, whole.report.spots, options.stars_only)
   }
 
-  // Nor do they change which jobs are refused.
+  // The watched spots come from that survey too, so `stars_only` doesn't change them.
+  claim if succeeds {
+    pair_up(reference, exposure) is some(field)
+      and survey(field, everything) returns whole
+      and if measure_places(
+        options.watch_list, field, whole.change, whole.findings,
+      ) returns watched {
+        identical(result.spots.last_items(watched.size), watched)
+      }
+  }
+
+  // Neither option changes which jobs are refused.
   claim if pair_up(reference, exposure) is some(field) and everything.are_valid() {
     spec area = reference.pixels.size
     if (old pixels).size == area and (old noise).size == area and (old mask).size == area {
@@ -176,7 +188,8 @@ export fn subtract(
   Survey { report, change, findings } =
     survey(pair, Options { ..options, stars_only: false, watch_list: [] })
   watched = measure_places(options.watch_list, pair, change, findings)
-  listed = Report { ..report, spots: wanted(report.spots, options.stars_only) + watched }
+  prove every spot in watched { is_clear(pair, spot.x, spot.y, options.kernel_radius) }
+  listed = Report { ..report, spots: full_list(report.spots, watched, options.stars_only) }
 
   // These come last, so that even running out of memory leaves the outputs untouched.
   pixels.copy_from(change.pixels)
@@ -185,12 +198,37 @@ export fn subtract(
   listed
 }
 
-fn wanted(spots: [Spot], stars_only: Bool) -> List<Spot> {
-  claim every kept in result {
-    any spot in spots { identical(kept, spot) }
+// Whether the list has the spots that were found and asked for, and then only watched ones, in
+// order.
+spec fn is_list_of(list: [Spot], found: [Spot], stars_only: Bool) -> Bool {
+  kept = if stars_only {
+    found.filter(spot => spot.kind is not :spike and spot.kind is not :trail)
+  } else {
+    found
   }
 
-  if stars_only { spots.filter(spot => spot.kind == :star) } else { spots }
+  list.size >= kept.size
+    and identical(list[..kept.size], kept)
+    and kept.all(spot => spot.kind != :watched)
+    and list[kept.size..].all(spot => spot.kind == :watched)
+    and are_in_order(list[kept.size..])
+}
+
+fn full_list(found: [Spot], watched: [Spot], stars_only: Bool) -> List<Spot> {
+  proved require found.all(spot => spot.kind != :watched)
+  proved require watched.all(spot => spot.kind == :watched), are_in_order(watched)
+  claim is_list_of(result, found, stars_only)
+  claim identical(result.last_items(watched.size), watched)
+  claim every kept in result {
+    (any spot in found { identical(kept, spot) }) or any spot in watched { identical(kept, spot) }
+  }
+
+  claim if not stars_only {
+    result.count(spot => spot.kind == :spike) == found.count(spot => spot.kind == :spike)
+      and result.count(spot => spot.kind == :trail) == found.count(spot => spot.kind == :trail)
+  }
+
+  if stars_only { found.filter(spot => spot.kind == :star) + watched } else { found + watched }
 }
 
 data Survey { report: Report, change: Difference, findings: Findings }
@@ -202,7 +240,12 @@ fn survey(pair: Pair, options: Options) -> Survey fails Refusal {
     every spot in result.report.spots {
       is_clear(pair, spot.x, spot.y, options.kernel_radius)
         and spot.significance >= options.spot_threshold
+        and spot.kind != :watched
     }
+  }
+
+  claim if succeeds {
+    is_exact_mask(result.change.mask, pair, options.kernel_radius)
   }
 
   clearance = Clearance(pair)

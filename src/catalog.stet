@@ -64,7 +64,7 @@ pub fn describe_spots(
       is_listable(item, change.mask, pair, detector.threshold) and is_as_found(item, spots)
     }
 
-    spot = target.spot
+    spot = Spot { ..target.spot, kind: :star }
     if not (is_unmasked(change.mask, pair, spot.x, spot.y)
         and spot.significance >= detector.threshold) {
       continue

@@ -58,7 +58,9 @@ pub fn Spot.steps_to(self, x: Int, y: Int) -> Int { max((@x - x).abs(), (@y - y)
 // Returns the spots, the most significant first, with rough fluxes.
 pub fn find_spots(pair: Pair, change: Difference, detector: Detector) -> List<Spot> {
   claim every spot in result { is_unmasked(change.mask, pair, spot.x, spot.y) }
-  claim every spot in result { spot.significance >= detector.threshold }
+  claim every spot in result {
+    spot.significance >= detector.threshold and spot.kind != :watched
+  }
 
   bell = detector.bell()
   radius = bell.radius
@@ -98,7 +100,7 @@ fn measure_peak(
   y: Int,
 ) -> Spot? {
   claim if result is some(spot) {
-    spot.x == x and spot.y == y and spot.significance >= detector.threshold
+    spot.x == x and spot.y == y and spot.significance >= detector.threshold and spot.kind == :star
   }
 
   x_offset = vertex(response.at(x - 1, y), response.at(x, y), response.at(x + 1, y))
@@ -181,7 +183,9 @@ fn search_glows(
 }
 
 pub spec fn is_listable(spot: Spot, mask: [u8], pair: Pair, threshold: F64) -> Bool {
-  is_unmasked(mask, pair, spot.x, spot.y) and spot.significance >= threshold
+  is_unmasked(mask, pair, spot.x, spot.y)
+    and spot.significance >= threshold
+    and spot.kind != :watched
 }
 
 // Cuts the field into tiles that fit inside the bell. Of each one where the response is more than

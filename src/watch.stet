@@ -25,6 +25,32 @@ pub data Findings {
   trails: List<Trail>,
 }
 
+// Whether the spot is a watched one, exactly at the place that has its number.
+pub spec fn is_watching(spot: Spot, places: [Place]) -> Bool {
+  spot.kind == :watched
+    and spot.watch_number is some(number)
+    and 0 <= number < places.size
+    and places[number].x.round().to_int() == spot.x
+    and places[number].y.round().to_int() == spot.y
+    and identical(spot.x_offset, places[number].x - F64(spot.x))
+    and identical(spot.y_offset, places[number].y - F64(spot.y))
+}
+
+pub spec fn is_rated(spot: Spot) -> Bool {
+  identical(spot.significance, spot.flux.abs() / spot.flux_error)
+}
+
+spec fn is_sound(spot: Spot, places: [Place], pair: Pair, change: Difference) -> Bool {
+  is_watching(spot, places) and is_rated(spot) and is_unmasked(change.mask, pair, spot.x, spot.y)
+}
+
+// Whether the numbers rise, so that none comes twice.
+pub spec fn are_in_order(watched: [Spot]) -> Bool {
+  every at in 1..watched.size {
+    (watched[at - 1].watch_number else 0) < (watched[at].watch_number else 0)
+  }
+}
+
 // In a row of faint stars, each round leaves under a third of the light that they share.
 const crowd_rounds = 2
 
@@ -35,18 +61,30 @@ pub fn measure_places(
   change: Difference,
   findings: Findings,
 ) -> List<Spot> {
+  claim every spot in result { is_sound(spot, places, pair, change) }
+  claim are_in_order(result)
+
   if places.is_empty() { return [] }
   Findings { detector, stamps, .. } = findings
   profile = Profile(pair, stamps, detector.sigma) else return []
   photometer = Photometer(pair, change, detector, stamps, profile) else return []
   var watched = List<Spot>()
   for number, place in places {
+    invariant every item in watched {
+      is_sound(item, places, pair, change) and (item.watch_number else 0) < number
+    }
+
+    invariant are_in_order(watched)
+
     spot = unmeasured_spot(place, number, pair, change, detector) else continue
     watched.push(measured(spot, [], photometer, pair, change, findings) else continue)
   }
 
   // Places that are close take each other's light off, even if it's too faint to be listed.
   for _ in 0..crowd_rounds {
+    invariant every item in watched { is_sound(item, places, pair, change) }
+    invariant are_in_order(watched)
+
     crowd = Crowd(watched, findings.changes, detector)
     watched = watched.map(spot => {
       faint = crowd.beside(spot)
@@ -98,6 +136,15 @@ fn measured(
   change: Difference,
   findings: Findings,
 ) -> Spot? {
+  claim if result is some(lit) {
+    is_rated(lit) and identical(lit, Spot {
+      ..spot,
+      flux: lit.flux,
+      flux_error: lit.flux_error,
+      significance: lit.significance,
+    })
+  }
+
   Findings { detector, changes, trails, .. } = findings
   radius = detector.square_radius()
   neighbors = changes.filter(star => {
