@@ -10,11 +10,12 @@ done
 
 dist/tests
 
-# The demo lists the star that faded, the one that appeared, the cosmic ray, the satellite and
-# nothing else.
+# The demo lists the star that faded, the one that appeared, the cosmic ray, the satellite, the
+# watched place and nothing else.
 dist/demo dist/demo.pgm > dist/demo.txt
 grep -q '^(140\.0, 379\.9) flux -' dist/demo.txt
 grep -q '^(300\.2, 200\.4) flux +' dist/demo.txt
 grep -q '^(100\.., 1[12].\..) spike' dist/demo.txt
 test "$(grep -c ') trail from' dist/demo.txt)" = 1
-test "$(grep -c sigma dist/demo.txt)" = 4
+grep -q '^(380\.4, 290\.7) watched #0, flux +' dist/demo.txt
+test "$(grep -c sigma dist/demo.txt)" = 5

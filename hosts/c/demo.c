@@ -26,7 +26,10 @@ static bool save_panels(const char *path, const Frame panels[3], const double sk
 
 static void print_spot(skydiff_Spot spot) {
   printf("(%.1f, %.1f) ", spot.x + spot.x_offset, spot.y + spot.y_offset);
-  if (spot.kind == skydiff_Kind_star) printf("flux %+.0f, error %.0f", spot.flux, spot.flux_error);
+  if (spot.kind == skydiff_Kind_watched) printf("watched #%d, ", (int)spot.watch_number.value);
+  if (spot.kind == skydiff_Kind_star || spot.kind == skydiff_Kind_watched) {
+    printf("flux %+.0f, error %.0f", spot.flux, spot.flux_error);
+  }
   if (spot.kind == skydiff_Kind_spike) printf("spike");
   if (spot.kind == skydiff_Kind_trail) {
     skydiff_Ends ends = spot.ends.value;
@@ -39,7 +42,7 @@ int main(int argc, char **argv) {
   Night archived = {.fwhm = 2.6, .transparency = 1, .sky = 200, .frames = 9};
   Night last = {.fwhm = 3.8, .drift = 0.15, .transparency = 0.85, .sky = 600, .sky_slope = 0.1,
                 .frames = 1};
-  Source stars[STARS + 3];
+  Source stars[STARS + 4];
   scatter_stars(stars, STARS, SIDE, SIDE, 1);
   stars[0] = (Source){.x = 140.0, .y = 380.0, .flux = 30000};
   Frame reference = photograph(stars, STARS, SIDE, SIDE, archived, 2);
@@ -51,12 +54,17 @@ int main(int argc, char **argv) {
   // A cosmic ray has struck too, and a satellite has passed.
   stars[STARS + 1] = (Source){.x = 100, .y = 120, .flux = 2000, .is_spike = true};
   stars[STARS + 2] = (Source){.x = 200, .y = 470, .dx = 260, .dy = -150, .flux = 1000};
-  Frame exposure = photograph(stars, STARS + 3, SIDE, SIDE, last, 3);
+
+  // Last month's supernova is now too faint to be found, so it's watched.
+  skydiff_Place watched[] = {{.x = 380.4, .y = 290.7}};
+  stars[STARS + 3] = (Source){.x = watched[0].x, .y = watched[0].y, .flux = 700};
+  Frame exposure = photograph(stars, STARS + 4, SIDE, SIDE, last, 3);
   for (int y = 0; y < 150; y++) exposure.mask[y * SIDE + 420] = 1;
 
   Frame out = new_frame(SIDE, SIDE);
   skydiff_Image before = image_of(&reference), after = image_of(&exposure);
   skydiff_Options options = skydiff_default_options();
+  options.watch_list = (skydiff_PlaceSlice){watched, sizeof watched / sizeof *watched};
   skydiff_ReportOrRefusal result = skydiff_subtract(&before, &after, &options,
                                                     (skydiff_MutableF32Slice){out.pixels, out.area},
                                                     (skydiff_MutableF32Slice){out.noise, out.area},

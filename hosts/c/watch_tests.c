@@ -398,6 +398,20 @@ static void test_faint_stars_in_a_row(void) {
   }
 }
 
+// The places fall on stars, in their wings and on each other.
+static void test_a_long_list(void) {
+  static skydiff_Place places[MAX_FLUXES];
+  for (int n = 0; n < MAX_FLUXES; n++) {
+    places[n].x = between(7, 1016);
+    places[n].y = between(7, 1016);
+  }
+  Scene scene = deep_field_b(3.8);
+  watch(&scene, places, MAX_FLUXES);
+  Tally tally = {0};
+  measure(&tally, &scene, 0);
+  check_draw(&tally);
+}
+
 int main(int argc, char **argv) {
   read_arguments(argc, argv);
   RUN(test_empty_gaps, 3);
@@ -420,5 +434,6 @@ int main(int argc, char **argv) {
   RUN_SOME(test_places_under_any_ray, 20);
   RUN_SOME(test_places_by_any_trail, 20);
   RUN(test_faint_stars_in_a_row, 2);
+  RUN(test_a_long_list, 1);
   return has_any_failed();
 }
