@@ -2,7 +2,7 @@
 
 A library for C programs that subtracts a reference star field from a new exposure, and lists what has changed.
 
-It picks bright, isolated stars, drops those that the others show to have changed, and fits a small kernel that blurs the reference to match the exposure and varies across the field. Then it subtracts the blurred reference and the difference between the two skies, and searches what's left with a filter shaped like a star. Where a galaxy or a bright star leaves a glow, it fits that too, and looks for stars that stand clear of it. Each spot is then called a star, a spike or a trail, and each star's whole light is measured with a profile that's fitted to the same isolated stars. It opens no files, and its positions are pixels, counted from 0.
+It picks bright, isolated stars, drops those that the others show to have changed, and fits a small kernel that blurs the reference to match the exposure and varies across the field. Then it subtracts the blurred reference and the difference between the two skies, and searches what's left with a filter shaped like a star. Where a galaxy or a bright star leaves a glow, it fits that too, and looks for stars that stand clear of it. Each spot is then called a star, a spike or a trail, and each star's whole light is measured with a profile that's fitted to the same isolated stars. So is the light at any places that you ask it to watch. It opens no files, and its positions are pixels, counted from 0.
 
 ## Building it
 
@@ -13,7 +13,7 @@ cc -O2 -iquote dist/c hosts/c/demo.c hosts/c/telescope.c \
 dist/demo dist/demo.pgm
 ```
 
-The demo simulates two nights, between which one star fades and another appears. The second also has a cosmic ray and a satellite. It saves both beside their difference, and prints:
+The demo simulates two nights, between which one star fades and another appears. The second also has a cosmic ray, a satellite and a supernova that's too faint to be found, whose place is watched. It saves both beside their difference, and prints:
 
 ```text
 30 stars, flux scale 0.826, FWHM 4.3, misfit 0.98
@@ -21,6 +21,7 @@ The demo simulates two nights, between which one star fades and another appears.
 (296.8, 414.1) trail from (460, 320) to (200, 470), 23.3 sigma
 (100.0, 120.0) spike, 21.7 sigma
 (300.2, 200.4) flux +3733, error 275, 15.4 sigma
+(380.4, 290.7) watched #0, flux +512, error 249, 2.1 sigma
 ```
 
 ## Calling it
@@ -36,13 +37,23 @@ Each spot has a `kind`:
 
 - A **spike** is light that's one pixel wide, in either picture: a hot pixel or a cosmic ray's track. A long track may give several.
 - A **trail** is a straight streak in the exposure that's as wide as a star. It's listed once, on its line, with the significance of its strongest piece. Its `ends` are those of its unmasked part.
-- A **star** is anything else, and anything in doubt. Its `flux` is its total light, and `flux_error` is one standard deviation of that. For the other kinds, those two are only rough.
+- A **watched** spot is a place on your watch list, and is no discovery.
+- A **star** is anything else, and anything in doubt. Its `flux` is its total light, and `flux_error` is one standard deviation of that. For a spike or a trail, those two are only rough.
 
-With the option `stars_only`, the list has just the stars. The report's `spike_count` and `trail_count` are the same either way.
+With the option `stars_only`, the spikes and the trails are left off the list. The report's `spike_count` and `trail_count` are the same either way.
+
+To follow known objects, set the option `watch_list` to any number of places:
+
+```c
+skydiff_Place places[] = {{.x = 380.4, .y = 290.7}, {.x = 61.2, .y = 455.0}};
+options.watch_list = (skydiff_PlaceSlice){places, 2};
+```
+
+Each gets a watched spot, however little has changed there, and whatever else is listed there. Those come after the other spots, in your order, and `watch_number.value` is the place's number in your list, counted from 0. Each is measured exactly at its place. Its `flux` and `flux_error` are like a star's, and its `significance` is the size of the one over the other. A place gets no spot if it isn't a number, or if its nearest pixel is outside the picture or masked, as it is when the object saturates. Nothing else about the job changes.
 
 Only the reference is blurred, so use the sharpest one that you have. If the exposure's stars are under 0.8 times as wide as the reference's, by the median over the isolated stars, the job is refused as `too_sharp`. If either picture's brightest fitted stars are over about 1.5 times as long as they're wide, it's refused as `too_stretched`.
 
-A call keeps no state, so several threads may call at once. A pair of 4096 × 4096 pictures takes about 10 seconds on one core, or 30 if it's very crowded, and about 13 bytes of working memory for each pixel. Stretched stars add up to a quarter to that time. Each spot takes about a millisecond, half of it for its kind and its light. Overlapping buffers or a lack of memory abort the process, unless the call is inside `skydiff_TRY`.
+A call keeps no state, so several threads may call at once. A pair of 4096 × 4096 pictures takes about 10 seconds on one core, or 30 if it's very crowded, and about 13 bytes of working memory for each pixel. Stretched stars add up to a quarter to that time. Each spot takes about a millisecond, half of it for its kind and its light. A watched place takes half a millisecond to one, or three times that if others are within about 20 pixels. Overlapping buffers or a lack of memory abort the process, unless the call is inside `skydiff_TRY`.
 
 ## Its limits
 
@@ -59,6 +70,12 @@ These are for the default options, and stars that are up to 5 pixels wide and up
 Nearer than that it may take more, though nearly all such changes are still listed from 3 pixels outside a mask. Within about 6 pixels of a bright star, it can take a tenth of that star's light, or more on a soft night. On the core of a star, or of a galaxy that's about as sharp, a change has to be about five times `tolerance`.
 
 **Light.** For stars of 10 sigma or more that are clear of masks, spikes and trails, the median flux is within 5% of the truth in each part of the field, or 10% on a galaxy or in a bright star's wings. Nine in ten are within two errors of it. That's for Gaussian stars, and Moffat ones with a beta of 2.5 or more. Light that lies further out than such a profile allows isn't counted. An error is never under 2.5% of its flux, for the profile's sake, and the stars of one exposure share most of that part.
+
+**Watched places.** Wherever a star's flux holds, so does a watched one, however faint. Its mean is right to about a fifth of its error, and nine in ten are within two errors of the truth. The light of spikes, trails and other changes is taken off, but a listed star that's under 3.5 pixels from a place counts as that place's own.
+
+- *On a fitted star.* A change that's too small to get the star dropped is partly taken up by the kernel. One such star among 50 loses about 3% of its change. If the stars that decide most of the kernel all change a little in the same way, that's taken for cloud, and much of it is lost. A steady, bright star may seem to change by up to about 0.2% of its light, or a third of its error.
+- *Close places* take each other's light off, if they're about 1.3 times a star's FWHM apart or more. Nearer ones share their light. In a grid of places under 10 pixels apart, a faint flux may be up to a tenth low.
+- *What isn't taken off.* A change that's neither listed nor watched, such as one whose middle is masked, can put a flux within about 20 pixels off by a sixth of its light, or more if they overlap. One that saturates is taken off. A hot pixel under about seven times the noise may be taken for light, as it may in a star.
 
 **Spikes.** One that's listed at 10 sigma or more is called a spike if its picture wasn't resampled and has stars at least 2.5 pixels wide. That holds on a steady star too, and 6 pixels or more from the center of a real change, however bright. Noise leaves one in several thousand as a star. The worst case is a track that only just reaches 10 sigma on the core of a star 2.5 pixels wide in the reference, at about one in 500.
 
@@ -107,14 +124,16 @@ For every call that returns:
 - The difference and its noise are exactly what a fit to just the reported stars gives, so a star that was dropped has no say in the kernel. That fit sees only their stamps, and every pixel that's read for a stamp is good.
 - An output pixel is masked exactly when its kernel touches a bad pixel of either picture, or leaves the field. A pixel is bad exactly when it's masked, saturated or no measurement, as NOTES.md lists, so an ordinary one never counts as bad.
 - The difference and its noise are finite, which is checked on every call, and are 0 under the mask.
-- No listed spot, of any kind, is centered on a masked pixel, and each one's significance is at least `spot_threshold`.
+- No listed spot, of any kind, is centered on a masked pixel, and each one's significance is at least `spot_threshold` unless it's watched.
 - `stars_only` takes exactly the spikes and the trails off the list, and keeps the order. The rest of the report, the three outputs and whether the job is refused are the same without it.
+- A watch list only adds watched spots, after all of the others. Those others, the rest of the report, the three outputs and whether the job is refused are the same without it, and nothing that was found is called watched.
+- Each watched spot has the number of a place in the list, that place's nearest pixel and its offset from there. The numbers rise, so none comes twice. Its significance is the size of its flux over its error. That every unmasked place gets its spot, and that the light is measured just there, are only tested.
 - The report's two counts are those of the spikes and the trails in the full list.
 - Each listed star has the place and the significance of a spot that the search found, unless the search found none within two pixels of it. That such a star is a change which a ray had hidden is only tested.
 
 These proofs stop short in three places:
 
-- Apart from the first and the one about `stars_only`, they're about jobs that succeed. Code that refused every job would meet them.
+- Apart from the first, and what's said of refusals under `stars_only` and a watch list, they're about jobs that succeed. Code that refused every job would meet them.
 - The fit to just the reported stars shares the library's own arithmetic. So the proof says which stars were used, and not that the kernel is right. It also supposes that this fit gives an answer.
 - The claim about a stamp's pixels covers the two functions that read them today, `Image.pixel_at` and `Image.variance_at`.
 
@@ -130,6 +149,7 @@ All of the tests use simulated skies. None uses real telescope data.
 - The significances on empty sky, against the scatter in a nearly empty field on the same nights. `sh slow/ratings.sh` draws about 300 fields, and `stet test --scripts` runs about 80 of them.
 - That a real change is never called a spike or a trail. Every test of a change expects a star. `sh slow/kinds.sh` also draws about 1,200 fields with cosmic rays, alone or beside changes, or with the changes that look most like them, and `sh slow/trails.sh` about 340 with trails or rows of stars.
 - The fluxes and their errors, for new, vanished and variable stars. `sh slow/light.sh` draws about 250 fields, with several jobs in each. `stet test --scripts` runs the fixed cases of these three scripts, and a fifth of their other draws.
+- The watched fluxes and their errors: on empty sky, on stars and galaxies, in bright wings, beside changes, rays and trails, and in rows. `sh slow/watch.sh` draws about 270 fields, with several jobs in each, and `stet test --scripts` runs about 70 of them. The three limits on watched places were measured by hand.
 - That spikes and trails neither pass for cloud nor hide it. `sh slow/clouds.sh` draws about 500 clear and cloudy nights, and `stet test --scripts` runs about 120 of them.
 - The limits above, for bright light, cloud and rings. Those for cloud are tested with round stars only. A masked seam is tested, and so is a new star that saturates. The limits for rounded pixels, for faint and resampled spikes, for rays nearer than 6 pixels to a change, for faint, short and saturated trails and for those in a crowd or in the reference were measured by hand. So were the rates for stars that are stretched past 1.3.
 - Calls from C: a whole 2048 × 4096 chip, several threads at once, and untouched output when memory runs out.
