@@ -53,7 +53,7 @@ static void test_a_trail_across_a_cloud(void) {
 }
 
 // A sparse grid, a large one, or a scattered field that may be a crowd.
-static Scene any_field(void) {
+static Scene any_clear_field(void) {
   Scene scene = trial.draw % 4 == 0   ? field_a()
                 : trial.draw % 4 == 1 ? deep_field_b(0)
                                       : scattered_field(log_between(300, 1800));
@@ -108,7 +108,7 @@ static Result preview(const Scene *scene) {
 
 // A night with a few real changes is cloudy with the intruder only if it is without.
 static void check_a_clear_night(void (*add_intruder)(Scene *, Source)) {
-  Scene scene = any_field();
+  Scene scene = any_clear_field();
   for (int i = 0; i < 2; i++) scene.after[any_clear_star(&scene)].flux *= i ? 1.6 : 0.5;
   Scene hit = scene;
   add_intruder(&hit, scene.before[any_clear_star(&scene)]);
@@ -140,7 +140,7 @@ static int count_dimmed(const Scene *scene, Result result) {
 
 // A cloud that takes a tenth from ten stars puts them on the list only if it does so by itself.
 static void check_a_cloudy_night(void (*add_intruder)(Scene *, Source)) {
-  Scene clear = any_field(), scene;
+  Scene clear = any_clear_field(), scene;
   Source middle;
   do {
     scene = clear;
