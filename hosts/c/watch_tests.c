@@ -207,8 +207,8 @@ static void add_change(Scene *scene, skydiff_Place place, double change) {
   add_star(scene, place.x, place.y, fmax(-change, 0), fmax(change, 0));
 }
 
-// Checks rule 19. The mean may be off by a fifth of an error, and by what chance adds. It takes more
-// fluxes to judge their errors, so that's done for all of the draws so far.
+// Checks rule 19. The mean may be off by a fifth of an error, and by what chance adds. It takes
+// more fluxes to judge their errors, so that's done for all of the draws so far.
 static void check_draw(const Tally *tally) {
   static int within, count;
   double total = 0;
@@ -273,8 +273,8 @@ static Scene field_a_on_any_night(void) {
   return field;
 }
 
-// Several jobs, each of which has something at nine places between field A's stars, which `add_host`
-// adds. A faint change is watched at the distance `away` from each.
+// Several jobs, each of which has something at nine places between field A's stars, which
+// `add_host` adds. A faint change is watched at the distance `away` from each.
 static void check_beside(Scene field, void (*add_host)(Scene *, Source), double flux, double away) {
   enum { HOSTS = 9 };
   double change = any_faint_change();
