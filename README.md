@@ -120,22 +120,25 @@ A star is beyond the fitted ones if it's outside the smallest convex outline tha
 For every call that returns:
 
 - A refusal leaves all three output buffers as they were.
-- A job that succeeds reports at least `min_stars` stars. None of them has a bad pixel, in either picture, within a stamp's reach, which is `kernel_radius` plus the larger of the two radii. No two are within that reach of each other, so none is counted twice.
-- The difference and its noise are exactly what a fit to just the reported stars gives, so a star that was dropped has no say in the kernel. That fit sees only their stamps, and every pixel that's read for a stamp is good.
-- An output pixel is masked exactly when its kernel touches a bad pixel of either picture, or leaves the field. A pixel is bad exactly when it's masked, saturated or no measurement, as NOTES.md lists, so an ordinary one never counts as bad.
-- The difference and its noise are finite, which is checked on every call, and are 0 under the mask.
-- No listed spot, of any kind, is centered on a masked pixel, and each one's significance is at least `spot_threshold` unless it's watched.
-- `stars_only` takes exactly the spikes and the trails off the list, and keeps the order. The rest of the report, the three outputs and whether the job is refused are the same without it.
-- A watch list only adds watched spots, after all of the others. Those others, the rest of the report, the three outputs and whether the job is refused are the same without it, and nothing that was found is called watched.
-- Each watched spot has the number of a place in the list, that place's nearest pixel and its offset from there. The numbers rise, so none comes twice. Its significance is the size of its flux over its error. That every unmasked place gets its spot, and that the light is measured just there, are only tested.
-- The report's two counts are those of the spikes and the trails in the full list.
-- Each listed star has the place and the significance of a spot that the search found, unless the search found none within two pixels of it. That such a star is a change which a ray had hidden is only tested.
+- `stars_only` and a watch list don't change whether a job is refused.
 
-These proofs stop short in three places:
+For every job that succeeds:
 
-- Apart from the first, and what's said of refusals under `stars_only` and a watch list, they're about jobs that succeed. Code that refused every job would meet them.
-- The fit to just the reported stars shares the library's own arithmetic. So the proof says which stars were used, and not that the kernel is right. It also supposes that this fit gives an answer.
-- The claim about a stamp's pixels covers the two functions that read them today, `Image.pixel_at` and `Image.variance_at`.
+- **The fitted stars.** There are at least `min_stars` of them. Each one's *stamp*, the square that the fit reads around it, has no bad pixel in either picture. A stamp reaches `kernel_radius` plus the larger of the two radii each way. No fitted star is in another's stamp, so none is counted twice.
+- **The kernel.** The difference and its noise are exactly what a fit to just those stars' stamps gives, so a star that was dropped has no say in the kernel.
+- **The mask.** An output pixel is masked exactly when its kernel touches a bad pixel of either picture, or leaves the field. A pixel is bad exactly when it's masked, saturated or no measurement, as NOTES.md lists.
+- **The outputs.** The difference and its noise are 0 under the mask. That they're finite is checked on every call.
+- **The spots.** No spot's pixel (`x`, `y`) is masked, whatever its kind. Each one's significance is at least `spot_threshold`, unless it's watched.
+- **`stars_only`** takes exactly the spikes and the trails off the list, and keeps the order. The three outputs and the rest of the report don't change, and the report counts the spikes and the trails either way.
+- **A watch list** only adds spots of the kind `watched`, after all of the others. No other spot has that kind. The other spots, the three outputs and the rest of the report don't change.
+- **A watched spot** is at the place whose number it gives. The numbers rise, so none comes twice. Its significance is the size of its flux over its error.
+
+These proofs stop short in four places:
+
+- They don't say that any job is accepted, or that anything is listed. Code that refused every job, or listed no spots, would meet them. So it's only tested that a change is found, and that each unmasked place on a watch list gets its spot. [REVIEWS.md](REVIEWS.md) has a job in which no place does.
+- They don't say that a spot's kind, flux or error is right, that a change is listed at its true place, or that a watched flux was measured at its place.
+- They say which stars the kernel was fitted to, and not that those are steady or that the kernel is right. They also suppose that a fit to just those stars gives an answer.
+- That no bad pixel is read into a stamp is proved for the two functions that read them today, `Image.pixel_at` and `Image.variance_at`.
 
 ## What's only tested
 
