@@ -51,3 +51,50 @@ README.md or NOTES.md names each of these, but for the last two. The width is 3.
 - **A trail along the mask's edge** gives about 70 stars, if it runs along row 10 with 10,000 for each pixel. At width 5, so does one along row 13, with about 60 stars in 9 jobs of 10.
 - **A high `spot_threshold` leaves trails in the watched fluxes.** At 100, an empty place on a trail of 2,000 reads 4,269 ± 376, against 40 ± 591 by default.
 - **A dead pixel that nobody masked is a fading star.** One that reads 0 on a sky of 500 is listed as a star, at 26 to 30 sigma.
+
+## 2027-01-09, a second review, at ea87e43
+
+I called a release build from C, and looked where the review above didn't: at other options and shapes of field, at faults of the camera and the telescope, and at trails that meet masks. None of the bugs below is one of those above.
+
+**What I tried, and found sound.**
+
+- *Options.* Degrees 0 to 2, tolerances from 0 to 0.3, thresholds down to 1, radii up to the largest `int`, and stars up to 14 pixels wide with radii to suit.
+- *Fields.* Strips down to 64 × 4096, a chip of 10,560 × 10,560 (32 s), round and mostly masked fields, thousands of scattered bad pixels, shallow stripes, nebulae and clusters. Exposures from 0.03 to 10 times as bright as the reference, or shifted by up to 1.6 pixels.
+- *Changes.* New stars, variables and watched places among up to 10,000 stars. Up to 15 of 49 stars varying at once, in 3,600 jobs. Dense grids of empty watched places.
+- *Trails and spikes.* Trails that are very bright, or that cross galaxies, saturated stars and even cloud. Hot columns and curved tracks.
+- *Calls.* A thread with 96 KB of stack, another floating-point mode, and 60 calls in a row with no leak. Nothing panicked or hung.
+
+The field is `field_a()`, as above, and the width is 3.8, unless I say otherwise. *The ticket's field* is `deep_field_b()`. Counts of stars leave out those under 6 sigma, except in bug 4.
+
+### Bugs, worst first
+
+1. **A bright new star is lost if a trail ends on the other side of a mask.** A trail runs from (100, 221) to (250, 221), with 2,000 for each pixel. The exposure's columns 255 to 354 are masked, as for a gap between chips. There's a new star of 100,000 at (365, 221), which is 115 pixels past the trail's end.
+   - *Right:* a star, and a trail that ends near x = 247, by rules 12 and 15. With the mask and no trail, such a star is listed at over 200 sigma. So is one 10 pixels past the end of a trail with no mask.
+   - *Seen:* none of 20 jobs lists the star. The one spot is a trail of 210 sigma, centered on the star, with an end at (370, 221), and `stars_only` takes it off. The star is also lost in all 20 jobs at (365, 226), where the trail's ends are right, and with only column 255 masked and the star at (266, 221).
+
+2. **Under patchy cloud, a steady watched star fades by many errors, and the job is accepted.** In the ticket's field, give every star 100,000. Dim each by 4% times exp(-r² / 7200), where r is its distance from (587, 587), and watch the star there.
+   - *Right:* a refusal, or a flux within two errors of 0, by rule 19. README.md says that a steady star may seem to change by about 0.2%.
+   - *Seen:* all 20 jobs are accepted, with a mean of -4,036 and errors of 550. None is within two errors. With the ticket's own fluxes and a cloud of 10%, 14 of 20 are accepted, with -916 ± 257. At 15%, the bright field is always refused by default, but always accepted with a `spot_threshold` of 20, and then reads -14,932 ± 638.
+
+3. **A trail with short breaks is listed as dozens of new stars.** Seven dashes lie along row 221 from x = 20, as a flashing satellite's may. Each is 60 pixels long and even, with 2,000 for each pixel, and the breaks are 10 pixels.
+   - *Right:* one trail or seven, and no stars. Each dash meets rule 15 by itself.
+   - *Seen:* all 30 jobs, at widths 2.8, 3.8 and 5, have no trail, and 47 to 74 stars of up to 56 sigma. At width 5, just two dashes give 12 to 16 stars. Breaks of 4 or 15 pixels are listed rightly.
+
+4. **Faint fringes on an empty sky are listed as hundreds of stars.** Nothing changes. The exposure's night has `wave` 15, `wavelength` 30 and `wave_angle` 0.5. That's 3% of the sky and two thirds of a pixel's noise, as a red filter may leave.
+   - *Right:* a refusal, or no more spots than noise gives, by rule 6. NOTES.md says that such a sky is partly left in the difference, but README.md's limits for the camera don't let it be listed.
+   - *Seen:* all 10 jobs are accepted, with 242 to 325 stars, of which 22 to 56 are over 6 sigma. A `wave` of 10 gives about 55. A field of 4096 × 4096 gave 19,509 stars and five trails.
+
+5. **If the telescope jumps during the exposure, every star gives a discovery.** Nothing changes, but in the exposure a tenth of each star's light lies 12 pixels to its right.
+   - *Right:* a refusal, or no spots, by rule 6, since every star is steady.
+   - *Seen:* all 10 jobs are accepted, with a misfit of about 1, and 48 or 49 stars of up to 101 sigma. A jump that's inside the kernel does it too. With 800 stars from `scatter_stars` on 1024 × 1024, 8% of the light at 6 pixels gives 26 to 43 stars of up to 13 sigma, or 53 to 83 at width 2.8.
+
+6. **A watched star that has moved a little seems to fade, on a sharp night.** The width is 2.8. A steady star of 100,000 is at (291, 291) in the reference, and at (291.5, 291) in the exposure, as a nearby star may be after some years. I watch the place halfway between.
+   - *Right:* 0, by rule 19, since its light is the same, and the gain on one side mirrors the loss on the other. At width 3.8 it reads -400 ± 719.
+   - *Seen:* a mean of -6,070 with errors of 702, and none of 20 is within two errors. Its old and new places read -9,477 and -2,890. A move of one pixel gives -14,416 ± 794.
+
+### Gaps that could hurt, for the owner to decide
+
+- **A ray whose light is shared between neighboring pixels is often a star,** even in a picture that wasn't resampled. I drew a track of 12 steps at any angle, and split each step's 1,000 among its four nearest pixels. It gave a star of up to 48 sigma in 6 jobs of 20, or 11 of 20 at width 2.8.
+- **A trail that's wider than a star is a row of stars,** as a low satellite's is when it's out of focus. One with 2,700 for each pixel, spread over 8 more pixels, gives about 45 stars of up to 43 sigma. At width 2.8, 5 more pixels give about 60.
+- **A huge noise hides a change that a mask wouldn't.** One reference pixel with a noise of 1e6, as a weight near 0 gives, lies 8 pixels from a new star of 20,000. None of 10 jobs lists the star, and its watched error is 161,000. With that pixel masked instead, all 10 list it.
+- **Pictures that are slightly out of line are refused as `patchy_cloud`.** In the ticket's field at width 2.8, a turn that moves the edges by one pixel did so in all 8 jobs. That reason won't lead the archive to align them again.
