@@ -145,6 +145,16 @@ static void draw(Frame *frame, Source star, Night night) {
   }
 }
 
+static void draw_with_copy(Frame *frame, Source star, Night night) {
+  Source copy = star;
+  copy.x += night.jump.dx;
+  copy.y += night.jump.dy;
+  copy.flux *= night.jump.share;
+  star.flux -= copy.flux;
+  draw(frame, star, night);
+  draw(frame, copy, night);
+}
+
 // Where a place in the field falls on the camera.
 static Source on_camera(Source place, int width, int height, Night night) {
   double dx = place.x - width / 2, dy = place.y - height / 2;
@@ -175,7 +185,9 @@ static Frame aligned(const Frame *raw, Night night) {
 Frame photograph(const Source *stars, int count, int width, int height, Night night,
                  uint64_t seed) {
   Frame frame = new_frame(width, height);
-  for (int i = 0; i < count; i++) draw(&frame, on_camera(stars[i], width, height, night), night);
+  for (int i = 0; i < count; i++) {
+    draw_with_copy(&frame, on_camera(stars[i], width, height, night), night);
+  }
   for (size_t at = 0; at < frame.area; at++) {
     double light = frame.pixels[at] + night.sky + night.sky_slope * (at % width);
     if (night.wave != 0) {

@@ -20,10 +20,11 @@ typedef struct { double x, y, flux, dx, dy; Shape shape; bool is_spike; } Source
 // undoes. The noise that's stated is too low by the fraction `understatement`. The sky rises and
 // falls by `wave`, every `wavelength` pixels along `wave_angle`. Past the column `seam`, which is
 // masked, `step` is added to every pixel. Stars have a Moffat profile with `beta`, for which 0
-// stands for 3, and infinity for a Gaussian.
+// stands for 3, and infinity for a Gaussian. The telescope's `jump` moves a share of all light.
 typedef struct {
   double fwhm, drift, transparency, cloud, sky, sky_slope, frames, read_variance, stretch, angle;
   double shift, turn, understatement, wave, wavelength, wave_angle, step, beta;
+  struct { double dx, dy, share; } jump;
   int seam;
   bool is_averaged;
 } Night;

@@ -109,6 +109,12 @@ Scene field_a(void) {
   return scene;
 }
 
+Scene field_a_at_any_width(void) {
+  Scene scene = field_a();
+  scene.last.fwhm = (double[]){2.8, 3.8, 5}[trial.draw % 3];
+  return scene;
+}
+
 Scene field_b(double archived_fwhm, double last_fwhm) {
   Scene scene = {.side = 1024, .archived = night(archived_fwhm, 1), .last = night(last_fwhm, 1)};
   for (int n = 0; n < 400; n++) {

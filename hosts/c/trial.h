@@ -80,6 +80,10 @@ void add_trail(Scene *scene, double x1, double y1, double x2, double y2, double 
 int add_cloud(Scene *scene, double x, double y, double size, double depth);
 
 Scene field_a(void);
+
+// Field A with an exposure of width 2.8, 3.8 or 5, by turns.
+Scene field_a_at_any_width(void);
+
 Scene field_b(double archived_fwhm, double last_fwhm);
 Scene deep_field_b(double fwhm);
 Scene with_new_stars(Scene scene, double flux);
