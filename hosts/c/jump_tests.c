@@ -22,9 +22,73 @@ static void test_five_new_stars_at_one_offset(void) {
   check_scene(&scene);
 }
 
+static void add_any_jump(Scene *scene, double share) {
+  double length = trial.draw % 5 ? between(2, 20) : 20, angle = between(0, 2 * M_PI);
+  scene->last.jump.dx = length * cos(angle);
+  scene->last.jump.dy = length * sin(angle);
+  scene->last.jump.share = share;
+}
+
+// Nothing has changed, so a job that's accepted lists only noise. A jump can also spoil the fit or
+// stretch the stars, but it's no cloud.
+static void test_any_jump(void) {
+  Scene scene = trial.draw % 4 ? any_field() : field_a_at_any_width();
+  add_any_jump(&scene, log_between(0.015, 0.4));
+  Result result = subtract(&scene);
+  CHECK(!is_cloudy(result), "it's refused as cloudy");
+  if (result.kind == skydiff_ReportOrRefusal_ok) check_spots(&scene, result);
+}
+
+// The copies are about 2 sigma each, which shows in all of them together. The new star is on one of
+// them in some draws, and far outshines it.
+static void test_any_jump_that_leaves_no_spots(void) {
+  Scene scene = field_a();
+  scene.before[A_BRIGHT].flux = scene.after[A_BRIGHT].flux = 20000;
+  add_any_jump(&scene, between(0.01, 0.02));
+  bool is_on_copy = trial.draw % 5 == 0;
+  add_star(&scene, 256 + (is_on_copy ? scene.last.jump.dx : 35),
+           256 + (is_on_copy ? scene.last.jump.dy : 35), 0, 8000);
+  check_scene(&scene);
+}
+
+// Up to a third of the stars, and always the brightest, have a new one at the same offset and with
+// the same share of their light.
+static void test_any_new_stars_that_look_like_copies(void) {
+  Scene scene = field_a_at_any_width();
+  double length = between(12, 20), angle = between(0, 2 * M_PI), share = between(0.2, 0.4);
+  for (int n = A_BRIGHT, left = between(1, 17); left > 0; n = (n + 10) % A_STARS, left--) {
+    Source star = scene.after[n];
+    add_star(&scene, star.x + length * cos(angle), star.y + length * sin(angle), 0,
+             share * star.flux);
+  }
+  check_scene(&scene);
+}
+
+// Halos and rings are alike on all of the stars too. Here some of those have faint changes beside
+// them.
+static void test_changes_beside_stars_on_any_steady_night(void) {
+  Scene scene = any_field();
+  for (int n = 0, count = scene.count, left = 8; n < count && left > 0; n++) {
+    Source star = scene.after[n];
+    if (star.flux < 15000) continue;
+    double length = between(3, 20), angle = between(0, 2 * M_PI);
+    add_star(&scene, star.x + length * cos(angle), star.y + length * sin(angle), 0,
+             log_between(1500, 10000));
+    left--;
+  }
+  Result result = subtract(&scene);
+  CHECK(!is_doubled(result), "it's refused as doubled");
+  if (result.kind == skydiff_ReportOrRefusal_ok) skydiff_drop_Report(&result.ok);
+}
+
 int main(int argc, char **argv) {
   read_arguments(argc, argv);
   RUN(test_a_jump_of_twelve_pixels, 6);
   RUN(test_five_new_stars_at_one_offset, 6);
+  RUN_SOME(test_any_jump, 200);
+  RUN_SOME(test_any_jump_that_leaves_no_spots, 30);
+  RUN_SOME(test_any_new_stars_that_look_like_copies, 30);
+  RUN_SOME(test_changes_beside_stars_on_any_steady_night, 60);
+  RUN_STRETCHED(test_changes_beside_stars_on_any_steady_night, 60);
   return has_any_failed();
 }
