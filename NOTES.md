@@ -9,7 +9,7 @@
 3. A refusal leaves my output buffers exactly as they were.
 4. Every output pixel whose kernel touches a bad pixel is masked, and no other is.
 5. No listed spot, of any kind, is centered on a masked or bad pixel.
-6. When a job succeeds, steady stars, steady galaxies and empty sky give no more spots than noise would, apart from watched ones, within README.md's limits for cloud and the camera.
+6. When a job succeeds, steady stars, steady galaxies and empty sky give no more spots than noise would, apart from watched ones, within README.md's limits for cloud, jumps and the camera.
 7. A clear change in an unmasked star is listed, even if it's the brightest in the field, and that star isn't among the fitted ones.
 8. When the exposure is at least a quarter wider than the reference, a steady star leaves no pixel, within 10 pixels of it, beyond five times that pixel's noise plus 1% of the star's peak. That's for the fitted stars and those among them, and it's 1.5% if the exposure is deeper than the reference. It's 5% for a star beyond them, which means outside the smallest convex outline that holds all of the fitted stars. It's 5% for any star on other nights that are no sharper than the reference, and 15% on sharper ones. For a faint star, that share counts as at least the pixel's noise. This is for a star that's no brighter than the brightest fitted one, and is clear of brighter stars' halos. Stretched stars are compared in the direction where the exposure's are least wide beside the reference's. No job is refused for its rings.
 9. A star that appears or vanishes on a galaxy, or in a brighter star's unmasked wings, is listed if it stands 12 sigma clear once the smooth light around it has been fitted and taken off. Beside a saturated star, that holds from 10 pixels outside the mask. README.md says how near other bright light it holds.
@@ -24,6 +24,7 @@
 18. A watch list only adds its own spots. The other spots, the rest of the report, the three outputs and whether the job is refused are the same without it.
 19. Wherever a star's flux can be trusted, by rule 16, a watched flux can too, however faint. It's right on average, and nine in ten are within two errors of the truth.
 20. Each watched place that can be measured gets one spot of the kind `watched`, however low its significance, and whatever else is listed there. Those come after the other spots, in the watch list's order, and each gives its place's number, counted from 0. Each is measured exactly at its place, which is its position. Its significance is the size of its flux over its error.
+21. If the telescope jumped by up to 20 pixels during the exposure, and the stars' copies would be listed, the job is refused as `doubled_stars`, within README.md's limits. A jump that leaves no spots is accepted, and a steady telescope isn't taken for one.
 
 ## Other rules
 - A pixel is also bad if it's saturated, if its noise isn't positive, or if its value or noise is NaN or at least 1e30 in size. If the saturation level is NaN, every pixel is bad.

@@ -103,6 +103,13 @@ A spike in either picture and a trail in the exposure are no sign of cloud. A st
 
 The limit is that a cloud which shows clearly in four stars or fewer can't be told from variables, and those stars may be listed. In a field of hundreds of stars, a cloud that takes a tenth from ten well-measured ones leaves the job clean or refused, but for a spot of about 6 sigma in one such field of 300. Scattered variables lie so close by chance as to be refused in under one field of a hundred.
 
+**A jump of the telescope** gives every star a copy. The job is refused as `doubled_stars` if most of the 100 brightest fitted stars have gained a share of their light at one offset, up to 20 pixels, and that accounts for two fifths or more of a listed star. A jump that leaves no spots is accepted, and so are new stars that lie at one offset from under half of the stars.
+
+- *The copies have to show together,* by about 5 sigma in all. So the copy of a star that outshines most of the fitted ones ten times or more may be listed. With one star of 500,000 among 48 of 20,000, that happens when under about 1.5% of the light has moved, or 2.5% if it has moved by 10 pixels or less.
+- *Copies on both sides* of each star, if they're alike, are taken for a halo, and may be listed. So are those of a longer jump.
+- *A short jump* is partly matched by the kernel. If it moves a tenth of the light or more, the job may be refused for another reason, such as `too_few_stars`.
+- *A change that lies where a copy would be* is taken for one if it's under 2.5 times as bright, or if the star that it would be a copy of is at a bad pixel or outside the field.
+
 **Rings.** Within 10 pixels of a steady star, no pixel of the difference is beyond five times its noise plus this much of the star's peak, or six times its noise if that's more:
 
 | The exposure's stars, beside the reference's | A fitted star, or one among them | A star beyond them |
@@ -154,6 +161,7 @@ All of the tests use simulated skies. None uses real telescope data.
 - The fluxes and their errors, for new, vanished and variable stars. `sh slow/light.sh` draws about 250 fields, with several jobs in each. `stet test --scripts` runs the fixed cases of these three scripts, and a fifth of their other draws.
 - The watched fluxes and their errors: on empty sky, on stars and galaxies, in bright wings, beside changes, rays and trails, and in rows. `sh slow/watch.sh` draws about 270 fields, with several jobs in each, and `stet test --scripts` runs about 70 of them. The three limits on watched places were measured by hand.
 - That spikes and trails neither pass for cloud nor hide it. `sh slow/clouds.sh` draws about 500 clear and cloudy nights, and `stet test --scripts` runs about 120 of them.
+- That a jump of the telescope gives a refusal or no discoveries, and that a steady night isn't taken for one. `sh slow/jumps.sh` draws about 400 fields, and `stet test --scripts` runs about 90 of them. The limits for jumps were measured by hand.
 - The limits above, for bright light, cloud and rings. Those for cloud are tested with round stars only. A masked seam is tested, and so is a new star that saturates. The limits for rounded pixels, for faint and resampled spikes, for rays nearer than 6 pixels to a change, for faint, short and saturated trails and for those in a crowd or in the reference were measured by hand. So were the rates for stars that are stretched past 1.3.
 - Calls from C: a whole 2048 × 4096 chip, several threads at once, and untouched output when memory runs out.
 - That a call ends without a panic. Indexes and integer sums are checked at run time.

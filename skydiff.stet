@@ -4,6 +4,7 @@ import ./src/aperture { Detector }
 import ./src/catalog { Catalog, describe_spots }
 import ./src/clearance { Clearance, is_clear }
 import ./src/cloud { is_patchy }
+import ./src/copies { are_doubled }
 import ./src/difference { Difference, is_blank_under, is_exact_mask }
 import ./src/excess { Excess }
 import ./src/image { Image, Pair, pair_up }
@@ -273,6 +274,7 @@ fn survey(pair: Pair, options: Options) -> Survey fails Refusal {
   trails = find_trails(spots, pair, change, detector)
   Catalog { spots: described, changes } =
     describe_spots(pair, change, detector, stamps, spots, trails)
+  if are_doubled(pair, change, detector, stamps, described) { fail :doubled_stars }
   if is_patchy(pair, change, detector, described, trails) { fail :patchy_cloud }
 
   report = Report {

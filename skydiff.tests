@@ -247,6 +247,24 @@ test "stars that are far from round are refused, in either picture and however f
   }
 }
 
+test "doubled stars are refused, unless their copies are too faint to list" {
+  (share, is_refused) = each((0.05, true), (0.001, false))
+  copies = star_grid(0).map(star => {
+    Source { x: star.x + 9.0, y: star.y - 11.0, flux: share * star.flux }
+  })
+
+  nova = Source { x: 130.0, y: 100.0, flux: 2500.0 }
+  (reference, exposure) = (
+    photograph(star_grid(0), sharp_night, 1),
+    photograph(star_grid(0) + copies + [nova], soft_night, 2),
+  )
+  if is_refused {
+    expect run(reference, exposure) fails :doubled_stars
+  } else {
+    expect run(reference, exposure).0.spots.size == 1
+  }
+}
+
 test "an exposure is refused if its stars are under 0.8 times as wide, however faint they are" {
   flux = each(1800.0, 50_000.0)
   sources = star_grid(0).map(source => Source { ..source, flux })
@@ -465,3 +483,6 @@ expect explain(:too_few_stars(3)) == "too few good stars: found 3"
 expect explain(:too_sharp) == "the exposure is too sharp for this reference"
 expect explain(:patchy_cloud) == "neighboring stars have changed together, as under patchy cloud"
 expect explain(:too_stretched) == "the stars are too far from round"
+
+expect explain(:doubled_stars)
+  == "the stars are doubled, as if the telescope jumped during the exposure"

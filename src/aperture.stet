@@ -77,7 +77,7 @@ pub fn Aperture.variance(self, picture: Image) -> F64 {
 // variances would give too little. This follows each pixel through the kernel and the aperture.
 pub fn Aperture.reference_variance(self, pair: Pair, fitted: Kernel) -> F64 {
   padded = @weights.padded(@weights.radius + 2 * fitted.radius)
-  mirrored = Patch { radius: fitted.radius, values: fitted.at(@x, @y).values.reversed() }
+  mirrored = fitted.at(@x, @y).mirrored()
 
   // No unmasked pixel's kernel reaches one that's bad or outside the field, so those get no weight.
   Aperture { x: @x, y: @y, weights: blur(padded, mirrored) }.variance(pair.reference)

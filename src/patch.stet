@@ -74,6 +74,9 @@ pub fn Patch.less(self, other: Patch, amount: F64 = 1.0) -> Patch {
   }
 }
 
+// Turned half way around its center.
+pub fn Patch.mirrored(self) -> Patch { Patch { radius: @radius, values: @values.reversed() } }
+
 pub fn Patch.cropped(self, radius: Size) -> Patch {
   Patch.filled_by(radius, (dx, dy) => @at(dx, dy))
 }

@@ -25,6 +25,9 @@ pub type Refusal =
   | patchy_cloud
   // The stars of one picture or both are over about 1.5 times as long as they're wide.
   | too_stretched
+  // A star would be listed, but it's another's copy. Most stars have one at that offset, with the
+  // same share of their light, as they do if the telescope jumped during the exposure.
+  | doubled_stars
 
 Refusal is Shown {
   fn text(self) -> Text {
@@ -39,6 +42,7 @@ Refusal is Shown {
       :too_sharp => "the exposure is too sharp for this reference"
       :patchy_cloud => "neighboring stars have changed together, as under patchy cloud"
       :too_stretched => "the stars are too far from round"
+      :doubled_stars => "the stars are doubled, as if the telescope jumped during the exposure"
     }
   }
 }

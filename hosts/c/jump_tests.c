@@ -3,10 +3,9 @@
 
 #include "trial.h"
 
-enum { DOUBLED_STARS = 10 };
-
 static bool is_doubled(Result result) {
-  return result.kind == skydiff_ReportOrRefusal_failed && (int)result.failed.kind == DOUBLED_STARS;
+  return result.kind == skydiff_ReportOrRefusal_failed &&
+         result.failed.kind == skydiff_Refusal_doubled_stars;
 }
 
 static void test_a_jump_of_twelve_pixels(void) {
@@ -29,6 +28,15 @@ static void add_any_jump(Scene *scene, double share) {
   scene->last.jump.share = share;
 }
 
+// README.md's limit: the copy of a star that far outshines the rest may be the only one that shows.
+static bool shows_only_the_brightest(const Scene *scene, skydiff_Report report) {
+  static int count;  // Over all of the draws.
+  Source brightest = scene->after[A_BRIGHT];
+  return scene->count == A_STARS && brightest.flux > 10 * scene->after[0].flux &&
+         report.spots.size == 1 && spot_near(report, brightest, 22) &&
+         ++count <= 1 + trial.draw / 50;
+}
+
 // Nothing has changed, so a job that's accepted lists only noise. A jump can also spoil the fit or
 // stretch the stars, but it's no cloud.
 static void test_any_jump(void) {
@@ -36,7 +44,12 @@ static void test_any_jump(void) {
   add_any_jump(&scene, log_between(0.015, 0.4));
   Result result = subtract(&scene);
   CHECK(!is_cloudy(result), "it's refused as cloudy");
-  if (result.kind == skydiff_ReportOrRefusal_ok) check_spots(&scene, result);
+  if (result.kind != skydiff_ReportOrRefusal_ok) return;
+  if (shows_only_the_brightest(&scene, result.ok)) {
+    skydiff_drop_Report(&result.ok);
+  } else {
+    check_spots(&scene, result);
+  }
 }
 
 // The copies are about 2 sigma each, which shows in all of them together. The new star is on one of

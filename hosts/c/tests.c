@@ -15,7 +15,8 @@ static_assert(skydiff_Refusal_wrong_size == 0 && skydiff_Refusal_bad_option == 1
                   skydiff_Refusal_too_few_stars == 2 && skydiff_Refusal_poor_coverage == 3 &&
                   skydiff_Refusal_poor_fit == 4 && skydiff_Refusal_kernel_too_small == 5 &&
                   skydiff_Refusal_overflow == 6 && skydiff_Refusal_too_sharp == 7 &&
-                  skydiff_Refusal_patchy_cloud == 8 && skydiff_Refusal_too_stretched == 9,
+                  skydiff_Refusal_patchy_cloud == 8 && skydiff_Refusal_too_stretched == 9 &&
+                  skydiff_Refusal_doubled_stars == 10,
               "the reasons keep their numbers");
 
 typedef struct { Frame reference, exposure; Source novae[NOVAE]; } Field;

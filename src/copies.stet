@@ -1,0 +1,99 @@
+// Tells a jump of the telescope from real change. After a jump, every star has a copy at the same
+// offset and with the same share of its light.
+
+import ./aperture { Aperture, Detector }
+import ./difference { Difference }
+import ./glow { peaks_in }
+import ./hits { unmasked }
+import ./image { Pair }
+import ./kernel { blur_both_ways }
+import ./patch { Patch, median }
+import ./spots { Spot }
+import ./stars { Stamp, Star }
+
+// Copies are sought this many pixels each way, which allows for a jump of 20 and for noise.
+const max_offset = 22
+
+// They're sought around this many of the brightest fitted stars.
+const max_jurors = 100
+
+// Whether a listed star is where most stars have a copy, and is about as bright as that would be.
+pub fn are_doubled(
+  pair: Pair,
+  change: Difference,
+  detector: Detector,
+  stamps: [Stamp],
+  spots: [Spot],
+) -> Bool {
+  stars = spots.filter(spot => spot.kind == :star)
+  if stars.is_empty() { return false }
+  jurors = stamps
+    .sorted_by(stamp => -stamp.exposure.height())
+    .first_items(max_jurors)
+    .map(stamp => Juror(stamp.star, pair, change, detector))
+  bell = detector.bell()
+  echoes_of(jurors).any(echo => stars.any(star => echo.explains(star, pair, change, bell)))
+}
+
+// What a star's bell finds at each offset from a star, less what it finds at the opposite one, so
+// that halos and rings cancel. That's as a share of the star's light, and in standard deviations.
+// Both are NaN near the mask.
+data Juror { shares: Patch, deviations: Patch }
+
+fn Juror.new(star: Star, pair: Pair, change: Difference, detector: Detector) -> Juror {
+  Star { x, y } = star
+  bell = detector.bell()
+  (excess, gain) = (detector.excess.at(pair, x, y), detector.kernel.at(x, y).sum())
+  reach = max_offset + bell.radius
+  pixels = unmasked(pair, change, x, y, reach, at => F64(change.pixels[at]))
+  noise = unmasked(pair, change, x, y, reach, at => {
+    excess.variance_at(pair, at % pair.width, at / pair.width, gain)
+  })
+
+  sums = blur_both_ways(pixels, bell.row(0))
+  variances = blur_both_ways(noise, bell.row(0).map(weight => weight * weight))
+  gains = sums.less(sums.mirrored())
+  Juror {
+    shares: gains.scaled(1.0 / Aperture(pair, change, bell, x, y).steady_light(pair, change)),
+    deviations: gains.times(variances.plus(variances.mirrored()).map(total => 1.0 / total.sqrt())),
+  }
+}
+
+// The share of its light that a typical star has gained at an offset. It's negative where a kernel
+// that reaches the copies has put too much.
+data Echo { dx: Int, dy: Int, share: F64 }
+
+// No star counts for more standard deviations than this, and together they need the second number.
+const max_vote = 3.0
+const min_agreement = 3.5
+
+// The offsets where that share peaks, and is more than noise.
+fn echoes_of(jurors: [Juror]) -> List<Echo> {
+  shares = Patch.filled_by(max_offset, (dx, dy) => {
+    votes = jurors.map(juror => juror.deviations.at(dx, dy)).filter(vote => not vote.is_nan())
+    agreement = votes.sum(vote => vote.clamp(-max_vote, max_vote))
+    if not (agreement.abs() > min_agreement * F64(votes.size).sqrt()) { return 0.0 }
+    median(jurors.map(juror => juror.shares.at(dx, dy)).filter(share => not share.is_nan()))
+  })
+
+  peaks_in(shares.map(share => share.abs()), 0.0)
+    .map(((dx, dy)) => Echo { dx, dy, share: shares.at(dx, dy) })
+    .filter(echo => echo.share != 0.0)
+}
+
+// Noise, and the kernel's drift, can make a copy brighter than most. So it only has to account for
+// this much of a spot.
+const min_part = 0.4
+
+fn Echo.explains(self, spot: Spot, pair: Pair, change: Difference, bell: Patch) -> Bool {
+  (x, y) = (spot.x - @dx, spot.y - @dy)
+
+  // A star that's saturated, masked or outside the field may be bright enough for any copy.
+  if not pair.is_good(x, y) { return @share * spot.flux > 0.0 }
+  weights = Patch.filled_by(bell.radius, (dx, dy) => {
+    if pair.is_good(x + dx, y + dy) { bell.at(dx, dy) } else { 0.0 }
+  })
+
+  original = Aperture { x, y, weights }.above_sky((u, v) => pair.exposure.pixel_at(u, v))
+  @share * original / Aperture(pair, change, bell, spot.x, spot.y).signal(pair, change) >= min_part
+}
