@@ -168,6 +168,7 @@ Result subtract_into(Frame out, const Scene *scene) {
   skydiff_Options options = skydiff_default_options();
   if (scene->kernel_radius) options.kernel_radius = scene->kernel_radius;
   if (scene->star_radius) options.star_radius = scene->star_radius;
+  if (scene->spot_threshold) options.spot_threshold = scene->spot_threshold;
   if (scene->stars_only) options.stars_only = true;
   if (scene->watch_list.size) options.watch_list = scene->watch_list;
   Result result = skydiff_subtract(&before, &after, &options,

@@ -12,10 +12,11 @@ enum { MAX_STARS = 2048 };
 // README.md's limits hold for stars that are up to this much longer than they're wide.
 #define MAX_STRETCH 0.3
 
-// A square field, with each star as it is in the reference and in the exposure. A radius of 0
-// stands for the default. The exposure's pixels in `bad` are masked.
+// A square field, with each star as it is in the reference and in the exposure. A radius or a
+// threshold of 0 stands for the default. The exposure's pixels in `bad` are masked.
 typedef struct {
   int side, count, kernel_radius, star_radius;
+  double spot_threshold;
   bool stars_only;
   skydiff_PlaceSlice watch_list;
   struct { int x, y, width, height; } bad;

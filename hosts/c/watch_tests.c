@@ -412,6 +412,53 @@ static void test_a_long_list(void) {
   check_draw(&tally);
 }
 
+// The grid's star at (587, 587).
+enum { MIDDLE = 11 * 20 + 11 };
+
+static Scene even_grid(double flux) {
+  Scene scene = grid_field();
+  for (int n = 0; n < GRID_STARS; n++) scene.before[n].flux = scene.after[n].flux = flux;
+  return scene;
+}
+
+// Like `measure`, but the job may be refused as cloudy, if it also is without its watch list.
+static void measure_under_cloud(Tally *tally, const Scene *scene, double change) {
+  uint64_t state = trial.random;
+  Scene plain = *scene;
+  watch(&plain, NULL, 0);
+  Result without = subtract(&plain);
+  if (without.kind == skydiff_ReportOrRefusal_ok) skydiff_drop_Report(&without.ok);
+  trial.random = state;
+  if (is_cloudy(without)) {
+    CHECK(is_cloudy(subtract(scene)), "it's refused only without the watch list");
+  } else {
+    measure(tally, scene, change);
+  }
+}
+
+static void test_a_steady_star_under_a_thin_cloud(void) {
+  Scene scene = even_grid(100000);
+  add_cloud(&scene, 587, 587, 60, trial.draw % 2 ? 0.15 : 0.04);
+  scene.spot_threshold = trial.draw % 2 ? 20 : 0;
+  watch(&scene, (skydiff_Place[]){{587, 587}}, 1);
+  Tally tally = {0};
+  for (int job = 0; job < 2; job++) measure_under_cloud(&tally, &scene, 0);
+  check_nine_in_ten(&tally, 2);
+}
+
+static void test_a_star_that_fades_on_a_clear_night(void) {
+  Scene scene = even_grid(100000);
+  scene.after[MIDDLE].flux -= 4000;
+  watch(&scene, (skydiff_Place[]){{587, 587}}, 1);
+  Tally tally = {0};
+  for (int job = 0; job < 6; job++) measure(&tally, &scene, 0);
+  CHECK(-4500 <= mean_miss(&tally) && mean_miss(&tally) <= -3300, "the mean flux is %.0f",
+        mean_miss(&tally));
+  for (int i = 0; i < tally.count; i++) {
+    CHECK(tally.errors[i] < 700, "the error is %.0f", tally.errors[i]);
+  }
+}
+
 int main(int argc, char **argv) {
   read_arguments(argc, argv);
   RUN(test_empty_gaps, 3);
@@ -435,5 +482,7 @@ int main(int argc, char **argv) {
   RUN_SOME(test_places_by_any_trail, 20);
   RUN(test_faint_stars_in_a_row, 2);
   RUN(test_a_long_list, 1);
+  RUN(test_a_steady_star_under_a_thin_cloud, 6);
+  RUN(test_a_star_that_fades_on_a_clear_night, 3);
   return has_any_failed();
 }
