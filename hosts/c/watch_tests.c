@@ -1,6 +1,7 @@
 // Tests that each watched place gets its spot, and that its flux is right however faint it is.
 #include <assert.h>
 #include <math.h>
+#include <stdlib.h>
 #include <string.h>
 
 #include "trial.h"
@@ -459,6 +460,92 @@ static void test_a_star_that_fades_on_a_clear_night(void) {
   }
 }
 
+// A grid, or scattered stars of any brightness.
+static Scene any_starry_field(void) {
+  Scene scene = trial.draw % 2 ? scattered_field(between(500, 1200))
+                               : even_grid(log_between(20000, 200000));
+  draw_nights(&scene);
+  return scene;
+}
+
+// Whether a star is well measured, and has no other near it.
+static bool is_clear_star(const Scene *scene, int n) {
+  Source star = scene->before[n];
+  for (int i = 0; i < scene->count; i++) {
+    Source other = scene->before[i];
+    double room = other.flux > 250000 ? 35 : other.flux > 0.1 * star.flux ? 14 : 0;
+    if (i != n && hypot(star.x - other.x, star.y - other.y) < room) return false;
+  }
+  return star.flux >= 15000 && star.flux <= 250000 && fmin(star.x, star.y) > 20 &&
+         fmax(star.x, star.y) < scene->side - 20;
+}
+
+// Watches the steady stars under one cloud or several, of any size and depth, which five stars or
+// more show clearly. Most of these are too thin for the threshold, and so aren't refused.
+static void test_steady_stars_under_any_cloud(void) {
+  Scene clear = any_starry_field(), scene;
+  skydiff_Place places[MAX_STARS];
+  int count, shown;
+  do {
+    scene = clear;
+    double size = log_between(30, 150), depth = log_between(0.02, 0.3);
+    for (int left = trial.draw % 3 ? 1 : 5; left > 0; left--) {
+      add_cloud(&scene, between(0, scene.side), between(0, scene.side), size, depth);
+    }
+    count = shown = 0;
+    for (int n = 0; n < scene.count; n++) {
+      double flux = scene.before[n].flux, lost = flux - scene.after[n].flux;
+      if (lost < 0.3 * depth * flux || !is_clear_star(&clear, n)) continue;
+      places[count++] = (skydiff_Place){scene.after[n].x, scene.after[n].y};
+      shown += lost > 1500 + 0.01 * flux;
+    }
+  } while (shown < 5);
+  scene.spot_threshold = trial.draw % 5 ? 50 : 0;
+  watch(&scene, places, count);
+  Tally tally = {0};
+  measure_under_cloud(&tally, &scene, 0);
+
+  // The stars under one cloud are often off together, so each draw counts once.
+  static double within, draws;
+  if (tally.count == 0) return;
+  for (int i = 0; i < count; i++) {
+    if (fabs(tally.misses[i]) <= 2 * tally.errors[i]) within += 1.0 / count;
+  }
+  draws++;
+  CHECK(draws < 5 || within >= 0.9 * draws, "%.0f%% are within two errors", 100 * within / draws);
+}
+
+// Up to a tenth of the stars fade, and so do three of one star's nearest neighbors in
+// the grid. The others' fluxes and errors are as they are without that.
+static void test_variables_are_no_cloud(void) {
+  Scene steady = any_starry_field(), scene = steady;
+  skydiff_Place places[MAX_STARS];
+  int count = 0;
+  double share = between(0, 0.1);
+  for (int n = 0; n < scene.count; n++) {
+    bool is_neighbor = abs(n - MIDDLE) == 1 || n == MIDDLE + 20;
+    if (!is_clear_star(&steady, n)) continue;
+    if (is_neighbor || (n != MIDDLE && between(0, 1) < share)) {
+      scene.after[n].flux *= 1 - log_between(0.03, 0.5);
+    } else {
+      places[count++] = (skydiff_Place){scene.after[n].x, scene.after[n].y};
+    }
+  }
+  watch(&steady, places, count);
+  watch(&scene, places, count);
+  Tally with = {0}, without = {0};
+  uint64_t state = trial.random;
+  measure(&without, &steady, 0);
+  trial.random = state;
+  measure_under_cloud(&with, &scene, 0);
+  int worse = 0;
+  for (int i = 0; i < with.count; i++) {
+    worse += with.errors[i] > 1.5 * without.errors[i] ||
+             fabs(with.misses[i] - without.misses[i]) > without.errors[i];
+  }
+  CHECK(worse <= 1 + count / 50, "%d of %d are worse", worse, count);
+}
+
 int main(int argc, char **argv) {
   read_arguments(argc, argv);
   RUN(test_empty_gaps, 3);
@@ -484,5 +571,7 @@ int main(int argc, char **argv) {
   RUN(test_a_long_list, 1);
   RUN(test_a_steady_star_under_a_thin_cloud, 6);
   RUN(test_a_star_that_fades_on_a_clear_night, 3);
+  RUN_SOME(test_steady_stars_under_any_cloud, 75);
+  RUN_SOME(test_variables_are_no_cloud, 30);
   return has_any_failed();
 }
