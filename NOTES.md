@@ -25,6 +25,7 @@
 19. Wherever a star's flux can be trusted, by rule 16, a watched flux can too, however faint. It's right on average, and nine in ten are within two errors of the truth.
 20. Each watched place that can be measured gets one spot of the kind `watched`, however low its significance, and whatever else is listed there. Those come after the other spots, in the watch list's order, and each gives its place's number, counted from 0. Each is measured exactly at its place, which is its position. Its significance is the size of its flux over its error.
 21. If the telescope jumped by up to 20 pixels during the exposure, and the stars' copies would be listed, the job is refused as `doubled_stars`, within README.md's limits. A jump that leaves no spots is accepted, and a steady telescope isn't taken for one.
+22. Where five neighboring stars or more show a patch of cloud, a watched flux allows for it, in its value and its error, whatever the spot threshold. So nine in ten steady stars under it are within two errors of 0, unless the job is refused. Scattered variables on a clear night aren't taken for such a cloud.
 
 ## Other rules
 - A pixel is also bad if it's saturated, if its noise isn't positive, or if its value or noise is NaN or at least 1e30 in size. If the saturation level is NaN, every pixel is bad.

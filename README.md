@@ -74,6 +74,7 @@ Nearer than that it may take more, though nearly all such changes are still list
 **Watched places.** Wherever a star's flux holds, so does a watched one, however faint. Its mean is right to about a fifth of its error, and nine in ten are within two errors of the truth. The light of spikes, trails and other changes is taken off, but a listed star that's under 3.5 pixels from a place counts as that place's own.
 
 - *On a fitted star.* A change that's too small to get the star dropped is partly taken up by the kernel. One such star among 50 loses about 3% of its change. If the stars that decide most of the kernel all change a little in the same way, that's taken for cloud, and much of it is lost. A steady, bright star may seem to change by up to about 0.2% of its light, or a third of its error.
+- *Under patchy cloud* that isn't refused, whatever `spot_threshold` is, the stars around a place show how much steady light it has lost. That's put back, and half of it or more is added to the error. Nine in ten steady stars under such a cloud are then within two errors of 0. It takes five stars that show the cloud, of which the watched one may be one. A cloud that shows in four or fewer can't be told from variables, and five neighbors that really change together are taken for cloud. On a clear night, about one flux in a thousand is altered this way.
 - *Close places* take each other's light off, if they're about 1.3 times a star's FWHM apart or more. Nearer ones share their light. In a grid of places under 10 pixels apart, a faint flux may be up to a tenth low.
 - *What isn't taken off.* A change that's neither listed nor watched, such as one whose middle is masked, can put a flux within about 20 pixels off by a sixth of its light, or more if they overlap. One that saturates is taken off. A hot pixel under about seven times the noise may be taken for light, as it may in a star.
 
@@ -159,7 +160,7 @@ All of the tests use simulated skies. None uses real telescope data.
 - The significances on empty sky, against the scatter in a nearly empty field on the same nights. `sh slow/ratings.sh` draws about 300 fields, and `stet test --scripts` runs about 80 of them.
 - That a real change is never called a spike or a trail. Every test of a change expects a star. `sh slow/kinds.sh` also draws about 1,200 fields with cosmic rays, alone or beside changes, or with the changes that look most like them, and `sh slow/trails.sh` about 340 with trails or rows of stars.
 - The fluxes and their errors, for new, vanished and variable stars. `sh slow/light.sh` draws about 250 fields, with several jobs in each. `stet test --scripts` runs the fixed cases of these three scripts, and a fifth of their other draws.
-- The watched fluxes and their errors: on empty sky, on stars and galaxies, in bright wings, beside changes, rays and trails, and in rows. `sh slow/watch.sh` draws about 270 fields, with several jobs in each, and `stet test --scripts` runs about 70 of them. The three limits on watched places were measured by hand.
+- The watched fluxes and their errors: on empty sky, on stars and galaxies, in bright wings, beside changes, rays and trails, in rows, under cloud and among variables. `sh slow/watch.sh` draws about 380 fields, with several jobs in each, and `stet test --scripts` runs about 100 of them. The other limits on watched places were measured by hand.
 - That spikes and trails neither pass for cloud nor hide it. `sh slow/clouds.sh` draws about 500 clear and cloudy nights, and `stet test --scripts` runs about 120 of them.
 - That a jump of the telescope gives a refusal or no discoveries, and that a steady night isn't taken for one. `sh slow/jumps.sh` draws about 400 fields, and `stet test --scripts` runs about 90 of them. The limits for jumps were measured by hand.
 - The limits above, for bright light, cloud and rings. Those for cloud are tested with round stars only. A masked seam is tested, and so is a new star that saturates. The limits for rounded pixels, for faint and resampled spikes, for rays nearer than 6 pixels to a change, for faint, short and saturated trails and for those in a crowd or in the reference were measured by hand. So were the rates for stars that are stretched past 1.3.

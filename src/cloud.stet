@@ -15,9 +15,9 @@ import ./thin { thin_margin }
 import ./trails { Trail, streak_error, trail_light }
 
 // A star of the reference, with the fraction of its light that it has gained, and that one's error.
-data Witness { x: Int, y: Int, change: F64, error: F64, is_listed: Bool }
+pub data Witness { x: Int, y: Int, change: F64, error: F64, is_listed: Bool }
 
-fn Witness.deviation(self) -> F64 { @change / @error }
+pub fn Witness.deviation(self) -> F64 { @change / @error }
 
 // Looking for thin light is slow, so at first that's done only on stars that seem to have changed
 // by this many standard deviations. Before a job is refused, it's done down to the second number.
@@ -45,6 +45,18 @@ pub fn is_patchy(
       and (has_patch(witnesses, detector.tolerance)
         or is_mottled(witnesses, detector.tolerance)
         or is_followed_badly(witnesses, detector.kernel.surface, detector.doubt.consensus.bend()))
+  })
+}
+
+// The stars of the reference that are measured well enough to show a cloud. None is listed.
+pub fn find_witnesses(
+  pair: Pair,
+  change: Difference,
+  detector: Detector,
+  trails: [Trail],
+) -> List<Witness> {
+  reference_peaks(pair, change, detector).filter_map(((x, y)) => {
+    witness_at(x, y, search_limits[0], [], trails, pair, change, detector)
   })
 }
 
@@ -174,7 +186,7 @@ fn has_patch(witnesses: [Witness], tolerance: F64) -> Bool {
   largest = sizes.last() else return false
   max_chance = false_alarm_rate / F64(suspects.size * sizes.size)
   suspects.any(suspect => {
-    near = nearest(witnesses, suspect, largest + 1)
+    near = nearest(witnesses, suspect.x, suspect.y, largest + 1)
     sizes.any(size => {
       depth = median(near[1..=size].map(witness => suspect.change.sign() * witness.change))
       depth > min_patch_depth * tolerance
@@ -183,10 +195,10 @@ fn has_patch(witnesses: [Witness], tolerance: F64) -> Bool {
   })
 }
 
-// The `count` witnesses that are nearest to one of them, starting with itself.
-fn nearest(witnesses: [Witness], center: Witness, count: Size) -> List<Witness> {
+// The `count` witnesses that are nearest to the pixel (x, y), nearest first.
+pub fn nearest(witnesses: [Witness], x: Int, y: Int, count: Size) -> List<Witness> {
   var order = List.filled_by(witnesses.size, at => {
-    ((witnesses[at].x - center.x).pow(2) + (witnesses[at].y - center.y).pow(2), at)
+    ((witnesses[at].x - x).pow(2) + (witnesses[at].y - y).pow(2), at)
   })
 
   sorted.select_nth(edit order, count - 1, (a, b) => a < b)
@@ -244,7 +256,7 @@ fn is_mottled(witnesses: [Witness], tolerance: F64) -> Bool {
 
   var pairs = Set<((Int, Int), (Int, Int))>(), agreement = 0.0, weight = 0.0
   for a in jurors {
-    for b in nearest(jurors, a, neighbor_count + 1)[1..] {
+    for b in nearest(jurors, a.x, a.y, neighbor_count + 1)[1..] {
       if pairs.has(((b.x, b.y), (a.x, a.y))) { continue }
       pairs.add(((a.x, a.y), (b.x, b.y)))
       agreement += (a.vote() - mean) * (b.vote() - mean)

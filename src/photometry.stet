@@ -19,7 +19,7 @@ pub type Photometer {
   sky: List<Patch>,
   smooth: List<Patch>,
   leftover: F64,
-  scatter: F64,
+  pub readonly scatter: F64,
   // How much of the reference's variance reaches a star's sum, through a kernel that sums to 1.
   reference_share: F64,
 }

@@ -2,9 +2,10 @@
 
 import ./aperture { Aperture, Detector, is_unmasked }
 import ./difference { Difference }
-import ./hits { Hits }
+import ./hits { Hits, unmasked }
 import ./image { Pair }
 import ./neighbors { masked_light }
+import ./patch { Patch, median }
 import ./photometry { Light, Photometer }
 import ./profile { Profile }
 import ./spikes { max_stray }
@@ -12,6 +13,7 @@ import ./spots { Spot }
 import ./stars { Stamp }
 import ./thin { thin_margin }
 import ./trails { Trail, trail_light }
+import ./veil { Veil, clear_sky }
 
 // A place in the pictures. The middle of the first pixel is (0, 0).
 pub data Place { x: F64, y: F64 }
@@ -65,9 +67,10 @@ pub fn measure_places(
   claim are_in_order(result)
 
   if places.is_empty() { return [] }
-  Findings { detector, stamps, .. } = findings
+  Findings { detector, stamps, trails, .. } = findings
   profile = Profile(pair, stamps, detector.sigma) else return []
   photometer = Photometer(pair, change, detector, stamps, profile) else return []
+  veil = Veil(pair, change, detector, trails, photometer.scatter)
   var watched = List<Spot>()
   for number, place in places {
     invariant every item in watched {
@@ -77,7 +80,7 @@ pub fn measure_places(
     invariant are_in_order(watched)
 
     spot = unmeasured_spot(place, number, pair, change, detector) else continue
-    watched.push(measured(spot, [], photometer, pair, change, findings) else continue)
+    watched.push(measured(spot, [], photometer, veil, pair, change, findings) else continue)
   }
 
   // Places that are close take each other's light off, even if it's too faint to be listed.
@@ -89,7 +92,7 @@ pub fn measure_places(
     watched = watched.map(spot => {
       faint = crowd.beside(spot)
       if faint.is_empty() { return spot }
-      measured(spot, faint, photometer, pair, change, findings) else spot
+      measured(spot, faint, photometer, veil, pair, change, findings) else spot
     })
   }
 
@@ -126,12 +129,13 @@ const star_misfit = 0.007
 const trail_misfit = 0.03
 
 // Gives a spot its light, without that of spikes, trails and other changes, whether those are
-// listed, saturated or `faint`. A listed one that's under `max_stray` pixels away is the place's
-// own. Only wild pixels leave no answer.
+// listed, saturated or `faint`, and without what a cloud has done. A listed change that's under
+// `max_stray` pixels away is the place's own. Only wild pixels leave no answer.
 fn measured(
   spot: Spot,
   faint: [Spot],
   photometer: Photometer,
+  veil: Veil,
   pair: Pair,
   change: Difference,
   findings: Findings,
@@ -155,13 +159,36 @@ fn measured(
   wide = photometer.with_stars(masked, spot, neighbors + faint)
   beside = wide.cropped(radius)
   streaks = trail_light(trails, spot.x, spot.y, radius, detector.sigma)
-  others = Hits(spot, wide, pair, change, detector).light.plus(streaks).plus(beside)
+  (shade, shade_error) = shade_around(spot, radius, veil, pair, change)
+  others = Hits(spot, wide, pair, change, detector).light.plus(streaks).plus(beside).plus(shade)
   Light { flux, error } = try photometer.measure(pair, change, detector, spot, others)
 
   // What's left of those is nothing to a star that's listed, but may outshine a faint one.
-  unsure = beside.map(level => star_misfit * level.abs()).plus(streaks.scaled(trail_misfit))
+  unsure = beside
+    .map(level => star_misfit * level.abs())
+    .plus(streaks.scaled(trail_misfit))
+    .plus(shade_error)
   flux_error = error.hypot(try photometer.worst_error(pair, change, spot, unsure))
   Spot { ..spot, flux, flux_error, significance: flux.abs() / flux_error }
+}
+
+// What a cloud has added to the steady light around a spot, and how wrong that may be.
+fn shade_around(
+  spot: Spot,
+  radius: Size,
+  veil: Veil,
+  pair: Pair,
+  change: Difference,
+) -> (Patch, Patch) {
+  shade = veil.shade_at(spot.x, spot.y)
+  if shade == clear_sky { return (Patch.blank(radius), Patch.blank(radius)) }
+  steady = unmasked(pair, change, spot.x, spot.y, radius, at => {
+    pair.exposure.pixel_at(at % pair.width, at / pair.width) - F64(change.pixels[at])
+  })
+
+  sky = median(steady.known())
+  light = steady.map(level => if level.is_nan() { 0.0 } else { level - sky })
+  (light.scaled(shade.change), light.scaled(shade.error))
 }
 
 fn distance(one: Spot, other: Spot) -> F64 {

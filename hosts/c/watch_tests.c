@@ -460,8 +460,9 @@ static void test_a_star_that_fades_on_a_clear_night(void) {
   }
 }
 
-// A grid, or scattered stars of any brightness.
+// A small grid or a large one, or scattered stars of any brightness.
 static Scene any_starry_field(void) {
+  if (trial.draw % 4 == 2) return any_field();
   Scene scene = trial.draw % 2 ? scattered_field(between(500, 1200))
                                : even_grid(log_between(20000, 200000));
   draw_nights(&scene);
