@@ -94,6 +94,34 @@ static void test_a_short_trail_and_a_row_of_stars(void) {
   check_kinds(&scene);
 }
 
+// A gap between chips, or one bad column.
+static Scene field_with_masked_columns(int width) {
+  Scene scene = field_a_at_any_width();
+  scene.bad.x = 255, scene.bad.width = width, scene.bad.height = scene.side;
+  return scene;
+}
+
+static void test_a_new_star_beyond_a_trail_and_a_mask(void) {
+  Source star = (Source[]){{.x = 365, .y = 221}, {.x = 365, .y = 226}, {.x = 266, .y = 221}}
+      [trial.draw / 3 % 3];
+  Scene scene = field_with_masked_columns(star.x == 365 ? 100 : 1);
+  add_trail(&scene, 100, 221, 250, 221, 2000);
+  add_star(&scene, star.x, star.y, 0, 100000);
+  Result result = subtract(&scene);
+  if (!is_ok(result)) return;
+  const skydiff_Spot *spot = spot_near(result.ok, star, 2);
+  CHECK(spot && is_star(*spot), "the star isn't listed");
+  CHECK(!spot || fabs(spot->flux - 100000) <= 10000, "its flux is %.0f", spot->flux);
+  skydiff_drop_Report(&result.ok);
+  check_kinds(&scene);
+}
+
+static void test_a_trail_that_goes_on_beyond_a_mask(void) {
+  Scene scene = field_with_masked_columns(trial.draw / 3 % 2 ? 1 : 100);
+  add_trail(&scene, 100, 221, 450, 221, 2000);
+  check_kinds(&scene);
+}
+
 // Field A on any night, with a reference that's at least as deep as the exposure.
 static Scene any_grid(void) {
   Scene scene = field_a();
@@ -214,6 +242,8 @@ int main(int argc, char **argv) {
   read_arguments(argc, argv);
   RUN(test_a_long_trail_among_new_stars, 6);
   RUN(test_a_short_trail_and_a_row_of_stars, 3);
+  RUN(test_a_new_star_beyond_a_trail_and_a_mask, 9);
+  RUN(test_a_trail_that_goes_on_beyond_a_mask, 6);
   RUN_SOME(test_any_trail, 100);
   RUN_STRETCHED(test_any_trail, 30);
   RUN_SOME(test_any_trail_under_a_mask, 60);
