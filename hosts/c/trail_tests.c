@@ -192,6 +192,47 @@ static void test_changes_beside_any_trail(void) {
   check_kinds(&scene);
 }
 
+// A star that appears with anything from 15 sigma to most of what would saturate it.
+static void add_any_new_star(Scene *scene, double x, double y) {
+  double noise = sqrt(525 / scene->last.frames + 525 / scene->archived.frames);
+  double fwhm = scene->last.fwhm;
+  add_star(scene, x, y, 0, log_between(40 * noise * fwhm, 20000 * fwhm * fwhm));
+}
+
+// The trail ends before some masked columns or under them. The star is on its line or near it, and
+// from 2 to 15 pixels past the mask's far edge.
+static void test_a_star_beyond_any_trail_and_mask(void) {
+  Scene scene = any_grid();
+  scene.bad.x = 240, scene.bad.width = log_between(1, 100), scene.bad.height = scene.side;
+  double y = 81 + 70 * (int)between(0, 6), slope = between(-0.08, 0.08);
+  double end = between(220, 236 + scene.bad.width), x = 246 + scene.bad.width + log_between(2, 15);
+  add_trail(&scene, 100, y + (100 - x) * slope, end, y + (end - x) * slope,
+            light_for(&scene, log_between(3, 30)));
+  add_any_new_star(&scene, x, y + (trial.draw % 2 ? between(-8, 8) : 0));
+  check_kinds(&scene);
+}
+
+// One star is 10 to 13 pixels past each end, and one is just outside a mask that hides the line.
+static void test_stars_just_clear_of_any_trail(void) {
+  Scene scene = any_grid();
+  double y = 81 + 70 * (int)between(0, 6);
+  add_trail(&scene, 100, y, 400, y, light_for(&scene, log_between(3, 30)));
+  add_any_new_star(&scene, 100 - between(10, 13), y);
+  add_any_new_star(&scene, 400 + between(10, 13), y);
+  scene.bad.x = 240, scene.bad.y = y - 3, scene.bad.width = 30, scene.bad.height = 1;
+  add_any_new_star(&scene, between(250, 260), y + between(7.5, 10));
+  check_kinds(&scene);
+}
+
+// The trail can be seen for 12 pixels or more beyond the mask.
+static void test_any_trail_that_ends_just_beyond_a_mask(void) {
+  Scene scene = any_grid();
+  scene.bad.x = 240, scene.bad.width = between(1, 36), scene.bad.height = scene.side;
+  double y = 81 + 70 * (int)between(0, 6), end = 246.5 + scene.bad.width + between(12, 20);
+  add_trail(&scene, 100, y + between(-15, 15), end, y, light_for(&scene, log_between(3, 100)));
+  check_kinds(&scene);
+}
+
 static void test_any_trails_that_cross(void) {
   Scene scene = any_grid();
   double x = between(200, 300), y = between(200, 300), angle = between(0, M_PI);
@@ -248,6 +289,9 @@ int main(int argc, char **argv) {
   RUN_STRETCHED(test_any_trail, 30);
   RUN_SOME(test_any_trail_under_a_mask, 60);
   RUN_SOME(test_changes_beside_any_trail, 40);
+  RUN_SOME(test_a_star_beyond_any_trail_and_mask, 60);
+  RUN_SOME(test_stars_just_clear_of_any_trail, 40);
+  RUN_SOME(test_any_trail_that_ends_just_beyond_a_mask, 30);
   RUN_SOME(test_any_trails_that_cross, 20);
   RUN_SOME(test_any_rows_of_stars, 60);
   RUN_SOME(test_a_supernova_on_a_galaxy_seen_edge_on, 20);
