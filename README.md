@@ -109,7 +109,7 @@ The limit is that a cloud which shows clearly in four stars or fewer can't be to
 - *The copies have to show together,* by about 5 sigma in all. So the copy of a star that outshines most of the fitted ones ten times or more may be listed. With one star of 500,000 among 48 of 20,000, that happens when under about 1.5% of the light has moved, or 2.5% if it has moved by 10 pixels or less.
 - *Copies on both sides* of each star, if they're alike, are taken for a halo, and may be listed. So are those of a longer jump.
 - *A short jump* is partly matched by the kernel. If it moves a tenth of the light or more, the job may be refused for another reason, such as `too_few_stars`.
-- *A change that lies where a copy would be* is taken for one if it's under 2.5 times as bright, or if the star that it would be a copy of is at a bad pixel or outside the field.
+- *A change that lies where a copy would be* is taken for one if it's under 2.5 times as bright, or if the star that it would be a copy of saturates.
 
 **Rings.** Within 10 pixels of a steady star, no pixel of the difference is beyond five times its noise plus this much of the star's peak, or six times its noise if that's more:
 

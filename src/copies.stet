@@ -4,7 +4,7 @@
 import ./aperture { Aperture, Detector }
 import ./difference { Difference }
 import ./glow { peaks_in }
-import ./hits { unmasked }
+import ./hits { picture_around, unmasked }
 import ./image { Pair }
 import ./kernel { blur_both_ways }
 import ./patch { Patch, median }
@@ -71,8 +71,7 @@ const min_agreement = 3.5
 fn echoes_of(jurors: [Juror]) -> List<Echo> {
   shares = Patch.filled_by(max_offset, (dx, dy) => {
     votes = jurors.map(juror => juror.deviations.at(dx, dy)).filter(vote => not vote.is_nan())
-    agreement = votes.sum(vote => vote.clamp(-max_vote, max_vote))
-    if not (agreement.abs() > min_agreement * F64(votes.size).sqrt()) { return 0.0 }
+    if not do_agree(votes.map(vote => vote.clamp(-max_vote, max_vote))) { return 0.0 }
     median(jurors.map(juror => juror.shares.at(dx, dy)).filter(share => not share.is_nan()))
   })
 
@@ -81,19 +80,39 @@ fn echoes_of(jurors: [Juror]) -> List<Echo> {
     .filter(echo => echo.share != 0.0)
 }
 
+// A sky that curves can scatter the votes by more than their noise.
+fn do_agree(votes: [F64]) -> Bool {
+  (total, count) = (votes.sum(), F64(votes.size))
+  scatter = votes.sum(vote => (vote - total / count).powi(2))
+  total.abs() > min_agreement * max(scatter, count).sqrt()
+}
+
 // Noise, and the kernel's drift, can make a copy brighter than most. So it only has to account for
 // this much of a spot.
 const min_part = 0.4
 
 fn Echo.explains(self, spot: Spot, pair: Pair, change: Difference, bell: Patch) -> Bool {
   (x, y) = (spot.x - @dx, spot.y - @dy)
+  if not pair.is_good(x, y) {
+    return @share * spot.flux > 0.0 and is_brilliant(pair, x, y, 2 * bell.radius)
+  }
 
-  // A star that's saturated, masked or outside the field may be bright enough for any copy.
-  if not pair.is_good(x, y) { return @share * spot.flux > 0.0 }
   weights = Patch.filled_by(bell.radius, (dx, dy) => {
     if pair.is_good(x + dx, y + dy) { bell.at(dx, dy) } else { 0.0 }
   })
 
   original = Aperture { x, y, weights }.above_sky((u, v) => pair.exposure.pixel_at(u, v))
   @share * original / Aperture(pair, change, bell, spot.x, spot.y).signal(pair, change) >= min_part
+}
+
+// Beside its saturated pixels, a star is over this many times the sky's noise.
+const min_brilliance = 100.0
+
+// Whether the bad pixel (x, y) is in a star that saturates, and so is bright enough for any copy.
+fn is_brilliant(pair: Pair, x: Int, y: Int, radius: Size) -> Bool {
+  (pixels, variances) = picture_around(pair.exposure, pair, x, y, radius)
+  levels = pixels.known()
+  noise = (variances.known().min() else return false).sqrt()
+  sky = median(levels)
+  levels.any(level => level - sky > min_brilliance * noise)
 }

@@ -177,7 +177,7 @@ pub fn unmasked(
 }
 
 // One of the pair's pictures around (x, y), and its variance. Both are NaN at a bad pixel.
-fn picture_around(picture: Image, pair: Pair, x: Int, y: Int, radius: Size) -> (Patch, Patch) {
+pub fn picture_around(picture: Image, pair: Pair, x: Int, y: Int, radius: Size) -> (Patch, Patch) {
   pixels = Patch.filled_by(radius, (dx, dy) => {
     if pair.is_good(x + dx, y + dy) { picture.pixel_at(x + dx, y + dy) } else { F64.nan() }
   })

@@ -64,6 +64,23 @@ static void test_any_jump_that_leaves_no_spots(void) {
   check_scene(&scene);
 }
 
+// Noise can arrange what looks like so faint a jump. So a bad pixel isn't enough to make a copy of
+// the star beside it, but a star that saturates is.
+static void test_a_faint_jump_from_bad_pixels(void) {
+  Scene scene = field_a();
+  scene.before[A_BRIGHT].flux = scene.after[A_BRIGHT].flux = 20000;
+  scene.last.jump.dx = 18;
+  scene.last.jump.share = 0.02;
+  if (trial.draw % 2) {
+    add_star(&scene, 291, 291, 3e6, 3e6);
+    CHECK(is_doubled(subtract(&scene)), "it isn't refused as doubled");
+  } else {
+    scene.bad.x = 285, scene.bad.width = 10, scene.bad.height = scene.side;
+    add_star(&scene, 309, 291, 0, 8000);
+    check_scene(&scene);
+  }
+}
+
 // Up to a third of the stars, and always the brightest, have a new one at the same offset and with
 // the same share of their light.
 static void test_any_new_stars_that_look_like_copies(void) {
@@ -98,6 +115,7 @@ int main(int argc, char **argv) {
   read_arguments(argc, argv);
   RUN(test_a_jump_of_twelve_pixels, 6);
   RUN(test_five_new_stars_at_one_offset, 6);
+  RUN(test_a_faint_jump_from_bad_pixels, 4);
   RUN_SOME(test_any_jump, 200);
   RUN_SOME(test_any_jump_that_leaves_no_spots, 30);
   RUN_SOME(test_any_new_stars_that_look_like_copies, 30);
