@@ -87,9 +87,10 @@ Nearer than that it may take more, though nearly all such changes are still list
 - *A ray that comes nearer than 6 pixels to a change* may give other spots too, and each of those may be called a spike or a star. Nearly all that are 6 pixels or more from the change are spikes. One that's within about 4 may list the change a second time.
 - *A bright ray beside a faint change* may leave a single peak, on the ray. That spot is a spike, and the change is listed at its own place.
 
-**Trails.** A trail is listed once if it's at least 30 pixels long and its ridge is three times a pixel's noise, even where up to 50 pixels of it are masked. A spot that's under 8.5 pixels from its line is taken for a piece of it.
+**Trails.** A trail is listed once if it's at least 30 pixels long and its ridge is three times a pixel's noise, even where up to 50 pixels of it are masked. A spot that's under 8.5 pixels from the unmasked part of its line is taken for a piece of it. A change that's 10 pixels or more from all that can be seen of it is a star.
 
 - *Faint trails.* The noise that counts is that of both pictures together. A trail of 30 pixels is found down to about twice that noise, and a long one down to about 1.4 times. A fainter one gives a broken row of stars of 5 to 7 sigma, or nothing.
+- *Beyond a mask,* a trail goes on only if more of it can be seen than a star would cover, which takes about twice a star's FWHM. A shorter stub may be listed as a star, and the trail then ends at the mask's near side.
 - *Trails in the reference* aren't recognized. One gives a row of stars with negative fluxes, about 7 pixels apart, so mask it.
 - *Too little to see.* About 22 pixels of a trail have to be unmasked, and 14 to 18 of them clear of brighter changes and 6 pixels from the mask on both sides. Otherwise its pieces are listed as stars. A trail that saturates is masked, and at most its wings are listed.
 - *On a steeply curved sky,* about one trail in ten leaves a star of 6 to 8 sigma within 15 pixels of its line.

@@ -108,7 +108,7 @@ fn witness_at(
   var light = aperture.steady_light(pair, change)
   if not (light >= min_light * variance.sqrt()) { return none }
 
-  streaks = trail_light(trails, x, y, radius, detector.sigma)
+  streaks = trail_light(trails, x, y, radius)
   var gained = gain_without(streaks, aperture, pair, change)
   var unsure = streak_error * weights.dot(streaks), reach = radius / 2
   if gained.abs() > search_limit * variance.sqrt().hypot(detector.tolerance * light) {

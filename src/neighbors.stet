@@ -105,7 +105,7 @@ fn brightness(finding: Finding, pair: Pair, change: Difference, sigma: F64) -> F
 
 fn backdrop_of(spot: Spot, trails: [Trail], neighbors: [Neighbor], detector: Detector) -> Backdrop {
   Backdrop {
-    streaks: trail_light(trails, spot.x, spot.y, detector.square_radius(), detector.sigma),
+    streaks: trail_light(trails, spot.x, spot.y, detector.square_radius()),
     neighbors: light_of(neighbors, spot.x, spot.y, backdrop_radius(detector)),
   }
 }

@@ -164,6 +164,12 @@ pub fn smooth_heights(cuts: [Cut]) -> List<F64> {
   })
 }
 
+// The noise of such a height.
+pub fn Cut.smoothed_noise(self) -> F64 { (@variance / 3.0).sqrt() }
+
+// A star's Gaussian width in those heights.
+pub fn smoothed_width(sigma: F64) -> F64 { (sigma * sigma + 2.0 / 3.0).sqrt() }
+
 // The line that runs along the top of the ridge in these cuts, which is about `height` high.
 pub fn Line.refitted(self, cuts: [Cut], height: F64, sigma: F64) -> Line? {
   var equations = Equations(2)

@@ -5,20 +5,26 @@ import ./aperture { Detector, is_unmasked }
 import ./difference { Difference }
 import ./image { Pair }
 import ./patch { Patch, median }
-import ./ridge { Cut, Line, smooth_heights }
+import ./probes { whole_pixels }
+import ./ridge { Cut, Line, smooth_heights, smoothed_width }
 import ./spots { Ends, Spot }
 
-// Its unmasked part runs from `first` to `last` along the line. The mask may hide more of it, from
-// `start` to `end`.
 pub data Trail {
   line: Line,
-  // Its light at each distance from the line.
+  // Its light at each distance from the line, and a star's Gaussian width.
   profile: List<F64>,
-  first: Int,
-  last: Int,
+  sigma: F64,
+  // The places along the line where it can be seen, in order. The mask may hide more of it, from
+  // `start` to `end`.
+  seen: List<Int>,
   start: Int,
   end: Int,
   is_near_mask: Bool,
+} where not seen.is_empty()
+
+// The ends of what can be seen.
+fn Trail.ends(self) -> [(F64, F64); 2] {
+  [@line.point_at(F64(@seen[0])), @line.point_at(F64(@seen[@seen.size - 1]))]
 }
 
 // Follows each spot that may be a piece of a trail, the most significant first.
@@ -33,27 +39,41 @@ pub fn find_trails(
     if spot.flux < 0.0 or trails.any(trail => trail.has(spot)) { continue }
     trail = trail_through(spot, pair, change, detector) else continue
 
+    // A star just past a trail may lead to it too.
+    if not trail.has(spot) { continue }
+
     // A short piece may not have shown the way across a mask, which a longer one then does.
-    trails.retain(
-      piece => not [piece.first, piece.last].all(
-        along => trail.reaches(piece.line.point_at(F64(along)))
-      )
-    )
+    trails.retain(piece => not piece.ends().all(end => trail.reaches(end)))
     trails.push(trail)
   }
 
   trails
 }
 
-// A spot is a piece of a trail if it's under this many pixels from its line, and from its ends.
+// A spot is a piece of a trail if it's under these many pixels from a place where that can be seen:
+// across the line, along it, and in all.
 const max_across = 8.5
 const max_beyond = 6.0
+const max_distance = 9.5
 
-pub fn Trail.has(self, spot: Spot) -> Bool { @reaches(spot.place()) }
+// Where the mask hides the line, the trail's wings may still show. A spot there is a piece if they
+// have this much of its height.
+const min_wing_share = 0.4
+
+pub fn Trail.has(self, spot: Spot) -> Bool {
+  (along, across) = @line.place_of(spot.place().0, spot.place().1)
+  if not (across.abs() < max_across) { return false }
+  height = spot.flux.abs() / (tau * @sigma * @sigma)
+  @reaches(spot.place()) or @light_at(along, across) >= min_wing_share * height
+}
 
 fn Trail.reaches(self, point: (F64, F64)) -> Bool {
   (along, across) = @line.place_of(point.0, point.1)
-  across.abs() < max_across and F64(@start) - max_beyond < along < F64(@end) + max_beyond
+  next = @seen.partition_point(place => F64(place) < along)
+  across.abs() < max_across and @seen[max(next - 1, 0)..].first_items(2).any(place => {
+    beyond = (along - F64(place)).abs()
+    beyond < max_beyond and beyond.hypot(across) < max_distance
+  })
 }
 
 // The one spot that stands for the trail: its strongest piece, moved to the nearest unmasked place
@@ -63,11 +83,10 @@ pub fn Trail.spot(self, piece: Spot, pair: Pair, change: Difference) -> Spot {
   claim result.x == piece.x and result.y == piece.y
     or is_unmasked(change.mask, pair, result.x, result.y)
 
-  ((x1, y1), (x2, y2)) = (@line.point_at(F64(@first)), @line.point_at(F64(@last)))
+  [(x1, y1), (x2, y2)] = @ends()
   spot = Spot { ..piece, kind: :trail, ends: Ends { x1, y1, x2, y2 }, is_near_mask: @is_near_mask }
   (wanted, _) = @line.place_of(piece.place().0, piece.place().1)
-  places = List.filled_by(@last + 1 - @first, at => F64(@first + at))
-  for along in places.sorted_by(along => (along - wanted).abs()) {
+  for along in @seen.map(place => F64(place)).sorted_by(along => (along - wanted).abs()) {
     ((x, y), (exact_x, exact_y)) = (@line.pixel_at(along), @line.point_at(along))
     if not is_unmasked(change.mask, pair, x, y) { continue }
     return Spot { ..spot, x, y, x_offset: exact_x - F64(x), y_offset: exact_y - F64(y) }
@@ -87,23 +106,30 @@ pub fn Trail.is_beside(self, spot: Spot) -> Bool {
 pub const streak_error = 0.2
 
 // Roughly the trails' light around (x, y).
-pub fn trail_light(trails: [Trail], x: Int, y: Int, radius: Size, sigma: F64) -> Patch {
+pub fn trail_light(trails: [Trail], x: Int, y: Int, radius: Size) -> Patch {
   var light = Patch.blank(radius)
-  for Trail { line, profile, start, end, .. } in trails {
-    if line.place_of(F64(x), F64(y)).1.abs() > F64(profile.size + 2 * radius) { continue }
-    light = light.plus(Patch.filled_by(radius, (dx, dy) => {
-      (along, across) = line.place_of(F64(x + dx), F64(y + dy))
-      inner = across.abs().to_int(0, profile.size - 2) else return 0.0
-      level = profile[inner] + (across.abs() - F64(inner)) * (profile[inner + 1] - profile[inner])
+  for trail in trails {
+    if trail.line.place_of(F64(x), F64(y)).1.abs() > F64(trail.profile.size + 2 * radius) {
+      continue
+    }
 
-      // An end is as soft as a star, and softer in the wings.
-      softness = sigma.hypot(0.5 * across)
-      level * 0.5
-        * (((along - F64(start)) / softness).tanh() - ((along - F64(end)) / softness).tanh())
+    light = light.plus(Patch.filled_by(radius, (dx, dy) => {
+      (along, across) = trail.line.place_of(F64(x + dx), F64(y + dy))
+      trail.light_at(along, across)
     }))
   }
 
   light
+}
+
+fn Trail.light_at(self, along: F64, across: F64) -> F64 {
+  inner = across.abs().to_int(0, @profile.size - 2) else return 0.0
+  level = @profile[inner] + (across.abs() - F64(inner)) * (@profile[inner + 1] - @profile[inner])
+
+  // An end is as soft as a star, and softer in the wings.
+  softness = @sigma.hypot(0.5 * across)
+  level * 0.5
+    * (((along - F64(@start)) / softness).tanh() - ((along - F64(@end)) / softness).tanh())
 }
 
 // A trail is sought this far from a spot, which is enough to cross a mask.
@@ -276,9 +302,11 @@ fn follow(
     reach = last - first + search_reach
     cuts = line.cuts(first - reach, last + reach, pair, change, detector)
     heights = smooth_heights(cuts)
-    votes = List.filled_by(cuts.size, at => vote(cuts[at], heights[at], height))
+    glares = glares_along(cuts, heights, height, detector.sigma)
+    votes = List.filled_by(cuts.size, at => vote(cuts[at], heights[at], glares[at], height))
     split = cuts.partition_point(cut => cut.along < middle)
-    (low, high) = (split - lit_count(votes[..split].reversed()), split + lit_count(votes[split..]))
+    low = split - lit_count(cuts[..split].reversed(), votes[..split].reversed(), detector.sigma)
+    high = split + lit_count(cuts[split..], votes[split..], detector.sigma)
     if low == high { return none }
     has_grown = cuts[high - 1].along - cuts[low].along > last - first
     (first, last) = (cuts[low].along, cuts[high - 1].along)
@@ -296,17 +324,22 @@ fn follow(
       whole = Stretch(inner.map(at => cuts[at]), inner.map(at => heights[at]))
       if not (whole.unevenness() <= max_unevenness(detector.sigma)) { return none }
 
-      // Past the last cut, the line is masked until it leaves the field.
-      start = if low > 0 { cuts[low - 1].along + 1 } else { first - reach }
-      end = if high < cuts.size { cuts[high].along - 1 } else { last + reach }
+      // Past the last cut, the line is masked until it leaves the field. A trail that isn't seen
+      // beyond a mask has ended too soon for its light to get there.
+      radius = detector.bell().radius
+      start = if low > 0 { min(cuts[low - 1].along + radius, first) } else { first - reach }
+      end = if high < cuts.size { max(cuts[high].along - radius, last) } else { last + reach }
+      around = cuts[max(low - 1, 0)..min(high + 1, cuts.size)]
       return Trail {
         line,
-        profile: line.profile(lit, 3 * detector.bell().radius, pair, change),
-        first,
-        last,
+        profile: line.profile(lit, 3 * radius, pair, change),
+        sigma: detector.sigma,
+        seen: cuts[low..high].map(cut => cut.along),
         start,
         end,
-        is_near_mask: end + 1 - start > high - low or cuts[low..high].any(cut => not cut.is_whole),
+        is_near_mask: around[around.size - 1].along - around[0].along > high - low + 1
+          or around.size < high - low + 2
+          or cuts[low..high].any(cut => not cut.is_whole),
       }
     }
 
@@ -330,12 +363,47 @@ const max_sky = 2.5
 const dark_vote = -2.0
 const bright_vote = -0.2
 
+// A star's wings are taken to fall as a Moffat profile with a beta of 2.5, whose core is this many
+// times its variance, and to reach this many times its Gaussian width.
+const wing_core = 4.3
+const wing_reach = 8.0
+
+// How much of each cut's height may be the wing of a peak that's brighter than the trail.
+fn glares_along(cuts: [Cut], heights: [F64], usual: F64, sigma: F64) -> List<F64> {
+  var glares = List.filled(cuts.size, 0.0)
+  (reach, core) = (whole_pixels(wing_reach * sigma), wing_core * smoothed_width(sigma).powi(2))
+  for at, cut in cuts {
+    top = heights[at]
+    if not (top > max_share * usual + 2.0 * cut.smoothed_noise()) { continue }
+    if [-1, 1].any(step => (height_beside(cuts, heights, at, step) else 0.0) > top) { continue }
+    for other in max(at - reach, 0)..min(at + reach + 1, cuts.size) {
+      away = cuts[other].along - cut.along
+
+      // A wing is no higher than the opposite one is a pixel further in.
+      opposite = height_beside(cuts, heights, at, away.sign() - away) else top
+      wing = min(top * (1.0 + F64(away * away) / core).pow(-2.5), opposite)
+      glares[other] = max(glares[other], wing)
+    }
+  }
+
+  glares
+}
+
+// The height that's some steps from a cut, unless the mask is in the way.
+fn height_beside(cuts: [Cut], heights: [F64], at: Int, steps: Int) -> F64? {
+  if (try cuts.get(at + steps)).along != cuts[at].along + steps { return none }
+  heights[at + steps]
+}
+
 // What a cut says for the trail going on.
-fn vote(cut: Cut, smoothed: F64, usual: F64) -> F64 {
+fn vote(cut: Cut, smoothed: F64, glare: F64, usual: F64) -> F64 {
   least = min_share * usual
-  if (cut.variance / 3.0).sqrt().hypot(steady_error * cut.steady) > least { return 0.0 }
+  if cut.smoothed_noise().hypot(steady_error * cut.steady) > least { return 0.0 }
   if smoothed > max_share * usual { return bright_vote }
-  if smoothed >= least { return 1.0 }
+  if smoothed >= least {
+    return if smoothed - glare >= least { 1.0 } else { bright_vote }
+  }
+
   if cut.sky > max(0.5 * least, max_sky * cut.pixel_variance.sqrt()) {
     bright_vote
   } else {
@@ -360,11 +428,16 @@ fn is_carried(votes: [F64]) -> Bool {
 // A trail has ended once the votes have fallen this far from their highest total.
 const max_fall = 24.0
 
-// How many of the votes give the highest total.
-fn lit_count(votes: [F64]) -> Size {
+// A star gets votes from no more cuts than this many times its width.
+const max_star_votes = 3.2
+
+// How many of the votes give the highest total. The mask counts against the trail, up to what a
+// star could make up, so it only goes on there if a streak can be seen.
+fn lit_count(cuts: [Cut], votes: [F64], sigma: F64) -> Size {
   var total = 0.0, top = 0.0, count = 0
   for at, amount in votes {
-    total += amount
+    hidden = if at == 0 { 0 } else { (cuts[at].along - cuts[at - 1].along).abs() - 1 }
+    total += amount - min(F64(hidden), max_star_votes * smoothed_width(sigma))
     if total > top { (top, count) = (total, at + 1) }
     if total < top - max_fall { break }
   }

@@ -158,7 +158,7 @@ fn measured(
   masked = masked_light(spot, radius + thin_margin, photometer.profile, pair, change, detector)
   wide = photometer.with_stars(masked, spot, neighbors + faint)
   beside = wide.cropped(radius)
-  streaks = trail_light(trails, spot.x, spot.y, radius, detector.sigma)
+  streaks = trail_light(trails, spot.x, spot.y, radius)
   (shade, shade_error) = shade_around(spot, radius, veil, pair, change)
   others = Hits(spot, wide, pair, change, detector).light.plus(streaks).plus(beside).plus(shade)
   Light { flux, error } = try photometer.measure(pair, change, detector, spot, others)

@@ -138,6 +138,13 @@ static Scene any_grid(void) {
   return scene;
 }
 
+// The same without README.md's limit for a sky that curves, where a trail may leave a faint star.
+static Scene any_flat_grid(void) {
+  Scene scene = any_grid();
+  scene.last.wave = 0;
+  return scene;
+}
+
 // The light in each pixel of a trail's length, if its ridge is at least this many times a pixel's
 // noise.
 static double light_for(const Scene *scene, double ridge) {
@@ -226,7 +233,7 @@ static void test_stars_just_clear_of_any_trail(void) {
 
 // The trail can be seen for 12 pixels or more beyond the mask.
 static void test_any_trail_that_ends_just_beyond_a_mask(void) {
-  Scene scene = any_grid();
+  Scene scene = any_flat_grid();
   scene.bad.x = 240, scene.bad.width = between(1, 36), scene.bad.height = scene.side;
   double y = 81 + 70 * (int)between(0, 6), end = 246.5 + scene.bad.width + between(12, 20);
   add_trail(&scene, 100, y + between(-15, 15), end, y, light_for(&scene, log_between(3, 100)));
