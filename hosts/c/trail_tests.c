@@ -122,6 +122,56 @@ static void test_a_trail_that_goes_on_beyond_a_mask(void) {
   check_kinds(&scene);
 }
 
+// Draws a trail in short parts, each with the light that `light_at` gives for its distance from the
+// start.
+static void add_uneven_trail(Scene *scene, Source trail, double (*light_at)(double)) {
+  double length = hypot(trail.dx, trail.dy), parts = ceil(length);
+  for (double part = 0.5; part < parts; part++) {
+    Source place = point_on(trail, part / parts);
+    add_star(scene, place.x, place.y, 0, light_at(length * part / parts) * length / parts);
+  }
+}
+
+// Checks that the only spots of 6 sigma or more are from one to `max_trails` trails on this one's
+// line, and stars at the `changes`, none of which has to be listed.
+static void check_streak(const Scene *scene, Source trail, int max_trails, const Source *changes,
+                         int count) {
+  Result result = subtract(scene);
+  if (!is_ok(result)) return;
+  int trails = 0, strays = 0;
+  for (size_t i = 0; i < result.ok.spots.size; i++) {
+    skydiff_Spot spot = result.ok.spots.data[i];
+    bool is_right = spot.significance < 6;
+    if (spot.kind == skydiff_Kind_trail) {
+      trails++;
+      is_right = distance_to_trail(trail, spot.x + spot.x_offset, spot.y + spot.y_offset) <= 2.5;
+    }
+    for (int n = 0; n < count; n++) is_right |= is_star(spot) && distance(spot, changes[n]) <= 2;
+    strays += !is_right;
+  }
+  CHECK(1 <= trails && trails <= max_trails && strays == 0, "%d trails and %d false spots", trails,
+        strays);
+  skydiff_drop_Report(&result.ok);
+}
+
+static double rising_light(double along) { return 2000 + 4000 * along / 470; }
+
+static void test_a_trail_that_brightens(void) {
+  Scene scene = field_a_at_any_width();
+  Source trail = {.x = 20, .y = 221, .dx = 470};
+  add_uneven_trail(&scene, trail, rising_light);
+  check_streak(&scene, trail, 1, NULL, 0);
+}
+
+static void test_a_faint_trail_over_two_changes(void) {
+  Scene scene = field_a_at_any_width();
+  add_trail(&scene, 20, 256, 490, 256, 700);
+  scene.after[3 * 7 + 3].flux = 0;
+  add_star(&scene, 278, 256, 0, 30000);
+  Source changes[] = {{.x = 256, .y = 256}, {.x = 278, .y = 256}};
+  check_streak(&scene, scene.after[A_STARS], 3, changes, 2);
+}
+
 // Field A on any night, with a reference that's at least as deep as the exposure.
 static Scene any_grid(void) {
   Scene scene = field_a();
@@ -292,6 +342,8 @@ int main(int argc, char **argv) {
   RUN(test_a_short_trail_and_a_row_of_stars, 3);
   RUN(test_a_new_star_beyond_a_trail_and_a_mask, 9);
   RUN(test_a_trail_that_goes_on_beyond_a_mask, 6);
+  RUN(test_a_trail_that_brightens, 6);
+  RUN(test_a_faint_trail_over_two_changes, 6);
   RUN_SOME(test_any_trail, 100);
   RUN_STRETCHED(test_any_trail, 30);
   RUN_SOME(test_any_trail_under_a_mask, 60);
