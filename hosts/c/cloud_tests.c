@@ -80,6 +80,12 @@ static void add_trail_through(Scene *scene, Source place) {
   add_trail(scene, x - dx, y - dy, x + dx, y + dy, faintest * log_between(1, 100));
 }
 
+static void add_uneven_trail_through(Scene *scene, Source place) {
+  add_trail_through(scene, place);
+  Source line = scene->after[--scene->count];
+  add_uneven_trail(scene, line, any_flicker(fmin(line.flux, 5000)));
+}
+
 // Hits up to 12 of the stars around a place, all in one picture, and each with about the same share
 // of its light. Some of those rays are too faint to be listed.
 static void add_rays_around(Scene *scene, Source place) {
@@ -118,6 +124,10 @@ static void check_a_clear_night(void (*add_intruder)(Scene *, Source)) {
 }
 
 static void test_any_trail_on_a_clear_night(void) { check_a_clear_night(add_trail_through); }
+
+static void test_any_uneven_trail_on_a_clear_night(void) {
+  check_a_clear_night(add_uneven_trail_through);
+}
 
 static void test_any_rays_on_a_clear_night(void) { check_a_clear_night(add_rays_around); }
 
@@ -162,6 +172,7 @@ int main(int argc, char **argv) {
   RUN(test_hot_pixels_on_nine_neighbors, 6);
   RUN(test_a_trail_across_a_cloud, 6);
   RUN_SOME(test_any_trail_on_a_clear_night, 120);
+  RUN_SOME(test_any_uneven_trail_on_a_clear_night, 60);
   RUN_SOME(test_any_rays_on_a_clear_night, 120);
   RUN_SOME(test_any_trail_across_a_cloud, 120);
   RUN_SOME(test_any_rays_under_a_cloud, 120);

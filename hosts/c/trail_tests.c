@@ -122,16 +122,6 @@ static void test_a_trail_that_goes_on_beyond_a_mask(void) {
   check_kinds(&scene);
 }
 
-// Draws a trail in short parts, each with the light that `light_at` gives for its distance from the
-// start.
-static void add_uneven_trail(Scene *scene, Source trail, double (*light_at)(double)) {
-  double length = hypot(trail.dx, trail.dy), parts = ceil(length);
-  for (double part = 0.5; part < parts; part++) {
-    Source place = point_on(trail, part / parts);
-    add_star(scene, place.x, place.y, 0, light_at(length * part / parts) * length / parts);
-  }
-}
-
 // Checks that the only spots of 6 sigma or more are from one to `max_trails` trails on this one's
 // line, and stars at the `changes`, none of which has to be listed.
 static void check_streak(const Scene *scene, Source trail, int max_trails, const Source *changes,
@@ -154,12 +144,10 @@ static void check_streak(const Scene *scene, Source trail, int max_trails, const
   skydiff_drop_Report(&result.ok);
 }
 
-static double rising_light(double along) { return 2000 + 4000 * along / 470; }
-
 static void test_a_trail_that_brightens(void) {
   Scene scene = field_a_at_any_width();
   Source trail = {.x = 20, .y = 221, .dx = 470};
-  add_uneven_trail(&scene, trail, rising_light);
+  add_uneven_trail(&scene, trail, (Flicker){RAMP, 2000, 6000, 470});
   check_streak(&scene, trail, 1, NULL, 0);
 }
 
@@ -290,6 +278,64 @@ static void test_any_trail_that_ends_just_beyond_a_mask(void) {
   check_kinds(&scene);
 }
 
+static Source any_long_line(void) {
+  double angle = between(0, 1) < 0.3 ? (int)between(0, 8) * M_PI / 4 : between(0, 2 * M_PI);
+  double length = between(100, 400), dx = length * cos(angle), dy = length * sin(angle);
+  double x = between(220, 290), y = between(220, 290);
+  return (Source){.x = x - dx / 2, .y = y - dy / 2, .dx = dx, .dy = dy};
+}
+
+static void test_any_uneven_trail(void) {
+  Scene scene = any_flat_grid();
+  Source trail = any_long_line();
+  add_uneven_trail(&scene, trail, any_flicker(light_for(&scene, log_between(3, 10))));
+  check_streak(&scene, trail, 1, NULL, 0);
+}
+
+// Its light fades to nothing at one end, or in places along it.
+static void test_any_trail_that_breaks_off(void) {
+  Scene scene = any_flat_grid();
+  Source trail = any_long_line();
+  double length = hypot(trail.dx, trail.dy), flashes = round(length / log_between(30, 100));
+  Flicker flicker = {(int[]){RAMP, WAVE, STEPS}[trial.draw % 3], 0,
+                     light_for(&scene, log_between(6, 100)),
+                     trial.draw % 3 ? length / flashes : length};
+  add_uneven_trail(&scene, trail, flicker);
+  check_streak(&scene, trail, flashes, NULL, 0);
+}
+
+// The trail runs along a row of the grid, or beside it. Two of those stars fade or vanish, and two
+// new ones lie anywhere on it.
+static void test_any_changes_under_a_trail(void) {
+  Scene scene = any_flat_grid();
+  double y = 256 + (trial.draw % 2 ? between(-6, 6) : 0);
+  add_trail(&scene, 20, y, 490, y, light_for(&scene, log_between(3, 30)));
+  Source changes[4];
+  for (int n = 0; n < 2; n++) {
+    int at = 3 * 7 + 1 + 3 * n + (int)between(0, 2);
+    scene.before[at].flux = log_between(5000, 150000);
+    scene.after[at].flux = n ? 0 : between(0, 0.7) * scene.before[at].flux;
+    add_any_new_star(&scene, scene.after[at].x + between(-30, 30), y + between(-4, 4));
+    changes[2 * n] = scene.after[at];
+    changes[2 * n + 1] = scene.after[scene.count - 1];
+  }
+  check_streak(&scene, scene.after[A_STARS], 1, changes, 4);
+}
+
+static void test_a_star_in_any_break_of_a_trail(void) {
+  Scene scene = any_flat_grid();
+  double y = 81 + 70 * (int)between(0, 6), light = light_for(&scene, log_between(3, 30));
+  add_trail(&scene, 100, y, 250 - between(11, 16), y, light);
+  add_trail(&scene, 250 + between(11, 16), y, 400, y, light);
+  add_star(&scene, 250, y, 0, light * scene.last.fwhm * log_between(1, 20));
+  Result result = subtract(&scene);
+  if (!is_ok(result)) return;
+  const skydiff_Spot *spot = spot_near(result.ok, scene.after[scene.count - 1], 2);
+  CHECK(spot && is_star(*spot), "the star isn't listed");
+  skydiff_drop_Report(&result.ok);
+  check_streak(&scene, (Source){.x = 100, .y = y, .dx = 300}, 2, &scene.after[scene.count - 1], 1);
+}
+
 static void test_any_trails_that_cross(void) {
   Scene scene = any_grid();
   double x = between(200, 300), y = between(200, 300), angle = between(0, M_PI);
@@ -351,6 +397,11 @@ int main(int argc, char **argv) {
   RUN_SOME(test_a_star_beyond_any_trail_and_mask, 60);
   RUN_SOME(test_stars_just_clear_of_any_trail, 40);
   RUN_SOME(test_any_trail_that_ends_just_beyond_a_mask, 30);
+  RUN_SOME(test_any_uneven_trail, 100);
+  RUN_STRETCHED(test_any_uneven_trail, 20);
+  RUN_SOME(test_any_trail_that_breaks_off, 60);
+  RUN_SOME(test_any_changes_under_a_trail, 60);
+  RUN_SOME(test_a_star_in_any_break_of_a_trail, 30);
   RUN_SOME(test_any_trails_that_cross, 20);
   RUN_SOME(test_any_rows_of_stars, 60);
   RUN_SOME(test_a_supernova_on_a_galaxy_seen_edge_on, 20);

@@ -89,6 +89,26 @@ void add_trail(Scene *scene, double x1, double y1, double x2, double y2, double 
   scene->after[scene->count - 1].dy = y2 - y1;
 }
 
+static double light_at(Flicker flicker, double along) {
+  double phase = fmod(along / flicker.period, 1), wave = pow(sin(M_PI * phase), 2);
+  double rises[] = {phase, wave, fabs(phase - 0.5) < 0.35, pow(wave, 20)};
+  return flicker.low + (flicker.high - flicker.low) * rises[flicker.shape];
+}
+
+void add_uneven_trail(Scene *scene, Source line, Flicker flicker) {
+  double length = hypot(line.dx, line.dy), parts = ceil(length);
+  for (double part = 0.5; part < parts; part++) {
+    add_star(scene, line.x + line.dx * part / parts, line.y + line.dy * part / parts, 0,
+             light_at(flicker, length * part / parts) * length / parts);
+  }
+}
+
+Flicker any_flicker(double low) {
+  Flicker flicker = {(int)between(0, 4), low, low * log_between(1.5, 10), 0};
+  flicker.period = log_between(flicker.shape == GLINT ? 60 : 20, 500);
+  return flicker;
+}
+
 int add_cloud(Scene *scene, double x, double y, double size, double depth) {
   int dimmed = 0;
   for (int n = 0; n < scene->count; n++) {

@@ -7,7 +7,7 @@
 #include "skydiff.h"
 #include "telescope.h"
 
-enum { MAX_STARS = 2048 };
+enum { MAX_STARS = 3072 };
 
 // README.md's limits hold for stars that are up to this much longer than they're wide.
 #define MAX_STRETCH 0.3
@@ -26,6 +26,10 @@ typedef struct {
 
 // A cosmic ray's track in one of the pictures, with `light` in each of `length` pixels.
 typedef struct { double x, y, angle, light; int length; bool is_in_reference; } Ray;
+
+// A trail's light for each pixel of its length, which goes from `low` to `high` in each `period`.
+// A wave, steps and a glint then come back down.
+typedef struct { enum { RAMP, WAVE, STEPS, GLINT } shape; double low, high, period; } Flicker;
 
 typedef skydiff_ReportOrRefusal Result;
 
@@ -75,6 +79,12 @@ void add_hot_pixel(Scene *scene, double x, double y, double light);
 Ray any_ray(Source place, double miss, double light, bool is_in_reference);
 
 void add_trail(Scene *scene, double x1, double y1, double x2, double y2, double light);
+
+// Adds a trail along the line, as a star for each pixel of its length.
+void add_uneven_trail(Scene *scene, Source line, Flicker flicker);
+
+// Light of any shape, that rises up to tenfold from `low`.
+Flicker any_flicker(double low);
 
 // Dims the stars under a round cloud. Returns how many of them lose a tenth or more, among those
 // that are bright enough to show it.

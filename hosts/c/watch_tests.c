@@ -355,7 +355,7 @@ static void test_places_under_any_ray(void) {
   check_beside(field, add_any_ray, light, between(0, 6));
 }
 
-static void test_places_by_any_trail(void) {
+static void check_by_a_trail(bool is_even) {
   enum { COUNT = 10 };
   Scene field = field_a_on_any_night();
   double change = any_faint_change(), light = log_between(800, 10000), away = between(0, 15);
@@ -363,7 +363,12 @@ static void test_places_by_any_trail(void) {
   for (int job = 0; job < 8; job++) {
     Scene scene = field;
     double y = between(213, 219), slope = between(-0.02, 0.02);
-    add_trail(&scene, 0, y - 256 * slope, 512, y + 256 * slope, light);
+    if (is_even) {
+      add_trail(&scene, 0, y - 256 * slope, 512, y + 256 * slope, light);
+    } else {
+      Source line = {.y = y - 256 * slope, .dx = 512, .dy = 512 * slope};
+      add_uneven_trail(&scene, line, any_flicker(light));
+    }
     skydiff_Place places[COUNT];
     for (int n = 0; n < COUNT; n++) {
       double x = 50 + 45 * n;
@@ -375,6 +380,10 @@ static void test_places_by_any_trail(void) {
   }
   check_draw(&tally);
 }
+
+static void test_places_by_any_trail(void) { check_by_a_trail(true); }
+
+static void test_places_by_any_uneven_trail(void) { check_by_a_trail(false); }
 
 // Each is watched twice, and again from a little way off, and mustn't be taken off its neighbors
 // more than once.
@@ -568,6 +577,7 @@ int main(int argc, char **argv) {
   RUN_SOME(test_places_beside_a_new_star_that_saturates, 20);
   RUN_SOME(test_places_under_any_ray, 20);
   RUN_SOME(test_places_by_any_trail, 20);
+  RUN_SOME(test_places_by_any_uneven_trail, 20);
   RUN(test_faint_stars_in_a_row, 2);
   RUN(test_a_long_list, 1);
   RUN(test_a_steady_star_under_a_thin_cloud, 6);
