@@ -76,7 +76,7 @@ Nearer than that it may take more, though nearly all such changes are still list
 - *On a fitted star.* A change that's too small to get the star dropped is partly taken up by the kernel. One such star among 50 loses about 3% of its change. If the stars that decide most of the kernel all change a little in the same way, that's taken for cloud, and much of it is lost. A steady, bright star may seem to change by up to about 0.2% of its light, or a third of its error.
 - *Under patchy cloud* that isn't refused, whatever `spot_threshold` is, the stars around a place show how much steady light it has lost. That's put back, and half of it or more is added to the error. Nine in ten steady stars under such a cloud are then within two errors of 0. It takes five stars that show the cloud, of which the watched one may be one. A cloud that shows in four or fewer can't be told from variables, and five neighbors that really change together are taken for cloud. On a clear night, about one flux in a thousand is altered this way.
 - *Close places* take each other's light off, if they're about 1.3 times a star's FWHM apart or more. Nearer ones share their light. In a grid of places under 10 pixels apart, a faint flux may be up to a tenth low.
-- *What isn't taken off.* A change that's neither listed nor watched, such as one whose middle is masked, can put a flux within about 20 pixels off by a sixth of its light, or more if they overlap. One that saturates is taken off. A hot pixel under about seven times the noise may be taken for light, as it may in a star.
+- *What isn't taken off.* A change that's neither listed nor watched, such as one whose middle is masked, can put a flux within about 20 pixels off by a sixth of its light, or more if they overlap. One that saturates is taken off. A trail's light is followed as it rises and falls, but not in a flash that's under about 25 pixels long. A hot pixel under about seven times the noise may be taken for light, as it may in a star.
 
 **Spikes.** One that's listed at 10 sigma or more is called a spike if its picture wasn't resampled and has stars at least 2.5 pixels wide. That holds on a steady star too, and 6 pixels or more from the center of a real change, however bright. Noise leaves one in several thousand as a star. The worst case is a track that only just reaches 10 sigma on the core of a star 2.5 pixels wide in the reference, at about one in 500.
 
@@ -87,9 +87,11 @@ Nearer than that it may take more, though nearly all such changes are still list
 - *A ray that comes nearer than 6 pixels to a change* may give other spots too, and each of those may be called a spike or a star. Nearly all that are 6 pixels or more from the change are spikes. One that's within about 4 may list the change a second time.
 - *A bright ray beside a faint change* may leave a single peak, on the ray. That spot is a spike, and the change is listed at its own place.
 
-**Trails.** A trail is listed once if it's at least 30 pixels long and its ridge is three times a pixel's noise, even where up to 50 pixels of it are masked. A spot that's under 8.5 pixels from the unmasked part of its line is taken for a piece of it. A change that's 10 pixels or more from all that can be seen of it is a star.
+**Trails.** A trail is listed once if it's at least 30 pixels long and its ridge is three times a pixel's noise. That holds however its light rises and falls, whatever changes under it, and even where up to 50 pixels of it are masked. A spot that's under 8.5 pixels from the unmasked part of its line is taken for a piece of it. A change that's 10 pixels or more from all that can be seen of it is a star.
 
 - *Faint trails.* The noise that counts is that of both pictures together. A trail of 30 pixels is found down to about twice that noise, and a long one down to about 1.4 times. A fainter one gives a broken row of stars of 5 to 7 sigma, or nothing.
+- *Breaks.* One of over about 20 pixels splits it into two trails, and a star in a break is listed as one. A flash that's no longer than about three times a star's FWHM can't be told from a star, and may be listed as one if the trail can't be seen on both sides of it. So may flashes that outshine the rest of the trail about a hundred times.
+- *Close stars in a row,* under about twice their FWHM apart, look like a streak that flickers, and may be listed as a trail if they run for 20 pixels.
 - *Beyond a mask,* a trail goes on only if more of it can be seen than a star would cover, which takes about twice a star's FWHM. A shorter stub may be listed as a star, and the trail then ends at the mask's near side.
 - *Trails in the reference* aren't recognized. One gives a row of stars with negative fluxes, about 7 pixels apart, so mask it.
 - *Too little to see.* About 22 pixels of a trail have to be unmasked, and 14 to 18 of them clear of brighter changes and 6 pixels from the mask on both sides. Otherwise its pieces are listed as stars. A trail that saturates is masked, and at most its wings are listed.
@@ -105,7 +107,7 @@ A spike in either picture and a trail in the exposure are no sign of cloud. A st
 
 The limit is that a cloud which shows clearly in four stars or fewer can't be told from variables, and those stars may be listed. In a field of hundreds of stars, a cloud that takes a tenth from ten well-measured ones leaves the job clean or refused, but for a spot of about 6 sigma in one such field of 300. Scattered variables lie so close by chance as to be refused in under one field of a hundred.
 
-**A jump of the telescope** gives every star a copy. The job is refused as `doubled_stars` if most of the 100 brightest fitted stars have gained a share of their light at one offset, up to 20 pixels, and that accounts for two fifths or more of a listed star. A jump that leaves no spots is accepted, and so are new stars that lie at one offset from under half of the stars.
+**A jump of the telescope** gives every star a copy. The job is refused as `doubled_stars` if most of the 100 brightest fitted stars have gained a share of their light at one offset, up to 20 pixels, and that accounts for about two fifths or more of a listed star. A jump that leaves no spots is accepted, and so are new stars that lie at one offset from under half of the stars.
 
 - *The copies have to show together,* by about 5 sigma in all. So the copy of a star that outshines most of the fitted ones ten times or more may be listed. With one star of 500,000 among 48 of 20,000, that happens when under about 1.5% of the light has moved, or 2.5% if it has moved by 10 pixels or less.
 - *Copies on both sides* of each star, if they're alike, are taken for a halo, and may be listed. So are those of a longer jump.
@@ -159,10 +161,10 @@ All of the tests use simulated skies. None uses real telescope data.
 - All of the numerical work: which stars are isolated and steady, the kernel, the sky, the noise, and the spots' positions, kinds, fluxes, errors and significances.
 - That what has changed is listed and isn't fitted, and that steady stars, steady galaxies and empty sky give no more spots than noise. About 1,500 fields are drawn, with bright variables, sharp nights, cloud, crowds, any share of galaxies, saturated stars, stretched stars, curved skies, resampled pictures and radii from 1 to 12. `stet test --scripts` runs about 500 of them, and `sh slow/spots.sh` runs them all.
 - The significances on empty sky, against the scatter in a nearly empty field on the same nights. `sh slow/ratings.sh` draws about 300 fields, and `stet test --scripts` runs about 80 of them.
-- That a real change is never called a spike or a trail. Every test of a change expects a star. `sh slow/kinds.sh` also draws about 1,200 fields with cosmic rays, alone or beside changes, or with the changes that look most like them, and `sh slow/trails.sh` about 340 with trails or rows of stars.
+- That a real change is never called a spike or a trail. Every test of a change expects a star. `sh slow/kinds.sh` also draws about 1,200 fields with cosmic rays, alone or beside changes, or with the changes that look most like them, and `sh slow/trails.sh` about 760 with trails or rows of stars. Those trails may be uneven or broken, and have masks and changes on and around them.
 - The fluxes and their errors, for new, vanished and variable stars. `sh slow/light.sh` draws about 250 fields, with several jobs in each. `stet test --scripts` runs the fixed cases of these three scripts, and a fifth of their other draws.
-- The watched fluxes and their errors: on empty sky, on stars and galaxies, in bright wings, beside changes, rays and trails, in rows, under cloud and among variables. `sh slow/watch.sh` draws about 380 fields, with several jobs in each, and `stet test --scripts` runs about 100 of them. The other limits on watched places were measured by hand.
-- That spikes and trails neither pass for cloud nor hide it. `sh slow/clouds.sh` draws about 500 clear and cloudy nights, and `stet test --scripts` runs about 120 of them.
+- The watched fluxes and their errors: on empty sky, on stars and galaxies, in bright wings, beside changes, rays and trails, in rows, under cloud and among variables. `sh slow/watch.sh` draws about 400 fields, with several jobs in each, and `stet test --scripts` runs about 100 of them. The other limits on watched places were measured by hand.
+- That spikes and trails neither pass for cloud nor hide it. `sh slow/clouds.sh` draws about 560 clear and cloudy nights, and `stet test --scripts` runs about 130 of them.
 - That a jump of the telescope gives a refusal or no discoveries, and that a steady night isn't taken for one. `sh slow/jumps.sh` draws about 400 fields, and `stet test --scripts` runs about 90 of them. The limits for jumps were measured by hand.
 - The limits above, for bright light, cloud and rings. Those for cloud are tested with round stars only. A masked seam is tested, and so is a new star that saturates. The limits for rounded pixels, for faint and resampled spikes, for rays nearer than 6 pixels to a change, for faint, short and saturated trails and for those in a crowd or in the reference were measured by hand. So were the rates for stars that are stretched past 1.3.
 - Calls from C: a whole 2048 × 4096 chip, several threads at once, and untouched output when memory runs out.

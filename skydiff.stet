@@ -274,7 +274,7 @@ fn survey(pair: Pair, options: Options) -> Survey fails Refusal {
   trails = find_trails(spots, pair, change, detector)
   Catalog { spots: described, changes } =
     describe_spots(pair, change, detector, stamps, spots, trails)
-  if are_doubled(pair, change, detector, stamps, described) { fail :doubled_stars }
+  if are_doubled(pair, change, detector, stamps, described, trails) { fail :doubled_stars }
   if is_patchy(pair, change, detector, described, trails) { fail :patchy_cloud }
 
   report = Report {

@@ -12,7 +12,7 @@ import ./least_squares { Equations }
 import ./patch { Patch, is_peak, median }
 import ./spots { Spot }
 import ./thin { thin_margin }
-import ./trails { Trail, streak_error, trail_light }
+import ./trails { Trail, streak_error, trail_error, trail_light }
 
 // A star of the reference, with the fraction of its light that it has gained, and that one's error.
 pub data Witness { x: Int, y: Int, change: F64, error: F64, is_listed: Bool }
@@ -110,7 +110,7 @@ fn witness_at(
 
   streaks = trail_light(trails, x, y, radius)
   var gained = gain_without(streaks, aperture, pair, change)
-  var unsure = streak_error * weights.dot(streaks), reach = radius / 2
+  var unsure = weights.dot(trail_error(trails, x, y, radius, streak_error)), reach = radius / 2
   if gained.abs() > search_limit * variance.sqrt().hypot(detector.tolerance * light) {
     hits = hits_on_star(x, y, gained, pair, change, detector)
     (fresh, net) = (hits.exposure.cropped(radius), hits.light.cropped(radius))

@@ -10,6 +10,7 @@ import ./kernel { blur_both_ways }
 import ./patch { Patch, median }
 import ./spots { Spot }
 import ./stars { Stamp, Star }
+import ./trails { Trail, trail_light }
 
 // Copies are sought this many pixels each way, which allows for a jump of 20 and for noise.
 const max_offset = 22
@@ -24,15 +25,16 @@ pub fn are_doubled(
   detector: Detector,
   stamps: [Stamp],
   spots: [Spot],
+  trails: [Trail],
 ) -> Bool {
   stars = spots.filter(spot => spot.kind == :star)
   if stars.is_empty() { return false }
   jurors = stamps
     .sorted_by(stamp => -stamp.exposure.height())
     .first_items(max_jurors)
-    .map(stamp => Juror(stamp.star, pair, change, detector))
+    .map(stamp => Juror(stamp.star, trails, pair, change, detector))
   bell = detector.bell()
-  echoes_of(jurors).any(echo => stars.any(star => echo.explains(star, pair, change, bell)))
+  echoes_of(jurors).any(echo => stars.any(star => echo.explains(star, trails, pair, bell)))
 }
 
 // What a star's bell finds at each offset from a star, less what it finds at the opposite one, so
@@ -40,12 +42,19 @@ pub fn are_doubled(
 // Both are NaN near the mask.
 data Juror { shares: Patch, deviations: Patch }
 
-fn Juror.new(star: Star, pair: Pair, change: Difference, detector: Detector) -> Juror {
+fn Juror.new(
+  star: Star,
+  trails: [Trail],
+  pair: Pair,
+  change: Difference,
+  detector: Detector,
+) -> Juror {
   Star { x, y } = star
   bell = detector.bell()
   (excess, gain) = (detector.excess.at(pair, x, y), detector.kernel.at(x, y).sum())
   reach = max_offset + bell.radius
   pixels = unmasked(pair, change, x, y, reach, at => F64(change.pixels[at]))
+    .less(trail_light(trails, x, y, reach))
   noise = unmasked(pair, change, x, y, reach, at => {
     excess.variance_at(pair, at % pair.width, at / pair.width, gain)
   })
@@ -87,12 +96,15 @@ fn do_agree(votes: [F64]) -> Bool {
   total.abs() > min_agreement * max(scatter, count).sqrt()
 }
 
-// Noise, and the kernel's drift, can make a copy brighter than most. So it only has to account for
-// this much of a spot.
-const min_part = 0.4
+// Noise, and the kernel's drift, can make a copy brighter than most. So its core only has to
+// account for this much of a spot's whole light.
+const min_part = 0.3
 
-fn Echo.explains(self, spot: Spot, pair: Pair, change: Difference, bell: Patch) -> Bool {
+fn Echo.explains(self, spot: Spot, trails: [Trail], pair: Pair, bell: Patch) -> Bool {
   (x, y) = (spot.x - @dx, spot.y - @dy)
+
+  // A trail is bright enough to account for anything, and its copy would be no star.
+  if trails.any(trail => trail.is_beside(Spot { ..spot, x, y })) { return false }
   if not pair.is_good(x, y) {
     return @share * spot.flux > 0.0 and is_brilliant(pair, x, y, 2 * bell.radius)
   }
@@ -102,7 +114,7 @@ fn Echo.explains(self, spot: Spot, pair: Pair, change: Difference, bell: Patch) 
   })
 
   original = Aperture { x, y, weights }.above_sky((u, v) => pair.exposure.pixel_at(u, v))
-  @share * original / Aperture(pair, change, bell, spot.x, spot.y).signal(pair, change) >= min_part
+  @share * original * bell.sum() / bell.dot(bell) / spot.flux >= min_part
 }
 
 // Beside its saturated pixels, a star is over this many times the sky's noise.

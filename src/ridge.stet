@@ -167,16 +167,17 @@ pub fn smooth_heights(cuts: [Cut]) -> List<F64> {
 // The noise of such a height.
 pub fn Cut.smoothed_noise(self) -> F64 { (@variance / 3.0).sqrt() }
 
-// A star's Gaussian width in those heights.
-pub fn smoothed_width(sigma: F64) -> F64 { (sigma * sigma + 2.0 / 3.0).sqrt() }
+// A bright cut's lean is no surer than this much of its height.
+const lean_error = 0.1
 
-// The line that runs along the top of the ridge in these cuts, which is about `height` high.
-pub fn Line.refitted(self, cuts: [Cut], height: F64, sigma: F64) -> Line? {
+// The line that runs along the top of the ridge in these cuts.
+pub fn Line.refitted(self, cuts: [Cut], sigma: F64) -> Line? {
   var equations = Equations(2)
 
   // Seen through a star's profile, a ridge seems half as far from the line as it is.
-  for cut in cuts {
-    equations.observe([1.0, F64(cut.along)], 2.0 * sigma * cut.lean / height, 1.0)
+  for Cut { along, height, variance, lean, .. } in cuts {
+    weight = 1.0 / (variance + (lean_error * height).powi(2))
+    equations.observe([height, height * F64(along)], 2.0 * sigma * lean, weight)
   }
 
   [shift, slope] = try equations.solve() else return none
@@ -188,13 +189,24 @@ pub fn Line.refitted(self, cuts: [Cut], height: F64, sigma: F64) -> Line? {
 const max_profile_cuts = 200
 
 // The ridge's median level at each distance from the line, above that at the last one, `reach`.
-pub fn Line.profile(self, cuts: [Cut], reach: Size, pair: Pair, change: Difference) -> List<F64> {
+// Each cut has a share of its usual light, and only those with all of it or more are read.
+pub fn Line.profile(
+  self,
+  all: [Cut],
+  share_of: fn(Cut) -> F64,
+  reach: Size,
+  pair: Pair,
+  change: Difference,
+) -> List<F64> {
+  cuts = all.filter(cut => share_of(cut) >= 1.0)
   levels = List.filled_by(reach + 1, away => {
     var found = List<F64>()
-    for at in 0..cuts.size by cuts.size.ceil_div(max_profile_cuts) {
+    for at in 0..cuts.size by max(cuts.size.ceil_div(max_profile_cuts), 1) {
       for across in [-away, away] {
         (x, y) = @pixel_at(F64(cuts[at].along), F64(across))
-        if is_unmasked(change.mask, pair, x, y) { found.push(change.pixels[y * pair.width + x]) }
+        if is_unmasked(change.mask, pair, x, y) {
+          found.push(F64(change.pixels[y * pair.width + x]) / share_of(cuts[at]))
+        }
       }
     }
 

@@ -5,13 +5,13 @@ import ./aperture { Detector, is_unmasked }
 import ./difference { Difference }
 import ./image { Pair }
 import ./patch { Patch, median }
-import ./probes { whole_pixels }
-import ./ridge { Cut, Line, smooth_heights, smoothed_width }
+import ./ridge { Cut, Line, smooth_heights }
 import ./spots { Ends, Spot }
+import ./streak { Step, is_as_wide_as_a_star, light_along, read_cuts, row_spacing, walk }
 
 pub data Trail {
   line: Line,
-  // Its light at each distance from the line, and a star's Gaussian width.
+  // Its usual light at each distance from the line, and a star's Gaussian width.
   profile: List<F64>,
   sigma: F64,
   // The places along the line where it can be seen, in order. The mask may hide more of it, from
@@ -19,6 +19,10 @@ pub data Trail {
   seen: List<Int>,
   start: Int,
   end: Int,
+  // Its light at each place from the first that's seen to the last, as a share of the usual. It
+  // varies too fast to follow by the fraction `flicker`.
+  shares: List<F64>,
+  flicker: F64,
   is_near_mask: Bool,
 } where not seen.is_empty()
 
@@ -107,15 +111,31 @@ pub const streak_error = 0.2
 
 // Roughly the trails' light around (x, y).
 pub fn trail_light(trails: [Trail], x: Int, y: Int, radius: Size) -> Patch {
+  scaled_light(trails, x, y, radius, _ => 1.0)
+}
+
+// How wrong that may be, if an even trail's is off by the fraction `misfit`.
+pub fn trail_error(trails: [Trail], x: Int, y: Int, radius: Size, misfit: F64) -> Patch {
+  scaled_light(trails, x, y, radius, trail => misfit.hypot(trail.flicker))
+}
+
+fn scaled_light(
+  trails: [Trail],
+  x: Int,
+  y: Int,
+  radius: Size,
+  scale_of: fn(Trail) -> F64,
+) -> Patch {
   var light = Patch.blank(radius)
   for trail in trails {
     if trail.line.place_of(F64(x), F64(y)).1.abs() > F64(trail.profile.size + 2 * radius) {
       continue
     }
 
+    scale = scale_of(trail)
     light = light.plus(Patch.filled_by(radius, (dx, dy) => {
       (along, across) = trail.line.place_of(F64(x + dx), F64(y + dy))
-      trail.light_at(along, across)
+      scale * trail.light_at(along, across)
     }))
   }
 
@@ -125,10 +145,11 @@ pub fn trail_light(trails: [Trail], x: Int, y: Int, radius: Size) -> Patch {
 fn Trail.light_at(self, along: F64, across: F64) -> F64 {
   inner = across.abs().to_int(0, @profile.size - 2) else return 0.0
   level = @profile[inner] + (across.abs() - F64(inner)) * (@profile[inner + 1] - @profile[inner])
+  share = @shares[(along - F64(@seen[0])).round().to_int_clamped(0, @shares.size - 1)]
 
   // An end is as soft as a star, and softer in the wings.
   softness = @sigma.hypot(0.5 * across)
-  level * 0.5
+  share * level * 0.5
     * (((along - F64(@start)) / softness).tanh() - ((along - F64(@end)) / softness).tanh())
 }
 
@@ -141,9 +162,10 @@ const min_glimpse = 0.9
 // A ridge that's more uneven than this, along the first guess at its line, isn't looked at again.
 const max_rough_unevenness = 0.45
 
+// A trail shows itself by a streak that's clear of the noise, or by a fainter stretch that's even.
 fn trail_through(spot: Spot, pair: Pair, change: Difference, detector: Detector) -> Trail? {
   rough = brightest_line(spot, pair, change, detector.sigma)
-  for (length_in_sigmas, min_height) in stretches {
+  for at, (length_in_sigmas, min_height) in stretches {
     count = (length_in_sigmas * detector.sigma).to_int_clamped(min_stretch, search_reach)
     cuts = cuts_for(rough, count, pair, change, detector)
 
@@ -152,18 +174,38 @@ fn trail_through(spot: Spot, pair: Pair, change: Difference, detector: Detector)
       return none
     }
 
+    if at == 0 and follow_streak(rough, cuts, pair, change, detector) is some(trail) {
+      return trail
+    }
+
     first_look = evenest_stretch(cuts, count, min_height) else continue
     if not (first_look.unevenness() < max_rough_unevenness) { continue }
-    line = rough.refitted(first_look.cuts, first_look.height, detector.sigma) else continue
+    line = rough.refitted(first_look.cuts, detector.sigma) else continue
     stretch = evenest_stretch(cuts_for(line, count, pair, change, detector), count, min_height)
       else continue
-    if stretch.is_like_a_trail(detector.sigma)
-        and follow(line, stretch, pair, change, detector) is some(trail) {
+    if stretch.is_even(detector.sigma)
+        and are_like_a_trail(stretch.cuts)
+        and follow(line, stretch.cuts, pair, change, detector) is some(trail) {
       return trail
     }
   }
 
   none
+}
+
+// Follows any streak that the cuts show by the line's own point.
+fn follow_streak(
+  rough: Line,
+  cuts: [Cut],
+  pair: Pair,
+  change: Difference,
+  detector: Detector,
+) -> Trail? {
+  streak = read_cuts(cuts, detector.sigma)
+    .filter(reading => reading.is_streak())
+    .map(reading => reading.cut)
+  if not streak.any(cut => cut.along.abs() <= max_detour) { return none }
+  follow(try rough.refitted(streak, detector.sigma), streak, pair, change, detector)
 }
 
 // The cuts that a stretch of `count` of them may take in, around the line's own point.
@@ -261,186 +303,93 @@ fn evenest_stretch(all: [Cut], count: Size, min_height: F64) -> Stretch? {
 // A trail may be this uneven without the help of noise.
 const usual_unevenness = 0.12
 
-// Stars in a row are this many pixels apart at least.
-const row_spacing = 12.0
+// Just under half as uneven as a row of stars, if they have wide wings.
+fn max_unevenness(sigma: F64) -> F64 {
+  0.42 * (-0.5 * (tau * sigma / F64(row_spacing)).powi(2)).exp()
+}
 
-// Just under half as uneven as such a row, if its stars have wide wings.
-fn max_unevenness(sigma: F64) -> F64 { 0.42 * (-0.5 * (tau * sigma / row_spacing).powi(2)).exp() }
-
-// Through a star's profile, the mean square of the distance from the line is a half for a trail,
-// about 0 for a cosmic ray's track, and nearly 1 for a comet or a glow.
-const min_spread = 0.25
-const max_spread = 0.74
+fn Stretch.is_even(self, sigma: F64) -> Bool {
+  by_chance = 4.0 * (6.0 / F64(@cuts.size)).sqrt() * @noise_variance / (@height * @height)
+  @unevenness() <= min((usual_unevenness.powi(2) + by_chance).sqrt(), max_unevenness(sigma))
+}
 
 // What the kernel leaves of a thin galaxy is a ridge too, but under this much of the galaxy's own.
 const min_novelty = 0.25
 
-fn Stretch.is_like_a_trail(self, sigma: F64) -> Bool {
-  count = F64(@cuts.size)
-  by_chance = 4.0 * (6.0 / count).sqrt() * @noise_variance / (@height * @height)
-  spread = @cuts.sum(cut => cut.spread) / @cuts.sum(cut => cut.height)
-  @unevenness() <= min((usual_unevenness.powi(2) + by_chance).sqrt(), max_unevenness(sigma))
-    and min_spread <= spread <= max_spread
-    and @height >= min_novelty * median(@cuts.map(cut => cut.steady))
+// Whether enough of the cuts are whole, and those show new light that's as wide as a star.
+fn are_like_a_trail(cuts: [Cut]) -> Bool {
+  whole = cuts.filter(cut => cut.is_whole)
+  whole.size >= min_stretch
+    and is_as_wide_as_a_star(whole)
+    and whole.sum(cut => cut.height) / F64(whole.size)
+      >= min_novelty * median(whole.map(cut => cut.steady))
 }
+
+// Follows some of a trail's cuts both ways until its light ends, and corrects the line as it goes.
+fn follow(rough: Line, seed: [Cut], pair: Pair, change: Difference, detector: Detector) -> Trail? {
+  var line = rough, first = seed[0].along, last = seed[seed.size - 1].along
+  (middle, height) = (seed[seed.size / 2].along, median(seed.map(cut => cut.height)))
+  loop {
+    reach = last - first + search_reach
+    cuts = line.cuts(first - reach, last + reach, pair, change, detector)
+    readings = read_cuts(cuts, detector.sigma)
+    split = cuts.partition_point(cut => cut.along < middle)
+    before = walk(readings[..split].reversed(), height, detector.sigma)
+    steps = before.reversed() + walk(readings[split..], height, detector.sigma)
+    (low, high) = (split - before.size, split - before.size + steps.size)
+    if low == high { return none }
+    has_grown = cuts[high - 1].along - cuts[low].along > last - first
+    (first, last) = (cuts[low].along, cuts[high - 1].along)
+    lit = steps.filter(step => step.sight == :lit).map(step => step.reading.cut)
+    if has_grown {
+      line = try line.refitted(lit, detector.sigma)
+      continue
+    }
+
+    if not (is_carried(steps, detector.sigma) and are_like_a_trail(lit)) { return none }
+
+    // Past the last cut, the line is masked until it leaves the field. A trail that isn't seen
+    // beyond a mask has ended too soon for its light to get there.
+    radius = detector.bell().radius
+    (shares, flicker) = light_along(steps, 2 * radius)
+    return Trail {
+      line,
+      profile: line.profile(lit, cut => shares[cut.along - first], 3 * radius, pair, change),
+      sigma: detector.sigma,
+      seen: steps.filter(step => step.sight != :broken).map(step => step.reading.cut.along),
+      start: if low > 0 { min(cuts[low - 1].along + radius, first) } else { first - reach },
+      end: if high < cuts.size { max(cuts[high].along - radius, last) } else { last + reach },
+      shares,
+      flicker,
+      is_near_mask: cuts.count(cut => cut.is_whole and first - 1 <= cut.along <= last + 1)
+        < last - first + 3,
+    }
+  }
+}
+
+// A trail has this many cuts of streak, or its votes add up to as much. That's more than two stars
+// beside a mask can get.
+const min_votes = 21
+
+// Of a faint one's votes, at most these shares are for darkness, and for doubt. In a
+// row of unequal stars, the bright ones' wings may fill the dips.
+const max_dark = 0.1
+const max_doubtful = 0.3
 
 // A trail fades over this many pixels inside each end.
 const end_margin = 2
 
-// Follows a stretch both ways until its light ends, and corrects the line as it goes.
-fn follow(
-  rough: Line,
-  stretch: Stretch,
-  pair: Pair,
-  change: Difference,
-  detector: Detector,
-) -> Trail? {
-  var line = rough, height = stretch.height
-  var first = stretch.cuts[0].along, last = stretch.cuts[stretch.cuts.size - 1].along
-  middle = stretch.cuts[stretch.cuts.size / 2].along
-  loop {
-    reach = last - first + search_reach
-    cuts = line.cuts(first - reach, last + reach, pair, change, detector)
-    heights = smooth_heights(cuts)
-    glares = glares_along(cuts, heights, height, detector.sigma)
-    votes = List.filled_by(cuts.size, at => vote(cuts[at], heights[at], glares[at], height))
-    split = cuts.partition_point(cut => cut.along < middle)
-    low = split - lit_count(cuts[..split].reversed(), votes[..split].reversed(), detector.sigma)
-    high = split + lit_count(cuts[split..], votes[split..], detector.sigma)
-    if low == high { return none }
-    has_grown = cuts[high - 1].along - cuts[low].along > last - first
-    (first, last) = (cuts[low].along, cuts[high - 1].along)
-    lit = List
-      .filled_by(high - low, at => low + at)
-      .filter(at => votes[at] > 0.0)
-      .map(at => cuts[at])
-    if not has_grown {
-      if not is_carried(votes[low..high]) { return none }
-
-      // Noise can make a short part of a row look even, so all of it is judged again.
-      inner = List
-        .filled_by(high - low - 2 * end_margin, at => low + end_margin + at)
-        .filter(at => votes[at] > 0.0 or votes[at] == dark_vote)
-      whole = Stretch(inner.map(at => cuts[at]), inner.map(at => heights[at]))
-      if not (whole.unevenness() <= max_unevenness(detector.sigma)) { return none }
-
-      // Past the last cut, the line is masked until it leaves the field. A trail that isn't seen
-      // beyond a mask has ended too soon for its light to get there.
-      radius = detector.bell().radius
-      start = if low > 0 { min(cuts[low - 1].along + radius, first) } else { first - reach }
-      end = if high < cuts.size { max(cuts[high].along - radius, last) } else { last + reach }
-      around = cuts[max(low - 1, 0)..min(high + 1, cuts.size)]
-      return Trail {
-        line,
-        profile: line.profile(lit, 3 * radius, pair, change),
-        sigma: detector.sigma,
-        seen: cuts[low..high].map(cut => cut.along),
-        start,
-        end,
-        is_near_mask: around[around.size - 1].along - around[0].along > high - low + 1
-          or around.size < high - low + 2
-          or cuts[low..high].any(cut => not cut.is_whole),
-      }
-    }
-
-    height = median(lit.map(cut => cut.height))
-    line = try line.refitted(lit, height, detector.sigma)
-  }
-}
-
-// A trail goes on where its height is between these shares of the usual one.
-const min_share = 0.5
-const max_share = 1.6
-
-// The kernel may leave this much of a steady star that the trail crosses.
-const steady_error = 0.03
-
-// A sky that's this many times a pixel's noise is something that crosses the trail.
-const max_sky = 2.5
-
-// Darkness counts double, so that a trail doesn't run on along a row of stars. Something brighter
-// may lie on it or beyond it, which says little.
-const dark_vote = -2.0
-const bright_vote = -0.2
-
-// A star's wings are taken to fall as a Moffat profile with a beta of 2.5, whose core is this many
-// times its variance, and to reach this many times its Gaussian width.
-const wing_core = 4.3
-const wing_reach = 8.0
-
-// How much of each cut's height may be the wing of a peak that's brighter than the trail.
-fn glares_along(cuts: [Cut], heights: [F64], usual: F64, sigma: F64) -> List<F64> {
-  var glares = List.filled(cuts.size, 0.0)
-  (reach, core) = (whole_pixels(wing_reach * sigma), wing_core * smoothed_width(sigma).powi(2))
-  for at, cut in cuts {
-    top = heights[at]
-    if not (top > max_share * usual + 2.0 * cut.smoothed_noise()) { continue }
-    if [-1, 1].any(step => (height_beside(cuts, heights, at, step) else 0.0) > top) { continue }
-    for other in max(at - reach, 0)..min(at + reach + 1, cuts.size) {
-      away = cuts[other].along - cut.along
-
-      // A wing is no higher than the opposite one is a pixel further in.
-      opposite = height_beside(cuts, heights, at, away.sign() - away) else top
-      wing = min(top * (1.0 + F64(away * away) / core).pow(-2.5), opposite)
-      glares[other] = max(glares[other], wing)
-    }
+fn is_carried(steps: [Step], sigma: F64) -> Bool {
+  if steps.count(step => step.reading.is_streak()) >= min_votes { return true }
+  if steps.sum(step => step.sight.vote) < F64(min_votes)
+      or F64(steps.count(step => step.sight is :dark | :broken)) > max_dark * F64(steps.size)
+      or F64(steps.count(step => step.sight == :doubtful)) > max_doubtful * F64(steps.size) {
+    return false
   }
 
-  glares
-}
-
-// The height that's some steps from a cut, unless the mask is in the way.
-fn height_beside(cuts: [Cut], heights: [F64], at: Int, steps: Int) -> F64? {
-  if (try cuts.get(at + steps)).along != cuts[at].along + steps { return none }
-  heights[at + steps]
-}
-
-// What a cut says for the trail going on.
-fn vote(cut: Cut, smoothed: F64, glare: F64, usual: F64) -> F64 {
-  least = min_share * usual
-  if cut.smoothed_noise().hypot(steady_error * cut.steady) > least { return 0.0 }
-  if smoothed > max_share * usual { return bright_vote }
-  if smoothed >= least {
-    return if smoothed - glare >= least { 1.0 } else { bright_vote }
-  }
-
-  if cut.sky > max(0.5 * least, max_sky * cut.pixel_variance.sqrt()) {
-    bright_vote
-  } else {
-    dark_vote
-  }
-}
-
-// A trail's votes add up to this much at least, which is more than two stars beside a mask can get.
-const min_votes = 21.0
-
-// At most these shares of them are for darkness, and for something brighter. In a row of unequal
-// stars, the bright ones' wings may fill the dips.
-const max_dark = 0.1
-const max_bright = 0.3
-
-fn is_carried(votes: [F64]) -> Bool {
-  votes.sum() >= min_votes
-    and F64(votes.count(amount => amount == dark_vote)) <= max_dark * F64(votes.size)
-    and F64(votes.count(amount => amount == bright_vote)) <= max_bright * F64(votes.size)
-}
-
-// A trail has ended once the votes have fallen this far from their highest total.
-const max_fall = 24.0
-
-// A star gets votes from no more cuts than this many times its width.
-const max_star_votes = 3.2
-
-// How many of the votes give the highest total. The mask counts against the trail, up to what a
-// star could make up, so it only goes on there if a streak can be seen.
-fn lit_count(cuts: [Cut], votes: [F64], sigma: F64) -> Size {
-  var total = 0.0, top = 0.0, count = 0
-  for at, amount in votes {
-    hidden = if at == 0 { 0 } else { (cuts[at].along - cuts[at - 1].along).abs() - 1 }
-    total += amount - min(F64(hidden), max_star_votes * smoothed_width(sigma))
-    if total > top { (top, count) = (total, at + 1) }
-    if total < top - max_fall { break }
-  }
-
-  count
+  // Noise can make a short part of a row look even, so all of it is judged again.
+  inner =
+    steps[end_margin..steps.size - end_margin].filter(step => step.sight is :lit | :dark | :broken)
+  Stretch(inner.map(step => step.reading.cut), inner.map(step => step.reading.height)).unevenness()
+    <= max_unevenness(sigma)
 }

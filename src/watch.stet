@@ -12,7 +12,7 @@ import ./spikes { max_stray }
 import ./spots { Spot }
 import ./stars { Stamp }
 import ./thin { thin_margin }
-import ./trails { Trail, trail_light }
+import ./trails { Trail, trail_error, trail_light }
 import ./veil { Veil, clear_sky }
 
 // A place in the pictures. The middle of the first pixel is (0, 0).
@@ -166,7 +166,7 @@ fn measured(
   // What's left of those is nothing to a star that's listed, but may outshine a faint one.
   unsure = beside
     .map(level => star_misfit * level.abs())
-    .plus(streaks.scaled(trail_misfit))
+    .plus(trail_error(trails, spot.x, spot.y, radius, trail_misfit))
     .plus(shade_error)
   flux_error = error.hypot(try photometer.worst_error(pair, change, spot, unsure))
   Spot { ..spot, flux, flux_error, significance: flux.abs() / flux_error }

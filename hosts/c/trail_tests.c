@@ -259,7 +259,7 @@ static void test_a_star_beyond_any_trail_and_mask(void) {
 
 // One star is 10 to 13 pixels past each end, and one is just outside a mask that hides the line.
 static void test_stars_just_clear_of_any_trail(void) {
-  Scene scene = any_grid();
+  Scene scene = any_flat_grid();
   double y = 81 + 70 * (int)between(0, 6);
   add_trail(&scene, 100, y, 400, y, light_for(&scene, log_between(3, 30)));
   add_any_new_star(&scene, 100 - between(10, 13), y);
