@@ -180,6 +180,63 @@ static void test_stars_whose_spots_rays_have_swallowed(void) {
   check_only_stars(&scene, PLACES, NULL);
 }
 
+enum { GAPS = 36 };
+
+// A place within a pixel of one of field A's gaps.
+static Source in_gap(int n) {
+  return (Source){.x = 81 + 70 * (n % 6) + between(-0.7, 0.7),
+                  .y = 81 + 70 * (n / 6) + between(-0.7, 0.7)};
+}
+
+// How many tracks were listed at 10 sigma or more, and how many of those gave anything but spikes.
+typedef struct { int listed, missed; } Tracks;
+
+// Checks that nineteen in twenty give only spikes, over all of the draws so far, and none a trail.
+static void check_tracks(Tracks *tracks, const Scene *scene, const Ray *rays, int count) {
+  Result result = subtract(scene);
+  if (!is_ok(result)) return;
+  CHECK(result.ok.trail_count == 0, "a trail is listed");
+  for (const Ray *ray = rays; ray < rays + count; ray++) {
+    double half = (ray->length - 1) / 2.0;
+    Source middle = {.x = ray->x + half * cos(ray->angle), .y = ray->y + half * sin(ray->angle)};
+    bool is_listed = false, is_missed = false;
+    for (size_t i = 0; i < result.ok.spots.size; i++) {
+      skydiff_Spot spot = result.ok.spots.data[i];
+      if (distance(spot, middle) > half + 10) continue;
+      is_listed |= spot.significance >= 10;
+      is_missed |= spot.significance >= 6 && !is_spike(spot);
+    }
+    tracks->listed += is_listed;
+    tracks->missed += is_listed && is_missed;
+  }
+  CHECK(tracks->listed > 0 && 20 * tracks->missed <= fmax(tracks->listed, 60),
+        "%d of %d tracks give a star", tracks->missed, tracks->listed);
+  skydiff_drop_Report(&result.ok);
+}
+
+static void test_tracks_that_share_their_light(void) {
+  Tracks tracks = {0};
+  for (int job = 0; job < 3; job++) {
+    Scene scene = field_a_at_any_width();
+    Ray rays[GAPS];
+    for (int n = 0; n < GAPS; n++) {
+      Source start = in_gap(n);
+      rays[n] = (Ray){start.x, start.y, between(0, 2 * M_PI), 1000, 12, false};
+      add_shared_ray(&scene, rays[n], 0);
+    }
+    check_tracks(&tracks, &scene, rays, GAPS);
+  }
+}
+
+static void test_a_new_star_in_each_gap(void) {
+  Scene scene = field_a_at_any_width();
+  for (int n = 0; n < GAPS; n++) {
+    Source place = in_gap(n);
+    add_star(&scene, place.x, place.y, 0, 4000);
+  }
+  CHECK(check_only_stars(&scene, GAPS, NULL) == 0, "a spike is listed");
+}
+
 // Field A's grid, of any brightness, on any night whose stars are at least 2.5 pixels wide.
 static Scene any_grid(void) {
   Scene scene = field_a();
@@ -518,6 +575,8 @@ int main(int argc, char **argv) {
   RUN(test_a_track_beside_a_new_star, 6);
   RUN(test_a_hit_star_beside_a_brighter_one, 6);
   RUN(test_stars_whose_spots_rays_have_swallowed, 2);
+  RUN(test_tracks_that_share_their_light, 3);
+  RUN(test_a_new_star_in_each_gap, 3);
   RUN_SOME(test_any_rays_on_empty_sky, 60);
   RUN_SOME(test_any_rays_on_steady_stars, 100);
   RUN_SOME(test_any_changes_that_were_hit, 60);

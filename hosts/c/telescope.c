@@ -115,6 +115,14 @@ double star_peak(Source star, int width, int height, Night night) {
 
 static void draw(Frame *frame, Source star, Night night) {
   if (star.flux == 0) return;
+  if (star.is_shared) {
+    for (int i = 0; i < 4; i++) {
+      int x = floor(star.x) + i % 2, y = floor(star.y) + i / 2;
+      frame->pixels[y * frame->width + x] +=
+          star.flux * (1 - fabs(x - star.x)) * (1 - fabs(y - star.y));
+    }
+    return;
+  }
   if (star.is_spike) {
     frame->pixels[lround(star.y) * frame->width + lround(star.x)] += star.flux;
     return;

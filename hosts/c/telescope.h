@@ -8,9 +8,10 @@
 // short one is less by the fraction `flattening`. A disk is exponential, and any other is Gaussian.
 typedef struct { double fwhm, flattening, angle; bool is_disk; } Shape;
 
-// A star, unless its shape has a width. All of a spike's light is in one pixel. A star that moves
-// evenly by (dx, dy) leaves a trail, and its flux is then for each pixel of that.
-typedef struct { double x, y, flux, dx, dy; Shape shape; bool is_spike; } Source;
+// A star, unless its shape has a width. All of a spike's light is in one pixel, unless it's shared
+// among the four nearest. A star that moves evenly by (dx, dy) leaves a trail, and its flux is then
+// for each pixel of that.
+typedef struct { double x, y, flux, dx, dy; Shape shape; bool is_spike, is_shared; } Source;
 
 // `fwhm` is in pixels, and grows by the fraction `drift` across the field. `cloud` is the fraction
 // of light that's lost at the far corner. `frames` is how many exposures were averaged. If

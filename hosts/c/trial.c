@@ -69,6 +69,16 @@ void add_ray(Scene *scene, Ray ray) {
   }
 }
 
+void add_shared_ray(Scene *scene, Ray ray, double unevenness) {
+  for (int i = 0; i < ray.length; i++) {
+    Source point = {.x = ray.x + i * cos(ray.angle), .y = ray.y + i * sin(ray.angle),
+                    .is_spike = true, .is_shared = true};
+    scene->before[scene->count] = scene->after[scene->count] = point;
+    (ray.is_in_reference ? scene->before : scene->after)[scene->count++].flux =
+        ray.light * (1 + between(-unevenness, unevenness));
+  }
+}
+
 void add_hot_pixel(Scene *scene, double x, double y, double light) {
   add_ray(scene, (Ray){.x = x, .y = y, .light = light, .length = 1});
 }

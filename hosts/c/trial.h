@@ -73,6 +73,11 @@ void add_galaxy(Scene *scene, double x, double y, double flux, Shape shape);
 Source add_any_galaxy(Scene *scene, double min_fwhm);
 
 void add_ray(Scene *scene, Ray ray);
+
+// The same with points that are one pixel apart, each shared among its four nearest pixels. Each
+// point's light is off by up to the fraction `unevenness`.
+void add_shared_ray(Scene *scene, Ray ray, double unevenness);
+
 void add_hot_pixel(Scene *scene, double x, double y, double light);
 
 // A hot pixel or a track of any length that passes within `miss` of a place, each way.
