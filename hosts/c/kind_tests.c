@@ -393,6 +393,90 @@ static void check_hit_changes_beside_brighter_ones(bool is_in_reference) {
   check_hits_on(scene, first, is_in_reference);
 }
 
+// A track of 10 pixels or more that passes within `miss` of a place, each way. A fifth of them run
+// along the pixels' rows, columns or diagonals.
+static Ray any_long_ray(Source place, double miss, double light, bool is_in_reference) {
+  Ray ray = {.length = trial.draw % 2 ? 10 : log_between(10, 35), .light = light,
+             .angle = between(0, 1) < 0.2 ? (int)between(0, 4) * M_PI / 4 : between(0, M_PI),
+             .is_in_reference = is_in_reference};
+  double back = between(0, ray.length - 1);
+  ray.x = place.x + between(-miss, miss) - back * cos(ray.angle);
+  ray.y = place.y + between(-miss, miss) - back * sin(ray.angle);
+  return ray;
+}
+
+// Half of them are about as faint as the rule allows, and in a third of the draws they're uneven.
+static void check_shared_tracks_on_empty_sky(bool is_in_reference) {
+  static Tracks tracks;
+  Scene scene = any_grid();
+  Ray rays[GAPS / 2];
+  for (int n = 0; n < GAPS / 2; n++) {
+    double light = faint_flux(&scene) / 9 * (n % 2 ? between(0.7, 1.5) : log_between(1.5, 80));
+    rays[n] = any_long_ray(in_gap(2 * n + n / 3 % 2), 0, light, is_in_reference);
+    add_shared_ray(&scene, rays[n], trial.draw % 3 ? 0 : 0.5);
+  }
+  check_tracks(&tracks, &scene, rays, GAPS / 2);
+}
+
+static void check_shared_tracks_on_steady_stars(bool is_in_reference) {
+  static Tracks tracks;
+  Scene scene = any_grid();
+  Ray rays[10];
+  for (int n = 0; n < 10; n++) {
+    Source star = scene.before[5 * n];
+    rays[n] = any_long_ray(star, n % 2 ? 1 : 6, log_between(300, 15000), is_in_reference);
+    add_shared_ray(&scene, rays[n], 0);
+  }
+  check_tracks(&tracks, &scene, rays, 10);
+}
+
+// Each track passes a change of 10 to 20 sigma, or runs through it. Over all of the draws, no more
+// than one in fifty of those may be lost, for README.md's limit under a bright track.
+static void test_any_changes_under_shared_tracks(void) {
+  static int count, lost;
+  Scene scene = any_grid();
+  for (int n = 0; n < GAPS / 2; n++) {
+    Source place = in_gap(2 * n + n / 3 % 2);
+    double flux = faint_flux(&scene) * between(0.9, 1.7);
+    add_star(&scene, place.x, place.y, n % 6 ? 0 : flux, n % 6 ? flux : 0);
+  }
+  Scene hit = scene;
+  for (int n = A_STARS; n < scene.count; n++) {
+    double light = log_between(200, 15000);
+    add_shared_ray(&hit, any_long_ray(scene.after[n], n % 2 ? 1 : 5, light, trial.draw / 4 % 2), 0);
+  }
+
+  double ratings[MAX_STARS];
+  rate_before_rays(&scene, A_STARS, ratings);
+  Result result = subtract(&hit);
+  if (!is_ok(result)) return;
+  for (int n = A_STARS; n < scene.count; n++) {
+    bool is_listed = false;
+    for (size_t i = 0; i < result.ok.spots.size; i++) {
+      skydiff_Spot spot = result.ok.spots.data[i];
+      is_listed |= is_star(spot) && distance(spot, scene.after[n]) <= 12;
+    }
+    count += ratings[n] >= 10;
+    lost += ratings[n] >= 10 && !is_listed;
+  }
+  CHECK(lost <= 2 + count / 50, "%d of %d changes are lost", lost, count);
+  skydiff_drop_Report(&result.ok);
+}
+
+static void test_any_shared_tracks_on_empty_sky(void) { check_shared_tracks_on_empty_sky(false); }
+
+static void test_any_old_shared_tracks_on_empty_sky(void) {
+  check_shared_tracks_on_empty_sky(true);
+}
+
+static void test_any_shared_tracks_on_steady_stars(void) {
+  check_shared_tracks_on_steady_stars(false);
+}
+
+static void test_any_old_shared_tracks_on_steady_stars(void) {
+  check_shared_tracks_on_steady_stars(true);
+}
+
 static void test_any_rays_on_empty_sky(void) { check_rays_on_empty_sky(false); }
 
 static void test_any_old_rays_on_empty_sky(void) { check_rays_on_empty_sky(true); }
@@ -590,6 +674,11 @@ int main(int argc, char **argv) {
   RUN_SOME(test_any_hit_changes_beside_brighter_ones, 60);
   RUN_SOME(test_any_rays_beside_changes_that_saturate, 60);
   RUN_SOME(test_any_rays_beside_changes_with_steady_companions, 60);
+  RUN_SOME(test_any_shared_tracks_on_empty_sky, 60);
+  RUN_SOME(test_any_old_shared_tracks_on_empty_sky, 40);
+  RUN_SOME(test_any_shared_tracks_on_steady_stars, 40);
+  RUN_SOME(test_any_old_shared_tracks_on_steady_stars, 40);
+  RUN_SOME(test_any_changes_under_shared_tracks, 40);
   RUN_SOME(test_faint_changes_on_any_sharp_night, 60);
   RUN_SOME(test_bright_sharp_stars_that_fade_a_little, 60);
   RUN_STRETCHED(test_bright_sharp_stars_that_fade_a_little, 30);
