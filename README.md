@@ -91,10 +91,10 @@ Nearer than that it may take more, though nearly all such changes are still list
 
 - *Faint trails.* The noise that counts is that of both pictures together. A trail of 30 pixels is found down to about twice that noise, and a long one down to about 1.4 times. A fainter one gives a broken row of stars of 5 to 7 sigma, or nothing.
 - *Breaks.* One of over about 20 pixels splits it into two trails, and a star in a break is listed as one. A flash that's no longer than about three times a star's FWHM can't be told from a star, and may be listed as one if the trail can't be seen on both sides of it. So may flashes that outshine the rest of the trail about a hundred times.
-- *Close stars in a row,* under about twice their FWHM apart, look like a streak that flickers, and may be listed as a trail if they run for 20 pixels.
+- *Close stars in a row,* under about twice their FWHM apart, look like a streak that flickers, and may be listed as a trail if they run for over 20 pixels.
 - *Beyond a mask,* a trail goes on only if more of it can be seen than a star would cover, which takes about twice a star's FWHM. A shorter stub may be listed as a star, and the trail then ends at the mask's near side.
 - *Trails in the reference* aren't recognized. One gives a row of stars with negative fluxes, about 7 pixels apart, so mask it.
-- *Too little to see.* About 22 pixels of a trail have to be unmasked, and 14 to 18 of them clear of brighter changes and 6 pixels from the mask on both sides. Otherwise its pieces are listed as stars. A trail that saturates is masked, and at most its wings are listed.
+- *Too little to see.* About 22 pixels of a trail have to be unmasked, or 27 if it's uneven, and 14 to 18 of them clear of brighter changes and 6 pixels from the mask on both sides. Otherwise its pieces are listed as stars. A trail that saturates is masked, and at most its wings are listed.
 - *On a steeply curved sky,* about one trail in ten leaves a star of 6 to 8 sigma within 15 pixels of its line.
 - *In a crowd,* about one long trail in 60 leaves a star of up to about 10 sigma within 15 pixels of its line.
 - Rays or a trail that lie on many of a sparse field's stars can still leave too few good ones, and get the job refused.

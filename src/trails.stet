@@ -185,7 +185,7 @@ fn trail_through(spot: Spot, pair: Pair, change: Difference, detector: Detector)
       else continue
     if stretch.is_even(detector.sigma)
         and are_like_a_trail(stretch.cuts)
-        and follow(line, stretch.cuts, pair, change, detector) is some(trail) {
+        and follow(line, stretch.cuts, pair, change, detector, is_even: true) is some(trail) {
       return trail
     }
   }
@@ -205,7 +205,7 @@ fn follow_streak(
     .filter(reading => reading.is_streak())
     .map(reading => reading.cut)
   if not streak.any(cut => cut.along.abs() <= max_detour) { return none }
-  follow(try rough.refitted(streak, detector.sigma), streak, pair, change, detector)
+  follow(try rough.refitted(streak, detector.sigma), streak, pair, change, detector, is_even: false)
 }
 
 // The cuts that a stretch of `count` of them may take in, around the line's own point.
@@ -326,7 +326,8 @@ fn are_like_a_trail(cuts: [Cut]) -> Bool {
 }
 
 // Follows some of a trail's cuts both ways until its light ends, and corrects the line as it goes.
-fn follow(rough: Line, seed: [Cut], pair: Pair, change: Difference, detector: Detector) -> Trail? {
+// `is_even` says whether that `seed` was found as an even stretch.
+fn follow(rough: Line, seed: [Cut], pair: Pair, change: Difference, detector: Detector, is_even: Bool) -> Trail? {
   var line = rough, first = seed[0].along, last = seed[seed.size - 1].along
   (middle, height) = (seed[seed.size / 2].along, median(seed.map(cut => cut.height)))
   loop {
@@ -346,7 +347,9 @@ fn follow(rough: Line, seed: [Cut], pair: Pair, change: Difference, detector: De
       continue
     }
 
-    if not (is_carried(steps, detector.sigma) and are_like_a_trail(lit)) { return none }
+    is_long = steps.count(step => step.reading.is_streak()) >= min_streak_cuts
+      or is_even and is_carried(steps, detector.sigma)
+    if not (is_long and are_like_a_trail(lit)) { return none }
 
     // Past the last cut, the line is masked until it leaves the field. A trail that isn't seen
     // beyond a mask has ended too soon for its light to get there.
@@ -367,12 +370,13 @@ fn follow(rough: Line, seed: [Cut], pair: Pair, change: Difference, detector: De
   }
 }
 
-// A trail has this many cuts of streak, or its votes add up to as much. That's more than two stars
-// beside a mask can get.
-const min_votes = 21
+// A trail has this many cuts of sure streak. Or else it's even, and its votes add up to the second
+// number, which is more than two stars beside a mask can get.
+const min_streak_cuts = 27
+const min_votes = 21.0
 
-// Of a faint one's votes, at most these shares are for darkness, and for doubt. In a
-// row of unequal stars, the bright ones' wings may fill the dips.
+// At most these shares of those votes are for darkness, and for doubt. In a row of unequal stars,
+// the bright ones' wings may fill the dips.
 const max_dark = 0.1
 const max_doubtful = 0.3
 
@@ -380,8 +384,7 @@ const max_doubtful = 0.3
 const end_margin = 2
 
 fn is_carried(steps: [Step], sigma: F64) -> Bool {
-  if steps.count(step => step.reading.is_streak()) >= min_votes { return true }
-  if steps.sum(step => step.sight.vote) < F64(min_votes)
+  if steps.sum(step => step.sight.vote) < min_votes
       or F64(steps.count(step => step.sight is :dark | :broken)) > max_dark * F64(steps.size)
       or F64(steps.count(step => step.sight == :doubtful)) > max_doubtful * F64(steps.size) {
     return false
