@@ -17,7 +17,7 @@
 11. A new star on empty sky, clear of halos, glows and the mask, gets the significance that the noise there really allows, whatever lies elsewhere in the field. Over many such stars, in many jobs, the median is within 15% of the signal over its true scatter.
 12. A real change that's clear of trails and cosmic rays is never called a spike or a trail. Anything in doubt is a star. So are new stars in a row, 12 pixels or more apart, and a change of 10 sigma that a cosmic ray has hit, even if a brighter change lies beside it.
 13. Asking for stars only takes the spikes and the trails off the list, and changes nothing else. The report counts the spikes and the trails either way.
-14. Light that's one pixel wide, in either picture, is called a spike if it's listed at 10 sigma or more, also on a steady star, and 6 pixels or more from the center of a real change, however bright. That holds if the picture wasn't resampled, and its stars are at least 2.5 pixels wide.
+14. Light that's one pixel wide, in either picture, is called a spike if it's listed at 10 sigma or more, also on a steady star, and 6 pixels or more from the center of a real change, however bright. That holds if the picture wasn't resampled, and its stars are at least 2.5 pixels wide. In such a picture, nineteen in twenty tracks that share their light between pixels give only spikes, if they're 10 pixels or longer and listed at 10 sigma or more, within README.md's limit for a track through a star of the reference.
 15. A straight streak in the exposure that's as wide as a star, at least 30 pixels long and three times a pixel's noise at its ridge is listed once, as a trail, however its light rises and falls along it, whatever changes under it, and even where up to 50 pixels of it are masked. Where it breaks off, it may be listed as several trails, and a flash that's no longer than a star is in doubt. With under about 22 pixels left unmasked, or with a much brighter change on so short a trail, it may be listed as stars. Its spot is centered on its line, has the significance of its strongest piece, and gives the ends of its unmasked part to 5 pixels. It goes on beyond a mask only if a streak can be seen there, so a stub that's no longer than a star is in doubt. A change that's 10 pixels or more from every part of it that can be seen is a star, and a nearer one may be taken for part of it.
 16. A star's flux is its total light, in the exposure's unit. For stars of 10 sigma or more that are clear of masks, spikes and trails, the median is within 5% of the truth in each part of the field, or 10% on a galaxy or in a bright star's wings. Nine in ten are within two errors of the truth. On empty sky the error is at most 1.3 times the true scatter, plus 4% of the flux. That's for Gaussian stars, and Moffat ones with a beta of 2.5 or more, on a night within README.md's limits.
 17. Spikes and trails don't make a clear night count as cloudy, and don't let a cloud's stars onto the list. That's for a spike in either picture, a trail in the exposure, and a star that lies under one of those.

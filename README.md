@@ -35,7 +35,7 @@ Start from [hosts/c/demo.c](hosts/c/demo.c). The generated `skydiff.h` explains 
 
 Each spot has a `kind`:
 
-- A **spike** is light that's one pixel wide, in either picture: a hot pixel or a cosmic ray's track. A long track may give several.
+- A **spike** is light that's thinner than a star, in either picture: a hot pixel or a cosmic ray's track. A long track may give several.
 - A **trail** is a straight streak in the exposure that's as wide as a star. It's listed once, on its line, with the significance of its strongest piece. Its `ends` are those of its unmasked part.
 - A **watched** spot is a place on your watch list, and is no discovery.
 - A **star** is anything else, and anything in doubt. Its `flux` is its total light, and `flux_error` is one standard deviation of that. For a spike or a trail, those two are only rough.
@@ -78,7 +78,15 @@ Nearer than that it may take more, though nearly all such changes are still list
 - *Close places* take each other's light off, if they're about 1.3 times a star's FWHM apart or more. Nearer ones share their light. In a grid of places under 10 pixels apart, a faint flux may be up to a tenth low.
 - *What isn't taken off.* A change that's neither listed nor watched, such as one whose middle is masked, can put a flux within about 20 pixels off by a sixth of its light, or more if they overlap. One that saturates is taken off. A trail's light is followed as it rises and falls, but not in a flash that's under about 25 pixels long. A hot pixel under about seven times the noise may be taken for light, as it may in a star.
 
-**Spikes.** One that's listed at 10 sigma or more is called a spike if its picture wasn't resampled and has stars at least 2.5 pixels wide. That holds on a steady star too, and 6 pixels or more from the center of a real change, however bright. Noise leaves one in several thousand as a star. The worst case is a track that only just reaches 10 sigma on the core of a star 2.5 pixels wide in the reference, at about one in 500.
+**Spikes.** One that's a pixel wide, and listed at 10 sigma or more, is called a spike if its picture wasn't resampled and has stars at least 2.5 pixels wide. That holds on a steady star too, and 6 pixels or more from the center of a real change, however bright. Noise leaves one in several thousand as a star. The worst case is a track that only just reaches 10 sigma on the core of a star 2.5 pixels wide in the reference, at about one in 500.
+
+- *Tracks that share their light* between the pixels that they pass, as real ones do, are fitted as straight lines. Of those that are 10 pixels or longer, and listed at 10 sigma or more, over nineteen in twenty give only spikes. The table gives how many give a star, for 200 to 15,000 in each pixel of their length, on a sky whose noise is 23. Short ones do worst when they're faint: at 2 to 4 pixels and little over 10 sigma, about half give a star on a sharp night. A track through a steady star of the reference is in doubt more often, and about one in seven gives a star. A bright track can hide a change of about 10 sigma that it runs right through, which loses about one such change in several hundred.
+
+  | The track's length | Stars 2.5 to 2.8 pixels wide | 3.8 to 5 pixels wide |
+  |-|-|-|
+  | 2 to 4 pixels | 1 in 8 | 1 in 150 |
+  | 5 to 9 | 1 in 80 | under 1 in 1,000 |
+  | 10 or more | 1 in 100 | under 1 in 1,000 |
 
 - *Faint spikes.* A hot pixel that's listed at all is nearly always called a spike. A track needs about five times the noise in each pixel. At four times, half of them are called stars.
 - *Resampled spikes.* Aligning spreads a spike over two pixels each way. A hot pixel is then usually still called a spike, but nothing is promised, and any of them may be called a star.
@@ -161,11 +169,11 @@ All of the tests use simulated skies. None uses real telescope data.
 - All of the numerical work: which stars are isolated and steady, the kernel, the sky, the noise, and the spots' positions, kinds, fluxes, errors and significances.
 - That what has changed is listed and isn't fitted, and that steady stars, steady galaxies and empty sky give no more spots than noise. About 1,500 fields are drawn, with bright variables, sharp nights, cloud, crowds, any share of galaxies, saturated stars, stretched stars, curved skies, resampled pictures and radii from 1 to 12. `stet test --scripts` runs about 500 of them, and `sh slow/spots.sh` runs them all.
 - The significances on empty sky, against the scatter in a nearly empty field on the same nights. `sh slow/ratings.sh` draws about 300 fields, and `stet test --scripts` runs about 80 of them.
-- That a real change is never called a spike or a trail. Every test of a change expects a star. `sh slow/kinds.sh` also draws about 1,200 fields with cosmic rays, alone or beside changes, or with the changes that look most like them, and `sh slow/trails.sh` about 760 with trails or rows of stars. Those trails may be uneven or broken, and have masks and changes on and around them.
+- That a real change is never called a spike or a trail. Every test of a change expects a star. `sh slow/kinds.sh` also draws about 1,500 fields with cosmic rays, shared or not, alone or beside changes, or with the changes that look most like them, and `sh slow/trails.sh` about 760 with trails or rows of stars. Those trails may be uneven or broken, and have masks and changes on and around them.
 - The fluxes and their errors, for new, vanished and variable stars. `sh slow/light.sh` draws about 250 fields, with several jobs in each. `stet test --scripts` runs the fixed cases of these three scripts, and a fifth of their other draws.
 - The watched fluxes and their errors: on empty sky, on stars and galaxies, in bright wings, beside changes, rays and trails, in rows, under cloud and among variables. `sh slow/watch.sh` draws about 400 fields, with several jobs in each, and `stet test --scripts` runs about 100 of them. The other limits on watched places were measured by hand.
 - That spikes and trails neither pass for cloud nor hide it. `sh slow/clouds.sh` draws about 560 clear and cloudy nights, and `stet test --scripts` runs about 130 of them.
 - That a jump of the telescope gives a refusal or no discoveries, and that a steady night isn't taken for one. `sh slow/jumps.sh` draws about 400 fields, and `stet test --scripts` runs about 90 of them. The limits for jumps were measured by hand.
-- The limits above, for bright light, cloud and rings. Those for cloud are tested with round stars only. A masked seam is tested, and so is a new star that saturates. The limits for rounded pixels, for faint and resampled spikes, for rays nearer than 6 pixels to a change, for faint, short and saturated trails and for those in a crowd or in the reference were measured by hand. So were the rates for stars that are stretched past 1.3.
+- The limits above, for bright light, cloud and rings. Those for cloud are tested with round stars only. A masked seam is tested, and so is a new star that saturates. The limits for rounded pixels, for faint and resampled spikes, for short tracks that share their light, for rays nearer than 6 pixels to a change, for faint, short and saturated trails and for those in a crowd or in the reference were measured by hand. So were the rates for stars that are stretched past 1.3.
 - Calls from C: a whole 2048 × 4096 chip, several threads at once, and untouched output when memory runs out.
 - That a call ends without a panic. Indexes and integer sums are checked at run time.

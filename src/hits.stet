@@ -9,6 +9,7 @@ import ./patch { Patch }
 import ./spots { Spot }
 import ./stars { min_star_sigma }
 import ./thin { is_beyond_noise, thin_light, thin_margin }
+import ./track { track_light }
 import ./wings { sky_around }
 
 // Each of these is centered on a spot's pixel, and covers the detector's square.
@@ -17,6 +18,8 @@ pub data Hits {
   // least.
   exposure: Patch,
   reference: Patch,
+  // The part of the exposure's that's in tracks which were fitted, and so hide nothing.
+  tracks: Patch,
   // What the two add to the difference.
   light: Patch,
   // The difference without that or the neighbors' light, which is NaN where it's masked.
@@ -50,10 +53,11 @@ pub fn Hits.new(
 
   others = neighbors.cropped(light.radius)
   light = light.plus(shadow).less(others)
-  exposure = exposure_hits(spot, light, neighbor_error(others), pair, change, detector)
+  (exposure, tracks) = exposure_hits(spot, light, neighbor_error(others), pair, change, detector)
   Hits {
     exposure,
     reference,
+    tracks,
     light: exposure.less(shadow.cropped(radius)),
     rest: light.cropped(radius).less(exposure),
   }
@@ -72,7 +76,7 @@ pub fn Hits.offsets(self) -> List<(Int, Int)> {
 }
 
 // The exposure's thin light is sought in the difference, where the steady stars don't hide it. What
-// was taken off that `light` may be wrong by `error`.
+// was taken off that `light` may be wrong by `error`. Returns all of it, and the tracks' part.
 fn exposure_hits(
   spot: Spot,
   light: Patch,
@@ -80,13 +84,13 @@ fn exposure_hits(
   pair: Pair,
   change: Difference,
   detector: Detector,
-) -> Patch {
+) -> (Patch, Patch) {
   Spot { x, y, x_offset, y_offset, .. } = spot
   excess = detector.excess.at(pair, x, y).exposure
   noise = unmasked(pair, change, x, y, light.radius, at => F64(change.noise[at]))
   rings = rings_around(spot, light.radius, pair, change, detector)
   variance = noise.times(noise).scaled(excess).plus(rings.times(rings)).plus(error.times(error))
-  var hits = thin_light(light, variance, detector.sigma)
+  var (hits, tracks) = rays_in(light, variance, detector.sigma)
 
   // But a pixel that's beside the mask has all of its neighbors only in the exposure itself.
   if light.sum().is_nan() {
@@ -94,7 +98,7 @@ fn exposure_hits(
     own = thin_light(pixels, stated.scaled(excess), detector.sigma)
     hits = Patch.filled_by(hits.radius, (dx, dy) => {
       if light.at(dx, dy).is_nan() { return 0.0 }
-      if hits.at(dx, dy) != 0.0 { return hits.at(dx, dy) }
+      if hits.at(dx, dy) != 0.0 or tracks.at(dx, dy) != 0.0 { return hits.at(dx, dy) }
       if own.at(dx, dy) != 0.0 and light.around(dx, dy, 1).sum().is_nan() {
         own.at(dx, dy)
       } else {
@@ -108,13 +112,22 @@ fn exposure_hits(
   is_real = core.is_blank()
     or is_beyond_noise(
       core,
-      light.cropped(radius),
+      light.cropped(radius).less(tracks.cropped(radius)),
       variance.cropped(radius),
       detector.sigma,
       x_offset,
       y_offset,
     )
-  if is_real { hits } else { hits.less(core.padded(hits.radius)) }
+  (tracks.plus(if is_real { hits } else { hits.less(core.padded(hits.radius)) }), tracks)
+}
+
+// The light that's one pixel wide, and that of the tracks which share theirs between pixels. Both
+// are narrower than the picture by `thin_margin`.
+fn rays_in(picture: Patch, variance: Patch, sigma: F64) -> (Patch, Patch) {
+  thin = thin_light(picture, variance, sigma)
+  tracks = track_light(picture, variance, thin, sigma)
+  rest = if tracks.is_blank() { thin } else { thin_light(picture.less(tracks), variance, sigma) }
+  (rest, tracks.cropped(rest.radius))
 }
 
 // A kernel that has to sharpen the reference in some direction may miss this much of that.
@@ -149,7 +162,8 @@ fn reference_hits(spot: Spot, radius: Size, pair: Pair, detector: Detector) -> P
   sigma = detector.reference_sigma()
   (pixels, stated) = picture_around(pair.reference, pair, spot.x, spot.y, radius + thin_margin)
   variance = stated.scaled(detector.excess.at(pair, spot.x, spot.y).reference)
-  obvious = thin_light(pixels, variance, sigma)
+  (thin, tracks) = rays_in(pixels, variance, sigma)
+  obvious = thin.plus(tracks)
 
   // All of these pixels are good, since the spot is unmasked.
   near = min(max_buried_radius, detector.kernel.radius)

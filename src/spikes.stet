@@ -4,8 +4,8 @@ import ./aperture { Aperture, Detector, is_unmasked }
 import ./difference { Difference }
 import ./excess { Factors }
 import ./glow { Glow, LeftOut, peaks_in, smooth_shapes }
-import ./hits { Hits, neighbor_error, unmasked }
-import ./image { Pair }
+import ./hits { Hits, neighbor_error, picture_around, unmasked }
+import ./image { Image, Pair }
 import ./kernel { blur_both_ways }
 import ./patch { Patch, median, vertex }
 import ./photometry { Target }
@@ -170,26 +170,25 @@ fn Square.new(
   excess = least_excess(rest.map(light => light - level), x, y, pair, change, detector)
   gain = detector.kernel.at(x, y).sum()
 
-  // The reference's thin light takes its own noise with it, and leaves that of the pixels around.
-  around = Patch.filled_by(2, (dx, dy) => {
-    if pair.is_good(x + dx, y + dy) {
-      pair.reference.variance_at(x + dx, y + dy)
-    } else {
-      F64.nan()
-    }
-  })
-
-  usual = median(around.known())
+  // A track, or the reference's thin light, takes its own noise with it.
+  (usual_new, usual_old) = (
+    variance_around(pair.exposure, hits.tracks, x, y, pair),
+    variance_around(pair.reference, hits.reference, x, y, pair),
+  )
   variance = Patch.filled_by(radius, (dx, dy) => {
-    if rest.at(dx, dy).is_nan() or hits.exposure.at(dx, dy) != 0.0 { return 0.0 }
+    is_on_track = hits.tracks.at(dx, dy) != 0.0
+    if rest.at(dx, dy).is_nan() or hits.exposure.at(dx, dy) != 0.0 and not is_on_track {
+      return 0.0
+    }
+
+    new = if is_on_track { usual_new } else { pair.exposure.variance_at(x + dx, y + dy) }
     old = if hits.reference.at(dx, dy) == 0.0 {
       pair.reference.variance_at(x + dx, y + dy)
     } else {
-      usual
+      usual_old
     }
 
-    excess.exposure * pair.exposure.variance_at(x + dx, y + dy)
-      + excess.reference * gain * gain * old
+    excess.exposure * new + excess.reference * gain * gain * old
   })
 
   rises = Patch.filled_by(radius, (dx, dy) => {
@@ -197,6 +196,14 @@ fn Square.new(
   })
 
   Square { x, y, hits, backdrop, rest, rises, variance }
+}
+
+// A picture's usual variance around the unmasked pixel (x, y), where it has no `hits` if it can be.
+fn variance_around(picture: Image, hits: Patch, x: Int, y: Int, pair: Pair) -> F64 {
+  (_, around) = picture_around(picture, pair, x, y, 2)
+  clear =
+    around.plus(hits.cropped(2).map(light => if light == 0.0 { 0.0 } else { F64.nan() })).known()
+  median(if clear.is_empty() { around.known() } else { clear })
 }
 
 // Half of a normal distribution's squares are under this.

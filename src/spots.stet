@@ -13,7 +13,7 @@ import ./patch { Patch, is_peak, vertex }
 pub type Kind =
   // Anything that isn't surely of another kind.
   | star
-  // Light that's one pixel wide, in either picture: a hot pixel or a cosmic ray's track.
+  // Light that's thinner than a star, in either picture: a hot pixel or a cosmic ray's track.
   | spike
   // A straight streak in the exposure that's as wide as a star, such as a satellite's. The spot is
   // on its line, and has the flux and the significance of its strongest piece.

@@ -327,7 +327,14 @@ fn are_like_a_trail(cuts: [Cut]) -> Bool {
 
 // Follows some of a trail's cuts both ways until its light ends, and corrects the line as it goes.
 // `is_even` says whether that `seed` was found as an even stretch.
-fn follow(rough: Line, seed: [Cut], pair: Pair, change: Difference, detector: Detector, is_even: Bool) -> Trail? {
+fn follow(
+  rough: Line,
+  seed: [Cut],
+  pair: Pair,
+  change: Difference,
+  detector: Detector,
+  is_even: Bool,
+) -> Trail? {
   var line = rough, first = seed[0].along, last = seed[seed.size - 1].along
   (middle, height) = (seed[seed.size / 2].along, median(seed.map(cut => cut.height)))
   loop {

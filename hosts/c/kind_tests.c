@@ -191,8 +191,8 @@ static Source in_gap(int n) {
 // How many tracks were listed at 10 sigma or more, and how many of those gave anything but spikes.
 typedef struct { int listed, missed; } Tracks;
 
-// Checks that nineteen in twenty give only spikes, over all of the draws so far, and none a trail.
-static void check_tracks(Tracks *tracks, const Scene *scene, const Ray *rays, int count) {
+// Checks that at most one in `odds` does, over all of the draws so far, and that none is a trail.
+static void check_tracks(Tracks *tracks, int odds, const Scene *scene, const Ray *rays, int count) {
   Result result = subtract(scene);
   if (!is_ok(result)) return;
   CHECK(result.ok.trail_count == 0, "a trail is listed");
@@ -209,7 +209,7 @@ static void check_tracks(Tracks *tracks, const Scene *scene, const Ray *rays, in
     tracks->listed += is_listed;
     tracks->missed += is_listed && is_missed;
   }
-  CHECK(tracks->listed > 0 && 20 * tracks->missed <= fmax(tracks->listed, 60),
+  CHECK(tracks->listed > 0 && odds * tracks->missed <= fmax(tracks->listed, 60),
         "%d of %d tracks give a star", tracks->missed, tracks->listed);
   skydiff_drop_Report(&result.ok);
 }
@@ -224,7 +224,7 @@ static void test_tracks_that_share_their_light(void) {
       rays[n] = (Ray){start.x, start.y, between(0, 2 * M_PI), 1000, 12, false};
       add_shared_ray(&scene, rays[n], 0);
     }
-    check_tracks(&tracks, &scene, rays, GAPS);
+    check_tracks(&tracks, 20, &scene, rays, GAPS);
   }
 }
 
@@ -415,7 +415,7 @@ static void check_shared_tracks_on_empty_sky(bool is_in_reference) {
     rays[n] = any_long_ray(in_gap(2 * n + n / 3 % 2), 0, light, is_in_reference);
     add_shared_ray(&scene, rays[n], trial.draw % 3 ? 0 : 0.5);
   }
-  check_tracks(&tracks, &scene, rays, GAPS / 2);
+  check_tracks(&tracks, 20, &scene, rays, GAPS / 2);
 }
 
 static void check_shared_tracks_on_steady_stars(bool is_in_reference) {
@@ -427,7 +427,9 @@ static void check_shared_tracks_on_steady_stars(bool is_in_reference) {
     rays[n] = any_long_ray(star, n % 2 ? 1 : 6, log_between(300, 15000), is_in_reference);
     add_shared_ray(&scene, rays[n], 0);
   }
-  check_tracks(&tracks, &scene, rays, 10);
+
+  // README.md's limit: on a star of the reference, a track may look like light that has gone.
+  check_tracks(&tracks, is_in_reference ? 4 : 20, &scene, rays, 10);
 }
 
 // Each track passes a change of 10 to 20 sigma, or runs through it. Over all of the draws, no more
