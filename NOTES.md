@@ -1,7 +1,7 @@
 # Notes
 
 ## Open questions
-- **Should a watched place whose pixel is masked get a spot?** It gets none, as one that can't be measured, since rule 5 allows no spot there. So a watched object that saturates still leaves a gap in its light curve.
+None.
 
 ## Rules that must always hold
 1. A saturated or masked star never helps fit the kernel.
@@ -48,7 +48,7 @@
 - A variable's error includes the scatter that the fitted stars show beyond their noise, which is `tolerance` at most. So a flux over its error isn't the spot's significance.
 - A change that a ray has hit has the sign of its own light, whatever the ray's.
 - A change that a ray had swallowed gets a spot of its own, which has the significance that's left once the ray's light is taken off.
-- A watched place can't be measured if it isn't a number, or if its nearest pixel is outside the picture or masked.
+- A watched place can't be measured if it isn't a number, or if its nearest pixel is outside the picture or masked. It then gets no spot, so a watched object that saturates leaves a gap in its light curve.
 - A watched flux leaves out the light of spikes, trails, a change that saturates, and listed stars that are 3.5 pixels or more from its place. A change that's nearer counts as the place's own. Its error allows for what's left of those trails and changes.
 - Watched places that are close take each other's light off, so a flux can depend a little on the rest of the watch list. Two that are under about 1.3 times a star's FWHM apart can't be told apart, and each has some of the other's light unless that's listed.
 - A cosmic ray that's under 8.5 pixels from a trail's unmasked line is taken for a piece of the trail too. So is a spot that has little light of its own once the trail's is taken off, if it's a little further out or the line is masked there. A trail is flagged as near the mask if any of it is masked.

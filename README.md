@@ -107,6 +107,8 @@ Nearer than that it may take more, though nearly all such changes are still list
 - *In a crowd,* about one long trail in 60 leaves a star of up to about 10 sigma within 15 pixels of its line.
 - Rays or a trail that lie on many of a sparse field's stars can still leave too few good ones, and get the job refused.
 
+**Beside a mask.** A spot that's flagged as near the mask may be a poor answer. A change whose middle is masked can be listed 5 pixels from its place, with part of its light. Two watched changes that face each other across a masked column, each 8 pixels from it, read about half of their light.
+
 **A new star that saturates** is masked, and no spot is centered on it. At most its wings are listed, so look in the output's mask for the brightest novae.
 
 **Cloud.** A job is refused as `patchy_cloud` if a star of the reference would be listed, and neighboring stars have faded or brightened together by more than chance would arrange. They have to share a change of three times `tolerance` around that star, or half of that over the whole field. Cloud that the kernel follows doesn't count, such as any that thickens evenly. But it follows a wide, uneven cloud only roughly, above all in the corners, so the job is also refused if that could explain a listed star's change.
