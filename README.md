@@ -53,7 +53,7 @@ Each gets a watched spot, however little has changed there, and whatever else is
 
 Only the reference is blurred, so use the sharpest one that you have. If the exposure's stars are under 0.8 times as wide as the reference's, by the median over the isolated stars, the job is refused as `too_sharp`. If either picture's brightest fitted stars are over about 1.5 times as long as they're wide, it's refused as `too_stretched`.
 
-A call keeps no state, so several threads may call at once. A pair of 4096 × 4096 pictures takes about 10 seconds on one core, or 30 if it's very crowded, and about 13 bytes of working memory for each pixel. Stretched stars add up to a quarter to that time. Each spot takes about a millisecond, half of it for its kind and its light. A watched place takes half a millisecond to one, or three times that if others are within about 20 pixels. Overlapping buffers or a lack of memory abort the process, unless the call is inside `skydiff_TRY`.
+A call keeps no state, so several threads may call at once. A pair of 4096 × 4096 pictures takes about 10 seconds on one core, or 30 if it's very crowded, and about 13 bytes of working memory for each pixel. Stretched stars add up to a quarter to that time. Each spot takes about a millisecond, half of it for its kind and its light, and a millisecond or two more on a cosmic ray's track. A watched place takes half a millisecond to one, or three times that if others are within about 20 pixels. Overlapping buffers or a lack of memory abort the process, unless the call is inside `skydiff_TRY`.
 
 ## Its limits
 
@@ -119,7 +119,7 @@ The limit is that a cloud which shows clearly in four stars or fewer can't be to
 
 **A jump of the telescope** gives every star a copy. The job is refused as `doubled_stars` if most of the 100 brightest fitted stars have gained a share of their light at one offset, up to 20 pixels, and that accounts for about two fifths or more of a listed star. A jump that leaves no spots is accepted, and so are new stars that lie at one offset from under half of the stars.
 
-- *The copies have to show together,* by about 5 sigma in all. So the copy of a star that outshines most of the fitted ones ten times or more may be listed. With one star of 500,000 among 48 of 20,000, that happens when under about 1.5% of the light has moved, or 2.5% if it has moved by 10 pixels or less.
+- *The copies have to show together,* by about 6.5 sigma in all. So the copy of a star that outshines most of the fitted ones ten times or more may be listed. With one star of 500,000 among 48 of 20,000, that happens when under about 2% of the light has moved. If more has, it happens for about one jump in 20 of 5 to 8 pixels, which the kernel nearly matches.
 - *Copies on both sides* of each star, if they're alike, are taken for a halo, and may be listed. So are those of a longer jump.
 - *A short jump* is partly matched by the kernel. If it moves a tenth of the light or more, the job may be refused for another reason, such as `too_few_stars`.
 - *A change that lies where a copy would be* is taken for one if it's under 2.5 times as bright, or if the star that it would be a copy of saturates.

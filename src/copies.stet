@@ -34,7 +34,8 @@ pub fn are_doubled(
     .first_items(max_jurors)
     .map(stamp => Juror(stamp.star, trails, pair, change, detector))
   bell = detector.bell()
-  echoes_of(jurors).any(echo => stars.any(star => echo.explains(star, trails, pair, bell)))
+  echoes_of(jurors, detector.kernel.radius)
+    .any(echo => stars.any(star => echo.explains(star, trails, pair, bell)))
 }
 
 // What a star's bell finds at each offset from a star, less what it finds at the opposite one, so
@@ -68,19 +69,25 @@ fn Juror.new(
   }
 }
 
-// The share of its light that a typical star has gained at an offset. It's negative where a kernel
-// that reaches the copies has put too much.
+// The share of its light that a typical star has gained at an offset.
 data Echo { dx: Int, dy: Int, share: F64 }
 
-// No star counts for more standard deviations than this, and together they need the second number.
-const max_vote = 3.0
-const min_agreement = 3.5
+// The stars have to agree by this many standard deviations. That's high, because a real change
+// beside a brilliant star would match the faintest of echoes.
+const min_agreement = 4.6
+
+// Where the kernel reaches the copies, it leaves only a little of them, and of either sign.
+const min_near_agreement = 3.3
 
 // The offsets where that share peaks, and is more than noise.
-fn echoes_of(jurors: [Juror]) -> List<Echo> {
+fn echoes_of(jurors: [Juror], kernel_radius: Size) -> List<Echo> {
   shares = Patch.filled_by(max_offset, (dx, dy) => {
-    votes = jurors.map(juror => juror.deviations.at(dx, dy)).filter(vote => not vote.is_nan())
-    if not do_agree(votes.map(vote => vote.clamp(-max_vote, max_vote))) { return 0.0 }
+    agreement = agreement_of(jurors.map(juror => juror.deviations.at(dx, dy)))
+    is_near = max(dx.abs(), dy.abs()) <= kernel_radius + 1
+    if not (agreement > min_agreement or is_near and agreement.abs() > min_near_agreement) {
+      return 0.0
+    }
+
     median(jurors.map(juror => juror.shares.at(dx, dy)).filter(share => not share.is_nan()))
   })
 
@@ -89,11 +96,19 @@ fn echoes_of(jurors: [Juror]) -> List<Echo> {
     .filter(echo => echo.share != 0.0)
 }
 
-// A sky that curves can scatter the votes by more than their noise.
-fn do_agree(votes: [F64]) -> Bool {
+// No star counts for more standard deviations than this.
+const max_vote = 3.0
+
+// Where masks leave fewer stars than this to vote, a real change beside one could decide.
+const min_voters = 5
+
+// How many standard deviations the stars have in common. A sky that curves can scatter them by more
+// than their noise, which counts against that.
+fn agreement_of(deviations: [F64]) -> F64 {
+  votes = deviations.filter(vote => not vote.is_nan()).map(vote => vote.clamp(-max_vote, max_vote))
+  if votes.size < min_voters { return 0.0 }
   (total, count) = (votes.sum(), F64(votes.size))
-  scatter = votes.sum(vote => (vote - total / count).powi(2))
-  total.abs() > min_agreement * max(scatter, count).sqrt()
+  total / max(votes.sum(vote => (vote - total / count).powi(2)), count).sqrt()
 }
 
 // Noise, and the kernel's drift, can make a copy brighter than most. So its core only has to

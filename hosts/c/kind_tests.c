@@ -433,7 +433,7 @@ static void check_shared_tracks_on_steady_stars(bool is_in_reference) {
 }
 
 // Each track passes a change of 10 to 20 sigma, or runs through it. Over all of the draws, no more
-// than one in fifty of those may be lost, for README.md's limit under a bright track.
+// than one in 200 of those may be lost, for README.md's limit under a bright track.
 static void test_any_changes_under_shared_tracks(void) {
   static int count, lost;
   Scene scene = any_grid();
@@ -461,7 +461,7 @@ static void test_any_changes_under_shared_tracks(void) {
     count += ratings[n] >= 10;
     lost += ratings[n] >= 10 && !is_listed;
   }
-  CHECK(lost <= 2 + count / 50, "%d of %d changes are lost", lost, count);
+  CHECK(lost <= 2 + count / 200, "%d of %d changes are lost", lost, count);
   skydiff_drop_Report(&result.ok);
 }
 
