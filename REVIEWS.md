@@ -98,3 +98,7 @@ The field is `field_a()`, as above, and the width is 3.8, unless I say otherwise
 - **A trail that's wider than a star is a row of stars,** as a low satellite's is when it's out of focus. One with 2,700 for each pixel, spread over 8 more pixels, gives about 45 stars of up to 43 sigma. At width 2.8, 5 more pixels give about 60.
 - **A huge noise hides a change that a mask wouldn't.** One reference pixel with a noise of 1e6, as a weight near 0 gives, lies 8 pixels from a new star of 20,000. None of 10 jobs lists the star, and its watched error is 161,000. With that pixel masked instead, all 10 list it.
 - **Pictures that are slightly out of line are refused as `patchy_cloud`.** In the ticket's field at width 2.8, a turn that moves the edges by one pixel did so in all 8 jobs. That reason won't lead the archive to align them again.
+
+## Since those reviews
+
+These have been fixed, each with its tests: the first review's bug 1, the second's bugs 1, 2, 3 and 5, and its gap about rays that share their light. The rest weren't worked on.
