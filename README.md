@@ -80,7 +80,7 @@ Nearer than that it may take more, though nearly all such changes are still list
 
 **Spikes.** One that's a pixel wide, and listed at 10 sigma or more, is called a spike if its picture wasn't resampled and has stars at least 2.5 pixels wide. That holds on a steady star too, and 6 pixels or more from the center of a real change, however bright. Noise leaves one in several thousand as a star. The worst case is a track that only just reaches 10 sigma on the core of a star 2.5 pixels wide in the reference, at about one in 500.
 
-- *Tracks that share their light* between the pixels that they pass, as real ones do, are fitted as straight lines. Of those that are 10 pixels or longer, and listed at 10 sigma or more, over nineteen in twenty give only spikes. The table gives how many give a star, for 200 to 15,000 in each pixel of their length, on a sky whose noise is 23. Short ones do worst when they're faint: at 2 to 4 pixels and little over 10 sigma, about half give a star on a sharp night. A track through a steady star of the reference is in doubt more often, and about one in seven gives a star. A bright track can hide a change of about 10 sigma that it runs right through, which loses about one such change in several hundred.
+- *Tracks that share their light* between the pixels that they pass, as real ones do, are fitted as straight lines. Of those that are 10 pixels or longer, and listed at 10 sigma or more, over nineteen in twenty give only spikes. The table gives how many give a star, for 200 to 15,000 in each pixel of their length, on a sky whose noise is 23. Those are even tracks. If the light varies by half from pixel to pixel, about one long track in 50 gives a star, or one in eight of the brightest on a sharp night. Short ones do worst when they're faint: at 2 to 4 pixels and little over 10 sigma, about half give a star on a sharp night. A track through a steady star of the reference is in doubt more often, and about one in seven gives a star. A bright track can hide a change of about 10 sigma that it runs right through, which loses about one such change in several hundred.
 
   | The track's length | Stars 2.5 to 2.8 pixels wide | 3.8 to 5 pixels wide |
   |-|-|-|

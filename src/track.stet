@@ -160,6 +160,9 @@ fn fitted_light(
   }
 
   for round in 0..fit_rounds { track = try track.refitted(square, round == fit_rounds - 1) }
+
+  // A fit that's no better than the first guess has taken something else, such as a star's core.
+  if not (track.misfit < first_misfit) { return none }
   if not (track.is_thin(square) and track.is_shared(square, thin)) { return none }
 
   // Where the track's own light is unsure, what's left is only that of the fit under it.
