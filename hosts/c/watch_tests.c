@@ -563,8 +563,7 @@ static void test_variables_are_no_cloud(void) {
   CHECK(worse <= 1 + count / 50, "%d of %d are worse", worse, count);
 }
 
-int main(int argc, char **argv) {
-  read_arguments(argc, argv);
+static void run_plain_fields(void) {
   RUN(test_empty_gaps, 3);
   RUN(test_faint_stars_in_the_gaps, 3);
   RUN(test_steady_stars, 3);
@@ -574,9 +573,21 @@ int main(int argc, char **argv) {
   RUN_SOME(test_places_in_any_field, 40);
   RUN_STRETCHED(test_places_in_any_field, 20);
   RUN_STRETCHED(test_places_on_any_sharper_night, 20);
-  RUN_SOME(test_faint_variables_among_the_fitted_stars, 10);
+  RUN(test_faint_stars_in_a_row, 2);
+  RUN(test_a_long_list, 1);
+  RUN(test_a_star_that_fades_on_a_clear_night, 3);
+  RUN_SOME(test_variables_are_no_cloud, 30);
+}
+
+static void run_clouds_and_galaxies(void) {
   RUN_SOME(test_places_on_any_galaxy, 20);
   RUN_STRETCHED(test_places_on_any_galaxy, 10);
+  RUN(test_a_steady_star_under_a_thin_cloud, 6);
+  RUN_SOME(test_steady_stars_under_any_cloud, 75);
+}
+
+static void run_neighbours(void) {
+  RUN_SOME(test_faint_variables_among_the_fitted_stars, 10);
   RUN_SOME(test_places_in_any_bright_stars_wings, 20);
   RUN_STRETCHED(test_places_in_any_bright_stars_wings, 10);
   RUN_SOME(test_places_beside_any_change, 30);
@@ -585,11 +596,15 @@ int main(int argc, char **argv) {
   RUN_SOME(test_places_under_any_ray, 20);
   RUN_SOME(test_places_by_any_trail, 20);
   RUN_SOME(test_places_by_any_uneven_trail, 20);
-  RUN(test_faint_stars_in_a_row, 2);
-  RUN(test_a_long_list, 1);
-  RUN(test_a_steady_star_under_a_thin_cloud, 6);
-  RUN(test_a_star_that_fades_on_a_clear_night, 3);
-  RUN_SOME(test_steady_stars_under_any_cloud, 75);
-  RUN_SOME(test_variables_are_no_cloud, 30);
+}
+
+// The gate runs each part from a script of its own, to keep them under a minute.
+static bool wants_part(const char *part) { return wants_all || !strcmp(part, PART); }
+
+int main(int argc, char **argv) {
+  read_arguments(argc, argv);
+  if (wants_part("plain")) run_plain_fields();
+  if (wants_part("clouds")) run_clouds_and_galaxies();
+  if (wants_part("neighbours")) run_neighbours();
   return has_any_failed();
 }
