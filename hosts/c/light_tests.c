@@ -53,7 +53,7 @@ static void check_median(Tally tally, double limit) {
   CHECK(fabs(middle - 1) <= limit, "the median flux is %.1f%% of the truth", 100 * middle);
 }
 
-// Checks all of rule 16, for changes of one size on empty sky.
+// Checks all of rule 14 of NOTES.md, for changes of one size on empty sky.
 static void check_light(Tally tally) {
   CHECK(tally.missed == 0, "%d aren't listed", tally.missed);
   check_median(tally, 0.05);

@@ -661,7 +661,7 @@ static bool is_beyond(skydiff_Report report, Source star) {
   return is_outside;
 }
 
-// Checks that no steady star which rule 8 covers leaves a pixel, within 10 of it, beyond five times
+// Checks that no steady star which rule 9 covers leaves a pixel, within 10 of it, beyond five times
 // its noise plus a fraction of the star's peak: `beyond` if it's beyond the fitted stars, and else
 // `among`. That part counts as at least `floor` times the noise, which is 1 in the rule.
 static void check_rings_by_place(const Scene *scene, double among, double beyond, double floor) {

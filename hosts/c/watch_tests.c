@@ -208,7 +208,7 @@ static void add_change(Scene *scene, skydiff_Place place, double change) {
   add_star(scene, place.x, place.y, fmax(-change, 0), fmax(change, 0));
 }
 
-// Checks rule 19. The mean may be off by a fifth of an error, and by what chance adds. It takes
+// Checks rule 16. The mean may be off by a fifth of an error, and by what chance adds. It takes
 // more fluxes to judge their errors, so that's done for all of the draws so far.
 static void check_draw(const Tally *tally) {
   static int within, count;
