@@ -8,11 +8,40 @@ static bool is_doubled(Result result) {
          result.failed.kind == skydiff_Refusal_doubled_stars;
 }
 
-static void test_a_jump_of_twelve_pixels(void) {
-  Scene scene = field_a_at_any_width();
+static Scene with_a_jump_of_twelve_pixels(Scene scene) {
   scene.last.jump.dx = 12;
   scene.last.jump.share = 0.1;
+  return scene;
+}
+
+static void test_a_jump_of_twelve_pixels(void) {
+  Scene scene = with_a_jump_of_twelve_pixels(field_a_at_any_width());
   CHECK(is_doubled(subtract(&scene)), "it isn't refused as doubled");
+}
+
+static void test_a_jump_with_stars_only_and_a_watch_list(void) {
+  Scene scene = with_a_jump_of_twelve_pixels(field_a_at_any_width());
+  scene.stars_only = true;
+  scene.watch_list = (skydiff_PlaceSlice){(skydiff_Place[]){{81, 81}}, 1};
+  CHECK(is_doubled(subtract(&scene)), "it isn't refused as doubled");
+}
+
+static void test_a_jump_under_a_high_threshold(void) {
+  Scene scene = with_a_jump_of_twelve_pixels(field_a_at_any_width());
+  scene.spot_threshold = 1000;
+  Result result = subtract(&scene);
+  if (!is_ok(result)) return;
+  CHECK(result.ok.spots.size == 0, "%zu spots are listed", result.ok.spots.size);
+  skydiff_drop_Report(&result.ok);
+}
+
+// If there are both, the jump is the reason that's given.
+static void test_a_jump_under_patchy_cloud(void) {
+  Scene cloudy = deep_field_b((double[]){2.8, 3.8, 5}[trial.draw % 3]);
+  add_cloud(&cloudy, 400, 600, 80, 0.3);
+  CHECK(is_cloudy(subtract(&cloudy)), "it isn't refused as cloudy");
+  Scene both = with_a_jump_of_twelve_pixels(cloudy);
+  CHECK(is_doubled(subtract(&both)), "it isn't refused as doubled");
 }
 
 static void test_five_new_stars_at_one_offset(void) {
@@ -114,6 +143,9 @@ static void test_changes_beside_stars_on_any_steady_night(void) {
 int main(int argc, char **argv) {
   read_arguments(argc, argv);
   RUN(test_a_jump_of_twelve_pixels, 6);
+  RUN(test_a_jump_with_stars_only_and_a_watch_list, 3);
+  RUN(test_a_jump_under_a_high_threshold, 3);
+  RUN(test_a_jump_under_patchy_cloud, 3);
   RUN(test_five_new_stars_at_one_offset, 6);
   RUN(test_a_faint_jump_from_bad_pixels, 4);
   RUN_SOME(test_any_jump, 200);

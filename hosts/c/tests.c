@@ -58,15 +58,17 @@ static void free_job(Job *job) {
   free_frame(&job->out);
 }
 
-static void *run(void *argument) {
-  Job *job = argument;
+static void run_with(Job *job, skydiff_Options options) {
   Frame out = job->out;
   skydiff_Image before = image_of(&job->field->reference), after = image_of(&job->field->exposure);
-  skydiff_Options options = skydiff_default_options();
   job->result = skydiff_subtract(&before, &after, &options,
                                  (skydiff_MutableF32Slice){out.pixels, out.area},
                                  (skydiff_MutableF32Slice){out.noise, out.area},
                                  (skydiff_MutableBytes){out.mask, out.area});
+}
+
+static void *run(void *job) {
+  run_with(job, skydiff_default_options());
   return NULL;
 }
 
@@ -147,6 +149,37 @@ static void test_too_few_stars(void) {
   free_field(&field);
 }
 
+static void test_a_wrong_size_outranks_a_bad_option(void) {
+  Field field = new_field(512, 512, 300);
+  field.exposure.height--;
+  field.exposure.area -= field.exposure.width;
+  skydiff_Options options = skydiff_default_options();
+  options.degree = 3;
+  Job job = new_job(&field);
+  run_with(&job, options);
+  assert(job.result.kind == skydiff_ReportOrRefusal_failed);
+  assert(job.result.failed.kind == skydiff_Refusal_wrong_size);
+  assert_untouched(&job);
+  free_job(&job);
+  free_field(&field);
+}
+
+static void assert_explained(int kind, const char *words) {
+  skydiff_Text why = skydiff_explain(&(skydiff_Refusal){.kind = kind});
+  assert(why.size == strlen(words) && !memcmp(why.data, words, why.size));
+  skydiff_drop_Text(&why);
+}
+
+static void test_reasons_in_words(void) {
+  assert_explained(skydiff_Refusal_wrong_size,
+                   "the pictures and the outputs aren't all of one size");
+  assert_explained(skydiff_Refusal_bad_option, "an option is out of range");
+  assert_explained(skydiff_Refusal_poor_coverage, "the good stars don't cover the field");
+  assert_explained(skydiff_Refusal_poor_fit, "no kernel matches most of the stars");
+  assert_explained(skydiff_Refusal_kernel_too_small, "the blur is too wide for the kernel");
+  assert_explained(skydiff_Refusal_overflow, "the difference is too large for a float");
+}
+
 static void test_running_out_of_memory(const Field *field) {
   Job job = new_job(field);
   skydiff_Heap heap = {.limit = 10 * job.out.area};
@@ -177,6 +210,8 @@ static void test_threads_share_their_inputs(const Field *field) {
 int main(void) {
   test_a_whole_chip();
   test_too_few_stars();
+  test_a_wrong_size_outranks_a_bad_option();
+  test_reasons_in_words();
 
   Field field = new_field(700, 500, 500);
   test_running_out_of_memory(&field);

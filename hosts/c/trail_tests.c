@@ -43,11 +43,11 @@ static bool shows(const Scene *scene, int n, skydiff_Spot spot, Frame out) {
   return spot.kind == kind && !spot.ends.is_some && distance(spot, source) <= 2;
 }
 
-// Checks that each change is listed once, as what it is, and that at most three other spots are
-// listed, all of them stars under 6 sigma.
-static void check_kinds(const Scene *scene) {
+// Subtracts the `real` scene. Checks that each change of the other is listed once, as what it is,
+// and that at most three other spots are listed, all of them stars under 6 sigma.
+static void check_listed_as(const Scene *real, const Scene *scene) {
   Frame out = new_frame(scene->side, scene->side);
-  Result result = subtract_into(out, scene);
+  Result result = subtract_into(out, real);
   CHECK(result.kind == skydiff_ReportOrRefusal_ok, "refused, for reason %d", result.failed.kind);
   if (result.kind == skydiff_ReportOrRefusal_ok) {
     int listings[MAX_STARS] = {0}, strays = 0;
@@ -78,6 +78,8 @@ static void check_kinds(const Scene *scene) {
   free_frame(&out);
 }
 
+static void check_kinds(const Scene *scene) { check_listed_as(scene, scene); }
+
 static void test_a_long_trail_among_new_stars(void) {
   Scene scene = with_new_stars(deep_field_b(3.8), 4000);
   add_star(&scene, 712, 550, 0, 8000);
@@ -91,6 +93,27 @@ static void test_a_short_trail_and_a_row_of_stars(void) {
   Scene scene = deep_field_b(3.8);
   add_trail(&scene, 497, 512, 527, 512, 1000);
   for (int k = 0; k < 5; k++) add_star(&scene, 488 + 12 * k, 712, 0, 4000);
+  check_kinds(&scene);
+}
+
+static void test_trails_that_cross_at_five_degrees(void) {
+  Scene scene = field_a_at_any_width();
+  add_trail(&scene, 20, 211, 490, 231, 2000);
+  add_trail(&scene, 20, 231, 490, 211, 2000);
+  check_kinds(&scene);
+}
+
+static void test_dashes_with_short_breaks(void) {
+  Scene dashed = field_a_at_any_width(), whole = dashed;
+  for (int k = 0; k < 7; k++) add_trail(&dashed, 20 + 70 * k, 221, 80 + 70 * k, 221, 2000);
+  add_trail(&whole, 20, 221, 500, 221, 2000);
+  check_listed_as(&dashed, &whole);
+}
+
+static void test_dashes_with_a_long_break(void) {
+  Scene scene = field_a_at_any_width();
+  add_trail(&scene, 100, 221, 220, 221, 2000);
+  add_trail(&scene, 280, 221, 400, 221, 2000);
   check_kinds(&scene);
 }
 
@@ -386,6 +409,9 @@ int main(int argc, char **argv) {
   read_arguments(argc, argv);
   RUN(test_a_long_trail_among_new_stars, 6);
   RUN(test_a_short_trail_and_a_row_of_stars, 3);
+  RUN(test_trails_that_cross_at_five_degrees, 3);
+  RUN(test_dashes_with_short_breaks, 3);
+  RUN(test_dashes_with_a_long_break, 3);
   RUN(test_a_new_star_beyond_a_trail_and_a_mask, 9);
   RUN(test_a_trail_that_goes_on_beyond_a_mask, 6);
   RUN(test_a_trail_that_brightens, 6);

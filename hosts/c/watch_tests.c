@@ -173,15 +173,31 @@ static void test_places_that_are_listed_too(void) {
   skydiff_drop_Report(&result.ok);
 }
 
+static void check_one_watched(skydiff_Report report, skydiff_Place place, int number) {
+  size_t found = found_count(report), count = report.spots.size - found;
+  CHECK(count == 1, "%zu watched spots are listed", count);
+  if (count == 1) check_place(report.spots.data[found], place, number);
+}
+
 static void test_places_that_cant_be_measured(void) {
   Scene scene = grid_field();
   skydiff_Place places[] = {{-3, 500}, {512, 712}, {2000, 10}, {NAN, 40}};
   watch(&scene, places, 4);
   Result result = subtract_both_ways(&scene);
   if (!is_ok(result)) return;
-  size_t found = found_count(result.ok), count = result.ok.spots.size - found;
-  CHECK(count == 1, "%zu watched spots are listed", count);
-  if (count == 1) check_place(result.ok.spots.data[found], places[1], 1);
+  check_one_watched(result.ok, places[1], 1);
+  skydiff_drop_Report(&result.ok);
+}
+
+static void test_a_place_that_saturates(void) {
+  Scene scene = field_a_at_any_width();
+  add_star(&scene, 291, 291, 0, 3e6);
+  skydiff_Place places[] = {{291, 291}, {431, 81}};
+  watch(&scene, places, 2);
+  Result result = subtract(&scene);
+  if (!is_ok(result)) return;
+  check_stars(result.ok, 0);
+  check_one_watched(result.ok, places[1], 1);
   skydiff_drop_Report(&result.ok);
 }
 
@@ -569,6 +585,7 @@ static void run_plain_fields(void) {
   RUN(test_steady_stars, 3);
   RUN(test_places_that_are_listed_too, 3);
   RUN(test_places_that_cant_be_measured, 3);
+  RUN(test_a_place_that_saturates, 3);
   RUN(test_stars_only, 3);
   RUN_SOME(test_places_in_any_field, 40);
   RUN_STRETCHED(test_places_in_any_field, 20);
