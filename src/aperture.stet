@@ -6,7 +6,7 @@ import ./doubt { Doubt }
 import ./excess { Excess }
 import ./image { Image, Pair }
 import ./kernel { Kernel, blur }
-import ./patch { Patch, median }
+import ./patch { Patch, median, whole_pixels }
 import ./stretch { Stretch }
 import ./wings { halo_at, halo_reach, sky_around }
 
@@ -23,10 +23,7 @@ pub data Detector {
 }
 
 // The filter that stars are searched for with.
-pub fn Detector.bell(self) -> Patch {
-  radius = (3.0 * @sigma).ceil().to_int() else panic("a star is no wider than its stamp")
-  Patch.gaussian(radius, @sigma)
-}
+pub fn Detector.bell(self) -> Patch { Patch.gaussian(whole_pixels(3.0 * @sigma), @sigma) }
 
 // A spot's kind and its light are judged in a square that reaches this far.
 pub fn Detector.square_radius(self) -> Size { 2 * @bell().radius }

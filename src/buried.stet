@@ -20,7 +20,7 @@ const max_misfit = 1.1
 pub fn buried_light(picture: Patch, obvious: Patch, variance: Patch, sigma: F64) -> Patch {
   var thin = Patch.blank(variance.radius)
   bell = Patch.gaussian(buried_margin, sigma)
-  known = picture.less(obvious).map(level => if level.is_nan() { 0.0 } else { level })
+  known = picture.less(obvious).known_or_zero()
   sizes = blur_both_ways(known, bell.row(0)).map(level => level.abs() / bell.sum())
 
   // Where there's no starlight, nothing is buried.

@@ -3,8 +3,7 @@
 
 import ./aperture { Aperture, Detector }
 import ./difference { Difference }
-import ./glow { peaks_in }
-import ./hits { picture_around, unmasked }
+import ./hits { unmasked }
 import ./image { Pair }
 import ./kernel { blur_both_ways }
 import ./patch { Patch, median }
@@ -91,7 +90,9 @@ fn echoes_of(jurors: [Juror], kernel_radius: Size) -> List<Echo> {
     median(jurors.map(juror => juror.shares.at(dx, dy)).filter(share => not share.is_nan()))
   })
 
-  peaks_in(shares.map(share => share.abs()), 0.0)
+  shares
+    .map(share => share.abs())
+    .peaks(0.0)
     .map(((dx, dy)) => Echo { dx, dy, share: shares.at(dx, dy) })
     .filter(echo => echo.share != 0.0)
 }
@@ -137,7 +138,7 @@ const min_brilliance = 100.0
 
 // Whether the bad pixel (x, y) is in a star that saturates, and so is bright enough for any copy.
 fn is_brilliant(pair: Pair, x: Int, y: Int, radius: Size) -> Bool {
-  (pixels, variances) = picture_around(pair.exposure, pair, x, y, radius)
+  (pixels, variances) = pair.picture_around(pair.exposure, x, y, radius)
   levels = pixels.known()
   noise = (variances.known().min() else return false).sqrt()
   sky = median(levels)

@@ -5,8 +5,8 @@
 import ./difference { Difference }
 import ./image { Image, Pair }
 import ./kernel { Kernel }
-import ./patch { median }
-import ./probes { Sample, min_samples, sample_sky, whole_pixels }
+import ./patch { median, whole_pixels }
+import ./probes { Sample, min_samples, sample_sky }
 import ./stars { Cutout, Stamp }
 
 // A picture's stated noise is lowest just where aligning has shared the most of it. So places are

@@ -8,7 +8,7 @@ import ./difference { Difference }
 import ./image { Pair }
 import ./kernel { blur, blur_both_ways }
 import ./least_squares { Equations, Factor, add_scaled }
-import ./patch { Patch, is_peak, vertex }
+import ./patch { Patch, vertex }
 import ./wings { halo_reach, halo_shapes, starlight_around }
 
 // The glow is a mixture of `shapes`. Each is about as bright as it may turn out to be, so the fit
@@ -158,23 +158,11 @@ pub data Lead { x: Int, y: Int, contrast: F64 }
 // Searches quickly for contrasts that reach `limit`, within the bell's radius of the middle.
 pub fn Glow.leads(self, detector: Detector, limit: F64) -> List<Lead> {
   bell = detector.bell()
-  peaks_in(@rough_contrasts(@pixels, bell).cropped(bell.radius + 1), 0.5 * limit)
+  @rough_contrasts(@pixels, bell)
+    .cropped(bell.radius + 1)
+    .peaks(0.5 * limit)
     .map(((u, v)) => Lead { x: @x + u, y: @y + v, contrast: @contrast_at(u, v, detector.sigma) })
     .filter(lead => lead.contrast >= limit)
-}
-
-// The offsets of the peaks that reach `limit`, inside the patch's rim.
-pub fn peaks_in(patch: Patch, limit: F64) -> List<(Int, Int)> {
-  var peaks = List<(Int, Int)>()
-  for v in 1 - patch.radius..patch.radius {
-    for u in 1 - patch.radius..patch.radius {
-      if patch.at(u, v) >= limit and is_peak(1, (dx, dy) => patch.at(u + dx, v + dy)) {
-        peaks.push((u, v))
-      }
-    }
-  }
-
-  peaks
 }
 
 // A star that's been fitted together with the glow, and the aperture that measures it.
@@ -201,7 +189,7 @@ const max_lead_error = 2
 pub fn Glow.sighting(self, detector: Detector, limit: F64) -> Sighting? {
   if @contrast_at(0, 0, detector.sigma) < 0.75 * limit { return none }
   contrasts = Patch.filled_by(max_lead_error + 1, (dx, dy) => @contrast_at(dx, dy, detector.sigma))
-  (u, v) = try peaks_in(contrasts, limit).max_by(((dx, dy)) => contrasts.at(dx, dy))
+  (u, v) = try contrasts.peaks(limit).max_by(((dx, dy)) => contrasts.at(dx, dy))
   x_offset = vertex(contrasts.at(u - 1, v), contrasts.at(u, v), contrasts.at(u + 1, v))
   y_offset = vertex(contrasts.at(u, v - 1), contrasts.at(u, v), contrasts.at(u, v + 1))
   star = Patch.moffat(@pixels.radius, detector.sigma, F64(u) + x_offset, F64(v) + y_offset)

@@ -3,7 +3,7 @@
 import ./aperture { Detector, is_unmasked }
 import ./buried { buried_light, buried_margin }
 import ./difference { Difference }
-import ./image { Image, Pair }
+import ./image { Pair }
 import ./kernel { blur }
 import ./patch { Patch }
 import ./spots { Spot }
@@ -94,7 +94,7 @@ fn exposure_hits(
 
   // But a pixel that's beside the mask has all of its neighbors only in the exposure itself.
   if light.sum().is_nan() {
-    (pixels, stated) = picture_around(pair.exposure, pair, x, y, light.radius)
+    (pixels, stated) = pair.picture_around(pair.exposure, x, y, light.radius)
     own = thin_light(pixels, stated.scaled(excess), detector.sigma)
     hits = Patch.filled_by(hits.radius, (dx, dy) => {
       if light.at(dx, dy).is_nan() { return 0.0 }
@@ -160,7 +160,7 @@ const max_buried_radius = 5
 
 fn reference_hits(spot: Spot, radius: Size, pair: Pair, detector: Detector) -> Patch {
   sigma = detector.reference_sigma()
-  (pixels, stated) = picture_around(pair.reference, pair, spot.x, spot.y, radius + thin_margin)
+  (pixels, stated) = pair.picture_around(pair.reference, spot.x, spot.y, radius + thin_margin)
   variance = stated.scaled(detector.excess.at(pair, spot.x, spot.y).reference)
   (thin, tracks) = rays_in(pixels, variance, sigma)
   obvious = thin.plus(tracks)
@@ -188,18 +188,4 @@ pub fn unmasked(
     if not is_unmasked(change.mask, pair, x + dx, y + dy) { return F64.nan() }
     value_at((y + dy) * pair.width + x + dx)
   })
-}
-
-// One of the pair's pictures around (x, y), and its variance. Both are NaN at a bad pixel.
-pub fn picture_around(picture: Image, pair: Pair, x: Int, y: Int, radius: Size) -> (Patch, Patch) {
-  pixels = Patch.filled_by(radius, (dx, dy) => {
-    if pair.is_good(x + dx, y + dy) { picture.pixel_at(x + dx, y + dy) } else { F64.nan() }
-  })
-
-  (
-    pixels,
-    Patch.filled_by(radius, (dx, dy) => {
-      if pixels.at(dx, dy).is_nan() { F64.nan() } else { picture.variance_at(x + dx, y + dy) }
-    }),
-  )
 }

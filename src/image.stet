@@ -1,5 +1,7 @@
 // The caller's pictures, and what makes one of their pixels bad.
 
+import ./patch { Patch }
+
 // One picture. Each slice has `width * height` items, and pixel (x, y) is at `y * width + x`.
 pub data Image {
   width: Int,
@@ -105,4 +107,17 @@ pub fn Pair.is_good(self, x: Int, y: Int) -> Bool {
 // The variance that a pixel adds to a smooth sum over the difference, if the kernel sums to `gain`.
 pub fn Pair.variance_at(self, x: Int, y: Int, gain: F64) -> F64 {
   @exposure.variance_at(x, y) + gain * gain * @reference.variance_at(x, y)
+}
+
+// One of the two pictures around (x, y), and its variance. Both are NaN at a bad pixel.
+pub fn Pair.picture_around(self, picture: Image, x: Int, y: Int, radius: Size) -> (Patch, Patch) {
+  pixels = Patch.filled_by(radius, (dx, dy) => {
+    if @is_good(x + dx, y + dy) { picture.pixel_at(x + dx, y + dy) } else { F64.nan() }
+  })
+
+  variance = Patch.filled_by(radius, (dx, dy) => {
+    if pixels.at(dx, dy).is_nan() { F64.nan() } else { picture.variance_at(x + dx, y + dy) }
+  })
+
+  (pixels, variance)
 }

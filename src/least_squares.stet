@@ -1,6 +1,7 @@
 // Linear least squares, by the normal equations.
 
 import math { dot }
+import ./patch { Patch }
 
 // `matrix * solution = target`. The matrix is symmetric, so row i holds only columns 0 to i.
 pub data Equations { matrix: List<List<F64>>, target: List<F64> }
@@ -17,6 +18,22 @@ pub fn Equations.observe(edit self, terms: [F64], value: F64, weight: F64) {
   for i, term in terms { add_scaled(edit @matrix[i], terms[..i + 1], weight * term) }
   add_scaled(edit @target, terms, weight * value)
 }
+
+// The equations for the mixture of shapes that's most like `light`.
+pub fn mixture_of(shapes: [Patch], light: Patch, precision: Patch) -> Equations {
+  var equations = Equations(shapes.size)
+  for i, shape in shapes {
+    weighted = shape.times(precision)
+    equations.matrix[i] = shapes[..=i].map(other => other.dot(weighted))
+    equations.target[i] = light.dot(weighted)
+  }
+
+  equations
+}
+
+// In a fit of shapes, a pixel that's this many standard deviations off counts for half, since a ray
+// may have hit it, or its light may be a neighbor's.
+pub const half_weight_deviation = 3.0
 
 // Pulls toward zero any unknowns that the observations leave free. The strength is relative to the
 // mean of the diagonal.

@@ -5,10 +5,10 @@ import ./aperture { Aperture, Detector }
 import ./difference { Difference }
 import ./hits { unmasked }
 import ./image { Pair }
-import ./least_squares { add_scaled }
+import ./least_squares { add_scaled, half_weight_deviation, mixture_of }
 import ./patch { Patch }
 import ./photometry { Target }
-import ./profile { Moffat, Profile, mixture_of }
+import ./profile { Moffat, Profile }
 import ./spikes { Backdrop, Finding, Verdict, backdrop_radius, max_stray, uncover }
 import ./spots { Spot }
 import ./trails { Trail, trail_light }
@@ -199,9 +199,6 @@ const fit_rounds = 6
 // What was taken off a pixel may be wrong by this much.
 const foreign_error = 0.2
 
-// A pixel that's this many standard deviations off counts for half, since a ray may have hit it.
-const half_weight_deviation = 3.0
-
 // The first guess may be this many pixels from its star.
 const max_shift = 3.0
 
@@ -217,9 +214,8 @@ fn Neighbor.refitted(
 ) -> Neighbor? {
   radius = foreign.radius
   known = foreign.plus(light_of(others, x, y, radius))
-  light = unmasked(pair, change, x, y, radius, at => F64(change.pixels[at]))
-    .less(known)
-    .map(level => if level.is_nan() { 0.0 } else { level })
+  light =
+    unmasked(pair, change, x, y, radius, at => F64(change.pixels[at])).less(known).known_or_zero()
   variance = unmasked(pair, change, x, y, radius, at => F64(change.noise[at]).powi(2))
     .plus(known.map(level => (foreign_error * level).powi(2)))
 

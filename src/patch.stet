@@ -6,6 +6,11 @@ import sorted
 // A square of numbers, indexed by offsets from its center that reach `radius` each way.
 pub data Patch { radius: Size, values: List<F64> }
 
+// Rounds up a length that's a few times a star's width.
+pub fn whole_pixels(length: F64) -> Int {
+  length.ceil().to_int() else panic("a star is no wider than its stamp")
+}
+
 pub fn Patch.filled_by(radius: Size, value_at: fn(Int, Int) -> F64) -> Patch {
   var values = List<F64>()
   values.reserve((2 * radius + 1).pow(2))
@@ -100,6 +105,10 @@ pub fn Patch.padded(self, radius: Size) -> Patch {
 // The values that aren't NaN.
 pub fn Patch.known(self) -> List<F64> { @values.filter(value => not value.is_nan()) }
 
+pub fn Patch.known_or_zero(self) -> Patch {
+  @map(value => if value.is_nan() { 0.0 } else { value })
+}
+
 // The local sky is the median of the outermost pixels.
 pub fn Patch.sky(self) -> F64 {
   var rim = @row(-@radius) + @row(@radius)
@@ -114,6 +123,21 @@ pub fn median(take values: List<F64>) -> F64 {
   middle = values.size / 2
   sorted.select_nth(edit values, middle, (a, b) => a < b)
   values[middle]
+}
+
+// Half of a normal distribution's squares are under this.
+pub const median_square = 0.455
+
+// The offsets of the peaks that reach `limit`, inside the rim.
+pub fn Patch.peaks(self, limit: F64) -> List<(Int, Int)> {
+  var peaks = List<(Int, Int)>()
+  for v in 1 - @radius..@radius {
+    for u in 1 - @radius..@radius {
+      if @at(u, v) >= limit and is_peak(1, (dx, dy) => @at(u + dx, v + dy)) { peaks.push((u, v)) }
+    }
+  }
+
+  peaks
 }
 
 // Whether offset (0, 0) is higher than all others within `radius`. A tie goes to the first in

@@ -6,9 +6,9 @@ import ./difference { Difference }
 import ./glow { Glow, smooth_shapes }
 import ./image { Pair }
 import ./kernel { blend, blur }
-import ./least_squares { add_scaled }
+import ./least_squares { add_scaled, mixture_of }
 import ./patch { Patch, median }
-import ./profile { Model, Profile, max_examples, mixture_of, sky_shapes }
+import ./profile { Model, Profile, max_examples, sky_shapes }
 import ./spots { Spot }
 import ./stars { Stamp }
 

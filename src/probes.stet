@@ -7,7 +7,7 @@
 import ./difference { Difference }
 import ./image { Pair }
 import ./kernel { Kernel, blur }
-import ./patch { Patch }
+import ./patch { Patch, whole_pixels }
 
 // `square` is the saddle's squared signal, and `relief` is how far the bell's signal rises and
 // falls around it. Both are in units of the noise that the pictures state.
@@ -137,10 +137,6 @@ fn saddle_of(width: F64) -> Patch {
   twist = Patch.filled_by(bell.radius, (dx, dy) => F64(dx * dy))
   mean = bell.times(twist).dot(twist) / twist.dot(twist)
   bell.map(weight => weight - mean).times(twist)
-}
-
-pub fn whole_pixels(length: F64) -> Int {
-  length.ceil().to_int() else panic("a star is no wider than its stamp")
 }
 
 // The highest level within `reach` of an offset, less the lowest. Each is averaged with its mirror

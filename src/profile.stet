@@ -4,7 +4,7 @@ import math { tau }
 import ./fit { add_star, spread }
 import ./image { Pair }
 import ./kernel { Surface }
-import ./least_squares { Equations, Factor, add_scaled }
+import ./least_squares { Equations, Factor, add_scaled, half_weight_deviation, mixture_of }
 import ./patch { Patch, median }
 import ./stars { Stamp }
 
@@ -110,18 +110,6 @@ pub fn sky_shapes(radius: Size) -> List<Patch> {
   }))
 }
 
-// The equations for the mixture of shapes that's most like `light`.
-pub fn mixture_of(shapes: [Patch], light: Patch, precision: Patch) -> Equations {
-  var equations = Equations(shapes.size)
-  for i, shape in shapes {
-    weighted = shape.times(precision)
-    equations.matrix[i] = shapes[..=i].map(other => other.dot(weighted))
-    equations.target[i] = light.dot(weighted)
-  }
-
-  equations
-}
-
 // The fitted stars come brightest first, from each part of the field in turn. This many are plenty.
 pub const max_examples = 128
 
@@ -187,9 +175,6 @@ fn Example.new(pair: Pair, stamp: Stamp, radius: Size, sigma: F64) -> Example {
 
 // The features that one star asks for, and the equations that they solve.
 data Vote { terms: List<F64>, features: List<F64>, equations: Equations }
-
-// A pixel that's this many standard deviations off counts for half, since it may be a neighbor's.
-const half_weight_deviation = 3.0
 
 // No star's features are trusted beyond this, so the brightest can't outvote the rest.
 const feature_floor = 0.01

@@ -3,11 +3,11 @@
 import ./aperture { Aperture, Detector, is_unmasked }
 import ./difference { Difference }
 import ./excess { Factors }
-import ./glow { Glow, LeftOut, peaks_in, smooth_shapes }
-import ./hits { Hits, neighbor_error, picture_around, unmasked }
+import ./glow { Glow, LeftOut, smooth_shapes }
+import ./hits { Hits, neighbor_error, unmasked }
 import ./image { Image, Pair }
 import ./kernel { blur_both_ways }
-import ./patch { Patch, median, vertex }
+import ./patch { Patch, median, median_square, vertex }
 import ./photometry { Target }
 import ./spots { Spot }
 import ./thin { thin_margin }
@@ -200,14 +200,11 @@ fn Square.new(
 
 // A picture's usual variance around the unmasked pixel (x, y), where it has no `hits` if it can be.
 fn variance_around(picture: Image, hits: Patch, x: Int, y: Int, pair: Pair) -> F64 {
-  (_, around) = picture_around(picture, pair, x, y, 2)
+  (_, around) = pair.picture_around(picture, x, y, 2)
   clear =
     around.plus(hits.cropped(2).map(light => if light == 0.0 { 0.0 } else { F64.nan() })).known()
   median(if clear.is_empty() { around.known() } else { clear })
 }
-
-// Half of a normal distribution's squares are under this.
-const median_square = 0.455
 
 // Pixels that have under this much of their stated variance show that it's overstated.
 const max_overstated = 0.7
@@ -299,7 +296,7 @@ fn Square.remnant(
   if contrasts.values.all(contrast => contrast < min_contrast) { return none }
   squares = bell.row(0).map(weight => weight * weight)
   usable = blur_both_ways(@variance.map(variance => F64(Int(variance != 0.0))), squares)
-  for (u, v) in peaks_in(contrasts, min_contrast).sorted_by(((u, v)) => -contrasts.at(u, v)) {
+  for (u, v) in contrasts.peaks(min_contrast).sorted_by(((u, v)) => -contrasts.at(u, v)) {
     if not @may_claim(u, v, rivals) or @rest.at(u, v).is_nan() { continue }
     seen = usable.at(u, v) / bell.dot(bell)
     allowance = @allowance(Aperture(pair, change, bell, @x + u, @y + v), pair, detector)
@@ -322,7 +319,7 @@ fn Square.far_lead(self, rivals: [Spot], detector: Detector) -> Spot? {
   bell = detector.bell()
   reach = @rises.radius + bell.radius
   Sums { signals, contrasts, .. } = Sums(@rises.padded(reach), @variance.padded(reach), bell)
-  (u, v) = try peaks_in(contrasts, min_remnant)
+  (u, v) = try contrasts.peaks(min_remnant)
     .filter(((dx, dy)) => max(dx.abs(), dy.abs()) >= bell.radius and @may_claim(dx, dy, rivals))
     .max_by(((dx, dy)) => contrasts.at(dx, dy))
   @spot_at(u, v, signals.at(u, v) * bell.sum() / bell.dot(bell), contrasts.at(u, v))
@@ -385,7 +382,7 @@ fn Square.remnant_on_glow(
     @y,
     left_out,
   )
-  rest = @rest.map(light => if light.is_nan() { 0.0 } else { light })
+  rest = @rest.known_or_zero()
   for lead in glow.leads(detector, min_remnant).sorted_by(lead => -lead.contrast) {
     (u, v) = (lead.x - @x, lead.y - @y)
     if not @is_nearest(u, v, rivals) { continue }

@@ -1,8 +1,7 @@
 // Judges where a streak can be seen along a line, and how far it goes. Its light may rise and fall,
 // so each place is compared only with those near it.
 
-import ./patch { median }
-import ./probes { whole_pixels }
+import ./patch { median, whole_pixels }
 import ./ridge { Cut, smooth_heights }
 
 // A cut, with its smoothed height.

@@ -1,7 +1,7 @@
 // Finds the light in a picture that's one pixel wide, and so can't have come through the air.
 
+import ./least_squares { mixture_of }
 import ./patch { Patch }
-import ./profile { mixture_of }
 import ./stars { min_star_sigma }
 
 // The steps to four of a pixel's neighbors. The other four are opposite them.
@@ -131,7 +131,7 @@ pub fn is_beyond_noise(
 ) -> Bool {
   shapes =
     [sigma, 0.8 * sigma, F64.infinity()].map(width => Patch.gaussian(thin.radius, width, x, y))
-  light = picture.map(level => if level.is_nan() { 0.0 } else { level })
+  light = picture.known_or_zero()
   precision = variance.map(square => if square.is_nan() { 0.0 } else { 1.0 / square })
   without = precision.times(thin.map(level => if level == 0.0 { 1.0 } else { 0.0 }))
   saving = chi_square(shapes, light, precision) - chi_square(shapes, light, without)

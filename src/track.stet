@@ -2,10 +2,9 @@
 // may be two or three pixels wide, so no one pixel shows that it's thin, but its whole length does.
 
 import ./kernel { blur_both_ways }
-import ./least_squares { Equations, add_scaled }
-import ./patch { Patch, median }
-import ./probes { whole_pixels }
-import ./profile { mixture_of, sky_shapes }
+import ./least_squares { Equations, add_scaled, half_weight_deviation, mixture_of }
+import ./patch { Patch, median, median_square, whole_pixels }
+import ./profile { sky_shapes }
 import ./stars { min_star_sigma }
 
 // A square seldom has more than this many.
@@ -153,11 +152,7 @@ fn fitted_light(
   sigma: F64,
 ) -> Patch? {
   var track = try Track(chain, picture.radius)
-  square = Square {
-    pixels: picture.map(level => if level.is_nan() { 0.0 } else { level }),
-    variance,
-    sigma,
-  }
+  square = Square { pixels: picture.known_or_zero(), variance, sigma }
 
   for round in 0..fit_rounds { track = try track.refitted(square, round == fit_rounds - 1) }
 
@@ -219,9 +214,6 @@ fn Track.misses(self, square: Square) -> Patch {
 
 // A pixel with under this share of the track's light is at its edge, and is less sure.
 const edge_share = 0.3
-
-// A pixel that's this many standard deviations off counts for half.
-const half_weight_deviation = 3.0
 
 // No star has quite the fitted shape, and may be off by this much in each pixel.
 const star_misfit = 0.05
@@ -312,9 +304,6 @@ fn Track.refitted(self, square: Square, is_last: Bool) -> Track? {
   if not (track.light > 0.0) { return none }
   Track { ..track, misfit: try track.scatter(square) }
 }
-
-// Half of a normal distribution's squares are under this.
-const median_square = 0.455
 
 // The fraction by which the track's own pixels miss the fit, beyond their noise.
 fn Track.scatter(self, square: Square) -> F64? {
