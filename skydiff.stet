@@ -142,9 +142,9 @@ export fn subtract(
   claim if succeeds {
     pair_up(reference, exposure) is some(field)
       and survey(field, everything) returns whole
-      and identical(pixels, whole.change.pixels)
-      and identical(noise, whole.change.noise)
-      and mask == whole.change.mask
+      and identical(pixels, whole.difference.pixels)
+      and identical(noise, whole.difference.noise)
+      and mask == whole.difference.mask
       and identical(result, Report { ..whole.report, spots: result.spots })
       and is_list_of(result.spots, whole.report.spots, options.stars_only)
   }
@@ -153,9 +153,7 @@ export fn subtract(
   claim if succeeds {
     pair_up(reference, exposure) is some(field)
       and survey(field, everything) returns whole
-      and if measure_places(
-        options.watch_list, field, whole.change, whole.findings,
-      ) returns watched {
+      and if measure_places(options.watch_list, whole.difference, whole.findings) returns watched {
         identical(result.spots.last_items(watched.size), watched)
       }
   }
@@ -186,16 +184,16 @@ export fn subtract(
   if pixels.size != area or noise.size != area or mask.size != area { fail :wrong_size }
   if not options.are_valid() { fail :bad_option }
 
-  Survey { report, change, findings } =
+  Survey { report, difference, findings } =
     survey(pair, Options { ..options, stars_only: false, watch_list: [] })
-  watched = measure_places(options.watch_list, pair, change, findings)
+  watched = measure_places(options.watch_list, difference, findings)
   prove every spot in watched { is_clear(pair, spot.x, spot.y, options.kernel_radius) }
   listed = Report { ..report, spots: full_list(report.spots, watched, options.stars_only) }
 
   // These come last, so that even running out of memory leaves the outputs untouched.
-  pixels.copy_from(change.pixels)
-  noise.copy_from(change.noise)
-  mask.copy_from(change.mask)
+  pixels.copy_from(difference.pixels)
+  noise.copy_from(difference.noise)
+  mask.copy_from(difference.mask)
   listed
 }
 
@@ -232,7 +230,7 @@ fn full_list(found: [Spot], watched: [Spot], stars_only: Bool) -> List<Spot> {
   if stars_only { found.filter(spot => spot.kind == :star) + watched } else { found + watched }
 }
 
-data Survey { report: Report, change: Difference, findings: Findings }
+data Survey { report: Report, difference: Difference, findings: Findings }
 
 // Does the whole job but for the watch list, and lists every kind of spot that's found.
 fn survey(pair: Pair, options: Options) -> Survey fails Refusal {
@@ -246,7 +244,8 @@ fn survey(pair: Pair, options: Options) -> Survey fails Refusal {
   }
 
   claim if succeeds {
-    is_exact_mask(result.change.mask, pair, options.kernel_radius)
+    identical(result.difference.pair, pair)
+      and is_exact_mask(result.difference.mask, pair, options.kernel_radius)
   }
 
   clearance = Clearance(pair)
@@ -256,26 +255,26 @@ fn survey(pair: Pair, options: Options) -> Survey fails Refusal {
   if not is_wide_enough(options.kernel_radius, sigma, blur_variance) { fail :kernel_too_small }
   if not are_round_enough(stamps) { fail :too_stretched }
 
-  change = Difference(pair, clearance, kernel, reference_sky(stamps))
-  if not change.is_finite() { fail :overflow }
+  difference = Difference(pair, clearance, kernel, reference_sky(stamps))
+  if not difference.is_finite() { fail :overflow }
 
   threshold = options.spot_threshold
   detector = Detector {
     kernel,
     doubt,
-    excess: Excess(pair, change, kernel, sigma, stamps),
+    excess: Excess(difference, kernel, sigma, stamps),
     sigma,
     blur_variance,
     threshold,
     tolerance: options.tolerance,
   }
 
-  spots = find_spots(pair, change, detector)
-  trails = find_trails(spots, pair, change, detector)
+  spots = find_spots(difference, detector)
+  trails = find_trails(spots, difference, detector)
   Catalog { spots: described, changes } =
-    describe_spots(pair, change, detector, stamps, spots, trails)
-  if are_doubled(pair, change, detector, stamps, described, trails) { fail :doubled_stars }
-  if is_patchy(pair, change, detector, described, trails) { fail :patchy_cloud }
+    describe_spots(difference, detector, stamps, spots, trails)
+  if are_doubled(difference, detector, stamps, described, trails) { fail :doubled_stars }
+  if is_patchy(difference, detector, described, trails) { fail :patchy_cloud }
 
   report = Report {
     spike_count: described.count(spot => spot.kind == :spike),
@@ -287,7 +286,7 @@ fn survey(pair: Pair, options: Options) -> Survey fails Refusal {
     misfit,
   }
 
-  Survey { report, change, findings: Findings { detector, stamps, changes, trails } }
+  Survey { report, difference, findings: Findings { detector, stamps, changes, trails } }
 }
 
 // Fits a kernel to the stamps of exactly these stars, and subtracts. Only claims and tests call

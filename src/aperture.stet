@@ -34,16 +34,12 @@ pub fn Detector.stretch_at(self, x: Int, y: Int) -> Stretch {
   Stretch(@kernel.at(x, y), @sigma, @blur_variance)
 }
 
-pub fn is_unmasked(mask: [u8], pair: Pair, x: Int, y: Int) -> Bool {
-  0 <= x < pair.width and 0 <= y < pair.height and mask[y * pair.width + x] == 0
-}
-
 // A weight for each pixel around (x, y), which is 0 if it's masked or outside the field.
 pub data Aperture { x: Int, y: Int, weights: Patch }
 
-pub fn Aperture.new(pair: Pair, change: Difference, bell: Patch, x: Int, y: Int) -> Aperture {
+pub fn Aperture.new(difference: Difference, bell: Patch, x: Int, y: Int) -> Aperture {
   weights = Patch.filled_by(bell.radius, (dx, dy) => {
-    if is_unmasked(change.mask, pair, x + dx, y + dy) { bell.at(dx, dy) } else { 0.0 }
+    if difference.is_unmasked(x + dx, y + dy) { bell.at(dx, dy) } else { 0.0 }
   })
 
   Aperture { x, y, weights }
@@ -62,8 +58,8 @@ pub fn Aperture.map(self, term: fn(Int, Int, F64) -> F64) -> List<F64> {
   terms
 }
 
-pub fn Aperture.signal(self, pair: Pair, change: Difference) -> F64 {
-  sum(@map((x, y, weight) => weight * F64(change.pixels[y * pair.width + x])))
+pub fn Aperture.signal(self, difference: Difference) -> F64 {
+  sum(@map((x, y, weight) => weight * difference.pixel_at(x, y)))
 }
 
 pub fn Aperture.variance(self, picture: Image) -> F64 {
@@ -132,8 +128,14 @@ pub fn Aperture.above_sky(self, level_at: fn(Int, Int) -> F64) -> F64 {
 }
 
 // The starlight that the blurred reference puts here.
-pub fn Aperture.steady_light(self, pair: Pair, change: Difference) -> F64 {
-  @above_sky((x, y) => pair.exposure.pixel_at(x, y) - F64(change.pixels[y * pair.width + x]))
+pub fn Aperture.steady_above_sky(self, difference: Difference) -> F64 {
+  @above_sky((x, y) => difference.steady_at(x, y))
+}
+
+// The same for weights that are blind to the sky already, so that no median has to be taken off.
+pub fn Aperture.steady_signal(self, difference: Difference) -> F64 {
+  @map((x, y, weight) => weight * difference.pair.exposure.pixel_at(x, y)).sum()
+    - @signal(difference)
 }
 
 // The signal that the halos of the exposure's light may leave here, if `gained_at` each pixel is

@@ -3,7 +3,6 @@
 import math { pi, sum }
 import ./aperture { Aperture }
 import ./difference { Difference }
-import ./image { Pair }
 import ./kernel { blur_both_ways }
 import ./patch { Patch, median }
 
@@ -12,12 +11,12 @@ const min_level = 2.0
 
 // What the difference's own level adds to the signal, or 0 if that may be only noise. It's measured
 // in a square twice as wide as the aperture, whose own pixel has to be unmasked.
-pub fn background(aperture: Aperture, pair: Pair, change: Difference) -> F64 {
-  near = Level(aperture, pair, change, 2 * aperture.weights.radius)
+pub fn background(aperture: Aperture, difference: Difference) -> F64 {
+  near = Level(aperture, difference, 2 * aperture.weights.radius)
   if not near.is_real { return 0.0 }
 
   // Where the sky curves, a square that's twice as wide again is four times as far off.
-  far = Level(aperture, pair, change, 4 * aperture.weights.radius)
+  far = Level(aperture, difference, 4 * aperture.weights.radius)
   near.signal + (near.signal - far.signal) / 3.0
 }
 
@@ -25,14 +24,14 @@ pub fn background(aperture: Aperture, pair: Pair, change: Difference) -> F64 {
 data Level { signal: F64, is_real: Bool }
 
 // A mask or the field's edge may leave the square all on one side, so its slope is followed.
-fn Level.new(aperture: Aperture, pair: Pair, change: Difference, radius: Size) -> Level {
+fn Level.new(aperture: Aperture, difference: Difference, radius: Size) -> Level {
   Aperture { x, y, weights } = aperture
-  square = Aperture(pair, change, Patch.filled_by(radius, (_, _) => 1.0), x, y)
-  across = slope(square, pair, change, radius / 2, 0)
-  down = slope(square, pair, change, 0, radius / 2)
+  square = Aperture(difference, Patch.filled_by(radius, (_, _) => 1.0), x, y)
+  across = slope(square, difference, radius / 2, 0)
+  down = slope(square, difference, 0, radius / 2)
   flat = Patch.filled_by(radius, (dx, dy) => {
     if square.weights.at(dx, dy) == 0.0 { return F64.nan() }
-    F64(change.pixels[(y + dy) * pair.width + x + dx]) - across * F64(dx) - down * F64(dy)
+    difference.pixel_at(x + dx, y + dy) - across * F64(dx) - down * F64(dy)
   })
 
   // Another change would shift the median, and so make a dip of the sky beside it.
@@ -54,7 +53,7 @@ fn Level.new(aperture: Aperture, pair: Pair, change: Difference, radius: Size) -
   signal = weights.sum() * median(inside + outside) + tilt
   if outside.is_empty() { return Level { signal, is_real: false } }
 
-  noise = median(square.map((u, v, _) => F64(change.noise[v * pair.width + u])))
+  noise = median(square.map((u, v, _) => difference.noise_at(u, v)))
   error = weights.sum() * noise * (pi / 2.0 / F64(outside.size)).sqrt()
   Level { signal, is_real: (weights.sum() * median(outside) + tilt).abs() > min_level * error }
 }
@@ -74,13 +73,13 @@ fn bumps_in(levels: Patch, star_radius: Size) -> Patch {
 }
 
 // The difference's median rise for each pixel, between those with a weight that are this far apart.
-fn slope(square: Aperture, pair: Pair, change: Difference, dx: Size, dy: Size) -> F64 {
+fn slope(square: Aperture, difference: Difference, dx: Size, dy: Size) -> F64 {
   var rises = List<F64>()
   for v in -square.weights.radius..=square.weights.radius - dy {
     for u in -square.weights.radius..=square.weights.radius - dx {
       if square.weights.at(u, v) == 0.0 or square.weights.at(u + dx, v + dy) == 0.0 { continue }
-      at = (square.y + v) * pair.width + square.x + u
-      rises.push(F64(change.pixels[at + dy * pair.width + dx]) - F64(change.pixels[at]))
+      (x, y) = (square.x + u, square.y + v)
+      rises.push(difference.pixel_at(x + dx, y + dy) - difference.pixel_at(x, y))
     }
   }
 

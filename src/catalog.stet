@@ -1,9 +1,8 @@
 // Turns the spots that were found into the list that's reported: each gets its kind, each trail's
 // pieces become one spot, and each star gets its whole light.
 
-import ./aperture { Detector, is_unmasked }
+import ./aperture { Detector }
 import ./difference { Difference }
-import ./image { Pair }
 import ./neighbors { judge_spots }
 import ./photometry { Target, measure_stars }
 import ./profile { Profile }
@@ -20,32 +19,31 @@ pub data Catalog {
 
 // `spots` and the result's come most significant first. `stamps` are the fitted stars'.
 pub fn describe_spots(
-  pair: Pair,
-  change: Difference,
+  difference: Difference,
   detector: Detector,
   stamps: [Stamp],
   spots: [Spot],
   trails: [Trail],
 ) -> Catalog {
-  proved require every spot in spots { is_listable(spot, change.mask, pair, detector.threshold) }
-  claim every spot in result.spots { is_listable(spot, change.mask, pair, detector.threshold) }
+  proved require every spot in spots { is_listable(spot, difference, detector.threshold) }
+  claim every spot in result.spots { is_listable(spot, difference, detector.threshold) }
 
   // A star keeps the place and the significance that it was found with. One that a ray had hidden
   // is added only where no spot was found.
   claim every spot in result.spots { is_as_found(spot, spots) }
 
   if spots.is_empty() { return Catalog { spots: [], changes: [] } }
-  profile = Profile(pair, stamps, detector.sigma)
-  judgment = judge_spots(spots, trails, profile, pair, change, detector)
+  profile = Profile(difference.pair, stamps, detector.sigma)
+  judgment = judge_spots(spots, trails, profile, difference, detector)
   var is_listed = List.filled(trails.size, false)
   var described = List<Spot>(), places = List<Int>(), targets = List<Target>()
   for number, spot in spots {
     invariant every item in described {
-      is_listable(item, change.mask, pair, detector.threshold) and is_as_found(item, spots)
+      is_listable(item, difference, detector.threshold) and is_as_found(item, spots)
     }
 
     if trails.find_where(trail => trail.has(spot)) is some(at) {
-      if not is_listed[at] { described.push(trails[at].spot(spot, pair, change)) }
+      if not is_listed[at] { described.push(trails[at].spot(spot, difference)) }
       is_listed[at] = true
       continue
     }
@@ -61,12 +59,11 @@ pub fn describe_spots(
 
   for target in judgment.uncovered {
     invariant every item in described {
-      is_listable(item, change.mask, pair, detector.threshold) and is_as_found(item, spots)
+      is_listable(item, difference, detector.threshold) and is_as_found(item, spots)
     }
 
     spot = Spot { ..target.spot, kind: :star }
-    if not (is_unmasked(change.mask, pair, spot.x, spot.y)
-        and spot.significance >= detector.threshold) {
+    if not (difference.is_unmasked(spot.x, spot.y) and spot.significance >= detector.threshold) {
       continue
     }
 
@@ -77,9 +74,9 @@ pub fn describe_spots(
   }
 
   var changes = List<Spot>()
-  for index, light in measure_stars(pair, change, detector, stamps, profile, targets) {
+  for index, light in measure_stars(difference, detector, stamps, profile, targets) {
     invariant every item in described {
-      is_listable(item, change.mask, pair, detector.threshold) and is_as_found(item, spots)
+      is_listable(item, difference, detector.threshold) and is_as_found(item, spots)
     }
 
     at = places[index]

@@ -3,10 +3,9 @@
 
 import math { dot }
 import sorted
-import ./aperture { Aperture, Detector, is_unmasked }
+import ./aperture { Aperture, Detector }
 import ./difference { Difference }
 import ./hits { Hits }
-import ./image { Pair }
 import ./kernel { Surface }
 import ./least_squares { Equations }
 import ./patch { Patch, is_peak, median }
@@ -27,19 +26,17 @@ const search_limits = [2.5, 1.0]
 // by more than chance would arrange. A small cloud shows around that star, and a wide one over the
 // whole field. A very wide one shows in the kernel's gain.
 pub fn is_patchy(
-  pair: Pair,
-  change: Difference,
+  difference: Difference,
   detector: Detector,
   spots: [Spot],
   trails: [Trail],
 ) -> Bool {
   stars = spots.filter(spot => spot.kind == :star)
   if stars.is_empty() { return false }
-  peaks = reference_peaks(pair, change, detector)
+  peaks = reference_peaks(difference, detector)
   search_limits.all(limit => {
-    witnesses = peaks.filter_map(((x, y)) => {
-      witness_at(x, y, limit, stars, trails, pair, change, detector)
-    })
+    witnesses =
+      peaks.filter_map(((x, y)) => { witness_at(x, y, limit, stars, trails, difference, detector) })
 
     witnesses.any(witness => witness.is_listed)
       and (has_patch(witnesses, detector.tolerance)
@@ -50,13 +47,12 @@ pub fn is_patchy(
 
 // The stars of the reference that are measured well enough to show a cloud. None is listed.
 pub fn find_witnesses(
-  pair: Pair,
-  change: Difference,
+  difference: Difference,
   detector: Detector,
   trails: [Trail],
 ) -> List<Witness> {
-  reference_peaks(pair, change, detector).filter_map(((x, y)) => {
-    witness_at(x, y, search_limits[0], [], trails, pair, change, detector)
+  reference_peaks(difference, detector).filter_map(((x, y)) => {
+    witness_at(x, y, search_limits[0], [], trails, difference, detector)
   })
 }
 
@@ -66,14 +62,15 @@ const min_light = 10.0
 
 // The fitted stars wouldn't do. They're too sparse in a large field, and leave out any that a thick
 // cloud hides.
-fn reference_peaks(pair: Pair, change: Difference, detector: Detector) -> List<(Int, Int)> {
+fn reference_peaks(difference: Difference, detector: Detector) -> List<(Int, Int)> {
+  pair = difference.pair
   (reference, reach) = (pair.reference, detector.kernel.radius)
   var peaks = List<(Int, Int)>()
   for y in reach..pair.height - reach {
     for x in reach..pair.width - reach {
       rise = reference.pixel_at(x, y) - reference.pixel_at(x - reach, y)
       if rise * rise < min_peak * min_peak * reference.variance_at(x, y) { continue }
-      if not is_unmasked(change.mask, pair, x, y) { continue }
+      if not difference.is_unmasked(x, y) { continue }
       if is_peak(reach, (dx, dy) => reference.pixel_at(x + dx, y + dy)) { peaks.push((x, y)) }
     }
   }
@@ -96,27 +93,27 @@ fn witness_at(
   search_limit: F64,
   stars: [Spot],
   trails: [Trail],
-  pair: Pair,
-  change: Difference,
+  difference: Difference,
   detector: Detector,
 ) -> Witness? {
-  aperture = Aperture(pair, change, detector.bell(), x, y)
+  pair = difference.pair
+  aperture = Aperture(difference, detector.bell(), x, y)
   (weights, radius) = (aperture.weights, aperture.weights.radius)
   excess = detector.excess.at(pair, x, y)
   variance = excess.exposure * aperture.variance(pair.exposure)
     + excess.reference * detector.kernel.at(x, y).sum().powi(2) * aperture.variance(pair.reference)
-  var light = aperture.steady_light(pair, change)
+  var light = aperture.steady_above_sky(difference)
   if not (light >= min_light * variance.sqrt()) { return none }
 
   streaks = trail_light(trails, x, y, radius)
-  var gained = gain_without(streaks, aperture, pair, change)
+  var gained = gain_without(streaks, aperture, difference)
   var unsure = weights.dot(trail_error(trails, x, y, radius, streak_error)), reach = radius / 2
   if gained.abs() > search_limit * variance.sqrt().hypot(detector.tolerance * light) {
-    hits = hits_on_star(x, y, gained, pair, change, detector)
+    hits = hits_on_star(x, y, gained, difference, detector)
     (fresh, net) = (hits.exposure.cropped(radius), hits.light.cropped(radius))
     old_light = weights.dot(fresh.less(net))
     light -= old_light
-    gained = gain_without(streaks.plus(net), aperture, pair, change)
+    gained = gain_without(streaks.plus(net), aperture, difference)
     unsure = unsure.hypot(new_hit_error * weights.dot(fresh)).hypot(old_hit_error * old_light)
 
     // A ray may have drawn the star's spot along itself.
@@ -139,20 +136,13 @@ fn witness_at(
 }
 
 // What an aperture has gained, less some `foreign` light that's centered on it.
-fn gain_without(foreign: Patch, aperture: Aperture, pair: Pair, change: Difference) -> F64 {
+fn gain_without(foreign: Patch, aperture: Aperture, difference: Difference) -> F64 {
   aperture.above_sky((x, y) => {
-    F64(change.pixels[y * pair.width + x]) - foreign.at(x - aperture.x, y - aperture.y)
+    difference.pixel_at(x, y) - foreign.at(x - aperture.x, y - aperture.y)
   })
 }
 
-fn hits_on_star(
-  x: Int,
-  y: Int,
-  gained: F64,
-  pair: Pair,
-  change: Difference,
-  detector: Detector,
-) -> Hits {
+fn hits_on_star(x: Int, y: Int, gained: F64, difference: Difference, detector: Detector) -> Hits {
   spot = Spot {
     x,
     y,
@@ -164,7 +154,7 @@ fn hits_on_star(
     flux_error: 0.0,
   }
 
-  Hits(spot, Patch.blank(detector.square_radius() + thin_margin), pair, change, detector)
+  Hits(spot, Patch.blank(detector.square_radius() + thin_margin), difference, detector)
 }
 
 // Clouds come in all sizes, so a star is compared with each of these numbers of its neighbors.

@@ -3,7 +3,6 @@
 
 import ./aperture { Aperture, Detector }
 import ./difference { Difference }
-import ./hits { unmasked }
 import ./image { Pair }
 import ./kernel { blur_both_ways }
 import ./patch { Patch, median }
@@ -19,8 +18,7 @@ const max_jurors = 100
 
 // Whether a listed star is where most stars have a copy, and is about as bright as that would be.
 pub fn are_doubled(
-  pair: Pair,
-  change: Difference,
+  difference: Difference,
   detector: Detector,
   stamps: [Stamp],
   spots: [Spot],
@@ -31,10 +29,10 @@ pub fn are_doubled(
   jurors = stamps
     .sorted_by(stamp => -stamp.exposure.height())
     .first_items(max_jurors)
-    .map(stamp => Juror(stamp.star, trails, pair, change, detector))
+    .map(stamp => Juror(stamp.star, trails, difference, detector))
   bell = detector.bell()
   echoes_of(jurors, detector.kernel.radius)
-    .any(echo => stars.any(star => echo.explains(star, trails, pair, bell)))
+    .any(echo => stars.any(star => echo.explains(star, trails, difference.pair, bell)))
 }
 
 // What a star's bell finds at each offset from a star, less what it finds at the opposite one, so
@@ -42,28 +40,19 @@ pub fn are_doubled(
 // Both are NaN near the mask.
 data Juror { shares: Patch, deviations: Patch }
 
-fn Juror.new(
-  star: Star,
-  trails: [Trail],
-  pair: Pair,
-  change: Difference,
-  detector: Detector,
-) -> Juror {
+fn Juror.new(star: Star, trails: [Trail], difference: Difference, detector: Detector) -> Juror {
   Star { x, y } = star
   bell = detector.bell()
-  (excess, gain) = (detector.excess.at(pair, x, y), detector.kernel.at(x, y).sum())
+  (excess, gain) = (detector.excess.at(difference.pair, x, y), detector.kernel.at(x, y).sum())
   reach = max_offset + bell.radius
-  pixels = unmasked(pair, change, x, y, reach, at => F64(change.pixels[at]))
-    .less(trail_light(trails, x, y, reach))
-  noise = unmasked(pair, change, x, y, reach, at => {
-    excess.variance_at(pair, at % pair.width, at / pair.width, gain)
-  })
-
+  pixels = difference.pixels_around(x, y, reach).less(trail_light(trails, x, y, reach))
+  noise =
+    difference.values_around(x, y, reach, (u, v) => excess.variance_at(difference.pair, u, v, gain))
   sums = blur_both_ways(pixels, bell.row(0))
   variances = blur_both_ways(noise, bell.row(0).map(weight => weight * weight))
   gains = sums.less(sums.mirrored())
   Juror {
-    shares: gains.scaled(1.0 / Aperture(pair, change, bell, x, y).steady_light(pair, change)),
+    shares: gains.scaled(1.0 / Aperture(difference, bell, x, y).steady_above_sky(difference)),
     deviations: gains.times(variances.plus(variances.mirrored()).map(total => 1.0 / total.sqrt())),
   }
 }

@@ -1,5 +1,4 @@
 import ./kernel { Surface }
-import ./patch { Patch }
 import ./scenes { Night, height, index, pair_of, photograph, sharp_night, star_grid, width }
 
 test "the true kernel leaves only noise, and a bad pixel spoils only what's masked" {
@@ -12,7 +11,7 @@ test "the true kernel leaves only noise, and a bad pixel spoils only what's mask
   coefficients: List<Patch> = [bell.map(value => value / bell.sum())]
   exact = Kernel { radius: 4, surface: Surface { width, height, degree: 0 }, coefficients }
 
-  Difference { pixels, noise, mask } = Difference(pair, Clearance(pair), exact, 100.0)
+  Difference { pixels, noise, mask, .. } = Difference(pair, Clearance(pair), exact, 100.0)
   unmasked = mask.count(flag => flag == 0)
   expect unmasked == (width - 8) * (height - 8) - 9 * 9
 

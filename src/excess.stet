@@ -29,13 +29,8 @@ pub fn Factors.variance_at(self, pair: Pair, x: Int, y: Int, gain: F64) -> F64 {
 const class_size = 700
 
 // `sigma` is a star's Gaussian width in the exposure, and `stamps` are the fitted stars'.
-pub fn Excess.new(
-  pair: Pair,
-  change: Difference,
-  kernel: Kernel,
-  sigma: F64,
-  stamps: [Stamp],
-) -> Excess {
+pub fn Excess.new(difference: Difference, kernel: Kernel, sigma: F64, stamps: [Stamp]) -> Excess {
+  pair = difference.pair
   ruler = Ruler {
     gain: kernel.at(pair.width / 2, pair.height / 2).sum(),
     spacing: whole_pixels(sigma),
@@ -43,7 +38,7 @@ pub fn Excess.new(
     exposure: ShotNoise(stamps.map(stamp => stamp.exposure)),
   }
 
-  samples = sample_sky(pair, change, kernel, sigma)
+  samples = sample_sky(difference, kernel, sigma)
   if samples.size < min_samples { return Excess { ruler, classes: [] } }
 
   (balance, least) = (balance_of(samples), least_square(pair, samples))

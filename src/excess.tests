@@ -7,10 +7,10 @@ import ./scenes {
 fn factors_between(reference: Picture, exposure: Picture) -> Factors {
   pair = pair_of(reference, exposure)
   kernel = true_detector().kernel
-  change = Difference(pair, Clearance(pair), kernel, 0.0)
+  difference = Difference(pair, Clearance(pair), kernel, 0.0)
   stamps =
     stamps_of(photograph(star_grid(0), sharp_night, 1), photograph(star_grid(0), plain_night, 2))
-  Excess(pair, change, kernel, plain_night.seeing, stamps).at(pair, 20, 20)
+  Excess(difference, kernel, plain_night.seeing, stamps).at(pair, 20, 20)
 }
 
 fn restated(picture: Picture, scale: F64) -> Picture {

@@ -3,9 +3,8 @@
 // measured against it.
 
 import math { dot }
-import ./aperture { Aperture, Detector, is_unmasked }
+import ./aperture { Aperture, Detector }
 import ./difference { Difference }
-import ./image { Pair }
 import ./kernel { blur, blur_both_ways }
 import ./least_squares { Equations, Factor, add_scaled }
 import ./patch { Patch, vertex }
@@ -49,8 +48,7 @@ pub data LeftOut { difference: Patch, reference: Patch }
 // Fits the square that `smooth` covers, around the unmasked pixel (x, y). `listed` is roughly the
 // light of the known spots there, which mustn't be taken for glow. Only wild pixels leave no fit.
 pub fn Glow.new(
-  pair: Pair,
-  change: Difference,
+  difference: Difference,
   detector: Detector,
   smooth: [Patch],
   listed: Patch,
@@ -58,18 +56,19 @@ pub fn Glow.new(
   y: Int,
   left_out: LeftOut? = none,
 ) -> Glow? {
+  pair = difference.pair
   Detector { kernel, sigma, tolerance, .. } = detector
   radius = listed.radius
   weights = kernel.at(x, y)
   gain = weights.sum()
   pixels = Patch.filled_by(radius, (dx, dy) => {
-    if not is_unmasked(change.mask, pair, x + dx, y + dy) { return 0.0 }
-    F64(change.pixels[(y + dy) * pair.width + x + dx]) - (left_out?.difference.at(dx, dy) else 0.0)
+    if not difference.is_unmasked(x + dx, y + dy) { return 0.0 }
+    difference.pixel_at(x + dx, y + dy) - (left_out?.difference.at(dx, dy) else 0.0)
   })
 
   excess = detector.excess.at(pair, x, y)
   precision = Patch.filled_by(radius, (dx, dy) => {
-    if not is_unmasked(change.mask, pair, x + dx, y + dy) { return 0.0 }
+    if not difference.is_unmasked(x + dx, y + dy) { return 0.0 }
     1.0 / (excess.variance_at(pair, x + dx, y + dy, gain) + (sigma * listed.at(dx, dy)).powi(2))
   })
 

@@ -5,13 +5,13 @@ import ./scenes { Source, pair_of, photograph, plain_night, sharp_night, true_de
 fn glow_under(novae: [Source], detector: Detector) -> Glow {
   (reference, exposure) = (photograph([], sharp_night, 1), photograph(novae, plain_night, 2))
   pair = pair_of(reference, exposure)
-  var change = Difference(pair, Clearance(pair), detector.kernel, 0.0)
-  for at in 0..change.pixels.size {
+  var difference = Difference(pair, Clearance(pair), detector.kernel, 0.0)
+  for at in 0..difference.pixels.size {
     away = F64(at % width - 106).hypot(F64(at / width - 83)) / 8.0
-    change.pixels[at] += F32(400.0 * (-0.5 * away * away).exp())
+    difference.pixels[at] += F32(400.0 * (-0.5 * away * away).exp())
   }
 
-  Glow(pair, change, detector, smooth_shapes(10), Patch.filled_by(10, (_, _) => 0.0), 100, 80)
+  Glow(difference, detector, smooth_shapes(10), Patch.filled_by(10, (_, _) => 0.0), 100, 80)
     else panic("no fit")
 }
 

@@ -1,6 +1,6 @@
 // Finds the thin light that each picture has around a spot, and takes it out of the difference.
 
-import ./aperture { Detector, is_unmasked }
+import ./aperture { Detector }
 import ./buried { buried_light, buried_margin }
 import ./difference { Difference }
 import ./image { Pair }
@@ -33,18 +33,12 @@ pub fn neighbor_error(light: Patch) -> Patch { light.map(level => neighbor_misfi
 
 // `neighbors` is the light of the changes beside the spot, whose slopes would hide a faint ray. It
 // reaches past the detector's square by `thin_margin` at least.
-pub fn Hits.new(
-  spot: Spot,
-  neighbors: Patch,
-  pair: Pair,
-  change: Difference,
-  detector: Detector,
-) -> Hits {
+pub fn Hits.new(spot: Spot, neighbors: Patch, difference: Difference, detector: Detector) -> Hits {
   (x, y, radius) = (spot.x, spot.y, detector.square_radius())
-  var light = unmasked(pair, change, x, y, radius + thin_margin, at => F64(change.pixels[at]))
+  var light = difference.pixels_around(x, y, radius + thin_margin)
 
   // The reference's comes out first, since a kernel that sharpens leaves thin light beside it.
-  reference = reference_hits(spot, light.radius + detector.kernel.radius, pair, detector)
+  reference = reference_hits(spot, light.radius + detector.kernel.radius, difference.pair, detector)
   shadow = if reference.is_blank() {
     Patch.blank(light.radius)
   } else {
@@ -53,7 +47,7 @@ pub fn Hits.new(
 
   others = neighbors.cropped(light.radius)
   light = light.plus(shadow).less(others)
-  (exposure, tracks) = exposure_hits(spot, light, neighbor_error(others), pair, change, detector)
+  (exposure, tracks) = exposure_hits(spot, light, neighbor_error(others), difference, detector)
   Hits {
     exposure,
     reference,
@@ -81,14 +75,14 @@ fn exposure_hits(
   spot: Spot,
   light: Patch,
   error: Patch,
-  pair: Pair,
-  change: Difference,
+  difference: Difference,
   detector: Detector,
 ) -> (Patch, Patch) {
+  pair = difference.pair
   Spot { x, y, x_offset, y_offset, .. } = spot
   excess = detector.excess.at(pair, x, y).exposure
-  noise = unmasked(pair, change, x, y, light.radius, at => F64(change.noise[at]))
-  rings = rings_around(spot, light.radius, pair, change, detector)
+  noise = difference.noise_around(x, y, light.radius)
+  rings = rings_around(spot, light.radius, difference, detector)
   variance = noise.times(noise).scaled(excess).plus(rings.times(rings)).plus(error.times(error))
   var (hits, tracks) = rays_in(light, variance, detector.sigma)
 
@@ -134,20 +128,11 @@ fn rays_in(picture: Patch, variance: Patch, sigma: F64) -> (Patch, Patch) {
 const sharpening_error = 0.1
 
 // The size of the rings which that leaves on a bright star. They can be as fine as thin light.
-fn rings_around(
-  spot: Spot,
-  radius: Size,
-  pair: Pair,
-  change: Difference,
-  detector: Detector,
-) -> Patch {
+fn rings_around(spot: Spot, radius: Size, difference: Difference, detector: Detector) -> Patch {
   sharpening = detector.stretch_at(spot.x, spot.y).size() - detector.blur_variance
   if not (sharpening > 0.0) { return Patch.blank(radius) }
 
-  steady = unmasked(pair, change, spot.x, spot.y, radius + 1, at => {
-    pair.exposure.pixel_at(at % pair.width, at / pair.width) - F64(change.pixels[at])
-  })
-
+  steady = difference.steady_around(spot.x, spot.y, radius + 1)
   Patch.filled_by(radius, (dx, dy) => {
     sides =
       steady.at(dx - 1, dy) + steady.at(dx + 1, dy) + steady.at(dx, dy - 1) + steady.at(dx, dy + 1)
@@ -173,19 +158,4 @@ fn reference_hits(spot: Spot, radius: Size, pair: Pair, detector: Detector) -> P
   light = pixels.cropped(near + buried_margin).map(level => level - sky)
   buried = buried_light(light, obvious.cropped(light.radius), variance.cropped(near), sigma)
   obvious.plus(buried.less(core).padded(radius))
-}
-
-// A value for each unmasked pixel around (x, y), by its index, and NaN for the others.
-pub fn unmasked(
-  pair: Pair,
-  change: Difference,
-  x: Int,
-  y: Int,
-  radius: Size,
-  value_at: fn(Int) -> F64,
-) -> Patch {
-  Patch.filled_by(radius, (dx, dy) => {
-    if not is_unmasked(change.mask, pair, x + dx, y + dy) { return F64.nan() }
-    value_at((y + dy) * pair.width + x + dx)
-  })
 }

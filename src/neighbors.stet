@@ -3,7 +3,6 @@
 
 import ./aperture { Aperture, Detector }
 import ./difference { Difference }
-import ./hits { unmasked }
 import ./image { Pair }
 import ./least_squares { add_scaled, half_weight_deviation, mixture_of }
 import ./patch { Patch }
@@ -25,8 +24,7 @@ pub fn judge_spots(
   spots: [Spot],
   trails: [Trail],
   profile: Profile?,
-  pair: Pair,
-  change: Difference,
+  difference: Difference,
   detector: Detector,
 ) -> Judgment {
   (radius, reach) = (detector.square_radius(), backdrop_radius(detector))
@@ -35,10 +33,10 @@ pub fn judge_spots(
   // A first look at each spot by itself shows which are the brightest changes.
   verdicts = List.filled_by(spots.size, at => {
     if is_piece[at] { return Verdict { finding: :spike, has_ray: false } }
-    Verdict(spots[at], spots, backdrop_of(spots[at], trails, [], detector), pair, change, detector)
+    Verdict(spots[at], spots, backdrop_of(spots[at], trails, [], detector), difference, detector)
   })
 
-  sizes = verdicts.map(verdict => brightness(verdict.finding, pair, change, detector.sigma))
+  sizes = verdicts.map(verdict => brightness(verdict.finding, difference, detector.sigma))
   indexes = List.filled_by(spots.size, at => at).filter(at => not is_piece[at])
   near = spots.map(spot => indexes.filter(other => spots[other].steps_to(spot.x, spot.y) <= reach))
 
@@ -56,32 +54,32 @@ pub fn judge_spots(
     rivals = near[at].filter(other => fitted[other].is_empty()).map(other => spots[other])
     var beside = near[at].flat_map(other => fitted[other]), finding = verdicts[at].finding
     if verdicts[at].has_ray and finding is not :spike {
-      if masked_neighbor(spot, beside, profile, pair, change, detector) is some(star) {
+      if masked_neighbor(spot, beside, profile, difference, detector) is some(star) {
         beside.push(star)
       }
     }
 
     if is_in_doubt[at] and not beside.is_empty() and not beside.any(star => star.has(spot)) {
       backdrop = backdrop_of(spot, trails, beside, detector)
-      finding = Verdict(spot, rivals, backdrop, pair, change, detector).finding
+      finding = Verdict(spot, rivals, backdrop, difference, detector).finding
     }
 
     if finding is :spike_beside(lead) and not trails.any(trail => trail.has(lead)) {
-      star = uncover(lead, backdrop_of(lead, trails, beside, detector), pair, change, detector)
+      star = uncover(lead, backdrop_of(lead, trails, beside, detector), difference, detector)
         else continue
       uncovered.push(star)
-      fitted[at].push(Neighbor(star, beside, profile, pair, change) else continue)
+      fitted[at].push(Neighbor(star, beside, profile, difference) else continue)
 
       // The ray may have hit a fainter change too.
       beside.extend(fitted[at])
       backdrop = backdrop_of(spot, trails, beside, detector)
-      finding = Verdict(spot, rivals, backdrop, pair, change, detector).finding
+      finding = Verdict(spot, rivals, backdrop, difference, detector).finding
     }
 
     :star(target) = finding else continue
     targets[at] = target
     if near[at].any(other => other != at and is_in_doubt[other] and sizes[other] <= sizes[at]) {
-      fitted[at].push(Neighbor(target, beside, profile, pair, change) else continue)
+      fitted[at].push(Neighbor(target, beside, profile, difference) else continue)
     }
   }
 
@@ -90,14 +88,14 @@ pub fn judge_spots(
 
 // Roughly the size of the change that was found. A spot's own flux won't do, since a glow's fit can
 // give one on a star's wings more than that star has.
-fn brightness(finding: Finding, pair: Pair, change: Difference, sigma: F64) -> F64 {
+fn brightness(finding: Finding, difference: Difference, sigma: F64) -> F64 {
   match finding {
     :spike => 0.0
     :spike_beside(lead) => lead.flux.abs()
     :star(Target { spot, foreign }) => {
       bell = Patch.gaussian(foreign.radius, sigma, spot.x_offset, spot.y_offset)
-      aperture = Aperture(pair, change, bell, spot.x, spot.y)
-      signal = aperture.signal(pair, change) - aperture.weights.dot(foreign)
+      aperture = Aperture(difference, bell, spot.x, spot.y)
+      signal = aperture.signal(difference) - aperture.weights.dot(foreign)
       signal.abs() * bell.sum() / aperture.weights.dot(bell)
     }
   }
@@ -124,13 +122,12 @@ fn Neighbor.new(
   target: Target,
   others: [Neighbor],
   profile: Profile?,
-  pair: Pair,
-  change: Difference,
+  difference: Difference,
 ) -> Neighbor? {
   Target { spot, foreign } = target
   shape = (try profile).shape_at(spot.x, spot.y)
   Neighbor { x: spot.place().0, y: spot.place().1, flux: spot.flux, shape }.refitted(
-    spot.x, spot.y, foreign, others, pair, change,
+    spot.x, spot.y, foreign, others, difference,
   )
 }
 
@@ -145,15 +142,14 @@ fn masked_neighbor(
   spot: Spot,
   others: [Neighbor],
   profile: Profile?,
-  pair: Pair,
-  change: Difference,
+  difference: Difference,
   detector: Detector,
 ) -> Neighbor? {
   radius = detector.square_radius()
-  var (x, y) = try bad_pixels(pair, spot.x, spot.y, radius + detector.kernel.radius)
+  var (x, y) = try bad_pixels(difference.pair, spot.x, spot.y, radius + detector.kernel.radius)
     .min_by(((u, v)) => (u - spot.x).pow(2) + (v - spot.y).pow(2))
   for _ in 0..centering_rounds {
-    bad = bad_pixels(pair, x, y, radius)
+    bad = bad_pixels(difference.pair, x, y, radius)
     if bad.is_empty() { return none }
     (x, y) = (
       (2 * bad.sum(pixel => pixel.0) / bad.size + 1) / 2,
@@ -163,7 +159,7 @@ fn masked_neighbor(
 
   foreign = Patch.blank(spot.steps_to(x, y) + radius)
   guess = Neighbor { x: F64(x), y: F64(y), flux: 0.0, shape: (try profile).shape_at(x, y) }
-  star = try guess.refitted(x, y, foreign, others, pair, change)
+  star = try guess.refitted(x, y, foreign, others, difference)
 
   // Around a steady star, the fit has no wings to follow, and drifts toward any change outside.
   if (star.x - guess.x).hypot(star.y - guess.y) < max_centering_error { star } else { none }
@@ -174,11 +170,10 @@ pub fn masked_light(
   spot: Spot,
   radius: Size,
   profile: Profile,
-  pair: Pair,
-  change: Difference,
+  difference: Difference,
   detector: Detector,
 ) -> Patch {
-  star = masked_neighbor(spot, [], profile, pair, change, detector) else return Patch.blank(radius)
+  star = masked_neighbor(spot, [], profile, difference, detector) else return Patch.blank(radius)
   light_of([star], spot.x, spot.y, radius)
 }
 
@@ -209,14 +204,13 @@ fn Neighbor.refitted(
   y: Int,
   foreign: Patch,
   others: [Neighbor],
-  pair: Pair,
-  change: Difference,
+  difference: Difference,
 ) -> Neighbor? {
   radius = foreign.radius
   known = foreign.plus(light_of(others, x, y, radius))
-  light =
-    unmasked(pair, change, x, y, radius, at => F64(change.pixels[at])).less(known).known_or_zero()
-  variance = unmasked(pair, change, x, y, radius, at => F64(change.noise[at]).powi(2))
+  light = difference.pixels_around(x, y, radius).less(known).known_or_zero()
+  variance = difference.noise_around(x, y, radius)
+    .map(noise => noise.powi(2))
     .plus(known.map(level => (foreign_error * level).powi(2)))
 
   var star = self

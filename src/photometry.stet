@@ -26,12 +26,12 @@ pub type Photometer {
 
 // Only wild pixels leave none.
 pub fn Photometer.new(
-  pair: Pair,
-  change: Difference,
+  difference: Difference,
   detector: Detector,
   stamps: [Stamp],
   profile: Profile,
 ) -> Photometer? {
+  pair = difference.pair
   radius = detector.square_radius()
   sky = sky_shapes(radius)
   blurring = detector.kernel.at(pair.width / 2, pair.height / 2)
@@ -41,10 +41,10 @@ pub fn Photometer.new(
   readings = stamps.first_items(max_examples).filter_map(stamp => {
     (x, y) = (stamp.star.x, stamp.star.y)
     star = profile.light_at(x, y, radius, 0.0, 0.0)
-    aperture = try aperture_for(star, sky, pair, change, x, y)
-    light = steady_light(aperture, pair, change)
+    aperture = try aperture_for(star, sky, difference, x, y)
+    light = aperture.steady_signal(difference)
     variance = pixel_variance(aperture, reference_share, pair, detector)
-    Reading { change: aperture.signal(pair, change) / light, variance: variance / (light * light) }
+    Reading { change: aperture.signal(difference) / light, variance: variance / (light * light) }
   })
 
   leftover = try typical_change(readings, detector.tolerance)
@@ -106,24 +106,11 @@ fn scatter_of(readings: [Reading], leftover: F64, tolerance: F64) -> F64 {
 }
 
 // The weights that give the amount of `star` in the unmasked pixels, whatever the sky under it.
-fn aperture_for(
-  star: Patch,
-  sky: [Patch],
-  pair: Pair,
-  change: Difference,
-  x: Int,
-  y: Int,
-) -> Aperture? {
-  usable = Aperture(pair, change, sky[0], x, y).weights
+fn aperture_for(star: Patch, sky: [Patch], difference: Difference, x: Int, y: Int) -> Aperture? {
+  usable = Aperture(difference, sky[0], x, y).weights
   shapes = sky + [star]
   factor = try mixture_of(shapes, star, usable).factor()
-  Aperture(pair, change, blend(star.radius, shapes, factor.inverse_row(sky.size)), x, y)
-}
-
-// What the aperture finds in the blurred reference.
-fn steady_light(aperture: Aperture, pair: Pair, change: Difference) -> F64 {
-  aperture.map((x, y, weight) => weight * pair.exposure.pixel_at(x, y)).sum()
-    - aperture.signal(pair, change)
+  Aperture(difference, blend(star.radius, shapes, factor.inverse_row(sky.size)), x, y)
 }
 
 // An amount of light, and its standard deviation.
@@ -145,35 +132,35 @@ const min_steady = 5.0
 // `others` is the known light around the spot. Only wild pixels leave no answer.
 pub fn Photometer.measure(
   self,
-  pair: Pair,
-  change: Difference,
+  difference: Difference,
   detector: Detector,
   spot: Spot,
   others: Patch,
 ) -> Light? {
+  pair = difference.pair
   Spot { x, y, x_offset, y_offset, .. } = spot
   model = @profile.model_at(x, y, others.radius, x_offset, y_offset)
-  plain = try aperture_for(model.light, @sky, pair, change, x, y)
-  steady = steady_light(plain, pair, change)
+  plain = try aperture_for(model.light, @sky, difference, x, y)
+  steady = plain.steady_signal(difference)
   var variance = pixel_variance(plain, @reference_share, pair, detector)
   if steady * steady > min_steady * min_steady * variance {
     core = Aperture { x, y, weights: plain.weights.cropped(detector.bell().radius) }
     variance += core.kernel_variance(pair, detector) + (@scatter * steady).powi(2)
   }
 
-  flux = plain.signal(pair, change) - plain.weights.dot(others) - @leftover * steady
+  flux = plain.signal(difference) - plain.weights.dot(others) - @leftover * steady
   light = try @with_profile_errors(flux, variance, plain, model)
   halo =
-    halo_under(spot, model.light, others.less(model.light, -steady - flux), pair, change, detector)
+    halo_under(spot, model.light, others.less(model.light, -steady - flux), difference, detector)
   if halo <= max_halo * light.error.hypot(detector.tolerance * steady) { return light }
 
   // The glow's fit adds the square of `sigma` times this to each pixel's variance.
   unsure = others.less(model.light, -flux).scaled(pixel_error / detector.sigma)
-  glow = try Glow(pair, change, detector, @smooth, unsure, x, y)
+  glow = try Glow(difference, detector, @smooth, unsure, x, y)
   (weights, glow_variance) = glow.weights_for(model.light)
-  aperture = Aperture(pair, change, weights, x, y)
+  aperture = Aperture(difference, weights, x, y)
   @with_profile_errors(
-    aperture.signal(pair, change) - weights.dot(others),
+    aperture.signal(difference) - weights.dot(others),
     aperture.noise_variance(pair, detector) + glow_variance,
     aperture,
     model,
@@ -181,16 +168,10 @@ pub fn Photometer.measure(
 }
 
 // The most that the flux at a spot can be put off by light that's wrong by `errors` in each pixel.
-pub fn Photometer.worst_error(
-  self,
-  pair: Pair,
-  change: Difference,
-  spot: Spot,
-  errors: Patch,
-) -> F64? {
+pub fn Photometer.worst_error(self, difference: Difference, spot: Spot, errors: Patch) -> F64? {
   if errors.is_blank() { return 0.0 }
   star = @profile.light_at(spot.x, spot.y, errors.radius, spot.x_offset, spot.y_offset)
-  aperture = try aperture_for(star, @sky, pair, change, spot.x, spot.y)
+  aperture = try aperture_for(star, @sky, difference, spot.x, spot.y)
   aperture.weights.times(errors).values.sum(error => error.abs())
 }
 
@@ -214,13 +195,12 @@ fn halo_under(
   spot: Spot,
   star: Patch,
   known: Patch,
-  pair: Pair,
-  change: Difference,
+  difference: Difference,
   detector: Detector,
 ) -> F64 {
-  core = Aperture(pair, change, detector.bell(), spot.x, spot.y)
-  halo = core.halo(pair, detector, (x, y) => {
-    if spot.steps_to(x, y) > known.radius { return F64(change.pixels[y * pair.width + x]) }
+  core = Aperture(difference, detector.bell(), spot.x, spot.y)
+  halo = core.halo(difference.pair, detector, (x, y) => {
+    if spot.steps_to(x, y) > known.radius { return difference.pixel_at(x, y) }
     known.at(x - spot.x, y - spot.y)
   })
 
@@ -232,8 +212,7 @@ pub data Target { spot: Spot, foreign: Patch }
 
 // Returns each target's whole light. If wild pixels prevent that, it's the rough one.
 pub fn measure_stars(
-  pair: Pair,
-  change: Difference,
+  difference: Difference,
   detector: Detector,
   stamps: [Stamp],
   profile: Profile?,
@@ -243,7 +222,7 @@ pub fn measure_stars(
     targets.map(target => Light { flux: target.spot.flux, error: target.spot.flux_error })
   if targets.is_empty() { return lights }
   fitted = profile else return lights
-  photometer = Photometer(pair, change, detector, stamps, fitted) else return lights
+  photometer = Photometer(difference, detector, stamps, fitted) else return lights
   neighbors = List.filled_by(targets.size, at => neighbors_of(targets, at))
 
   // Stars that are close need better fluxes than the rough ones, to take each other's light off.
@@ -251,14 +230,14 @@ pub fn measure_stars(
     if neighbors[at].is_empty() { continue }
     known = photometer.light_around(targets, lights, at, neighbors[at])
     star = photometer.profile.light_at(spot.x, spot.y, known.radius, spot.x_offset, spot.y_offset)
-    aperture = aperture_for(star, photometer.sky, pair, change, spot.x, spot.y) else continue
-    flux = aperture.signal(pair, change) - aperture.weights.dot(known)
+    aperture = aperture_for(star, photometer.sky, difference, spot.x, spot.y) else continue
+    flux = aperture.signal(difference) - aperture.weights.dot(known)
     if flux * spot.flux > 0.0 and flux.is_finite() { lights[at].flux = flux }
   }
 
   for at, Target { spot, .. } in targets {
     known = photometer.light_around(targets, lights, at, neighbors[at])
-    light = photometer.measure(pair, change, detector, spot, known) else continue
+    light = photometer.measure(difference, detector, spot, known) else continue
 
     // A fit can turn the sign of something that's nothing like a star, such as a comet's edge.
     lights[at] = if light.flux * spot.flux > 0.0 {

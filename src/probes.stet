@@ -5,7 +5,6 @@
 // even from left to right, and a saddle is odd, so the choice of places doesn't bias the noise.
 
 import ./difference { Difference }
-import ./image { Pair }
 import ./kernel { Kernel, blur }
 import ./patch { Patch, whole_pixels }
 
@@ -38,11 +37,11 @@ const narrow_width = 0.65
 const narrow_allowance = 1.1
 
 // `sigma` is a star's Gaussian width in the exposure.
-pub fn sample_sky(pair: Pair, change: Difference, kernel: Kernel, sigma: F64) -> List<Sample> {
+pub fn sample_sky(difference: Difference, kernel: Kernel, sigma: F64) -> List<Sample> {
   width = (3.0 / (sigma.powi(-2) + extra_sharpness)).sqrt()
-  samples = flattest(sample_field(pair, change, kernel, sigma, width), 0)
+  samples = flattest(sample_field(difference, kernel, sigma, width), 0)
   if samples.size >= 2 * min_samples { return samples }
-  flattest(sample_field(pair, change, kernel, sigma, narrow_width * width), min_samples)
+  flattest(sample_field(difference, kernel, sigma, narrow_width * width), min_samples)
     .map(sample => Sample { ..sample, square: narrow_allowance * sample.square })
 }
 
@@ -76,13 +75,8 @@ const tile_radius = 12
 const max_tiles = 8
 
 // `width` is the saddle's.
-fn sample_field(
-  pair: Pair,
-  change: Difference,
-  kernel: Kernel,
-  sigma: F64,
-  width: F64,
-) -> List<Sample> {
+fn sample_field(difference: Difference, kernel: Kernel, sigma: F64, width: F64) -> List<Sample> {
+  pair = difference.pair
   step = whole_pixels(1.5 * sigma)
   reach = whole_pixels(2.5 * width / F64(step))
   span = (2 * tile_radius + 1) * step
@@ -94,14 +88,14 @@ fn sample_field(
       bell = Probe(Patch.gaussian(whole_pixels(3.0 * sigma), sigma), blurring)
       saddle = Probe(saddle_weights, blurring)
       levels = Patch.filled_by(tile_radius + reach, (u, v) => {
-        bell.read(pair, change, x + u * step, y + v * step).deviation()
+        bell.read(difference, x + u * step, y + v * step).deviation()
       })
 
       var tile = List<Sample>()
       for v in -tile_radius..=tile_radius {
         // Neighboring saddles overlap so much that every other one will do.
         for u in v.floor_mod(2) - tile_radius..=tile_radius by 2 {
-          reading = saddle.read(pair, change, x + u * step, y + v * step)
+          reading = saddle.read(difference, x + u * step, y + v * step)
           if reading.count < saddle_weights.values.size or reading.is_filled_in() { continue }
           tile.push(Sample {
             x: x + u * step,
@@ -179,17 +173,18 @@ fn Reading.deviation(self) -> F64 { @signal / @variance.sqrt() }
 // Whether a saddle finds no noise at all in the exposure, as where a gap was filled with one value.
 fn Reading.is_filled_in(self) -> Bool { @exposure_signal.powi(2) < 1e-12 * @exposure_variance }
 
-fn Probe.read(self, pair: Pair, change: Difference, x: Int, y: Int) -> Reading {
+fn Probe.read(self, difference: Difference, x: Int, y: Int) -> Reading {
+  pair = difference.pair
   radius = @weights.radius
   var sums = Reading {}
   for v in max(y - radius, 0)..min(y + radius + 1, pair.height) {
     row = @weights.row(v - y)
     for u in max(x - radius, 0)..min(x + radius + 1, pair.width) {
-      if change.mask[v * pair.width + u] != 0 { continue }
+      if not difference.is_unmasked(u, v) { continue }
       weight = row[u - x + radius]
       own = pair.exposure.variance_at(u, v)
       sums.count += 1
-      sums.signal += weight * F64(change.pixels[v * pair.width + u])
+      sums.signal += weight * difference.pixel_at(u, v)
       sums.variance += weight * weight * (own + @reference_share * pair.reference.variance_at(u, v))
       sums.exposure_signal += weight * pair.exposure.pixel_at(u, v)
       sums.exposure_variance += weight * weight * own

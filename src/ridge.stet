@@ -1,8 +1,7 @@
 // Reads the difference along a straight line, as the height of a ridge that's as wide as a star.
 
-import ./aperture { Detector, is_unmasked }
+import ./aperture { Detector }
 import ./difference { Difference }
-import ./image { Pair }
 import ./least_squares { Equations }
 import ./patch { median }
 
@@ -59,20 +58,19 @@ pub fn Line.cuts(
   self,
   first: Int,
   last: Int,
-  pair: Pair,
-  change: Difference,
+  difference: Difference,
   detector: Detector,
 ) -> List<Cut> {
   radius = detector.bell().radius
   places = List.filled_by(last + 1 - first, at => first + at).filter(along => {
     (x, y) = @pixel_at(F64(along))
-    is_unmasked(change.mask, pair, x, y)
+    difference.is_unmasked(x, y)
   })
 
   if places.is_empty() { return [] }
   (x, y) = @pixel_at(F64(places[places.size / 2]))
-  (excess, gain) = (detector.excess.at(pair, x, y), detector.kernel.at(x, y).sum())
-  skies = places.map(along => @sky_beside(along, radius, pair, change))
+  (excess, gain) = (detector.excess.at(difference.pair, x, y), detector.kernel.at(x, y).sum())
+  skies = places.map(along => @sky_beside(along, radius, difference))
   levels = List.filled_by(skies.size.ceil_div(sky_step), block => {
     middle = block * sky_step + sky_step / 2
     near = skies[max(middle - sky_reach, 0)..min(middle + sky_reach + 1, skies.size)].filter(
@@ -87,22 +85,21 @@ pub fn Line.cuts(
       places[at],
       radius,
       sky,
-      pair,
-      change,
+      difference,
       detector.sigma,
-      (u, v) => excess.variance_at(pair, u, v, gain),
+      (u, v) => excess.variance_at(difference.pair, u, v, gain),
     )
   })
 }
 
 // The mean of the unmasked pixels just past a cut's ends, or NaN if there are none.
-fn Line.sky_beside(self, along: Int, radius: Size, pair: Pair, change: Difference) -> F64 {
+fn Line.sky_beside(self, along: Int, radius: Size, difference: Difference) -> F64 {
   var total = 0.0, count = 0.0
   for away in radius + 1..=radius + sky_width {
     for across in [-away, away] {
       (x, y) = @pixel_at(F64(along), F64(across))
-      if not is_unmasked(change.mask, pair, x, y) { continue }
-      total += F64(change.pixels[y * pair.width + x])
+      if not difference.is_unmasked(x, y) { continue }
+      total += difference.pixel_at(x, y)
       count += 1.0
     }
   }
@@ -115,8 +112,7 @@ fn Line.cut_at(
   along: Int,
   radius: Size,
   sky: F64,
-  pair: Pair,
-  change: Difference,
+  difference: Difference,
   sigma: F64,
   variance_at: fn(Int, Int) -> F64,
 ) -> Cut {
@@ -124,10 +120,10 @@ fn Line.cut_at(
   var pixel_variance = F64.infinity(), first_steady = 0.0, last_steady = 0.0, top_steady = 0.0
   for across in -radius..=radius {
     (x, y) = @pixel_at(F64(along), F64(across))
-    if not is_unmasked(change.mask, pair, x, y) { continue }
+    if not difference.is_unmasked(x, y) { continue }
     away = @place_of(F64(x), F64(y)).1 / sigma
     weight = (-0.5 * away * away).exp()
-    level = F64(change.pixels[y * pair.width + x])
+    level = difference.pixel_at(x, y)
     height += weight * (level - sky)
     lean += weight * (level - sky) * away
     spread += weight * (level - sky) * away * away
@@ -135,7 +131,7 @@ fn Line.cut_at(
     own_variance = variance_at(x, y)
     variance += weight * weight * own_variance
     pixel_variance = min(pixel_variance, own_variance)
-    last_steady = pair.exposure.pixel_at(x, y) - level
+    last_steady = difference.steady_at(x, y)
     if count == 0 { first_steady = last_steady }
     if across == 0 { top_steady = last_steady }
     count += 1
@@ -195,8 +191,7 @@ pub fn Line.profile(
   all: [Cut],
   share_of: fn(Cut) -> F64,
   reach: Size,
-  pair: Pair,
-  change: Difference,
+  difference: Difference,
 ) -> List<F64> {
   cuts = all.filter(cut => share_of(cut) >= 1.0)
   levels = List.filled_by(reach + 1, away => {
@@ -204,8 +199,8 @@ pub fn Line.profile(
     for at in 0..cuts.size by max(cuts.size.ceil_div(max_profile_cuts), 1) {
       for across in [-away, away] {
         (x, y) = @pixel_at(F64(cuts[at].along), F64(across))
-        if is_unmasked(change.mask, pair, x, y) {
-          found.push(F64(change.pixels[y * pair.width + x]) / share_of(cuts[at]))
+        if difference.is_unmasked(x, y) {
+          found.push(difference.pixel_at(x, y) / share_of(cuts[at]))
         }
       }
     }

@@ -132,6 +132,6 @@ pub fn true_detector() -> Detector {
     (photograph(star_grid(0), sharp_night, 1), photograph(star_grid(0), plain_night, 2))
   Match { doubt, stamps, .. } = match_of(reference, exposure)
   pair = pair_of(reference, exposure)
-  excess = Excess(pair, Difference(pair, Clearance(pair), exact, 0.0), exact, sigma, stamps)
+  excess = Excess(Difference(pair, Clearance(pair), exact, 0.0), exact, sigma, stamps)
   Detector { kernel: exact, doubt, excess, sigma, blur_variance, threshold: 5.0, tolerance: 0.01 }
 }

@@ -1,10 +1,10 @@
 // Tells a spike from a star, by what's left of a spot once the thin light has been taken out.
 
-import ./aperture { Aperture, Detector, is_unmasked }
+import ./aperture { Aperture, Detector }
 import ./difference { Difference }
 import ./excess { Factors }
 import ./glow { Glow, LeftOut, smooth_shapes }
-import ./hits { Hits, neighbor_error, unmasked }
+import ./hits { Hits, neighbor_error }
 import ./image { Image, Pair }
 import ./kernel { blur_both_ways }
 import ./patch { Patch, median, median_square, vertex }
@@ -41,22 +41,21 @@ pub fn Verdict.new(
   spot: Spot,
   rivals: [Spot],
   backdrop: Backdrop,
-  pair: Pair,
-  change: Difference,
+  difference: Difference,
   detector: Detector,
 ) -> Verdict {
-  hits = Hits(spot, backdrop.neighbors, pair, change, detector)
+  hits = Hits(spot, backdrop.neighbors, difference, detector)
   Verdict {
-    finding: look_under(spot, rivals, hits, backdrop, pair, change, detector),
-    has_ray: has_ray(spot, hits, pair, change),
+    finding: look_under(spot, rivals, hits, backdrop, difference, detector),
+    has_ray: has_ray(spot, hits, difference),
   }
 }
 
 // Noise often gives a square two thin pixels. A ray has this many times a pixel's noise in all.
 const min_ray = 15.0
 
-fn has_ray(spot: Spot, hits: Hits, pair: Pair, change: Difference) -> Bool {
-  noise = F64(change.noise[spot.y * pair.width + spot.x])
+fn has_ray(spot: Spot, hits: Hits, difference: Difference) -> Bool {
+  noise = difference.noise_at(spot.x, spot.y)
   hits.light.values.sum(light => light.abs()) >= min_ray * noise
 }
 
@@ -65,23 +64,22 @@ fn look_under(
   rivals: [Spot],
   hits: Hits,
   backdrop: Backdrop,
-  pair: Pair,
-  change: Difference,
+  difference: Difference,
   detector: Detector,
 ) -> Finding {
   foreign = hits.light.plus(backdrop.streaks)
-  is_suspect = may_have_made(hits.light, spot, pair, change, detector)
+  is_suspect = may_have_made(hits.light, spot, difference, detector)
 
   // Beside a bright change, even a ray that misses a spot can make one out of that change's wings.
-  is_hemmed_in = has_ray(spot, hits, pair, change) and not backdrop.neighbors.is_blank()
+  is_hemmed_in = has_ray(spot, hits, difference) and not backdrop.neighbors.is_blank()
   if not (is_suspect or is_hemmed_in) { return :star(Target { spot, foreign }) }
 
-  square = Square(spot, hits, backdrop, pair, change, detector)
-  if not is_suspect and square.has_light_of(spot, pair, change, detector) {
+  square = Square(spot, hits, backdrop, difference, detector)
+  if not is_suspect and square.has_light_of(spot, difference, detector) {
     return :star(Target { spot, foreign })
   }
 
-  remnant = square.remnant(rivals, pair, change, detector)
+  remnant = square.remnant(rivals, difference, detector)
     else return :spike_beside(square.far_lead(rivals, detector) else return :spike)
 
   (u, v) = (remnant.x - spot.x, remnant.y - spot.y)
@@ -106,14 +104,12 @@ fn is_apart(u: Int, v: Int, hits: Hits) -> Bool {
 pub fn uncover(
   lead: Spot,
   backdrop: Backdrop,
-  pair: Pair,
-  change: Difference,
+  difference: Difference,
   detector: Detector,
 ) -> Target? {
-  if not is_unmasked(change.mask, pair, lead.x, lead.y) { return none }
-  hits = Hits(lead, backdrop.neighbors, pair, change, detector)
-  spot =
-    try Square(lead, hits, backdrop, pair, change, detector).remnant([], pair, change, detector)
+  if not difference.is_unmasked(lead.x, lead.y) { return none }
+  hits = Hits(lead, backdrop.neighbors, difference, detector)
+  spot = try Square(lead, hits, backdrop, difference, detector).remnant([], difference, detector)
   if spot.steps_to(lead.x, lead.y) > 1 { return none }
   foreign = hits.light.plus(backdrop.streaks)
   centered =
@@ -128,15 +124,9 @@ const min_thin_share = 1.0 / 3.0
 // judged again without any risk of losing a real change.
 const min_dip = 9.0
 
-fn may_have_made(
-  thin: Patch,
-  spot: Spot,
-  pair: Pair,
-  change: Difference,
-  detector: Detector,
-) -> Bool {
+fn may_have_made(thin: Patch, spot: Spot, difference: Difference, detector: Detector) -> Bool {
   bell = Patch.gaussian(detector.bell().radius, detector.sigma, spot.x_offset, spot.y_offset)
-  weights = Aperture(pair, change, bell, spot.x, spot.y).weights
+  weights = Aperture(difference, bell, spot.x, spot.y).weights
   core = thin.cropped(bell.radius)
   weights.dot(core) * bell.sum() / weights.dot(weights) / spot.flux >= min_thin_share
     or spot.significance >= min_dip and core.sum() / spot.flux <= -1.0
@@ -160,14 +150,14 @@ fn Square.new(
   spot: Spot,
   hits: Hits,
   backdrop: Backdrop,
-  pair: Pair,
-  change: Difference,
+  difference: Difference,
   detector: Detector,
 ) -> Square {
+  pair = difference.pair
   (x, y, radius) = (spot.x, spot.y, hits.rest.radius)
   rest = hits.rest.less(backdrop.streaks)
   level = median(rest.known())
-  excess = least_excess(rest.map(light => light - level), x, y, pair, change, detector)
+  excess = least_excess(rest.map(light => light - level), x, y, difference, detector)
   gain = detector.kernel.at(x, y).sum()
 
   // A track, or the reference's thin light, takes its own noise with it.
@@ -215,12 +205,11 @@ fn least_excess(
   rises: Patch,
   x: Int,
   y: Int,
-  pair: Pair,
-  change: Difference,
+  difference: Difference,
   detector: Detector,
 ) -> Factors {
-  excess = detector.excess.at(pair, x, y)
-  precision = unmasked(pair, change, x, y, rises.radius, at => F64(change.noise[at]).powi(-2))
+  excess = detector.excess.at(difference.pair, x, y)
+  precision = difference.noise_around(x, y, rises.radius).map(noise => noise.powi(-2))
   squares = rises.times(rises).times(precision).known()
   if squares.is_empty() { return excess }
   share = median(squares) / median_square
@@ -233,18 +222,13 @@ const min_own_share = 1.0 / 3.0
 const min_own_contrast = 3.5
 
 // Whether the square's own spot still shows.
-fn Square.has_light_of(
-  self,
-  spot: Spot,
-  pair: Pair,
-  change: Difference,
-  detector: Detector,
-) -> Bool {
+fn Square.has_light_of(self, spot: Spot, difference: Difference, detector: Detector) -> Bool {
   bell = Patch.gaussian(detector.bell().radius, detector.sigma, spot.x_offset, spot.y_offset)
-  aperture = Aperture(pair, change, bell, @x, @y)
+  aperture = Aperture(difference, bell, @x, @y)
   squares = aperture.weights.times(aperture.weights)
   signal = spot.flux.sign() * bell.dot(@rises.cropped(bell.radius))
-  variance = squares.dot(@variance.cropped(bell.radius)) + @allowance(aperture, pair, detector)
+  variance =
+    squares.dot(@variance.cropped(bell.radius)) + @allowance(aperture, difference.pair, detector)
   signal * bell.sum() / squares.sum() >= min_own_share * spot.flux.abs()
     or signal >= min_own_contrast * variance.sqrt()
 }
@@ -284,13 +268,7 @@ const min_remnant = 6.3
 const min_contrast = 4.6
 
 // The strongest real change that's left, unless another spot stands for it.
-fn Square.remnant(
-  self,
-  rivals: [Spot],
-  pair: Pair,
-  change: Difference,
-  detector: Detector,
-) -> Spot? {
+fn Square.remnant(self, rivals: [Spot], difference: Difference, detector: Detector) -> Spot? {
   bell = detector.bell()
   Sums { signals, variances, contrasts } = Sums(@rises, @variance, bell)
   if contrasts.values.all(contrast => contrast < min_contrast) { return none }
@@ -299,7 +277,7 @@ fn Square.remnant(
   for (u, v) in contrasts.peaks(min_contrast).sorted_by(((u, v)) => -contrasts.at(u, v)) {
     if not @may_claim(u, v, rivals) or @rest.at(u, v).is_nan() { continue }
     seen = usable.at(u, v) / bell.dot(bell)
-    allowance = @allowance(Aperture(pair, change, bell, @x + u, @y + v), pair, detector)
+    allowance = @allowance(Aperture(difference, bell, @x + u, @y + v), difference.pair, detector)
     error = (variances.at(u, v) + seen * seen * allowance).sqrt()
     if signals.at(u, v).abs() < max(min_remnant * seen.sqrt(), min_contrast) * error { continue }
     flux = signals.at(u, v) * bell.sum() / usable.at(u, v)
@@ -310,7 +288,7 @@ fn Square.remnant(
     }
   }
 
-  @remnant_on_glow(rivals, pair, change, detector)
+  @remnant_on_glow(rivals, difference, detector)
 }
 
 // A bright track's spot can lie far along it from a change that it has hit. This is the strongest
@@ -365,16 +343,14 @@ fn Square.kernel_variance(self, aperture: Aperture, pair: Pair, detector: Detect
 fn Square.remnant_on_glow(
   self,
   rivals: [Spot],
-  pair: Pair,
-  change: Difference,
+  difference: Difference,
   detector: Detector,
 ) -> Spot? {
   radius = @rises.radius
   known = @hits.light.plus(@backdrop.streaks).plus(@backdrop.neighbors.cropped(radius))
   left_out = LeftOut { difference: known, reference: @hits.reference }
   glow = try Glow(
-    pair,
-    change,
+    difference,
     detector,
     smooth_shapes(radius),
     @hits.exposure.plus(@backdrop.error()),
@@ -390,7 +366,7 @@ fn Square.remnant_on_glow(
     (weights, glow_variance) = glow.weights_for(star.scaled(1.0 / star.sum()))
     variance = glow_variance
       + weights.times(weights).dot(@variance)
-      + @kernel_variance(Aperture { x: @x, y: @y, weights }, pair, detector)
+      + @kernel_variance(Aperture { x: @x, y: @y, weights }, difference.pair, detector)
     flux = weights.dot(rest)
     if glow.is_borrowed(star, flux / star.sum(), u, v) { continue }
     if flux.abs() >= min_remnant * variance.sqrt() {

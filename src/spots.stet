@@ -1,11 +1,10 @@
 // Lists the significant spots in a difference image, with a filter shaped like a star.
 
 import math { dot, tau }
-import ./aperture { Aperture, Detector, is_unmasked }
+import ./aperture { Aperture, Detector }
 import ./background { background }
 import ./difference { Difference }
 import ./glow { Glow, Lead, Sighting, smooth_shapes }
-import ./image { Pair }
 import ./least_squares { add_scaled }
 import ./patch { Patch, is_peak, vertex }
 
@@ -56,15 +55,16 @@ pub fn Spot.place(self) -> (F64, F64) { (F64(@x) + @x_offset, F64(@y) + @y_offse
 pub fn Spot.steps_to(self, x: Int, y: Int) -> Int { max((@x - x).abs(), (@y - y).abs()) }
 
 // Returns the spots, the most significant first, with rough fluxes.
-pub fn find_spots(pair: Pair, change: Difference, detector: Detector) -> List<Spot> {
-  claim every spot in result { is_unmasked(change.mask, pair, spot.x, spot.y) }
+pub fn find_spots(difference: Difference, detector: Detector) -> List<Spot> {
+  claim every spot in result { difference.is_unmasked(spot.x, spot.y) }
   claim every spot in result {
     spot.significance >= detector.threshold and spot.kind != :watched
   }
 
+  pair = difference.pair
   bell = detector.bell()
   radius = bell.radius
-  response = Response(change.pixels, pair.width, pair.height, bell.row(0))
+  response = Response(difference.pixels, pair.width, pair.height, bell.row(0))
 
   // Measuring is slow, so it's kept for peaks that come near the threshold by the exposure's noise
   // alone. The margin allows for a peak's own pixel being noisier than those around it.
@@ -72,18 +72,18 @@ pub fn find_spots(pair: Pair, change: Difference, detector: Detector) -> List<Sp
   var spots = List<Spot>()
   for y in 0..pair.height {
     for x in 0..pair.width {
-      if not is_unmasked(change.mask, pair, x, y) { continue }
+      if not difference.is_unmasked(x, y) { continue }
       top = response.at(x, y)
       if top * top < screen * screen * pair.exposure.variance_at(x, y) { continue }
       if not is_peak(radius / 2, (dx, dy) => top.sign() * response.at(x + dx, y + dy)) { continue }
 
-      if measure_peak(pair, change, detector, response, radius, x, y) is some(spot) {
+      if measure_peak(difference, detector, response, radius, x, y) is some(spot) {
         spots.push(spot)
       }
     }
   }
 
-  search_glows(pair, change, detector, response, spots).sorted_by(spot => -spot.significance)
+  search_glows(difference, detector, response, spots).sorted_by(spot => -spot.significance)
 }
 
 // A sky that's left in the difference has kinks, which add this much to the error of a spot on it.
@@ -91,8 +91,7 @@ const kink_allowance = 1.04
 
 // Fits a star's shape to the peak at (x, y), and returns it if it's significant.
 fn measure_peak(
-  pair: Pair,
-  change: Difference,
+  difference: Difference,
   detector: Detector,
   response: Response,
   radius: Size,
@@ -103,29 +102,30 @@ fn measure_peak(
     spot.x == x and spot.y == y and spot.significance >= detector.threshold and spot.kind == :star
   }
 
+  pair = difference.pair
   x_offset = vertex(response.at(x - 1, y), response.at(x, y), response.at(x + 1, y))
   y_offset = vertex(response.at(x, y - 1), response.at(x, y), response.at(x, y + 1))
   bell = Patch.gaussian(radius, detector.sigma, x_offset, y_offset)
-  aperture = Aperture(pair, change, bell, x, y)
-  signal = aperture.signal(pair, change)
+  aperture = Aperture(difference, bell, x, y)
+  signal = aperture.signal(difference)
   own_variance = detector.excess.at(pair, x, y).exposure * aperture.variance(pair.exposure)
 
   // Most peaks are only noise, and can be told from that before the slower errors are worked out.
   if signal.abs() < detector.threshold * own_variance.sqrt() { return none }
   variance = aperture.noise_variance(pair, detector)
-    + (detector.tolerance * aperture.steady_light(pair, change)).powi(2)
+    + (detector.tolerance * aperture.steady_above_sky(difference)).powi(2)
     + aperture.glow_variance(pair, detector.kernel)
   halo = aperture.halo(pair, detector, (_, _) => 0.0)
   if signal.abs() < detector.threshold * variance.sqrt().hypot(halo) { return none }
 
   // What's left of the sky, or a brilliant star's far wings, would lift noise over the threshold.
-  level = background(aperture, pair, change)
+  level = background(aperture, difference)
   rise = signal - level
   error = variance.sqrt() * if level == 0.0 { 1.0 } else { kink_allowance }
   if signal.sign() * rise < detector.threshold * error.hypot(halo) { return none }
 
   // So it's no halo. Its own light leaves none either, and mustn't count against it.
-  steady_halo = aperture.halo(pair, detector, (u, v) => F64(change.pixels[v * pair.width + u]))
+  steady_halo = aperture.halo(pair, detector, (u, v) => difference.pixel_at(u, v))
   significance = signal.sign() * rise / error.hypot(min(halo, steady_halo))
   if not (significance >= detector.threshold) { return none }
 
@@ -138,14 +138,13 @@ fn measure_peak(
 // `spots` have outshone any glow that might lie under them. This fits the glows, and adds the spots
 // that stand clear of them.
 fn search_glows(
-  pair: Pair,
-  change: Difference,
+  difference: Difference,
   detector: Detector,
   take response: Response,
   take spots: List<Spot>,
 ) -> List<Spot> {
-  proved require every spot in spots { is_listable(spot, change.mask, pair, detector.threshold) }
-  claim every spot in result { is_listable(spot, change.mask, pair, detector.threshold) }
+  proved require every spot in spots { is_listable(spot, difference, detector.threshold) }
+  claim every spot in result { is_listable(spot, difference, detector.threshold) }
 
   bell = detector.bell()
   smooth = smooth_shapes(2 * bell.radius)
@@ -153,18 +152,18 @@ fn search_glows(
   // A spot whose error is mostly allowances may be measured far better against its glow.
   for at in 0..spots.size {
     Spot { x, y, significance, .. } = spots[at]
-    noise = (bell.dot(bell) * pair.exposure.variance_at(x, y)).sqrt()
+    noise = (bell.dot(bell) * difference.pair.exposure.variance_at(x, y)).sqrt()
     if response.at(x, y).abs() < 2.0 * significance * noise { continue }
     others = spots[..at] + spots[at + 1..]
-    spots[at] = measure_on_glow(pair, change, detector, smooth, others, x, y, 1.5 * significance)
-      else continue
+    spots[at] =
+      measure_on_glow(difference, detector, smooth, others, x, y, 1.5 * significance) else continue
   }
 
   for spot in spots { response.erase(spot.x, spot.y, bell.radius) }
   var leads = List<Lead>()
-  for (x, y) in glowing_places(pair, change, detector, response) {
+  for (x, y) in glowing_places(difference, detector, response) {
     listed = light_of(spots, detector.sigma, smooth[0].radius, x, y)
-    glow = Glow(pair, change, detector, smooth, listed, x, y) else continue
+    glow = Glow(difference, detector, smooth, listed, x, y) else continue
 
     // The margin allows for a star that's far from the middle of the fit.
     leads += glow.leads(detector, 0.8 * detector.threshold)
@@ -173,17 +172,17 @@ fn search_glows(
   // A star bends the fit, which makes weaker leads around it, so the strongest go first.
   for Lead { x, y, .. } in leads.sorted_by(lead => -lead.contrast) {
     is_known = spots.any(spot => spot.steps_to(x, y) <= bell.radius / 2 + 1)
-    if is_known or not is_unmasked(change.mask, pair, x, y) { continue }
+    if is_known or not difference.is_unmasked(x, y) { continue }
     spots.push(
-      measure_on_glow(pair, change, detector, smooth, spots, x, y, detector.threshold) else continue
+      measure_on_glow(difference, detector, smooth, spots, x, y, detector.threshold) else continue
     )
   }
 
   spots
 }
 
-pub spec fn is_listable(spot: Spot, mask: [u8], pair: Pair, threshold: F64) -> Bool {
-  is_unmasked(mask, pair, spot.x, spot.y)
+pub spec fn is_listable(spot: Spot, difference: Difference, threshold: F64) -> Bool {
+  difference.is_unmasked(spot.x, spot.y)
     and spot.significance >= threshold
     and spot.kind != :watched
 }
@@ -191,11 +190,11 @@ pub spec fn is_listable(spot: Spot, mask: [u8], pair: Pair, threshold: F64) -> B
 // Cuts the field into tiles that fit inside the bell. Of each one where the response is more than
 // noise, returns the unmasked pixel that's nearest its middle.
 fn glowing_places(
-  pair: Pair,
-  change: Difference,
+  difference: Difference,
   detector: Detector,
   response: Response,
 ) -> List<(Int, Int)> {
+  pair = difference.pair
   bell = detector.bell()
   gain = detector.kernel.at(pair.width / 2, pair.height / 2).sum()
   limit = detector.threshold.powi(2) * bell.dot(bell)
@@ -205,7 +204,7 @@ fn glowing_places(
     for x in 0..pair.width {
       square = response.at(x, y).powi(2)
       if not (square >= limit * pair.variance_at(x, y, gain)) { continue }
-      if not is_unmasked(change.mask, pair, x, y) { continue }
+      if not difference.is_unmasked(x, y) { continue }
       if square >= limit * detector.excess.at(pair, x, y).variance_at(pair, x, y, gain) {
         corners.add((x - x % side, y - y % side))
       }
@@ -215,7 +214,7 @@ fn glowing_places(
   corners.filter_map(((left, top)) => {
     List
       .filled_by(side * side, at => (left + at % side, top + at / side))
-      .filter(((x, y)) => is_unmasked(change.mask, pair, x, y))
+      .filter(((x, y)) => difference.is_unmasked(x, y))
       .min_by(((x, y)) => (x - left - side / 2).pow(2) + (y - top - side / 2).pow(2))
   })
 }
@@ -234,8 +233,7 @@ fn light_of(spots: [Spot], sigma: F64, radius: Size, x: Int, y: Int) -> Patch {
 // Fits a star and the glow around an unmasked pixel, and returns the star if its significance
 // reaches `limit` as well as the threshold.
 fn measure_on_glow(
-  pair: Pair,
-  change: Difference,
+  difference: Difference,
   detector: Detector,
   smooth: [Patch],
   others: [Spot],
@@ -243,19 +241,20 @@ fn measure_on_glow(
   near_y: Int,
   limit: F64,
 ) -> Spot? {
-  claim if result is some(spot) { is_listable(spot, change.mask, pair, detector.threshold) }
+  claim if result is some(spot) { is_listable(spot, difference, detector.threshold) }
 
   listed = light_of(others, detector.sigma, smooth[0].radius, near_x, near_y)
-  glow = try Glow(pair, change, detector, smooth, listed, near_x, near_y)
+  glow = try Glow(difference, detector, smooth, listed, near_x, near_y)
   Sighting { x, y, x_offset, y_offset, flux, aperture, response, glow_variance, lumpiness } =
     try glow.sighting(detector, limit)
-  if not is_unmasked(change.mask, pair, x, y) { return none }
-  variance = aperture.noise_variance(pair, detector) + glow_variance
+  if not difference.is_unmasked(x, y) { return none }
+  variance = aperture.noise_variance(difference.pair, detector) + glow_variance
 
   // Where the light isn't smooth, as beside a trail, the star has to stand out from its lumps too.
-  plain = Aperture(pair, change, detector.bell(), x, y)
-  error = (variance * max(lumpiness, 1.0)).sqrt().hypot(response * plain.edge_error(pair, detector))
-  significance = aperture.signal(pair, change).abs() / error
+  plain = Aperture(difference, detector.bell(), x, y)
+  error = (variance * max(lumpiness, 1.0)).sqrt()
+    .hypot(response * plain.edge_error(difference.pair, detector))
+  significance = aperture.signal(difference).abs() / error
   if significance < limit or not (significance >= detector.threshold) { return none }
   (is_near_mask, flux_error) = (plain.weights.values.has(0.0), flux.abs() / significance)
   Spot { x, y, x_offset, y_offset, flux, significance, is_near_mask, flux_error }

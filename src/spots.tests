@@ -11,7 +11,7 @@ const sigma = night.seeing
 fn spots_between(reference: Picture, exposure: Picture) -> List<Spot> {
   pair = pair_of(reference, exposure)
   detector = true_detector()
-  find_spots(pair, Difference(pair, Clearance(pair), detector.kernel, 0.0), detector)
+  find_spots(Difference(pair, Clearance(pair), detector.kernel, 0.0), detector)
 }
 
 test "the stars' width is measured" {
@@ -51,14 +51,14 @@ test "an empty sky's fluxes scatter by their errors, even from a noisy reference
   exposure = photograph([], night, 2)
   pair = pair_of(reference, exposure)
   detector = true_detector()
-  change = Difference(pair, Clearance(pair), detector.kernel, 0.0)
+  difference = Difference(pair, Clearance(pair), detector.kernel, 0.0)
   var ratios = List<F64>()
   for y in 5..height - 5 by 7 {
     for x in 5..width - 5 by 7 {
-      aperture = Aperture(pair, change, Patch.gaussian(5, sigma), x, y)
+      aperture = Aperture(difference, Patch.gaussian(5, sigma), x, y)
       variance =
         aperture.variance(pair.exposure) + aperture.reference_variance(pair, detector.kernel)
-      ratios.push(aperture.signal(pair, change) / variance.sqrt())
+      ratios.push(aperture.signal(difference) / variance.sqrt())
     }
   }
 

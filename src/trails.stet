@@ -1,9 +1,8 @@
 // Finds the straight streaks that satellites leave, each of which gives a row of spots.
 
 import math { pi, tau }
-import ./aperture { Detector, is_unmasked }
+import ./aperture { Detector }
 import ./difference { Difference }
-import ./image { Pair }
 import ./patch { Patch, median }
 import ./ridge { Cut, Line, smooth_heights }
 import ./spots { Ends, Spot }
@@ -32,16 +31,11 @@ fn Trail.ends(self) -> [(F64, F64); 2] {
 }
 
 // Follows each spot that may be a piece of a trail, the most significant first.
-pub fn find_trails(
-  spots: [Spot],
-  pair: Pair,
-  change: Difference,
-  detector: Detector,
-) -> List<Trail> {
+pub fn find_trails(spots: [Spot], difference: Difference, detector: Detector) -> List<Trail> {
   var trails = List<Trail>()
   for spot in spots {
     if spot.flux < 0.0 or trails.any(trail => trail.has(spot)) { continue }
-    trail = trail_through(spot, pair, change, detector) else continue
+    trail = trail_through(spot, difference, detector) else continue
 
     // A star just past a trail may lead to it too.
     if not trail.has(spot) { continue }
@@ -82,17 +76,16 @@ fn Trail.reaches(self, point: (F64, F64)) -> Bool {
 
 // The one spot that stands for the trail: its strongest piece, moved to the nearest unmasked place
 // on its line.
-pub fn Trail.spot(self, piece: Spot, pair: Pair, change: Difference) -> Spot {
+pub fn Trail.spot(self, piece: Spot, difference: Difference) -> Spot {
   claim identical(result.significance, piece.significance) and result.kind == :trail
-  claim result.x == piece.x and result.y == piece.y
-    or is_unmasked(change.mask, pair, result.x, result.y)
+  claim result.x == piece.x and result.y == piece.y or difference.is_unmasked(result.x, result.y)
 
   [(x1, y1), (x2, y2)] = @ends()
   spot = Spot { ..piece, kind: :trail, ends: Ends { x1, y1, x2, y2 }, is_near_mask: @is_near_mask }
   (wanted, _) = @line.place_of(piece.place().0, piece.place().1)
   for along in @seen.map(place => F64(place)).sorted_by(along => (along - wanted).abs()) {
     ((x, y), (exact_x, exact_y)) = (@line.pixel_at(along), @line.point_at(along))
-    if not is_unmasked(change.mask, pair, x, y) { continue }
+    if not difference.is_unmasked(x, y) { continue }
     return Spot { ..spot, x, y, x_offset: exact_x - F64(x), y_offset: exact_y - F64(y) }
   }
 
@@ -163,29 +156,27 @@ const min_glimpse = 0.9
 const max_rough_unevenness = 0.45
 
 // A trail shows itself by a streak that's clear of the noise, or by a fainter stretch that's even.
-fn trail_through(spot: Spot, pair: Pair, change: Difference, detector: Detector) -> Trail? {
-  rough = brightest_line(spot, pair, change, detector.sigma)
+fn trail_through(spot: Spot, difference: Difference, detector: Detector) -> Trail? {
+  rough = brightest_line(spot, difference, detector.sigma)
   for at, (length_in_sigmas, min_height) in stretches {
     count = (length_in_sigmas * detector.sigma).to_int_clamped(min_stretch, search_reach)
-    cuts = cuts_for(rough, count, pair, change, detector)
+    cuts = cuts_for(rough, count, difference, detector)
 
     // Most spots are stars, with nothing along any line.
     if cuts.count(cut => cut.height > min_glimpse * cut.pixel_variance.sqrt()) < 2 * count / 3 {
       return none
     }
 
-    if at == 0 and follow_streak(rough, cuts, pair, change, detector) is some(trail) {
-      return trail
-    }
+    if at == 0 and follow_streak(rough, cuts, difference, detector) is some(trail) { return trail }
 
     first_look = evenest_stretch(cuts, count, min_height) else continue
     if not (first_look.unevenness() < max_rough_unevenness) { continue }
     line = rough.refitted(first_look.cuts, detector.sigma) else continue
-    stretch = evenest_stretch(cuts_for(line, count, pair, change, detector), count, min_height)
-      else continue
+    stretch =
+      evenest_stretch(cuts_for(line, count, difference, detector), count, min_height) else continue
     if stretch.is_even(detector.sigma)
         and are_like_a_trail(stretch.cuts)
-        and follow(line, stretch.cuts, pair, change, detector, is_even: true) is some(trail) {
+        and follow(line, stretch.cuts, difference, detector, is_even: true) is some(trail) {
       return trail
     }
   }
@@ -194,32 +185,20 @@ fn trail_through(spot: Spot, pair: Pair, change: Difference, detector: Detector)
 }
 
 // Follows any streak that the cuts show by the line's own point.
-fn follow_streak(
-  rough: Line,
-  cuts: [Cut],
-  pair: Pair,
-  change: Difference,
-  detector: Detector,
-) -> Trail? {
+fn follow_streak(rough: Line, cuts: [Cut], difference: Difference, detector: Detector) -> Trail? {
   streak = read_cuts(cuts, detector.sigma)
     .filter(reading => reading.is_streak())
     .map(reading => reading.cut)
   if not streak.any(cut => cut.along.abs() <= max_detour) { return none }
-  follow(try rough.refitted(streak, detector.sigma), streak, pair, change, detector, is_even: false)
+  follow(try rough.refitted(streak, detector.sigma), streak, difference, detector, is_even: false)
 }
 
 // The cuts that a stretch of `count` of them may take in, around the line's own point.
-fn cuts_for(
-  line: Line,
-  count: Size,
-  pair: Pair,
-  change: Difference,
-  detector: Detector,
-) -> List<Cut> {
+fn cuts_for(line: Line, count: Size, difference: Difference, detector: Detector) -> List<Cut> {
   reach = min(count + max_detour, search_reach)
-  near = line.cuts(-reach, reach, pair, change, detector)
+  near = line.cuts(-reach, reach, difference, detector)
   if near.count(cut => cut.is_whole) == 2 * reach + 1 { return near }
-  line.cuts(-search_reach, search_reach, pair, change, detector)
+  line.cuts(-search_reach, search_reach, difference, detector)
 }
 
 const direction_count = 90
@@ -230,8 +209,8 @@ const direction_step = 1.5
 
 // The line through a spot that has the most light on it. No pixel counts for more than the spot's
 // own height, or a bright neighbor would decide.
-fn brightest_line(spot: Spot, pair: Pair, change: Difference, sigma: F64) -> Line {
-  noise = F64(change.noise[spot.y * pair.width + spot.x])
+fn brightest_line(spot: Spot, difference: Difference, sigma: F64) -> Line {
+  noise = difference.noise_at(spot.x, spot.y)
   cap = (spot.flux / (tau * sigma * sigma)).max_ignoring_nan(2.0 * noise)
   (x, y) = spot.place()
   var best = Line.through(x, y, 0.0), top = -F64.infinity()
@@ -243,8 +222,8 @@ fn brightest_line(spot: Spot, pair: Pair, change: Difference, sigma: F64) -> Lin
       while count < direction_samples and along < F64(search_reach) {
         (u, v) = line.pixel_at(way * along)
         along += direction_step
-        if not is_unmasked(change.mask, pair, u, v) { continue }
-        total += min(F64(change.pixels[v * pair.width + u]), cap)
+        if not difference.is_unmasked(u, v) { continue }
+        total += min(difference.pixel_at(u, v), cap)
         count += 1
       }
     }
@@ -330,8 +309,7 @@ fn are_like_a_trail(cuts: [Cut]) -> Bool {
 fn follow(
   rough: Line,
   seed: [Cut],
-  pair: Pair,
-  change: Difference,
+  difference: Difference,
   detector: Detector,
   is_even: Bool,
 ) -> Trail? {
@@ -339,7 +317,7 @@ fn follow(
   (middle, height) = (seed[seed.size / 2].along, median(seed.map(cut => cut.height)))
   loop {
     reach = last - first + search_reach
-    cuts = line.cuts(first - reach, last + reach, pair, change, detector)
+    cuts = line.cuts(first - reach, last + reach, difference, detector)
     readings = read_cuts(cuts, detector.sigma)
     split = cuts.partition_point(cut => cut.along < middle)
     before = walk(readings[..split].reversed(), height, detector.sigma)
@@ -364,7 +342,7 @@ fn follow(
     (shares, flicker) = light_along(steps, 2 * radius)
     return Trail {
       line,
-      profile: line.profile(lit, cut => shares[cut.along - first], 3 * radius, pair, change),
+      profile: line.profile(lit, cut => shares[cut.along - first], 3 * radius, difference),
       sigma: detector.sigma,
       seen: steps.filter(step => step.sight != :broken).map(step => step.reading.cut.along),
       start: if low > 0 { min(cuts[low - 1].along + radius, first) } else { first - reach },

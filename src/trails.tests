@@ -8,11 +8,11 @@ import ./spots { find_spots }
 fn trails_in(exposure: Picture) -> (List<Spot>, Int) {
   reference = photograph([], sharp_night, 1)
   (pair, detector) = (pair_of(reference, exposure), true_detector())
-  change = Difference(pair, Clearance(pair), detector.kernel, 0.0)
-  spots = find_spots(pair, change, detector)
-  trails = find_trails(spots, pair, change, detector)
+  difference = Difference(pair, Clearance(pair), detector.kernel, 0.0)
+  spots = find_spots(difference, detector)
+  trails = find_trails(spots, difference, detector)
   listed = trails.filter_map(trail => {
-    trail.spot(try spots.first_where(spot => trail.has(spot)), pair, change)
+    trail.spot(try spots.first_where(spot => trail.has(spot)), difference)
   })
 
   (listed, spots.count(spot => not trails.any(trail => trail.has(spot))))

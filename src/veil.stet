@@ -4,7 +4,6 @@
 import ./aperture { Detector }
 import ./cloud { Witness, find_witnesses, nearest }
 import ./difference { Difference }
-import ./image { Pair }
 import ./spikes { max_stray }
 import ./trails { Trail }
 
@@ -13,14 +12,8 @@ import ./trails { Trail }
 pub type Veil { witnesses: List<Witness>, bend: F64 }
 
 // Steady stars' changes have this `scatter` beyond their noise.
-pub fn Veil.new(
-  pair: Pair,
-  change: Difference,
-  detector: Detector,
-  trails: [Trail],
-  scatter: F64,
-) -> Veil {
-  all = find_witnesses(pair, change, Detector { ..detector, tolerance: scatter }, trails)
+pub fn Veil.new(difference: Difference, detector: Detector, trails: [Trail], scatter: F64) -> Veil {
+  all = find_witnesses(difference, Detector { ..detector, tolerance: scatter }, trails)
   usual = typical_change(all)
   Veil {
     witnesses: all.map(witness => Witness { ..witness, change: witness.change - usual }),

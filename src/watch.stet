@@ -1,9 +1,8 @@
 // Measures the places on the caller's watch list, whether or not anything was found there.
 
-import ./aperture { Aperture, Detector, is_unmasked }
+import ./aperture { Aperture, Detector }
 import ./difference { Difference }
-import ./hits { Hits, unmasked }
-import ./image { Pair }
+import ./hits { Hits }
 import ./neighbors { masked_light }
 import ./patch { Patch, median }
 import ./photometry { Light, Photometer }
@@ -42,8 +41,8 @@ pub spec fn is_rated(spot: Spot) -> Bool {
   identical(spot.significance, spot.flux.abs() / spot.flux_error)
 }
 
-spec fn is_sound(spot: Spot, places: [Place], pair: Pair, change: Difference) -> Bool {
-  is_watching(spot, places) and is_rated(spot) and is_unmasked(change.mask, pair, spot.x, spot.y)
+spec fn is_sound(spot: Spot, places: [Place], difference: Difference) -> Bool {
+  is_watching(spot, places) and is_rated(spot) and difference.is_unmasked(spot.x, spot.y)
 }
 
 // Whether the numbers rise, so that none comes twice.
@@ -57,42 +56,37 @@ pub spec fn are_in_order(watched: [Spot]) -> Bool {
 const crowd_rounds = 2
 
 // Returns a spot for each place that can be measured, in order.
-pub fn measure_places(
-  places: [Place],
-  pair: Pair,
-  change: Difference,
-  findings: Findings,
-) -> List<Spot> {
-  claim every spot in result { is_sound(spot, places, pair, change) }
+pub fn measure_places(places: [Place], difference: Difference, findings: Findings) -> List<Spot> {
+  claim every spot in result { is_sound(spot, places, difference) }
   claim are_in_order(result)
 
   if places.is_empty() { return [] }
   Findings { detector, stamps, trails, .. } = findings
-  profile = Profile(pair, stamps, detector.sigma) else return []
-  photometer = Photometer(pair, change, detector, stamps, profile) else return []
-  veil = Veil(pair, change, detector, trails, photometer.scatter)
+  profile = Profile(difference.pair, stamps, detector.sigma) else return []
+  photometer = Photometer(difference, detector, stamps, profile) else return []
+  veil = Veil(difference, detector, trails, photometer.scatter)
   var watched = List<Spot>()
   for number, place in places {
     invariant every item in watched {
-      is_sound(item, places, pair, change) and (item.watch_number else 0) < number
+      is_sound(item, places, difference) and (item.watch_number else 0) < number
     }
 
     invariant are_in_order(watched)
 
-    spot = unmeasured_spot(place, number, pair, change, detector) else continue
-    watched.push(measured(spot, [], photometer, veil, pair, change, findings) else continue)
+    spot = unmeasured_spot(place, number, difference, detector) else continue
+    watched.push(measured(spot, [], photometer, veil, difference, findings) else continue)
   }
 
   // Places that are close take each other's light off, even if it's too faint to be listed.
   for _ in 0..crowd_rounds {
-    invariant every item in watched { is_sound(item, places, pair, change) }
+    invariant every item in watched { is_sound(item, places, difference) }
     invariant are_in_order(watched)
 
     crowd = Crowd(watched, findings.changes, detector)
     watched = watched.map(spot => {
       faint = crowd.beside(spot)
       if faint.is_empty() { return spot }
-      measured(spot, faint, photometer, veil, pair, change, findings) else spot
+      measured(spot, faint, photometer, veil, difference, findings) else spot
     })
   }
 
@@ -100,15 +94,9 @@ pub fn measure_places(
 }
 
 // The place's spot, with no light yet. There's none unless its nearest pixel is an unmasked one.
-fn unmeasured_spot(
-  place: Place,
-  number: Int,
-  pair: Pair,
-  change: Difference,
-  detector: Detector,
-) -> Spot? {
+fn unmeasured_spot(place: Place, number: Int, difference: Difference, detector: Detector) -> Spot? {
   (x, y) = (try place.x.round().to_int(), try place.y.round().to_int())
-  if not is_unmasked(change.mask, pair, x, y) { return none }
+  if not difference.is_unmasked(x, y) { return none }
   Spot {
     x,
     y,
@@ -116,7 +104,7 @@ fn unmeasured_spot(
     y_offset: place.y - F64(y),
     flux: 0.0,
     significance: 0.0,
-    is_near_mask: Aperture(pair, change, detector.bell(), x, y).weights.values.has(0.0),
+    is_near_mask: Aperture(difference, detector.bell(), x, y).weights.values.has(0.0),
     flux_error: 0.0,
     kind: :watched,
     watch_number: number,
@@ -136,8 +124,7 @@ fn measured(
   faint: [Spot],
   photometer: Photometer,
   veil: Veil,
-  pair: Pair,
-  change: Difference,
+  difference: Difference,
   findings: Findings,
 ) -> Spot? {
   claim if result is some(lit) {
@@ -155,37 +142,28 @@ fn measured(
     star.steps_to(spot.x, spot.y) <= 2 * radius and distance(star, spot) >= max_stray
   })
 
-  masked = masked_light(spot, radius + thin_margin, photometer.profile, pair, change, detector)
+  masked = masked_light(spot, radius + thin_margin, photometer.profile, difference, detector)
   wide = photometer.with_stars(masked, spot, neighbors + faint)
   beside = wide.cropped(radius)
   streaks = trail_light(trails, spot.x, spot.y, radius)
-  (shade, shade_error) = shade_around(spot, radius, veil, pair, change)
-  others = Hits(spot, wide, pair, change, detector).light.plus(streaks).plus(beside).plus(shade)
-  Light { flux, error } = try photometer.measure(pair, change, detector, spot, others)
+  (shade, shade_error) = shade_around(spot, radius, veil, difference)
+  others = Hits(spot, wide, difference, detector).light.plus(streaks).plus(beside).plus(shade)
+  Light { flux, error } = try photometer.measure(difference, detector, spot, others)
 
   // What's left of those is nothing to a star that's listed, but may outshine a faint one.
   unsure = beside
     .map(level => star_misfit * level.abs())
     .plus(trail_error(trails, spot.x, spot.y, radius, trail_misfit))
     .plus(shade_error)
-  flux_error = error.hypot(try photometer.worst_error(pair, change, spot, unsure))
+  flux_error = error.hypot(try photometer.worst_error(difference, spot, unsure))
   Spot { ..spot, flux, flux_error, significance: flux.abs() / flux_error }
 }
 
 // What a cloud has added to the steady light around a spot, and how wrong that may be.
-fn shade_around(
-  spot: Spot,
-  radius: Size,
-  veil: Veil,
-  pair: Pair,
-  change: Difference,
-) -> (Patch, Patch) {
+fn shade_around(spot: Spot, radius: Size, veil: Veil, difference: Difference) -> (Patch, Patch) {
   shade = veil.shade_at(spot.x, spot.y)
   if shade == clear_sky { return (Patch.blank(radius), Patch.blank(radius)) }
-  steady = unmasked(pair, change, spot.x, spot.y, radius, at => {
-    pair.exposure.pixel_at(at % pair.width, at / pair.width) - F64(change.pixels[at])
-  })
-
+  steady = difference.steady_around(spot.x, spot.y, radius)
   sky = median(steady.known())
   light = steady.map(level => if level.is_nan() { 0.0 } else { level - sky })
   (light.scaled(shade.change), light.scaled(shade.error))
