@@ -1,10 +1,10 @@
 // Subtracts a reference star field from a new exposure, and lists what has changed.
 
-import ./src/aperture { Detector }
 import ./src/catalog { Catalog, describe_spots }
 import ./src/clearance { Clearance, is_clear }
 import ./src/cloud { is_patchy }
 import ./src/copies { are_doubled }
+import ./src/detector { Detector }
 import ./src/difference { Difference, is_blank_under, is_exact_mask }
 import ./src/excess { Excess }
 import ./src/image { Image, Pair, pair_up }
@@ -142,9 +142,9 @@ export fn subtract(
   claim if succeeds {
     pair_up(reference, exposure) is some(field)
       and survey(field, everything) returns whole
-      and identical(pixels, whole.difference.pixels)
-      and identical(noise, whole.difference.noise)
-      and mask == whole.difference.mask
+      and identical(pixels, whole.detector.difference.pixels)
+      and identical(noise, whole.detector.difference.noise)
+      and mask == whole.detector.difference.mask
       and identical(result, Report { ..whole.report, spots: result.spots })
       and is_list_of(result.spots, whole.report.spots, options.stars_only)
   }
@@ -153,7 +153,7 @@ export fn subtract(
   claim if succeeds {
     pair_up(reference, exposure) is some(field)
       and survey(field, everything) returns whole
-      and if measure_places(options.watch_list, whole.difference, whole.findings) returns watched {
+      and if measure_places(options.watch_list, whole.detector, whole.findings) returns watched {
         identical(result.spots.last_items(watched.size), watched)
       }
   }
@@ -184,16 +184,16 @@ export fn subtract(
   if pixels.size != area or noise.size != area or mask.size != area { fail :wrong_size }
   if not options.are_valid() { fail :bad_option }
 
-  Survey { report, difference, findings } =
+  Survey { report, detector, findings } =
     survey(pair, Options { ..options, stars_only: false, watch_list: [] })
-  watched = measure_places(options.watch_list, difference, findings)
+  watched = measure_places(options.watch_list, detector, findings)
   prove every spot in watched { is_clear(pair, spot.x, spot.y, options.kernel_radius) }
   listed = Report { ..report, spots: full_list(report.spots, watched, options.stars_only) }
 
   // These come last, so that even running out of memory leaves the outputs untouched.
-  pixels.copy_from(difference.pixels)
-  noise.copy_from(difference.noise)
-  mask.copy_from(difference.mask)
+  pixels.copy_from(detector.difference.pixels)
+  noise.copy_from(detector.difference.noise)
+  mask.copy_from(detector.difference.mask)
   listed
 }
 
@@ -230,7 +230,7 @@ fn full_list(found: [Spot], watched: [Spot], stars_only: Bool) -> List<Spot> {
   if stars_only { found.filter(spot => spot.kind == :star) + watched } else { found + watched }
 }
 
-data Survey { report: Report, difference: Difference, findings: Findings }
+data Survey { report: Report, detector: Detector, findings: Findings }
 
 // Does the whole job but for the watch list, and lists every kind of spot that's found.
 fn survey(pair: Pair, options: Options) -> Survey fails Refusal {
@@ -244,8 +244,8 @@ fn survey(pair: Pair, options: Options) -> Survey fails Refusal {
   }
 
   claim if succeeds {
-    identical(result.difference.pair, pair)
-      and is_exact_mask(result.difference.mask, pair, options.kernel_radius)
+    identical(result.detector.difference.pair, pair)
+      and is_exact_mask(result.detector.difference.mask, pair, options.kernel_radius)
   }
 
   clearance = Clearance(pair)
@@ -258,35 +258,35 @@ fn survey(pair: Pair, options: Options) -> Survey fails Refusal {
   difference = Difference(pair, clearance, kernel, reference_sky(stamps))
   if not difference.is_finite() { fail :overflow }
 
-  threshold = options.spot_threshold
+  excess = Excess(difference, kernel, sigma, stamps)
   detector = Detector {
+    difference,
     kernel,
     doubt,
-    excess: Excess(difference, kernel, sigma, stamps),
+    excess,
     sigma,
     blur_variance,
-    threshold,
+    threshold: options.spot_threshold,
     tolerance: options.tolerance,
   }
 
-  spots = find_spots(difference, detector)
-  trails = find_trails(spots, difference, detector)
-  Catalog { spots: described, changes } =
-    describe_spots(difference, detector, stamps, spots, trails)
-  if are_doubled(difference, detector, stamps, described, trails) { fail :doubled_stars }
-  if is_patchy(difference, detector, described, trails) { fail :patchy_cloud }
+  spots = find_spots(detector)
+  trails = find_trails(spots, detector)
+  Catalog { spots: described, changes } = describe_spots(detector, stamps, spots, trails)
+  if are_doubled(detector, stamps, described, trails) { fail :doubled_stars }
+  if is_patchy(detector, described, trails) { fail :patchy_cloud }
 
   report = Report {
     spike_count: described.count(spot => spot.kind == :spike),
     trail_count: described.count(spot => spot.kind == :trail),
     spots: described,
     stars: stars_of(stamps),
-    flux_scale: kernel.at(pair.width / 2, pair.height / 2).sum(),
+    flux_scale: detector.gain_at(pair.width / 2, pair.height / 2),
     fwhm: fwhm_per_sigma * sigma,
     misfit,
   }
 
-  Survey { report, difference, findings: Findings { detector, stamps, changes, trails } }
+  Survey { report, detector, findings: Findings { stamps, changes, trails } }
 }
 
 // Fits a kernel to the stamps of exactly these stars, and subtracts. Only claims and tests call

@@ -1,8 +1,7 @@
 // Turns the spots that were found into the list that's reported: each gets its kind, each trail's
 // pieces become one spot, and each star gets its whole light.
 
-import ./aperture { Detector }
-import ./difference { Difference }
+import ./detector { Detector }
 import ./neighbors { judge_spots }
 import ./photometry { Target, measure_stars }
 import ./profile { Profile }
@@ -19,28 +18,26 @@ pub data Catalog {
 
 // `spots` and the result's come most significant first. `stamps` are the fitted stars'.
 pub fn describe_spots(
-  difference: Difference,
   detector: Detector,
   stamps: [Stamp],
   spots: [Spot],
   trails: [Trail],
 ) -> Catalog {
-  proved require every spot in spots { is_listable(spot, difference, detector.threshold) }
-  claim every spot in result.spots { is_listable(spot, difference, detector.threshold) }
+  proved require every spot in spots { is_listable(spot, detector) }
+  claim every spot in result.spots { is_listable(spot, detector) }
 
   // A star keeps the place and the significance that it was found with. One that a ray had hidden
   // is added only where no spot was found.
   claim every spot in result.spots { is_as_found(spot, spots) }
 
+  difference = detector.difference
   if spots.is_empty() { return Catalog { spots: [], changes: [] } }
   profile = Profile(difference.pair, stamps, detector.sigma)
-  judgment = judge_spots(spots, trails, profile, difference, detector)
+  judgment = judge_spots(spots, trails, profile, detector)
   var is_listed = List.filled(trails.size, false)
   var described = List<Spot>(), places = List<Int>(), targets = List<Target>()
   for number, spot in spots {
-    invariant every item in described {
-      is_listable(item, difference, detector.threshold) and is_as_found(item, spots)
-    }
+    invariant every item in described { is_listable(item, detector) and is_as_found(item, spots) }
 
     if trails.find_where(trail => trail.has(spot)) is some(at) {
       if not is_listed[at] { described.push(trails[at].spot(spot, difference)) }
@@ -58,9 +55,7 @@ pub fn describe_spots(
   }
 
   for target in judgment.uncovered {
-    invariant every item in described {
-      is_listable(item, difference, detector.threshold) and is_as_found(item, spots)
-    }
+    invariant every item in described { is_listable(item, detector) and is_as_found(item, spots) }
 
     spot = Spot { ..target.spot, kind: :star }
     if not (difference.is_unmasked(spot.x, spot.y) and spot.significance >= detector.threshold) {
@@ -74,10 +69,8 @@ pub fn describe_spots(
   }
 
   var changes = List<Spot>()
-  for index, light in measure_stars(difference, detector, stamps, profile, targets) {
-    invariant every item in described {
-      is_listable(item, difference, detector.threshold) and is_as_found(item, spots)
-    }
+  for index, light in measure_stars(detector, stamps, profile, targets) {
+    invariant every item in described { is_listable(item, detector) and is_as_found(item, spots) }
 
     at = places[index]
     described[at] = Spot { ..described[at], flux: light.flux, flux_error: light.error }

@@ -3,7 +3,8 @@
 
 import math { dot }
 import sorted
-import ./aperture { Aperture, Detector }
+import ./aperture { Aperture }
+import ./detector { Detector }
 import ./difference { Difference }
 import ./hits { Hits }
 import ./kernel { Surface }
@@ -25,18 +26,14 @@ const search_limits = [2.5, 1.0]
 // Whether a listed star lies on one of the reference, and neighboring stars have changed together
 // by more than chance would arrange. A small cloud shows around that star, and a wide one over the
 // whole field. A very wide one shows in the kernel's gain.
-pub fn is_patchy(
-  difference: Difference,
-  detector: Detector,
-  spots: [Spot],
-  trails: [Trail],
-) -> Bool {
+pub fn is_patchy(detector: Detector, spots: [Spot], trails: [Trail]) -> Bool {
   stars = spots.filter(spot => spot.kind == :star)
   if stars.is_empty() { return false }
-  peaks = reference_peaks(difference, detector)
+  peaks = reference_peaks(detector)
   search_limits.all(limit => {
-    witnesses =
-      peaks.filter_map(((x, y)) => { witness_at(x, y, limit, stars, trails, difference, detector) })
+    witnesses = peaks.filter_map(((x, y)) => {
+      witness_at(x, y, limit, detector.tolerance, stars, trails, detector)
+    })
 
     witnesses.any(witness => witness.is_listed)
       and (has_patch(witnesses, detector.tolerance)
@@ -46,13 +43,10 @@ pub fn is_patchy(
 }
 
 // The stars of the reference that are measured well enough to show a cloud. None is listed.
-pub fn find_witnesses(
-  difference: Difference,
-  detector: Detector,
-  trails: [Trail],
-) -> List<Witness> {
-  reference_peaks(difference, detector).filter_map(((x, y)) => {
-    witness_at(x, y, search_limits[0], [], trails, difference, detector)
+// `scatter` is the fraction by which a steady one may seem to change, beyond its noise.
+pub fn find_witnesses(detector: Detector, trails: [Trail], scatter: F64) -> List<Witness> {
+  reference_peaks(detector).filter_map(((x, y)) => {
+    witness_at(x, y, search_limits[0], scatter, [], trails, detector)
   })
 }
 
@@ -62,15 +56,15 @@ const min_light = 10.0
 
 // The fitted stars wouldn't do. They're too sparse in a large field, and leave out any that a thick
 // cloud hides.
-fn reference_peaks(difference: Difference, detector: Detector) -> List<(Int, Int)> {
-  pair = difference.pair
+fn reference_peaks(detector: Detector) -> List<(Int, Int)> {
+  pair = detector.difference.pair
   (reference, reach) = (pair.reference, detector.kernel.radius)
   var peaks = List<(Int, Int)>()
   for y in reach..pair.height - reach {
     for x in reach..pair.width - reach {
       rise = reference.pixel_at(x, y) - reference.pixel_at(x - reach, y)
       if rise * rise < min_peak * min_peak * reference.variance_at(x, y) { continue }
-      if not difference.is_unmasked(x, y) { continue }
+      if not detector.difference.is_unmasked(x, y) { continue }
       if is_peak(reach, (dx, dy) => reference.pixel_at(x + dx, y + dy)) { peaks.push((x, y)) }
     }
   }
@@ -87,29 +81,31 @@ const min_listed = 4.0
 
 // Measures a star without the light of the trails, and without any thin light if it seems to have
 // changed by `search_limit` standard deviations. A peak that's only thin light is no witness.
+// `scatter` is added to its error, as a fraction of its light.
 fn witness_at(
   x: Int,
   y: Int,
   search_limit: F64,
+  scatter: F64,
   stars: [Spot],
   trails: [Trail],
-  difference: Difference,
   detector: Detector,
 ) -> Witness? {
-  pair = difference.pair
+  difference = detector.difference
   aperture = Aperture(difference, detector.bell(), x, y)
   (weights, radius) = (aperture.weights, aperture.weights.radius)
-  excess = detector.excess.at(pair, x, y)
-  variance = excess.exposure * aperture.variance(pair.exposure)
-    + excess.reference * detector.kernel.at(x, y).sum().powi(2) * aperture.variance(pair.reference)
+  excess = detector.excess_at(x, y)
+  variance = excess.exposure * aperture.variance(difference.pair.exposure)
+    + excess.reference * detector.gain_at(x, y).powi(2)
+      * aperture.variance(difference.pair.reference)
   var light = aperture.steady_above_sky(difference)
   if not (light >= min_light * variance.sqrt()) { return none }
 
   streaks = trail_light(trails, x, y, radius)
   var gained = gain_without(streaks, aperture, difference)
   var unsure = weights.dot(trail_error(trails, x, y, radius, streak_error)), reach = radius / 2
-  if gained.abs() > search_limit * variance.sqrt().hypot(detector.tolerance * light) {
-    hits = hits_on_star(x, y, gained, difference, detector)
+  if gained.abs() > search_limit * variance.sqrt().hypot(scatter * light) {
+    hits = hits_on_star(x, y, gained, detector)
     (fresh, net) = (hits.exposure.cropped(radius), hits.light.cropped(radius))
     old_light = weights.dot(fresh.less(net))
     light -= old_light
@@ -126,13 +122,7 @@ fn witness_at(
   is_listed = stars.any(spot => spot.steps_to(x, y) <= reach)
   error = variance.sqrt().hypot(unsure)
   if not (light >= min_light * if is_listed { variance.sqrt() } else { error }) { return none }
-  Witness {
-    x,
-    y,
-    change: gained / light,
-    error: (error / light).hypot(detector.tolerance),
-    is_listed,
-  }
+  Witness { x, y, change: gained / light, error: (error / light).hypot(scatter), is_listed }
 }
 
 // What an aperture has gained, less some `foreign` light that's centered on it.
@@ -142,7 +132,7 @@ fn gain_without(foreign: Patch, aperture: Aperture, difference: Difference) -> F
   })
 }
 
-fn hits_on_star(x: Int, y: Int, gained: F64, difference: Difference, detector: Detector) -> Hits {
+fn hits_on_star(x: Int, y: Int, gained: F64, detector: Detector) -> Hits {
   spot = Spot {
     x,
     y,
@@ -154,7 +144,7 @@ fn hits_on_star(x: Int, y: Int, gained: F64, difference: Difference, detector: D
     flux_error: 0.0,
   }
 
-  Hits(spot, Patch.blank(detector.square_radius() + thin_margin), difference, detector)
+  Hits(spot, Patch.blank(detector.square_radius() + thin_margin), detector)
 }
 
 // Clouds come in all sizes, so a star is compared with each of these numbers of its neighbors.

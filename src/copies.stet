@@ -1,8 +1,8 @@
 // Tells a jump of the telescope from real change. After a jump, every star has a copy at the same
 // offset and with the same share of its light.
 
-import ./aperture { Aperture, Detector }
-import ./difference { Difference }
+import ./aperture { Aperture }
+import ./detector { Detector }
 import ./image { Pair }
 import ./kernel { blur_both_ways }
 import ./patch { Patch, median }
@@ -17,22 +17,16 @@ const max_offset = 22
 const max_jurors = 100
 
 // Whether a listed star is where most stars have a copy, and is about as bright as that would be.
-pub fn are_doubled(
-  difference: Difference,
-  detector: Detector,
-  stamps: [Stamp],
-  spots: [Spot],
-  trails: [Trail],
-) -> Bool {
+pub fn are_doubled(detector: Detector, stamps: [Stamp], spots: [Spot], trails: [Trail]) -> Bool {
   stars = spots.filter(spot => spot.kind == :star)
   if stars.is_empty() { return false }
   jurors = stamps
     .sorted_by(stamp => -stamp.exposure.height())
     .first_items(max_jurors)
-    .map(stamp => Juror(stamp.star, trails, difference, detector))
+    .map(stamp => Juror(stamp.star, trails, detector))
   bell = detector.bell()
   echoes_of(jurors, detector.kernel.radius)
-    .any(echo => stars.any(star => echo.explains(star, trails, difference.pair, bell)))
+    .any(echo => stars.any(star => echo.explains(star, trails, detector.difference.pair, bell)))
 }
 
 // What a star's bell finds at each offset from a star, less what it finds at the opposite one, so
@@ -40,10 +34,11 @@ pub fn are_doubled(
 // Both are NaN near the mask.
 data Juror { shares: Patch, deviations: Patch }
 
-fn Juror.new(star: Star, trails: [Trail], difference: Difference, detector: Detector) -> Juror {
+fn Juror.new(star: Star, trails: [Trail], detector: Detector) -> Juror {
+  difference = detector.difference
   Star { x, y } = star
   bell = detector.bell()
-  (excess, gain) = (detector.excess.at(difference.pair, x, y), detector.kernel.at(x, y).sum())
+  (excess, gain) = (detector.excess_at(x, y), detector.gain_at(x, y))
   reach = max_offset + bell.radius
   pixels = difference.pixels_around(x, y, reach).less(trail_light(trails, x, y, reach))
   noise =

@@ -1,12 +1,12 @@
 import ./clearance { Clearance }
 import ./scenes {
   Picture, Source, height, index, pair_of, photograph, plain_night, sharp_night, stamps_of,
-  star_grid, true_detector, width,
+  star_grid, true_kernel, width,
 }
 
 fn factors_between(reference: Picture, exposure: Picture) -> Factors {
   pair = pair_of(reference, exposure)
-  kernel = true_detector().kernel
+  kernel = true_kernel()
   difference = Difference(pair, Clearance(pair), kernel, 0.0)
   stamps =
     stamps_of(photograph(star_grid(0), sharp_night, 1), photograph(star_grid(0), plain_night, 2))

@@ -3,8 +3,8 @@
 // measured against it.
 
 import math { dot }
-import ./aperture { Aperture, Detector }
-import ./difference { Difference }
+import ./aperture { Aperture }
+import ./detector { Detector }
 import ./kernel { blur, blur_both_ways }
 import ./least_squares { Equations, Factor, add_scaled }
 import ./patch { Patch, vertex }
@@ -48,7 +48,6 @@ pub data LeftOut { difference: Patch, reference: Patch }
 // Fits the square that `smooth` covers, around the unmasked pixel (x, y). `listed` is roughly the
 // light of the known spots there, which mustn't be taken for glow. Only wild pixels leave no fit.
 pub fn Glow.new(
-  difference: Difference,
   detector: Detector,
   smooth: [Patch],
   listed: Patch,
@@ -56,8 +55,7 @@ pub fn Glow.new(
   y: Int,
   left_out: LeftOut? = none,
 ) -> Glow? {
-  pair = difference.pair
-  Detector { kernel, sigma, tolerance, .. } = detector
+  Detector { difference, kernel, sigma, tolerance, .. } = detector
   radius = listed.radius
   weights = kernel.at(x, y)
   gain = weights.sum()
@@ -66,16 +64,19 @@ pub fn Glow.new(
     difference.pixel_at(x + dx, y + dy) - (left_out?.difference.at(dx, dy) else 0.0)
   })
 
-  excess = detector.excess.at(pair, x, y)
+  excess = detector.excess_at(x, y)
   precision = Patch.filled_by(radius, (dx, dy) => {
     if not difference.is_unmasked(x + dx, y + dy) { return 0.0 }
-    1.0 / (excess.variance_at(pair, x + dx, y + dy, gain) + (sigma * listed.at(dx, dy)).powi(2))
+    1.0 / (
+      excess.variance_at(difference.pair, x + dx, y + dy, gain)
+        + (sigma * listed.at(dx, dy)).powi(2)
+    )
   })
 
   // The polynomials grow with the difference itself, so a faint glow gets little of the higher
   // ones, which would take the most from a star.
   brightness = 2.0 * (pixels.dot(pixels) / F64(pixels.values.size)).sqrt()
-  var light = starlight_around(pair, x, y, radius + halo_reach(kernel.radius))
+  var light = starlight_around(difference.pair, x, y, radius + halo_reach(kernel.radius))
   if left_out is some(out) { light = light.less(out.reference.padded(light.radius)) }
   steady = blur(light.cropped(radius + kernel.radius + 1), weights)
   stretch = detector.stretch_at(x, y).scaled(1.0 / (sigma * sigma))

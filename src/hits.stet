@@ -1,9 +1,7 @@
 // Finds the thin light that each picture has around a spot, and takes it out of the difference.
 
-import ./aperture { Detector }
 import ./buried { buried_light, buried_margin }
-import ./difference { Difference }
-import ./image { Pair }
+import ./detector { Detector }
 import ./kernel { blur }
 import ./patch { Patch }
 import ./spots { Spot }
@@ -33,12 +31,12 @@ pub fn neighbor_error(light: Patch) -> Patch { light.map(level => neighbor_misfi
 
 // `neighbors` is the light of the changes beside the spot, whose slopes would hide a faint ray. It
 // reaches past the detector's square by `thin_margin` at least.
-pub fn Hits.new(spot: Spot, neighbors: Patch, difference: Difference, detector: Detector) -> Hits {
+pub fn Hits.new(spot: Spot, neighbors: Patch, detector: Detector) -> Hits {
   (x, y, radius) = (spot.x, spot.y, detector.square_radius())
-  var light = difference.pixels_around(x, y, radius + thin_margin)
+  var light = detector.difference.pixels_around(x, y, radius + thin_margin)
 
   // The reference's comes out first, since a kernel that sharpens leaves thin light beside it.
-  reference = reference_hits(spot, light.radius + detector.kernel.radius, difference.pair, detector)
+  reference = reference_hits(spot, light.radius + detector.kernel.radius, detector)
   shadow = if reference.is_blank() {
     Patch.blank(light.radius)
   } else {
@@ -47,7 +45,7 @@ pub fn Hits.new(spot: Spot, neighbors: Patch, difference: Difference, detector: 
 
   others = neighbors.cropped(light.radius)
   light = light.plus(shadow).less(others)
-  (exposure, tracks) = exposure_hits(spot, light, neighbor_error(others), difference, detector)
+  (exposure, tracks) = exposure_hits(spot, light, neighbor_error(others), detector)
   Hits {
     exposure,
     reference,
@@ -71,24 +69,18 @@ pub fn Hits.offsets(self) -> List<(Int, Int)> {
 
 // The exposure's thin light is sought in the difference, where the steady stars don't hide it. What
 // was taken off that `light` may be wrong by `error`. Returns all of it, and the tracks' part.
-fn exposure_hits(
-  spot: Spot,
-  light: Patch,
-  error: Patch,
-  difference: Difference,
-  detector: Detector,
-) -> (Patch, Patch) {
-  pair = difference.pair
+fn exposure_hits(spot: Spot, light: Patch, error: Patch, detector: Detector) -> (Patch, Patch) {
+  difference = detector.difference
   Spot { x, y, x_offset, y_offset, .. } = spot
-  excess = detector.excess.at(pair, x, y).exposure
+  excess = detector.excess_at(x, y).exposure
   noise = difference.noise_around(x, y, light.radius)
-  rings = rings_around(spot, light.radius, difference, detector)
+  rings = rings_around(spot, light.radius, detector)
   variance = noise.times(noise).scaled(excess).plus(rings.times(rings)).plus(error.times(error))
   var (hits, tracks) = rays_in(light, variance, detector.sigma)
 
   // But a pixel that's beside the mask has all of its neighbors only in the exposure itself.
   if light.sum().is_nan() {
-    (pixels, stated) = pair.picture_around(pair.exposure, x, y, light.radius)
+    (pixels, stated) = difference.pair.picture_around(difference.pair.exposure, x, y, light.radius)
     own = thin_light(pixels, stated.scaled(excess), detector.sigma)
     hits = Patch.filled_by(hits.radius, (dx, dy) => {
       if light.at(dx, dy).is_nan() { return 0.0 }
@@ -128,11 +120,11 @@ fn rays_in(picture: Patch, variance: Patch, sigma: F64) -> (Patch, Patch) {
 const sharpening_error = 0.1
 
 // The size of the rings which that leaves on a bright star. They can be as fine as thin light.
-fn rings_around(spot: Spot, radius: Size, difference: Difference, detector: Detector) -> Patch {
+fn rings_around(spot: Spot, radius: Size, detector: Detector) -> Patch {
   sharpening = detector.stretch_at(spot.x, spot.y).size() - detector.blur_variance
   if not (sharpening > 0.0) { return Patch.blank(radius) }
 
-  steady = difference.steady_around(spot.x, spot.y, radius + 1)
+  steady = detector.difference.steady_around(spot.x, spot.y, radius + 1)
   Patch.filled_by(radius, (dx, dy) => {
     sides =
       steady.at(dx - 1, dy) + steady.at(dx + 1, dy) + steady.at(dx, dy - 1) + steady.at(dx, dy + 1)
@@ -143,10 +135,11 @@ fn rings_around(spot: Spot, radius: Size, difference: Difference, detector: Dete
 // Thin light that's buried in a star is sought this far from a spot.
 const max_buried_radius = 5
 
-fn reference_hits(spot: Spot, radius: Size, pair: Pair, detector: Detector) -> Patch {
+fn reference_hits(spot: Spot, radius: Size, detector: Detector) -> Patch {
+  pair = detector.difference.pair
   sigma = detector.reference_sigma()
   (pixels, stated) = pair.picture_around(pair.reference, spot.x, spot.y, radius + thin_margin)
-  variance = stated.scaled(detector.excess.at(pair, spot.x, spot.y).reference)
+  variance = stated.scaled(detector.excess_at(spot.x, spot.y).reference)
   (thin, tracks) = rays_in(pixels, variance, sigma)
   obvious = thin.plus(tracks)
 

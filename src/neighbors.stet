@@ -1,7 +1,8 @@
 // Judges each spot with the light of the real changes beside it taken off. Left on, their wings
 // would pass for a star under a spike.
 
-import ./aperture { Aperture, Detector }
+import ./aperture { Aperture }
+import ./detector { Detector }
 import ./difference { Difference }
 import ./image { Pair }
 import ./least_squares { add_scaled, half_weight_deviation, mixture_of }
@@ -24,16 +25,16 @@ pub fn judge_spots(
   spots: [Spot],
   trails: [Trail],
   profile: Profile?,
-  difference: Difference,
   detector: Detector,
 ) -> Judgment {
+  difference = detector.difference
   (radius, reach) = (detector.square_radius(), backdrop_radius(detector))
   is_piece = spots.map(spot => trails.any(trail => trail.has(spot)))
 
   // A first look at each spot by itself shows which are the brightest changes.
   verdicts = List.filled_by(spots.size, at => {
     if is_piece[at] { return Verdict { finding: :spike, has_ray: false } }
-    Verdict(spots[at], spots, backdrop_of(spots[at], trails, [], detector), difference, detector)
+    Verdict(spots[at], spots, backdrop_of(spots[at], trails, [], detector), detector)
   })
 
   sizes = verdicts.map(verdict => brightness(verdict.finding, difference, detector.sigma))
@@ -54,26 +55,23 @@ pub fn judge_spots(
     rivals = near[at].filter(other => fitted[other].is_empty()).map(other => spots[other])
     var beside = near[at].flat_map(other => fitted[other]), finding = verdicts[at].finding
     if verdicts[at].has_ray and finding is not :spike {
-      if masked_neighbor(spot, beside, profile, difference, detector) is some(star) {
-        beside.push(star)
-      }
+      if masked_neighbor(spot, beside, profile, detector) is some(star) { beside.push(star) }
     }
 
     if is_in_doubt[at] and not beside.is_empty() and not beside.any(star => star.has(spot)) {
       backdrop = backdrop_of(spot, trails, beside, detector)
-      finding = Verdict(spot, rivals, backdrop, difference, detector).finding
+      finding = Verdict(spot, rivals, backdrop, detector).finding
     }
 
     if finding is :spike_beside(lead) and not trails.any(trail => trail.has(lead)) {
-      star = uncover(lead, backdrop_of(lead, trails, beside, detector), difference, detector)
-        else continue
+      star = uncover(lead, backdrop_of(lead, trails, beside, detector), detector) else continue
       uncovered.push(star)
       fitted[at].push(Neighbor(star, beside, profile, difference) else continue)
 
       // The ray may have hit a fainter change too.
       beside.extend(fitted[at])
       backdrop = backdrop_of(spot, trails, beside, detector)
-      finding = Verdict(spot, rivals, backdrop, difference, detector).finding
+      finding = Verdict(spot, rivals, backdrop, detector).finding
     }
 
     :star(target) = finding else continue
@@ -142,9 +140,9 @@ fn masked_neighbor(
   spot: Spot,
   others: [Neighbor],
   profile: Profile?,
-  difference: Difference,
   detector: Detector,
 ) -> Neighbor? {
+  difference = detector.difference
   radius = detector.square_radius()
   var (x, y) = try bad_pixels(difference.pair, spot.x, spot.y, radius + detector.kernel.radius)
     .min_by(((u, v)) => (u - spot.x).pow(2) + (v - spot.y).pow(2))
@@ -166,14 +164,8 @@ fn masked_neighbor(
 }
 
 // That change's light, out to `radius` from the spot's pixel.
-pub fn masked_light(
-  spot: Spot,
-  radius: Size,
-  profile: Profile,
-  difference: Difference,
-  detector: Detector,
-) -> Patch {
-  star = masked_neighbor(spot, [], profile, difference, detector) else return Patch.blank(radius)
+pub fn masked_light(spot: Spot, radius: Size, profile: Profile, detector: Detector) -> Patch {
+  star = masked_neighbor(spot, [], profile, detector) else return Patch.blank(radius)
   light_of([star], spot.x, spot.y, radius)
 }
 

@@ -1,10 +1,10 @@
 // Measures a star's whole light in the difference, and how wrong that may be.
 
 import math { dot }
-import ./aperture { Aperture, Detector }
+import ./aperture { Aperture }
+import ./detector { Detector }
 import ./difference { Difference }
 import ./glow { Glow, smooth_shapes }
-import ./image { Pair }
 import ./kernel { blend, blur }
 import ./least_squares { add_scaled, mixture_of }
 import ./patch { Patch, median }
@@ -25,16 +25,11 @@ pub type Photometer {
 }
 
 // Only wild pixels leave none.
-pub fn Photometer.new(
-  difference: Difference,
-  detector: Detector,
-  stamps: [Stamp],
-  profile: Profile,
-) -> Photometer? {
-  pair = difference.pair
+pub fn Photometer.new(detector: Detector, stamps: [Stamp], profile: Profile) -> Photometer? {
+  difference = detector.difference
   radius = detector.square_radius()
   sky = sky_shapes(radius)
-  blurring = detector.kernel.at(pair.width / 2, pair.height / 2)
+  blurring = detector.kernel.at(difference.pair.width / 2, difference.pair.height / 2)
   bell = detector.bell()
   seen = blur(bell.padded(bell.radius + 2 * blurring.radius), blurring)
   reference_share = seen.dot(seen) / bell.dot(bell) / blurring.sum().powi(2)
@@ -43,7 +38,7 @@ pub fn Photometer.new(
     star = profile.light_at(x, y, radius, 0.0, 0.0)
     aperture = try aperture_for(star, sky, difference, x, y)
     light = aperture.steady_signal(difference)
-    variance = pixel_variance(aperture, reference_share, pair, detector)
+    variance = pixel_variance(aperture, reference_share, detector)
     Reading { change: aperture.signal(difference) / light, variance: variance / (light * light) }
   })
 
@@ -60,9 +55,10 @@ pub fn Photometer.new(
 
 // The variance that the pictures' noise gives an aperture's signal. Following each pixel through
 // the kernel would be a little more exact, and far slower.
-fn pixel_variance(aperture: Aperture, reference_share: F64, pair: Pair, detector: Detector) -> F64 {
-  excess = detector.excess.at(pair, aperture.x, aperture.y)
-  gain = detector.kernel.at(aperture.x, aperture.y).sum()
+fn pixel_variance(aperture: Aperture, reference_share: F64, detector: Detector) -> F64 {
+  pair = detector.difference.pair
+  excess = detector.excess_at(aperture.x, aperture.y)
+  gain = detector.gain_at(aperture.x, aperture.y)
   excess.exposure * aperture.variance(pair.exposure)
     + excess.reference * reference_share * gain * gain * aperture.variance(pair.reference)
 }
@@ -130,38 +126,31 @@ const pixel_error = 0.02
 const min_steady = 5.0
 
 // `others` is the known light around the spot. Only wild pixels leave no answer.
-pub fn Photometer.measure(
-  self,
-  difference: Difference,
-  detector: Detector,
-  spot: Spot,
-  others: Patch,
-) -> Light? {
-  pair = difference.pair
+pub fn Photometer.measure(self, detector: Detector, spot: Spot, others: Patch) -> Light? {
+  difference = detector.difference
   Spot { x, y, x_offset, y_offset, .. } = spot
   model = @profile.model_at(x, y, others.radius, x_offset, y_offset)
   plain = try aperture_for(model.light, @sky, difference, x, y)
   steady = plain.steady_signal(difference)
-  var variance = pixel_variance(plain, @reference_share, pair, detector)
+  var variance = pixel_variance(plain, @reference_share, detector)
   if steady * steady > min_steady * min_steady * variance {
     core = Aperture { x, y, weights: plain.weights.cropped(detector.bell().radius) }
-    variance += core.kernel_variance(pair, detector) + (@scatter * steady).powi(2)
+    variance += core.kernel_variance(detector) + (@scatter * steady).powi(2)
   }
 
   flux = plain.signal(difference) - plain.weights.dot(others) - @leftover * steady
   light = try @with_profile_errors(flux, variance, plain, model)
-  halo =
-    halo_under(spot, model.light, others.less(model.light, -steady - flux), difference, detector)
+  halo = halo_under(spot, model.light, others.less(model.light, -steady - flux), detector)
   if halo <= max_halo * light.error.hypot(detector.tolerance * steady) { return light }
 
   // The glow's fit adds the square of `sigma` times this to each pixel's variance.
   unsure = others.less(model.light, -flux).scaled(pixel_error / detector.sigma)
-  glow = try Glow(difference, detector, @smooth, unsure, x, y)
+  glow = try Glow(detector, @smooth, unsure, x, y)
   (weights, glow_variance) = glow.weights_for(model.light)
   aperture = Aperture(difference, weights, x, y)
   @with_profile_errors(
     aperture.signal(difference) - weights.dot(others),
-    aperture.noise_variance(pair, detector) + glow_variance,
+    aperture.noise_variance(detector) + glow_variance,
     aperture,
     model,
   )
@@ -191,16 +180,10 @@ fn Photometer.with_profile_errors(
 
 // How much halos and glows may add to a flux. The `known` light of the exposure doesn't count,
 // since what the star's own leaves is in the leftover. Past that patch, only steady light counts.
-fn halo_under(
-  spot: Spot,
-  star: Patch,
-  known: Patch,
-  difference: Difference,
-  detector: Detector,
-) -> F64 {
-  core = Aperture(difference, detector.bell(), spot.x, spot.y)
-  halo = core.halo(difference.pair, detector, (x, y) => {
-    if spot.steps_to(x, y) > known.radius { return difference.pixel_at(x, y) }
+fn halo_under(spot: Spot, star: Patch, known: Patch, detector: Detector) -> F64 {
+  core = Aperture(detector.difference, detector.bell(), spot.x, spot.y)
+  halo = core.halo(detector, (x, y) => {
+    if spot.steps_to(x, y) > known.radius { return detector.difference.pixel_at(x, y) }
     known.at(x - spot.x, y - spot.y)
   })
 
@@ -212,7 +195,6 @@ pub data Target { spot: Spot, foreign: Patch }
 
 // Returns each target's whole light. If wild pixels prevent that, it's the rough one.
 pub fn measure_stars(
-  difference: Difference,
   detector: Detector,
   stamps: [Stamp],
   profile: Profile?,
@@ -222,7 +204,7 @@ pub fn measure_stars(
     targets.map(target => Light { flux: target.spot.flux, error: target.spot.flux_error })
   if targets.is_empty() { return lights }
   fitted = profile else return lights
-  photometer = Photometer(difference, detector, stamps, fitted) else return lights
+  photometer = Photometer(detector, stamps, fitted) else return lights
   neighbors = List.filled_by(targets.size, at => neighbors_of(targets, at))
 
   // Stars that are close need better fluxes than the rough ones, to take each other's light off.
@@ -230,14 +212,14 @@ pub fn measure_stars(
     if neighbors[at].is_empty() { continue }
     known = photometer.light_around(targets, lights, at, neighbors[at])
     star = photometer.profile.light_at(spot.x, spot.y, known.radius, spot.x_offset, spot.y_offset)
-    aperture = aperture_for(star, photometer.sky, difference, spot.x, spot.y) else continue
-    flux = aperture.signal(difference) - aperture.weights.dot(known)
+    aperture = aperture_for(star, photometer.sky, detector.difference, spot.x, spot.y) else continue
+    flux = aperture.signal(detector.difference) - aperture.weights.dot(known)
     if flux * spot.flux > 0.0 and flux.is_finite() { lights[at].flux = flux }
   }
 
   for at, Target { spot, .. } in targets {
     known = photometer.light_around(targets, lights, at, neighbors[at])
-    light = photometer.measure(difference, detector, spot, known) else continue
+    light = photometer.measure(detector, spot, known) else continue
 
     // A fit can turn the sign of something that's nothing like a star, such as a comet's edge.
     lights[at] = if light.flux * spot.flux > 0.0 {

@@ -1,6 +1,6 @@
 // Reads the difference along a straight line, as the height of a ridge that's as wide as a star.
 
-import ./aperture { Detector }
+import ./detector { Detector }
 import ./difference { Difference }
 import ./least_squares { Equations }
 import ./patch { median }
@@ -54,13 +54,8 @@ const sky_reach = 8
 const sky_step = 5
 
 // The cuts at each pixel along a part of the line, but for those whose middles are masked.
-pub fn Line.cuts(
-  self,
-  first: Int,
-  last: Int,
-  difference: Difference,
-  detector: Detector,
-) -> List<Cut> {
+pub fn Line.cuts(self, first: Int, last: Int, detector: Detector) -> List<Cut> {
+  difference = detector.difference
   radius = detector.bell().radius
   places = List.filled_by(last + 1 - first, at => first + at).filter(along => {
     (x, y) = @pixel_at(F64(along))
@@ -69,7 +64,7 @@ pub fn Line.cuts(
 
   if places.is_empty() { return [] }
   (x, y) = @pixel_at(F64(places[places.size / 2]))
-  (excess, gain) = (detector.excess.at(difference.pair, x, y), detector.kernel.at(x, y).sum())
+  (excess, gain) = (detector.excess_at(x, y), detector.gain_at(x, y))
   skies = places.map(along => @sky_beside(along, radius, difference))
   levels = List.filled_by(skies.size.ceil_div(sky_step), block => {
     middle = block * sky_step + sky_step / 2

@@ -2,8 +2,8 @@
 
 import math { pi }
 import random
-import ./aperture { Detector }
 import ./clearance { Clearance }
+import ./detector { Detector }
 import ./difference { Difference }
 import ./excess { Excess }
 import ./image { Image, Pair, pair_up }
@@ -121,17 +121,32 @@ pub fn match_of(reference: Picture, exposure: Picture, min_stars: Int = 20) -> M
 
 pub const plain_night = Night { seeing: 1.6 }
 
-// The kernel that turns `sharp_night` into `plain_night`, with the small errors of a good fit.
-pub fn true_detector() -> Detector {
-  sigma = plain_night.seeing
-  blur_variance = sigma * sigma - 1.1 * 1.1
-  bell = Patch.gaussian(5, blur_variance.sqrt())
+// The kernel that turns `sharp_night` into `plain_night`.
+pub fn true_kernel() -> Kernel {
+  bell = Patch.gaussian(5, true_blur_variance.sqrt())
   coefficients: List<Patch> = [bell.map(value => value / bell.sum())]
-  exact = Kernel { radius: 5, surface: Surface { width, height, degree: 0 }, coefficients }
+  Kernel { radius: 5, surface: Surface { width, height, degree: 0 }, coefficients }
+}
+
+const true_blur_variance = plain_night.seeing * plain_night.seeing - 1.1 * 1.1
+
+// Subtracts the pair with that kernel, which is given the small errors of a good fit to a grid of
+// stars.
+pub fn true_detector(pair: Pair) -> Detector {
+  (kernel, sigma) = (true_kernel(), plain_night.seeing)
   (reference, exposure) =
     (photograph(star_grid(0), sharp_night, 1), photograph(star_grid(0), plain_night, 2))
   Match { doubt, stamps, .. } = match_of(reference, exposure)
-  pair = pair_of(reference, exposure)
-  excess = Excess(Difference(pair, Clearance(pair), exact, 0.0), exact, sigma, stamps)
-  Detector { kernel: exact, doubt, excess, sigma, blur_variance, threshold: 5.0, tolerance: 0.01 }
+  grid = pair_of(reference, exposure)
+  excess = Excess(Difference(grid, Clearance(grid), kernel, 0.0), kernel, sigma, stamps)
+  Detector {
+    difference: Difference(pair, Clearance(pair), kernel, 0.0),
+    kernel,
+    doubt,
+    excess,
+    sigma,
+    blur_variance: true_blur_variance,
+    threshold: 5.0,
+    tolerance: 0.01,
+  }
 }

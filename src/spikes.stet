@@ -1,6 +1,7 @@
 // Tells a spike from a star, by what's left of a spot once the thin light has been taken out.
 
-import ./aperture { Aperture, Detector }
+import ./aperture { Aperture }
+import ./detector { Detector }
 import ./difference { Difference }
 import ./excess { Factors }
 import ./glow { Glow, LeftOut, smooth_shapes }
@@ -37,17 +38,11 @@ pub type Finding =
 pub data Verdict { finding: Finding, has_ray: Bool }
 
 // A change that's nearer to one of the `rivals` than to this spot is left to that one.
-pub fn Verdict.new(
-  spot: Spot,
-  rivals: [Spot],
-  backdrop: Backdrop,
-  difference: Difference,
-  detector: Detector,
-) -> Verdict {
-  hits = Hits(spot, backdrop.neighbors, difference, detector)
+pub fn Verdict.new(spot: Spot, rivals: [Spot], backdrop: Backdrop, detector: Detector) -> Verdict {
+  hits = Hits(spot, backdrop.neighbors, detector)
   Verdict {
-    finding: look_under(spot, rivals, hits, backdrop, difference, detector),
-    has_ray: has_ray(spot, hits, difference),
+    finding: look_under(spot, rivals, hits, backdrop, detector),
+    has_ray: has_ray(spot, hits, detector.difference),
   }
 }
 
@@ -64,22 +59,21 @@ fn look_under(
   rivals: [Spot],
   hits: Hits,
   backdrop: Backdrop,
-  difference: Difference,
   detector: Detector,
 ) -> Finding {
   foreign = hits.light.plus(backdrop.streaks)
-  is_suspect = may_have_made(hits.light, spot, difference, detector)
+  is_suspect = may_have_made(hits.light, spot, detector)
 
   // Beside a bright change, even a ray that misses a spot can make one out of that change's wings.
-  is_hemmed_in = has_ray(spot, hits, difference) and not backdrop.neighbors.is_blank()
+  is_hemmed_in = has_ray(spot, hits, detector.difference) and not backdrop.neighbors.is_blank()
   if not (is_suspect or is_hemmed_in) { return :star(Target { spot, foreign }) }
 
-  square = Square(spot, hits, backdrop, difference, detector)
-  if not is_suspect and square.has_light_of(spot, difference, detector) {
+  square = Square(spot, hits, backdrop, detector)
+  if not is_suspect and square.has_light_of(spot, detector) {
     return :star(Target { spot, foreign })
   }
 
-  remnant = square.remnant(rivals, difference, detector)
+  remnant = square.remnant(rivals, detector)
     else return :spike_beside(square.far_lead(rivals, detector) else return :spike)
 
   (u, v) = (remnant.x - spot.x, remnant.y - spot.y)
@@ -101,15 +95,10 @@ fn is_apart(u: Int, v: Int, hits: Hits) -> Bool {
 }
 
 // Looks again around a `lead`, and returns the change that's there as a spot of its own.
-pub fn uncover(
-  lead: Spot,
-  backdrop: Backdrop,
-  difference: Difference,
-  detector: Detector,
-) -> Target? {
-  if not difference.is_unmasked(lead.x, lead.y) { return none }
-  hits = Hits(lead, backdrop.neighbors, difference, detector)
-  spot = try Square(lead, hits, backdrop, difference, detector).remnant([], difference, detector)
+pub fn uncover(lead: Spot, backdrop: Backdrop, detector: Detector) -> Target? {
+  if not detector.difference.is_unmasked(lead.x, lead.y) { return none }
+  hits = Hits(lead, backdrop.neighbors, detector)
+  spot = try Square(lead, hits, backdrop, detector).remnant([], detector)
   if spot.steps_to(lead.x, lead.y) > 1 { return none }
   foreign = hits.light.plus(backdrop.streaks)
   centered =
@@ -124,9 +113,9 @@ const min_thin_share = 1.0 / 3.0
 // judged again without any risk of losing a real change.
 const min_dip = 9.0
 
-fn may_have_made(thin: Patch, spot: Spot, difference: Difference, detector: Detector) -> Bool {
+fn may_have_made(thin: Patch, spot: Spot, detector: Detector) -> Bool {
   bell = Patch.gaussian(detector.bell().radius, detector.sigma, spot.x_offset, spot.y_offset)
-  weights = Aperture(difference, bell, spot.x, spot.y).weights
+  weights = Aperture(detector.difference, bell, spot.x, spot.y).weights
   core = thin.cropped(bell.radius)
   weights.dot(core) * bell.sum() / weights.dot(weights) / spot.flux >= min_thin_share
     or spot.significance >= min_dip and core.sum() / spot.flux <= -1.0
@@ -146,19 +135,13 @@ data Square {
   variance: Patch,
 }
 
-fn Square.new(
-  spot: Spot,
-  hits: Hits,
-  backdrop: Backdrop,
-  difference: Difference,
-  detector: Detector,
-) -> Square {
-  pair = difference.pair
+fn Square.new(spot: Spot, hits: Hits, backdrop: Backdrop, detector: Detector) -> Square {
+  pair = detector.difference.pair
   (x, y, radius) = (spot.x, spot.y, hits.rest.radius)
   rest = hits.rest.less(backdrop.streaks)
   level = median(rest.known())
-  excess = least_excess(rest.map(light => light - level), x, y, difference, detector)
-  gain = detector.kernel.at(x, y).sum()
+  excess = least_excess(rest.map(light => light - level), x, y, detector)
+  gain = detector.gain_at(x, y)
 
   // A track, or the reference's thin light, takes its own noise with it.
   (usual_new, usual_old) = (
@@ -201,15 +184,9 @@ const max_overstated = 0.7
 
 // Many cosmic rays can hide from the detector that the noise is overstated, and then a change under
 // one would seem weaker than it is. So this also looks at the scatter of the `rises` around (x, y).
-fn least_excess(
-  rises: Patch,
-  x: Int,
-  y: Int,
-  difference: Difference,
-  detector: Detector,
-) -> Factors {
-  excess = detector.excess.at(difference.pair, x, y)
-  precision = difference.noise_around(x, y, rises.radius).map(noise => noise.powi(-2))
+fn least_excess(rises: Patch, x: Int, y: Int, detector: Detector) -> Factors {
+  excess = detector.excess_at(x, y)
+  precision = detector.difference.noise_around(x, y, rises.radius).map(noise => noise.powi(-2))
   squares = rises.times(rises).times(precision).known()
   if squares.is_empty() { return excess }
   share = median(squares) / median_square
@@ -222,13 +199,12 @@ const min_own_share = 1.0 / 3.0
 const min_own_contrast = 3.5
 
 // Whether the square's own spot still shows.
-fn Square.has_light_of(self, spot: Spot, difference: Difference, detector: Detector) -> Bool {
+fn Square.has_light_of(self, spot: Spot, detector: Detector) -> Bool {
   bell = Patch.gaussian(detector.bell().radius, detector.sigma, spot.x_offset, spot.y_offset)
-  aperture = Aperture(difference, bell, @x, @y)
+  aperture = Aperture(detector.difference, bell, @x, @y)
   squares = aperture.weights.times(aperture.weights)
   signal = spot.flux.sign() * bell.dot(@rises.cropped(bell.radius))
-  variance =
-    squares.dot(@variance.cropped(bell.radius)) + @allowance(aperture, difference.pair, detector)
+  variance = squares.dot(@variance.cropped(bell.radius)) + @allowance(aperture, detector)
   signal * bell.sum() / squares.sum() >= min_own_share * spot.flux.abs()
     or signal >= min_own_contrast * variance.sqrt()
 }
@@ -268,7 +244,7 @@ const min_remnant = 6.3
 const min_contrast = 4.6
 
 // The strongest real change that's left, unless another spot stands for it.
-fn Square.remnant(self, rivals: [Spot], difference: Difference, detector: Detector) -> Spot? {
+fn Square.remnant(self, rivals: [Spot], detector: Detector) -> Spot? {
   bell = detector.bell()
   Sums { signals, variances, contrasts } = Sums(@rises, @variance, bell)
   if contrasts.values.all(contrast => contrast < min_contrast) { return none }
@@ -277,7 +253,7 @@ fn Square.remnant(self, rivals: [Spot], difference: Difference, detector: Detect
   for (u, v) in contrasts.peaks(min_contrast).sorted_by(((u, v)) => -contrasts.at(u, v)) {
     if not @may_claim(u, v, rivals) or @rest.at(u, v).is_nan() { continue }
     seen = usable.at(u, v) / bell.dot(bell)
-    allowance = @allowance(Aperture(difference, bell, @x + u, @y + v), difference.pair, detector)
+    allowance = @allowance(Aperture(detector.difference, bell, @x + u, @y + v), detector)
     error = (variances.at(u, v) + seen * seen * allowance).sqrt()
     if signals.at(u, v).abs() < max(min_remnant * seen.sqrt(), min_contrast) * error { continue }
     flux = signals.at(u, v) * bell.sum() / usable.at(u, v)
@@ -288,7 +264,7 @@ fn Square.remnant(self, rivals: [Spot], difference: Difference, detector: Detect
     }
   }
 
-  @remnant_on_glow(rivals, difference, detector)
+  @remnant_on_glow(rivals, detector)
 }
 
 // A bright track's spot can lie far along it from a change that it has hit. This is the strongest
@@ -317,40 +293,36 @@ fn Square.is_nearest(self, u: Int, v: Int, rivals: [Spot]) -> Bool {
 
 // The variance that steady light and the backdrop may add to the signal of an aperture inside the
 // square.
-fn Square.allowance(self, aperture: Aperture, pair: Pair, detector: Detector) -> F64 {
+fn Square.allowance(self, aperture: Aperture, detector: Detector) -> F64 {
   gained = @hits.exposure.padded(@backdrop.neighbors.radius).plus(@backdrop.neighbors)
   steady = aperture.above_sky((x, y) => {
-    pair.exposure.pixel_at(x, y) - gained.at(x - @x, y - @y) - @rest.at(x - @x, y - @y)
+    detector.difference.pair.exposure.pixel_at(x, y)
+      - gained.at(x - @x, y - @y)
+      - @rest.at(x - @x, y - @y)
   })
 
   unsure = @backdrop.error().around(aperture.x - @x, aperture.y - @y, aperture.weights.radius)
   (detector.tolerance * steady).powi(2)
     + aperture.weights.dot(unsure).powi(2)
-    + @kernel_variance(aperture, pair, detector)
-    + aperture.glow_variance(pair, detector.kernel)
-    + aperture.halo(pair, detector, (x, y) => gained.at(x - @x, y - @y)).powi(2)
+    + @kernel_variance(aperture, detector)
+    + aperture.glow_variance(detector)
+    + aperture.halo(detector, (x, y) => gained.at(x - @x, y - @y)).powi(2)
 }
 
-fn Square.kernel_variance(self, aperture: Aperture, pair: Pair, detector: Detector) -> F64 {
+fn Square.kernel_variance(self, aperture: Aperture, detector: Detector) -> F64 {
   Aperture { x, y, weights } = aperture
   reach = weights.radius + detector.kernel.radius
-  starlight =
-    starlight_around(pair, x, y, reach).less(@hits.reference.around(x - @x, y - @y, reach))
+  starlight = starlight_around(detector.difference.pair, x, y, reach)
+    .less(@hits.reference.around(x - @x, y - @y, reach))
   aperture.kernel_variance_on(starlight, detector)
 }
 
 // The same search, once the glow of a galaxy or a bright star has been fitted.
-fn Square.remnant_on_glow(
-  self,
-  rivals: [Spot],
-  difference: Difference,
-  detector: Detector,
-) -> Spot? {
+fn Square.remnant_on_glow(self, rivals: [Spot], detector: Detector) -> Spot? {
   radius = @rises.radius
   known = @hits.light.plus(@backdrop.streaks).plus(@backdrop.neighbors.cropped(radius))
   left_out = LeftOut { difference: known, reference: @hits.reference }
   glow = try Glow(
-    difference,
     detector,
     smooth_shapes(radius),
     @hits.exposure.plus(@backdrop.error()),
@@ -366,7 +338,7 @@ fn Square.remnant_on_glow(
     (weights, glow_variance) = glow.weights_for(star.scaled(1.0 / star.sum()))
     variance = glow_variance
       + weights.times(weights).dot(@variance)
-      + @kernel_variance(Aperture { x: @x, y: @y, weights }, difference.pair, detector)
+      + @kernel_variance(Aperture { x: @x, y: @y, weights }, detector)
     flux = weights.dot(rest)
     if glow.is_borrowed(star, flux / star.sum(), u, v) { continue }
     if flux.abs() >= min_remnant * variance.sqrt() {

@@ -1,9 +1,9 @@
 // Lists the significant spots in a difference image, with a filter shaped like a star.
 
 import math { dot, tau }
-import ./aperture { Aperture, Detector }
+import ./aperture { Aperture }
 import ./background { background }
-import ./difference { Difference }
+import ./detector { Detector }
 import ./glow { Glow, Lead, Sighting, smooth_shapes }
 import ./least_squares { add_scaled }
 import ./patch { Patch, is_peak, vertex }
@@ -55,12 +55,13 @@ pub fn Spot.place(self) -> (F64, F64) { (F64(@x) + @x_offset, F64(@y) + @y_offse
 pub fn Spot.steps_to(self, x: Int, y: Int) -> Int { max((@x - x).abs(), (@y - y).abs()) }
 
 // Returns the spots, the most significant first, with rough fluxes.
-pub fn find_spots(difference: Difference, detector: Detector) -> List<Spot> {
-  claim every spot in result { difference.is_unmasked(spot.x, spot.y) }
+pub fn find_spots(detector: Detector) -> List<Spot> {
+  claim every spot in result { detector.difference.is_unmasked(spot.x, spot.y) }
   claim every spot in result {
     spot.significance >= detector.threshold and spot.kind != :watched
   }
 
+  difference = detector.difference
   pair = difference.pair
   bell = detector.bell()
   radius = bell.radius
@@ -77,45 +78,36 @@ pub fn find_spots(difference: Difference, detector: Detector) -> List<Spot> {
       if top * top < screen * screen * pair.exposure.variance_at(x, y) { continue }
       if not is_peak(radius / 2, (dx, dy) => top.sign() * response.at(x + dx, y + dy)) { continue }
 
-      if measure_peak(difference, detector, response, radius, x, y) is some(spot) {
-        spots.push(spot)
-      }
+      if measure_peak(detector, response, radius, x, y) is some(spot) { spots.push(spot) }
     }
   }
 
-  search_glows(difference, detector, response, spots).sorted_by(spot => -spot.significance)
+  search_glows(detector, response, spots).sorted_by(spot => -spot.significance)
 }
 
 // A sky that's left in the difference has kinks, which add this much to the error of a spot on it.
 const kink_allowance = 1.04
 
 // Fits a star's shape to the peak at (x, y), and returns it if it's significant.
-fn measure_peak(
-  difference: Difference,
-  detector: Detector,
-  response: Response,
-  radius: Size,
-  x: Int,
-  y: Int,
-) -> Spot? {
+fn measure_peak(detector: Detector, response: Response, radius: Size, x: Int, y: Int) -> Spot? {
   claim if result is some(spot) {
     spot.x == x and spot.y == y and spot.significance >= detector.threshold and spot.kind == :star
   }
 
-  pair = difference.pair
+  difference = detector.difference
   x_offset = vertex(response.at(x - 1, y), response.at(x, y), response.at(x + 1, y))
   y_offset = vertex(response.at(x, y - 1), response.at(x, y), response.at(x, y + 1))
   bell = Patch.gaussian(radius, detector.sigma, x_offset, y_offset)
   aperture = Aperture(difference, bell, x, y)
   signal = aperture.signal(difference)
-  own_variance = detector.excess.at(pair, x, y).exposure * aperture.variance(pair.exposure)
+  own_variance = detector.excess_at(x, y).exposure * aperture.variance(difference.pair.exposure)
 
   // Most peaks are only noise, and can be told from that before the slower errors are worked out.
   if signal.abs() < detector.threshold * own_variance.sqrt() { return none }
-  variance = aperture.noise_variance(pair, detector)
+  variance = aperture.noise_variance(detector)
     + (detector.tolerance * aperture.steady_above_sky(difference)).powi(2)
-    + aperture.glow_variance(pair, detector.kernel)
-  halo = aperture.halo(pair, detector, (_, _) => 0.0)
+    + aperture.glow_variance(detector)
+  halo = aperture.halo(detector, (_, _) => 0.0)
   if signal.abs() < detector.threshold * variance.sqrt().hypot(halo) { return none }
 
   // What's left of the sky, or a brilliant star's far wings, would lift noise over the threshold.
@@ -125,7 +117,7 @@ fn measure_peak(
   if signal.sign() * rise < detector.threshold * error.hypot(halo) { return none }
 
   // So it's no halo. Its own light leaves none either, and mustn't count against it.
-  steady_halo = aperture.halo(pair, detector, (u, v) => difference.pixel_at(u, v))
+  steady_halo = aperture.halo(detector, (u, v) => difference.pixel_at(u, v))
   significance = signal.sign() * rise / error.hypot(min(halo, steady_halo))
   if not (significance >= detector.threshold) { return none }
 
@@ -137,14 +129,9 @@ fn measure_peak(
 
 // `spots` have outshone any glow that might lie under them. This fits the glows, and adds the spots
 // that stand clear of them.
-fn search_glows(
-  difference: Difference,
-  detector: Detector,
-  take response: Response,
-  take spots: List<Spot>,
-) -> List<Spot> {
-  proved require every spot in spots { is_listable(spot, difference, detector.threshold) }
-  claim every spot in result { is_listable(spot, difference, detector.threshold) }
+fn search_glows(detector: Detector, take response: Response, take spots: List<Spot>) -> List<Spot> {
+  proved require every spot in spots { is_listable(spot, detector) }
+  claim every spot in result { is_listable(spot, detector) }
 
   bell = detector.bell()
   smooth = smooth_shapes(2 * bell.radius)
@@ -152,18 +139,17 @@ fn search_glows(
   // A spot whose error is mostly allowances may be measured far better against its glow.
   for at in 0..spots.size {
     Spot { x, y, significance, .. } = spots[at]
-    noise = (bell.dot(bell) * difference.pair.exposure.variance_at(x, y)).sqrt()
+    noise = (bell.dot(bell) * detector.difference.pair.exposure.variance_at(x, y)).sqrt()
     if response.at(x, y).abs() < 2.0 * significance * noise { continue }
     others = spots[..at] + spots[at + 1..]
-    spots[at] =
-      measure_on_glow(difference, detector, smooth, others, x, y, 1.5 * significance) else continue
+    spots[at] = measure_on_glow(detector, smooth, others, x, y, 1.5 * significance) else continue
   }
 
   for spot in spots { response.erase(spot.x, spot.y, bell.radius) }
   var leads = List<Lead>()
-  for (x, y) in glowing_places(difference, detector, response) {
+  for (x, y) in glowing_places(detector, response) {
     listed = light_of(spots, detector.sigma, smooth[0].radius, x, y)
-    glow = Glow(difference, detector, smooth, listed, x, y) else continue
+    glow = Glow(detector, smooth, listed, x, y) else continue
 
     // The margin allows for a star that's far from the middle of the fit.
     leads += glow.leads(detector, 0.8 * detector.threshold)
@@ -172,31 +158,26 @@ fn search_glows(
   // A star bends the fit, which makes weaker leads around it, so the strongest go first.
   for Lead { x, y, .. } in leads.sorted_by(lead => -lead.contrast) {
     is_known = spots.any(spot => spot.steps_to(x, y) <= bell.radius / 2 + 1)
-    if is_known or not difference.is_unmasked(x, y) { continue }
-    spots.push(
-      measure_on_glow(difference, detector, smooth, spots, x, y, detector.threshold) else continue
-    )
+    if is_known or not detector.difference.is_unmasked(x, y) { continue }
+    spots.push(measure_on_glow(detector, smooth, spots, x, y, detector.threshold) else continue)
   }
 
   spots
 }
 
-pub spec fn is_listable(spot: Spot, difference: Difference, threshold: F64) -> Bool {
-  difference.is_unmasked(spot.x, spot.y)
-    and spot.significance >= threshold
+pub spec fn is_listable(spot: Spot, detector: Detector) -> Bool {
+  detector.difference.is_unmasked(spot.x, spot.y)
+    and spot.significance >= detector.threshold
     and spot.kind != :watched
 }
 
 // Cuts the field into tiles that fit inside the bell. Of each one where the response is more than
 // noise, returns the unmasked pixel that's nearest its middle.
-fn glowing_places(
-  difference: Difference,
-  detector: Detector,
-  response: Response,
-) -> List<(Int, Int)> {
+fn glowing_places(detector: Detector, response: Response) -> List<(Int, Int)> {
+  difference = detector.difference
   pair = difference.pair
   bell = detector.bell()
-  gain = detector.kernel.at(pair.width / 2, pair.height / 2).sum()
+  gain = detector.gain_at(pair.width / 2, pair.height / 2)
   limit = detector.threshold.powi(2) * bell.dot(bell)
   side = bell.side() - 2
   var corners = Set<(Int, Int)>()
@@ -205,7 +186,7 @@ fn glowing_places(
       square = response.at(x, y).powi(2)
       if not (square >= limit * pair.variance_at(x, y, gain)) { continue }
       if not difference.is_unmasked(x, y) { continue }
-      if square >= limit * detector.excess.at(pair, x, y).variance_at(pair, x, y, gain) {
+      if square >= limit * detector.excess_at(x, y).variance_at(pair, x, y, gain) {
         corners.add((x - x % side, y - y % side))
       }
     }
@@ -233,7 +214,6 @@ fn light_of(spots: [Spot], sigma: F64, radius: Size, x: Int, y: Int) -> Patch {
 // Fits a star and the glow around an unmasked pixel, and returns the star if its significance
 // reaches `limit` as well as the threshold.
 fn measure_on_glow(
-  difference: Difference,
   detector: Detector,
   smooth: [Patch],
   others: [Spot],
@@ -241,19 +221,19 @@ fn measure_on_glow(
   near_y: Int,
   limit: F64,
 ) -> Spot? {
-  claim if result is some(spot) { is_listable(spot, difference, detector.threshold) }
+  claim if result is some(spot) { is_listable(spot, detector) }
 
+  difference = detector.difference
   listed = light_of(others, detector.sigma, smooth[0].radius, near_x, near_y)
-  glow = try Glow(difference, detector, smooth, listed, near_x, near_y)
+  glow = try Glow(detector, smooth, listed, near_x, near_y)
   Sighting { x, y, x_offset, y_offset, flux, aperture, response, glow_variance, lumpiness } =
     try glow.sighting(detector, limit)
   if not difference.is_unmasked(x, y) { return none }
-  variance = aperture.noise_variance(difference.pair, detector) + glow_variance
+  variance = aperture.noise_variance(detector) + glow_variance
 
   // Where the light isn't smooth, as beside a trail, the star has to stand out from its lumps too.
   plain = Aperture(difference, detector.bell(), x, y)
-  error = (variance * max(lumpiness, 1.0)).sqrt()
-    .hypot(response * plain.edge_error(difference.pair, detector))
+  error = (variance * max(lumpiness, 1.0)).sqrt().hypot(response * plain.edge_error(detector))
   significance = aperture.signal(difference).abs() / error
   if significance < limit or not (significance >= detector.threshold) { return none }
   (is_near_mask, flux_error) = (plain.weights.values.has(0.0), flux.abs() / significance)

@@ -1,4 +1,3 @@
-import ./clearance { Clearance }
 import ./scenes {
   Night, Picture, Source, height, index, pair_of, photograph, plain_night, sharp_night, stamps_of,
   star_grid, true_detector, width,
@@ -9,9 +8,7 @@ const night = plain_night
 const sigma = night.seeing
 
 fn spots_between(reference: Picture, exposure: Picture) -> List<Spot> {
-  pair = pair_of(reference, exposure)
-  detector = true_detector()
-  find_spots(Difference(pair, Clearance(pair), detector.kernel, 0.0), detector)
+  find_spots(true_detector(pair_of(reference, exposure)))
 }
 
 test "the stars' width is measured" {
@@ -50,14 +47,13 @@ test "an empty sky's fluxes scatter by their errors, even from a noisy reference
   reference = photograph([], Night { ..sharp_night, sky: each(10.0, 2500.0) }, 1)
   exposure = photograph([], night, 2)
   pair = pair_of(reference, exposure)
-  detector = true_detector()
-  difference = Difference(pair, Clearance(pair), detector.kernel, 0.0)
+  detector = true_detector(pair)
+  difference = detector.difference
   var ratios = List<F64>()
   for y in 5..height - 5 by 7 {
     for x in 5..width - 5 by 7 {
       aperture = Aperture(difference, Patch.gaussian(5, sigma), x, y)
-      variance =
-        aperture.variance(pair.exposure) + aperture.reference_variance(pair, detector.kernel)
+      variance = aperture.variance(pair.exposure) + aperture.reference_variance(detector)
       ratios.push(aperture.signal(difference) / variance.sqrt())
     }
   }

@@ -1,7 +1,7 @@
 // Finds the straight streaks that satellites leave, each of which gives a row of spots.
 
 import math { pi, tau }
-import ./aperture { Detector }
+import ./detector { Detector }
 import ./difference { Difference }
 import ./patch { Patch, median }
 import ./ridge { Cut, Line, smooth_heights }
@@ -31,11 +31,11 @@ fn Trail.ends(self) -> [(F64, F64); 2] {
 }
 
 // Follows each spot that may be a piece of a trail, the most significant first.
-pub fn find_trails(spots: [Spot], difference: Difference, detector: Detector) -> List<Trail> {
+pub fn find_trails(spots: [Spot], detector: Detector) -> List<Trail> {
   var trails = List<Trail>()
   for spot in spots {
     if spot.flux < 0.0 or trails.any(trail => trail.has(spot)) { continue }
-    trail = trail_through(spot, difference, detector) else continue
+    trail = trail_through(spot, detector) else continue
 
     // A star just past a trail may lead to it too.
     if not trail.has(spot) { continue }
@@ -156,27 +156,26 @@ const min_glimpse = 0.9
 const max_rough_unevenness = 0.45
 
 // A trail shows itself by a streak that's clear of the noise, or by a fainter stretch that's even.
-fn trail_through(spot: Spot, difference: Difference, detector: Detector) -> Trail? {
-  rough = brightest_line(spot, difference, detector.sigma)
+fn trail_through(spot: Spot, detector: Detector) -> Trail? {
+  rough = brightest_line(spot, detector.difference, detector.sigma)
   for at, (length_in_sigmas, min_height) in stretches {
     count = (length_in_sigmas * detector.sigma).to_int_clamped(min_stretch, search_reach)
-    cuts = cuts_for(rough, count, difference, detector)
+    cuts = cuts_for(rough, count, detector)
 
     // Most spots are stars, with nothing along any line.
     if cuts.count(cut => cut.height > min_glimpse * cut.pixel_variance.sqrt()) < 2 * count / 3 {
       return none
     }
 
-    if at == 0 and follow_streak(rough, cuts, difference, detector) is some(trail) { return trail }
+    if at == 0 and follow_streak(rough, cuts, detector) is some(trail) { return trail }
 
     first_look = evenest_stretch(cuts, count, min_height) else continue
     if not (first_look.unevenness() < max_rough_unevenness) { continue }
     line = rough.refitted(first_look.cuts, detector.sigma) else continue
-    stretch =
-      evenest_stretch(cuts_for(line, count, difference, detector), count, min_height) else continue
+    stretch = evenest_stretch(cuts_for(line, count, detector), count, min_height) else continue
     if stretch.is_even(detector.sigma)
         and are_like_a_trail(stretch.cuts)
-        and follow(line, stretch.cuts, difference, detector, is_even: true) is some(trail) {
+        and follow(line, stretch.cuts, detector, is_even: true) is some(trail) {
       return trail
     }
   }
@@ -185,20 +184,20 @@ fn trail_through(spot: Spot, difference: Difference, detector: Detector) -> Trai
 }
 
 // Follows any streak that the cuts show by the line's own point.
-fn follow_streak(rough: Line, cuts: [Cut], difference: Difference, detector: Detector) -> Trail? {
+fn follow_streak(rough: Line, cuts: [Cut], detector: Detector) -> Trail? {
   streak = read_cuts(cuts, detector.sigma)
     .filter(reading => reading.is_streak())
     .map(reading => reading.cut)
   if not streak.any(cut => cut.along.abs() <= max_detour) { return none }
-  follow(try rough.refitted(streak, detector.sigma), streak, difference, detector, is_even: false)
+  follow(try rough.refitted(streak, detector.sigma), streak, detector, is_even: false)
 }
 
 // The cuts that a stretch of `count` of them may take in, around the line's own point.
-fn cuts_for(line: Line, count: Size, difference: Difference, detector: Detector) -> List<Cut> {
+fn cuts_for(line: Line, count: Size, detector: Detector) -> List<Cut> {
   reach = min(count + max_detour, search_reach)
-  near = line.cuts(-reach, reach, difference, detector)
+  near = line.cuts(-reach, reach, detector)
   if near.count(cut => cut.is_whole) == 2 * reach + 1 { return near }
-  line.cuts(-search_reach, search_reach, difference, detector)
+  line.cuts(-search_reach, search_reach, detector)
 }
 
 const direction_count = 90
@@ -306,18 +305,12 @@ fn are_like_a_trail(cuts: [Cut]) -> Bool {
 
 // Follows some of a trail's cuts both ways until its light ends, and corrects the line as it goes.
 // `is_even` says whether that `seed` was found as an even stretch.
-fn follow(
-  rough: Line,
-  seed: [Cut],
-  difference: Difference,
-  detector: Detector,
-  is_even: Bool,
-) -> Trail? {
+fn follow(rough: Line, seed: [Cut], detector: Detector, is_even: Bool) -> Trail? {
   var line = rough, first = seed[0].along, last = seed[seed.size - 1].along
   (middle, height) = (seed[seed.size / 2].along, median(seed.map(cut => cut.height)))
   loop {
     reach = last - first + search_reach
-    cuts = line.cuts(first - reach, last + reach, difference, detector)
+    cuts = line.cuts(first - reach, last + reach, detector)
     readings = read_cuts(cuts, detector.sigma)
     split = cuts.partition_point(cut => cut.along < middle)
     before = walk(readings[..split].reversed(), height, detector.sigma)
@@ -342,7 +335,7 @@ fn follow(
     (shares, flicker) = light_along(steps, 2 * radius)
     return Trail {
       line,
-      profile: line.profile(lit, cut => shares[cut.along - first], 3 * radius, difference),
+      profile: line.profile(lit, cut => shares[cut.along - first], 3 * radius, detector.difference),
       sigma: detector.sigma,
       seen: steps.filter(step => step.sight != :broken).map(step => step.reading.cut.along),
       start: if low > 0 { min(cuts[low - 1].along + radius, first) } else { first - reach },

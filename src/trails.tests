@@ -1,4 +1,3 @@
-import ./clearance { Clearance }
 import ./scenes {
   Picture, Source, index, pair_of, photograph, plain_night, sharp_night, streak, true_detector,
 }
@@ -7,12 +6,11 @@ import ./spots { find_spots }
 // One spot for each trail in the exposure, and how many spots are no trail's pieces.
 fn trails_in(exposure: Picture) -> (List<Spot>, Int) {
   reference = photograph([], sharp_night, 1)
-  (pair, detector) = (pair_of(reference, exposure), true_detector())
-  difference = Difference(pair, Clearance(pair), detector.kernel, 0.0)
-  spots = find_spots(difference, detector)
-  trails = find_trails(spots, difference, detector)
+  detector = true_detector(pair_of(reference, exposure))
+  spots = find_spots(detector)
+  trails = find_trails(spots, detector)
   listed = trails.filter_map(trail => {
-    trail.spot(try spots.first_where(spot => trail.has(spot)), difference)
+    trail.spot(try spots.first_where(spot => trail.has(spot)), detector.difference)
   })
 
   (listed, spots.count(spot => not trails.any(trail => trail.has(spot))))

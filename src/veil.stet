@@ -1,9 +1,8 @@
 // Measures the cloud that the kernel hasn't followed at one place, by the stars around it. Such a
 // cloud may be too thin to get any star listed, and still dim a watched one by many errors.
 
-import ./aperture { Detector }
 import ./cloud { Witness, find_witnesses, nearest }
-import ./difference { Difference }
+import ./detector { Detector }
 import ./spikes { max_stray }
 import ./trails { Trail }
 
@@ -11,9 +10,11 @@ import ./trails { Trail }
 // curves, which is 0 on a clear night.
 pub type Veil { witnesses: List<Witness>, bend: F64 }
 
-// Steady stars' changes have this `scatter` beyond their noise.
-pub fn Veil.new(difference: Difference, detector: Detector, trails: [Trail], scatter: F64) -> Veil {
-  all = find_witnesses(difference, Detector { ..detector, tolerance: scatter }, trails)
+// Steady stars' changes have this `scatter` beyond their noise. The witnesses' errors go by that,
+// as a watched flux's error does. The tolerance is only its upper limit, and would hide a cloud
+// that's thinner than that but still many errors deep on a bright star.
+pub fn Veil.new(detector: Detector, trails: [Trail], scatter: F64) -> Veil {
+  all = find_witnesses(detector, trails, scatter)
   usual = typical_change(all)
   Veil {
     witnesses: all.map(witness => Witness { ..witness, change: witness.change - usual }),

@@ -1,6 +1,7 @@
 // Measures the places on the caller's watch list, whether or not anything was found there.
 
-import ./aperture { Aperture, Detector }
+import ./aperture { Aperture }
+import ./detector { Detector }
 import ./difference { Difference }
 import ./hits { Hits }
 import ./neighbors { masked_light }
@@ -19,12 +20,7 @@ pub data Place { x: F64, y: F64 }
 
 // What the rest of the job has found. `stamps` are the fitted stars', and `changes` are the stars
 // that have changed, with their whole light.
-pub data Findings {
-  detector: Detector,
-  stamps: List<Stamp>,
-  changes: List<Spot>,
-  trails: List<Trail>,
-}
+pub data Findings { stamps: List<Stamp>, changes: List<Spot>, trails: List<Trail> }
 
 // Whether the spot is a watched one, exactly at the place that has its number.
 pub spec fn is_watching(spot: Spot, places: [Place]) -> Bool {
@@ -56,15 +52,16 @@ pub spec fn are_in_order(watched: [Spot]) -> Bool {
 const crowd_rounds = 2
 
 // Returns a spot for each place that can be measured, in order.
-pub fn measure_places(places: [Place], difference: Difference, findings: Findings) -> List<Spot> {
-  claim every spot in result { is_sound(spot, places, difference) }
+pub fn measure_places(places: [Place], detector: Detector, findings: Findings) -> List<Spot> {
+  claim every spot in result { is_sound(spot, places, detector.difference) }
   claim are_in_order(result)
 
+  difference = detector.difference
   if places.is_empty() { return [] }
-  Findings { detector, stamps, trails, .. } = findings
+  Findings { stamps, trails, .. } = findings
   profile = Profile(difference.pair, stamps, detector.sigma) else return []
-  photometer = Photometer(difference, detector, stamps, profile) else return []
-  veil = Veil(difference, detector, trails, photometer.scatter)
+  photometer = Photometer(detector, stamps, profile) else return []
+  veil = Veil(detector, trails, photometer.scatter)
   var watched = List<Spot>()
   for number, place in places {
     invariant every item in watched {
@@ -73,8 +70,8 @@ pub fn measure_places(places: [Place], difference: Difference, findings: Finding
 
     invariant are_in_order(watched)
 
-    spot = unmeasured_spot(place, number, difference, detector) else continue
-    watched.push(measured(spot, [], photometer, veil, difference, findings) else continue)
+    spot = unmeasured_spot(place, number, detector) else continue
+    watched.push(measured(spot, [], photometer, veil, detector, findings) else continue)
   }
 
   // Places that are close take each other's light off, even if it's too faint to be listed.
@@ -86,7 +83,7 @@ pub fn measure_places(places: [Place], difference: Difference, findings: Finding
     watched = watched.map(spot => {
       faint = crowd.beside(spot)
       if faint.is_empty() { return spot }
-      measured(spot, faint, photometer, veil, difference, findings) else spot
+      measured(spot, faint, photometer, veil, detector, findings) else spot
     })
   }
 
@@ -94,9 +91,9 @@ pub fn measure_places(places: [Place], difference: Difference, findings: Finding
 }
 
 // The place's spot, with no light yet. There's none unless its nearest pixel is an unmasked one.
-fn unmeasured_spot(place: Place, number: Int, difference: Difference, detector: Detector) -> Spot? {
+fn unmeasured_spot(place: Place, number: Int, detector: Detector) -> Spot? {
   (x, y) = (try place.x.round().to_int(), try place.y.round().to_int())
-  if not difference.is_unmasked(x, y) { return none }
+  if not detector.difference.is_unmasked(x, y) { return none }
   Spot {
     x,
     y,
@@ -104,7 +101,7 @@ fn unmeasured_spot(place: Place, number: Int, difference: Difference, detector: 
     y_offset: place.y - F64(y),
     flux: 0.0,
     significance: 0.0,
-    is_near_mask: Aperture(difference, detector.bell(), x, y).weights.values.has(0.0),
+    is_near_mask: Aperture(detector.difference, detector.bell(), x, y).weights.values.has(0.0),
     flux_error: 0.0,
     kind: :watched,
     watch_number: number,
@@ -124,7 +121,7 @@ fn measured(
   faint: [Spot],
   photometer: Photometer,
   veil: Veil,
-  difference: Difference,
+  detector: Detector,
   findings: Findings,
 ) -> Spot? {
   claim if result is some(lit) {
@@ -136,26 +133,26 @@ fn measured(
     })
   }
 
-  Findings { detector, changes, trails, .. } = findings
+  Findings { changes, trails, .. } = findings
   radius = detector.square_radius()
   neighbors = changes.filter(star => {
     star.steps_to(spot.x, spot.y) <= 2 * radius and distance(star, spot) >= max_stray
   })
 
-  masked = masked_light(spot, radius + thin_margin, photometer.profile, difference, detector)
+  masked = masked_light(spot, radius + thin_margin, photometer.profile, detector)
   wide = photometer.with_stars(masked, spot, neighbors + faint)
   beside = wide.cropped(radius)
   streaks = trail_light(trails, spot.x, spot.y, radius)
-  (shade, shade_error) = shade_around(spot, radius, veil, difference)
-  others = Hits(spot, wide, difference, detector).light.plus(streaks).plus(beside).plus(shade)
-  Light { flux, error } = try photometer.measure(difference, detector, spot, others)
+  (shade, shade_error) = shade_around(spot, radius, veil, detector.difference)
+  others = Hits(spot, wide, detector).light.plus(streaks).plus(beside).plus(shade)
+  Light { flux, error } = try photometer.measure(detector, spot, others)
 
   // What's left of those is nothing to a star that's listed, but may outshine a faint one.
   unsure = beside
     .map(level => star_misfit * level.abs())
     .plus(trail_error(trails, spot.x, spot.y, radius, trail_misfit))
     .plus(shade_error)
-  flux_error = error.hypot(try photometer.worst_error(difference, spot, unsure))
+  flux_error = error.hypot(try photometer.worst_error(detector.difference, spot, unsure))
   Spot { ..spot, flux, flux_error, significance: flux.abs() / flux_error }
 }
 
