@@ -1,10 +1,12 @@
 // Turns the spots that were found into the list that's reported: each gets its kind, each trail's
 // pieces become one spot, and each star gets its whole light.
 
+import ./change { Change }
 import ./detector { Detector }
 import ./neighbors { judge_spots }
 import ./photometry { Target, measure_stars }
 import ./profile { Profile }
+import ./spikes { Uncovered }
 import ./spots { Spot, is_listable }
 import ./stars { Stamp }
 import ./trails { Trail }
@@ -13,7 +15,7 @@ pub data Catalog {
   spots: List<Spot>,
   // Each star with its whole light, at the place where it was measured. That's not its spot's, if a
   // ray has drawn that away.
-  changes: List<Spot>,
+  changes: List<Change>,
 }
 
 // `spots` and the result's come most significant first. `stamps` are the fitted stars'.
@@ -54,10 +56,10 @@ pub fn describe_spots(
     }
   }
 
-  for target in judgment.uncovered {
+  for Uncovered { spot: found, target } in judgment.uncovered {
     invariant every item in described { is_listable(item, detector) and is_as_found(item, spots) }
 
-    spot = Spot { ..target.spot, kind: :star }
+    spot = Spot { ..found, kind: :star }
     if not (difference.is_unmasked(spot.x, spot.y) and spot.significance >= detector.threshold) {
       continue
     }
@@ -68,13 +70,13 @@ pub fn describe_spots(
     described.push(spot)
   }
 
-  var changes = List<Spot>()
+  var changes = List<Change>()
   for index, light in measure_stars(detector, stamps, profile, targets) {
     invariant every item in described { is_listable(item, detector) and is_as_found(item, spots) }
 
     at = places[index]
     described[at] = Spot { ..described[at], flux: light.flux, flux_error: light.error }
-    changes.push(Spot { ..targets[index].spot, flux: light.flux, flux_error: light.error })
+    changes.push(Change { ..targets[index].change, flux: light.flux })
   }
 
   listed = described.filter(spot => not is_trails_echo(spot, trails))

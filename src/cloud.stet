@@ -4,6 +4,7 @@
 import math { dot }
 import sorted
 import ./aperture { Aperture }
+import ./change { Change }
 import ./detector { Detector }
 import ./difference { Difference }
 import ./hits { Hits }
@@ -105,7 +106,8 @@ fn witness_at(
   var gained = gain_without(streaks, aperture, difference)
   var unsure = weights.dot(trail_error(trails, x, y, radius, streak_error)), reach = radius / 2
   if gained.abs() > search_limit * variance.sqrt().hypot(scatter * light) {
-    hits = hits_on_star(x, y, gained, detector)
+    no_neighbors = Patch.blank(detector.square_radius() + thin_margin)
+    hits = Hits(Change { x, y, flux: gained }, no_neighbors, detector)
     (fresh, net) = (hits.exposure.cropped(radius), hits.light.cropped(radius))
     old_light = weights.dot(fresh.less(net))
     light -= old_light
@@ -130,21 +132,6 @@ fn gain_without(foreign: Patch, aperture: Aperture, difference: Difference) -> F
   aperture.above_sky((x, y) => {
     difference.pixel_at(x, y) - foreign.at(x - aperture.x, y - aperture.y)
   })
-}
-
-fn hits_on_star(x: Int, y: Int, gained: F64, detector: Detector) -> Hits {
-  spot = Spot {
-    x,
-    y,
-    x_offset: 0.0,
-    y_offset: 0.0,
-    flux: gained,
-    significance: 0.0,
-    is_near_mask: false,
-    flux_error: 0.0,
-  }
-
-  Hits(spot, Patch.blank(detector.square_radius() + thin_margin), detector)
 }
 
 // Clouds come in all sizes, so a star is compared with each of these numbers of its neighbors.

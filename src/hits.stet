@@ -1,16 +1,16 @@
-// Finds the thin light that each picture has around a spot, and takes it out of the difference.
+// Finds the thin light that each picture has around a change, and takes it out of the difference.
 
 import ./buried { buried_light, buried_margin }
+import ./change { Change }
 import ./detector { Detector }
 import ./kernel { blur }
 import ./patch { Patch }
-import ./spots { Spot }
 import ./stars { min_star_sigma }
 import ./thin { is_beyond_noise, thin_light, thin_margin }
 import ./track { track_light }
 import ./wings { sky_around }
 
-// Each of these is centered on a spot's pixel, and covers the detector's square.
+// Each of these is centered on a change's pixel, and covers the detector's square.
 pub data Hits {
   // The thin light in each picture. The reference's reaches further, by the kernel's radius at
   // least.
@@ -29,14 +29,14 @@ const neighbor_misfit = 0.04
 
 pub fn neighbor_error(light: Patch) -> Patch { light.map(level => neighbor_misfit * level.abs()) }
 
-// `neighbors` is the light of the changes beside the spot, whose slopes would hide a faint ray. It
+// `neighbors` is the light of the other changes beside it, whose slopes would hide a faint ray. It
 // reaches past the detector's square by `thin_margin` at least.
-pub fn Hits.new(spot: Spot, neighbors: Patch, detector: Detector) -> Hits {
-  (x, y, radius) = (spot.x, spot.y, detector.square_radius())
+pub fn Hits.new(change: Change, neighbors: Patch, detector: Detector) -> Hits {
+  (x, y, radius) = (change.x, change.y, detector.square_radius())
   var light = detector.difference.pixels_around(x, y, radius + thin_margin)
 
   // The reference's comes out first, since a kernel that sharpens leaves thin light beside it.
-  reference = reference_hits(spot, light.radius + detector.kernel.radius, detector)
+  reference = reference_hits(change, light.radius + detector.kernel.radius, detector)
   shadow = if reference.is_blank() {
     Patch.blank(light.radius)
   } else {
@@ -45,7 +45,7 @@ pub fn Hits.new(spot: Spot, neighbors: Patch, detector: Detector) -> Hits {
 
   others = neighbors.cropped(light.radius)
   light = light.plus(shadow).less(others)
-  (exposure, tracks) = exposure_hits(spot, light, neighbor_error(others), detector)
+  (exposure, tracks) = exposure_hits(change, light, neighbor_error(others), detector)
   Hits {
     exposure,
     reference,
@@ -69,12 +69,12 @@ pub fn Hits.offsets(self) -> List<(Int, Int)> {
 
 // The exposure's thin light is sought in the difference, where the steady stars don't hide it. What
 // was taken off that `light` may be wrong by `error`. Returns all of it, and the tracks' part.
-fn exposure_hits(spot: Spot, light: Patch, error: Patch, detector: Detector) -> (Patch, Patch) {
+fn exposure_hits(change: Change, light: Patch, error: Patch, detector: Detector) -> (Patch, Patch) {
   difference = detector.difference
-  Spot { x, y, x_offset, y_offset, .. } = spot
+  Change { x, y, x_offset, y_offset, .. } = change
   excess = detector.excess_at(x, y).exposure
   noise = difference.noise_around(x, y, light.radius)
-  rings = rings_around(spot, light.radius, detector)
+  rings = rings_around(change, light.radius, detector)
   variance = noise.times(noise).scaled(excess).plus(rings.times(rings)).plus(error.times(error))
   var (hits, tracks) = rays_in(light, variance, detector.sigma)
 
@@ -120,11 +120,11 @@ fn rays_in(picture: Patch, variance: Patch, sigma: F64) -> (Patch, Patch) {
 const sharpening_error = 0.1
 
 // The size of the rings which that leaves on a bright star. They can be as fine as thin light.
-fn rings_around(spot: Spot, radius: Size, detector: Detector) -> Patch {
-  sharpening = detector.stretch_at(spot.x, spot.y).size() - detector.blur_variance
+fn rings_around(change: Change, radius: Size, detector: Detector) -> Patch {
+  sharpening = detector.stretch_at(change.x, change.y).size() - detector.blur_variance
   if not (sharpening > 0.0) { return Patch.blank(radius) }
 
-  steady = detector.difference.steady_around(spot.x, spot.y, radius + 1)
+  steady = detector.difference.steady_around(change.x, change.y, radius + 1)
   Patch.filled_by(radius, (dx, dy) => {
     sides =
       steady.at(dx - 1, dy) + steady.at(dx + 1, dy) + steady.at(dx, dy - 1) + steady.at(dx, dy + 1)
@@ -132,22 +132,22 @@ fn rings_around(spot: Spot, radius: Size, detector: Detector) -> Patch {
   })
 }
 
-// Thin light that's buried in a star is sought this far from a spot.
+// Thin light that's buried in a star is sought this far from a change.
 const max_buried_radius = 5
 
-fn reference_hits(spot: Spot, radius: Size, detector: Detector) -> Patch {
+fn reference_hits(change: Change, radius: Size, detector: Detector) -> Patch {
   pair = detector.difference.pair
   sigma = detector.reference_sigma()
-  (pixels, stated) = pair.picture_around(pair.reference, spot.x, spot.y, radius + thin_margin)
-  variance = stated.scaled(detector.excess_at(spot.x, spot.y).reference)
+  (pixels, stated) = pair.picture_around(pair.reference, change.x, change.y, radius + thin_margin)
+  variance = stated.scaled(detector.excess_at(change.x, change.y).reference)
   (thin, tracks) = rays_in(pixels, variance, sigma)
   obvious = thin.plus(tracks)
 
-  // All of these pixels are good, since the spot is unmasked.
+  // All of these pixels are good, since the change's own is unmasked.
   near = min(max_buried_radius, detector.kernel.radius)
   core = obvious.cropped(near)
-  if sigma < min_star_sigma or spot.flux > 0.0 and core.is_blank() { return obvious }
-  sky = sky_around(pair, spot.x, spot.y, radius)
+  if sigma < min_star_sigma or change.flux > 0.0 and core.is_blank() { return obvious }
+  sky = sky_around(pair, change.x, change.y, radius)
   light = pixels.cropped(near + buried_margin).map(level => level - sky)
   buried = buried_light(light, obvious.cropped(light.radius), variance.cropped(near), sigma)
   obvious.plus(buried.less(core).padded(radius))

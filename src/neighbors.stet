@@ -2,6 +2,7 @@
 // would pass for a star under a spike.
 
 import ./aperture { Aperture }
+import ./change { Change }
 import ./detector { Detector }
 import ./difference { Difference }
 import ./image { Pair }
@@ -9,7 +10,7 @@ import ./least_squares { add_scaled, half_weight_deviation, mixture_of }
 import ./patch { Patch }
 import ./photometry { Target }
 import ./profile { Moffat, Profile }
-import ./spikes { Backdrop, Finding, Verdict, backdrop_radius, max_stray, uncover }
+import ./spikes { Backdrop, Finding, Uncovered, Verdict, backdrop_radius, max_stray, uncover }
 import ./spots { Spot }
 import ./trails { Trail, trail_light }
 
@@ -17,7 +18,7 @@ pub data Judgment {
   // The star to measure for each spot. A spike has none, and nor has a piece of a trail.
   targets: List<Target?>,
   // The changes whose own spots a ray has swallowed.
-  uncovered: List<Target>,
+  uncovered: List<Uncovered>,
 }
 
 // Only wild pixels leave no `profile`.
@@ -48,17 +49,21 @@ pub fn judge_spots(
     })
   })
 
-  var targets: List<Target?> = List.filled(spots.size, none), uncovered = List<Target>()
+  var targets: List<Target?> = List.filled(spots.size, none), uncovered = List<Uncovered>()
   var fitted = List.filled(spots.size, List<Neighbor>())
   for at in indexes.sorted_by(at => -sizes[at]) {
     spot = spots[at]
     rivals = near[at].filter(other => fitted[other].is_empty()).map(other => spots[other])
     var beside = near[at].flat_map(other => fitted[other]), finding = verdicts[at].finding
     if verdicts[at].has_ray and finding is not :spike {
-      if masked_neighbor(spot, beside, profile, detector) is some(star) { beside.push(star) }
+      if masked_neighbor(spot.change(), beside, profile, detector) is some(star) {
+        beside.push(star)
+      }
     }
 
-    if is_in_doubt[at] and not beside.is_empty() and not beside.any(star => star.has(spot)) {
+    if is_in_doubt[at]
+        and not beside.is_empty()
+        and not beside.any(neighbor => neighbor.stands_for(spot)) {
       backdrop = backdrop_of(spot, trails, beside, detector)
       finding = Verdict(spot, rivals, backdrop, detector).finding
     }
@@ -66,7 +71,7 @@ pub fn judge_spots(
     if finding is :spike_beside(lead) and not trails.any(trail => trail.has(lead)) {
       star = uncover(lead, backdrop_of(lead, trails, beside, detector), detector) else continue
       uncovered.push(star)
-      fitted[at].push(Neighbor(star, beside, profile, difference) else continue)
+      fitted[at].push(Neighbor(star.target, beside, profile, difference) else continue)
 
       // The ray may have hit a fainter change too.
       beside.extend(fitted[at])
@@ -90,9 +95,9 @@ fn brightness(finding: Finding, difference: Difference, sigma: F64) -> F64 {
   match finding {
     :spike => 0.0
     :spike_beside(lead) => lead.flux.abs()
-    :star(Target { spot, foreign }) => {
-      bell = Patch.gaussian(foreign.radius, sigma, spot.x_offset, spot.y_offset)
-      aperture = Aperture(difference, bell, spot.x, spot.y)
+    :star(Target { change, foreign, .. }) => {
+      bell = Patch.gaussian(foreign.radius, sigma, change.x_offset, change.y_offset)
+      aperture = Aperture(difference, bell, change.x, change.y)
       signal = aperture.signal(difference) - aperture.weights.dot(foreign)
       signal.abs() * bell.sum() / aperture.weights.dot(bell)
     }
@@ -102,31 +107,24 @@ fn brightness(finding: Finding, difference: Difference, sigma: F64) -> F64 {
 fn backdrop_of(spot: Spot, trails: [Trail], neighbors: [Neighbor], detector: Detector) -> Backdrop {
   Backdrop {
     streaks: trail_light(trails, spot.x, spot.y, detector.square_radius()),
-    neighbors: light_of(neighbors, spot.x, spot.y, backdrop_radius(detector)),
+    neighbors: neighbor_light(neighbors, spot.x, spot.y, backdrop_radius(detector)),
   }
 }
 
-// A star's exact place, and the light that it has gained.
-data Neighbor { x: F64, y: F64, flux: F64, shape: Moffat }
+// A change whose place and flux have been fitted, and the shape that a star has there.
+data Neighbor { change: Change, shape: Moffat }
 
 // A ray across a star can split it into two spots, and then both stand for it.
-fn Neighbor.has(self, spot: Spot) -> Bool {
-  (x, y) = spot.place()
-  (x - @x).hypot(y - @y) < max_stray
-}
+fn Neighbor.stands_for(self, spot: Spot) -> Bool { spot.change().distance_to(@change) < max_stray }
 
-// A spot's own place and flux won't do, since a ray beside it pulls them its way.
+// A target's own place and flux won't do, since a ray beside it pulls them its way.
 fn Neighbor.new(
   target: Target,
   others: [Neighbor],
   profile: Profile?,
   difference: Difference,
 ) -> Neighbor? {
-  Target { spot, foreign } = target
-  shape = (try profile).shape_at(spot.x, spot.y)
-  Neighbor { x: spot.place().0, y: spot.place().1, flux: spot.flux, shape }.refitted(
-    spot.x, spot.y, foreign, others, difference,
-  )
+  fit_neighbor(target.change, target.foreign, others, try profile, difference)
 }
 
 const centering_rounds = 4
@@ -135,17 +133,17 @@ const centering_rounds = 4
 const max_centering_error = 1.2
 
 // A change that saturates has no spot, but its wings reach past the mask. This fits one in the
-// middle of the bad pixels that are nearest to a spot, if their mask reaches the spot's square.
+// middle of the bad pixels that are nearest to `near`, if their mask reaches its square.
 fn masked_neighbor(
-  spot: Spot,
+  near: Change,
   others: [Neighbor],
   profile: Profile?,
   detector: Detector,
 ) -> Neighbor? {
   difference = detector.difference
   radius = detector.square_radius()
-  var (x, y) = try bad_pixels(difference.pair, spot.x, spot.y, radius + detector.kernel.radius)
-    .min_by(((u, v)) => (u - spot.x).pow(2) + (v - spot.y).pow(2))
+  var (x, y) = try bad_pixels(difference.pair, near.x, near.y, radius + detector.kernel.radius)
+    .min_by(((u, v)) => (u - near.x).pow(2) + (v - near.y).pow(2))
   for _ in 0..centering_rounds {
     bad = bad_pixels(difference.pair, x, y, radius)
     if bad.is_empty() { return none }
@@ -155,18 +153,18 @@ fn masked_neighbor(
     )
   }
 
-  foreign = Patch.blank(spot.steps_to(x, y) + radius)
-  guess = Neighbor { x: F64(x), y: F64(y), flux: 0.0, shape: (try profile).shape_at(x, y) }
-  star = try guess.refitted(x, y, foreign, others, difference)
+  foreign = Patch.blank(near.steps_to(x, y) + radius)
+  guess = Change { x, y, flux: 0.0 }
+  star = try fit_neighbor(guess, foreign, others, try profile, difference)
 
   // Around a steady star, the fit has no wings to follow, and drifts toward any change outside.
-  if (star.x - guess.x).hypot(star.y - guess.y) < max_centering_error { star } else { none }
+  if star.change.distance_to(guess) < max_centering_error { star } else { none }
 }
 
-// That change's light, out to `radius` from the spot's pixel.
-pub fn masked_light(spot: Spot, radius: Size, profile: Profile, detector: Detector) -> Patch {
-  star = masked_neighbor(spot, [], profile, detector) else return Patch.blank(radius)
-  light_of([star], spot.x, spot.y, radius)
+// That change's light, out to `radius` from the pixel of `near`.
+pub fn masked_light(near: Change, radius: Size, profile: Profile, detector: Detector) -> Patch {
+  star = masked_neighbor(near, [], profile, detector) else return Patch.blank(radius)
+  neighbor_light([star], near.x, near.y, radius)
 }
 
 // Those in the field that are up to `radius` steps from (x, y).
@@ -189,45 +187,48 @@ const foreign_error = 0.2
 // The first guess may be this many pixels from its star.
 const max_shift = 3.0
 
-// Fits the square that the `foreign` light covers, around (x, y). Returns none if no star is there.
-fn Neighbor.refitted(
-  self,
-  x: Int,
-  y: Int,
+// Fits the square that the `foreign` light covers, around the guess's pixel. Returns none if no
+// star is there.
+fn fit_neighbor(
+  guess: Change,
   foreign: Patch,
   others: [Neighbor],
+  profile: Profile,
   difference: Difference,
 ) -> Neighbor? {
-  radius = foreign.radius
-  known = foreign.plus(light_of(others, x, y, radius))
+  (x, y, radius) = (guess.x, guess.y, foreign.radius)
+  known = foreign.plus(neighbor_light(others, x, y, radius))
   light = difference.pixels_around(x, y, radius).less(known).known_or_zero()
   variance = difference.noise_around(x, y, radius)
     .map(noise => noise.powi(2))
     .plus(known.map(level => (foreign_error * level).powi(2)))
 
-  var star = self
+  shape = profile.shape_at(x, y)
+  (first_x, first_y) = guess.place()
+  var star_x = first_x, star_y = first_y, flux = guess.flux
   for _ in 0..fit_rounds {
-    model = star.shape.model(radius, star.x - F64(x), star.y - F64(y))
-    misses = light.less(model.light, star.flux).scaled(1.0 / half_weight_deviation)
+    model = shape.model(radius, star_x - F64(x), star_y - F64(y))
+    misses = light.less(model.light, flux).scaled(1.0 / half_weight_deviation)
     precision =
       variance.plus(misses.times(misses)).map(total => (1.0 / total).max_ignoring_nan(0.0))
     shapes: List<Patch> = [model.light, model.shifts[0], model.shifts[1], light.map(_ => 1.0)]
     amounts = try mixture_of(shapes, light, precision).solve()
-    star.flux = amounts[0]
-    star.x += amounts[1] / star.flux
-    star.y += amounts[2] / star.flux
-    if not ((star.x - @x).hypot(star.y - @y) < max_shift) { return none }
+    flux = amounts[0]
+    star_x += amounts[1] / flux
+    star_y += amounts[2] / flux
+    if not ((star_x - first_x).hypot(star_y - first_y) < max_shift) { return none }
   }
 
-  star
+  Neighbor { change: try Change.at(star_x, star_y, flux), shape }
 }
 
 // The neighbors' light around (x, y).
-fn light_of(neighbors: [Neighbor], x: Int, y: Int, radius: Size) -> Patch {
+fn neighbor_light(neighbors: [Neighbor], x: Int, y: Int, radius: Size) -> Patch {
   var light = Patch.blank(radius)
-  for star in neighbors {
-    shape = star.shape.light(radius, star.x - F64(x), star.y - F64(y))
-    add_scaled(edit light.values, shape.values, star.flux)
+  for Neighbor { change, shape } in neighbors {
+    (star_x, star_y) = change.place()
+    star = shape.light(radius, star_x - F64(x), star_y - F64(y))
+    add_scaled(edit light.values, star.values, change.flux)
   }
 
   light

@@ -2,6 +2,7 @@
 
 import math { dot }
 import ./aperture { Aperture }
+import ./change { Change }
 import ./detector { Detector }
 import ./difference { Difference }
 import ./glow { Glow, smooth_shapes }
@@ -109,6 +110,12 @@ fn aperture_for(star: Patch, sky: [Patch], difference: Difference, x: Int, y: In
   Aperture(difference, blend(star.radius, shapes, factor.inverse_row(sky.size)), x, y)
 }
 
+// Those weights for a star at a change's place.
+fn Photometer.aperture_on(self, change: Change, radius: Size, difference: Difference) -> Aperture? {
+  Change { x, y, x_offset, y_offset, .. } = change
+  aperture_for(@profile.light_at(x, y, radius, x_offset, y_offset), @sky, difference, x, y)
+}
+
 // An amount of light, and its standard deviation.
 pub data Light { flux: F64, error: F64 }
 
@@ -125,10 +132,10 @@ const pixel_error = 0.02
 // The kernel's errors don't matter unless the steady light is this many times the noise.
 const min_steady = 5.0
 
-// `others` is the known light around the spot. Only wild pixels leave no answer.
-pub fn Photometer.measure(self, detector: Detector, spot: Spot, others: Patch) -> Light? {
+// `others` is the known light around the change. Only wild pixels leave no answer.
+pub fn Photometer.measure(self, detector: Detector, change: Change, others: Patch) -> Light? {
   difference = detector.difference
-  Spot { x, y, x_offset, y_offset, .. } = spot
+  Change { x, y, x_offset, y_offset, .. } = change
   model = @profile.model_at(x, y, others.radius, x_offset, y_offset)
   plain = try aperture_for(model.light, @sky, difference, x, y)
   steady = plain.steady_signal(difference)
@@ -140,7 +147,7 @@ pub fn Photometer.measure(self, detector: Detector, spot: Spot, others: Patch) -
 
   flux = plain.signal(difference) - plain.weights.dot(others) - @leftover * steady
   light = try @with_profile_errors(flux, variance, plain, model)
-  halo = halo_under(spot, model.light, others.less(model.light, -steady - flux), detector)
+  halo = halo_under(change, model.light, others.less(model.light, -steady - flux), detector)
   if halo <= max_halo * light.error.hypot(detector.tolerance * steady) { return light }
 
   // The glow's fit adds the square of `sigma` times this to each pixel's variance.
@@ -156,11 +163,10 @@ pub fn Photometer.measure(self, detector: Detector, spot: Spot, others: Patch) -
   )
 }
 
-// The most that the flux at a spot can be put off by light that's wrong by `errors` in each pixel.
-pub fn Photometer.worst_error(self, difference: Difference, spot: Spot, errors: Patch) -> F64? {
+// The most that a change's flux can be put off by light that's wrong by `errors` in each pixel.
+pub fn Photometer.worst_error(self, difference: Difference, change: Change, errors: Patch) -> F64? {
   if errors.is_blank() { return 0.0 }
-  star = @profile.light_at(spot.x, spot.y, errors.radius, spot.x_offset, spot.y_offset)
-  aperture = try aperture_for(star, @sky, difference, spot.x, spot.y)
+  aperture = try @aperture_on(change, errors.radius, difference)
   aperture.weights.times(errors).values.sum(error => error.abs())
 }
 
@@ -180,18 +186,23 @@ fn Photometer.with_profile_errors(
 
 // How much halos and glows may add to a flux. The `known` light of the exposure doesn't count,
 // since what the star's own leaves is in the leftover. Past that patch, only steady light counts.
-fn halo_under(spot: Spot, star: Patch, known: Patch, detector: Detector) -> F64 {
-  core = Aperture(detector.difference, detector.bell(), spot.x, spot.y)
+fn halo_under(change: Change, star: Patch, known: Patch, detector: Detector) -> F64 {
+  core = Aperture(detector.difference, detector.bell(), change.x, change.y)
   halo = core.halo(detector, (x, y) => {
-    if spot.steps_to(x, y) > known.radius { return detector.difference.pixel_at(x, y) }
-    known.at(x - spot.x, y - spot.y)
+    if change.steps_to(x, y) > known.radius { return detector.difference.pixel_at(x, y) }
+    known.at(x - change.x, y - change.y)
   })
 
   halo / core.weights.dot(star.cropped(core.weights.radius))
 }
 
-// Where a star is, with its rough flux, and the light around it that's known to be no star's.
-pub data Target { spot: Spot, foreign: Patch }
+// A change that's waiting to be measured, so that its flux is only rough. `foreign` is the light
+// around it that's known to be no star's.
+pub data Target { change: Change, rough_error: F64, foreign: Patch }
+
+pub fn Target.new(spot: Spot, take foreign: Patch) -> Target {
+  Target { change: spot.change(), rough_error: spot.flux_error, foreign }
+}
 
 // Returns each target's whole light. If wild pixels prevent that, it's the rough one.
 pub fn measure_stars(
@@ -200,32 +211,30 @@ pub fn measure_stars(
   profile: Profile?,
   targets: [Target],
 ) -> List<Light> {
-  var lights =
-    targets.map(target => Light { flux: target.spot.flux, error: target.spot.flux_error })
+  var lights = targets.map(target => Light { flux: target.change.flux, error: target.rough_error })
   if targets.is_empty() { return lights }
   fitted = profile else return lights
   photometer = Photometer(detector, stamps, fitted) else return lights
   neighbors = List.filled_by(targets.size, at => neighbors_of(targets, at))
 
   // Stars that are close need better fluxes than the rough ones, to take each other's light off.
-  for at, Target { spot, .. } in targets {
+  for at, Target { change, .. } in targets {
     if neighbors[at].is_empty() { continue }
     known = photometer.light_around(targets, lights, at, neighbors[at])
-    star = photometer.profile.light_at(spot.x, spot.y, known.radius, spot.x_offset, spot.y_offset)
-    aperture = aperture_for(star, photometer.sky, detector.difference, spot.x, spot.y) else continue
+    aperture = photometer.aperture_on(change, known.radius, detector.difference) else continue
     flux = aperture.signal(detector.difference) - aperture.weights.dot(known)
-    if flux * spot.flux > 0.0 and flux.is_finite() { lights[at].flux = flux }
+    if flux * change.flux > 0.0 and flux.is_finite() { lights[at].flux = flux }
   }
 
-  for at, Target { spot, .. } in targets {
+  for at, Target { change, .. } in targets {
     known = photometer.light_around(targets, lights, at, neighbors[at])
-    light = photometer.measure(detector, spot, known) else continue
+    light = photometer.measure(detector, change, known) else continue
 
     // A fit can turn the sign of something that's nothing like a star, such as a comet's edge.
-    lights[at] = if light.flux * spot.flux > 0.0 {
+    lights[at] = if light.flux * change.flux > 0.0 {
       light
     } else {
-      Light { flux: spot.flux, error: light.error.hypot(light.flux - spot.flux) }
+      Light { flux: change.flux, error: light.error.hypot(light.flux - change.flux) }
     }
   }
 
@@ -234,10 +243,10 @@ pub fn measure_stars(
 
 // The indexes of the other targets whose light may reach one's square.
 fn neighbors_of(targets: [Target], at: Int) -> List<Int> {
-  Target { spot, foreign } = targets[at]
+  Target { change, foreign, .. } = targets[at]
   var near = List<Int>()
   for index, other in targets {
-    if index != at and other.spot.steps_to(spot.x, spot.y) <= 2 * foreign.radius {
+    if index != at and other.change.steps_to(change.x, change.y) <= 2 * foreign.radius {
       near.push(index)
     }
   }
@@ -253,15 +262,15 @@ fn Photometer.light_around(
   at: Int,
   neighbors: [Int],
 ) -> Patch {
-  Target { spot, foreign } = targets[at]
-  stars = neighbors.map(other => Spot { ..targets[other].spot, flux: lights[other].flux })
-  @with_stars(foreign, spot, stars)
+  Target { change, foreign, .. } = targets[at]
+  stars = neighbors.map(other => Change { ..targets[other].change, flux: lights[other].flux })
+  @with_stars(foreign, change, stars)
 }
 
-// Adds the stars to some `light` that's centered on a spot's pixel.
-pub fn Photometer.with_stars(self, take light: Patch, spot: Spot, stars: [Spot]) -> Patch {
-  for Spot { x, y, x_offset, y_offset, flux, .. } in stars {
-    (dx, dy) = (F64(x - spot.x) + x_offset, F64(y - spot.y) + y_offset)
+// Adds the stars to some `light` that's centered on a change's pixel.
+pub fn Photometer.with_stars(self, take light: Patch, change: Change, stars: [Change]) -> Patch {
+  for Change { x, y, x_offset, y_offset, flux } in stars {
+    (dx, dy) = (F64(x - change.x) + x_offset, F64(y - change.y) + y_offset)
     add_scaled(edit light.values, @profile.light_at(x, y, light.radius, dx, dy).values, flux)
   }
 

@@ -1,6 +1,7 @@
 // Tells a spike from a star, by what's left of a spot once the thin light has been taken out.
 
 import ./aperture { Aperture }
+import ./change { Change }
 import ./detector { Detector }
 import ./difference { Difference }
 import ./excess { Factors }
@@ -39,7 +40,7 @@ pub data Verdict { finding: Finding, has_ray: Bool }
 
 // A change that's nearer to one of the `rivals` than to this spot is left to that one.
 pub fn Verdict.new(spot: Spot, rivals: [Spot], backdrop: Backdrop, detector: Detector) -> Verdict {
-  hits = Hits(spot, backdrop.neighbors, detector)
+  hits = Hits(spot.change(), backdrop.neighbors, detector)
   Verdict {
     finding: look_under(spot, rivals, hits, backdrop, detector),
     has_ray: has_ray(spot, hits, detector.difference),
@@ -66,20 +67,18 @@ fn look_under(
 
   // Beside a bright change, even a ray that misses a spot can make one out of that change's wings.
   is_hemmed_in = has_ray(spot, hits, detector.difference) and not backdrop.neighbors.is_blank()
-  if not (is_suspect or is_hemmed_in) { return :star(Target { spot, foreign }) }
+  if not (is_suspect or is_hemmed_in) { return :star(Target(spot, foreign)) }
 
   square = Square(spot, hits, backdrop, detector)
-  if not is_suspect and square.has_light_of(spot, detector) {
-    return :star(Target { spot, foreign })
-  }
+  if not is_suspect and square.has_light_of(spot, detector) { return :star(Target(spot, foreign)) }
 
   remnant = square.remnant(rivals, detector)
     else return :spike_beside(square.far_lead(rivals, detector) else return :spike)
 
   (u, v) = (remnant.x - spot.x, remnant.y - spot.y)
   if is_apart(u, v, hits) { return :spike_beside(remnant) }
-  moved = Spot { ..spot, x_offset: F64(u), y_offset: F64(v), flux: remnant.flux }
-  :star(Target { spot: moved, foreign })
+  change = Change { x: spot.x, y: spot.y, x_offset: F64(u), y_offset: F64(v), flux: remnant.flux }
+  :star(Target { change, rough_error: spot.flux_error, foreign })
 }
 
 // A spot stands for a change that's under this many pixels from it.
@@ -94,16 +93,19 @@ fn is_apart(u: Int, v: Int, hits: Hits) -> Bool {
     and hits.offsets().all(((dx, dy)) => F64(dx - u).hypot(F64(dy - v)) >= max_miss)
 }
 
-// Looks again around a `lead`, and returns the change that's there as a spot of its own.
-pub fn uncover(lead: Spot, backdrop: Backdrop, detector: Detector) -> Target? {
+// A change whose own spot a ray had swallowed, with a new one to list it by.
+pub data Uncovered { spot: Spot, target: Target }
+
+// Looks again around a `lead`, and returns the change that's there.
+pub fn uncover(lead: Spot, backdrop: Backdrop, detector: Detector) -> Uncovered? {
   if not detector.difference.is_unmasked(lead.x, lead.y) { return none }
-  hits = Hits(lead, backdrop.neighbors, detector)
+  hits = Hits(lead.change(), backdrop.neighbors, detector)
   spot = try Square(lead, hits, backdrop, detector).remnant([], detector)
   if spot.steps_to(lead.x, lead.y) > 1 { return none }
   foreign = hits.light.plus(backdrop.streaks)
   centered =
     foreign.padded(foreign.radius + 1).around(spot.x - lead.x, spot.y - lead.y, foreign.radius)
-  Target { spot, foreign: centered }
+  Uncovered { spot, target: Target(spot, centered) }
 }
 
 // Thin light may have made a spot that owes it this much of its rough flux.

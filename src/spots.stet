@@ -3,6 +3,7 @@
 import math { dot, tau }
 import ./aperture { Aperture }
 import ./background { background }
+import ./change { Change }
 import ./detector { Detector }
 import ./glow { Glow, Lead, Sighting, smooth_shapes }
 import ./least_squares { add_scaled }
@@ -50,9 +51,13 @@ pub data Spot {
   watch_number: Int? = none,
 }
 
-pub fn Spot.place(self) -> (F64, F64) { (F64(@x) + @x_offset, F64(@y) + @y_offset) }
+pub fn Spot.change(self) -> Change {
+  Change { x: @x, y: @y, x_offset: @x_offset, y_offset: @y_offset, flux: @flux }
+}
 
-pub fn Spot.steps_to(self, x: Int, y: Int) -> Int { max((@x - x).abs(), (@y - y).abs()) }
+pub fn Spot.place(self) -> (F64, F64) { @change().place() }
+
+pub fn Spot.steps_to(self, x: Int, y: Int) -> Int { @change().steps_to(x, y) }
 
 // Returns the spots, the most significant first, with rough fluxes.
 pub fn find_spots(detector: Detector) -> List<Spot> {

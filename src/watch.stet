@@ -1,6 +1,7 @@
 // Measures the places on the caller's watch list, whether or not anything was found there.
 
 import ./aperture { Aperture }
+import ./change { Change }
 import ./detector { Detector }
 import ./difference { Difference }
 import ./hits { Hits }
@@ -20,7 +21,7 @@ pub data Place { x: F64, y: F64 }
 
 // What the rest of the job has found. `stamps` are the fitted stars', and `changes` are the stars
 // that have changed, with their whole light.
-pub data Findings { stamps: List<Stamp>, changes: List<Spot>, trails: List<Trail> }
+pub data Findings { stamps: List<Stamp>, changes: List<Change>, trails: List<Trail> }
 
 // Whether the spot is a watched one, exactly at the place that has its number.
 pub spec fn is_watching(spot: Spot, places: [Place]) -> Bool {
@@ -81,7 +82,7 @@ pub fn measure_places(places: [Place], detector: Detector, findings: Findings) -
 
     crowd = Crowd(watched, findings.changes, detector)
     watched = watched.map(spot => {
-      faint = crowd.beside(spot)
+      faint = crowd.beside(spot.change())
       if faint.is_empty() { return spot }
       measured(spot, faint, photometer, veil, detector, findings) else spot
     })
@@ -118,7 +119,7 @@ const trail_misfit = 0.03
 // `max_stray` pixels away is the place's own. Only wild pixels leave no answer.
 fn measured(
   spot: Spot,
-  faint: [Spot],
+  faint: [Change],
   photometer: Photometer,
   veil: Veil,
   detector: Detector,
@@ -134,25 +135,25 @@ fn measured(
   }
 
   Findings { changes, trails, .. } = findings
-  radius = detector.square_radius()
+  (own, radius) = (spot.change(), detector.square_radius())
   neighbors = changes.filter(star => {
-    star.steps_to(spot.x, spot.y) <= 2 * radius and distance(star, spot) >= max_stray
+    star.steps_to(spot.x, spot.y) <= 2 * radius and star.distance_to(own) >= max_stray
   })
 
-  masked = masked_light(spot, radius + thin_margin, photometer.profile, detector)
-  wide = photometer.with_stars(masked, spot, neighbors + faint)
+  masked = masked_light(own, radius + thin_margin, photometer.profile, detector)
+  wide = photometer.with_stars(masked, own, neighbors + faint)
   beside = wide.cropped(radius)
   streaks = trail_light(trails, spot.x, spot.y, radius)
   (shade, shade_error) = shade_around(spot, radius, veil, detector.difference)
-  others = Hits(spot, wide, detector).light.plus(streaks).plus(beside).plus(shade)
-  Light { flux, error } = try photometer.measure(detector, spot, others)
+  others = Hits(own, wide, detector).light.plus(streaks).plus(beside).plus(shade)
+  Light { flux, error } = try photometer.measure(detector, own, others)
 
   // What's left of those is nothing to a star that's listed, but may outshine a faint one.
   unsure = beside
     .map(level => star_misfit * level.abs())
     .plus(trail_error(trails, spot.x, spot.y, radius, trail_misfit))
     .plus(shade_error)
-  flux_error = error.hypot(try photometer.worst_error(detector.difference, spot, unsure))
+  flux_error = error.hypot(try photometer.worst_error(detector.difference, own, unsure))
   Spot { ..spot, flux, flux_error, significance: flux.abs() / flux_error }
 }
 
@@ -166,46 +167,42 @@ fn shade_around(spot: Spot, radius: Size, veil: Veil, difference: Difference) ->
   (light.scaled(shade.change), light.scaled(shade.error))
 }
 
-fn distance(one: Spot, other: Spot) -> F64 {
-  ((x1, y1), (x2, y2)) = (one.place(), other.place())
-  (x1 - x2).hypot(y1 - y2)
-}
-
 // Two stars can be told apart if they're this many times their Gaussian width from each other.
 const min_spacing = 3.0
 
-// The watched spots that stand for light of their own, so that none is taken off twice. Each is
+// The watched places that stand for light of their own, so that none is taken off twice. Each is
 // `spacing` from the others and from the listed changes. A cell is `reach` pixels each way.
-type Crowd { spacing: F64, reach: Size, cells: Map<(Int, Int), List<Spot>> }
+type Crowd { spacing: F64, reach: Size, cells: Map<(Int, Int), List<Change>> }
 
-fn Crowd.new(watched: [Spot], changes: [Spot], detector: Detector) -> Crowd {
+fn Crowd.new(watched: [Spot], changes: [Change], detector: Detector) -> Crowd {
   (spacing, reach) = (min_spacing * detector.sigma, 3 * detector.bell().radius)
   var crowd = Crowd { spacing, reach, cells: Map() }
   for spot in watched {
     // Beside the mask, a flux may rest on too few pixels to say what lies around them.
     if spot.is_near_mask { continue }
-    if crowd.around(spot).any(other => crowd.are_blended(spot, other)) { continue }
-    if changes.any(star => crowd.are_blended(spot, star)) { continue }
-    crowd.cells.get_or_insert((spot.x / reach, spot.y / reach), []).push(spot)
+    own = spot.change()
+    if crowd.around(own).any(other => crowd.are_blended(own, other)) { continue }
+    if changes.any(star => crowd.are_blended(own, star)) { continue }
+    crowd.cells.get_or_insert((own.x / reach, own.y / reach), []).push(own)
   }
 
   crowd
 }
 
-fn Crowd.are_blended(self, one: Spot, other: Spot) -> Bool { distance(one, other) < @spacing }
+fn Crowd.are_blended(self, one: Change, other: Change) -> Bool { one.distance_to(other) < @spacing }
 
-// Those that reach a spot's square, and aren't its own light.
-fn Crowd.beside(self, spot: Spot) -> List<Spot> {
-  @around(spot).filter(other => not @are_blended(spot, other))
+// Those that reach a place's square, and aren't its own light.
+fn Crowd.beside(self, own: Change) -> List<Change> {
+  @around(own).filter(other => not @are_blended(own, other))
 }
 
-fn Crowd.around(self, spot: Spot) -> List<Spot> {
-  var near = List<Spot>()
+fn Crowd.around(self, own: Change) -> List<Change> {
+  var near = List<Change>()
   for v in -1..=1 {
     for u in -1..=1 {
-      near.extend(@cells.get((spot.x / @reach + u, spot.y / @reach + v)) else continue)
+      near.extend(@cells.get((own.x / @reach + u, own.y / @reach + v)) else continue)
     }
   }
 
-  near.filter(other => other.steps_to(spot.x, spot.y) <= @reach)
+  near.filter(other => other.steps_to(own.x, own.y) <= @reach)
 }
