@@ -3,9 +3,9 @@
 
 import ./change { Change }
 import ./detector { Detector }
-import ./neighbors { judge_spots }
 import ./photometry { Target, measure_stars }
 import ./profile { Profile }
+import ./roles { Judgment, judge_spots }
 import ./spikes { Uncovered }
 import ./spots { Spot, is_listable }
 import ./stars { Stamp }
@@ -32,55 +32,69 @@ pub fn describe_spots(
   // is added only where no spot was found.
   claim every spot in result.spots { is_as_found(spot, spots) }
 
-  difference = detector.difference
   if spots.is_empty() { return Catalog { spots: [], changes: [] } }
-  profile = Profile(difference.pair, stamps, detector.sigma)
+  profile = Profile(detector.difference.pair, stamps, detector.sigma)
   judgment = judge_spots(spots, trails, profile, detector)
-  var is_listed = List.filled(trails.size, false)
-  var described = List<Spot>(), places = List<Int>(), targets = List<Target>()
-  for number, spot in spots {
-    invariant every item in described { is_listable(item, detector) and is_as_found(item, spots) }
-
-    if trails.find_where(trail => trail.has(spot)) is some(at) {
-      if not is_listed[at] { described.push(trails[at].spot(spot, difference)) }
-      is_listed[at] = true
-      continue
-    }
-
-    if judgment.targets[number] is some(target) {
-      places.push(described.size)
-      targets.push(target)
-      described.push(spot)
-    } else {
-      described.push(Spot { ..spot, kind: :spike })
-    }
-  }
-
-  for Uncovered { spot: found, target } in judgment.uncovered {
-    invariant every item in described { is_listable(item, detector) and is_as_found(item, spots) }
-
-    spot = Spot { ..found, kind: :star }
-    if not (difference.is_unmasked(spot.x, spot.y) and spot.significance >= detector.threshold) {
-      continue
-    }
-
-    if not (is_unlisted(spot, spots) and is_unlisted(spot, described)) { continue }
-    places.push(described.size)
-    targets.push(target)
-    described.push(spot)
-  }
-
+  var (described, stars) = list_spots(judgment, spots, trails, detector)
   var changes = List<Change>()
-  for index, light in measure_stars(detector, stamps, profile, targets) {
+  for index, light in measure_stars(detector, stamps, profile, stars.map(star => star.target)) {
     invariant every item in described { is_listable(item, detector) and is_as_found(item, spots) }
 
-    at = places[index]
+    Unmeasured { at, target } = stars[index]
     described[at] = Spot { ..described[at], flux: light.flux, flux_error: light.error }
-    changes.push(Change { ..targets[index].change, flux: light.flux })
+    changes.push(Change { ..target.change, flux: light.flux })
   }
 
   listed = described.filter(spot => not is_trails_echo(spot, trails))
   Catalog { spots: listed.sorted_by(spot => -spot.significance), changes }
+}
+
+// A star that's at this index in the list, and still has its rough flux.
+data Unmeasured { at: Int, target: Target }
+
+// Lists the spots by their roles, and adds the uncovered ones. Returns that list, and its stars.
+fn list_spots(
+  take judgment: Judgment,
+  spots: [Spot],
+  trails: [Trail],
+  detector: Detector,
+) -> (List<Spot>, List<Unmeasured>) {
+  proved require every spot in spots { is_listable(spot, detector) }
+  claim every spot in result.0 { is_listable(spot, detector) and is_as_found(spot, spots) }
+
+  var listed = List<Spot>(), stars = List<Unmeasured>(), listed_trails = Set<Int>()
+  for number, role in take judgment.roles {
+    invariant every item in listed { is_listable(item, detector) and is_as_found(item, spots) }
+
+    spot = spots[number]
+    match take role {
+      :piece(at) => {
+        // A trail's first piece is its strongest.
+        if not listed_trails.has(at) { listed.push(trails[at].spot(spot, detector.difference)) }
+        listed_trails.add(at)
+      }
+      :spike => listed.push(Spot { ..spot, kind: :spike })
+      :star(target) => {
+        stars.push(Unmeasured { at: listed.size, target })
+        listed.push(spot)
+      }
+    }
+  }
+
+  for Uncovered { spot: found, target } in judgment.uncovered {
+    invariant every item in listed { is_listable(item, detector) and is_as_found(item, spots) }
+
+    spot = Spot { ..found, kind: :star }
+    if detector.difference.is_unmasked(spot.x, spot.y)
+        and spot.significance >= detector.threshold
+        and is_unlisted(spot, spots)
+        and is_unlisted(spot, listed) {
+      stars.push(Unmeasured { at: listed.size, target })
+      listed.push(spot)
+    }
+  }
+
+  (listed, stars)
 }
 
 spec fn is_as_found(star: Spot, found: [Spot]) -> Bool {
