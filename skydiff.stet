@@ -17,7 +17,7 @@ import ./src/stars {
   cutting_again_changes_nothing, exposure_sigma, is_among, pick_stars, reference_sigma,
   reference_sky, stars_of, without_galaxies,
 }
-import ./src/trails { find_trails }
+import ./src/tracing { find_trails }
 import ./src/watch { Findings, Place, are_in_order, is_rated, is_watching, measure_places }
 
 // Start from `default_options`, and change what you need. Every number has to be finite, except in

@@ -121,5 +121,5 @@ const min_real_share = 0.45
 fn is_trails_echo(spot: Spot, trails: [Trail]) -> Bool {
   spot.kind == :star
     and spot.flux.abs() < min(min_real_errors, min_real_share * spot.significance) * spot.flux_error
-    and trails.any(trail => trail.is_beside(spot))
+    and trails.any(trail => trail.has_in_wings(spot.x, spot.y))
 }

@@ -104,7 +104,7 @@ fn Echo.explains(self, spot: Spot, trails: [Trail], pair: Pair, bell: Patch) -> 
   (x, y) = (spot.x - @dx, spot.y - @dy)
 
   // A trail is bright enough to account for anything, and its copy would be no star.
-  if trails.any(trail => trail.is_beside(Spot { ..spot, x, y })) { return false }
+  if trails.any(trail => trail.has_in_wings(x, y)) { return false }
   if not pair.is_good(x, y) {
     return @share * spot.flux > 0.0 and is_brilliant(pair, x, y, 2 * bell.radius)
   }

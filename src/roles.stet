@@ -31,7 +31,7 @@ pub fn judge_spots(
 ) -> Judgment {
   var roles = List<Role>(), suspects = List<Suspect>()
   for number, spot in spots {
-    if trails.find_where(trail => trail.has(spot)) is some(at) {
+    if trails.find_where(trail => trail.has_piece(spot)) is some(at) {
       roles.push(:piece(at))
     } else {
       // It's a spike unless a star is found under it.
@@ -134,7 +134,7 @@ fn look_again(
   }
 
   var ruling = Ruling {}
-  if finding is :spike_beside(lead) and not trails.any(trail => trail.has(lead)) {
+  if finding is :spike_beside(lead) and not trails.any(trail => trail.has_piece(lead)) {
     star = uncover(lead, backdrop_of(lead, trails, beside, detector), detector) else return ruling
     ruling.uncovered = star
     neighbor = Neighbor(star.target, beside, profile, detector.difference) else return ruling

@@ -1,6 +1,14 @@
-// Judges where a streak can be seen along a line, and how far it goes. Its light may rise and fall,
-// so each place is compared only with those near it.
+// The rules for what counts as a trail, from the smallest part to the whole:
+//
+// 1. Whether a streak can be seen at one place along a line (`read_cuts`).
+// 2. How far it goes on from there (`walk`).
+// 3. Whether a few cuts show enough to be followed (`is_worth_a_look`, `streak_in` and `Span`).
+// 4. Whether all that was followed is a trail (`is_sure_trail` and `is_even_trail`).
+//
+// A trail's light may rise and fall, so in the first two each place is compared only with those
+// near it.
 
+import math { tau }
 import ./patch { median, whole_pixels }
 import ./ridge { Cut, smooth_heights }
 
@@ -20,7 +28,7 @@ pub data Reading {
 const sure_streak = 3.0
 const likely_streak = 1.0
 
-pub fn Reading.is_streak(self) -> Bool { @streakiness >= sure_streak }
+fn Reading.is_streak(self) -> Bool { @streakiness >= sure_streak }
 
 // `sigma` is a star's Gaussian width.
 pub fn read_cuts(cuts: [Cut], sigma: F64) -> List<Reading> {
@@ -93,7 +101,7 @@ fn mark_streaks(edit readings: [Reading], sigma: F64) {
 }
 
 // Stars in a row are this many pixels apart at least.
-pub const row_spacing = 12
+const row_spacing = 12
 
 // The light between two of them is under this many times one's wing, or this much of its height.
 const wing_margin = 2.8
@@ -124,7 +132,7 @@ fn bridge_at(readings: [Reading], at: Int, sigma: F64) -> F64 {
 const min_spread = 0.25
 const max_spread = 0.74
 
-pub fn is_as_wide_as_a_star(cuts: [Cut]) -> Bool {
+fn is_as_wide_as_a_star(cuts: [Cut]) -> Bool {
   min_spread <= cuts.sum(cut => cut.spread) / cuts.sum(cut => cut.height) <= max_spread
 }
 
@@ -188,6 +196,10 @@ const min_break = 4
 
 pub data Step { reading: Reading, sight: Sight }
 
+pub fn lit_cuts(steps: [Step]) -> List<Cut> {
+  steps.filter(step => step.sight == :lit).map(step => step.reading.cut)
+}
+
 // Walks away from a part of a trail that's `height` high, up to its end. That's its last streak, or
 // where the votes since then have their highest total. The mask counts against the trail, by up to
 // what a star could make up.
@@ -217,50 +229,118 @@ fn mark_break(edit gap: [Step]) {
   for edit step in gap[dark[0]..=dark[dark.size - 1]] { step.sight = :broken }
 }
 
-// A trail counts as even if this share of it is within the noise and this fraction of its median.
-const min_even = 0.9
-const even_error = 0.03
+// Most of a trail's cuts are at least this many times as high as a pixel's noise.
+const min_glimpse = 0.9
 
-// A trail's light at each place from its first step to its last, as a share of its median, and the
-// fraction by which it flickers around that. It's followed over `reach` cuts each way, and not at
-// all if it's even, so that little of a star on it is taken for the trail's. Some step is lit.
-pub fn light_along(steps: [Step], reach: Size) -> (List<F64>, F64) {
-  lit = steps.filter(step => step.sight == :lit).map(step => step.reading)
-  usual = median(lit.map(reading => reading.height))
-  var levels = List.filled_by(lit.size, at => {
-    median(lit[max(at - reach, 0)..min(at + reach + 1, lit.size)].map(reading => reading.height))
-  })
-
-  noise = median(lit.map(reading => reading.cut.smoothed_noise()))
-  if F64(levels.count(level => (level - usual).abs() < noise + even_error * usual))
-      >= min_even * F64(lit.size) {
-    levels.fill(usual)
-  }
-
-  first = steps[0].reading.cut.along
-  var shares = List.filled_by(steps[steps.size - 1].reading.cut.along + 1 - first, at => {
-    levels[min(lit.partition_point(reading => reading.cut.along < first + at), lit.size - 1)]
-      / usual
-  })
-
-  for step in steps.filter(step => step.sight == :broken) {
-    shares[step.reading.cut.along - first] = 0.0
-  }
-
-  (shares, flicker_of(lit, levels))
+// Whether the cuts may have a span of `count` in them. Most spots are stars, with nothing along any
+// line, and this rules those out quickly.
+pub fn is_worth_a_look(cuts: [Cut], count: Size) -> Bool {
+  cuts.count(cut => cut.height > min_glimpse * cut.pixel_variance.sqrt()) >= 2 * count / 3
 }
 
-// A wave is within about this many times its root mean square for four fifths of the way.
-const wave_reach = 1.15
+// The cuts that are surely in a streak.
+pub fn streak_in(cuts: [Cut], sigma: F64) -> List<Cut> {
+  read_cuts(cuts, sigma).filter(reading => reading.is_streak()).map(reading => reading.cut)
+}
 
-// The fraction by which the heights scatter around their levels, beyond their noise. The worst
-// fifth is left out, since stars may lie there. The noise counts twice, so that an even trail has
-// none.
-fn flicker_of(lit: [Reading], levels: [F64]) -> F64 {
-  squares = List.filled_by(lit.size, at => {
-    miss = (lit[at].height - levels[at]) / wave_reach
-    (miss * miss - 2.0 * lit[at].cut.smoothed_noise().powi(2)) / levels[at].powi(2)
-  })
+// A trail that's too faint for a sure streak has an even span. That's `length` times a star's
+// Gaussian width, and `min_height` times as high as a pixel's noise. A short one is longer than two
+// stars, and high enough to show the dips between stars in a row. A fainter one has to be longer to
+// show them.
+pub table SpanSize | length: F64 | min_height: F64 {
+  short            | 8.0         | 1.7
+  long             | 24.0        | 1.2
+}
 
-  squares.sorted_by(square => square)[4 * lit.size / 5].max_ignoring_nan(0.0).sqrt()
+// However narrow the stars are, a span has this many cuts.
+pub const min_span = 14
+
+// Some cuts in a row, their mean height, and the variance of their smoothed heights, with the part
+// of that which noise should give.
+pub data Span { cuts: List<Cut>, height: F64, variance: F64, noise_variance: F64 }
+
+pub fn Span.new(cuts: [Cut], smoothed: [F64]) -> Span {
+  count = F64(cuts.size)
+  height = smoothed.sum() / count
+  Span {
+    cuts,
+    height,
+    variance: smoothed.sum(level => (level - height).powi(2)) / count,
+    noise_variance: cuts.sum(cut => cut.variance) / 3.0 / count,
+  }
+}
+
+pub fn Span.is_high_enough(self, size: SpanSize) -> Bool {
+  @height >= size.min_height * (@cuts.sum(cut => cut.pixel_variance) / F64(@cuts.size)).sqrt()
+}
+
+// How far the true heights scatter, as a fraction.
+pub fn Span.unevenness(self) -> F64 { max(@variance - @noise_variance, 0.0).sqrt() / @height }
+
+// A ridge that's more uneven than this, along the first guess at its line, isn't looked at again.
+const max_rough_unevenness = 0.45
+
+pub fn Span.may_be_even(self) -> Bool { @unevenness() < max_rough_unevenness }
+
+// A trail may be this uneven without the help of noise.
+const usual_unevenness = 0.12
+
+// Just under half as uneven as a row of stars, if they have wide wings.
+fn max_unevenness(sigma: F64) -> F64 {
+  0.42 * (-0.5 * (tau * sigma / F64(row_spacing)).powi(2)).exp()
+}
+
+fn Span.is_even(self, sigma: F64) -> Bool {
+  by_chance = 4.0 * (6.0 / F64(@cuts.size)).sqrt() * @noise_variance / (@height * @height)
+  @unevenness() <= min((usual_unevenness.powi(2) + by_chance).sqrt(), max_unevenness(sigma))
+}
+
+pub fn Span.is_worth_following(self, sigma: F64) -> Bool {
+  @is_even(sigma) and are_like_a_trail(@cuts)
+}
+
+// What the kernel leaves of a thin galaxy is a ridge too, but under this much of the galaxy's own.
+const min_novelty = 0.25
+
+// Whether enough of the cuts are whole, and those show new light that's as wide as a star.
+fn are_like_a_trail(cuts: [Cut]) -> Bool {
+  whole = cuts.filter(cut => cut.is_whole)
+  whole.size >= min_span
+    and is_as_wide_as_a_star(whole)
+    and whole.sum(cut => cut.height) / F64(whole.size)
+      >= min_novelty * median(whole.map(cut => cut.steady))
+}
+
+// With this many cuts of sure streak, a trail needn't be even.
+const min_streak_cuts = 27
+
+pub fn is_sure_trail(steps: [Step]) -> Bool {
+  steps.count(step => step.reading.is_streak()) >= min_streak_cuts
+    and are_like_a_trail(lit_cuts(steps))
+}
+
+// An even trail's votes add up to this, which is more than two stars beside a mask can get.
+const min_votes = 21.0
+
+// At most these shares of those votes are for darkness, and for doubt. In a row of unequal stars,
+// the bright ones' wings may fill the dips.
+const max_dark = 0.1
+const max_doubtful = 0.3
+
+// A trail fades over this many pixels inside each end.
+const end_margin = 2
+
+// This is enough only for steps that were followed from an even span.
+pub fn is_even_trail(steps: [Step], sigma: F64) -> Bool {
+  if steps.sum(step => step.sight.vote) < min_votes
+      or F64(steps.count(step => step.sight is :dark | :broken)) > max_dark * F64(steps.size)
+      or F64(steps.count(step => step.sight == :doubtful)) > max_doubtful * F64(steps.size) {
+    return false
+  }
+
+  // Noise can make a short part of a row look even, so all of it is judged again.
+  inner =
+    steps[end_margin..steps.size - end_margin].filter(step => step.sight is :lit | :dark | :broken)
+  whole = Span(inner.map(step => step.reading.cut), inner.map(step => step.reading.height))
+  whole.unevenness() <= max_unevenness(sigma) and are_like_a_trail(lit_cuts(steps))
 }

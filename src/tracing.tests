@@ -1,7 +1,7 @@
 import ./scenes {
   Picture, Source, index, pair_of, photograph, plain_night, sharp_night, streak, true_detector,
 }
-import ./spots { find_spots }
+import ./spots { Ends, find_spots }
 
 // One spot for each trail in the exposure, and how many spots are no trail's pieces.
 fn trails_in(exposure: Picture) -> (List<Spot>, Int) {
@@ -10,10 +10,10 @@ fn trails_in(exposure: Picture) -> (List<Spot>, Int) {
   spots = find_spots(detector)
   trails = find_trails(spots, detector)
   listed = trails.filter_map(trail => {
-    trail.spot(try spots.first_where(spot => trail.has(spot)), detector.difference)
+    trail.spot(try spots.first_where(spot => trail.has_piece(spot)), detector.difference)
   })
 
-  (listed, spots.count(spot => not trails.any(trail => trail.has(spot))))
+  (listed, spots.count(spot => not trails.any(trail => trail.has_piece(spot))))
 }
 
 test "a trail is followed across a mask, and out of the field" {
