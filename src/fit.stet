@@ -1,6 +1,6 @@
 // Fits the kernel to a set of stars, and measures how well it matches each one.
 
-import ./gain { Consensus, Gauge, Reading }
+import ./gain { Consensus, Gauge, GainReading }
 import ./kernel { Kernel, Surface, blend, blur }
 import ./least_squares { Equations, Factor, add_scaled }
 import ./patch { Patch }
@@ -79,7 +79,7 @@ pub fn mix(solution: [F64], shapes: [Patch], radius: Size) -> List<Patch> {
 pub fn Fit.level(
   edit self,
   evidence: [Evidence],
-  readings: [Reading],
+  readings: [GainReading],
   gauge: Gauge,
   consensus: Consensus,
 ) {

@@ -24,13 +24,13 @@ pub fn Gauge.new(stamps: [Stamp]) -> Gauge {
 pub fn Gauge.gain_of(self, weights: Patch) -> F64 { @response.dot(weights) }
 
 // The gain that one star asks for, and the square of its error as a fraction.
-pub data Reading { star: Star, gain: F64, relative_variance: F64 }
+pub data GainReading { star: Star, gain: F64, relative_variance: F64 }
 
 // Only the shape of `rough` matters, so a star that has changed may have bent its gain.
-pub fn Gauge.measure(self, stamp: Stamp, rough: Kernel, tolerance: F64) -> Reading {
+pub fn Gauge.measure(self, stamp: Stamp, rough: Kernel, tolerance: F64) -> GainReading {
   weights = rough.at(stamp.star.x, stamp.star.y)
   light = @window.dot(stamp.exposure.light)
-  Reading {
+  GainReading {
     star: stamp.star,
     gain: @gain_of(weights) * light / @window.dot(blur(stamp.reference.light, weights)),
     relative_variance: stamp.variance_through(@window) / (light * light) + tolerance * tolerance,
@@ -57,7 +57,7 @@ const min_visible_share = 1e-9
 
 // Returns the cheapest consensus of any degree up to the surface's. A term that the stars don't
 // call for would let the gain bend toward a changed star in a corner.
-pub fn find_consensus(readings: [Reading], surface: Surface) -> Consensus? {
+pub fn find_consensus(readings: [GainReading], surface: Surface) -> Consensus? {
   var best: Consensus? = none
   for degree in reverse 0..=surface.degree {
     budget = best?.cost else F64.infinity()
@@ -68,7 +68,7 @@ pub fn find_consensus(readings: [Reading], surface: Surface) -> Consensus? {
 }
 
 // Leaves out the star that disagrees most, until all agree. Gives up if that's over the budget.
-fn agree(readings: [Reading], surface: Surface, budget: F64) -> Consensus? {
+fn agree(readings: [GainReading], surface: Surface, budget: F64) -> Consensus? {
   typical = median(readings.map(reading => reading.gain))
   places = readings.map(reading => surface.terms_at(reading.star.x, reading.star.y))
   var kept = List.filled_by(readings.size, at => at), outliers = List<Int>()
@@ -83,7 +83,7 @@ fn agree(readings: [Reading], surface: Surface, budget: F64) -> Consensus? {
     coefficients = factor.solve(equations.target)
     var chi_square = 0.0, savings = List<F64>()
     for at in kept {
-      Reading { gain, relative_variance, .. } = readings[at]
+      GainReading { gain, relative_variance, .. } = readings[at]
       square = ((gain - dot(coefficients, places[at])) / typical).powi(2) / relative_variance
       leverage = factor.variance_of(places[at]) / relative_variance
       chi_square += square

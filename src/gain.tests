@@ -1,11 +1,11 @@
 const surface = Surface { width: 500, height: 500, degree: 2 }
 
 // Five rows of five stars that are each known to 2%.
-fn readings_of(gain_at: fn(F64, F64) -> F64) -> List<Reading> {
+fn readings_of(gain_at: fn(F64, F64) -> F64) -> List<GainReading> {
   List.filled_by(25, n => {
     star = Star { x: 50 + 100 * (n % 5), y: 50 + 100 * (n / 5) }
     gain = gain_at(F64(star.x) / 500.0, F64(star.y) / 500.0)
-    Reading { star, gain, relative_variance: 0.02 * 0.02 }
+    GainReading { star, gain, relative_variance: 0.02 * 0.02 }
   })
 }
 

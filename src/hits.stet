@@ -1,4 +1,15 @@
 // Finds the thin light that each picture has around a change, and takes it out of the difference.
+//
+// These words are used throughout:
+//
+// - A ray is the cause: a cosmic ray, or a hot pixel, which can't be told from a short one.
+// - Thin light is what a ray leaves in a picture. It's narrower than a star, since it didn't come
+//   through the air. thin.stet finds what's one pixel wide, and buried.stet what a star hides.
+// - A track is the thin light of one ray that crossed several pixels. If it's shared between the
+//   pixels that it passes, it may be two or three wide, and then track.stet fits it as a line.
+// - The hits around a place are all of the thin light that was found there, in either picture.
+// - A spike is a kind of spot: one that has no real change under its hits. A star that a ray has
+//   hit is no spike, and one long track may give several.
 
 import ./buried { buried_light, buried_margin }
 import ./change { Change }
@@ -7,7 +18,7 @@ import ./kernel { blur }
 import ./patch { Patch }
 import ./stars { min_star_sigma }
 import ./thin { is_beyond_noise, thin_light, thin_margin }
-import ./track { track_light }
+import ./track { shared_track_light }
 import ./wings { sky_around }
 
 // Each of these is centered on a change's pixel, and covers the detector's square.
@@ -16,8 +27,8 @@ pub data Hits {
   // least.
   exposure: Patch,
   reference: Patch,
-  // The part of the exposure's that's in tracks which were fitted, and so hide nothing.
-  tracks: Patch,
+  // The part of the exposure's that's in shared tracks, which were fitted and so hide nothing.
+  shared_tracks: Patch,
   // What the two add to the difference.
   light: Patch,
   // The difference without that or the neighbors' light, which is NaN where it's masked.
@@ -45,11 +56,11 @@ pub fn Hits.new(change: Change, neighbors: Patch, detector: Detector) -> Hits {
 
   others = neighbors.cropped(light.radius)
   light = light.plus(shadow).less(others)
-  (exposure, tracks) = exposure_hits(change, light, neighbor_error(others), detector)
+  (exposure, shared_tracks) = exposure_hits(change, light, neighbor_error(others), detector)
   Hits {
     exposure,
     reference,
-    tracks,
+    shared_tracks,
     light: exposure.less(shadow.cropped(radius)),
     rest: light.cropped(radius).less(exposure),
   }
@@ -68,7 +79,7 @@ pub fn Hits.offsets(self) -> List<(Int, Int)> {
 }
 
 // The exposure's thin light is sought in the difference, where the steady stars don't hide it. What
-// was taken off that `light` may be wrong by `error`. Returns all of it, and the tracks' part.
+// was taken off that `light` may be wrong by `error`. Returns all of it, and the shared tracks'.
 fn exposure_hits(change: Change, light: Patch, error: Patch, detector: Detector) -> (Patch, Patch) {
   difference = detector.difference
   Change { x, y, x_offset, y_offset, .. } = change
@@ -76,7 +87,7 @@ fn exposure_hits(change: Change, light: Patch, error: Patch, detector: Detector)
   noise = difference.noise_around(x, y, light.radius)
   rings = rings_around(change, light.radius, detector)
   variance = noise.times(noise).scaled(excess).plus(rings.times(rings)).plus(error.times(error))
-  var (hits, tracks) = rays_in(light, variance, detector.sigma)
+  var (hits, tracks) = hits_in(light, variance, detector.sigma)
 
   // But a pixel that's beside the mask has all of its neighbors only in the exposure itself.
   if light.sum().is_nan() {
@@ -109,9 +120,9 @@ fn exposure_hits(change: Change, light: Patch, error: Patch, detector: Detector)
 
 // The light that's one pixel wide, and that of the tracks which share theirs between pixels. Both
 // are narrower than the picture by `thin_margin`.
-fn rays_in(picture: Patch, variance: Patch, sigma: F64) -> (Patch, Patch) {
+fn hits_in(picture: Patch, variance: Patch, sigma: F64) -> (Patch, Patch) {
   thin = thin_light(picture, variance, sigma)
-  tracks = track_light(picture, variance, thin, sigma)
+  tracks = shared_track_light(picture, variance, thin, sigma)
   rest = if tracks.is_blank() { thin } else { thin_light(picture.less(tracks), variance, sigma) }
   (rest, tracks.cropped(rest.radius))
 }
@@ -140,7 +151,7 @@ fn reference_hits(change: Change, radius: Size, detector: Detector) -> Patch {
   sigma = detector.reference_sigma()
   (pixels, stated) = pair.picture_around(pair.reference, change.x, change.y, radius + thin_margin)
   variance = stated.scaled(detector.excess_at(change.x, change.y).reference)
-  (thin, tracks) = rays_in(pixels, variance, sigma)
+  (thin, tracks) = hits_in(pixels, variance, sigma)
   obvious = thin.plus(tracks)
 
   // All of these pixels are good, since the change's own is unmasked.

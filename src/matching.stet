@@ -4,7 +4,7 @@ import ./basis { kernel_basis }
 import ./doubt { Doubt }
 import ./drift { settle }
 import ./fit { Evidence, Fit, fit_kernel, misfit, weigh }
-import ./gain { Consensus, Gauge, Reading, find_consensus }
+import ./gain { Consensus, Gauge, GainReading, find_consensus }
 import ./kernel { Kernel, Surface }
 import ./least_squares { Equations }
 import ./patch { Patch, median }
@@ -78,7 +78,7 @@ fn weigh_all(stamps: [Stamp], shapes: [Patch]) -> List<Evidence> {
 }
 
 // A first fit to some stars, and what each of them says of its gain.
-data Trial { fitted: Fit, gauge: Gauge, readings: List<Reading>, consensus: Consensus }
+data Trial { fitted: Fit, gauge: Gauge, readings: List<GainReading>, consensus: Consensus }
 
 fn Trial.new(
   evidence: [Evidence],

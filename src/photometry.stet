@@ -34,22 +34,22 @@ pub fn Photometer.new(detector: Detector, stamps: [Stamp], profile: Profile) -> 
   bell = detector.bell()
   seen = blur(bell.padded(bell.radius + 2 * blurring.radius), blurring)
   reference_share = seen.dot(seen) / bell.dot(bell) / blurring.sum().powi(2)
-  readings = stamps.first_items(max_examples).filter_map(stamp => {
+  stars = stamps.first_items(max_examples).filter_map(stamp => {
     (x, y) = (stamp.star.x, stamp.star.y)
     star = profile.light_at(x, y, radius, 0.0, 0.0)
     aperture = try aperture_for(star, sky, difference, x, y)
     light = aperture.steady_signal(difference)
     variance = pixel_variance(aperture, reference_share, detector)
-    Reading { change: aperture.signal(difference) / light, variance: variance / (light * light) }
+    Leftover { share: aperture.signal(difference) / light, variance: variance / (light * light) }
   })
 
-  leftover = try typical_change(readings, detector.tolerance)
+  leftover = try mean_leftover(stars, detector.tolerance)
   Photometer {
     profile,
     sky,
     smooth: smooth_shapes(radius),
     leftover,
-    scatter: scatter_of(readings, leftover, detector.tolerance),
+    scatter: scatter_of(stars, leftover, detector.tolerance),
     reference_share,
   }
 }
@@ -65,19 +65,19 @@ fn pixel_variance(aperture: Aperture, reference_share: F64, detector: Detector) 
 }
 
 // The fraction of its light that a steady star seems to have gained, and that one's variance.
-data Reading { change: F64, variance: F64 }
+data Leftover { share: F64, variance: F64 }
 
 // A star that's this many standard deviations from the median has something else beside it.
 const max_deviation = 4.0
 
-fn typical_change(readings: [Reading], tolerance: F64) -> F64? {
-  if readings.is_empty() { return none }
-  middle = median(readings.map(reading => reading.change))
+fn mean_leftover(stars: [Leftover], tolerance: F64) -> F64? {
+  if stars.is_empty() { return none }
+  middle = median(stars.map(star => star.share))
   var total = 0.0, total_weight = 0.0
-  for Reading { change, variance } in readings {
+  for Leftover { share, variance } in stars {
     weight = 1.0 / (variance + tolerance * tolerance)
-    if (change - middle).powi(2) * weight > max_deviation * max_deviation { continue }
-    total += weight * change
+    if (share - middle).powi(2) * weight > max_deviation * max_deviation { continue }
+    total += weight * share
     total_weight += weight
   }
 
@@ -87,13 +87,13 @@ fn typical_change(readings: [Reading], tolerance: F64) -> F64? {
 const scatter_steps = 10
 
 // Calibration errors may be of any size up to the tolerance. This is the root mean square of those
-// sizes, with each counted by how well it explains the readings.
-fn scatter_of(readings: [Reading], leftover: F64, tolerance: F64) -> F64 {
+// sizes, with each counted by how well it explains the stars' leftovers.
+fn scatter_of(stars: [Leftover], leftover: F64, tolerance: F64) -> F64 {
   squares =
     List.filled_by(scatter_steps + 1, at => (tolerance * F64(at) / F64(scatter_steps)).powi(2))
-  costs = squares.map(square => readings.sum(reading => {
-    variance = reading.variance + square
-    variance.ln() + min((reading.change - leftover).powi(2) / variance, max_deviation.powi(2))
+  costs = squares.map(square => stars.sum(star => {
+    variance = star.variance + square
+    variance.ln() + min((star.share - leftover).powi(2) / variance, max_deviation.powi(2))
   }))
 
   var least = F64.infinity()

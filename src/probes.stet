@@ -95,17 +95,17 @@ fn sample_field(difference: Difference, kernel: Kernel, sigma: F64, width: F64) 
       for v in -tile_radius..=tile_radius {
         // Neighboring saddles overlap so much that every other one will do.
         for u in v.floor_mod(2) - tile_radius..=tile_radius by 2 {
-          reading = saddle.read(difference, x + u * step, y + v * step)
-          if reading.count < saddle_weights.values.size or reading.is_filled_in() { continue }
+          sums = saddle.read(difference, x + u * step, y + v * step)
+          if sums.count < saddle_weights.values.size or sums.is_filled_in() { continue }
           tile.push(Sample {
             x: x + u * step,
             y: y + v * step,
-            square: reading.deviation().powi(2),
+            square: sums.deviation().powi(2),
             relief: range_around(levels, u, v, reach),
-            exposure_share: reading.exposure_signal / reading.signal,
-            stated_share: reading.exposure_variance / reading.variance,
-            brightness: reading.reference_light / F64(reading.count),
-            pixel_noise: (reading.variance / saddle_weights.dot(saddle_weights)).sqrt(),
+            exposure_share: sums.exposure_signal / sums.signal,
+            stated_share: sums.exposure_variance / sums.variance,
+            brightness: sums.reference_light / F64(sums.count),
+            pixel_noise: (sums.variance / saddle_weights.dot(saddle_weights)).sqrt(),
           })
         }
       }
@@ -158,7 +158,7 @@ fn Probe.new(weights: Patch, blurring: Patch) -> Probe {
 
 // A probe's sums over `count` unmasked pixels, in the difference and in the exposure alone. The
 // reference's light is added without weights.
-data Reading {
+data ProbeSums {
   count: Int = 0,
   signal: F64 = 0.0,
   variance: F64 = 0.0,
@@ -168,15 +168,15 @@ data Reading {
 }
 
 // This is NaN if all of the pixels are masked.
-fn Reading.deviation(self) -> F64 { @signal / @variance.sqrt() }
+fn ProbeSums.deviation(self) -> F64 { @signal / @variance.sqrt() }
 
 // Whether a saddle finds no noise at all in the exposure, as where a gap was filled with one value.
-fn Reading.is_filled_in(self) -> Bool { @exposure_signal.powi(2) < 1e-12 * @exposure_variance }
+fn ProbeSums.is_filled_in(self) -> Bool { @exposure_signal.powi(2) < 1e-12 * @exposure_variance }
 
-fn Probe.read(self, difference: Difference, x: Int, y: Int) -> Reading {
+fn Probe.read(self, difference: Difference, x: Int, y: Int) -> ProbeSums {
   pair = difference.pair
   radius = @weights.radius
-  var sums = Reading {}
+  var sums = ProbeSums {}
   for v in max(y - radius, 0)..min(y + radius + 1, pair.height) {
     row = @weights.row(v - y)
     for u in max(x - radius, 0)..min(x + radius + 1, pair.width) {

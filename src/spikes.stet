@@ -69,11 +69,11 @@ fn look_under(
   is_hemmed_in = has_ray(spot, hits, detector.difference) and not backdrop.neighbors.is_blank()
   if not (is_suspect or is_hemmed_in) { return :star(Target(spot, foreign)) }
 
-  square = Square(spot, hits, backdrop, detector)
-  if not is_suspect and square.has_light_of(spot, detector) { return :star(Target(spot, foreign)) }
+  remains = Remains(spot, hits, backdrop, detector)
+  if not is_suspect and remains.has_light_of(spot, detector) { return :star(Target(spot, foreign)) }
 
-  remnant = square.remnant(rivals, detector)
-    else return :spike_beside(square.far_lead(rivals, detector) else return :spike)
+  remnant = remains.remnant(rivals, detector)
+    else return :spike_beside(remains.far_lead(rivals, detector) else return :spike)
 
   (u, v) = (remnant.x - spot.x, remnant.y - spot.y)
   if is_apart(u, v, hits) { return :spike_beside(remnant) }
@@ -100,7 +100,7 @@ pub data Uncovered { spot: Spot, target: Target }
 pub fn uncover(lead: Spot, backdrop: Backdrop, detector: Detector) -> Uncovered? {
   if not detector.difference.is_unmasked(lead.x, lead.y) { return none }
   hits = Hits(lead.change(), backdrop.neighbors, detector)
-  spot = try Square(lead, hits, backdrop, detector).remnant([], detector)
+  spot = try Remains(lead, hits, backdrop, detector).remnant([], detector)
   if spot.steps_to(lead.x, lead.y) > 1 { return none }
   foreign = hits.light.plus(backdrop.streaks)
   centered =
@@ -124,7 +124,7 @@ fn may_have_made(thin: Patch, spot: Spot, detector: Detector) -> Bool {
 }
 
 // The difference around the pixel (x, y), without its thin light or its backdrop.
-data Square {
+data Remains {
   x: Int,
   y: Int,
   hits: Hits,
@@ -137,7 +137,7 @@ data Square {
   variance: Patch,
 }
 
-fn Square.new(spot: Spot, hits: Hits, backdrop: Backdrop, detector: Detector) -> Square {
+fn Remains.new(spot: Spot, hits: Hits, backdrop: Backdrop, detector: Detector) -> Remains {
   pair = detector.difference.pair
   (x, y, radius) = (spot.x, spot.y, hits.rest.radius)
   rest = hits.rest.less(backdrop.streaks)
@@ -145,13 +145,13 @@ fn Square.new(spot: Spot, hits: Hits, backdrop: Backdrop, detector: Detector) ->
   excess = least_excess(rest.map(light => light - level), x, y, detector)
   gain = detector.gain_at(x, y)
 
-  // A track, or the reference's thin light, takes its own noise with it.
+  // A shared track, or the reference's thin light, takes its own noise with it.
   (usual_new, usual_old) = (
-    variance_around(pair.exposure, hits.tracks, x, y, pair),
+    variance_around(pair.exposure, hits.shared_tracks, x, y, pair),
     variance_around(pair.reference, hits.reference, x, y, pair),
   )
   variance = Patch.filled_by(radius, (dx, dy) => {
-    is_on_track = hits.tracks.at(dx, dy) != 0.0
+    is_on_track = hits.shared_tracks.at(dx, dy) != 0.0
     if rest.at(dx, dy).is_nan() or hits.exposure.at(dx, dy) != 0.0 and not is_on_track {
       return 0.0
     }
@@ -170,7 +170,7 @@ fn Square.new(spot: Spot, hits: Hits, backdrop: Backdrop, detector: Detector) ->
     if variance.at(dx, dy) == 0.0 { 0.0 } else { rest.at(dx, dy) - level }
   })
 
-  Square { x, y, hits, backdrop, rest, rises, variance }
+  Remains { x, y, hits, backdrop, rest, rises, variance }
 }
 
 // A picture's usual variance around the unmasked pixel (x, y), where it has no `hits` if it can be.
@@ -201,7 +201,7 @@ const min_own_share = 1.0 / 3.0
 const min_own_contrast = 3.5
 
 // Whether the square's own spot still shows.
-fn Square.has_light_of(self, spot: Spot, detector: Detector) -> Bool {
+fn Remains.has_light_of(self, spot: Spot, detector: Detector) -> Bool {
   bell = Patch.gaussian(detector.bell().radius, detector.sigma, spot.x_offset, spot.y_offset)
   aperture = Aperture(detector.difference, bell, @x, @y)
   squares = aperture.weights.times(aperture.weights)
@@ -212,7 +212,7 @@ fn Square.has_light_of(self, spot: Spot, detector: Detector) -> Bool {
 }
 
 // A change that's left at an offset in the square, with its rough flux.
-fn Square.spot_at(self, u: Int, v: Int, flux: F64, significance: F64) -> Spot {
+fn Remains.spot_at(self, u: Int, v: Int, flux: F64, significance: F64) -> Spot {
   Spot {
     x: @x + u,
     y: @y + v,
@@ -246,7 +246,7 @@ const min_remnant = 6.3
 const min_contrast = 4.6
 
 // The strongest real change that's left, unless another spot stands for it.
-fn Square.remnant(self, rivals: [Spot], detector: Detector) -> Spot? {
+fn Remains.remnant(self, rivals: [Spot], detector: Detector) -> Spot? {
   bell = detector.bell()
   Sums { signals, variances, contrasts } = Sums(@rises, @variance, bell)
   if contrasts.values.all(contrast => contrast < min_contrast) { return none }
@@ -271,7 +271,7 @@ fn Square.remnant(self, rivals: [Spot], detector: Detector) -> Spot? {
 
 // A bright track's spot can lie far along it from a change that it has hit. This is the strongest
 // peak that's too near the square's edge for `remnant` to judge.
-fn Square.far_lead(self, rivals: [Spot], detector: Detector) -> Spot? {
+fn Remains.far_lead(self, rivals: [Spot], detector: Detector) -> Spot? {
   bell = detector.bell()
   reach = @rises.radius + bell.radius
   Sums { signals, contrasts, .. } = Sums(@rises.padded(reach), @variance.padded(reach), bell)
@@ -282,20 +282,20 @@ fn Square.far_lead(self, rivals: [Spot], detector: Detector) -> Spot? {
 }
 
 // Whether a change at an offset is this spot's to stand for, or is one that no spot stands for.
-fn Square.may_claim(self, u: Int, v: Int, rivals: [Spot]) -> Bool {
+fn Remains.may_claim(self, u: Int, v: Int, rivals: [Spot]) -> Bool {
   @is_nearest(u, v, rivals)
     or is_apart(u, v, @hits)
       and rivals.all(spot => F64(spot.x - @x - u).hypot(F64(spot.y - @y - v)) >= max_stray)
 }
 
 // Whether no spot is nearer to an offset than the square's own.
-fn Square.is_nearest(self, u: Int, v: Int, rivals: [Spot]) -> Bool {
+fn Remains.is_nearest(self, u: Int, v: Int, rivals: [Spot]) -> Bool {
   rivals.all(spot => (spot.x - @x - u).pow(2) + (spot.y - @y - v).pow(2) >= u * u + v * v)
 }
 
 // The variance that steady light and the backdrop may add to the signal of an aperture inside the
 // square.
-fn Square.allowance(self, aperture: Aperture, detector: Detector) -> F64 {
+fn Remains.allowance(self, aperture: Aperture, detector: Detector) -> F64 {
   gained = @hits.exposure.padded(@backdrop.neighbors.radius).plus(@backdrop.neighbors)
   steady = aperture.above_sky((x, y) => {
     detector.difference.pair.exposure.pixel_at(x, y)
@@ -311,7 +311,7 @@ fn Square.allowance(self, aperture: Aperture, detector: Detector) -> F64 {
     + aperture.halo(detector, (x, y) => gained.at(x - @x, y - @y)).powi(2)
 }
 
-fn Square.kernel_variance(self, aperture: Aperture, detector: Detector) -> F64 {
+fn Remains.kernel_variance(self, aperture: Aperture, detector: Detector) -> F64 {
   Aperture { x, y, weights } = aperture
   reach = weights.radius + detector.kernel.radius
   starlight = starlight_around(detector.difference.pair, x, y, reach)
@@ -320,7 +320,7 @@ fn Square.kernel_variance(self, aperture: Aperture, detector: Detector) -> F64 {
 }
 
 // The same search, once the glow of a galaxy or a bright star has been fitted.
-fn Square.remnant_on_glow(self, rivals: [Spot], detector: Detector) -> Spot? {
+fn Remains.remnant_on_glow(self, rivals: [Spot], detector: Detector) -> Spot? {
   radius = @rises.radius
   known = @hits.light.plus(@backdrop.streaks).plus(@backdrop.neighbors.cropped(radius))
   left_out = LeftOut { difference: known, reference: @hits.reference }

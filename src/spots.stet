@@ -153,7 +153,7 @@ fn search_glows(detector: Detector, take response: Response, take spots: List<Sp
   for spot in spots { response.erase(spot.x, spot.y, bell.radius) }
   var leads = List<Lead>()
   for (x, y) in glowing_places(detector, response) {
-    listed = light_of(spots, detector.sigma, smooth[0].radius, x, y)
+    listed = spot_light(spots, detector.sigma, smooth[0].radius, x, y)
     glow = Glow(detector, smooth, listed, x, y) else continue
 
     // The margin allows for a star that's far from the middle of the fit.
@@ -206,7 +206,7 @@ fn glowing_places(detector: Detector, response: Response) -> List<(Int, Int)> {
 }
 
 // Roughly the size of the spots' light around (x, y).
-fn light_of(spots: [Spot], sigma: F64, radius: Size, x: Int, y: Int) -> Patch {
+fn spot_light(spots: [Spot], sigma: F64, radius: Size, x: Int, y: Int) -> Patch {
   var light = Patch.filled_by(radius, (_, _) => 0.0)
   for spot in spots.filter(spot => spot.steps_to(x, y) <= 2 * radius) {
     star = Patch.moffat(radius, sigma, F64(spot.x - x), F64(spot.y - y))
@@ -229,7 +229,7 @@ fn measure_on_glow(
   claim if result is some(spot) { is_listable(spot, detector) }
 
   difference = detector.difference
-  listed = light_of(others, detector.sigma, smooth[0].radius, near_x, near_y)
+  listed = spot_light(others, detector.sigma, smooth[0].radius, near_x, near_y)
   glow = try Glow(detector, smooth, listed, near_x, near_y)
   Sighting { x, y, x_offset, y_offset, flux, aperture, response, glow_variance, lumpiness } =
     try glow.sighting(detector, limit)

@@ -13,7 +13,7 @@ import ./patch { median, whole_pixels }
 import ./ridge { Cut, smooth_heights }
 
 // A cut, with its smoothed height.
-pub data Reading {
+pub data CutReading {
   cut: Cut,
   height: F64,
   // How surely it's in a run of light that's too long and smooth for a star, or for a row of them,
@@ -28,12 +28,12 @@ pub data Reading {
 const sure_streak = 3.0
 const likely_streak = 1.0
 
-fn Reading.is_streak(self) -> Bool { @streakiness >= sure_streak }
+fn CutReading.is_streak(self) -> Bool { @streakiness >= sure_streak }
 
 // `sigma` is a star's Gaussian width.
-pub fn read_cuts(cuts: [Cut], sigma: F64) -> List<Reading> {
+pub fn read_cuts(cuts: [Cut], sigma: F64) -> List<CutReading> {
   heights = smooth_heights(cuts)
-  var readings = List.filled_by(cuts.size, at => Reading { cut: cuts[at], height: heights[at] })
+  var readings = List.filled_by(cuts.size, at => CutReading { cut: cuts[at], height: heights[at] })
   mark_streaks(edit readings, sigma)
   mark_glares(edit readings, sigma)
   readings
@@ -43,7 +43,7 @@ pub fn read_cuts(cuts: [Cut], sigma: F64) -> List<Reading> {
 fn smoothed_width(sigma: F64) -> F64 { (sigma * sigma + 2.0 / 3.0).sqrt() }
 
 // The height that's some steps from a reading, unless the mask is in the way.
-fn height_beside(readings: [Reading], at: Int, steps: Int) -> F64? {
+fn height_beside(readings: [CutReading], at: Int, steps: Int) -> F64? {
   other = try readings.get(at + steps)
   if other.cut.along == readings[at].cut.along + steps { other.height } else { none }
 }
@@ -58,7 +58,7 @@ fn wing_at(away: Int, sigma: F64) -> F64 {
   (1.0 + F64(away * away) / (wing_core * smoothed_width(sigma).powi(2))).pow(-2.5)
 }
 
-fn mark_glares(edit readings: [Reading], sigma: F64) {
+fn mark_glares(edit readings: [CutReading], sigma: F64) {
   reach = whole_pixels(wing_reach * sigma)
   for at in 0..readings.size {
     (top, along) = (readings[at].height, readings[at].cut.along)
@@ -82,7 +82,7 @@ fn mark_glares(edit readings: [Reading], sigma: F64) {
 // A streak is this many times as long as a star's width, which is more than one that's stretched.
 const min_streak = 4.6
 
-fn mark_streaks(edit readings: [Reading], sigma: F64) {
+fn mark_streaks(edit readings: [CutReading], sigma: F64) {
   length = whole_pixels(min_streak * smoothed_width(sigma)) + 1
   bridges = List.filled_by(readings.size, at => bridge_at(readings, at, sigma))
   for start in 0..readings.size + 1 - length {
@@ -112,7 +112,7 @@ const narrow_dip = 0.65
 const narrow_reach = 4
 
 // By how many standard deviations there's more light here than there is between stars in a row.
-fn bridge_at(readings: [Reading], at: Int, sigma: F64) -> F64 {
+fn bridge_at(readings: [CutReading], at: Int, sigma: F64) -> F64 {
   (height, noise) = (readings[at].height, readings[at].cut.smoothed_noise())
   var top = 0.0
   for steps in -row_spacing / 2..=row_spacing / 2 {
@@ -160,7 +160,7 @@ const steady_error = 0.03
 // A sky that's this many times a pixel's noise is something that crosses the trail.
 const max_sky = 2.5
 
-fn Reading.sight(self, usual: F64) -> Sight {
+fn CutReading.sight(self, usual: F64) -> Sight {
   if @streakiness >= likely_streak { return :lit }
   least = min_share * usual
   if @cut.smoothed_noise().hypot(steady_error * @cut.steady) > least { return :unknown }
@@ -194,7 +194,7 @@ const max_fall = 48.0
 // This many dark cuts, before the trail goes on again, are a break and not just noise.
 const min_break = 4
 
-pub data Step { reading: Reading, sight: Sight }
+pub data Step { reading: CutReading, sight: Sight }
 
 pub fn lit_cuts(steps: [Step]) -> List<Cut> {
   steps.filter(step => step.sight == :lit).map(step => step.reading.cut)
@@ -203,7 +203,7 @@ pub fn lit_cuts(steps: [Step]) -> List<Cut> {
 // Walks away from a part of a trail that's `height` high, up to its end. That's its last streak, or
 // where the votes since then have their highest total. The mask counts against the trail, by up to
 // what a star could make up.
-pub fn walk(readings: [Reading], height: F64, sigma: F64) -> List<Step> {
+pub fn walk(readings: [CutReading], height: F64, sigma: F64) -> List<Step> {
   var steps = List<Step>(), lit = List.filled(memory / 2, height), fall = 0.0, count = 0
   for at, reading in readings {
     usual = median(copy lit.last_items(memory))

@@ -13,7 +13,7 @@ const max_tracks = 2
 // The tracks' light in each pixel, which is 0 in most. `picture` is NaN where it isn't known, and
 // its stars have the Gaussian width `sigma`. `thin` is the light that's one pixel wide, and a track
 // that has no other is left to that.
-pub fn track_light(picture: Patch, variance: Patch, thin: Patch, sigma: F64) -> Patch {
+pub fn shared_track_light(picture: Patch, variance: Patch, thin: Patch, sigma: F64) -> Patch {
   var light = Patch.blank(picture.radius)
   known = picture.known()
   if sigma < min_star_sigma or known.is_empty() { return light }

@@ -20,7 +20,7 @@ fn found_in(light: Patch) -> Patch {
   var rng = random.new(1)
   picture = light.map(level => 500.0 + level + 10.0 * rng.normal())
   variance = picture.map(_ => 100.0)
-  track_light(picture, variance, thin_light(picture, variance, sigma), sigma)
+  shared_track_light(picture, variance, thin_light(picture, variance, sigma), sigma)
 }
 
 test "a shared track is found whole, and leaves a star under it" {
@@ -47,6 +47,6 @@ test "a track of whole pixels is left to the search for thin light" {
 test "a pixel that isn't known gets no light" {
   ray = track(500.0, 0.3, 0.5)
   holed = Patch.filled_by(12, (x, y) => if x > 3 { F64.nan() } else { ray.at(x, y) })
-  found = track_light(holed, holed.map(level => 100.0 + 0.0 * level), Patch.blank(8), sigma)
+  found = shared_track_light(holed, holed.map(level => 100.0 + 0.0 * level), Patch.blank(8), sigma)
   expect found.at(0, 0) > 0.0 and found.at(4, 2) == 0.0 and found.sum().is_finite()
 }

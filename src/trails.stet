@@ -6,7 +6,7 @@ import ./difference { Difference }
 import ./patch { Patch, median }
 import ./ridge { Line }
 import ./spots { Ends, Spot }
-import ./streak { Reading, Step }
+import ./streak { CutReading, Step }
 
 pub data Trail {
   line: Line,
@@ -169,7 +169,7 @@ const wave_reach = 1.15
 // The fraction by which the heights scatter around their levels, beyond their noise. The worst
 // fifth is left out, since stars may lie there. The noise counts twice, so that an even trail has
 // none.
-fn flicker_of(lit: [Reading], levels: [F64]) -> F64 {
+fn flicker_of(lit: [CutReading], levels: [F64]) -> F64 {
   squares = List.filled_by(lit.size, at => {
     miss = (lit[at].height - levels[at]) / wave_reach
     (miss * miss - 2.0 * lit[at].cut.smoothed_noise().powi(2)) / levels[at].powi(2)

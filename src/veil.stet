@@ -15,7 +15,7 @@ pub type Veil { witnesses: List<Witness>, bend: F64 }
 // that's thinner than that but still many errors deep on a bright star.
 pub fn Veil.new(detector: Detector, trails: [Trail], scatter: F64) -> Veil {
   all = find_witnesses(detector, trails, scatter)
-  usual = typical_change(all)
+  usual = median_change(all)
   Veil {
     witnesses: all.map(witness => Witness { ..witness, change: witness.change - usual }),
     bend: detector.doubt.consensus.bend(),
@@ -23,7 +23,7 @@ pub fn Veil.new(detector: Detector, trails: [Trail], scatter: F64) -> Veil {
 }
 
 // The median change, with the well-measured stars counting most.
-fn typical_change(witnesses: [Witness]) -> F64 {
+fn median_change(witnesses: [Witness]) -> F64 {
   var left = 0.5 * weight_of(witnesses)
   for witness in witnesses.sorted_by(witness => witness.change) {
     left -= witness.error.powi(-2)
@@ -41,7 +41,7 @@ pub data Shade { change: F64, error: F64 }
 pub const clear_sky = Shade { change: 0.0, error: 0.0 }
 
 fn shared_by(witnesses: [Witness]) -> Shade {
-  Shade { change: typical_change(witnesses), error: 1.0 / weight_of(witnesses).sqrt() }
+  Shade { change: median_change(witnesses), error: 1.0 / weight_of(witnesses).sqrt() }
 }
 
 // Clouds come in all sizes, and the nearest stars may be faint. So a place is judged by the
