@@ -189,6 +189,10 @@ export fn subtract(
   watched = measure_places(options.watch_list, detector, findings)
   prove every spot in watched { is_clear(pair, spot.x, spot.y, options.kernel_radius) }
   listed = Report { ..report, spots: full_list(report.spots, watched, options.stars_only) }
+  prove survey(pair, everything) returns whole
+    and if measure_places(options.watch_list, whole.detector, whole.findings) returns again {
+      identical(again, watched)
+    }
 
   // These come last, so that even running out of memory leaves the outputs untouched.
   pixels.copy_from(detector.difference.pixels)
@@ -246,6 +250,14 @@ fn survey(pair: Pair, options: Options) -> Survey fails Refusal {
   claim if succeeds {
     identical(result.detector.difference.pair, pair)
       and is_exact_mask(result.detector.difference.mask, pair, options.kernel_radius)
+  }
+
+  claim if succeeds { are_apart(result.report.stars, options.search().reach()) }
+  claim if succeeds {
+    if difference_from(pair, result.report.stars, options) returns alone {
+      identical(result.detector.difference.pixels, alone.pixels)
+        and identical(result.detector.difference.noise, alone.noise)
+    }
   }
 
   clearance = Clearance(pair)
