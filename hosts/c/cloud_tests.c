@@ -21,7 +21,7 @@ static void check_list(const Scene *scene, int stars, int spikes, int trails) {
     const skydiff_Spot *spot = spot_near(result.ok, star, 1.5);
     CHECK(spot && is_star(*spot), "(%.0f, %.0f) isn't listed as a star", star.x, star.y);
   }
-  skydiff_drop_Report(&result.ok);
+  drop_result(result);
 }
 
 static Scene soft_field_b(void) { return deep_field_b(trial.draw % 2 ? 5 : 3.8); }
@@ -104,14 +104,6 @@ static void add_rays_around(Scene *scene, Source place) {
   }
 }
 
-// Subtracts the scene with the noise that the next job will get too.
-static Result preview(const Scene *scene) {
-  uint64_t state = trial.random;
-  Result result = subtract(scene);
-  trial.random = state;
-  return result;
-}
-
 // A night with a few real changes is cloudy with the intruder only if it is without.
 static void check_a_clear_night(void (*add_intruder)(Scene *, Source)) {
   Scene scene = any_clear_field();
@@ -119,7 +111,7 @@ static void check_a_clear_night(void (*add_intruder)(Scene *, Source)) {
   Scene hit = scene;
   add_intruder(&hit, scene.before[any_clear_star(&scene)]);
   Result result = preview(&hit);
-  if (result.kind == skydiff_ReportOrRefusal_ok) skydiff_drop_Report(&result.ok);
+  drop_result(result);
   CHECK(!is_cloudy(result) || is_cloudy(preview(&scene)), "it's refused as cloudy");
 }
 
@@ -133,7 +125,7 @@ static void test_any_rays_on_a_clear_night(void) { check_a_clear_night(add_rays_
 
 // How many stars of 6 sigma or more are listed on those that a cloud has dimmed.
 static int count_dimmed(const Scene *scene, Result result) {
-  if (result.kind != skydiff_ReportOrRefusal_ok) return 0;
+  if (!is_accepted(result)) return 0;
   int count = 0;
   for (size_t i = 0; i < result.ok.spots.size; i++) {
     skydiff_Spot spot = result.ok.spots.data[i];
@@ -144,7 +136,7 @@ static int count_dimmed(const Scene *scene, Result result) {
     }
     count += is_star(spot) && spot.significance >= 6 && is_dimmed;
   }
-  skydiff_drop_Report(&result.ok);
+  drop_result(result);
   return count;
 }
 

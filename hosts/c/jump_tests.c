@@ -4,8 +4,7 @@
 #include "trial.h"
 
 static bool is_doubled(Result result) {
-  return result.kind == skydiff_ReportOrRefusal_failed &&
-         result.failed.kind == skydiff_Refusal_doubled_stars;
+  return is_refused_as(result, skydiff_Refusal_doubled_stars);
 }
 
 static Scene with_a_jump_of_twelve_pixels(Scene scene) {
@@ -32,7 +31,7 @@ static void test_a_jump_under_a_high_threshold(void) {
   Result result = subtract(&scene);
   if (!is_ok(result)) return;
   CHECK(result.ok.spots.size == 0, "%zu spots are listed", result.ok.spots.size);
-  skydiff_drop_Report(&result.ok);
+  drop_result(result);
 }
 
 // If there are both, the jump is the reason that's given.
@@ -59,11 +58,9 @@ static void add_any_jump(Scene *scene, double share) {
 
 // README.md's limit: the copy of a star that far outshines the rest may be the only one that shows.
 static bool shows_only_the_brightest(const Scene *scene, skydiff_Report report) {
-  static int count;  // Over all of the draws.
   Source brightest = scene->after[A_BRIGHT];
   return scene->count == A_STARS && brightest.flux > 10 * scene->after[0].flux &&
-         report.spots.size == 1 && spot_near(report, brightest, 22) &&
-         ++count <= 1 + trial.draw / 50;
+         report.spots.size == 1 && spot_near(report, brightest, 22);
 }
 
 // Nothing has changed, so a job that's accepted lists only noise. A jump can also spoil the fit or
@@ -73,9 +70,10 @@ static void test_any_jump(void) {
   add_any_jump(&scene, log_between(0.015, 0.4));
   Result result = subtract(&scene);
   CHECK(!is_cloudy(result), "it's refused as cloudy");
-  if (result.kind != skydiff_ReportOrRefusal_ok) return;
-  if (shows_only_the_brightest(&scene, result.ok)) {
-    skydiff_drop_Report(&result.ok);
+  if (!is_accepted(result)) return;
+  static int excused;  // Over all of the draws.
+  if (shows_only_the_brightest(&scene, result.ok) && ++excused <= 1 + trial.draw / 50) {
+    drop_result(result);
   } else {
     check_spots(&scene, result);
   }
@@ -137,7 +135,7 @@ static void test_changes_beside_stars_on_any_steady_night(void) {
   }
   Result result = subtract(&scene);
   CHECK(!is_doubled(result), "it's refused as doubled");
-  if (result.kind == skydiff_ReportOrRefusal_ok) skydiff_drop_Report(&result.ok);
+  drop_result(result);
 }
 
 int main(int argc, char **argv) {

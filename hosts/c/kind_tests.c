@@ -28,8 +28,7 @@ static bool is_on(const Scene *scene, skydiff_Spot spot, bool is_on_spike, doubl
   return false;
 }
 
-// Checks how many spots of each kind are where they should be, and that at most three others are
-// listed, all under 6 sigma.
+// Checks how many spots of each kind are where they should be, and that the others are only noise.
 static void check_counts(const Scene *scene, skydiff_Report report, int stars, int spikes) {
   int strays = 0;
   for (size_t i = 0; i < report.spots.size; i++) {
@@ -39,14 +38,10 @@ static void check_counts(const Scene *scene, skydiff_Report report, int stars, i
     } else if (is_spike(spot) && is_on(scene, spot, true, 1.5)) {
       spikes--;
     } else {
-      strays++;
-      CHECK(spot.significance < 6, "(%d, %d) is of kind %d, at %.1f sigma", (int)spot.x,
-            (int)spot.y, spot.kind, spot.significance);
+      check_stray(spot, &strays);
     }
   }
   CHECK(stars == 0 && spikes == 0, "%d stars and %d spikes are missing", stars, spikes);
-  CHECK(strays <= 3, "%d false spots", strays);
-  trial.strays += strays;
 }
 
 static Scene field_b_at_any_width(void) {
@@ -61,7 +56,7 @@ static void test_new_stars_and_cosmic_rays(void) {
   if (!is_ok(result)) return;
   check_counts(&scene, result.ok, PLACES, PLACES);
   CHECK(result.ok.spike_count == PLACES && result.ok.trail_count == 0, "the counts are wrong");
-  skydiff_drop_Report(&result.ok);
+  drop_result(result);
 }
 
 static double flux_near(skydiff_Report report, double x, double y) {
@@ -78,7 +73,7 @@ static void test_cosmic_rays_in_the_reference(void) {
     if (!is_ok(result)) return;
     check_counts(&scene, result.ok, 1, PLACES);
     lost[draw] = -flux_near(result.ok, 537, 537);
-    skydiff_drop_Report(&result.ok);
+    drop_result(result);
   }
   CHECK(fabs(median(lost, 3) - 10000) <= 500, "10000 is listed as %.0f", median(lost, 3));
 }
@@ -96,7 +91,7 @@ static void test_hot_pixels_on_stars(void) {
     check_counts(&scene, result.ok, 2, 1);
     hit[draw] = flux_near(result.ok, 512, 512);
     gained[draw] = flux_near(result.ok, 687, 687);
-    skydiff_drop_Report(&result.ok);
+    drop_result(result);
   }
   CHECK(fabs(median(gained, 3) - 60000) <= 3000, "60000 is listed as %.0f", median(gained, 3));
   CHECK(fabs(median(hit, 3) - 4000) <= 600, "4000 is listed as %.0f", median(hit, 3));
@@ -121,7 +116,7 @@ static int check_only_stars(const Scene *scene, int stars, double *flux) {
     }
   }
   CHECK(stars == 0, "%d stars are missing", stars);
-  skydiff_drop_Report(&result.ok);
+  drop_result(result);
   return spikes;
 }
 
@@ -149,7 +144,7 @@ static void test_an_old_ray_beside_a_new_star(void) {
   Result result = subtract(&scene);
   if (!is_ok(result)) return;
   check_counts(&scene, result.ok, 1, 1);
-  skydiff_drop_Report(&result.ok);
+  drop_result(result);
 }
 
 static void test_a_track_beside_a_new_star(void) {
@@ -211,7 +206,7 @@ static void check_tracks(Tracks *tracks, int odds, const Scene *scene, const Ray
   }
   CHECK(tracks->listed > 0 && odds * tracks->missed <= fmax(tracks->listed, 60),
         "%d of %d tracks give a star", tracks->missed, tracks->listed);
-  skydiff_drop_Report(&result.ok);
+  drop_result(result);
 }
 
 static void test_tracks_that_share_their_light(void) {
@@ -261,18 +256,20 @@ static Scene any_grid(void) {
 }
 
 // Rays on many of a few stars in the reference can make those so narrow that the others are taken
-// for galaxies.
-static bool is_spoiled(Result result) {
-  static int count;  // Over all of the draws.
-  bool has_too_few = result.kind == skydiff_ReportOrRefusal_failed &&
-                     result.failed.kind == skydiff_Refusal_too_few_stars;
-  return has_too_few && ++count <= 2 + trial.draw / 10;
+// for galaxies. So this is like `is_ok`, but a few refusals for too few stars don't fail the test.
+// Each uses up some of that allowance.
+static bool check_or_excuse_refusal(Result result) {
+  static int excused;  // Over all of the draws.
+  if (is_refused_as(result, skydiff_Refusal_too_few_stars) && ++excused <= 2 + trial.draw / 10) {
+    return false;
+  }
+  return is_ok(result);
 }
 
 // Checks that a scene with no real change has only spikes at 10 sigma or more, and some of those.
 static void check_spikes(const Scene *scene) {
   Result result = subtract(scene);
-  if (is_spoiled(result) || !is_ok(result)) return;
+  if (!check_or_excuse_refusal(result)) return;
   int count = 0;
   for (size_t i = 0; i < result.ok.spots.size; i++) {
     skydiff_Spot spot = result.ok.spots.data[i];
@@ -282,7 +279,7 @@ static void check_spikes(const Scene *scene) {
           spot.significance);
   }
   CHECK(count > 0, "nothing is listed");
-  skydiff_drop_Report(&result.ok);
+  drop_result(result);
 }
 
 // Some of them cross, and some lie beside the mask at the field's edge.
@@ -309,15 +306,13 @@ static void check_rays_on_steady_stars(bool is_in_reference) {
 
 // Gives the sources from `first` on their significances, or 0. The next job gets the same noise.
 static void rate_before_rays(const Scene *scene, int first, double *ratings) {
-  uint64_t state = trial.random;
-  Result result = subtract(scene);
-  trial.random = state;
+  Result result = preview(scene);
   for (int n = first; n < scene->count; n++) {
     const skydiff_Spot *spot = NULL;
-    if (result.kind == skydiff_ReportOrRefusal_ok) spot = spot_near(result.ok, scene->after[n], 2);
+    if (is_accepted(result)) spot = spot_near(result.ok, scene->after[n], 2);
     ratings[n] = spot ? spot->significance : 0;
   }
-  if (result.kind == skydiff_ReportOrRefusal_ok) skydiff_drop_Report(&result.ok);
+  drop_result(result);
 }
 
 // The flux of a change of about 12 sigma.
@@ -354,7 +349,7 @@ static void check_hits_on(Scene scene, int first, bool is_in_reference) {
   double ratings[MAX_STARS];
   rate_before_rays(&scene, first, ratings);
   Result result = subtract(&hit);
-  if (is_spoiled(result) || !is_ok(result)) return;
+  if (!check_or_excuse_refusal(result)) return;
   for (int n = first; n < scene.count; n++) {
     if (ratings[n] < 10) continue;
     const skydiff_Spot *nearest = NULL;
@@ -366,7 +361,7 @@ static void check_hits_on(Scene scene, int first, bool is_in_reference) {
     CHECK(!nearest || is_star(*nearest), "(%.0f, %.0f) isn't a star", scene.after[n].x,
           scene.after[n].y);
   }
-  skydiff_drop_Report(&result.ok);
+  drop_result(result);
 }
 
 // Adds stars that appear or vanish at about 10 sigma.
@@ -462,7 +457,7 @@ static void test_any_changes_under_shared_tracks(void) {
     lost += ratings[n] >= 10 && !is_listed;
   }
   CHECK(lost <= 2 + count / 200, "%d of %d changes are lost", lost, count);
-  skydiff_drop_Report(&result.ok);
+  drop_result(result);
 }
 
 static void test_any_shared_tracks_on_empty_sky(void) { check_shared_tracks_on_empty_sky(false); }
@@ -524,7 +519,7 @@ static void check_rays_beside_changes(bool is_in_reference, bool has_companions)
   // From a reference that's far noisier than the exposure, so many pairs can make a poor fit.
   if (has_companions) scene.archived.frames = fmax(scene.archived.frames, scene.last.frames / 2);
   Result result = subtract(&scene);
-  if (is_spoiled(result) || !is_ok(result)) return;
+  if (!check_or_excuse_refusal(result)) return;
   for (size_t i = 0; i < result.ok.spots.size; i++) {
     skydiff_Spot spot = result.ok.spots.data[i];
     if (spot.significance < 10) continue;
@@ -532,7 +527,7 @@ static void check_rays_beside_changes(bool is_in_reference, bool has_companions)
           "(%d, %d) is of kind %d, at %.1f sigma", (int)spot.x, (int)spot.y, spot.kind,
           spot.significance);
   }
-  skydiff_drop_Report(&result.ok);
+  drop_result(result);
 }
 
 static void test_any_rays_beside_changes(void) { check_rays_beside_changes(false, false); }
@@ -556,13 +551,13 @@ static void test_any_rays_beside_changes_that_saturate(void) {
   }
 
   Result result = subtract(&scene);
-  if (is_spoiled(result) || !is_ok(result)) return;
+  if (!check_or_excuse_refusal(result)) return;
   for (size_t i = 0; i < result.ok.spots.size; i++) {
     skydiff_Spot spot = result.ok.spots.data[i];
     CHECK(spot.significance < 10 || !is_on(&scene, spot, true, 1.5) || is_spike(spot),
           "(%d, %d) isn't a spike, at %.1f sigma", (int)spot.x, (int)spot.y, spot.significance);
   }
-  skydiff_drop_Report(&result.ok);
+  drop_result(result);
 }
 
 // A supernova is hit in half of the draws. In the others, there's only the ray.
@@ -582,7 +577,7 @@ static void check_a_ray_on_a_galaxy(bool is_in_reference) {
   if (!is_ok(result)) return;
   const skydiff_Spot *spot = spot_near(result.ok, place, 2);
   CHECK(!spot || spot->significance < 10 || is_star(*spot) == is_real, "it's of the wrong kind");
-  skydiff_drop_Report(&result.ok);
+  drop_result(result);
 }
 
 static void test_a_ray_on_any_galaxy(void) { check_a_ray_on_a_galaxy(false); }
@@ -593,14 +588,14 @@ static void test_an_old_ray_on_any_galaxy(void) { check_a_ray_on_a_galaxy(true);
 static void check_all_stars(const Scene *scene) {
   Result result = subtract(scene);
   static int refusals;  // Over all of the draws.
-  if (result.kind != skydiff_ReportOrRefusal_ok && ++refusals <= 2 + trial.draw / 10) return;
+  if (!is_accepted(result) && ++refusals <= 2 + trial.draw / 10) return;
   if (!is_ok(result)) return;
   for (size_t i = 0; i < result.ok.spots.size; i++) {
     skydiff_Spot spot = result.ok.spots.data[i];
     CHECK(is_star(spot), "(%d, %d) isn't a star, at %.1f sigma", (int)spot.x, (int)spot.y,
           spot.significance);
   }
-  skydiff_drop_Report(&result.ok);
+  drop_result(result);
 }
 
 // The faintest and sharpest changes look most like spikes, and so does noise.

@@ -12,8 +12,7 @@ typedef struct { int count, missed; double fluxes[MAX_FLUXES], errors[MAX_FLUXES
 // Subtracts the scene, and adds each change that's listed at 10 sigma or more to the tally.
 static void measure(Tally *tally, const Scene *scene) {
   Result result = subtract(scene);
-  CHECK(result.kind == skydiff_ReportOrRefusal_ok, "refused, for reason %d", result.failed.kind);
-  if (result.kind != skydiff_ReportOrRefusal_ok) return;
+  if (!is_ok(result)) return;
   for (int n = 0; n < scene->count; n++) {
     double change = (scene->after[n].flux - scene->before[n].flux) * scene->last.transparency;
     if (change == 0) continue;
@@ -26,7 +25,7 @@ static void measure(Tally *tally, const Scene *scene) {
     tally->fluxes[tally->count] = spot->flux / change;
     tally->errors[tally->count++] = spot->flux_error / fabs(change);
   }
-  skydiff_drop_Report(&result.ok);
+  drop_result(result);
 }
 
 static double share_within_two_errors(const Tally *tally) {

@@ -11,11 +11,9 @@ static bool is_new_star_at(const Scene *scene, int n, skydiff_Spot spot) {
 // significance, or 0 if it isn't listed, and returns how many are.
 static int rate(const Scene *scene, Result result, double *ratings) {
   for (int n = 0; n < scene->count; n++) ratings[n] = 0;
-  CHECK(result.kind == skydiff_ReportOrRefusal_ok, "refused, for reason %d", result.failed.kind);
-  if (result.kind != skydiff_ReportOrRefusal_ok) return 0;
+  if (!is_ok(result)) return 0;
 
   int listed = 0, strays = 0;
-  double top = 0;
   for (size_t i = 0; i < result.ok.spots.size; i++) {
     skydiff_Spot spot = result.ok.spots.data[i];
     int n = 0;
@@ -25,13 +23,10 @@ static int rate(const Scene *scene, Result result, double *ratings) {
       ratings[n] = spot.significance;
       listed++;
     } else {
-      strays++;
-      top = fmax(top, spot.significance);
+      check_stray(spot, &strays);
     }
   }
-  CHECK(strays <= 3 && top < 6, "%d false spots, at up to %.1f sigma", strays, top);
-  trial.strays += strays;
-  skydiff_drop_Report(&result.ok);
+  drop_result(result);
   return listed;
 }
 
@@ -117,14 +112,13 @@ static void test_a_new_star_that_saturates(void) {
   add_star(&scene, 512, 512, 0, 3e6);
   Frame out = new_frame(scene.side, scene.side);
   Result result = subtract_into(out, &scene);
-  CHECK(result.kind == skydiff_ReportOrRefusal_ok, "refused, for reason %d", result.failed.kind);
-  if (result.kind == skydiff_ReportOrRefusal_ok) {
+  if (is_ok(result)) {
     CHECK(out.mask[512 * scene.side + 512] == 1, "it isn't masked");
     for (size_t i = 0; i < result.ok.spots.size; i++) {
       skydiff_Spot spot = result.ok.spots.data[i];
       CHECK(out.mask[spot.y * scene.side + spot.x] == 0, "a spot is on the mask");
     }
-    skydiff_drop_Report(&result.ok);
+    drop_result(result);
   }
   free_frame(&out);
 }
@@ -252,10 +246,10 @@ static void check_any_night(double min_flux, double max_flux) {
 
   Frame out = new_frame(scene.side, scene.side);
   Result result = subtract_into(out, &scene);
-  double width = result.kind == skydiff_ReportOrRefusal_ok ? result.ok.fwhm : 0, ratings[MAX_STARS];
+  double width = is_accepted(result) ? result.ok.fwhm : 0, ratings[MAX_STARS];
 
   // NOTES.md lets a sharper night be refused if its reference is noisy.
-  if (width == 0 && result.failed.kind == skydiff_Refusal_poor_fit && scene.last.fwhm < fwhm) {
+  if (is_refused_as(result, skydiff_Refusal_poor_fit) && scene.last.fwhm < fwhm) {
     free_frame(&out);
     return;
   }

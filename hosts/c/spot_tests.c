@@ -22,7 +22,7 @@ static Scene field_a_with_a_saturated_star(void) {
 static void check_saturated_star(const Scene *scene) {
   Result result = subtract(scene);
   static int near;  // Over all of the draws.
-  for (size_t i = 0; result.kind == skydiff_ReportOrRefusal_ok && i < result.ok.spots.size; i++) {
+  for (size_t i = 0; is_accepted(result) && i < result.ok.spots.size; i++) {
     near += distance(result.ok.spots.data[i], scene->after[A_STARS]) <= 70;
   }
   CHECK(near <= 2, "%d spots near the star so far", near);
@@ -66,7 +66,7 @@ static void test_the_far_wings_of_any_brilliant_star(void) {
   add_star(&scene, between(285, 297), between(285, 297), flux, flux);
   Result result = subtract(&scene);
   static int near;  // Over all of the draws.
-  for (size_t i = 0; result.kind == skydiff_ReportOrRefusal_ok && i < result.ok.spots.size; i++) {
+  for (size_t i = 0; is_accepted(result) && i < result.ok.spots.size; i++) {
     near += distance(result.ok.spots.data[i], scene.after[A_STARS]) <= 55;
   }
   CHECK(near <= 2, "%d spots in the star's wings so far", near);
@@ -187,7 +187,7 @@ static void test_a_fitted_star_changes_in_any_field(void) {
   draw_weather(&scene.last);
   Result steady = subtract(&scene);
   int n = -1;
-  for (int rank = 0; steady.kind == skydiff_ReportOrRefusal_ok && rank <= trial.draw % 3; rank++) {
+  for (int rank = 0; is_accepted(steady) && rank <= trial.draw % 3; rank++) {
     n = brightest_fitted(&scene, steady.ok, rank == 0 ? INFINITY : scene.before[n].flux);
   }
   check_spots(&scene, steady);
@@ -196,10 +196,7 @@ static void test_a_fitted_star_changes_in_any_field(void) {
   check_scene(&scene);
 }
 
-static bool is_too_sharp(Result result) {
-  return result.kind == skydiff_ReportOrRefusal_failed &&
-         result.failed.kind == skydiff_Refusal_too_sharp;
-}
+static bool is_too_sharp(Result result) { return is_refused_as(result, skydiff_Refusal_too_sharp); }
 
 static void test_a_much_sharper_night(void) {
   Scene scene = trial.draw % 2 ? field_b(3.5, 2.5) : field_b(3, 2);
@@ -278,8 +275,8 @@ static Scene field_of_galaxies(int stars, double low, double high) {
 }
 
 static bool has_too_few_stars(Result result, int most) {
-  return result.kind == skydiff_ReportOrRefusal_failed &&
-         result.failed.kind == skydiff_Refusal_too_few_stars && result.failed.too_few_stars <= most;
+  return is_refused_as(result, skydiff_Refusal_too_few_stars) &&
+         result.failed.too_few_stars <= most;
 }
 
 static void test_a_few_stars_among_many_galaxies(void) {
@@ -299,7 +296,7 @@ static void test_any_share_of_galaxies(void) {
     return;
   }
 
-  if (result.kind == skydiff_ReportOrRefusal_ok) {
+  if (is_accepted(result)) {
     CHECK(result.ok.stars.size <= (size_t)stars, "a galaxy was fitted");
     CHECK(result.ok.fwhm < 1.15 * scene.last.fwhm, "the FWHM is %.1f", result.ok.fwhm);
   }
@@ -433,15 +430,14 @@ static Scene change_beside_a_mask(double flux, double away) {
 // Whether the scene's last star, which has changed, is listed within 2.5 pixels of its place.
 static bool is_last_listed(const Scene *scene) {
   Result result = subtract(scene);
-  CHECK(result.kind == skydiff_ReportOrRefusal_ok, "refused, for reason %d", result.failed.kind);
-  if (result.kind != skydiff_ReportOrRefusal_ok) return false;
+  if (!is_ok(result)) return false;
   Source before = scene->before[scene->count - 1], after = scene->after[scene->count - 1];
   bool is_listed = false;
   for (size_t i = 0; i < result.ok.spots.size; i++) {
     skydiff_Spot spot = result.ok.spots.data[i];
     is_listed |= distance(spot, after) <= 2.5 && spot.flux * (after.flux - before.flux) > 0;
   }
-  skydiff_drop_Report(&result.ok);
+  drop_result(result);
   return is_listed;
 }
 
@@ -463,7 +459,7 @@ static void test_a_bright_supernova_is_highly_significant(void) {
   Scene scene = field_g(3.8);
   add_star(&scene, 303, 291, 0, 12000 + 3000 * trial.draw);
   Result result = subtract(&scene);
-  bool is_listed = result.kind == skydiff_ReportOrRefusal_ok && result.ok.spots.size > 0;
+  bool is_listed = is_accepted(result) && result.ok.spots.size > 0;
   CHECK(is_listed && result.ok.spots.data[0].significance > 15, "it's under 15 sigma");
   check_spots(&scene, result);
 }
@@ -495,12 +491,11 @@ static void test_a_steady_star_beside_an_unlisted_variable(void) {
   add_star(&scene, x, y, 6e5, is_masked ? 4e5 : 5.82e5);
   add_star(&scene, x + between(-5, 5), y + between(8, 12), flux, flux);
   Result result = subtract(&scene);
-  CHECK(result.kind == skydiff_ReportOrRefusal_ok, "refused, for reason %d", result.failed.kind);
-  if (result.kind != skydiff_ReportOrRefusal_ok) return;
+  if (!is_ok(result)) return;
   for (size_t i = 0; i < result.ok.spots.size; i++) {
     CHECK(distance(result.ok.spots.data[i], scene.after[A_STARS + 1]) > 3, "it's listed");
   }
-  skydiff_drop_Report(&result.ok);
+  drop_result(result);
 }
 
 // New light that's neither a star nor smooth bends the glow's fit, which leaves dips beside it.
@@ -510,13 +505,12 @@ static void test_nothing_fades_beside_a_comet_or_a_saturated_nova(void) {
   add_star(&scene, 291, 291, 0, trial.draw % 2 ? 3e5 : 1e7);
   if (trial.draw % 2) scene.after[A_STARS].shape.fwhm = 10;
   Result result = subtract(&scene);
-  CHECK(result.kind == skydiff_ReportOrRefusal_ok, "refused, for reason %d", result.failed.kind);
-  if (result.kind != skydiff_ReportOrRefusal_ok) return;
+  if (!is_ok(result)) return;
   for (size_t i = 0; i < result.ok.spots.size; i++) {
     skydiff_Spot spot = result.ok.spots.data[i];
     CHECK(spot.flux > 0 || spot.significance < 6, "a dip of %.1f sigma", spot.significance);
   }
-  skydiff_drop_Report(&result.ok);
+  drop_result(result);
 }
 
 static void check_unless_cloudy(const Scene *cloudy) {
@@ -597,8 +591,7 @@ static void test_any_cloud_over_a_sparse_field(void) {
   add_cloud(&scene, x, y, size, between(0.1, 0.6));
   Result result = subtract(&scene);
   if (is_cloudy(result)) return;
-  CHECK(result.kind == skydiff_ReportOrRefusal_ok, "refused, for reason %d", result.failed.kind);
-  if (result.kind != skydiff_ReportOrRefusal_ok) return;
+  if (!is_ok(result)) return;
   skydiff_Report report = result.ok;
   CHECK(report.spots.size <= 4 || report.spots.data[4].significance < 6, "five stars are listed");
   skydiff_drop_Report(&report);
@@ -667,8 +660,8 @@ static bool is_beyond(skydiff_Report report, Source star) {
 static void check_rings_by_place(const Scene *scene, double among, double beyond, double floor) {
   Frame out = new_frame(scene->side, scene->side);
   Result result = subtract_into(out, scene);
-  bool is_ok = result.kind == skydiff_ReportOrRefusal_ok;
-  double brightest = is_ok ? scene->after[brightest_fitted(scene, result.ok, INFINITY)].flux : 0;
+  double brightest =
+      is_accepted(result) ? scene->after[brightest_fitted(scene, result.ok, INFINITY)].flux : 0;
   for (int n = 0; n < scene->count; n++) {
     Source star = scene->after[n];
     if (star.flux > brightest || !is_clear_of_brighter(scene, star)) continue;
@@ -682,7 +675,7 @@ static void check_rings_by_place(const Scene *scene, double among, double beyond
         }
       }
     }
-    double fraction = is_ok && is_beyond(result.ok, star) ? beyond : among;
+    double fraction = is_accepted(result) && is_beyond(result.ok, star) ? beyond : among;
     CHECK(worst <= fraction, "(%.0f, %.0f) leaves a ring of %.1f%%", star.x, star.y, 100 * worst);
   }
   check_spots(scene, result);
@@ -792,7 +785,7 @@ static void test_a_star_radius_under_the_kernels(void) {
   }
   Frame out = new_frame(scene.side, scene.side);
   Result result = subtract_into(out, &scene);
-  if (result.kind == skydiff_ReportOrRefusal_ok) {
+  if (is_accepted(result)) {
     CHECK(fabs(result.ok.flux_scale - 1) < 0.04, "the flux scale is %.2f", result.ok.flux_scale);
     CHECK(fabs(scatter_of(out) - 1) < 0.06, "the scatter is %.2f", scatter_of(out));
   }
@@ -815,9 +808,8 @@ static void test_a_faint_change_near_bright_light_with_any_star_radius(void) {
 }
 
 static bool is_too_wide(Result result) {
-  return result.kind == skydiff_ReportOrRefusal_failed &&
-         (result.failed.kind == skydiff_Refusal_kernel_too_small ||
-          result.failed.kind == skydiff_Refusal_poor_fit);
+  return is_refused_as(result, skydiff_Refusal_kernel_too_small) ||
+         is_refused_as(result, skydiff_Refusal_poor_fit);
 }
 
 // A job may be refused only if its kernel is smaller than the header advises.
@@ -873,8 +865,7 @@ static void test_any_bright_star_on_a_badly_stretched_night(void) {
   double flux = log_between(5e5, 3e8);
   add_star(&scene, between(290, 292), between(290, 292), flux, flux);
   Result result = subtract(&scene);
-  bool is_refused = result.kind == skydiff_ReportOrRefusal_failed &&
-                    result.failed.kind == skydiff_Refusal_too_stretched;
+  bool is_refused = is_refused_as(result, skydiff_Refusal_too_stretched);
   if (!is_refused || scene.last.stretch < 0.4) check_spots(&scene, result);
 }
 

@@ -44,12 +44,11 @@ static bool shows(const Scene *scene, int n, skydiff_Spot spot, Frame out) {
 }
 
 // Subtracts the `real` scene. Checks that each change of the other is listed once, as what it is,
-// and that at most three other spots are listed, all of them stars under 6 sigma.
+// and that any other spots are stars that noise has made.
 static void check_listed_as(const Scene *real, const Scene *scene) {
   Frame out = new_frame(scene->side, scene->side);
   Result result = subtract_into(out, real);
-  CHECK(result.kind == skydiff_ReportOrRefusal_ok, "refused, for reason %d", result.failed.kind);
-  if (result.kind == skydiff_ReportOrRefusal_ok) {
+  if (is_ok(result)) {
     int listings[MAX_STARS] = {0}, strays = 0;
     for (size_t i = 0; i < result.ok.spots.size; i++) {
       skydiff_Spot spot = result.ok.spots.data[i];
@@ -62,18 +61,15 @@ static void check_listed_as(const Scene *real, const Scene *scene) {
         listings[n]++;
         continue;
       }
-      strays++;
-      CHECK(is_star(spot) && spot.significance < 6, "(%d, %d) is of kind %d, at %.1f sigma",
-            (int)spot.x, (int)spot.y, spot.kind, spot.significance);
+      check_stray(spot, &strays);
+      CHECK(is_star(spot), "(%d, %d) is of kind %d", (int)spot.x, (int)spot.y, spot.kind);
     }
-    CHECK(strays <= 3, "%d false spots", strays);
-    trial.strays += strays;
     for (int n = 0; n < scene->count; n++) {
       Source source = scene->after[n];
       if (source.flux == scene->before[n].flux) continue;
       CHECK(listings[n] == 1, "(%.0f, %.0f) is listed %d times", source.x, source.y, listings[n]);
     }
-    skydiff_drop_Report(&result.ok);
+    drop_result(result);
   }
   free_frame(&out);
 }
@@ -135,7 +131,7 @@ static void test_a_new_star_beyond_a_trail_and_a_mask(void) {
   const skydiff_Spot *spot = spot_near(result.ok, star, 2);
   CHECK(spot && is_star(*spot), "the star isn't listed");
   CHECK(!spot || fabs(spot->flux - 100000) <= 10000, "its flux is %.0f", spot->flux);
-  skydiff_drop_Report(&result.ok);
+  drop_result(result);
   check_kinds(&scene);
 }
 
@@ -164,7 +160,7 @@ static void check_streak(const Scene *scene, Source trail, int max_trails, const
   }
   CHECK(1 <= trails && trails <= max_trails && strays == 0, "%d trails and %d false spots", trails,
         strays);
-  skydiff_drop_Report(&result.ok);
+  drop_result(result);
 }
 
 static void test_a_trail_that_brightens(void) {
@@ -355,7 +351,7 @@ static void test_a_star_in_any_break_of_a_trail(void) {
   if (!is_ok(result)) return;
   const skydiff_Spot *spot = spot_near(result.ok, scene.after[scene.count - 1], 2);
   CHECK(spot && is_star(*spot), "the star isn't listed");
-  skydiff_drop_Report(&result.ok);
+  drop_result(result);
   check_streak(&scene, (Source){.x = 100, .y = y, .dx = 300}, 2, &scene.after[scene.count - 1], 1);
 }
 
@@ -386,13 +382,12 @@ static void test_any_rows_of_stars(void) {
   scene.bad.x = between(100, 400), scene.bad.width = between(1, 10), scene.bad.height = scene.side;
 
   Result result = subtract(&scene);
-  CHECK(result.kind == skydiff_ReportOrRefusal_ok, "refused, for reason %d", result.failed.kind);
-  if (result.kind != skydiff_ReportOrRefusal_ok) return;
+  if (!is_ok(result)) return;
   for (size_t i = 0; i < result.ok.spots.size; i++) {
     skydiff_Spot spot = result.ok.spots.data[i];
     CHECK(is_star(spot), "(%d, %d) is of kind %d", (int)spot.x, (int)spot.y, spot.kind);
   }
-  skydiff_drop_Report(&result.ok);
+  drop_result(result);
 }
 
 // What the kernel leaves of the galaxy is a straight ridge.

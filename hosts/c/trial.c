@@ -205,7 +205,7 @@ Result subtract_into(Frame out, const Scene *scene) {
                                    (skydiff_MutableF32Slice){out.pixels, out.area},
                                    (skydiff_MutableF32Slice){out.noise, out.area},
                                    (skydiff_MutableBytes){out.mask, out.area});
-  if (result.kind != skydiff_ReportOrRefusal_ok) {
+  if (!is_accepted(result)) {
     CHECK(is_unwritten(out.pixels, size) && is_unwritten(out.noise, size) &&
               is_unwritten(out.mask, out.area),
           "a refusal wrote to the output");
@@ -222,14 +222,35 @@ Result subtract(const Scene *scene) {
   return result;
 }
 
-bool is_ok(Result result) {
-  CHECK(result.kind == skydiff_ReportOrRefusal_ok, "refused, for reason %d", result.failed.kind);
-  return result.kind == skydiff_ReportOrRefusal_ok;
+Result preview_into(Frame out, const Scene *scene) {
+  uint64_t state = trial.random;
+  Result result = subtract_into(out, scene);
+  trial.random = state;
+  return result;
 }
 
-bool is_cloudy(Result result) {
-  return result.kind == skydiff_ReportOrRefusal_failed &&
-         result.failed.kind == skydiff_Refusal_patchy_cloud;
+Result preview(const Scene *scene) {
+  Frame out = new_frame(scene->side, scene->side);
+  Result result = preview_into(out, scene);
+  free_frame(&out);
+  return result;
+}
+
+bool is_accepted(Result result) { return result.kind == skydiff_ReportOrRefusal_ok; }
+
+bool is_refused_as(Result result, int reason) {
+  return !is_accepted(result) && (int)result.failed.kind == reason;
+}
+
+bool is_cloudy(Result result) { return is_refused_as(result, skydiff_Refusal_patchy_cloud); }
+
+bool is_ok(Result result) {
+  CHECK(is_accepted(result), "refused, for reason %d", result.failed.kind);
+  return is_accepted(result);
+}
+
+void drop_result(Result result) {
+  if (is_accepted(result)) skydiff_drop_Report(&result.ok);
 }
 
 double distance(skydiff_Spot spot, Source star) {
@@ -245,6 +266,13 @@ const skydiff_Spot *spot_near(skydiff_Report report, Source star, double limit) 
   return NULL;
 }
 
+void check_stray(skydiff_Spot spot, int *strays) {
+  trial.strays++;
+  ++*strays;
+  CHECK(*strays <= 3 && spot.significance < 6, "false spot %d, at (%d, %d), is of %.1f sigma",
+        *strays, (int)spot.x, (int)spot.y, spot.significance);
+}
+
 // Whether the spot is on star `n`, and has the sign of its change.
 static bool shows_change(const Scene *scene, int n, skydiff_Spot spot) {
   double change = scene->after[n].flux - scene->before[n].flux;
@@ -252,12 +280,11 @@ static bool shows_change(const Scene *scene, int n, skydiff_Spot spot) {
 }
 
 double check_spots(const Scene *scene, Result result) {
-  CHECK(result.kind == skydiff_ReportOrRefusal_ok, "refused, for reason %d", result.failed.kind);
-  if (result.kind != skydiff_ReportOrRefusal_ok) return NAN;
+  if (!is_ok(result)) return NAN;
   skydiff_Report report = result.ok;
 
   int listings[MAX_STARS] = {0}, strays = 0;
-  double flux = 0, top = 0;
+  double flux = 0;
   for (size_t i = 0; i < report.spots.size; i++) {
     skydiff_Spot spot = report.spots.data[i];
     int n = 0;
@@ -267,12 +294,9 @@ double check_spots(const Scene *scene, Result result) {
       listings[n]++;
       flux += spot.flux;
     } else {
-      strays++;
-      top = fmax(top, spot.significance);
+      check_stray(spot, &strays);
     }
   }
-  CHECK(strays <= 3 && top < 6, "%d false spots, at up to %.1f sigma", strays, top);
-  trial.strays += strays;
 
   for (int n = 0; n < scene->count; n++) {
     Source star = scene->after[n];
@@ -325,18 +349,14 @@ void check_stars_only(const Scene *scene) {
   for (int i = 0; i < 2; i++) {
     Scene job = *scene;
     job.stars_only = i;
-    uint64_t state = trial.random;
     outs[i] = new_frame(job.side, job.side);
-    results[i] = subtract_into(outs[i], &job);
-    trial.random = state;
+    results[i] = preview_into(outs[i], &job);
   }
 
   CHECK(are_same_frames(outs[0], outs[1]), "the outputs differ");
-  bool are_ok = results[0].kind == skydiff_ReportOrRefusal_ok && results[1].kind == results[0].kind;
-  CHECK(are_ok, "refused");
-  if (are_ok) check_lists(results[0].ok, results[1].ok);
+  if (is_ok(results[0]) && is_ok(results[1])) check_lists(results[0].ok, results[1].ok);
   for (int i = 0; i < 2; i++) {
-    if (results[i].kind == skydiff_ReportOrRefusal_ok) skydiff_drop_Report(&results[i].ok);
+    drop_result(results[i]);
     free_frame(&outs[i]);
   }
 }

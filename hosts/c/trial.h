@@ -110,19 +110,31 @@ Result subtract_into(Frame out, const Scene *scene);
 
 Result subtract(const Scene *scene);
 
-// Checks that the job succeeded, and says whether it did.
+// The same two jobs, after which the next one gets the same noise again.
+Result preview_into(Frame out, const Scene *scene);
+Result preview(const Scene *scene);
+
+bool is_accepted(Result result);
+bool is_refused_as(Result result, int reason);
+bool is_cloudy(Result result);
+
+// Like `is_accepted`, but a refusal fails the test.
 bool is_ok(Result result);
 
-bool is_cloudy(Result result);
+// Frees the report, if there is one.
+void drop_result(Result result);
+
 double distance(skydiff_Spot spot, Source star);
 bool is_star(skydiff_Spot spot);
 
 // The most significant spot that's within `limit` of the star, if there is one.
 const skydiff_Spot *spot_near(skydiff_Report report, Source star, double limit);
 
+// Adds a spot where nothing changed to a job's `strays`. Noise may give three, all under 6 sigma.
+void check_stray(skydiff_Spot spot, int *strays);
+
 // Checks that the job succeeded, that each star that changed is listed once as a star and wasn't
-// fitted, and that at most three other spots are listed, all under 6 sigma. Returns the flux of the
-// changes.
+// fitted, and that the other spots are only noise. Returns the flux of the changes.
 double check_spots(const Scene *scene, Result result);
 
 double check_scene(const Scene *scene);

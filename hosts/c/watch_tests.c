@@ -46,9 +46,8 @@ static const skydiff_Spot *watched_spots(const Scene *scene, skydiff_Report repo
   return report.spots.data + found;
 }
 
-// Subtracts the scene, where each watched place has gained `change`, and adds those to the tally.
-static void measure(Tally *tally, const Scene *scene, double change) {
-  Result result = subtract(scene);
+// Adds the watched places to the tally, each of which has gained `change`.
+static void add_watched(Tally *tally, const Scene *scene, Result result, double change) {
   if (!is_ok(result)) return;
   const skydiff_Spot *spots = watched_spots(scene, result.ok);
   for (size_t n = 0; spots && n < scene->watch_list.size; n++) {
@@ -56,7 +55,11 @@ static void measure(Tally *tally, const Scene *scene, double change) {
     tally->misses[tally->count] = spots[n].flux - change * scene->last.transparency;
     tally->errors[tally->count++] = spots[n].flux_error;
   }
-  skydiff_drop_Report(&result.ok);
+  drop_result(result);
+}
+
+static void measure(Tally *tally, const Scene *scene, double change) {
+  add_watched(tally, scene, subtract(scene), change);
 }
 
 static double mean_miss(const Tally *tally) {
@@ -83,9 +86,7 @@ static Result subtract_both_ways(const Scene *scene) {
   Scene plain = *scene;
   watch(&plain, NULL, 0);
   Frame outs[] = {new_frame(scene->side, scene->side), new_frame(scene->side, scene->side)};
-  uint64_t state = trial.random;
-  Result without = subtract_into(outs[0], &plain);
-  trial.random = state;
+  Result without = preview_into(outs[0], &plain);
   Result with = subtract_into(outs[1], scene);
   CHECK(are_same_frames(outs[0], outs[1]), "the outputs differ");
   for (int i = 0; i < 2; i++) free_frame(&outs[i]);
@@ -153,7 +154,7 @@ static void test_steady_stars(void) {
   for (int job = 0; job < 2; job++) measure(&tally, &scene, 0);
   check_nine_in_ten(&tally, 3);
   Result result = subtract_both_ways(&scene);
-  if (is_ok(result)) skydiff_drop_Report(&result.ok);
+  if (is_ok(result)) drop_result(result);
 }
 
 static void test_places_that_are_listed_too(void) {
@@ -170,7 +171,7 @@ static void test_places_that_are_listed_too(void) {
     CHECK(fabs(spots[1].flux - 60000) <= 3000, "the new star has %.0f", spots[1].flux);
     CHECK(spots[2].flux == spots[1].flux, "a place has two fluxes");
   }
-  skydiff_drop_Report(&result.ok);
+  drop_result(result);
 }
 
 static void check_one_watched(skydiff_Report report, skydiff_Place place, int number) {
@@ -186,7 +187,7 @@ static void test_places_that_cant_be_measured(void) {
   Result result = subtract_both_ways(&scene);
   if (!is_ok(result)) return;
   check_one_watched(result.ok, places[1], 1);
-  skydiff_drop_Report(&result.ok);
+  drop_result(result);
 }
 
 static void test_a_place_that_saturates(void) {
@@ -198,7 +199,7 @@ static void test_a_place_that_saturates(void) {
   if (!is_ok(result)) return;
   check_stars(result.ok, 0);
   check_one_watched(result.ok, places[1], 1);
-  skydiff_drop_Report(&result.ok);
+  drop_result(result);
 }
 
 static void test_stars_only(void) {
@@ -214,7 +215,7 @@ static void test_stars_only(void) {
   watched_spots(&scene, result.ok);
   CHECK(result.ok.spike_count == 1 && result.ok.trail_count == 1, "the counts are %d and %d",
         (int)result.ok.spike_count, (int)result.ok.trail_count);
-  skydiff_drop_Report(&result.ok);
+  drop_result(result);
 }
 
 // A change that's too faint to list, on any night.
@@ -456,12 +457,10 @@ static Scene even_grid(double flux) {
 
 // Like `measure`, but the job may be refused as cloudy, if it also is without its watch list.
 static void measure_under_cloud(Tally *tally, const Scene *scene, double change) {
-  uint64_t state = trial.random;
   Scene plain = *scene;
   watch(&plain, NULL, 0);
-  Result without = subtract(&plain);
-  if (without.kind == skydiff_ReportOrRefusal_ok) skydiff_drop_Report(&without.ok);
-  trial.random = state;
+  Result without = preview(&plain);
+  drop_result(without);
   if (is_cloudy(without)) {
     CHECK(is_cloudy(subtract(scene)), "it's refused only without the watch list");
   } else {
@@ -567,9 +566,7 @@ static void test_variables_are_no_cloud(void) {
   watch(&steady, places, count);
   watch(&scene, places, count);
   Tally with = {0}, without = {0};
-  uint64_t state = trial.random;
-  measure(&without, &steady, 0);
-  trial.random = state;
+  add_watched(&without, &steady, preview(&steady), 0);
   measure_under_cloud(&with, &scene, 0);
   int worse = 0;
   for (int i = 0; i < with.count; i++) {
