@@ -6,6 +6,6 @@ part=${PART:-plain}
 out=dist/watch_$part
 stet build --lib c skydiff.stet -o $out/c
 cc -O3 -Wall -Wextra -DPART="\"$part\"" -iquote $out/c \
-  hosts/c/watch_tests.c hosts/c/trial.c hosts/c/telescope.c \
+  hosts/c/watch_tests.c hosts/c/tally.c hosts/c/trial.c hosts/c/telescope.c \
   $out/c/skydiff_rt.c $out/c/libskydiff.a -pthread -lm -o $out/tests
 $out/tests "$@"

@@ -36,7 +36,7 @@ static void test_a_jump_under_a_high_threshold(void) {
 
 // If there are both, the jump is the reason that's given.
 static void test_a_jump_under_patchy_cloud(void) {
-  Scene cloudy = deep_field_b((double[]){2.8, 3.8, 5}[trial.draw % 3]);
+  Scene cloudy = field_b_at_any_width();
   add_cloud(&cloudy, 400, 600, 80, 0.3);
   CHECK(is_cloudy(subtract(&cloudy)), "it isn't refused as cloudy");
   Scene both = with_a_jump_of_twelve_pixels(cloudy);

@@ -44,11 +44,6 @@ static void check_counts(const Scene *scene, skydiff_Report report, int stars, i
   CHECK(stars == 0 && spikes == 0, "%d stars and %d spikes are missing", stars, spikes);
 }
 
-static Scene field_b_at_any_width(void) {
-  double widths[] = {2.8, 3.8, 5};
-  return deep_field_b(widths[trial.draw % 3]);
-}
-
 static void test_new_stars_and_cosmic_rays(void) {
   Scene scene = with_rays(with_new_stars(field_b_at_any_width(), 4000), false);
   if (trial.draw < 3) check_stars_only(&scene);
@@ -233,7 +228,7 @@ static void test_a_new_star_in_each_gap(void) {
 }
 
 // Field A's grid, of any brightness, on any night whose stars are at least 2.5 pixels wide.
-static Scene any_grid(void) {
+static Scene any_grid_for_rays(void) {
   Scene scene = field_a();
   double fwhm = trial.draw % 2 ? 2.5 : between(2.5, 3.4), betas[] = {2.5, 3, INFINITY};
   scene.archived = night(fwhm, any_depth());
@@ -284,7 +279,7 @@ static void check_spikes(const Scene *scene) {
 
 // Some of them cross, and some lie beside the mask at the field's edge.
 static void check_rays_on_empty_sky(bool is_in_reference) {
-  Scene scene = any_grid();
+  Scene scene = any_grid_for_rays();
   for (int n = 0; n < 40; n++) {
     Source place = {.x = 81 + 70 * (n % 6), .y = 81 + 70 * (n / 6 % 6)};
     add_ray(&scene, any_ray(place, 10, log_between(100, n % 4 ? 1500 : 25000), is_in_reference));
@@ -296,7 +291,7 @@ static void check_rays_on_empty_sky(bool is_in_reference) {
 }
 
 static void check_rays_on_steady_stars(bool is_in_reference) {
-  Scene scene = any_grid();
+  Scene scene = any_grid_for_rays();
   for (int n = 0; n < A_STARS; n += 5) {
     double light = fmin(scene.before[n].flux * log_between(0.015, 0.15), 20000);
     add_ray(&scene, any_ray(scene.before[n], n % 2 ? 1 : 4, light, is_in_reference));
@@ -366,7 +361,7 @@ static void check_hits_on(Scene scene, int first, bool is_in_reference) {
 
 // Adds stars that appear or vanish at about 10 sigma.
 static void check_changes_that_were_hit(bool is_in_reference) {
-  Scene scene = any_grid();
+  Scene scene = any_grid_for_rays();
   double flux = faint_flux(&scene);
   for (int n = 0; n < 18; n++) {
     double x = 81 + 70 * (n % 6) + between(-3, 3), y = 81 + 140 * (n / 6) + between(-3, 3);
@@ -377,7 +372,7 @@ static void check_changes_that_were_hit(bool is_in_reference) {
 
 // The same, each with a brighter change 6 to 18 pixels away.
 static void check_hit_changes_beside_brighter_ones(bool is_in_reference) {
-  Scene scene = any_grid();
+  Scene scene = any_grid_for_rays();
   for (int n = 0; n < 36; n++) add_any_change(&scene, n, 5 * faint_flux(&scene));
   int first = scene.count;
   for (int n = 0; n < 36; n++) {
@@ -388,22 +383,17 @@ static void check_hit_changes_beside_brighter_ones(bool is_in_reference) {
   check_hits_on(scene, first, is_in_reference);
 }
 
-// A track of 10 pixels or more that passes within `miss` of a place, each way. A fifth of them run
-// along the pixels' rows, columns or diagonals.
+// A track of 10 pixels or more that passes within `miss` of a place, each way.
 static Ray any_long_ray(Source place, double miss, double light, bool is_in_reference) {
   Ray ray = {.length = trial.draw % 2 ? 10 : log_between(10, 35), .light = light,
-             .angle = between(0, 1) < 0.2 ? (int)between(0, 4) * M_PI / 4 : between(0, M_PI),
              .is_in_reference = is_in_reference};
-  double back = between(0, ray.length - 1);
-  ray.x = place.x + between(-miss, miss) - back * cos(ray.angle);
-  ray.y = place.y + between(-miss, miss) - back * sin(ray.angle);
-  return ray;
+  return aim_ray(ray, any_angle(0.2), place, miss);
 }
 
 // Half of them are about as faint as the rule allows, and in a third of the draws they're uneven.
 static void check_shared_tracks_on_empty_sky(bool is_in_reference) {
   static Tracks tracks;
-  Scene scene = any_grid();
+  Scene scene = any_grid_for_rays();
   Ray rays[GAPS / 2];
   for (int n = 0; n < GAPS / 2; n++) {
     double light = faint_flux(&scene) / 9 * (n % 2 ? between(0.7, 1.5) : log_between(1.5, 80));
@@ -415,7 +405,7 @@ static void check_shared_tracks_on_empty_sky(bool is_in_reference) {
 
 static void check_shared_tracks_on_steady_stars(bool is_in_reference) {
   static Tracks tracks;
-  Scene scene = any_grid();
+  Scene scene = any_grid_for_rays();
   Ray rays[10];
   for (int n = 0; n < 10; n++) {
     Source star = scene.before[5 * n];
@@ -431,7 +421,7 @@ static void check_shared_tracks_on_steady_stars(bool is_in_reference) {
 // than one in 200 of those may be lost, for README.md's limit under a bright track.
 static void test_any_changes_under_shared_tracks(void) {
   static int count, lost;
-  Scene scene = any_grid();
+  Scene scene = any_grid_for_rays();
   for (int n = 0; n < GAPS / 2; n++) {
     Source place = in_gap(2 * n + n / 3 % 2);
     double flux = faint_flux(&scene) * between(0.9, 1.7);
@@ -506,7 +496,7 @@ static void add_ray_beside(Scene *scene, Source change, bool is_in_reference) {
 
 // No spot of 10 sigma is a star unless it's on a change, and no spot on a change is anything else.
 static void check_rays_beside_changes(bool is_in_reference, bool has_companions) {
-  Scene scene = any_grid();
+  Scene scene = any_grid_for_rays();
   for (int n = 0; n < 36; n++) {
     Source change = add_any_change(&scene, n, faint_flux(&scene));
     add_ray_beside(&scene, change, is_in_reference);
@@ -541,7 +531,7 @@ static void test_any_rays_beside_changes_with_steady_companions(void) {
 
 // Such a star is masked, and its wings may be listed as stars. But no ray on them may.
 static void test_any_rays_beside_changes_that_saturate(void) {
-  Scene scene = any_grid();
+  Scene scene = any_grid_for_rays();
   for (int n = 0; n < 12; n++) {
     double x = 81 + 70 * (n % 6) + between(-3, 3), y = 151 + 210 * (n / 6) + between(-3, 3);
     double flux = log_between(1.5, 30) * SATURATION * pow(scene.last.fwhm, 2);
@@ -562,7 +552,7 @@ static void test_any_rays_beside_changes_that_saturate(void) {
 
 // A supernova is hit in half of the draws. In the others, there's only the ray.
 static void check_a_ray_on_a_galaxy(bool is_in_reference) {
-  Scene scene = any_grid();
+  Scene scene = any_grid_for_rays();
   Source host = add_any_galaxy(&scene, 2 * scene.last.fwhm);
   Source place = {.x = host.x + between(-1, 1) * host.shape.fwhm, .y = host.y};
   bool is_real = trial.draw / 4 % 2;
@@ -600,7 +590,7 @@ static void check_all_stars(const Scene *scene) {
 
 // The faintest and sharpest changes look most like spikes, and so does noise.
 static void test_faint_changes_on_any_sharp_night(void) {
-  Scene scene = any_grid();
+  Scene scene = any_grid_for_rays();
   scene.archived.fwhm = between(1.5, 2.6);
   scene.last.fwhm = between(0.9, 1.3) * scene.archived.fwhm;
   for (int n = 0; n < A_STARS; n++) {
@@ -619,7 +609,7 @@ static void test_faint_changes_on_any_sharp_night(void) {
 
 // A twentieth of such a star's light is less than its brightest pixel holds.
 static void test_bright_sharp_stars_that_fade_a_little(void) {
-  Scene scene = any_grid();
+  Scene scene = any_grid_for_rays();
   scene.archived.fwhm = between(1.9, 2.8);
   scene.archived.frames = trial.draw % 2 ? 30 : 9;
   scene.last.fwhm = between(1, 1.5) * scene.archived.fwhm;
@@ -633,7 +623,7 @@ static void test_bright_sharp_stars_that_fade_a_little(void) {
 
 // A kernel that sharpens leaves rings on a bright star, and they make its change look narrower.
 static void test_bright_variables_on_any_sharper_night(void) {
-  Scene scene = any_grid();
+  Scene scene = any_grid_for_rays();
   scene.archived.fwhm = between(2.2, 3.2);
   scene.archived.frames = trial.draw % 2 ? 30 : 9;
   scene.last.fwhm = between(0.85, 1.05) * scene.archived.fwhm;

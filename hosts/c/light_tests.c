@@ -2,14 +2,10 @@
 #include <math.h>
 #include <stdlib.h>
 
-#include "trial.h"
+#include "tally.h"
 
-enum { MAX_FLUXES = 4096 };
-
-// The fluxes of the stars that changed, and their errors, as fractions of the true changes.
-typedef struct { int count, missed; double fluxes[MAX_FLUXES], errors[MAX_FLUXES]; } Tally;
-
-// Subtracts the scene, and adds each change that's listed at 10 sigma or more to the tally.
+// Subtracts the scene, and adds each change that's listed at 10 sigma or more to the tally. Its
+// miss and its error are fractions of the true change.
 static void measure(Tally *tally, const Scene *scene) {
   Result result = subtract(scene);
   if (!is_ok(result)) return;
@@ -18,47 +14,28 @@ static void measure(Tally *tally, const Scene *scene) {
     if (change == 0) continue;
     const skydiff_Spot *spot = spot_near(result.ok, scene->after[n], 2);
     if (!spot || spot->significance < 10) {
-      tally->missed++;
+      tally->unlisted++;
       continue;
     }
     CHECK(is_star(*spot), "a change isn't called a star");
-    tally->fluxes[tally->count] = spot->flux / change;
-    tally->errors[tally->count++] = spot->flux_error / fabs(change);
+    add_flux(tally, spot->flux / change - 1, spot->flux_error / fabs(change));
   }
   drop_result(result);
-}
-
-static double share_within_two_errors(const Tally *tally) {
-  int count = 0;
-  for (int i = 0; i < tally->count; i++) {
-    count += fabs(tally->fluxes[i] - 1) <= 2 * tally->errors[i];
-  }
-  return (double)count / tally->count;
-}
-
-static double scatter_of(const Tally *tally) {
-  double total = 0, squares = 0;
-  for (int i = 0; i < tally->count; i++) {
-    total += tally->fluxes[i];
-    squares += tally->fluxes[i] * tally->fluxes[i];
-  }
-  return sqrt((squares - total * total / tally->count) / (tally->count - 1));
 }
 
 static void check_median(Tally tally, double limit) {
   CHECK(tally.count > 0, "none is listed");
   if (tally.count == 0) return;
-  double middle = median(tally.fluxes, tally.count);
-  CHECK(fabs(middle - 1) <= limit, "the median flux is %.1f%% of the truth", 100 * middle);
+  double middle = median(tally.misses, tally.count);
+  CHECK(fabs(middle) <= limit, "the median flux is off by %.1f%%", 100 * middle);
 }
 
 // Checks all of rule 14 of NOTES.md, for changes of one size on empty sky.
 static void check_light(Tally tally) {
-  CHECK(tally.missed == 0, "%d aren't listed", tally.missed);
+  CHECK(tally.unlisted == 0, "%d aren't listed", tally.unlisted);
   check_median(tally, 0.05);
-  double share = share_within_two_errors(&tally), scatter = scatter_of(&tally);
-  CHECK(share >= 0.9, "%.0f%% are within two errors", 100 * share);
-  double error = median(tally.errors, tally.count);
+  check_nine_in_ten(&tally, 2);
+  double error = median(tally.errors, tally.count), scatter = scatter_of(&tally);
   CHECK(error <= 1.3 * scatter + 0.04, "errors of %.3f, for a scatter of %.3f", error, scatter);
 }
 
@@ -82,9 +59,9 @@ static void test_seeing_that_drifts(void) {
   scene.last.drift = 0.8 / 3.6;
   Tally tally = {0};
   measure(&tally, &scene);
-  CHECK(tally.missed == 0, "%d aren't listed", tally.missed);
+  CHECK(tally.unlisted == 0, "%d aren't listed", tally.unlisted);
   for (int i = 0; i < tally.count; i++) {
-    CHECK(fabs(tally.fluxes[i] - 1) <= 0.06, "a flux is %.3f of the truth", tally.fluxes[i]);
+    CHECK(fabs(tally.misses[i]) <= 0.06, "a flux is off by %.1f%%", 100 * tally.misses[i]);
   }
 }
 
@@ -93,14 +70,9 @@ static void add_lone_star(Scene *scene, double before, double after) {
   add_star(scene, place.x, place.y, before, after);
 }
 
-// Checks the median in each draw. It takes more stars to judge their errors, so that's done for all
-// of the draws so far.
-static void check_draw(Tally tally, double limit) {
-  static double within, count;
+static void check_median_and_errors(Tally tally, double limit) {
   check_median(tally, limit);
-  within += tally.count * share_within_two_errors(&tally);
-  count += tally.count;
-  CHECK(count < 150 || within >= 0.9 * count, "%.0f of %.0f are within two errors", within, count);
+  check_errors_so_far(&tally, 150);
 }
 
 // Four jobs in one field, each with `count` more stars that `add_change` adds.
@@ -111,7 +83,7 @@ static void check_field(Scene field, void (*add_change)(Scene *), int count) {
     for (int n = 0; n < count; n++) add_change(&scene);
     measure(&tally, &scene);
   }
-  check_draw(tally, 0.05);
+  check_median_and_errors(tally, 0.05);
 }
 
 static void add_new_star(Scene *scene) { add_lone_star(scene, 0, log_between(4000, 200000)); }
@@ -132,11 +104,7 @@ static void test_vanished_stars_in_any_field(void) {
 static void test_variables_in_any_field(void) { check_field(any_field(), add_variable, 3); }
 
 static void test_variables_on_any_sharper_night(void) {
-  Scene field = any_field();
-  field.archived.frames = 9;
-  field.last = night(between(0.85, 1.05) * field.archived.fwhm, 1);
-  field.last.beta = field.archived.beta;
-  check_field(field, add_variable, 3);
+  check_field(any_field_on_a_sharper_night(), add_variable, 3);
 }
 
 static void test_the_errors_of_bright_variables(void) {
@@ -159,7 +127,7 @@ static void test_new_stars_in_a_row(void) {
   }
   Tally tally = {0};
   measure(&tally, &scene);
-  check_draw(tally, 0.05);
+  check_median_and_errors(tally, 0.05);
 }
 
 static void test_a_supernova(void) {
@@ -169,7 +137,7 @@ static void test_a_supernova(void) {
   add_star(&scene, 524, 512, 0, 30000);
   Tally tally = {0};
   for (int draw = 0; draw < 3; draw++) measure(&tally, &scene);
-  CHECK(tally.missed == 0, "%d aren't listed", tally.missed);
+  CHECK(tally.unlisted == 0, "%d aren't listed", tally.unlisted);
   check_median(tally, 0.1);
 }
 
@@ -185,20 +153,18 @@ static void check_near(const Scene *field, Source host, double nearest, double f
              after[trial.draw % 3]);
     measure(&tally, &scene);
   }
-  check_draw(tally, 0.1);
+  check_median_and_errors(tally, 0.1);
 }
 
 static void test_changes_on_any_galaxy(void) {
-  Scene field = field_a();
-  draw_nights(&field);
+  Scene field = field_a_on_any_night();
   Source host = add_any_galaxy(&field, 2 * field.last.fwhm);
   check_near(&field, host, 0, 1.2 * fmin(host.shape.fwhm, 25));
 }
 
 // The star saturates in half of the draws.
 static void test_changes_in_any_bright_stars_wings(void) {
-  Scene field = field_a();
-  draw_nights(&field);
+  Scene field = field_a_on_any_night();
   double flux = trial.draw % 2 ? log_between(1e5, 4e5) : log_between(2e6, 3e7);
   add_star(&field, between(285, 297), between(285, 297), flux, flux);
   check_near(&field, field.after[A_STARS], trial.draw % 2 ? 8 : 22, trial.draw % 2 ? 16 : 32);
@@ -218,7 +184,7 @@ static void test_faint_changes_in_a_bright_halo(void) {
     measure(&tally, &scene);
   }
   check_median(tally, 0.1);
-  CHECK(share_within_two_errors(&tally) > 0.7, "the errors are too small");
+  CHECK(10 * count_within(&tally, 2) > 7 * tally.count, "the errors are too small");
 }
 
 int main(int argc, char **argv) {

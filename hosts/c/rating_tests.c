@@ -226,10 +226,7 @@ static void spoil(Scene *scene, int kind) {
     nights[n]->shift = between(0, 1);
     nights[n]->turn = between(0, 1) < 0.5 ? 0 : log_between(2e-4, 2e-2);
   }
-  if (kind != 6) return;
-  scene->last.wavelength = between(130, 400);
-  scene->last.wave = between(0.2, 0.5) * scene->last.wavelength / sqrt(scene->last.frames);
-  scene->last.wave_angle = between(0, 2 * M_PI);
+  if (kind == 6) draw_sky_wave(&scene->last);
 }
 
 // Checks the median of the new stars' significances, each over its signal over its true scatter.

@@ -324,7 +324,7 @@ static void test_a_new_star_in_the_brightest_ones_wings(void) {
 }
 
 // Field A's grid on any night that's no sharper than its reference.
-static Scene any_grid(void) {
+static Scene any_grid_no_sharper(void) {
   Scene scene = field_a();
   scene.archived.frames = any_depth();
   scene.last.fwhm = between(2.8, 5);
@@ -371,21 +371,21 @@ static void add_faint_change(Scene *scene, Source host, double away) {
 
 // Half of the nights are about as sharp as the reference, so that little glow is expected.
 static void test_any_steady_galaxy(void) {
-  Scene scene = any_grid();
+  Scene scene = any_grid_no_sharper();
   if (trial.draw % 2) scene.last.fwhm = between(2.6, 3.1);
   add_any_galaxy(&scene, trial.draw % 3 ? 10 : 2);
   check_scene(&scene);
 }
 
 static void test_a_faint_change_on_any_galaxy(void) {
-  Scene scene = any_grid();
+  Scene scene = any_grid_no_sharper();
   Source host = add_any_galaxy(&scene, 2 * scene.last.fwhm);
   add_faint_change(&scene, host, between(0, 1.2) * fmin(host.shape.fwhm, 25));
   check_scene(&scene);
 }
 
 static void test_a_faint_change_in_any_bright_stars_wings(void) {
-  Scene scene = any_grid();
+  Scene scene = any_grid_no_sharper();
   int n = between(0, A_STARS);
   scene.before[A_BRIGHT].flux = scene.after[A_BRIGHT].flux = 20000;
   scene.before[n].flux = scene.after[n].flux = between(100000, 700000);
@@ -394,7 +394,7 @@ static void test_a_faint_change_in_any_bright_stars_wings(void) {
 }
 
 static void test_a_faint_change_in_any_saturated_stars_wings(void) {
-  Scene scene = any_grid();
+  Scene scene = any_grid_no_sharper();
   double flux = log_between(1e6, 3e7), x = between(285, 297), y = between(285, 297);
   add_star(&scene, x, y, flux, flux);
   add_faint_change(&scene, scene.after[A_STARS], between(3, 15));
@@ -404,7 +404,7 @@ static void test_a_faint_change_in_any_saturated_stars_wings(void) {
 // Field A's grid with a saturated star, and a change that's `away` from the nearest masked pixel.
 // It's 16 sigma by the pictures' noise, like a faint change.
 static Scene change_beside_a_mask(double flux, double away) {
-  Scene scene = any_grid();
+  Scene scene = any_grid_no_sharper();
   double x = between(285, 297), y = between(285, 297), angle = between(0, 2 * M_PI);
   add_star(&scene, x, y, flux, flux);
   int side = scene.side;
@@ -794,7 +794,7 @@ static void test_a_star_radius_under_the_kernels(void) {
 }
 
 static void test_a_faint_change_near_bright_light_with_any_star_radius(void) {
-  Scene scene = any_grid();
+  Scene scene = any_grid_no_sharper();
   scene.star_radius = between(2, 11);
   if (trial.draw % 2) {
     Source host = add_any_galaxy(&scene, 2 * scene.last.fwhm);
@@ -847,7 +847,7 @@ static void test_a_saturated_star_on_a_stretched_night(void) {
 }
 
 static void test_any_bright_star_on_any_stretched_night(void) {
-  Scene scene = any_grid();
+  Scene scene = any_grid_no_sharper();
   scene.last.stretch = between(0.15, MAX_STRETCH);
   double flux = log_between(5e5, 3e8);
   add_star(&scene, between(290, 292), between(290, 292), flux, flux);
@@ -856,7 +856,7 @@ static void test_any_bright_star_on_any_stretched_night(void) {
 
 // In half of the draws, the reference's stars have the same shape.
 static void test_any_bright_star_on_a_badly_stretched_night(void) {
-  Scene scene = any_grid();
+  Scene scene = any_grid_no_sharper();
   scene.last.stretch = between(MAX_STRETCH, 1.5);
   if (trial.draw % 2) {
     scene.archived.stretch = scene.last.stretch;

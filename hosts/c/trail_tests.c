@@ -180,24 +180,20 @@ static void test_a_faint_trail_over_two_changes(void) {
 }
 
 // Field A on any night, with a reference that's at least as deep as the exposure.
-static Scene any_grid(void) {
+static Scene any_grid_for_trails(void) {
   Scene scene = field_a();
   double fwhm = between(2.5, 3.2), betas[] = {2.5, 3, INFINITY};
   scene.archived = night(fwhm, between(0, 1) < 0.25 ? 1 : 9);
   scene.last = night(between(0, 1) < 0.25 ? 4.9 : between(fwhm, 4.9),
                      between(0, 1) < 0.7 ? 1 : scene.archived.frames);
   scene.archived.beta = scene.last.beta = betas[(int)between(0, 3)];
-  if (between(0, 1) < 0.15) {
-    scene.last.wavelength = between(130, 400);
-    scene.last.wave = between(0.2, 0.5) * scene.last.wavelength / sqrt(scene.last.frames);
-    scene.last.wave_angle = between(0, 2 * M_PI);
-  }
+  if (between(0, 1) < 0.15) draw_sky_wave(&scene.last);
   return scene;
 }
 
 // The same without README.md's limit for a sky that curves, where a trail may leave a faint star.
 static Scene any_flat_grid(void) {
-  Scene scene = any_grid();
+  Scene scene = any_grid_for_trails();
   scene.last.wave = 0;
   return scene;
 }
@@ -214,7 +210,7 @@ static double light_for(const Scene *scene, double ridge) {
 // allows.
 static Source add_any_trail(Scene *scene, double length) {
   double x = between(60, 450), y = between(60, 450), back = between(0.3, 0.7) * length;
-  double angle = between(0, 1) < 0.3 ? (int)between(0, 4) * M_PI / 4 : between(0, M_PI);
+  double angle = any_angle(0.3);
   double x1 = x - back * cos(angle), y1 = y - back * sin(angle);
   add_trail(scene, x1, y1, x1 + length * cos(angle), y1 + length * sin(angle),
             light_for(scene, between(0, 1) < 0.5 ? 3 : log_between(3, 300)));
@@ -222,14 +218,14 @@ static Source add_any_trail(Scene *scene, double length) {
 }
 
 static void test_any_trail(void) {
-  Scene scene = any_grid();
+  Scene scene = any_grid_for_trails();
   add_any_trail(&scene, trial.draw % 2 ? 30 : log_between(30, 1000));
   check_kinds(&scene);
 }
 
 // The bad pixels hide up to 50 pixels of the trail, once the kernel has spread them.
 static void test_any_trail_under_a_mask(void) {
-  Scene scene = any_grid();
+  Scene scene = any_grid_for_trails();
   Source place = add_any_trail(&scene, log_between(90, 600));
   int side = between(1, 22);
   scene.bad.x = place.x + between(-10, 10) - side / 2;
@@ -240,7 +236,7 @@ static void test_any_trail_under_a_mask(void) {
 
 // Three stars and a hot pixel are 10 to 14 pixels from the line, and a star is just past the end.
 static void test_changes_beside_any_trail(void) {
-  Scene scene = any_grid();
+  Scene scene = any_grid_for_trails();
   double y = 81 + 70 * (int)between(0, 6), slope = between(-0.03, 0.03);
   add_trail(&scene, 100, y - 150 * slope, 400, y + 150 * slope,
             light_for(&scene, log_between(3, 30)));
@@ -266,7 +262,7 @@ static void add_any_new_star(Scene *scene, double x, double y) {
 // The trail ends before some masked columns or under them. The star is on its line or near it, and
 // from 2 to 15 pixels past the mask's far edge.
 static void test_a_star_beyond_any_trail_and_mask(void) {
-  Scene scene = any_grid();
+  Scene scene = any_grid_for_trails();
   scene.bad.x = 240, scene.bad.width = log_between(1, 100), scene.bad.height = scene.side;
   double y = 81 + 70 * (int)between(0, 6), slope = between(-0.08, 0.08);
   double end = between(220, 236 + scene.bad.width), x = 246 + scene.bad.width + log_between(2, 15);
@@ -356,7 +352,7 @@ static void test_a_star_in_any_break_of_a_trail(void) {
 }
 
 static void test_any_trails_that_cross(void) {
-  Scene scene = any_grid();
+  Scene scene = any_grid_for_trails();
   double x = between(200, 300), y = between(200, 300), angle = between(0, M_PI);
   for (int n = 0; n < 2; n++, angle += between(0.5, M_PI - 0.5)) {
     double dx = 150 * cos(angle), dy = 150 * sin(angle);
@@ -368,7 +364,7 @@ static void test_any_trails_that_cross(void) {
 // Six rows of stars that are as close as the rule allows, and often too faint for all to be listed.
 // A bad column runs through them.
 static void test_any_rows_of_stars(void) {
-  Scene scene = any_grid();
+  Scene scene = any_grid_for_trails();
   double noise = sqrt(525 / scene.last.frames + 525 / scene.archived.frames);
   double sigma = 2.3 * noise * scene.last.fwhm;
   for (int row = 0; row < 6; row++) {
@@ -392,7 +388,7 @@ static void test_any_rows_of_stars(void) {
 
 // What the kernel leaves of the galaxy is a straight ridge.
 static void test_a_supernova_on_a_galaxy_seen_edge_on(void) {
-  Scene scene = any_grid();
+  Scene scene = any_grid_for_trails();
   double angle = between(0, M_PI), away = between(-10, 10);
   add_galaxy(&scene, 291, 291, log_between(5e5, 5e6), (Shape){40, 0.92, angle, false});
   add_star(&scene, 291 + away * cos(angle), 291 + away * sin(angle), 0,

@@ -83,14 +83,22 @@ void add_hot_pixel(Scene *scene, double x, double y, double light) {
   add_ray(scene, (Ray){.x = x, .y = y, .light = light, .length = 1});
 }
 
+double any_angle(double straight_share) {
+  return between(0, 1) < straight_share ? (int)between(0, 4) * M_PI / 4 : between(0, M_PI);
+}
+
+Ray aim_ray(Ray ray, double angle, Source place, double miss) {
+  double back = between(0, ray.length - 1);
+  ray.angle = angle;
+  ray.x = place.x + between(-miss, miss) - back * cos(angle);
+  ray.y = place.y + between(-miss, miss) - back * sin(angle);
+  return ray;
+}
+
 Ray any_ray(Source place, double miss, double light, bool is_in_reference) {
   Ray ray = {.length = between(0, 1) < 0.3 ? 1 : log_between(2, 20), .light = light,
-             .angle = between(0, 1) < 0.5 ? (int)between(0, 4) * M_PI / 4 : between(0, M_PI),
              .is_in_reference = is_in_reference};
-  double back = between(0, ray.length - 1);
-  ray.x = place.x + between(-miss, miss) - back * cos(ray.angle);
-  ray.y = place.y + between(-miss, miss) - back * sin(ray.angle);
-  return ray;
+  return aim_ray(ray, any_angle(0.5), place, miss);
 }
 
 void add_trail(Scene *scene, double x1, double y1, double x2, double y2, double light) {
@@ -139,9 +147,11 @@ Scene field_a(void) {
   return scene;
 }
 
+static double width_of_this_draw(void) { return (double[]){2.8, 3.8, 5}[trial.draw % 3]; }
+
 Scene field_a_at_any_width(void) {
   Scene scene = field_a();
-  scene.last.fwhm = (double[]){2.8, 3.8, 5}[trial.draw % 3];
+  scene.last.fwhm = width_of_this_draw();
   return scene;
 }
 
@@ -160,6 +170,8 @@ Scene deep_field_b(double fwhm) {
   scene.archived.frames = 9;
   return scene;
 }
+
+Scene field_b_at_any_width(void) { return deep_field_b(width_of_this_draw()); }
 
 Scene with_new_stars(Scene scene, double flux) {
   for (int n = 0; n < PLACES; n++) {
@@ -383,6 +395,12 @@ Source lone_place(const Scene *scene) {
 
 double any_depth(void) { return between(0, 1) < 0.6 ? 1 : between(1, 9); }
 
+void draw_sky_wave(Night *night) {
+  night->wavelength = between(130, 400);
+  night->wave = between(0.2, 0.5) * night->wavelength / sqrt(night->frames);
+  night->wave_angle = between(0, 2 * M_PI);
+}
+
 void draw_nights(Scene *scene) {
   double fwhm = between(2.4, 3.4), betas[] = {2.5, 3, 4.5, INFINITY};
   scene->archived = night(fwhm, any_depth());
@@ -393,11 +411,13 @@ void draw_nights(Scene *scene) {
   scene->last.drift = between(0, 1) < 0.5 ? 0 : between(0, 0.2);
   scene->last.fwhm = fmin(scene->last.fwhm, 4.9 / (1 + scene->last.drift));
   if (between(0, 1) < 0.2) scene->last.shift = between(0, 1);
-  if (between(0, 1) < 0.2) {
-    scene->last.wavelength = between(130, 400);
-    scene->last.wave = between(0.2, 0.5) * scene->last.wavelength / sqrt(scene->last.frames);
-    scene->last.wave_angle = between(0, 2 * M_PI);
-  }
+  if (between(0, 1) < 0.2) draw_sky_wave(&scene->last);
+}
+
+Scene field_a_on_any_night(void) {
+  Scene field = field_a();
+  draw_nights(&field);
+  return field;
 }
 
 Scene any_field(void) {
@@ -408,6 +428,14 @@ Scene any_field(void) {
   }
   draw_nights(&scene);
   return scene;
+}
+
+Scene any_field_on_a_sharper_night(void) {
+  Scene field = any_field();
+  field.archived.frames = 9;
+  field.last = night(between(0.85, 1.05) * field.archived.fwhm, 1);
+  field.last.beta = field.archived.beta;
+  return field;
 }
 
 // If this isn't empty, only the tests that have it in their names are run.

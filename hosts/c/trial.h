@@ -80,6 +80,12 @@ void add_shared_ray(Scene *scene, Ray ray, double unevenness);
 
 void add_hot_pixel(Scene *scene, double x, double y, double light);
 
+// A direction. This share of them run along the pixels' rows, columns or diagonals.
+double any_angle(double straight_share);
+
+// Lays the ray at this angle, so that any part of it passes within `miss` of a place, each way.
+Ray aim_ray(Ray ray, double angle, Source place, double miss);
+
 // A hot pixel or a track of any length that passes within `miss` of a place, each way.
 Ray any_ray(Source place, double miss, double light, bool is_in_reference);
 
@@ -102,6 +108,10 @@ Scene field_a_at_any_width(void);
 
 Scene field_b(double archived_fwhm, double last_fwhm);
 Scene deep_field_b(double fwhm);
+
+// The deep field B, at those three widths by turns.
+Scene field_b_at_any_width(void);
+
 Scene with_new_stars(Scene scene, double flux);
 Scene scattered_field(int count);
 
@@ -154,11 +164,19 @@ Source lone_place(const Scene *scene);
 
 double any_depth(void);
 
+// Makes the sky rise and fall, smoothly but steeply.
+void draw_sky_wave(Night *night);
+
 // A night within README.md's limits, with any wings and weather.
 void draw_nights(Scene *scene);
 
+Scene field_a_on_any_night(void);
+
 // A grid of stars of any brightness, or scattered ones, on any night.
 Scene any_field(void);
+
+// The same from a deep reference, with an exposure that's about as sharp, or a little sharper.
+Scene any_field_on_a_sharper_night(void);
 
 void read_arguments(int argc, char **argv);
 

@@ -4,16 +4,13 @@
 #include <stdlib.h>
 #include <string.h>
 
-#include "trial.h"
+#include "tally.h"
 
 static_assert(skydiff_Kind_star == 0 && skydiff_Kind_spike == 1 && skydiff_Kind_trail == 2 &&
                   skydiff_Kind_watched == 3,
               "the kinds keep their numbers");
 
-enum { GAPS = 361, MAX_FLUXES = 8192 };
-
-// Each watched flux less the true change, and its error.
-typedef struct { int count; double misses[MAX_FLUXES], errors[MAX_FLUXES]; } Tally;
+enum { GAPS = 361 };
 
 static void watch(Scene *scene, const skydiff_Place *places, size_t count) {
   scene->watch_list = (skydiff_PlaceSlice){places, count};
@@ -51,33 +48,13 @@ static void add_watched(Tally *tally, const Scene *scene, Result result, double 
   if (!is_ok(result)) return;
   const skydiff_Spot *spots = watched_spots(scene, result.ok);
   for (size_t n = 0; spots && n < scene->watch_list.size; n++) {
-    assert(tally->count < MAX_FLUXES);
-    tally->misses[tally->count] = spots[n].flux - change * scene->last.transparency;
-    tally->errors[tally->count++] = spots[n].flux_error;
+    add_flux(tally, spots[n].flux - change * scene->last.transparency, spots[n].flux_error);
   }
   drop_result(result);
 }
 
 static void measure(Tally *tally, const Scene *scene, double change) {
   add_watched(tally, scene, subtract(scene), change);
-}
-
-static double mean_miss(const Tally *tally) {
-  double total = 0;
-  for (int i = 0; i < tally->count; i++) total += tally->misses[i];
-  return total / tally->count;
-}
-
-static double scatter_of(const Tally *tally) {
-  double mean = mean_miss(tally), squares = 0;
-  for (int i = 0; i < tally->count; i++) squares += pow(tally->misses[i] - mean, 2);
-  return sqrt(squares / (tally->count - 1));
-}
-
-static void check_nine_in_ten(const Tally *tally, double errors) {
-  int within = 0, count = tally->count;
-  for (int i = 0; i < count; i++) within += fabs(tally->misses[i]) <= errors * tally->errors[i];
-  CHECK(within >= 0.9 * count, "%d of %d are within %.0f errors", within, count, errors);
 }
 
 // Checks that the job without its watch list, and with the same noise, gives the same but for the
@@ -117,11 +94,9 @@ static void check_stars(skydiff_Report report, size_t count) {
   CHECK(clear == count, "%zu stars are listed", clear);
 }
 
-static Scene grid_field(void) { return deep_field_b((double[]){2.8, 3.8, 5}[trial.draw % 3]); }
-
 // Watches the gaps in the grid, each of which has a new star of `flux`.
 static Tally measure_gaps(double flux) {
-  Scene scene = grid_field();
+  Scene scene = field_b_at_any_width();
   skydiff_Place gaps[GAPS];
   for (int n = 0; n < GAPS; n++) {
     gaps[n] = (skydiff_Place){.x = 62.3 + 50 * (n % 19), .y = 61.6 + 50 * (n / 19)};
@@ -144,7 +119,7 @@ static void test_empty_gaps(void) {
 static void test_faint_stars_in_the_gaps(void) { measure_gaps(400); }
 
 static void test_steady_stars(void) {
-  Scene scene = grid_field();
+  Scene scene = field_b_at_any_width();
   skydiff_Place stars[GRID_STARS];
   for (int n = 0; n < GRID_STARS; n++) {
     stars[n] = (skydiff_Place){.x = scene.after[n].x, .y = scene.after[n].y};
@@ -158,7 +133,7 @@ static void test_steady_stars(void) {
 }
 
 static void test_places_that_are_listed_too(void) {
-  Scene scene = grid_field();
+  Scene scene = field_b_at_any_width();
   add_star(&scene, 512, 512, 0, 60000);
   scene.after[13 * 20 + 13].flux -= 60000;
   watch(&scene, (skydiff_Place[]){{687, 687}, {512, 512}, {512, 512}}, 3);
@@ -181,7 +156,7 @@ static void check_one_watched(skydiff_Report report, skydiff_Place place, int nu
 }
 
 static void test_places_that_cant_be_measured(void) {
-  Scene scene = grid_field();
+  Scene scene = field_b_at_any_width();
   skydiff_Place places[] = {{-3, 500}, {512, 712}, {2000, 10}, {NAN, 40}};
   watch(&scene, places, 4);
   Result result = subtract_both_ways(&scene);
@@ -203,7 +178,7 @@ static void test_a_place_that_saturates(void) {
 }
 
 static void test_stars_only(void) {
-  Scene scene = grid_field();
+  Scene scene = field_b_at_any_width();
   add_star(&scene, 512, 512, 0, 60000);
   add_hot_pixel(&scene, 212, 212, 3000);
   add_trail(&scene, 112, 812, 912, 812, 2000);
@@ -225,19 +200,13 @@ static void add_change(Scene *scene, skydiff_Place place, double change) {
   add_star(scene, place.x, place.y, fmax(-change, 0), fmax(change, 0));
 }
 
-// Checks rule 16. The mean may be off by a fifth of an error, and by what chance adds. It takes
-// more fluxes to judge their errors, so that's done for all of the draws so far.
-static void check_draw(const Tally *tally) {
-  static int within, count;
+// Checks rule 16 of NOTES.md. The mean may be off by a fifth of an error, and by what chance adds.
+static void check_mean_and_errors(const Tally *tally) {
   double total = 0;
-  for (int i = 0; i < tally->count; i++) {
-    total += tally->misses[i] / tally->errors[i];
-    within += fabs(tally->misses[i]) <= 2 * tally->errors[i];
-  }
-  count += tally->count;
+  for (int i = 0; i < tally->count; i++) total += tally->misses[i] / tally->errors[i];
   double bias = total / tally->count;
   CHECK(fabs(bias) <= 0.2 + 3 / sqrt(tally->count), "the mean is off by %.2f errors", bias);
-  CHECK(count < 250 || within >= 0.9 * count, "%d of %d are within two errors", within, count);
+  check_errors_so_far(tally, 250);
 }
 
 static void check_lone_places(Scene field) {
@@ -255,23 +224,19 @@ static void check_lone_places(Scene field) {
     watch(&scene, places, COUNT);
     measure(&tally, &scene, change);
   }
-  check_draw(&tally);
+  check_mean_and_errors(&tally);
 }
 
 static void test_places_in_any_field(void) { check_lone_places(any_field()); }
 
 static void test_places_on_any_sharper_night(void) {
-  Scene field = any_field();
-  field.archived.frames = 9;
-  field.last = night(between(0.85, 1.05) * field.archived.fwhm, 1);
-  field.last.beta = field.archived.beta;
-  check_lone_places(field);
+  check_lone_places(any_field_on_a_sharper_night());
 }
 
 // A tenth of the stars change by too little to be listed or dropped from the fit.
 static void test_faint_variables_among_the_fitted_stars(void) {
   enum { COUNT = 40 };
-  Scene scene = grid_field();
+  Scene scene = field_b_at_any_width();
   double change = trial.draw % 2 ? 300 : -300;
   skydiff_Place places[COUNT];
   for (int n = 0; n < COUNT; n++) {
@@ -282,13 +247,7 @@ static void test_faint_variables_among_the_fitted_stars(void) {
   watch(&scene, places, COUNT);
   Tally tally = {0};
   for (int job = 0; job < 4; job++) measure(&tally, &scene, change);
-  check_draw(&tally);
-}
-
-static Scene field_a_on_any_night(void) {
-  Scene field = field_a();
-  draw_nights(&field);
-  return field;
+  check_mean_and_errors(&tally);
 }
 
 // Several jobs, each of which has something at nine places between field A's stars, which
@@ -310,7 +269,7 @@ static void check_beside(Scene field, void (*add_host)(Scene *, Source), double 
     watch(&scene, places, HOSTS);
     measure(&tally, &scene, change);
   }
-  check_draw(&tally);
+  check_mean_and_errors(&tally);
 }
 
 static void add_host_galaxy(Scene *scene, Source host) {
@@ -399,7 +358,7 @@ static void measure_by_a_trail(Tally *tally, bool is_even) {
 static void test_places_by_any_trail(void) {
   Tally tally = {0};
   measure_by_a_trail(&tally, true);
-  check_draw(&tally);
+  check_mean_and_errors(&tally);
 }
 
 // A short flash isn't taken off, so the mean may be high. The errors have to allow for the rest.
@@ -443,14 +402,14 @@ static void test_a_long_list(void) {
   watch(&scene, places, MAX_FLUXES);
   Tally tally = {0};
   measure(&tally, &scene, 0);
-  check_draw(&tally);
+  check_mean_and_errors(&tally);
 }
 
 // The grid's star at (587, 587).
 enum { MIDDLE = 11 * 20 + 11 };
 
 static Scene even_grid(double flux) {
-  Scene scene = grid_field();
+  Scene scene = field_b_at_any_width();
   for (int n = 0; n < GRID_STARS; n++) scene.before[n].flux = scene.after[n].flux = flux;
   return scene;
 }
