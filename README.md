@@ -169,13 +169,13 @@ All of the tests use simulated skies. None uses real telescope data.
 - That what a bad pixel holds changes nothing in the rest of the work. A test overwrites the bad pixels, and expects the same output.
 - That a fit to just the reported stars gives an answer.
 - All of the numerical work: which stars are isolated and steady, the kernel, the sky, the noise, and the spots' positions, kinds, fluxes, errors and significances.
-- That what has changed is listed and isn't fitted, and that steady stars, steady galaxies and empty sky give no more spots than noise. About 1,500 fields are drawn, with bright variables, sharp nights, cloud, crowds, any share of galaxies, saturated stars, stretched stars, curved skies, resampled pictures and radii from 1 to 12. `stet test --scripts` runs about 500 of them, and `sh slow/spots.sh` runs them all.
-- The significances on empty sky, against the scatter in a nearly empty field on the same nights. `sh slow/ratings.sh` draws about 300 fields, and `stet test --scripts` runs about 80 of them.
-- That a real change is never called a spike or a trail. Every test of a change expects a star. `sh slow/kinds.sh` also draws about 1,500 fields with cosmic rays, shared or not, alone or beside changes, or with the changes that look most like them, and `sh slow/trails.sh` about 760 with trails or rows of stars. Those trails may be uneven or broken, and have masks and changes on and around them.
-- The fluxes and their errors, for new, vanished and variable stars. `sh slow/light.sh` draws about 250 fields, with several jobs in each. `stet test --scripts` runs the fixed cases of these three scripts, and a fifth of their other draws.
-- The watched fluxes and their errors: on empty sky, on stars and galaxies, in bright wings, beside changes, rays and trails, in rows, under cloud and among variables. `sh slow/watch.sh` draws about 400 fields, with several jobs in each, and `stet test --scripts` runs about 100 of them. The other limits on watched places were measured by hand.
-- That spikes and trails neither pass for cloud nor hide it. `sh slow/clouds.sh` draws about 560 clear and cloudy nights, and `stet test --scripts` runs about 130 of them.
-- That a jump of the telescope gives a refusal or no discoveries, and that a steady night isn't taken for one. `sh slow/jumps.sh` draws about 400 fields, and `stet test --scripts` runs about 90 of them. The limits for jumps were measured by hand.
+- That what has changed is listed and isn't fitted, and that steady stars, steady galaxies and empty sky give no more spots than noise. About 1,500 fields are drawn, with bright variables, sharp nights, cloud, crowds, any share of galaxies, saturated stars, stretched stars, curved skies, resampled pictures and radii from 1 to 12. `stet test --scripts` runs about 500 of them, and `sh test/spots.sh --all` runs them all.
+- The significances on empty sky, against the scatter in a nearly empty field on the same nights. `sh test/ratings.sh --all` draws about 300 fields, and `stet test --scripts` runs about 80 of them.
+- That a real change is never called a spike or a trail. Every test of a change expects a star. `sh test/kinds.sh --all` also draws about 1,500 fields with cosmic rays, shared or not, alone or beside changes, or with the changes that look most like them, and `sh test/trails.sh --all` about 760 with trails or rows of stars. Those trails may be uneven or broken, and have masks and changes on and around them.
+- The fluxes and their errors, for new, vanished and variable stars. `sh test/light.sh --all` draws about 250 fields, with several jobs in each. `stet test --scripts` runs the fixed cases of these three scripts, and a fifth of their other draws.
+- The watched fluxes and their errors: on empty sky, on stars and galaxies, in bright wings, beside changes, rays and trails, in rows, under cloud and among variables. `sh slow/all.sh` draws about 400 fields, with several jobs in each, and `stet test --scripts` runs about 100 of them. The other limits on watched places were measured by hand.
+- That spikes and trails neither pass for cloud nor hide it. `sh test/clouds.sh --all` draws about 560 clear and cloudy nights, and `stet test --scripts` runs about 130 of them.
+- That a jump of the telescope gives a refusal or no discoveries, and that a steady night isn't taken for one. `sh test/jumps.sh --all` draws about 400 fields, and `stet test --scripts` runs about 90 of them. The limits for jumps were measured by hand.
 - The limits above, for bright light, cloud and rings. Those for cloud are tested with round stars only. A masked seam is tested, and so is a new star that saturates. The limits for rounded pixels, for faint and resampled spikes, for short tracks that share their light, for rays nearer than 6 pixels to a change, for faint, short and saturated trails and for those in a crowd or in the reference were measured by hand. So were the rates for stars that are stretched past 1.3.
 - Calls from C: a whole 2048 × 4096 chip, several threads at once, and untouched output when memory runs out.
 - That a call ends without a panic. Indexes and integer sums are checked at run time.

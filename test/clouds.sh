@@ -1,9 +1,4 @@
 #!/bin/sh
-set -eu
 
-# Builds the library for C, and checks that spikes and trails neither pass for cloud nor hide it.
-out=dist/clouds
-stet build --lib c skydiff.stet -o $out/c
-cc -O3 -Wall -Wextra -iquote $out/c hosts/c/cloud_tests.c hosts/c/trial.c hosts/c/telescope.c \
-  $out/c/skydiff_rt.c $out/c/libskydiff.a -pthread -lm -o $out/tests
-$out/tests "$@"
+# Checks that spikes and trails neither pass for cloud nor hide it.
+exec sh hosts/c/run.sh cloud_tests "$@"

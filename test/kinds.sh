@@ -1,9 +1,4 @@
 #!/bin/sh
-set -eu
 
-# Builds the library for C, and checks which spots are called spikes.
-out=dist/kinds
-stet build --lib c skydiff.stet -o $out/c
-cc -O3 -Wall -Wextra -iquote $out/c hosts/c/kind_tests.c hosts/c/trial.c hosts/c/telescope.c \
-  $out/c/skydiff_rt.c $out/c/libskydiff.a -pthread -lm -o $out/tests
-$out/tests "$@"
+# Checks which spots are called spikes.
+exec sh hosts/c/run.sh kind_tests "$@"

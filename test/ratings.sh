@@ -1,9 +1,4 @@
 #!/bin/sh
-set -eu
 
-# Builds the library for C, and checks the significances of new stars on empty sky.
-out=dist/ratings
-stet build --lib c skydiff.stet -o $out/c
-cc -O3 -Wall -Wextra -iquote $out/c hosts/c/rating_tests.c hosts/c/trial.c hosts/c/telescope.c \
-  $out/c/skydiff_rt.c $out/c/libskydiff.a -pthread -lm -o $out/tests
-$out/tests "$@"
+# Checks the significances of new stars on empty sky.
+exec sh hosts/c/run.sh rating_tests "$@"

@@ -1,9 +1,4 @@
 #!/bin/sh
-set -eu
 
-# Builds the library for C, and checks which spots it lists in many simulated fields.
-out=dist/spots
-stet build --lib c skydiff.stet -o $out/c
-cc -O3 -Wall -Wextra -iquote $out/c hosts/c/spot_tests.c hosts/c/trial.c hosts/c/telescope.c \
-  $out/c/skydiff_rt.c $out/c/libskydiff.a -pthread -lm -o $out/tests
-$out/tests "$@"
+# Checks that what has changed is listed, and nothing else.
+exec sh hosts/c/run.sh spot_tests "$@"

@@ -1,5 +1,4 @@
 #!/bin/sh
-set -eu
 
-# Checks the watched places under cloud and on galaxies.
-PART=clouds sh test/watch.sh
+# Checks the watched places under cloud, and among variables.
+exec sh hosts/c/run.sh watch_cloud_tests "$@"

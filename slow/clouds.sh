@@ -1,6 +1,0 @@
-#!/bin/sh
-set -eu
-
-# Runs every draw of the cloud tests, which takes a minute or two. Given part of a name, it runs
-# just the tests that have it.
-sh test/clouds.sh --all "$@"

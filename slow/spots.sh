@@ -1,6 +1,0 @@
-#!/bin/sh
-set -eu
-
-# Runs every draw of the spot tests, which takes about four minutes. Given part of a name, it runs
-# just the tests that have it.
-sh test/spots.sh --all "$@"
