@@ -1,4 +1,4 @@
 #!/bin/sh
 
-# Checks that spikes and trails neither pass for cloud nor hide it.
+# Checks that patchy cloud gives no discoveries, and that nothing else passes for it or hides it.
 exec sh hosts/c/run.sh cloud_tests "$@"

@@ -1,7 +1,125 @@
-// Tests that spikes and trails are no sign of cloud, and hide none.
+// Tests that patchy cloud gives no discoveries, and that variables, spikes and trails neither pass
+// for cloud nor hide it.
 #include <math.h>
+#include <string.h>
 
 #include "trial.h"
+
+static void check_unless_cloudy(const Scene *cloudy) {
+  Result result = subtract(cloudy);
+  if (is_cloudy(result)) return;
+  Scene steady = *cloudy;
+  memcpy(steady.after, steady.before, sizeof steady.after);
+  check_spots(&steady, result);
+}
+
+static void test_a_patch_of_cloud(void) {
+  Scene scene = field_b(2.8, 3.8);
+  add_cloud(&scene, 400, 600, trial.draw % 2 ? 200 : 100, 0.3);
+  check_unless_cloudy(&scene);
+}
+
+// Checks the scene under cloud that thickens evenly from left to right.
+static void check_under_even_cloud(const Scene *scene, double depth) {
+  Scene cloudy = *scene;
+  for (int n = 0; n < cloudy.count; n++) {
+    Source *star = &cloudy.after[n];
+    if (cloudy.before[n].flux > 0) star->flux *= 1 - depth * star->x / cloudy.side;
+  }
+  check_spots(scene, subtract(&cloudy));
+}
+
+static void test_even_cloud(void) {
+  Scene scene = field_b(2.8, 3.8);
+  add_star(&scene, 512, 512, 0, 5000);
+  check_under_even_cloud(&scene, 0.3);
+}
+
+static void test_every_bright_star_changes(void) {
+  Scene scene = field_b(2.8, 3.8);
+  for (int n = 0; n < scene.count; n++) {
+    if (scene.after[n].flux == 300000) scene.after[n].flux *= 1.2;
+  }
+  check_scene(&scene);
+}
+
+static void test_any_patch_of_cloud(void) {
+  Scene clear = trial.draw % 3 ? scattered_field(300) : field_b(2.8, 0);
+  clear.last.fwhm = between(3, 4.5);
+  for (;;) {
+    Scene scene = clear;
+    double x = between(0, scene.side), y = between(0, scene.side), size = log_between(30, 250);
+    if (add_cloud(&scene, x, y, size, between(0.1, 0.6)) < 10) continue;
+    check_unless_cloudy(&scene);
+    return;
+  }
+}
+
+// The star in the corner is too near the edge to be fitted.
+static void test_a_wide_cloud_and_a_star_in_the_corner(void) {
+  Scene scene = field_a();
+  add_star(&scene, 500, 500, 300000, 300000);
+  add_cloud(&scene, 400, 380, 180, 0.25);
+  check_unless_cloudy(&scene);
+}
+
+// The kernel follows most of such a cloud, and does worst beyond the fitted stars.
+static void test_any_wide_cloud_and_stars_at_the_edge(void) {
+  Scene scene = field_a();
+  scene.last.fwhm = between(3, 4.5);
+  for (int corner = 0; corner < 4; corner++) {
+    double flux = log_between(3e4, 3e5);
+    add_star(&scene, corner % 2 ? 500 : 11, corner / 2 ? 500 : 11, flux, flux);
+  }
+  add_cloud(&scene, between(50, 460), between(50, 460), between(140, 250), between(0.2, 0.4));
+  check_unless_cloudy(&scene);
+}
+
+// Among so few stars, cloud can look just like a handful of variables. README.md gives the limit.
+static void test_any_cloud_over_a_sparse_field(void) {
+  Scene scene = field_a();
+  scene.last.fwhm = between(3, 4.5);
+  double x = between(0, scene.side), y = between(0, scene.side), size = log_between(30, 250);
+  add_cloud(&scene, x, y, size, between(0.1, 0.6));
+  Result result = subtract(&scene);
+  if (is_cloudy(result)) return;
+  if (!is_ok(result)) return;
+  skydiff_Report report = result.ok;
+  CHECK(report.spots.size <= 4 || report.spots.data[4].significance < 6, "five stars are listed");
+  skydiff_drop_Report(&report);
+}
+
+// The stars under this one are too faint to be picked for the fit.
+static void test_a_thick_cloud_with_a_sharp_edge(void) {
+  Scene scene = field_b(2.8, 3.8);
+  double x = between(100, 900), y = between(100, 900), clearness = between(0, 0.5);
+  for (int n = 0; n < scene.count; n++) {
+    if (hypot(scene.after[n].x - x, scene.after[n].y - y) < 100) scene.after[n].flux *= clearness;
+  }
+  check_unless_cloudy(&scene);
+}
+
+// Up to a quarter of the stars change, and in half of the draws they all fade.
+static void test_any_scattered_variables(void) {
+  Scene scene = trial.draw % 3 ? field_a() : field_b(2.8, 3.8);
+  double share = between(0.05, 0.25);
+  for (int n = 0; n < scene.count; n++) {
+    if (between(0, 1) > share) continue;
+    double change = between(0.35, 0.5);
+    scene.after[n].flux *= trial.draw % 2 && between(0, 1) < 0.5 ? 1 + change : 1 - change;
+  }
+  check_under_even_cloud(&scene, between(0, 0.3));
+}
+
+static void test_a_variable_under_cloud_that_is_within_the_tolerance(void) {
+  Scene scene = field_b(2.8, 3.8);
+  for (int n = 0; n < scene.count; n++) scene.before[n].flux = scene.after[n].flux = 300000;
+  int n = between(0, scene.count);
+  scene.after[n].flux *= 0.8;
+  Scene cloudy = scene;
+  add_cloud(&cloudy, scene.after[n].x, scene.after[n].y, between(80, 200), 0.025);
+  check_spots(&scene, subtract(&cloudy));
+}
 
 // Checks that the job succeeds, with this many spots of 6 sigma or more of each kind.
 static void check_list(const Scene *scene, int stars, int spikes, int trails) {
@@ -160,6 +278,16 @@ static void test_any_rays_under_a_cloud(void) { check_a_cloudy_night(add_rays_ar
 
 int main(int argc, char **argv) {
   read_arguments(argc, argv);
+  RUN(test_a_patch_of_cloud, 6);
+  RUN(test_even_cloud, 3);
+  RUN(test_every_bright_star_changes, 3);
+  RUN_SOME(test_any_patch_of_cloud, 36);
+  RUN(test_a_wide_cloud_and_a_star_in_the_corner, 3);
+  RUN_SOME(test_any_wide_cloud_and_stars_at_the_edge, 40);
+  RUN_SOME(test_any_cloud_over_a_sparse_field, 40);
+  RUN(test_a_thick_cloud_with_a_sharp_edge, 4);
+  RUN_SOME(test_any_scattered_variables, 24);
+  RUN(test_a_variable_under_cloud_that_is_within_the_tolerance, 3);
   RUN(test_a_trail_along_a_row_of_stars, 8);
   RUN(test_hot_pixels_on_nine_neighbors, 6);
   RUN(test_a_trail_across_a_cloud, 6);

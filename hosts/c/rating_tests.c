@@ -216,7 +216,7 @@ static void crowd(Scene *scene, int kind) {
   }
 }
 
-// The noise is as stated, or one picture or both were aligned, or it's misstated, or the sky curves.
+// The noise is as stated or misstated, or one picture or both were aligned, or the sky curves.
 static void spoil(Scene *scene, int kind) {
   Night *nights[] = {&scene->last, &scene->archived};
   double understatement = kind == 4 ? between(0.1, 0.25) : kind == 5 ? -between(0.1, 0.8) : 0;

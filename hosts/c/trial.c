@@ -278,6 +278,18 @@ const skydiff_Spot *spot_near(skydiff_Report report, Source star, double limit) 
   return NULL;
 }
 
+int brightest_fitted(const Scene *scene, skydiff_Report report, double limit) {
+  int best = -1;
+  for (int n = 0; n < scene->count; n++) {
+    Source star = scene->before[n];
+    if (star.flux >= limit || (best >= 0 && star.flux < scene->before[best].flux)) continue;
+    for (size_t i = 0; i < report.stars.size; i++) {
+      if (hypot(report.stars.data[i].x - star.x, report.stars.data[i].y - star.y) < 1) best = n;
+    }
+  }
+  return best;
+}
+
 void check_stray(skydiff_Spot spot, int *strays) {
   trial.strays++;
   ++*strays;
@@ -325,6 +337,11 @@ double check_spots(const Scene *scene, Result result) {
 }
 
 double check_scene(const Scene *scene) { return check_spots(scene, subtract(scene)); }
+
+double check_with_star(Scene scene, double x, double y, double before, double after) {
+  add_star(&scene, x, y, before, after);
+  return check_scene(&scene);
+}
 
 bool are_same_spots(skydiff_Spot a, skydiff_Spot b) {
   return a.x == b.x && a.y == b.y && a.x_offset == b.x_offset && a.y_offset == b.y_offset &&
@@ -394,6 +411,12 @@ Source lone_place(const Scene *scene) {
 }
 
 double any_depth(void) { return between(0, 1) < 0.6 ? 1 : between(1, 9); }
+
+void draw_weather(Night *night) {
+  night->transparency = between(0.7, 1);
+  night->drift = between(0, 1) < 0.5 ? 0 : between(0, 0.15);
+  night->cloud = between(0, 1) < 0.5 ? 0 : between(0, 0.25);
+}
 
 void draw_sky_wave(Night *night) {
   night->wavelength = between(130, 400);

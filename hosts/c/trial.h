@@ -33,8 +33,8 @@ typedef struct { enum { RAMP, WAVE, STEPS, GLINT } shape; double low, high, peri
 
 typedef skydiff_ReportOrRefusal Result;
 
-// The state of the test that's running. `strays` counts spots where nothing changed, over its draws.
-// Each night's stars are drawn out by up to the fraction `max_stretch`.
+// The state of the test that's running. `strays` counts spots where nothing changed, over its
+// draws. Each night's stars are drawn out by up to the fraction `max_stretch`.
 typedef struct {
   const char *name;
   int draw, strays;
@@ -140,6 +140,9 @@ bool is_star(skydiff_Spot spot);
 // The most significant spot that's within `limit` of the star, if there is one.
 const skydiff_Spot *spot_near(skydiff_Report report, Source star, double limit);
 
+// The index of the brightest of the fitted stars that are fainter than `limit`, or -1.
+int brightest_fitted(const Scene *scene, skydiff_Report report, double limit);
+
 // Adds a spot where nothing changed to a job's `strays`. Noise may give three, all under 6 sigma.
 void check_stray(skydiff_Spot spot, int *strays);
 
@@ -148,6 +151,7 @@ void check_stray(skydiff_Spot spot, int *strays);
 double check_spots(const Scene *scene, Result result);
 
 double check_scene(const Scene *scene);
+double check_with_star(Scene scene, double x, double y, double before, double after);
 
 bool are_same_spots(skydiff_Spot a, skydiff_Spot b);
 bool are_same_frames(Frame a, Frame b);
@@ -163,6 +167,9 @@ bool is_open_sky(const Scene *scene, double x, double y);
 Source lone_place(const Scene *scene);
 
 double any_depth(void);
+
+// Dims the night, and may make its seeing drift or a cloud thicken across it.
+void draw_weather(Night *night);
 
 // Makes the sky rise and fall, smoothly but steeply.
 void draw_sky_wave(Night *night);
