@@ -4,7 +4,7 @@
 None.
 
 ## Rules that must always hold
-Rules 1 to 6 have no exceptions. The others hold within the limits in README.md, which also gives their figures.
+Rules 1 to 6 have no exceptions. The others hold within the limits in LIMITS.md, which also gives their figures.
 
 1. A saturated or masked star never helps fit the kernel.
 2. With too few good stars, the job is refused.

@@ -75,7 +75,7 @@ static void test_any_wide_cloud_and_stars_at_the_edge(void) {
   check_unless_cloudy(&scene);
 }
 
-// Among so few stars, cloud can look just like a handful of variables. README.md gives the limit.
+// Among so few stars, cloud can look just like a handful of variables. LIMITS.md gives the limit.
 static void test_any_cloud_over_a_sparse_field(void) {
   Scene scene = field_a();
   scene.last.fwhm = between(3, 4.5);

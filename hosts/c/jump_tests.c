@@ -56,7 +56,7 @@ static void add_any_jump(Scene *scene, double share) {
   scene->last.jump.share = share;
 }
 
-// README.md's limit: the copy of a star that far outshines the rest may be the only one that shows.
+// LIMITS.md's limit: the copy of a star that far outshines the rest may be the only one that shows.
 static bool shows_only_the_brightest(const Scene *scene, skydiff_Report report) {
   Source brightest = scene->after[A_BRIGHT];
   return scene->count == A_STARS && brightest.flux > 10 * scene->after[0].flux &&

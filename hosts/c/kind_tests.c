@@ -413,12 +413,12 @@ static void check_shared_tracks_on_steady_stars(bool is_in_reference) {
     add_shared_ray(&scene, rays[n], 0);
   }
 
-  // README.md's limit: on a star of the reference, a track may look like light that has gone.
+  // LIMITS.md's limit: on a star of the reference, a track may look like light that has gone.
   check_tracks(&tracks, is_in_reference ? 4 : 20, &scene, rays, 10);
 }
 
 // Each track passes a change of 10 to 20 sigma, or runs through it. Over all of the draws, no more
-// than one in 200 of those may be lost, for README.md's limit under a bright track.
+// than one in 200 of those may be lost, for LIMITS.md's limit under a bright track.
 static void test_any_changes_under_shared_tracks(void) {
   static int count, lost;
   Scene scene = any_grid_for_rays();

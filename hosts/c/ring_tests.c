@@ -29,7 +29,7 @@ static bool is_beyond(skydiff_Report report, Source star) {
   return is_outside;
 }
 
-// Checks README.md's limits for rings. No steady star that they cover leaves a pixel, within 10 of
+// Checks LIMITS.md's limits for rings. No steady star that they cover leaves a pixel, within 10 of
 // it, beyond five times its noise plus a fraction of the star's peak: `beyond` if it's beyond the
 // fitted stars, and else `among`. That part counts as at least `floor` times the noise, which is 1
 // in the limits.

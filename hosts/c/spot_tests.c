@@ -88,7 +88,7 @@ static void test_bright_stars_change_anywhere(void) {
   draw_weather(&last);
   Scene scene = grid_with_variables(night(2.8, 9), last);
   Result result = subtract(&scene);
-  static int refusals;  // Over all of the draws. README.md allows about one field in a hundred.
+  static int refusals;  // Over all of the draws. LIMITS.md allows about one field in a hundred.
   if (is_cloudy(result) && have_neighbors_changed_together(&scene) && ++refusals <= 1) return;
   check_spots(&scene, result);
 }

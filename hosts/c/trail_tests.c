@@ -191,7 +191,7 @@ static Scene any_grid_for_trails(void) {
   return scene;
 }
 
-// The same without README.md's limit for a sky that curves, where a trail may leave a faint star.
+// The same without LIMITS.md's limit for a sky that curves, where a trail may leave a faint star.
 static Scene any_flat_grid(void) {
   Scene scene = any_grid_for_trails();
   scene.last.wave = 0;

@@ -9,7 +9,7 @@
 
 enum { MAX_STARS = 3072 };
 
-// README.md's limits hold for stars that are up to this much longer than they're wide.
+// LIMITS.md's limits hold for stars that are up to this much longer than they're wide.
 #define MAX_STRETCH 0.3
 
 // A square field, with each star as it is in the reference and in the exposure. A radius or a
@@ -174,7 +174,7 @@ void draw_weather(Night *night);
 // Makes the sky rise and fall, smoothly but steeply.
 void draw_sky_wave(Night *night);
 
-// A night within README.md's limits, with any wings and weather.
+// A night within LIMITS.md's limits, with any wings and weather.
 void draw_nights(Scene *scene);
 
 Scene field_a_on_any_night(void);
