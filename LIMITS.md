@@ -1,6 +1,6 @@
 # Limits
 
-This page says how far skydiff's answers can be trusted. [README.md](README.md) says what the library does, and which of this is tested.
+This page says how far skydiff's answers can be trusted. [README.md](README.md) says what the library does. None of these figures is proved. They come from simulated skies, and the last section says which were only measured by hand.
 
 The limits are for the default options, and stars that are up to 5 pixels wide and up to 1.3 times as long as they're wide. From there to 1.5, a job isn't refused, and nearly all are right. But a star of 100 million or more then gives a spot of 5 to about 6 sigma in about one field of 30, and a faint change very near bright light is missed about once in 15.
 
@@ -126,3 +126,16 @@ Mask any pixel whose value or noise is wild, since the library takes it at its w
 - A value of -1e29 beside a fitted star can drop the whole watch list, and spoil fluxes.
 - A noise of 1e6 hides a change that's 8 pixels away.
 - A dead pixel can be listed as a star.
+
+## How these were measured
+
+The tests check the limits for empty sky, bright light, fluxes, cloud and rings, and the main ones for watched places, spikes and trails. Those for cloud are tested with round stars only. A masked seam is tested, and so is a new star that saturates.
+
+These were only measured by hand:
+
+- The rates for stars that are stretched past 1.3.
+- The limits for two close changes, and those for watched places that the tests leave out. The tests watch empty sky, stars, galaxies and bright wings, and places beside changes, rays and trails, in rows, under cloud and among variables.
+- The limits for faint and resampled spikes, for short tracks that share their light, and for rays nearer than 6 pixels to a change.
+- The limits for faint, short, wide, parallel and saturated trails, and for those along the mask's edge, in a crowd or in the reference.
+- The limits for jumps, and for pictures that are out of line.
+- The limits for rounded pixels, fringes and wild pixels.
