@@ -22,7 +22,7 @@ The demo simulates two nights, between which one star fades and another appears.
 ```text
 30 stars, flux scale 0.826, FWHM 4.3, misfit 0.98
 (140.0, 379.9) flux -12600, error 665, 32.3 sigma
-(296.8, 414.1) trail from (460, 320) to (200, 470), 23.3 sigma
+(296.9, 414.1) trail from (461, 320) to (199, 471), 23.3 sigma
 (100.0, 120.0) spike, 21.7 sigma
 (300.2, 200.4) flux +3733, error 275, 15.4 sigma
 (380.4, 290.7) watched #0, flux +512, error 249, 2.1 sigma

@@ -19,3 +19,6 @@ grep -q '^(100\.., 1[12].\..) spike' dist/demo.txt
 test "$(grep -c ') trail from' dist/demo.txt)" = 1
 grep -q '^(380\.4, 290\.7) watched #0, flux +' dist/demo.txt
 test "$(grep -c sigma dist/demo.txt)" = 5
+
+# README.md shows just what it prints.
+sed -n '/^```text$/,/^```$/p' README.md | grep -v '^```' | diff - dist/demo.txt
