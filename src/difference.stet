@@ -66,6 +66,11 @@ pub fn Difference.pixel_at(self, x: Int, y: Int) -> F64 { @pixels[y * @pair.widt
 
 pub fn Difference.noise_at(self, x: Int, y: Int) -> F64 { @noise[y * @pair.width + x] }
 
+// A row's pixels and its mask, which are faster to loop over than the calls above.
+pub fn Difference.row(self, y: Int) -> ([F32], [u8]) {
+  (@pixels[y * @pair.width..][..@pair.width], @mask[y * @pair.width..][..@pair.width])
+}
+
 // Steady light is the exposure less the difference, which is the blurred reference on the
 // exposure's sky.
 pub fn Difference.steady_at(self, x: Int, y: Int) -> F64 {

@@ -179,12 +179,13 @@ fn Probe.read(self, difference: Difference, x: Int, y: Int) -> ProbeSums {
   var sums = ProbeSums {}
   for v in max(y - radius, 0)..min(y + radius + 1, pair.height) {
     row = @weights.row(v - y)
+    (levels, mask) = difference.row(v)
     for u in max(x - radius, 0)..min(x + radius + 1, pair.width) {
-      if not difference.is_unmasked(u, v) { continue }
+      if mask[u] != 0 { continue }
       weight = row[u - x + radius]
       own = pair.exposure.variance_at(u, v)
       sums.count += 1
-      sums.signal += weight * difference.pixel_at(u, v)
+      sums.signal += weight * F64(levels[u])
       sums.variance += weight * weight * (own + @reference_share * pair.reference.variance_at(u, v))
       sums.exposure_signal += weight * pair.exposure.pixel_at(u, v)
       sums.exposure_variance += weight * weight * own
