@@ -385,9 +385,9 @@ static void check_hit_changes_beside_brighter_ones(bool is_in_reference) {
 
 // A track of 10 pixels or more that passes within `miss` of a place, each way.
 static Ray any_long_ray(Source place, double miss, double light, bool is_in_reference) {
-  Ray ray = {.length = trial.draw % 2 ? 10 : log_between(10, 35), .light = light,
-             .is_in_reference = is_in_reference};
-  return aim_ray(ray, any_angle(0.2), place, miss);
+  Ray ray = {.angle = any_angle(0.2), .light = light, .is_in_reference = is_in_reference};
+  ray.length = trial.draw % 2 ? 10 : log_between(10, 35);
+  return aim_ray(ray, place, miss);
 }
 
 // Half of them are about as faint as the rule allows, and in a third of the draws they're uneven.

@@ -87,18 +87,17 @@ double any_angle(double straight_share) {
   return between(0, 1) < straight_share ? (int)between(0, 4) * M_PI / 4 : between(0, M_PI);
 }
 
-Ray aim_ray(Ray ray, double angle, Source place, double miss) {
+Ray aim_ray(Ray ray, Source place, double miss) {
   double back = between(0, ray.length - 1);
-  ray.angle = angle;
-  ray.x = place.x + between(-miss, miss) - back * cos(angle);
-  ray.y = place.y + between(-miss, miss) - back * sin(angle);
+  ray.x = place.x + between(-miss, miss) - back * cos(ray.angle);
+  ray.y = place.y + between(-miss, miss) - back * sin(ray.angle);
   return ray;
 }
 
 Ray any_ray(Source place, double miss, double light, bool is_in_reference) {
-  Ray ray = {.length = between(0, 1) < 0.3 ? 1 : log_between(2, 20), .light = light,
-             .is_in_reference = is_in_reference};
-  return aim_ray(ray, any_angle(0.5), place, miss);
+  Ray ray = {.angle = any_angle(0.5), .light = light, .is_in_reference = is_in_reference};
+  ray.length = between(0, 1) < 0.3 ? 1 : log_between(2, 20);
+  return aim_ray(ray, place, miss);
 }
 
 void add_trail(Scene *scene, double x1, double y1, double x2, double y2, double light) {

@@ -83,8 +83,8 @@ void add_hot_pixel(Scene *scene, double x, double y, double light);
 // A direction. This share of them run along the pixels' rows, columns or diagonals.
 double any_angle(double straight_share);
 
-// Lays the ray at this angle, so that any part of it passes within `miss` of a place, each way.
-Ray aim_ray(Ray ray, double angle, Source place, double miss);
+// Moves the ray so that some part of it passes within `miss` of a place, each way.
+Ray aim_ray(Ray ray, Source place, double miss);
 
 // A hot pixel or a track of any length that passes within `miss` of a place, each way.
 Ray any_ray(Source place, double miss, double light, bool is_in_reference);
