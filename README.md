@@ -68,7 +68,7 @@ Everything else is only tested, and that includes all of the numerical work. The
 - Calls from C work on a whole 2048 × 4096 chip and from several threads at once, and leave the output untouched when memory runs out.
 - A call ends without a panic. Indexes and integer sums are checked at run time.
 
-`stet prove` checks the proofs. `stet test --scripts` runs the tests, which draw about 1,500 fields in C. `sh slow/all.sh` draws about 5,600, and takes about half an hour.
+`stet prove` checks the proofs. `stet test --scripts` runs the tests, which draw about 1,500 fields in C. `sh slow/all.sh` draws about 5,600, and takes about 45 minutes on four cores.
 
 The answers have limits, above all near bright stars, near masks and under cloud. Read [LIMITS.md](LIMITS.md) before you rely on them.
 
